@@ -1,0 +1,41 @@
+// Exact fractions of a cycle.
+
+// No step is shorter than a billionth of a cycle, which lets two fractions be cross-multiplied
+// in an Int.
+pub const most_parts = 1_000_000_000
+
+pub type Parts = Int where 1 <= it <= most_parts
+
+// A number from 0 to 1, in lowest terms.
+pub type Fraction { pub readonly numerator: Int, pub readonly denominator: Parts }
+  where 0 <= numerator <= denominator
+
+pub fn Fraction.new(numerator: Int, denominator: Parts) -> Fraction {
+  require 0 <= numerator <= denominator
+
+  // Reducing a fraction doesn't change its value.
+  claim result.numerator * denominator == numerator * result.denominator
+
+  common = numerator.gcd(denominator)
+  Fraction { numerator: numerator / common, denominator: denominator / common }
+}
+
+pub fn Fraction.is_less_than(self, other: Fraction) -> Bool {
+  @numerator * other.denominator < other.numerator * @denominator
+}
+
+// This rounds, so it's only for placing things on the screen and in the loudspeaker.
+pub fn Fraction.approximate(self) -> F64 { F64(@numerator) / F64(@denominator) }
+
+pub Fraction is Shown {
+  fn text(self) -> LogLine {
+    if @denominator == 1 { "{@numerator}" } else { "{@numerator}/{@denominator}" }
+  }
+}
+
+expect "{Fraction(6, 8)}" == "3/4"
+expect "{Fraction(0, 8)}" == "0"
+expect "{Fraction(8, 8)}" == "1"
+expect Fraction(2, 6) == Fraction(3, 9)
+expect Fraction(333_333_333, most_parts).is_less_than(Fraction(1, 3))
+expect not Fraction(1, 3).is_less_than(Fraction(2, 6))
