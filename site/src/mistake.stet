@@ -1,0 +1,36 @@
+// What can be wrong with a pattern's text, and how to say so.
+import ./node { Source }
+
+pub data Mistake { problem: Problem, source: Source }
+
+pub type Problem =
+  | blank
+  | unclosed(opener: Text, closer: Text)
+  | unopened(closer: Text)
+  | missing_step
+  | nothing_to_change(sign: Text)
+  | bad_repeat
+  | bad_spread
+  | more_hits_than_slots(hits: Int, slots: Int)
+  | quote
+  | unknown(sign: Text)
+  | too_large(most: Int)
+  | too_deep
+
+pub fn Problem.message(self) -> Text {
+  match self {
+    :blank => "There’s no pattern yet."
+    :unclosed(opener, closer) => "This {opener} is never closed. It needs a {closer}."
+    :unopened(closer) => "This {closer} doesn’t close anything that’s open."
+    :missing_step => "A step is missing here. For silence, write ~."
+    :nothing_to_change(sign) => "This {sign} needs a sound or a bracket before it."
+    :bad_repeat => "A star needs a whole number from 1 up, as in hh*4."
+    :bad_spread => "A spread needs whole numbers for its hits and its slots, as in bd(3,8)."
+    :more_hits_than_slots(hits, slots) =>
+      "{hits} hits don’t fit in {slots.with_noun("slot", "slots")}."
+    :quote => "Paste only what’s between the quotes."
+    :unknown(sign) => "{sign} isn’t part of this notation."
+    :too_large(most) => "This number is too large to draw. The most is {most.with_commas()}."
+    :too_deep => "This is nested too deeply to unfold."
+  }
+}

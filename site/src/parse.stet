@@ -1,0 +1,193 @@
+// Reads a pattern's text into a tree, by this grammar:
+//
+//     layers = steps ("," steps)*
+//     steps  = step+
+//     step   = (name | "~" | "[" layers "]" | "<" layers ">") suffix*
+//     suffix = "*" number | "(" number "," number ("," number)? ")"
+import scan { Scanner }
+import unicode
+import ./mistake { Mistake, Problem }
+import ./node { Node, Nodes, Shape, Source }
+import ./spread { spread }
+
+pub const largest_number = 2_000
+
+table Bracket | opener: Str | closer: Str {
+  square      | "["         | "]"
+  angle       | "<"         | ">"
+}
+
+pub fn parse(text: Str) -> Node fails Mistake {
+  whole = Source { from: 0, to: text.size }
+  if unicode.trim(text).is_empty() { fail Mistake { problem: :blank, source: whole } }
+  if text.find('"') is some(at) {
+    fail Mistake { problem: :quote, source: Source { from: at, to: at + 1 } }
+  }
+
+  var input = scan.new(text)
+  root = read_layers(edit input, :square) catch TooDeep(_) {
+    fail Mistake { problem: :too_deep, source: whole }
+  }
+
+  if not input.is_at_end() { fail unexpected(input) }
+  root
+}
+
+// Reads up to a closing bracket or the end of the text. The steps are a sequence unless they're
+// in angle brackets.
+fn read_layers(edit input: Scanner, bracket: Bracket) -> Node fails Mistake | TooDeep {
+  var layers: Nodes = [read_steps(edit input, bracket)]
+  while input.eat(",") { layers.push(read_steps(edit input, bracket)) }
+  joined(layers, nodes => :layers(nodes))
+}
+
+fn read_steps(edit input: Scanner, bracket: Bracket) -> Node fails Mistake | TooDeep {
+  skip_spaces(edit input)
+  if is_after_steps(input) {
+    fail Mistake { problem: :missing_step, source: next_char(input) }
+  }
+
+  var steps: Nodes = [read_step(edit input)]
+  while not is_after_steps(input) { steps.push(read_step(edit input)) }
+  joined(steps, nodes => if bracket == :angle { :alternation(nodes) } else { :sequence(nodes) })
+}
+
+fn is_after_steps(input: Scanner) -> Bool { input.peek() is none | some(',' | ']' | '>') }
+
+// Makes several nodes into one. A lone node needs no parent, since it would fill it.
+fn joined(take nodes: Nodes, shape_of: fn(Nodes) -> Shape) -> Node {
+  if nodes.size == 1 { return nodes[0] }
+  source = Source { from: nodes[0].source.from, to: nodes[nodes.size - 1].source.to }
+  Node { shape: shape_of(nodes), source }
+}
+
+// Reads a step, and the spaces after it.
+fn read_step(edit input: Scanner) -> Node fails Mistake | TooDeep {
+  max_depth 100
+
+  from = input.offset()
+  var step = Node { shape: read_shape(edit input), source: since(from, input) }
+  loop {
+    skip_spaces(edit input)
+    shape: Shape = match input.peek() {
+      some('*') => :repeat(step, read_times(edit input))
+      some('(') => :spread(step, read_slots(edit input))
+      else => return step
+    }
+
+    step = Node { shape, source: since(from, input) }
+  }
+}
+
+fn read_shape(edit input: Scanner) -> Shape fails Mistake | TooDeep {
+  match input.peek() {
+    some('[') => read_bracket(edit input, :square)
+    some('<') => read_bracket(edit input, :angle)
+    some(first) if is_alphanumeric(first) => :sound(read_word(edit input))
+    else => if input.eat("~") { :rest } else { fail unexpected(input) }
+  }
+}
+
+fn read_bracket(edit input: Scanner, bracket: Bracket) -> Shape fails Mistake | TooDeep {
+  unclosed = Mistake {
+    problem: :unclosed(bracket.opener, bracket.closer),
+    source: next_char(input),
+  }
+
+  _ = input.eat(bracket.opener)
+  if unicode.trim(input.rest).is_empty() { fail unclosed }
+  inside = read_layers(edit input, bracket)
+  if not input.eat(bracket.closer) { fail unclosed }
+
+  // A bracket round a lone step stays in the tree, so that the step keeps its own source.
+  if is_bare_group(inside) { return inside.shape }
+  if bracket == :angle { :alternation([inside]) } else { :sequence([inside]) }
+}
+
+// Whether this is a row of steps or layers that has no brackets of its own.
+fn is_bare_group(node: Node) -> Bool {
+  children = node.children()
+  children.size > 1 and children[0].source.from == node.source.from
+}
+
+fn read_times(edit input: Scanner) -> Int fails Mistake {
+  from = input.offset()
+  _ = input.eat("*")
+  times = read_number(edit input) else 0
+  if times == 0 {
+    fail Mistake { problem: :bad_repeat, source: since(from, input) }
+  }
+
+  times
+}
+
+fn read_slots(edit input: Scanner) -> List<Bool> fails Mistake {
+  from = input.offset()
+  _ = input.eat("(")
+  numbers = read_numbers(edit input) else []
+  source = since(from, input)
+  (hits, slots, rotation) = match numbers {
+    [hits, slots] if slots > 0 => (hits, slots, 0)
+    [hits, slots, rotation] if slots > 0 => (hits, slots, rotation)
+    else => fail Mistake { problem: :bad_spread, source }
+  }
+
+  if hits > slots {
+    fail Mistake { problem: :more_hits_than_slots(hits, slots), source }
+  }
+
+  spread(hits, slots, rotation)
+}
+
+// Reads numbers with commas between them, and the parenthesis that ends them.
+fn read_numbers(edit input: Scanner) -> List<Int>? fails Mistake {
+  var numbers = List<Int>()
+  loop {
+    numbers.push(try read_number(edit input))
+    skip_spaces(edit input)
+    if input.eat(")") { return numbers }
+    if not input.eat(",") { return none }
+  }
+}
+
+// This reads a whole word, so that 2.5 isn't taken for a 2 with something after it.
+fn read_number(edit input: Scanner) -> Int? fails Mistake {
+  skip_spaces(edit input)
+  from = input.offset()
+  word = read_word(edit input)
+  if word.is_empty() or not word.bytes.all(byte => byte.is_digit()) { return none }
+  if word.to_int() is some(number) and number <= largest_number { return number }
+  fail Mistake { problem: :too_large(largest_number), source: since(from, input) }
+}
+
+// Besides letters and digits, a word can have the signs in names such as bd:3, f#4 and c'maj.
+fn read_word(edit input: Scanner) -> Text {
+  input.eat_chars_while(c => is_alphanumeric(c) or c is ':' | '#' | '.' | '-' | '_' | '\'')
+}
+
+fn is_alphanumeric(c: Char) -> Bool { unicode.is_word_char(c) and c != '_' }
+
+// Chat programs slip unusual spaces into what's pasted from them, so any space will do.
+fn skip_spaces(edit input: Scanner) {
+  _ = input.eat_chars_while(c => unicode.trim("{c}").is_empty())
+}
+
+fn unexpected(input: Scanner) -> Mistake {
+  source = next_char(input)
+  sign = source.text_in(input.text)
+  problem: Problem = match sign {
+    "]" | ">" | ")" => :unopened(sign)
+    "*" | "(" => :nothing_to_change(sign)
+    else => :unknown(sign)
+  }
+
+  Mistake { problem, source }
+}
+
+fn since(from: Size, input: Scanner) -> Source { Source { from, to: input.offset() } }
+
+fn next_char(input: Scanner) -> Source {
+  var ahead = copy input
+  _ = ahead.next()
+  since(input.offset(), ahead)
+}

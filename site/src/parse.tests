@@ -1,0 +1,102 @@
+// Spells a tree out with a word for each kind of node.
+fn outline(node: Node) -> Text {
+  inner = node.children().map(outline).join(" ")
+  match node.shape {
+    :sound(name) => name
+    :rest => "rest"
+    :sequence(_) => "sequence({inner})"
+    :layers(_) => "layers({inner})"
+    :alternation(_) => "alternation({inner})"
+    :repeat(_, times) => "repeat({inner} {times})"
+    :spread(_, slots) => "spread({inner} {slots.map(s => if s { "x" } else { "." }).join("")})"
+  }
+}
+
+fn outline_of(text: Str) -> Text { outline(parse(text)) }
+
+// Gives the text with the mistake marked, and then what's said about it.
+fn complaint(text: Str) -> Text {
+  _ = parse(text) catch mistake {
+    Source { from, to } = mistake.source
+    return "{text[..from]}«{text[from..to]}»{text[to..]} {mistake.problem.message()}"
+  }
+
+  "none"
+}
+
+fn sources(node: Node, text: Str) -> List<Text> {
+  [Text(node.source.text_in(text))] + node.children().flat_map(child => sources(child, text))
+}
+
+test "each sign of the notation is read" {
+  expect outline_of("bd") == "bd"
+  expect outline_of("bd ~ sn") == "sequence(bd rest sn)"
+  expect outline_of("a [b c]") == "sequence(a sequence(b c))"
+  expect outline_of("<a <b c>>") == "alternation(a alternation(b c))"
+  expect outline_of("a b, c") == "layers(sequence(a b) c)"
+  expect outline_of("<a b, c d>") == "layers(alternation(a b) alternation(c d))"
+  expect outline_of("[a b]*2 c") == "sequence(repeat(sequence(a b) 2) c)"
+  expect outline_of("a(3,8)*2") == "repeat(spread(a x..x..x.) 2)"
+  expect outline_of("a(3,8,2)") == "spread(a .x..x.x.)"
+}
+
+test "a bracket round one step is kept" {
+  expect outline_of("<[a b]>") == "alternation(sequence(a b))"
+  expect outline_of("[<a b>]") == "sequence(alternation(a b))"
+  expect outline_of("[a*2]") == "sequence(repeat(a 2))"
+}
+
+test "spacing is free, and names can be in any alphabet" {
+  expect outline_of(" [ a\u{a0}b ][c\td]\n") == "sequence(sequence(a b) sequence(c d))"
+  expect outline_of("a * 2 b ( 1 , 2 )") == "sequence(repeat(a 2) spread(b x.))"
+  expect outline_of("bd:3 f#4 808 größe") == "sequence(bd:3 f#4 808 größe)"
+}
+
+test "each node knows its own text" {
+  text = " ü [a b, c]*2 "
+  expect sources(parse(text), text)
+    == ["ü [a b, c]*2", "ü", "[a b, c]*2", "[a b, c]", "a b", "a", "b", "c"]
+}
+
+test "a mistake in the brackets is pointed at" {
+  expect complaint("a [b c") == "a «[»b c This [ is never closed. It needs a ]."
+  expect complaint("a <") == "a «<» This < is never closed. It needs a >."
+  expect complaint("[a <b c]") == "[a «<»b c] This < is never closed. It needs a >."
+  expect complaint("a b] c") == "a b«]» c This ] doesn’t close anything that’s open."
+  expect complaint("a []") == "a [«]» A step is missing here. For silence, write ~."
+  expect complaint("a,") == "a,«» A step is missing here. For silence, write ~."
+}
+
+test "a mistake in a number is pointed at" {
+  for suffix in ["*", "*0", "*2.5", "*-1", "*2b"] {
+    expect complaint("a{suffix}")
+      == "a«{suffix}» A star needs a whole number from 1 up, as in hh*4."
+  }
+
+  for suffix in ["(", "(3)", "(3,8", "(0,0)", "(3,x", "(1,2,3,4)"] {
+    expect complaint("a{suffix}").starts_with("a«{suffix}» A spread needs whole numbers")
+  }
+
+  expect complaint("a(9,8)") == "a«(9,8)» 9 hits don’t fit in 8 slots."
+  expect complaint("*2") == "«*»2 This * needs a sound or a bracket before it."
+  expect complaint("a*2000") == "none"
+  expect complaint("a*2001") == "a*«2001» This number is too large to draw. The most is 2,000."
+  expect complaint("a*{"9".repeat(30)}").ends_with("The most is 2,000.")
+}
+
+test "signs from other notations are refused, and never taken for sounds" {
+  for sign in ["/", "!", "@", "?", "_", ".", "-", "|", "\{", "🥁"] {
+    expect complaint("a {sign} b") == "a «{sign}» b {sign} isn’t part of this notation."
+  }
+
+  expect complaint(`s "bd"`) == `s «"»bd" Paste only what’s between the quotes.`
+}
+
+expect parse(" \n") fails Mistake { problem: :blank, .. }
+expect parse("[".repeat(500) + "a") fails Mistake { problem: :too_deep, .. }
+
+test "any jumble of signs is either read or refused" (picks: List<u8>) {
+  signs = ["a", "ü", "~", " ", "[", "]", "<", ">", ",", "*", "(", ")", "2", "0", "(2,3)"]
+  text = picks.map(pick => Text(signs[Int(pick) % signs.size])).join("")
+  expect not complaint(text).is_empty()
+}
