@@ -31,3 +31,13 @@ pub fn Node.children(self) -> List<Node> {
     :repeat(node, _) | :spread(node, _) => [node]
   }
 }
+
+// How many equal steps the node divides its span into.
+pub fn Node.step_count(self) -> Times {
+  match @shape {
+    :sequence(steps) => steps.size
+    :repeat(_, times) => times
+    :spread(_, slots) => slots.size
+    else => 1
+  }
+}

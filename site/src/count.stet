@@ -1,0 +1,60 @@
+// Counts of cycles. A short pattern can take more cycles to repeat than an Int holds, so a count
+// can be of any size.
+import big { Nat }
+
+pub type Count { number: Nat }
+
+pub spec fn Count.value(self) -> Int {
+  claim result >= 0
+
+  @number.value()
+}
+
+pub fn Count.new(small: Int) -> Count {
+  require small >= 0
+  claim result.value() == small
+
+  Count { number: Nat.from_u64(u64(small)) }
+}
+
+pub fn Count.plus(self, small: Int) -> Count {
+  require small >= 0
+  claim result.value() == @value() + small
+
+  Count { number: @number.add(Count(small).number) }
+}
+
+pub fn Count.times(self, small: Int) -> Count {
+  require small >= 0
+  claim result.value() == @value() * small
+
+  Count { number: @number.mul(Count(small).number) }
+}
+
+// Returns the quotient and the remainder.
+pub fn Count.divided_by(self, small: Int) -> (Count, Int) {
+  require small > 0
+  claim result.0.value() == @value() / small and result.1 == @value() % small
+
+  (quotient, remainder) = @divided_by_count(Count(small))
+  (quotient, remainder.to_int() else panic("a remainder is less than its divisor"))
+}
+
+pub fn Count.divided_by_count(self, divisor: Count) -> (Count, Count) {
+  claim divisor.value() > 0
+  claim result.0.value() == @value() / divisor.value()
+  claim result.1.value() == @value() % divisor.value()
+
+  division = @number.div_rem(divisor.number) else panic("division by zero")
+  (Count { number: division.quotient }, Count { number: division.remainder })
+}
+
+pub fn Count.to_int(self) -> Int? {
+  claim if result is some(small) { small == @value() } else { @value() > Int.max_value() }
+
+  Int.of(try @number.to_u64())
+}
+
+expect Count(7).times(3).plus(2).divided_by(5) == (Count(4), 3)
+expect Count(Int.max_value()).plus(1).to_int() is none
+expect Count(Int.max_value()).times(6).plus(5).divided_by(6) == (Count(Int.max_value()), 5)

@@ -1,0 +1,73 @@
+// Works out what a pattern plays in a cycle.
+import ./count { Count }
+import ./meaning { Event, events, first_steps, one_step }
+import ./node { Node, Source }
+import ./span { Span, whole_cycle }
+
+// A sound, or a rest if it has no name. Its source is the word that it came from, or the spread
+// if it's one of that's empty slots.
+pub data Piece { name: Text?, source: Source, span: Span }
+
+pub spec fn Piece.event(self) -> Event {
+  Event { name: @name, source: @source, index: @span.index, parts: @span.parts }
+}
+
+pub spec fn events_of(pieces: [Piece]) -> [Event] { pieces.map(piece => piece.event()) }
+
+// Cycles are counted from 0. Any of them can be unfolded without those before it.
+pub fn unfold(root: Node, cycle: Count) -> List<Piece> {
+  claim events_of(result) == events(root, cycle.value(), 0, 1)
+
+  play(root, cycle, whole_cycle)
+}
+
+fn play(node: Node, turn: Count, span: Span) -> List<Piece> {
+  claim events_of(result) == events(node, turn.value(), span.index, span.parts)
+
+  match node.shape {
+    :sound(name) => [Piece { name, source: node.source, span }]
+    :rest => [Piece { name: none, source: node.source, span }]
+    :layers(layers) => play_together(layers, turn, span)
+    :alternation(choices) => {
+      (times_chosen, chosen) = turn.divided_by(choices.size)
+      play(choices[chosen], times_chosen, span)
+    }
+    else => play_in_order(node, turn, span)
+  }
+}
+
+fn play_together(layers: [Node], turn: Count, span: Span) -> List<Piece> {
+  claim events_of(result)
+    == layers.flat_map(layer => events(layer, turn.value(), span.index, span.parts))
+
+  var pieces = List<Piece>()
+  for layer in layers { pieces.append(play(layer, turn, span)) }
+  pieces
+}
+
+fn play_in_order(node: Node, turn: Count, span: Span) -> List<Piece> {
+  claim events_of(result)
+    == first_steps(node, turn.value(), span.index, span.parts, node.step_count())
+
+  count = node.step_count()
+  var pieces = List<Piece>()
+  for position in 0..count {
+    invariant events_of(pieces) == first_steps(node, turn.value(), span.index, span.parts, position)
+
+    pieces.append(play_step(node, turn, position, span.step(position, count)))
+  }
+
+  pieces
+}
+
+fn play_step(node: Node, turn: Count, position: Int, span: Span) -> List<Piece> {
+  require 0 <= position < node.step_count()
+  claim events_of(result) == one_step(node, turn.value(), position, span.index, span.parts)
+
+  match node.shape {
+    :sequence(steps) => play(steps[position], turn, span)
+    :repeat(repeated, times) => play(repeated, turn.times(times).plus(position), span)
+    :spread(hit, slots) if slots[position] => play(hit, turn, span)
+    else => [Piece { name: none, source: node.source, span }]
+  }
+}

@@ -1,0 +1,57 @@
+import ./parse { parse }
+import ./sketch { Note, Sketch, ticks_in_a_cycle }
+
+// Gives each piece as its name, its start and its length.
+fn timed(text: Str) -> List<Text> {
+  unfold(parse(text), Count(0))
+    .map(piece => "{piece.name else "~"} {piece.span.start()} {piece.span.length()}")
+}
+
+// Gives the names in each of the first cycles, with a bar between the cycles.
+fn names(text: Str, cycles: Int) -> Text {
+  root = parse(text)
+  List
+    .filled_by(cycles, cycle => unfold(root, Count(cycle)).map(p => p.name else "~").join(" "))
+    .join(" | ")
+}
+
+test "steps and rests share their parent evenly" {
+  expect timed("a ~ b") == ["a 0 1/3", "~ 1/3 1/3", "b 2/3 1/3"]
+  expect timed("a [b [c ~ d]]")
+    == ["a 0 1/2", "b 1/2 1/4", "c 3/4 1/12", "~ 5/6 1/12", "d 11/12 1/12"]
+  expect timed("a*3 b") == ["a 0 1/6", "a 1/6 1/6", "a 1/3 1/6", "b 1/2 1/2"]
+  expect timed("a b(2,3)") == ["a 0 1/2", "b 1/2 1/6", "b 2/3 1/6", "~ 5/6 1/6"]
+}
+
+test "each layer has the whole of its parent" {
+  expect timed("a [b c, d]") == ["a 0 1/2", "b 1/2 1/4", "c 3/4 1/4", "d 1/2 1/2"]
+}
+
+test "a nested alternation advances only when it's chosen" {
+  expect names("<a <b c>>", 5) == "a | b | a | c | a"
+  expect names("<a [x <b c>]>", 4) == "a | x b | a | x c"
+  expect names("<a <b <c d>>>", 8) == "a | b | a | c | a | b | a | d"
+}
+
+test "an alternation advances at each repeat of a star, but not at each hit of a spread" {
+  expect names("<a b c>*2", 3) == "a b | c a | b c"
+  expect names("<a b>(2,3)", 2) == "a a ~ | b b ~"
+}
+
+test "a cycle that's too far off for an Int is still exact" {
+  far = Count(Int.max_value()).times(3)
+  expect unfold(parse("<a b c>"), far.plus(2))[0].name == "c"
+}
+
+test "unfolding agrees with a model that plays the cycles in order" (seed: u64) {
+  var model = Sketch(seed)
+  root = parse(model.written())
+  for cycle in 0..24 {
+    notes = unfold(root, Count(cycle)).map(piece => {
+      length = ticks_in_a_cycle / piece.span.parts
+      Note { word: piece.name else "~", start: piece.span.index * length, length }
+    })
+
+    expect notes == model.play_next_cycle()
+  }
+}
