@@ -16,6 +16,9 @@ pub type Problem =
   | unknown(sign: Text)
   | too_large(most: Int)
   | too_deep
+  | too_long
+  | too_busy(most: Int)
+  | too_fine
 
 pub fn Problem.message(self) -> Text {
   match self {
@@ -32,5 +35,8 @@ pub fn Problem.message(self) -> Text {
     :unknown(sign) => "{sign} isn’t part of this notation."
     :too_large(most) => "This number is too large to draw. The most is {most.with_commas()}."
     :too_deep => "This is nested too deeply to unfold."
+    :too_long => "This is too long to unfold."
+    :too_busy(most) => "This could put more than {most.with_commas()} steps in one cycle."
+    :too_fine => "This makes steps that are shorter than a billionth of a cycle."
   }
 }

@@ -1,0 +1,47 @@
+// A pattern that has been read, and found small enough to unfold.
+import ./fraction { most_parts }
+import ./mistake { Mistake }
+import ./node { Node, Source }
+import ./parse { parse }
+import ./spread { hit_count }
+
+pub const longest_text = 4_000
+pub const most_pieces_in_a_cycle = 2_000
+
+// No cycle has more than `most_pieces` sounds and rests, though it may be that none has so many.
+pub type Pattern { pub readonly text: Text, pub readonly root: Node, pub readonly most_pieces: Int }
+
+pub fn Pattern.new(text: Str) -> Pattern fails Mistake {
+  whole = Source { from: 0, to: text.size }
+  if text.size > longest_text { fail Mistake { problem: :too_long, source: whole } }
+
+  root = parse(text)
+  extent = measure(root) catch TooDeep(_) { fail Mistake { problem: :too_deep, source: whole } }
+  Pattern { text, root, most_pieces: extent.pieces }
+}
+
+// The most pieces that a node can play in one turn, and the most parts that it can divide into.
+data Extent { pieces: Int, parts: Int }
+
+// Fails at the innermost node that's too much, so a number here never gets near to overflowing.
+fn measure(node: Node) -> Extent fails Mistake | TooDeep {
+  max_depth 100
+
+  inner = node.children().map(measure)
+  total = inner.sum(extent => extent.pieces)
+  pieces = match node.shape {
+    :sound(_) | :rest => 1
+    :sequence(_) | :layers(_) => total
+    :alternation(_) => inner.map(extent => extent.pieces).max() else 0
+    :repeat(_, times) => total * times
+    :spread(_, slots) => total * hit_count(slots) + slots.size - hit_count(slots)
+  }
+
+  parts = node.step_count() * (inner.map(extent => extent.parts).max() else 1)
+  if pieces > most_pieces_in_a_cycle {
+    fail Mistake { problem: :too_busy(most_pieces_in_a_cycle), source: node.source }
+  }
+
+  if parts > most_parts { fail Mistake { problem: :too_fine, source: node.source } }
+  Extent { pieces, parts }
+}

@@ -1,0 +1,34 @@
+import ./count { Count }
+import ./sketch { Sketch }
+import ./unfold { unfold }
+
+// Halves the last step again and again.
+fn halved(times: Int) -> Text { "[a ".repeat(times) + "b" + "]".repeat(times) }
+
+test "a cycle can have 2,000 steps, counting rests and layers" {
+  expect Pattern("[a ~]*1000").most_pieces == 2_000
+  expect Pattern("<a*2000 b*2000>").most_pieces == 2_000
+  expect Pattern("[a b](3,8)").most_pieces == 11
+  expect Pattern("[a ~]*1000, b") fails Mistake { problem: :too_busy(2_000), .. }
+  expect Pattern("x a*2000*2000*2000*2000*2000*2000*2000") fails Mistake {
+    source: Source { from: 2, to: 13 },
+    ..,
+  }
+}
+
+test "steps are exact down to a billionth of a cycle, and refused below that" {
+  finest = unfold(Pattern("a(1,1000)(1,1000)(1,1,0)").root, Count(0))[0]
+  expect "{finest.span.length()}" == "1/1000000"
+  expect "{unfold(Pattern(halved(29)).root, Count(0))[29].span.start()}" == "536870911/536870912"
+  expect Pattern(halved(30)) fails Mistake { problem: :too_fine, .. }
+}
+
+test "text that's very long or very deep is refused" {
+  expect Pattern("a".repeat(4_001)) fails Mistake { problem: :too_long, .. }
+  expect Pattern("a" + "*1".repeat(1_900)) fails Mistake { problem: :too_deep, .. }
+}
+
+test "no cycle has more pieces than its pattern says" (seed: u64, cycle: u16) {
+  pattern = Pattern(Sketch(seed).written())
+  expect unfold(pattern.root, Count(cycle)).size <= pattern.most_pieces
+}
