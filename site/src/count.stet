@@ -49,6 +49,31 @@ pub fn Count.divided_by_count(self, divisor: Count) -> (Count, Count) {
   (Count { number: division.quotient }, Count { number: division.remainder })
 }
 
+pub fn Count.is_zero(self) -> Bool {
+  claim result == (@value() == 0)
+
+  @number.is_zero()
+}
+
+// The least count that both of these divide. It's only proved that they both do.
+pub fn Count.common_multiple(self, other: Count) -> Count {
+  claim if @value() > 0 and other.value() > 0 {
+    result.value() > 0 and result.value() % @value() == 0 and result.value() % other.value() == 0
+  }
+
+  (factor, _) = other.divided_by_count(common_divisor(self, other))
+  Count { number: @number.mul(factor.number) }
+}
+
+// Euclid's algorithm. A Nat has a gcd of its own, but nothing is proved about that one.
+fn common_divisor(a: Count, b: Count) -> Count {
+  claim if a.value() > 0 {
+    result.value() > 0 and a.value() % result.value() == 0 and b.value() % result.value() == 0
+  }
+
+  if b.is_zero() { a } else { common_divisor(b, a.divided_by_count(b).1) }
+}
+
 pub fn Count.to_int(self) -> Int? {
   claim if result is some(small) { small == @value() } else { @value() > Int.max_value() }
 
@@ -58,3 +83,4 @@ pub fn Count.to_int(self) -> Int? {
 expect Count(7).times(3).plus(2).divided_by(5) == (Count(4), 3)
 expect Count(Int.max_value()).plus(1).to_int() is none
 expect Count(Int.max_value()).times(6).plus(5).divided_by(6) == (Count(Int.max_value()), 5)
+expect Count(12).common_multiple(Count(18)) == Count(36)
