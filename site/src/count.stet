@@ -74,6 +74,25 @@ fn common_divisor(a: Count, b: Count) -> Count {
   if b.is_zero() { a } else { common_divisor(b, a.divided_by_count(b).1) }
 }
 
+// The primes that multiply to this count, smallest first. It takes as many steps as the largest,
+// which for a period is at most the number of choices in an alternation.
+pub fn Count.prime_factors(self) -> List<Int> {
+  require not @is_zero()
+
+  var factors = List<Int>(), rest = copy self, divisor = 2
+  while rest != Count(1) {
+    (quotient, remainder) = rest.divided_by(divisor)
+    if remainder == 0 {
+      factors.push(divisor)
+      rest = quotient
+    } else {
+      divisor += 1
+    }
+  }
+
+  factors
+}
+
 pub fn Count.to_int(self) -> Int? {
   claim if result is some(small) { small == @value() } else { @value() > Int.max_value() }
 
@@ -84,3 +103,4 @@ expect Count(7).times(3).plus(2).divided_by(5) == (Count(4), 3)
 expect Count(Int.max_value()).plus(1).to_int() is none
 expect Count(Int.max_value()).times(6).plus(5).divided_by(6) == (Count(Int.max_value()), 5)
 expect Count(12).common_multiple(Count(18)) == Count(36)
+expect Count(360).prime_factors() == [2, 2, 2, 3, 3, 5]

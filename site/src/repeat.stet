@@ -1,0 +1,122 @@
+// The repeat length that the page states.
+//
+// The brackets' period always brings the same sounds back, but they may come back sooner, as in
+// <a b a b>. So this tries dividing the period by each of its primes, and listens for a difference.
+import ./count { Count }
+import ./meaning { Event, events }
+import ./node { Node }
+import ./pattern { Pattern }
+import ./period { comes_round, period, plays_again }
+import ./span { Span }
+import ./unfold { events_of, unfold }
+
+part proofs/repeat
+
+// The search runs at each keystroke, so it stops after about this many pieces, or this many cycles.
+const most_pieces_compared = 16_000
+const most_cycles_compared = 500
+
+// `is_shortest` is false if the search had to stop before it had ruled out every shorter length.
+pub data Repeat { length: Count, is_shortest: Bool }
+
+// All that a listener can tell about a hit.
+spec data Beat { name: Text?, index: Int, parts: Int }
+
+spec fn beats_in(played: [Event]) -> [Beat] {
+  played
+    .filter(event => event.name is not none)
+    .map(event => Beat { name: event.name, index: event.index, parts: event.parts })
+}
+
+spec fn beats(root: Node, cycle: Int) -> [Beat] {
+  require cycle >= 0
+
+  beats_in(events(root, cycle, 0, 1))
+}
+
+// The two cycles have the same sounds, with the same starts and lengths, as many times each.
+spec fn sound_alike(root: Node, cycle: Int, other: Int) -> Bool {
+  cycle >= 0 and other >= 0 and is_permutation(beats(root, cycle), beats(root, other))
+}
+
+// This stands for any cycle at all, where an Int would only have 64 bits.
+spec data Cycle { number: Int }
+
+spec fn repeats_after(root: Node, length: Int) -> Bool {
+  length > 0 and every cycle: Cycle {
+    if cycle.number >= 0 { sound_alike(root, cycle.number, cycle.number + length) }
+  }
+}
+
+pub fn find_repeat(pattern: Pattern) -> Repeat {
+  claim repeats_after(pattern.root, result.length.value())
+
+  full = period(pattern.root)
+  proof period_repeats(pattern.root, full.value())
+  var length = copy full, is_shortest = true
+  var allowance = min(most_pieces_compared / pattern.most_pieces, most_cycles_compared)
+  for prime in full.prime_factors() {
+    invariant repeats_after(pattern.root, length.value())
+
+    (shorter, _) = length.divided_by(prime)
+    match compare(pattern.root, length, shorter, edit allowance) {
+      :alike => length = shorter
+      :different => {}
+      :gave_up => is_shortest = false
+    }
+  }
+
+  Repeat { length, is_shortest }
+}
+
+type Verdict = alike | different | gave_up
+
+// Compares each cycle of a known repeat with the one that's `shorter` after it. Each comparison
+// that finds no difference uses up some of the allowance.
+fn compare(root: Node, known: Count, shorter: Count, edit allowance: Int) -> Verdict {
+  require not shorter.is_zero()
+  proved require repeats_after(root, known.value())
+  claim if result == :alike { repeats_after(root, shorter.value()) }
+
+  var cycle = 0
+  while known.to_int() != some(cycle) {
+    invariant cycle >= 0
+    invariant every done in 0..cycle { sound_alike(root, done, done + shorter.value()) }
+
+    if not are_alike(root, Count(cycle), shorter.plus(cycle)) { return :different }
+    if allowance <= 0 { return :gave_up }
+    allowance -= 1
+    cycle += 1
+  }
+
+  proof one_lap_is_enough(root, known.value(), shorter.value())
+  :alike
+}
+
+fn are_alike(root: Node, cycle: Count, other: Count) -> Bool {
+  claim if result { sound_alike(root, cycle.value(), other.value()) }
+
+  heard(root, cycle) == heard(root, other)
+}
+
+data Heard { name: Text?, span: Span }
+
+spec fn Heard.beat(self) -> Beat { Beat { name: @name, index: @span.index, parts: @span.parts } }
+
+// These are sorted, so that it doesn't matter which layer plays what.
+fn heard(root: Node, cycle: Count) -> List<Heard> {
+  claim is_permutation(result.map(hit => hit.beat()), beats(root, cycle.value()))
+
+  pieces = unfold(root, cycle)
+  var hits = List<Heard>()
+  for done, piece in pieces {
+    invariant hits.map(hit => hit.beat()) == beats_in(events_of(pieces[..done]))
+
+    if piece.name is not none { hits.push(Heard { name: piece.name, span: piece.span }) }
+  }
+
+  spec unsorted = hits
+  hits.sort_by(hit => (hit.span.parts, hit.span.index, hit.name else ""))
+  proof permutation_map(hits, unsorted, hit => hit.beat())
+  hits
+}

@@ -1,0 +1,56 @@
+import ./sketch { Note, Sketch }
+
+fn stated(text: Str) -> (Int?, Bool) {
+  repeat = find_repeat(Pattern(text))
+  (repeat.length.to_int(), repeat.is_shortest)
+}
+
+// An alternation of this many different sounds.
+fn wheel(size: Int) -> Text { "<{List.filled_by(size, i => "n{i}").join(" ")}>" }
+
+test "the length is the period when every choice sounds different" {
+  expect stated("a b") == (1, true)
+  expect stated("<a b> <c d e>") == (6, true)
+  expect stated("<a <b c>>") == (4, true)
+}
+
+test "the length is shorter when the sounds come back before the brackets do" {
+  expect stated("<a b a b>") == (2, true)
+  expect stated("<a a> <b c d>") == (3, true)
+  expect stated("<a*2 [a a]>") == (1, true)
+  expect stated("<a b>, <b a>") == (1, true)
+  expect stated("<~ [~ ~]>") == (1, true)
+  expect stated("<a b>(0,4)") == (1, true)
+}
+
+test "a different length, or a doubled sound, is a difference" {
+  expect stated("<a [a ~]>") == (2, true)
+  expect stated("<a [a, a]>") == (2, true)
+}
+
+test "a length that's far too long to draw can still be the shortest" {
+  text = [2, 3, 5, 7, 11, 13, 17, 19].map(wheel).join(" ")
+  expect stated(text) == (9_699_690, true)
+}
+
+test "a difference that comes too late to find is never taken for a repeat" {
+  late = "<a ".repeat(20) + "b" + ">".repeat(20)
+  expect stated(late) == (1_048_576, false)
+}
+
+fn audible(notes: [Note]) -> List<Note> {
+  notes.filter(note => note.word != "~").sorted_by(note => (note.start, note.length, note.word[..]))
+}
+
+test "the model hears a repeat at the stated length, and at no shorter one" (seed: u64) {
+  var model = Sketch(seed)
+  repeat = find_repeat(Pattern(model.written()))
+  length = repeat.length.to_int() else panic("a sketch is small")
+  var cycles = List<List<Note>>()
+  for _ in 0..3 * length { cycles.push(audible(model.play_next_cycle())) }
+
+  expect cycles[length..] == cycles[..2 * length]
+  if repeat.is_shortest {
+    for shift in 1..length { expect cycles[shift..] != cycles[..cycles.size - shift] }
+  }
+}
