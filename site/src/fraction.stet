@@ -1,4 +1,5 @@
 // Exact fractions of a cycle.
+part proofs/fraction
 
 // No step is shorter than a billionth of a cycle, which lets two fractions be cross-multiplied
 // in an Int.
@@ -9,6 +10,11 @@ pub type Parts = Int where 1 <= it <= most_parts
 // A number from 0 to 1, in lowest terms.
 pub type Fraction { pub readonly numerator: Int, pub readonly denominator: Parts }
   where 0 <= numerator <= denominator
+  claim is_reduced(@numerator, @denominator)
+
+spec fn is_reduced(a: Int, b: Int) -> Bool {
+  every divisor in 2..=most_parts { a % divisor != 0 or b % divisor != 0 }
+}
 
 pub fn Fraction.new(numerator: Int, denominator: Parts) -> Fraction {
   require 0 <= numerator <= denominator
@@ -17,7 +23,22 @@ pub fn Fraction.new(numerator: Int, denominator: Parts) -> Fraction {
   claim result.numerator * denominator == numerator * result.denominator
 
   common = numerator.gcd(denominator)
+  prove every divisor in 2..=most_parts {
+    numerator / common % divisor != 0 or denominator / common % divisor != 0
+  } by {
+    no_larger_divisor(numerator, denominator, divisor)
+  }
+
   Fraction { numerator: numerator / common, denominator: denominator / common }
+}
+
+// Two fractions are `==` exactly when they're the same number, so one can be a Map's key.
+pub proof fn has_one_spelling(a: Fraction, b: Fraction) {
+  claim (a == b) == (a.numerator * b.denominator == b.numerator * a.denominator)
+
+  if a.numerator * b.denominator == b.numerator * a.denominator {
+    reduced_pairs_match(a.numerator, a.denominator, b.numerator, b.denominator)
+  }
 }
 
 pub fn Fraction.is_less_than(self, other: Fraction) -> Bool {

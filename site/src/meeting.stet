@@ -1,0 +1,37 @@
+// Where layers coincide. Two hits can only start together if they're in different layers.
+import ./fraction { Fraction, has_one_spelling }
+import ./unfold { Piece }
+
+spec fn hits_at(pieces: [Piece], instant: Fraction) -> [Piece] {
+  pieces.filter(piece => piece.name is not none and starts_at(piece, instant))
+}
+
+spec fn starts_at(piece: Piece, instant: Fraction) -> Bool {
+  piece.span.index * instant.denominator == instant.numerator * piece.span.parts
+}
+
+// Returns each instant at which two or more hits start, with those hits.
+pub fn meetings(pieces: [Piece]) -> Map<Fraction, List<Piece>> {
+  claim every instant: Fraction {
+    hits = hits_at(pieces, instant)
+    if result.get(instant) is some(met) { met == hits and hits.size >= 2 } else { hits.size < 2 }
+  }
+
+  var by_start = Map<Fraction, List<Piece>>()
+  for done, piece in pieces {
+    invariant every instant: Fraction {
+      (by_start.get(instant) else []) == hits_at(pieces[..done], instant)
+    }
+
+    if piece.name is none { continue }
+    start = piece.span.start()
+    prove every instant: Fraction { starts_at(piece, instant) == (start == instant) } by {
+      has_one_spelling(start, instant)
+    }
+
+    by_start.get_or_insert(start, []).push(piece)
+  }
+
+  by_start.retain((_, hits) => hits.size >= 2)
+  by_start
+}

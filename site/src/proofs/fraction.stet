@@ -1,0 +1,40 @@
+// The number theory behind fraction.stet's claims.
+part of fraction
+
+proof fn no_larger_divisor(a: Int, b: Int, divisor: Int) {
+  require 0 <= a <= b, 1 <= b <= most_parts, 2 <= divisor <= most_parts
+
+  spec common = a.gcd(b)
+  claim a / common % divisor != 0 or b / common % divisor != 0
+
+  if a / common % divisor == 0 and b / common % divisor == 0 {
+    division_is_unique(a, common * divisor, a / common / divisor, 0)
+    division_is_unique(b, common * divisor, b / common / divisor, 0)
+    prove common % (common * divisor) == 0
+  }
+}
+
+// This follows Euclid's algorithm on both fractions at once.
+proof fn reduced_pairs_match(a: Int, b: Int, c: Int, d: Int) {
+  require 0 <= a <= most_parts, 1 <= b <= most_parts, 0 <= c <= most_parts, 1 <= d <= most_parts
+  require is_reduced(a, b), is_reduced(c, d), a * d == c * b
+  claim a == c and b == d
+  decreases a + b
+
+  if a == 0 {
+    prove b % b == 0 and a % b == 0 and d % d == 0 and c % d == 0
+  } else if a >= b {
+    stays_reduced(a, b)
+    stays_reduced(c, d)
+    reduced_pairs_match(a - b, b, c - d, d)
+  } else {
+    stays_reduced(b, a)
+    stays_reduced(d, c)
+    reduced_pairs_match(a, b - a, c, d - c)
+  }
+}
+
+proof fn stays_reduced(larger: Int, smaller: Int) {
+  require 0 <= smaller <= larger, is_reduced(larger, smaller) or is_reduced(smaller, larger)
+  claim is_reduced(larger - smaller, smaller) and is_reduced(smaller, larger - smaller)
+}
