@@ -24,6 +24,13 @@ pub fn Count.plus(self, small: Int) -> Count {
   Count { number: @number.add(Count(small).number) }
 }
 
+// This is none if `other` is larger.
+pub fn Count.minus(self, other: Count) -> Count? {
+  Count { number: try @number.checked_sub(other.number) }
+}
+
+pub fn Count.is_less_than(self, other: Count) -> Bool { @number.compare(other.number) < 0 }
+
 pub fn Count.times(self, small: Int) -> Count {
   require small >= 0
   claim result.value() == @value() * small
@@ -99,6 +106,26 @@ pub fn Count.to_int(self) -> Int? {
   Int.of(try @number.to_u64())
 }
 
+pub fn Count.with_commas(self) -> Text {
+  digits = @number.decimal()
+  var text = ""
+  for i, digit in digits.bytes {
+    if i > 0 and (digits.size - i) % 3 == 0 { text.push(',') }
+    text.push_char(Char(digit))
+  }
+
+  text
+}
+
+pub fn Count.with_noun(self, one: Str, several: Str) -> Text {
+  "{@with_commas()} {if self == Count(1) { one } else { several }}"
+}
+
+// People count cycles from 1.
+pub fn Count.ordinal(self) -> Text { @plus(1).with_commas() }
+
+expect Count(999).with_commas() == "999" and Count(999).ordinal() == "1,000"
+expect Count(Int.max_value()).times(10).with_commas() == "92,233,720,368,547,758,070"
 expect Count(7).times(3).plus(2).divided_by(5) == (Count(4), 3)
 expect Count(Int.max_value()).plus(1).to_int() is none
 expect Count(Int.max_value()).times(6).plus(5).divided_by(6) == (Count(Int.max_value()), 5)

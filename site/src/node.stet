@@ -41,3 +41,8 @@ pub fn Node.step_count(self) -> Times {
     else => 1
   }
 }
+
+// Each sound's name, in the order that they're written, with any repeats.
+pub fn Node.names(self) -> List<Text> {
+  if @shape is :sound(name) { [name] } else { @children().flat_map(child => child.names()) }
+}

@@ -1,0 +1,17 @@
+fn ruler_of(text: Str) -> Text { Score(Pattern(text)).ruler().map(mark => "{mark}").join(" ") }
+
+expect ruler_of("a b c") == "0 1/3 2/3 1"
+expect ruler_of("<a b>, c*10") == "0 1/5 2/5 3/5 4/5 1"
+expect ruler_of("a") == "0 1/4 1/2 3/4 1"
+expect ruler_of("a*13") == "0 1"
+
+test "a page stops at the end of the repeat" {
+  score = Score(Pattern("<a b c d> <a b c d e>"))
+  expect score.page(Count(0)).size == 16
+  expect score.page(Count(16)).map(row => row.cycle.ordinal()) == ["17", "18", "19", "20"]
+}
+
+test "a busy pattern has fewer rows on a page, but always one" {
+  expect Score(Pattern("a*400")).rows_per_page() == 4
+  expect Score(Pattern("a*2000")).rows_per_page() == 1
+}
