@@ -1,0 +1,78 @@
+.rows {
+  --lane: clamp(20px, 96px / var(--lanes), 44px);
+  display: grid;
+  grid-template-columns: auto minmax(0, 1fr);
+  gap: 0 0.9rem;
+}
+
+.ruler, .cycle { display: grid; grid-column: 1 / -1; grid-template-columns: subgrid }
+.cycle { padding: 12px 0 10px }
+
+.number { align-self: center; color: var(--faint); font: 600 0.95rem var(--mono); text-align: right }
+.ruler .number { font: 0.75rem var(--font-sans) }
+
+.marks { position: relative; height: 1.4rem; border-bottom: 1px solid var(--line) }
+.marks span {
+  position: absolute;
+  bottom: 0;
+  padding: 0 4px 2px;
+  border-left: 1px solid var(--line-strong);
+  color: var(--faint);
+  font: 0.75rem var(--mono);
+}
+.marks span:last-child { translate: -100%; border-left: 0; border-right: 1px solid var(--line-strong) }
+
+.track { position: relative; height: calc(var(--lanes) * var(--lane)) }
+
+/* A piece has its exact size. The gap between two of them is cut from the face inside. */
+.piece {
+  position: absolute;
+  top: calc(var(--top) * var(--lane));
+  height: calc(var(--height) * var(--lane));
+  min-width: 0;
+  min-height: 0;
+  padding: 0;
+  border: 0;
+  container-type: inline-size;
+  cursor: pointer;
+}
+
+.face {
+  position: absolute;
+  inset: 0 min(2px, 25%) 2px 0;
+  display: flex;
+  align-items: center;
+  gap: 0.5em;
+  overflow: hidden;
+  border-radius: 2px 6px 6px 2px;
+  font: 0.85rem var(--mono);
+  white-space: nowrap;
+}
+
+.hit .face {
+  background: linear-gradient(90deg, oklch(0.82 0.15 var(--hue)), oklch(0.7 0.13 var(--hue)));
+  color: #14120f;
+}
+.rest .face { background: var(--rest) }
+.piece:hover .face { filter: brightness(1.15) }
+
+.face b { margin-left: 7px; overflow: hidden; text-overflow: ellipsis }
+.face small { color: inherit; font-size: 0.72rem; opacity: 0.8 }
+
+@container (width < 76px) { .face small { display: none } }
+@container (width < 44px) { .face b { margin-left: 3px; font-size: 0.7rem; text-overflow: clip } }
+@container (width < 20px) { .face b { display: none } }
+
+/* A line through every lane, under a diamond. */
+.marker { position: absolute; top: -4px; bottom: 2px; width: 2px; translate: -1px; background: var(--ink); pointer-events: none }
+.marker::before {
+  content: "";
+  position: absolute;
+  top: -6px;
+  left: -3px;
+  width: 8px;
+  height: 8px;
+  rotate: 45deg;
+  background: var(--ink);
+  pointer-events: auto;
+}

@@ -1,0 +1,27 @@
+// The pattern that's being looked at.
+import ./count { Count }
+import ./mistake { Mistake }
+import ./pattern { Pattern }
+import ./score { Row, Score }
+
+const first_pattern = "bd [~ bd] <sn [sn <cp rim*3>]> ~ , hh(5,8)"
+
+pub var text: Text = first_pattern
+
+// While the text has a mistake, this stays as it was, so the rows don't flash as someone types.
+pub var score: Score? = Score(Pattern(first_pattern) catch _ { panic("the first pattern is fine") })
+pub var mistake: Mistake? = none
+
+pub live rows: List<Row> = @score?.page(Count(0)) else []
+
+pub fn set_text(new_text: Str) {
+  @text = new_text
+  pattern = Pattern(new_text) catch found {
+    if found.problem == :blank { @score = none }
+    @mistake = if found.problem == :blank { none } else { found }
+    return
+  }
+
+  @score = Score(pattern)
+  @mistake = none
+}
