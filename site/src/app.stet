@@ -1,8 +1,11 @@
 // The page's frame.
 import site
+import ./count { Count }
 import ./editor { Editor }
+import ./pager { Pager }
 import ./rows { Rows }
 import ./session
+import ./summary { Summary }
 
 // The built site works from any folder.
 const config = site.Config { base: "./" }
@@ -15,7 +18,13 @@ view Page() {
     </header>
     <Editor/>
     if session.score is some(score) {
-      <div class="sheet" class.stale={session.mistake is not none}><Rows score={score}/></div>
+      <section class="sheet" class.stale={session.mistake is not none} aria-label="Cycles">
+        <Summary score={score}/>
+        if Count(score.rows_per_page()).is_less_than(score.repeat.length) {
+          <Pager score={score} key={score.pattern.text}/>
+        }
+        <Rows score={score}/>
+      </section>
     } else {
       <p class="nothing">"Type a few sounds with spaces between them, such as bd hh sn hh."</p>
     }

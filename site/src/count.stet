@@ -121,6 +121,13 @@ pub fn Count.with_noun(self, one: Str, several: Str) -> Text {
   "{@with_commas()} {if self == Count(1) { one } else { several }}"
 }
 
+// Reads a number as people write it, which may have commas, dots or spaces between its thousands.
+pub fn Count.read(text: Str) -> Count? {
+  groups = text.trim().replace(".", ",").replace(" ", ",").split(',').list()
+  if groups[1..].any(group => group.size != 3) { return none }
+  Count { number: try Nat.parse_decimal(groups.join("")) }
+}
+
 // People count cycles from 1.
 pub fn Count.ordinal(self) -> Text { @plus(1).with_commas() }
 
@@ -131,3 +138,5 @@ expect Count(Int.max_value()).plus(1).to_int() is none
 expect Count(Int.max_value()).times(6).plus(5).divided_by(6) == (Count(Int.max_value()), 5)
 expect Count(12).common_multiple(Count(18)) == Count(36)
 expect Count(360).prime_factors() == [2, 2, 2, 3, 3, 5]
+expect Count.read(" 9,699,690") == Count(9_699_690) and Count.read("1.000") == Count(1_000)
+expect ["", "1.5", "-1", "two"].all(text => Count.read(text) is none)

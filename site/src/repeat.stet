@@ -17,7 +17,7 @@ const most_pieces_compared = 16_000
 const most_cycles_compared = 500
 
 // `is_shortest` is false if the search had to stop before it had ruled out every shorter length.
-pub data Repeat { length: Count, is_shortest: Bool }
+pub data Repeat { length: Count, is_shortest: Bool, brackets_period: Count }
 
 // All that a listener can tell about a hit.
 spec data Beat { name: Text?, index: Int, parts: Int }
@@ -66,7 +66,7 @@ pub fn find_repeat(pattern: Pattern) -> Repeat {
     }
   }
 
-  Repeat { length, is_shortest }
+  Repeat { length, is_shortest, brackets_period: full }
 }
 
 type Verdict = alike | different | gave_up

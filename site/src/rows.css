@@ -76,3 +76,22 @@
   background: var(--ink);
   pointer-events: auto;
 }
+
+.repeat-line {
+  display: flex;
+  grid-column: 2;
+  align-items: center;
+  gap: 0.5rem;
+  margin: 0.3rem 0 0.2rem;
+  color: var(--accent-color);
+  font-size: 0.85rem;
+  overflow-wrap: anywhere;
+}
+.repeat-line::after { content: ""; flex: 1 0 1rem; border-top: 1px dashed; opacity: 0.45 }
+
+.echo { display: contents }
+.echo .hit .face {
+  background: oklch(0.3 0.04 var(--hue));
+  box-shadow: inset 0 0 0 1px oklch(0.6 0.1 var(--hue));
+  color: oklch(0.88 0.1 var(--hue));
+}

@@ -1,4 +1,6 @@
 // The rows: one for each cycle, with time running from left to right.
+import icons { Icon }
+import ./count { Count }
 import ./fraction { Fraction }
 import ./score { Row, Score }
 import ./session
@@ -13,12 +15,33 @@ pub view Rows(score: Score) {
       </div>
     </div>
     for i, row in session.rows key i { <CycleRow score={score} row={row}/> }
+    <RepeatLine score={score}/>
+    if session.echo is some(row) {
+      <div class="echo"><CycleRow score={score} row={row}/></div>
+    }
   </div>
+}
+
+view RepeatLine(score: Score) {
+  length = score.repeat.length
+  undrawn = length.minus(session.first_cycle.plus(session.rows.size)) else Count(0)
+
+  <p class="repeat-line">
+    <Icon name={icons.repeat}/>
+    <span>
+      if not undrawn.is_zero() {
+        "After {undrawn.with_noun("more cycle", "more cycles")}, cycle "
+      } else {
+        "Cycle "
+      }
+      "{length.ordinal()} sounds the same as cycle 1"
+    </span>
+  </p>
 }
 
 view CycleRow(score: Score, row: Row) {
   <div class="cycle" role="group" aria-label="Cycle {row.cycle.ordinal()}">
-    <span class="number">{row.cycle.ordinal()}</span>
+    <span class="number">{shortened(row.cycle.ordinal())}</span>
     <div class="track">
       for i, piece in row.pieces key i { <Block score={score} row={row} piece={piece}/> }
       for i, instant in row.meetings.keys() key i {
@@ -56,3 +79,8 @@ view Marker(instant: Fraction, hits: [Piece]) {
 }
 
 fn percent(fraction: Fraction) -> F64 { 100.0 * fraction.approximate() }
+
+// A very long number would leave no room for its row, and only its end differs from its neighbors'.
+fn shortened(number: Str) -> Text {
+  if number.size <= 9 { number } else { "…{number[number.size - 7..]}" }
+}

@@ -45,6 +45,14 @@ pub fn Score.rows_per_page(self) -> Int {
   (most_pieces_drawn / @pattern.most_pieces).clamp(1, most_rows)
 }
 
+// The first cycle of the page that has this one on it.
+pub fn Score.page_start(self, cycle: Count) -> Count {
+  cycle.divided_by(@rows_per_page()).0.times(@rows_per_page())
+}
+
+// The cycle in the first time round that sounds like this one.
+pub fn Score.wrapped(self, cycle: Count) -> Count { cycle.divided_by_count(@repeat.length).1 }
+
 // The rows from `first` to the end of its page, or to the end of the repeat if that's sooner.
 pub fn Score.page(self, first: Count) -> List<Row> {
   List

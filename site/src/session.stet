@@ -12,7 +12,14 @@ pub var text: Text = first_pattern
 pub var score: Score? = Score(Pattern(first_pattern) catch _ { panic("the first pattern is fine") })
 pub var mistake: Mistake? = none
 
-pub live rows: List<Row> = @score?.page(Count(0)) else []
+// The cycle at the top of the page of rows that's showing.
+pub var first_cycle = Count(0)
+
+pub live rows: List<Row> = @score?.page(@first_cycle) else []
+
+// The first cycle of the second time round. It's unfolded afresh, and isn't a copy of the first
+// row.
+pub live echo: Row? = @score.map(score => score.row(score.repeat.length))
 
 pub fn set_text(new_text: Str) {
   @text = new_text
@@ -24,4 +31,11 @@ pub fn set_text(new_text: Str) {
 
   @score = Score(pattern)
   @mistake = none
+  @first_cycle = Count(0)
+}
+
+// Turns to the page that has this cycle on it, or the one that it repeats.
+pub fn show_cycle(cycle: Count) {
+  current = @score else return
+  @first_cycle = current.page_start(current.wrapped(cycle))
 }

@@ -1,0 +1,51 @@
+import test_tabs { BrowserTab, css }
+import ./reading { in_cycle, open_with }
+
+with test_tabs
+
+const thirty_five_cycles = "<a b c d e> <t u v w x y z>"
+
+fn go_to(tab: BrowserTab, cycle: Str) {
+  tab.type("Go to cycle", cycle)
+  tab.click("Go")
+}
+
+test "a long repeat is drawn a page at a time" {
+  tab = open_with(thirty_five_cycles)
+  expect tab.is_visible("Cycles 1 to 16") and tab.is_disabled("Earlier cycles")
+  expect tab.texts(css(".repeat-line"))
+    == ["After 19 more cycles, cycle 36 sounds the same as cycle 1"]
+  tab.click("Later cycles")
+  expect tab.texts(in_cycle("17", ".hit b")) == ["b", "v"]
+  tab.click("Later cycles")
+  expect tab.texts(css(".cycle .number")) == ["33", "34", "35", "36"]
+  expect tab.is_disabled("Later cycles")
+  tab.click("Earlier cycles")
+  expect tab.is_visible("Cycles 17 to 32")
+  tab.type("Pattern", "<a b>")
+  expect tab.texts(css(".cycle .number")) == ["1", "2", "3"] and not tab.is_visible("Go")
+}
+
+test "going past the end leads to the cycle that sounds the same" {
+  tab = open_with(thirty_five_cycles)
+  go_to(tab, "1,000")
+  expect tab.is_visible("Cycle 1,000 sounds the same as cycle 20.")
+  expect tab.is_visible("Cycles 17 to 32")
+}
+
+test "something that isn't a cycle's number goes nowhere" {
+  tab = open_with(thirty_five_cycles)
+  for wrong in ["", "0", "-3", "1.5", "soon"] {
+    go_to(tab, "33")
+    expect tab.texts(css(".pager p")) == [""]
+    go_to(tab, wrong)
+    expect tab.is_visible("Give a cycle’s number, from 1 up.") and tab.is_visible("Cycles 33 to 35")
+  }
+}
+
+test "the one different hit in 2 to the power 70 cycles can be reached" {
+  tab = open_with("<a ".repeat(70) + "b" + ">".repeat(70))
+  go_to(tab, "1180591620717411303424")
+  expect tab.texts(in_cycle("1,180,591,620,717,411,303,424", ".hit b")) == ["b"]
+  expect tab.count(css(".hit b", text: "b")) == 1
+}

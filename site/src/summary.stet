@@ -1,0 +1,44 @@
+// When the pattern repeats, and which brackets decide that.
+import ./repeat { Repeat }
+import ./score { Score }
+import ./wheel { wheels }
+
+const most_wheels_listed = 8
+
+pub view Summary(score: Score) {
+  live all_wheels = wheels(score.pattern.root)
+
+  length = score.repeat.length
+
+  <div class="summary">
+    <h2>
+      "Repeats every "
+      <strong>
+        if length.to_int() == 1 { "cycle" } else { "{length.with_commas()} cycles" }
+      </strong>
+    </h2>
+    if caveat(score.repeat) is some(words) { <p class="caveat">{words}</p> }
+    if not @all_wheels.is_empty() {
+      <ul aria-label="How often each alternation comes round">
+        for i, wheel in @all_wheels[..min(@all_wheels.size, most_wheels_listed)] key i {
+          <li>
+            <code>{wheel.source.text_in(score.pattern.text)}</code>
+            " every {wheel.cycles.with_commas()}"
+          </li>
+        }
+        if @all_wheels.size > most_wheels_listed {
+          <li>"and {@all_wheels.size - most_wheels_listed} more"</li>
+        }
+      </ul>
+    }
+  </div>
+}
+
+fn caveat(repeat: Repeat) -> Text? {
+  if not repeat.is_shortest {
+    return "That’s certain, but there are too many cycles to rule out a shorter repeat as well."
+  }
+
+  if repeat.length == repeat.brackets_period { return none }
+  "The brackets take {repeat.brackets_period.with_commas()} cycles to line up, but the sounds are back sooner."
+}

@@ -1,0 +1,27 @@
+import test_tabs { css }
+import ./reading { open_with }
+
+with test_tabs
+
+test "the repeat length is stated, with the alternations that make it" {
+  tab = open_with("<a <b c>> <d e f>")
+  expect tab.texts(css(".summary h2")) == ["Repeats every 12 cycles"]
+  expect tab.texts(css(".summary li")) == ["<a <b c>> every 2", "<b c> every 4", "<d e f> every 3"]
+  expect tab.texts(css(".repeat-line")) == ["Cycle 13 sounds the same as cycle 1"]
+  expect tab.texts(css(".echo .hit b")) == ["a", "d"]
+  expect tab.count(css(".caveat")) == 0
+}
+
+test "the page says when the sounds are back before the brackets" {
+  tab = open_with("<a b>, <b a>")
+  expect tab.texts(css(".summary h2")) == ["Repeats every cycle"]
+  expect tab.has_text(css(".caveat"), "The brackets take 2 cycles to line up")
+  expect tab.texts(css(".echo .hit b")) == ["b", "a"]
+}
+
+test "a length of 2 to the power 70 is given in full, and isn't called the shortest" {
+  tab = open_with("<a ".repeat(70) + "b" + ">".repeat(70))
+  expect tab.texts(css(".summary h2")) == ["Repeats every 1,180,591,620,717,411,303,424 cycles"]
+  expect tab.has_text(css(".caveat"), "too many cycles to rule out a shorter repeat")
+  expect tab.texts(css(".summary li")).last() == "and 62 more"
+}

@@ -1,0 +1,18 @@
+import ./parse { parse }
+import ./period { period }
+import ./sketch { Sketch }
+
+fn listed(text: Str) -> List<Text> {
+  wheels(parse(text)).map(wheel => "{wheel.source.text_in(text)} {wheel.cycles.with_commas()}")
+}
+
+expect listed("a <b> c*3") == []
+expect listed("<a <b c d>>") == ["<a <b c d>> 2", "<b c d> 6"]
+expect listed("<a b c d>*6, <e f>*2") == ["<a b c d> 2", "<e f> 1"]
+
+test "the period is when all the wheels first line up" (seed: u64) {
+  root = parse(Sketch(seed).written())
+  var together = Count(1)
+  for wheel in wheels(root) { together = together.common_multiple(wheel.cycles) }
+  expect together == period(root)
+}
