@@ -28,3 +28,9 @@ body { background: var(--ground); color: var(--ink) }
 
 .stale { opacity: 0.55 }
 .nothing { padding: 4rem 1rem; border: 1px dashed var(--line-strong); border-radius: 12px; color: var(--faint); text-align: center }
+
+.unfolded { display: grid; grid-template-columns: minmax(0, 1fr) 23rem; align-items: start; gap: 1.5rem 2rem }
+
+@media (width < 56rem) {
+  .unfolded { grid-template-columns: minmax(0, 1fr) }
+}

@@ -2,10 +2,12 @@
 import site
 import ./count { Count }
 import ./editor { Editor }
+import ./inspector { Inspector }
 import ./pager { Pager }
 import ./rows { Rows }
 import ./session
 import ./summary { Summary }
+import ./score { Score }
 
 // The built site works from any folder.
 const config = site.Config { base: "./" }
@@ -18,15 +20,22 @@ view Page() {
     </header>
     <Editor/>
     if session.score is some(score) {
-      <section class="sheet" class.stale={session.mistake is not none} aria-label="Cycles">
-        <Summary score={score}/>
-        if Count(score.rows_per_page()).is_less_than(score.repeat.length) {
-          <Pager score={score} key={score.pattern.text}/>
-        }
-        <Rows score={score}/>
-      </section>
+      <Unfolded score={score}/>
     } else {
       <p class="nothing">"Type a few sounds with spaces between them, such as bd hh sn hh."</p>
     }
   </main>
+}
+
+view Unfolded(score: Score) {
+  is_paged = Count(score.rows_per_page()).is_less_than(score.repeat.length)
+
+  <div class="unfolded" class.stale={session.mistake is not none}>
+    <section aria-label="Cycles">
+      <Summary score={score}/>
+      if is_paged { <Pager score={score} key={score.pattern.text}/> }
+      <Rows score={score}/>
+    </section>
+    <Inspector score={score}/>
+  </div>
 }

@@ -6,7 +6,7 @@
 }
 
 .ruler, .cycle { display: grid; grid-column: 1 / -1; grid-template-columns: subgrid }
-.cycle { padding: 12px 0 10px }
+.cycle { padding: 12px 0 }
 
 .number { align-self: center; color: var(--faint); font: 600 0.95rem var(--mono); text-align: right }
 .ruler .number { font: 0.75rem var(--font-sans) }
@@ -94,4 +94,16 @@
   background: oklch(0.3 0.04 var(--hue));
   box-shadow: inset 0 0 0 1px oklch(0.6 0.1 var(--hue));
   color: oklch(0.88 0.1 var(--hue));
+}
+
+.piece[aria-pressed="true"] { z-index: 1; background: none }
+.piece[aria-pressed="true"] .face { outline: 2px solid var(--ink); outline-offset: 1px; box-shadow: 0 0 0 1px var(--ground) }
+
+.nesting {
+  position: absolute;
+  top: calc(100% + 2px + var(--depth) * 3px);
+  min-width: 2px;
+  height: 2px;
+  background: var(--ink);
+  opacity: calc(0.35 + var(--depth) * 0.2);
 }

@@ -2,8 +2,10 @@
 import icons { Icon }
 import ./count { Count }
 import ./fraction { Fraction }
+import ./place { Place }
 import ./score { Row, Score }
 import ./session
+import ./trail { Level }
 import ./unfold { Piece }
 
 pub view Rows(score: Score) {
@@ -43,15 +45,20 @@ view CycleRow(score: Score, row: Row) {
   <div class="cycle" role="group" aria-label="Cycle {row.cycle.ordinal()}">
     <span class="number">{shortened(row.cycle.ordinal())}</span>
     <div class="track">
-      for i, piece in row.pieces key i { <Block score={score} row={row} piece={piece}/> }
+      for index, piece in row.pieces key index {
+        <Block score={score} place={Place { cycle: row.cycle, index }} piece={piece}/>
+      }
       for i, instant in row.meetings.keys() key i {
         <Marker instant={instant} hits={row.meetings.get(instant) else []}/>
+      }
+      if session.explanation is some(explanation) and explanation.cycle == row.cycle {
+        <Nesting levels={explanation.levels}/>
       }
     </div>
   </div>
 }
 
-view Block(score: Score, row: Row, piece: Piece) {
+view Block(score: Score, place: Place, piece: Piece) {
   band = score.lanes.band(piece.source)
   (start, length) = (piece.span.start(), piece.span.length())
 
@@ -59,12 +66,14 @@ view Block(score: Score, row: Row, piece: Piece) {
     class="plain piece"
     class.hit={piece.name is not none}
     class.rest={piece.name is none}
-    aria-label="{piece.name else "Rest"} at {start} for {length} in cycle {row.cycle.ordinal()}"
+    aria-label="{piece.name else "Rest"} at {start} for {length} in cycle {place.cycle.ordinal()}"
+    aria-pressed={session.selected == place}
     style.left="{percent(start)}%"
     style.width="{percent(length)}%"
     style.--top={band.top}
     style.--height={band.height}
     style.--hue={score.hue(piece.name else "") else 0}
+    on.click={session.pick(place)}
   >
     <span class="face">
       if piece.name is some(name) { <b>{name}</b> <small>"{start}"</small> }
@@ -76,6 +85,20 @@ view Marker(instant: Fraction, hits: [Piece]) {
   label = "{hits.filter_map(hit => hit.name).join(" + ")} coincide at {instant}"
 
   <span class="marker" role="img" aria-label={label} style.left="{percent(instant)}%"></span>
+}
+
+// A line under the row for each of the last few divisions, narrowing to the selected piece.
+view Nesting(levels: [Level]) {
+  spans = levels.filter(level => level.node.step_count() > 1).map(level => level.span)
+
+  for depth, span in spans[max(spans.size - 4, 0)..] key depth {
+    <span
+      class="nesting"
+      style.left="{percent(span.start())}%"
+      style.width="{percent(span.length())}%"
+      style.--depth={depth}
+    ></span>
+  }
 }
 
 fn percent(fraction: Fraction) -> F64 { 100.0 * fraction.approximate() }

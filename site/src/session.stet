@@ -1,7 +1,9 @@
 // The pattern that's being looked at.
 import ./count { Count }
+import ./explanation { Explanation }
 import ./mistake { Mistake }
 import ./pattern { Pattern }
+import ./place { Place, featured }
 import ./score { Row, Score }
 
 const first_pattern = "bd [~ bd] <sn [sn <cp rim*3>]> ~ , hh(5,8)"
@@ -21,10 +23,20 @@ pub live rows: List<Row> = @score?.page(@first_cycle) else []
 // row.
 pub live echo: Row? = @score.map(score => score.row(score.repeat.length))
 
+// The piece that someone has clicked. It stays picked when its page is turned.
+pub var picked: Place? = none
+
+pub live selected: Place? = if @picked is not none { @picked } else { featured(@rows) }
+pub live explanation: Explanation? = explain(@score, @selected)
+
+fn explain(current: Score?, place: Place?) -> Explanation? { Explanation(try current, try place) }
+
+pub fn pick(place: Place?) { @picked = place }
+
 pub fn set_text(new_text: Str) {
   @text = new_text
   pattern = Pattern(new_text) catch found {
-    if found.problem == :blank { @score = none }
+    if found.problem == :blank { (@score, @picked) = (none, none) }
     @mistake = if found.problem == :blank { none } else { found }
     return
   }
@@ -32,6 +44,7 @@ pub fn set_text(new_text: Str) {
   @score = Score(pattern)
   @mistake = none
   @first_cycle = Count(0)
+  @picked = none
 }
 
 // Turns to the page that has this cycle on it, or the one that it repeats.

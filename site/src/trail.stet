@@ -65,7 +65,7 @@ pub fn Level.title(self) -> Text {
 
 pub fn Level.effect(self) -> Text {
   match @node.shape {
-    :layers(_) => "alongside the rest"
+    :layers(_) => "all play at once"
     :alternation(_) => "on this bracket’s turn {@turn.ordinal()}"
     else => "{@span.start()} to {@span.end()}"
   }

@@ -12,7 +12,7 @@ fn told(levels: [Level]) -> List<Text> { levels.map(level => "{level.title()}: {
 test "every kind of level is told, from the outside in" {
   levels = trail_of("x, a <b <c d>*3>", 3, 4)
   expect told(levels) == [
-    "Layer 2 of 2: alongside the rest",
+    "Layer 2 of 2: all play at once",
     "Step 2 of 2: 1/2 to 1",
     "Choice 2 of 2: on this bracket’s turn 4",
     "Repeat 3 of 3: 5/6 to 1",

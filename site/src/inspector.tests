@@ -1,0 +1,54 @@
+import test_tabs { css }
+import ./reading { in_cycle, open_with }
+
+with test_tabs
+
+test "clicking a hit gives its times and the divisions that placed it" {
+  tab = open_with("a <b [~ c*3]>, d*12")
+  tab.click("c at 5/6 for 1/12 in cycle 2")
+  expect tab.texts(css(".inspector h2")) == ["c in cycle 2"]
+  expect tab.texts(css(".times dd")) == ["5/6", "1/12", "11/12"]
+  expect tab.texts(css(".ladder strong"))
+    == ["Layer 1 of 2", "Step 2 of 2", "Choice 2 of 2", "Step 2 of 2", "Repeat 2 of 3"]
+  expect tab.texts(css(".ladder code"))
+    == ["a <b [~ c*3]>, d*12", "a <b [~ c*3]>", "<b [~ c*3]>", "[~ c*3]", "c*3"]
+  expect tab.texts(css(".cell.lit")) == ["a <b [~ c*3]>", "<b [~ c*3]>", "[~ c*3]", "c*3", "c"]
+  expect tab.texts(css(".notes li")) == [
+    "Its start is 1/2 + 1/4 + 1/12 = 5/6",
+    "Its length is 1 ÷ 2 ÷ 2 ÷ 3 = 1/12",
+    "It coincides with d",
+  ]
+
+  track = tab.bounding_box(in_cycle("2", ".track"))
+  lines = tab.bounding_boxes(css(".nesting"))
+  expect lines.map(line => (12.0 * (line.x - track.x) / track.width).round()) == [6.0, 9.0, 10.0]
+  expect lines.map(line => (12.0 * line.width / track.width).round()) == [6.0, 3.0, 1.0]
+  expect tab.count(in_cycle("2", ".nesting")) == 3
+}
+
+test "a rest is explained too, and coincides with nothing" {
+  tab = open_with("a(1,2), b*2, c*2")
+  tab.click("Rest at 1/2 for 1/2 in cycle 1")
+  expect tab.texts(css(".ladder strong")) == ["Layer 1 of 3", "Slot 2 of 2, left empty"]
+  expect tab.count(css(".notes li")) == 0
+}
+
+test "the shortest hit is explained until another is picked" {
+  tab = open_with("a [b c]")
+  expect tab.texts(css(".inspector h2")) == ["b in cycle 1"]
+  tab.click("a at 0 for 1/2 in cycle 1")
+  expect tab.texts(css("[aria-pressed=true] b")) == ["a"]
+  tab.click("Close")
+  expect tab.texts(css("[aria-pressed=true] b")) == ["b"]
+}
+
+test "a picked hit outlasts a mistake, but not a new pattern" {
+  tab = open_with("a b c d")
+  tab.click("d at 3/4 for 1/4 in cycle 1")
+  tab.type("Pattern", "[")
+  expect tab.texts(css(".inspector h2")) == ["d in cycle 1"]
+  tab.type("Pattern", "e")
+  expect tab.texts(css(".notes li")) == ["Nothing divides the cycle, so this has all of it."]
+  tab.type("Pattern", "~")
+  expect tab.has_text(css(".inspector"), "These cycles are silent.")
+}

@@ -1,0 +1,47 @@
+// A piece's trail as a ladder of bars. Each bar is a close-up of the lit cell in the one above.
+import ./trail { Level }
+
+// With more cells than this, only the lit one is drawn.
+const most_cells = 32
+
+pub view Ladder(text: Str, levels: [Level]) {
+  <ol class="ladder">
+    for i, level in levels key i {
+      width = 100.0 / F64(level.option_count())
+      left = width * F64(level.position)
+      <li style.--left="{left}%" style.--width="{width}%">
+        <p class="says"><strong>{level.title()}</strong> " " <span>{level.effect()}</span></p>
+        <code>{level.node.source.text_in(text)}</code>
+        <Bar text={text} level={level}/>
+        if i < levels.size - 1 { <div class="funnel"></div> }
+      </li>
+    }
+  </ol>
+}
+
+view Bar(text: Str, level: Level) {
+  <div
+    class="bar"
+    class.options={level.node.shape is :layers(_) | :alternation(_)}
+    aria-hidden="true"
+  >
+    if level.option_count() > most_cells {
+      <span class="cell lit lone"></span>
+    } else {
+      for position in 0..level.option_count() {
+        <span class="cell" class.lit={position == level.position}>
+          {cell_text(text, level, position)}
+        </span>
+      }
+    }
+  </div>
+}
+
+fn cell_text(text: Str, level: Level, position: Int) -> Text {
+  match level.node.shape {
+    :sequence(nodes) | :layers(nodes) | :alternation(nodes) => nodes[position].source.text_in(text)
+    :repeat(repeated, _) => repeated.source.text_in(text)
+    :spread(hit, slots) if slots[position] => hit.source.text_in(text)
+    else => "·"
+  }
+}
