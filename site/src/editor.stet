@@ -1,8 +1,12 @@
-// The field that a pattern is typed or pasted into.
+// The field that a pattern is typed or pasted into. Its own text is invisible, and a colored copy
+// lies exactly beneath it.
+import ./node { Source }
 import ./session
+import ./token { Token, signs_of, tokens }
 
 pub view Editor() {
   <div class="editor" class.wrong={session.mistake is not none}>
+    <ColoredText/>
     <textarea
       id="pattern"
       aria-label="Pattern"
@@ -24,3 +28,32 @@ pub view Editor() {
     }
   </p>
 }
+
+view ColoredText() {
+  // An explanation is about the last good text, so it's left out while this one has a mistake.
+  live explanation = if session.mistake is none { session.explanation } else { none }
+  live signs = signs_of(@explanation?.levels else [])
+  live pointed_at = if session.mistake is none { session.pointed_at } else { none }
+
+  wrong = session.mistake?.source
+
+  <div class="colored" aria-hidden="true">
+    for i, token in tokens(session.text) key i {
+      hue = session.score?.hue(token.text)
+      <span
+        class.sound={hue is not none}
+        class.chosen={@explanation?.piece.source == token.source}
+        class.placing={@signs.any(sign => sign.encloses(token.source))}
+        class.pointed={is_in(token, @pointed_at)}
+        class.faulty={is_in(token, wrong)}
+        style.--hue={hue else 0}
+      >
+        {token.text}
+      </span>
+    }
+    // This marks a mistake at the very end, and gives a last empty line its height.
+    <span class.faulty={wrong?.from == session.text.size}>" "</span>
+  </div>
+}
+
+fn is_in(token: Token, source: Source?) -> Bool { source?.encloses(token.source) else false }

@@ -1,4 +1,5 @@
 // A piece's trail as a ladder of bars. Each bar is a close-up of the lit cell in the one above.
+import ./session
 import ./trail { Level }
 
 // With more cells than this, only the lit one is drawn.
@@ -9,7 +10,12 @@ pub view Ladder(text: Str, levels: [Level]) {
     for i, level in levels key i {
       width = 100.0 / F64(level.option_count())
       left = width * F64(level.position)
-      <li style.--left="{left}%" style.--width="{width}%">
+      <li
+        style.--left="{left}%"
+        style.--width="{width}%"
+        on.pointerenter={session.point_at(level.node.source)}
+        on.pointerleave={session.point_at(none)}
+      >
         <p class="says"><strong>{level.title()}</strong> " " <span>{level.effect()}</span></p>
         <code>{level.node.source.text_in(text)}</code>
         <Bar text={text} level={level}/>

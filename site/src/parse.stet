@@ -161,7 +161,7 @@ fn read_number(edit input: Scanner) -> Int? fails Mistake {
 }
 
 // Besides letters and digits, a word can have the signs in names such as bd:3, f#4 and c'maj.
-fn read_word(edit input: Scanner) -> Text {
+pub fn read_word(edit input: Scanner) -> Text {
   input.eat_chars_while(c => is_alphanumeric(c) or c is ':' | '#' | '.' | '-' | '_' | '\'')
 }
 

@@ -2,6 +2,7 @@
 import ./count { Count }
 import ./explanation { Explanation }
 import ./mistake { Mistake }
+import ./node { Source }
 import ./pattern { Pattern }
 import ./place { Place, featured }
 import ./score { Row, Score }
@@ -33,8 +34,14 @@ fn explain(current: Score?, place: Place?) -> Explanation? { Explanation(try cur
 
 pub fn pick(place: Place?) { @picked = place }
 
+// The part of the text that the pointer is resting on the explanation of.
+pub var pointed_at: Source? = none
+
+pub fn point_at(source: Source?) { @pointed_at = source }
+
 pub fn set_text(new_text: Str) {
   @text = new_text
+  @pointed_at = none
   pattern = Pattern(new_text) catch found {
     if found.problem == :blank { (@score, @picked) = (none, none) }
     @mistake = if found.problem == :blank { none } else { found }

@@ -1,6 +1,7 @@
 // When the pattern repeats, and which brackets decide that.
 import ./repeat { Repeat }
 import ./score { Score }
+import ./session
 import ./wheel { wheels }
 
 const most_wheels_listed = 8
@@ -21,7 +22,10 @@ pub view Summary(score: Score) {
     if not @all_wheels.is_empty() {
       <ul aria-label="How often each alternation comes round">
         for i, wheel in @all_wheels[..min(@all_wheels.size, most_wheels_listed)] key i {
-          <li>
+          <li
+            on.pointerenter={session.point_at(wheel.source)}
+            on.pointerleave={session.point_at(none)}
+          >
             <code>{wheel.source.text_in(score.pattern.text)}</code>
             " every {wheel.cycles.with_commas()}"
           </li>

@@ -1,0 +1,40 @@
+import test_tabs { BrowserTab, css }
+import ./reading { open_with }
+
+with test_tabs
+
+fn marked(tab: BrowserTab, kind: Str) -> Text { tab.texts(css(".colored .{kind}")).join("") }
+
+test "the selected hit's word and its own brackets light up in the text" {
+  tab = open_with("[a b] <[c d(3,8)]*2 [e]>")
+  tab.click("d at 5/8 for 1/64 in cycle 1")
+  expect marked(tab, "chosen") == "d"
+  expect marked(tab, "placing") == "<[(3,8)]*2>"
+  tab.click("a at 0 for 1/4 in cycle 2")
+  expect marked(tab, "placing") == "[]"
+}
+
+test "pointing at a level or an alternation shows where it's written" {
+  tab = open_with("a <[b c] d>")
+  tab.hover(css(".ladder li:last-child"))
+  expect marked(tab, "pointed") == "[bc]"
+  tab.hover(css(".summary li"))
+  expect marked(tab, "pointed") == "<[bc]d>"
+  tab.hover(css("h1"))
+  expect marked(tab, "pointed") == ""
+}
+
+test "a mistake is marked, and the old pattern's brackets aren't" {
+  tab = open_with("[a b]")
+  tab.type("Pattern", "[a b] c(9,8)")
+  expect marked(tab, "faulty") == "(9,8)"
+  expect marked(tab, "placing") == "" and marked(tab, "chosen") == ""
+}
+
+test "the field grows with a pattern that wraps" {
+  tab = open_with("bd")
+  one_line = tab.bounding_box("Pattern").height
+  tab.type("Pattern", "bd sn ".repeat(40))
+  expect tab.bounding_box("Pattern").height > 2.0 * one_line
+  expect tab.bounding_box("Pattern") == tab.bounding_box(css(".colored"))
+}
