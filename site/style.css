@@ -24,7 +24,7 @@ body { background: var(--ground); color: var(--ink) }
 .masthead { display: flex; flex-wrap: wrap; align-items: baseline; gap: 0.2rem 1.2rem; margin-bottom: 1.1rem }
 .masthead h1 { margin: 0; font-size: 1.45rem; letter-spacing: -0.02em }
 .masthead h1 span { color: var(--accent-color) }
-.masthead p { margin: 0; color: var(--faint) }
+.masthead p { flex: 1; margin: 0; color: var(--faint) }
 
 .stale { opacity: 0.55 }
 .nothing { padding: 4rem 1rem; border: 1px dashed var(--line-strong); border-radius: 12px; color: var(--faint); text-align: center }

@@ -1,8 +1,12 @@
 // The page's frame.
+import icons { Icon }
 import site
+import widgets/toasts
 import ./count { Count }
 import ./editor { Editor }
+import ./guide { Examples, Guide }
 import ./inspector { Inspector }
+import ./link
 import ./pager { Pager }
 import ./rows { Rows }
 import ./session
@@ -17,13 +21,19 @@ view Page() {
     <header class="masthead">
       <h1>"Rhythm Pattern " <span>"Unfolded"</span></h1>
       <p>"Paste a live-coded line, and see exactly where each sound falls and why."</p>
+      <button class="ghost small" on.click={link.copy_link()}>
+        <Icon name={icons.link}/>"Copy link"
+      </button>
     </header>
     <Editor/>
+    <Examples/>
     if session.score is some(score) {
       <Unfolded score={score}/>
     } else {
       <p class="nothing">"Type a few sounds with spaces between them, such as bd hh sn hh."</p>
     }
+    <Guide/>
+    <toasts.ToastList/>
   </main>
 }
 

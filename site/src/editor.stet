@@ -1,5 +1,6 @@
 // The field that a pattern is typed or pasted into. Its own text is invisible, and a colored copy
 // lies exactly beneath it.
+import ./link
 import ./node { Source }
 import ./session
 import ./token { Token, signs_of, tokens }
@@ -18,7 +19,7 @@ pub view Editor() {
       autocapitalize="off"
       autocomplete="off"
       value={session.text}
-      on.input={session.set_text(value)}
+      on.input={link.type_pattern(value)}
     ></textarea>
   </div>
   <p id="mistake" class="mistake" role="status">

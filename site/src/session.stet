@@ -7,12 +7,12 @@ import ./pattern { Pattern }
 import ./place { Place, featured }
 import ./score { Row, Score }
 
-const first_pattern = "bd [~ bd] <sn [sn <cp rim*3>]> ~ , hh(5,8)"
+pub const first_pattern = "bd [~ bd] <sn [sn <cp rim*3>]> ~, hh(5,8)"
 
-pub var text: Text = first_pattern
+pub var text = ""
 
 // While the text has a mistake, this stays as it was, so the rows don't flash as someone types.
-pub var score: Score? = Score(Pattern(first_pattern) catch _ { panic("the first pattern is fine") })
+pub var score: Score? = none
 pub var mistake: Mistake? = none
 
 // The cycle at the top of the page of rows that's showing.

@@ -1,0 +1,19 @@
+import test_tabs { css, open_tab }
+import ./reading { in_cycle }
+
+with test_tabs
+
+test "every example and every sign's sample unfolds" {
+  tab = open_tab("/")
+  for example in Example.all {
+    tab.click(example.title)
+    expect tab.value("Pattern") == example.pattern and tab.texts(css(".mistake")) == [""]
+  }
+
+  for sign in Sign.all {
+    tab.click("Try {sign.pattern}")
+    expect tab.value("Pattern") == sign.pattern and tab.texts(css(".mistake")) == [""]
+  }
+
+  expect tab.texts(in_cycle("1", ".hit b")) == ["bd", "bd", "hh", "hh", "hh"]
+}
