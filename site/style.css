@@ -34,3 +34,5 @@ body { background: var(--ground); color: var(--ink) }
 @media (width < 56rem) {
   .unfolded { grid-template-columns: minmax(0, 1fr) }
 }
+
+.legend { margin: 0.4rem 0 0; color: var(--faint); font-size: 0.8rem }

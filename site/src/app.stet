@@ -2,6 +2,7 @@
 import icons { Icon }
 import site
 import widgets/toasts
+import widgets/tooltips
 import ./count { Count }
 import ./editor { Editor }
 import ./guide { Examples, Guide }
@@ -34,6 +35,7 @@ view Page() {
     }
     <Guide/>
     <toasts.ToastList/>
+    <tooltips.Tooltips/>
   </main>
 }
 
@@ -45,6 +47,11 @@ view Unfolded(score: Score) {
       <Summary score={score}/>
       if is_paged { <Pager score={score} key={score.pattern.text}/> }
       <Rows score={score}/>
+      <p class="legend">
+        "Times are fractions of a cycle. "
+        if score.lanes.count > 1 { "A ◆ marks where layers coincide. " }
+        <span class="wide-only">"The arrow keys move from a clicked hit to its neighbors."</span>
+      </p>
     </section>
     <Inspector score={score}/>
   </div>

@@ -4,6 +4,8 @@ import ./node { Node, Source }
 
 pub data Band { top: Int, height: Int }
 
+pub fn Band.has(self, lane: Int) -> Bool { @top <= lane < @top + @height }
+
 pub type Lanes { pub readonly count: Int, bands: Map<Source, Band> }
 
 pub fn Lanes.new(root: Node) -> Lanes {

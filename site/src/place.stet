@@ -1,6 +1,8 @@
 // Choosing a piece among the rows that are showing.
 import ./count { Count }
+import ./lanes { Lanes }
 import ./score { Row }
+import ./span { Span }
 
 // The piece at `index` in a cycle's row.
 pub data Place { cycle: Count, index: Int }
@@ -17,4 +19,33 @@ pub fn featured(rows: [Row]) -> Place? {
   }
 
   best
+}
+
+pub type Direction = left | right | up | down
+
+// The piece that's drawn next to this one. Up and down go on into the row above or below.
+pub fn neighbor(rows: [Row], lanes: Lanes, from: Place, direction: Direction) -> Place? {
+  at = Int(try rows.find_where(row => row.cycle == from.cycle))
+  piece = rows[at].pieces[from.index]
+  band = lanes.band(piece.source)
+  lane = match direction {
+    :left | :right => band.top
+    :up => band.top - 1
+    :down => band.top + band.height
+  }
+
+  row = try rows.get(at + lane.floor_div(lanes.count))
+  index = try row.pieces.find_where(
+    other => lanes.band(other.source).has(lane.floor_mod(lanes.count))
+      and is_next(piece.span, other.span, direction)
+  )
+  Place { cycle: row.cycle, index }
+}
+
+fn is_next(from: Span, to: Span, direction: Direction) -> Bool {
+  match direction {
+    :left => to.end() == from.start()
+    :right => to.start() == from.end()
+    :up | :down => not from.start().is_less_than(to.start()) and from.start().is_less_than(to.end())
+  }
 }

@@ -2,14 +2,21 @@
 import icons { Icon }
 import ./count { Count }
 import ./fraction { Fraction }
-import ./place { Place }
+import ./place { Direction, Place }
 import ./score { Row, Score }
 import ./session
 import ./trail { Level }
 import ./unfold { Piece }
 
 pub view Rows(score: Score) {
-  <div class="rows" style.--lanes={score.lanes.count}>
+  <div
+    class="rows"
+    style.--lanes={score.lanes.count}
+    on.keydown.left.prevent={move(:left)}
+    on.keydown.right.prevent={move(:right)}
+    on.keydown.up.prevent={move(:up)}
+    on.keydown.down.prevent={move(:down)}
+  >
     <div class="ruler" aria-hidden="true">
       <span class="number">"Cycle"</span>
       <div class="marks">
@@ -22,6 +29,11 @@ pub view Rows(score: Score) {
       <div class="echo"><CycleRow score={score} row={row}/></div>
     }
   </div>
+}
+
+fn move(direction: Direction) {
+  session.pick_neighbor(direction)
+  Window.focus("tab-stop")
 }
 
 view RepeatLine(score: Score) {
@@ -62,12 +74,17 @@ view Block(score: Score, place: Place, piece: Piece) {
   band = score.lanes.band(piece.source)
   (start, length) = (piece.span.start(), piece.span.length())
 
+  is_tab_stop = session.tab_stop == place
+
   <button
+    id={if is_tab_stop { "tab-stop" }}
+    tabindex={if is_tab_stop { 0 } else { -1 }}
     class="plain piece"
     class.hit={piece.name is not none}
     class.rest={piece.name is none}
     aria-label="{piece.name else "Rest"} at {start} for {length} in cycle {place.cycle.ordinal()}"
     aria-pressed={session.selected == place}
+    data-tip="{piece.name else "Rest"} at {start} for {length}"
     style.left="{percent(start)}%"
     style.width="{percent(length)}%"
     style.--top={band.top}
@@ -84,7 +101,13 @@ view Block(score: Score, place: Place, piece: Piece) {
 view Marker(instant: Fraction, hits: [Piece]) {
   label = "{hits.filter_map(hit => hit.name).join(" + ")} coincide at {instant}"
 
-  <span class="marker" role="img" aria-label={label} style.left="{percent(instant)}%"></span>
+  <span
+    class="marker"
+    role="img"
+    aria-label={label}
+    data-tip={label}
+    style.left="{percent(instant)}%"
+  ></span>
 }
 
 // A line under the row for each of the last few divisions, narrowing to the selected piece.

@@ -1,4 +1,4 @@
-import test_tabs { css }
+import test_tabs { css, role, wait }
 import ./reading { in_cycle, open_with }
 
 with test_tabs
@@ -29,4 +29,40 @@ test "each cycle has its own markers" {
   tab = open_with("a*2, <b*3 [~ c]>")
   expect tab.attribute(in_cycle("1", ".marker"), "aria-label") == "a + b coincide at 0"
   expect tab.attribute(in_cycle("2", ".marker"), "aria-label") == "a + c coincide at 1/2"
+}
+
+test "the arrow keys move along a lane, across lanes and across rows" {
+  tab = open_with("a <b c>, d e f")
+  tab.click("d at 0 for 1/3 in cycle 1")
+  route = [
+    ("left", "d at 0 for 1/3 in cycle 1"),
+    ("right", "e at 1/3 for 1/3 in cycle 1"),
+    ("right", "f at 2/3 for 1/3 in cycle 1"),
+    ("right", "f at 2/3 for 1/3 in cycle 1"),
+    ("down", "c at 1/2 for 1/2 in cycle 2"),
+    ("down", "e at 1/3 for 1/3 in cycle 2"),
+    ("down", "a at 0 for 1/2 in cycle 3"),
+    ("up", "d at 0 for 1/3 in cycle 2"),
+    ("up", "a at 0 for 1/2 in cycle 2"),
+  ]
+
+  for (key, reached) in route {
+    tab.press(key)
+    expect tab.is_focused(reached) and tab.attribute(reached, "aria-pressed") == "true"
+  }
+}
+
+test "Tab still reaches the rows when the picked hit's page has been turned" {
+  tab = open_with("<a b c d e> <t u v w x y z>")
+  tab.click("b at 0 for 1/2 in cycle 2")
+  tab.click("Later cycles")
+  expect tab.texts(css(".inspector h2")) == ["b in cycle 2"]
+  expect tab.attribute(css(".piece[tabindex='0']"), "aria-label") == "b at 0 for 1/2 in cycle 17"
+}
+
+test "a hit that's too narrow for its name has it in a tooltip" {
+  tab = open_with("a*100")
+  tab.hover("a at 7/100 for 1/100 in cycle 1")
+  wait(1s)
+  expect tab.texts(role(:tooltip)) == ["a at 7/100 for 1/100"]
 }

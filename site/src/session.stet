@@ -4,7 +4,7 @@ import ./explanation { Explanation }
 import ./mistake { Mistake }
 import ./node { Source }
 import ./pattern { Pattern }
-import ./place { Place, featured }
+import ./place { Direction, Place, featured, neighbor }
 import ./score { Row, Score }
 
 pub const first_pattern = "bd [~ bd] <sn [sn <cp rim*3>]> ~, hh(5,8)"
@@ -24,6 +24,8 @@ pub live rows: List<Row> = @score?.page(@first_cycle) else []
 // row.
 pub live echo: Row? = @score.map(score => score.row(score.repeat.length))
 
+live all_rows: List<Row> = if @echo is some(echo) { @rows + [echo] } else { [] }
+
 // The piece that someone has clicked. It stays picked when its page is turned.
 pub var picked: Place? = none
 
@@ -32,7 +34,18 @@ pub live explanation: Explanation? = explain(@score, @selected)
 
 fn explain(current: Score?, place: Place?) -> Explanation? { Explanation(try current, try place) }
 
+// The one piece that the Tab key stops at, from which the arrow keys reach the others.
+pub live tab_stop = match @selected {
+  some(place) if @all_rows.any(row => row.cycle == place.cycle) => place
+  else => Place { cycle: @first_cycle, index: 0 }
+}
+
 pub fn pick(place: Place?) { @picked = place }
+
+pub fn pick_neighbor(direction: Direction) {
+  current = @score else return
+  @picked = neighbor(@all_rows, current.lanes, @tab_stop, direction) else @tab_stop
+}
 
 // The part of the text that the pointer is resting on the explanation of.
 pub var pointed_at: Source? = none
