@@ -1,0 +1,42 @@
+// A point in a score as it's played, which goes round to the first cycle after the repeat's last.
+import ./count { Count }
+import ./score { Score }
+import ./unfold { Piece, unfold }
+
+// `phase` runs from 0 up to 1 through each cycle.
+pub data Playhead { cycle: Count, phase: F64 }
+
+// A hit that the playhead passed, after moving `distance` cycles.
+pub data Passed { piece: Piece, distance: F64 }
+
+// Moves on by `distance` cycles. A hit that's exactly where this stops is left for the next call,
+// so each is passed once.
+pub fn Playhead.advance(edit self, score: Score, distance: F64) -> List<Passed> {
+  var passed = List<Passed>(), from = @phase, to = @phase + distance
+  loop {
+    for piece in unfold(score.pattern.root, @cycle) {
+      start = piece.span.start().approximate()
+      if piece.name is not none and from <= start < to {
+        passed.push(Passed { piece, distance: start - from })
+      }
+    }
+
+    if to < 1.0 { break }
+    @cycle = score.wrapped(@cycle.plus(1))
+    (from, to) = (from - 1.0, to - 1.0)
+  }
+
+  @phase = to
+  passed
+}
+
+// Where the playhead was a little earlier, by less than a cycle.
+pub fn Playhead.back(self, score: Score, distance: F64) -> Playhead {
+  if @phase >= distance { return Playhead { ..self, phase: @phase - distance } }
+  after = if @cycle.is_zero() { score.repeat.length } else { @cycle }
+  Playhead { cycle: after.minus(Count(1)) else Count(0), phase: @phase - distance + 1.0 }
+}
+
+pub fn Playhead.is_on(self, piece: Piece) -> Bool {
+  piece.span.start().approximate() <= @phase < piece.span.end().approximate()
+}
