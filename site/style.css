@@ -26,6 +26,18 @@ body { background: var(--ground); color: var(--ink) }
 .masthead h1 span { color: var(--accent-color) }
 .masthead p { flex: 1; margin: 0; color: var(--faint) }
 
+.desk { display: grid; grid-template-columns: auto minmax(0, 1fr); align-items: start; gap: 0 0.7rem }
+
+.choices {
+  display: flex;
+  flex-wrap: wrap;
+  justify-content: space-between;
+  gap: 0.4rem 1.5rem;
+  margin-bottom: 1.3rem;
+  padding-bottom: 0.7rem;
+  border-bottom: 1px solid var(--line);
+}
+
 .stale { opacity: 0.55 }
 .nothing { padding: 4rem 1rem; border: 1px dashed var(--line-strong); border-radius: 12px; color: var(--faint); text-align: center }
 

@@ -1,6 +1,7 @@
 // The page's frame.
 import icons { Icon }
 import site
+import widgets/shortcuts
 import widgets/toasts
 import widgets/tooltips
 import ./count { Count }
@@ -9,16 +10,31 @@ import ./guide { Examples, Guide }
 import ./inspector { Inspector }
 import ./link
 import ./pager { Pager }
+import ./player
 import ./rows { Rows }
 import ./session
 import ./summary { Summary }
+import ./transport { PlayButton, Tempo }
 import ./score { Score }
 
 // The built site works from any folder.
 const config = site.Config { base: "./" }
 
+type Shortcut = play_or_stop
+
+const commands = [
+  shortcuts.Command { id: Shortcut.play_or_stop, label: "Play or stop", keys: "mod+enter" },
+]
+
 view Page() {
-  <main class="page dark">
+  var listener = shortcuts.Listener()
+
+  <main
+    class="page dark"
+    on.keydown={
+      if @listener.press(event, commands) is some(:play_or_stop) { player.play_or_stop() }
+    }
+  >
     <header class="masthead">
       <h1>"Rhythm Pattern " <span>"Unfolded"</span></h1>
       <p>"Paste a live-coded line, and see exactly where each sound falls and why."</p>
@@ -26,8 +42,11 @@ view Page() {
         <Icon name={icons.link}/>"Copy link"
       </button>
     </header>
-    <Editor/>
-    <Examples/>
+    <div class="desk">
+      <PlayButton/>
+      <Editor/>
+    </div>
+    <div class="choices"><Examples/><Tempo/></div>
     if session.score is some(score) {
       <Unfolded score={score}/>
     } else {

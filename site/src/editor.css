@@ -44,7 +44,8 @@ textarea::selection { background: #fff3; color: transparent }
 .placing { color: var(--accent-color); text-shadow: 0 0 0.6em color-mix(in oklab, var(--accent-color) 60%, transparent) }
 .pointed { background: #ffffff24 }
 .chosen { border-radius: 4px; background: var(--tint, var(--faint)); color: var(--ground) }
+.sounding { border-radius: 4px; box-shadow: 0 0 0 2px var(--tint) }
 .faulty { background: color-mix(in oklab, var(--wrong) 25%, transparent); box-shadow: 0 2px var(--wrong); color: var(--wrong) }
 
-.mistake { min-height: 1.5rem; margin: 0.35rem 0 0; color: var(--faint) }
+.mistake { grid-column: 2; min-height: 1.5rem; margin: 0.3rem 0 0; color: var(--faint) }
 .mistake strong { color: var(--wrong); font-weight: 600 }

@@ -2,6 +2,7 @@
 // lies exactly beneath it.
 import ./link
 import ./node { Source }
+import ./player
 import ./session
 import ./token { Token, signs_of, tokens }
 
@@ -31,10 +32,15 @@ pub view Editor() {
 }
 
 view ColoredText() {
-  // An explanation is about the last good text, so it's left out while this one has a mistake.
+  // These are places in the last good text, so they're left out while this one has a mistake.
   live explanation = if session.mistake is none { session.explanation } else { none }
   live signs = signs_of(@explanation?.levels else [])
   live pointed_at = if session.mistake is none { session.pointed_at } else { none }
+  live sounding: List<Source> = if session.mistake is none {
+    player.sounding.map(hit => hit.source)
+  } else {
+    []
+  }
 
   wrong = session.mistake?.source
 
@@ -46,6 +52,7 @@ view ColoredText() {
         class.chosen={@explanation?.piece.source == token.source}
         class.placing={@signs.any(sign => sign.encloses(token.source))}
         class.pointed={is_in(token, @pointed_at)}
+        class.sounding={@sounding.has(token.source)}
         class.faulty={is_in(token, wrong)}
         style.--hue={hue else 0}
       >

@@ -107,3 +107,19 @@
   background: var(--ink);
   opacity: calc(0.35 + var(--depth) * 0.2);
 }
+
+.playhead { position: absolute; inset-block: -6px -4px; z-index: 2; width: 2px; background: var(--accent-color); box-shadow: 0 0 10px var(--accent-color); pointer-events: none }
+
+.flash {
+  position: absolute;
+  top: calc(var(--top) * var(--lane));
+  z-index: 1;
+  height: calc(var(--height) * var(--lane) - 2px);
+  background: #fff;
+  opacity: 0;
+  animation: flash 0.35s ease-out;
+  pointer-events: none;
+}
+
+@keyframes flash { from { opacity: 0.7 } }
+@media (prefers-reduced-motion: reduce) { .flash { animation: none } }

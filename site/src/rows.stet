@@ -3,6 +3,7 @@ import icons { Icon }
 import ./count { Count }
 import ./fraction { Fraction }
 import ./place { Direction, Place }
+import ./player
 import ./score { Row, Score }
 import ./session
 import ./trail { Level }
@@ -66,6 +67,7 @@ view CycleRow(score: Score, row: Row) {
       if session.explanation is some(explanation) and explanation.cycle == row.cycle {
         <Nesting levels={explanation.levels}/>
       }
+      if player.heard_cycle == row.cycle { <Playing score={score}/> }
     </div>
   </div>
 }
@@ -122,6 +124,21 @@ view Nesting(levels: [Level]) {
       style.--depth={depth}
     ></span>
   }
+}
+
+// The playhead, and a flash over each hit as it sounds.
+view Playing(score: Score) {
+  for piece in player.sounding key (piece.source.from, piece.span.index) {
+    band = score.lanes.band(piece.source)
+    <span
+      class="flash"
+      style.left="{percent(piece.span.start())}%"
+      style.width="{percent(piece.span.length())}%"
+      style.--top={band.top}
+      style.--height={band.height}
+    ></span>
+  }
+  <span class="playhead" style.left="{100.0 * (player.heard?.phase else 0.0)}%"></span>
 }
 
 fn percent(fraction: Fraction) -> F64 { 100.0 * fraction.approximate() }

@@ -1,0 +1,60 @@
+import test_tabs { BrowserTab, css, wait }
+import ./reading { in_cycle, open_with }
+
+with test_tabs
+
+fn words_sounding(tab: BrowserTab) -> List<Text> { tab.texts(css(".colored .sounding")) }
+
+test "the playhead crosses each row in turn, and goes round at the repeat" {
+  tab = open_with("a <b c>")
+  tab.click("Play")
+  wait(620ms)
+  track = tab.bounding_box(in_cycle("1", ".track"))
+  expect ((tab.bounding_box(css(".playhead")).x - track.x) / track.width - 0.25).abs() < 0.02
+  expect words_sounding(tab) == ["a"]
+  wait(3s)
+  expect words_sounding(tab) == ["c"] and tab.count(in_cycle("2", ".playhead")) == 1
+  wait(2s)
+  expect words_sounding(tab) == ["b"] and tab.count(in_cycle("1", ".playhead")) == 1
+  tab.click("Stop")
+  wait(1s)
+  expect words_sounding(tab) == [] and tab.count(css(".playhead")) == 0
+}
+
+test "the tempo sets how long a cycle takes, and Ctrl+Enter works in the field" {
+  tab = open_with("<a b c d>")
+  tab.type("Tempo", "60")
+  tab.press_in("Pattern", "control+enter")
+  wait(2.5s)
+  expect words_sounding(tab) == ["c"] and tab.value("Pattern") == "<a b c d>"
+  tab.press_in("Pattern", "control+enter")
+  expect tab.is_visible("Play")
+}
+
+test "the music goes on through edits and mistakes, and stops when the field is emptied" {
+  tab = open_with("<a b c d>")
+  tab.click("Play")
+  wait(6.5s)
+  tab.type("Pattern", "<x y>")
+  wait(100ms)
+  expect words_sounding(tab) == ["y"]
+  tab.type("Pattern", "<x y> [")
+  wait(2s)
+  expect tab.count(in_cycle("1", ".playhead")) == 1
+  tab.type("Pattern", "")
+  wait(100ms)
+  expect tab.is_disabled("Play")
+}
+
+test "the pages turn with the music, and turning one moves the music" {
+  tab = open_with("<a b c d e> <t u v w x y z>")
+  tab.type("Tempo", "60")
+  tab.click("Play")
+  wait(500ms)
+  tab.click("Later cycles")
+  tab.click("Later cycles")
+  wait(100ms)
+  expect tab.count(in_cycle("33", ".playhead")) == 1
+  wait(3s)
+  expect tab.is_visible("Cycles 1 to 16") and tab.count(in_cycle("1", ".playhead")) == 1
+}
