@@ -11,7 +11,7 @@ pub data Explanation { cycle: Count, piece: Piece, levels: List<Level>, companio
 pub fn Explanation.new(score: Score, place: Place) -> Explanation {
   row = score.row(place.cycle)
   piece = row.pieces[place.index]
-  met = if piece.name is none { [] } else { row.meetings.get(piece.span.start()) else [] }
+  met = if row.is_met(piece) { row.meetings.get(piece.span.start()) else [] } else { [] }
   Explanation {
     cycle: place.cycle,
     piece,

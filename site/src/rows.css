@@ -33,6 +33,7 @@
   min-height: 0;
   padding: 0;
   border: 0;
+  z-index: 1;
   container-type: inline-size;
   cursor: pointer;
 }
@@ -63,12 +64,13 @@
 @container (width < 44px) { .face b { margin-left: 3px; font-size: 0.7rem; text-overflow: clip } }
 @container (width < 20px) { .face b { display: none } }
 
-/* A line through every lane, under a diamond. */
-.marker { position: absolute; top: -4px; bottom: 2px; width: 2px; translate: -1px; background: var(--ink); pointer-events: none }
+/* A marker's line passes behind the pieces, and comes to the front on the hits that it joins. */
+.marker { position: absolute; top: -4px; bottom: 2px; width: 2px; background: var(--ink); pointer-events: none }
+.met .face { border-left: 2px solid var(--ink); border-radius: 0 6px 6px 0 }
 .marker::before {
   content: "";
   position: absolute;
-  top: -6px;
+  top: -7px;
   left: -3px;
   width: 8px;
   height: 8px;
@@ -96,7 +98,7 @@
   color: oklch(0.88 0.1 var(--hue));
 }
 
-.piece[aria-pressed="true"] { z-index: 1; background: none }
+.piece[aria-pressed="true"] { z-index: 2; background: none }
 .piece[aria-pressed="true"] .face { outline: 2px solid var(--ink); outline-offset: 1px; box-shadow: 0 0 0 1px var(--ground) }
 
 .nesting {
@@ -108,12 +110,12 @@
   opacity: calc(0.35 + var(--depth) * 0.2);
 }
 
-.playhead { position: absolute; inset-block: -6px -4px; z-index: 2; width: 2px; background: var(--accent-color); box-shadow: 0 0 10px var(--accent-color); pointer-events: none }
+.playhead { position: absolute; inset-block: -6px -4px; z-index: 3; width: 2px; background: var(--accent-color); box-shadow: 0 0 10px var(--accent-color); pointer-events: none }
 
 .flash {
   position: absolute;
   top: calc(var(--top) * var(--lane));
-  z-index: 1;
+  z-index: 2;
   height: calc(var(--height) * var(--lane) - 2px);
   background: #fff;
   opacity: 0;

@@ -59,7 +59,12 @@ view CycleRow(score: Score, row: Row) {
     <span class="number">{shortened(row.cycle.ordinal())}</span>
     <div class="track">
       for index, piece in row.pieces key index {
-        <Block score={score} place={Place { cycle: row.cycle, index }} piece={piece}/>
+        <Block
+          score={score}
+          place={Place { cycle: row.cycle, index }}
+          piece={piece}
+          is_met={row.is_met(piece)}
+        />
       }
       for i, instant in row.meetings.keys() key i {
         <Marker instant={instant} hits={row.meetings.get(instant) else []}/>
@@ -72,7 +77,7 @@ view CycleRow(score: Score, row: Row) {
   </div>
 }
 
-view Block(score: Score, place: Place, piece: Piece) {
+view Block(score: Score, place: Place, piece: Piece, is_met: Bool) {
   band = score.lanes.band(piece.source)
   (start, length) = (piece.span.start(), piece.span.length())
 
@@ -83,6 +88,7 @@ view Block(score: Score, place: Place, piece: Piece) {
     tabindex={if is_tab_stop { 0 } else { -1 }}
     class="plain piece"
     class.hit={piece.name is not none}
+    class.met={is_met}
     class.rest={piece.name is none}
     aria-label="{piece.name else "Rest"} at {start} for {length} in cycle {place.cycle.ordinal()}"
     aria-pressed={session.selected == place}

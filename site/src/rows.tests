@@ -22,13 +22,14 @@ test "hits and markers are drawn at their times, and layers below each other" {
   expect (c.width - track.width / 6.0).abs() < 1.0
   expect (d.x + d.width - track.x - track.width).abs() < 1.0
   expect c.y == track.y and d.y == c.y + c.height
-  expect (marker.x + 1.0 - track.x - track.width / 3.0).abs() < 1.0
+  expect (marker.x - track.x - track.width / 3.0).abs() < 1.0
 }
 
 test "each cycle has its own markers" {
   tab = open_with("a*2, <b*3 [~ c]>")
   expect tab.attribute(in_cycle("1", ".marker"), "aria-label") == "a + b coincide at 0"
   expect tab.attribute(in_cycle("2", ".marker"), "aria-label") == "a + c coincide at 1/2"
+  expect tab.texts(in_cycle("2", ".met small")) == ["1/2", "1/2"]
 }
 
 test "the arrow keys move along a lane, across lanes and across rows" {

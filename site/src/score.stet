@@ -24,6 +24,11 @@ pub type Score {
 
 pub data Row { cycle: Count, pieces: List<Piece>, meetings: Map<Fraction, List<Piece>> }
 
+// Whether this is a hit that starts together with another.
+pub fn Row.is_met(self, piece: Piece) -> Bool {
+  piece.name is not none and @meetings.has(piece.span.start())
+}
+
 pub fn Score.new(take pattern: Pattern) -> Score {
   var named = Map<Text, Int>()
   for name in pattern.root.names() {
