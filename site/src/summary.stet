@@ -1,4 +1,6 @@
 // When the pattern repeats, and which brackets decide that.
+import ./player
+import ./playing_time { playing_time }
 import ./repeat { Repeat }
 import ./score { Score }
 import ./session
@@ -18,6 +20,7 @@ pub view Summary(score: Score) {
         if length.to_int() == 1 { "cycle" } else { "{length.with_commas()} cycles" }
       </strong>
     </h2>
+    <p class="time">"{playing_time(length, player.cycles_a_minute)} at this tempo"</p>
     if caveat(score.repeat) is some(words) { <p class="caveat">{words}</p> }
     if not @all_wheels.is_empty() {
       <ul aria-label="How often each alternation comes round">

@@ -10,6 +10,9 @@ test "the repeat length is stated, with the alternations that make it" {
   expect tab.texts(css(".repeat-line")) == ["Cycle 13 sounds the same as cycle 1"]
   expect tab.texts(css(".echo .hit b")) == ["a", "d"]
   expect tab.count(css(".caveat")) == 0
+  expect tab.texts(css(".summary .time")) == ["24 seconds at this tempo"]
+  tab.type("Tempo", "6")
+  expect tab.texts(css(".summary .time")) == ["2 minutes at this tempo"]
 }
 
 test "the page says when the sounds are back before the brackets" {
