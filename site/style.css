@@ -44,6 +44,9 @@ body { background: var(--ground); color: var(--ink) }
 .unfolded { display: grid; grid-template-columns: minmax(0, 1fr) 23rem; align-items: start; gap: 1.5rem 2rem }
 
 @media (width < 56rem) {
+  .masthead { justify-content: space-between; gap: 0.2rem 0 }
+  .masthead h1 { font-size: clamp(1rem, 4.8vw, 1.45rem) }
+  .masthead p { flex-basis: 100%; order: 1 }
   .unfolded { grid-template-columns: minmax(0, 1fr) }
 }
 

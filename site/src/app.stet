@@ -12,10 +12,10 @@ import ./link
 import ./pager { Pager }
 import ./player
 import ./rows { Rows }
+import ./score { Score }
 import ./session
 import ./summary { Summary }
 import ./transport { PlayButton, Tempo }
-import ./score { Score }
 
 // The built site works from any folder.
 const config = site.Config { base: "./" }

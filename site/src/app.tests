@@ -18,3 +18,15 @@ test "an empty field clears the rows, and isn't a mistake" {
   expect tab.count(css(".cycle")) == 0 and tab.texts(css(".mistake")) == [""]
   expect tab.is_visible(css(".nothing"))
 }
+
+test "long names and long numbers fit a phone" {
+  tab = open_with("<a ".repeat(45) + "b".repeat(60) + ">".repeat(45))
+  tab.resize(360, 740)
+  expect not tab.overflows_horizontally(css("html"))
+}
+
+test "nothing that someone clicks or types at random breaks the page" {
+  set_time_limit(2m)
+  tab = open_with("bd <sn [~ cp]>, hh(3,8)")
+  tab.run_random_steps(60)
+}

@@ -40,6 +40,7 @@ textarea {
 textarea::selection { background: #fff3; color: transparent }
 
 .colored { color: #8d887c }
+.wrong .colored { color: var(--ink) }
 .sound { --tint: oklch(0.82 0.15 var(--hue)); color: var(--tint) }
 .placing { color: var(--accent-color); text-shadow: 0 0 0.6em color-mix(in oklab, var(--accent-color) 60%, transparent) }
 .pointed { background: #ffffff24 }

@@ -2,13 +2,19 @@
 // lies exactly beneath it.
 import ./link
 import ./node { Source }
+import ./pattern { longest_text }
 import ./player
 import ./session
 import ./token { Token, signs_of, tokens }
 
 pub view Editor() {
   <div class="editor" class.wrong={session.mistake is not none}>
-    <ColoredText/>
+    // A whole file that's pasted by accident would take seconds to color.
+    if session.text.size > longest_text {
+      <div class="colored" aria-hidden="true">"{session.text} "</div>
+    } else {
+      <ColoredText/>
+    }
     <textarea
       id="pattern"
       aria-label="Pattern"

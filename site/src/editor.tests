@@ -31,6 +31,12 @@ test "a mistake is marked, and the old pattern's brackets aren't" {
   expect marked(tab, "placing") == "" and marked(tab, "chosen") == ""
 }
 
+test "a whole file that's pasted by accident is refused, and isn't colored" {
+  tab = open_with("a ".repeat(2_001))
+  expect tab.texts(css(".mistake strong")) == ["This is too long to unfold."]
+  expect tab.count(css(".colored span")) == 0
+}
+
 test "the field grows with a pattern that wraps" {
   tab = open_with("bd")
   one_line = tab.bounding_box("Pattern").height

@@ -16,7 +16,7 @@ header { display: flex; align-items: center; justify-content: space-between; gap
 h2 { margin: 0; color: var(--faint); font-size: 1rem; font-weight: 400; overflow-wrap: anywhere }
 h2 b { padding: 0.15rem 0.5rem; border-radius: 6px; background: var(--tint); color: var(--ground); font: 700 1.1rem var(--mono) }
 .hint { margin: 0; color: var(--faint); font-size: 0.8rem }
-.close { flex: none }
+.close { display: none; flex: none }
 
 .times { display: flex; flex-wrap: wrap; gap: 0.3rem 1.6rem; margin: 0.7rem 0 0.9rem }
 dt { color: var(--faint); font-size: 0.75rem; font-weight: 400 }
@@ -29,6 +29,7 @@ code { padding: 0; background: none; color: var(--ink); font: 0.85rem var(--mono
 /* With no room beside the rows, a picked hit is explained in a sheet along the bottom. */
 @media (width < 56rem) {
   .inspector { position: static; max-height: none }
+  .close { display: inline-flex }
 
   .inspector.picked {
     position: fixed;

@@ -12,7 +12,7 @@ test "clicking a hit gives its times and the divisions that placed it" {
     == ["Layer 1 of 2", "Step 2 of 2", "Choice 2 of 2", "Step 2 of 2", "Repeat 2 of 3"]
   expect tab.texts(css(".ladder code"))
     == ["a <b [~ c*3]>, d*12", "a <b [~ c*3]>", "<b [~ c*3]>", "[~ c*3]", "c*3"]
-  expect tab.texts(css(".cell.lit")) == ["a <b [~ c*3]>", "<b [~ c*3]>", "[~ c*3]", "c*3", "c"]
+  expect tab.texts(css(".cell.lit")) == ["a <b [~ c*3]>", "<b [~ c*3]>", "[~ c*3]", "c*3", "2"]
   expect tab.texts(css(".notes li")) == [
     "Its start is 1/2 + 1/4 + 1/12 = 5/6",
     "Its length is 1 ÷ 2 ÷ 2 ÷ 3 = 1/12",
@@ -38,8 +38,18 @@ test "the shortest hit is explained until another is picked" {
   expect tab.texts(css(".inspector h2")) == ["b in cycle 1"]
   tab.click("a at 0 for 1/2 in cycle 1")
   expect tab.texts(css("[aria-pressed=true] b")) == ["a"]
+}
+
+test "on a phone, a picked hit is explained in a sheet that can be closed" {
+  tab = open_with("<a b c d e f g h> [i j]")
+  tab.resize(390, 800)
+  expect tab.bounding_box(css(".inspector")).y > 800.0
+  tab.click("f at 0 for 1/2 in cycle 6")
+  sheet = tab.bounding_box(css(".inspector"))
+  expect (sheet.y + sheet.height).round() == 800.0
+  expect not tab.bounding_box("f at 0 for 1/2 in cycle 6").overlaps(sheet)
   tab.click("Close")
-  expect tab.texts(css("[aria-pressed=true] b")) == ["b"]
+  expect tab.bounding_box(css(".inspector")).y > tab.bounding_box(css(".legend")).y
 }
 
 test "a picked hit outlasts a mistake, but not a new pattern" {

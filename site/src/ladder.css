@@ -23,6 +23,7 @@ code {
 .cell {
   flex: 1 1 0;
   min-width: 0;
+  padding: 0 min(0.4rem, 1%);
   overflow: hidden;
   background: var(--line);
   box-shadow: inset 0 0 0 1px var(--panel);
@@ -36,7 +37,7 @@ code {
 .cell.lone { position: absolute; inset: 0 auto 0 var(--left); width: max(var(--width), 2px); box-shadow: none }
 
 /* Layers and choices don't divide time, so their cells are rounded to tell them from steps. */
-.options .cell { border-radius: 0.75rem; text-indent: 0.3rem }
+.options .cell { border-radius: 0.75rem }
 
 .funnel {
   height: 0.9rem;

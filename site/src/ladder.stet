@@ -3,7 +3,8 @@ import ./session
 import ./trail { Level }
 
 // With more cells than this, only the lit one is drawn.
-const most_cells = 32
+const most_cells = 24
+const most_numbered_cells = 12
 
 pub view Ladder(text: Str, levels: [Level]) {
   <ol class="ladder">
@@ -46,8 +47,8 @@ view Bar(text: Str, level: Level) {
 fn cell_text(text: Str, level: Level, position: Int) -> Text {
   match level.node.shape {
     :sequence(nodes) | :layers(nodes) | :alternation(nodes) => nodes[position].source.text_in(text)
-    :repeat(repeated, _) => repeated.source.text_in(text)
-    :spread(hit, slots) if slots[position] => hit.source.text_in(text)
+    :repeat(_, times) => if times <= most_numbered_cells { "{position + 1}" } else { "●" }
+    :spread(_, slots) if slots[position] => "●"
     else => "·"
   }
 }

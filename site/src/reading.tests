@@ -3,7 +3,8 @@ import test_tabs { BrowserTab, css, open_tab }
 
 pub fn open_with(pattern: Str) -> BrowserTab {
   tab = open_tab("/")
-  tab.type("Pattern", pattern)
+  tab.type("Pattern", "")
+  tab.paste("Pattern", pattern)
   tab
 }
 

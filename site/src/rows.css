@@ -125,3 +125,6 @@
 
 @keyframes flash { from { opacity: 0.7 } }
 @media (prefers-reduced-motion: reduce) { .flash { animation: none } }
+
+/* This leaves room for the sheet that explains a picked piece. */
+@media (width < 56rem) { .piece { scroll-margin-bottom: 56dvh } }

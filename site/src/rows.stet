@@ -32,6 +32,12 @@ pub view Rows(score: Score) {
   </div>
 }
 
+// On a phone, the explanation would otherwise cover the piece that it's about.
+fn pick(take place: Place) {
+  session.pick(place)
+  Window.scroll_into_view("tab-stop")
+}
+
 fn move(direction: Direction) {
   session.pick_neighbor(direction)
   Window.focus("tab-stop")
@@ -91,14 +97,14 @@ view Block(score: Score, place: Place, piece: Piece, is_met: Bool) {
     class.met={is_met}
     class.rest={piece.name is none}
     aria-label="{piece.name else "Rest"} at {start} for {length} in cycle {place.cycle.ordinal()}"
-    aria-pressed={session.selected == place}
+    aria-pressed={session.selected is some(selected) and selected == place}
     data-tip="{piece.name else "Rest"} at {start} for {length}"
     style.left="{percent(start)}%"
     style.width="{percent(length)}%"
     style.--top={band.top}
     style.--height={band.height}
     style.--hue={score.hue(piece.name else "") else 0}
-    on.click={session.pick(place)}
+    on.click={pick(place)}
   >
     <span class="face">
       if piece.name is some(name) { <b>{name}</b> <small>"{start}"</small> }

@@ -40,14 +40,15 @@ pub live tab_stop = match @selected {
   else => Place { cycle: @first_cycle, index: 0 }
 }
 
-pub fn pick(place: Place?) { @picked = place }
+// This may remove the level that the pointer is on, which then never hears it leave.
+pub fn pick(take place: Place?) { (@picked, @pointed_at) = (place, none) }
 
 pub fn pick_neighbor(direction: Direction) {
   current = @score else return
-  @picked = neighbor(@all_rows, current.lanes, @tab_stop, direction) else @tab_stop
+  pick(neighbor(@all_rows, current.lanes, @tab_stop, direction) else @tab_stop)
 }
 
-// The part of the text that the pointer is resting on the explanation of.
+// The part of the text whose explanation is under the pointer.
 pub var pointed_at: Source? = none
 
 pub fn point_at(source: Source?) { @pointed_at = source }

@@ -26,7 +26,7 @@ fn descend(node: Node, turn: Count, outer: Span, piece: Piece) -> List<Level> {
     else => List<Level>()
   }
 
-  [Level { node, turn, position, span }] + below
+  [Level { node, turn: copy turn, position, span }] + below
 }
 
 // Which of the node's steps, layers or choices leads to the piece.
