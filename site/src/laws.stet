@@ -93,6 +93,7 @@ proof fn step_fills(
     under_way(one_step(node, turn, position, index, parts), instant),
   )
 
+  // A step is either a smaller node or an empty slot, which is one rest.
   match node.shape {
     :sequence(steps) => fills_its_span(steps[position], turn, index, parts, instant)
     :repeat(repeated, times) =>

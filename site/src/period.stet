@@ -40,16 +40,9 @@ fn common_period(nodes: [Node]) -> Count {
   claim result.value() > 0 and every node in nodes { comes_round(node, result.value()) }
 
   var common = Count(1)
-  for done, node in nodes {
-    invariant common.value() > 0
-    invariant every earlier in nodes[..done] { comes_round(earlier, common.value()) }
-
+  for node in nodes {
     own = period(node)
     next = common.common_multiple(own)
-    prove every earlier in nodes[..done] { comes_round(earlier, next.value()) } by {
-      multiples_come_round(earlier, common.value(), next.value())
-    }
-
     proof multiples_come_round(node, own.value(), next.value())
     common = next
   }

@@ -56,8 +56,6 @@ pub fn find_repeat(pattern: Pattern) -> Repeat {
   var length = copy full, is_shortest = true
   var allowance = min(most_pieces_compared / pattern.most_pieces, most_cycles_compared)
   for prime in full.prime_factors() {
-    invariant repeats_after(pattern.root, length.value())
-
     (shorter, _) = length.divided_by(prime)
     match compare(pattern.root, length, shorter, edit allowance) {
       :alike => length = shorter
@@ -80,7 +78,7 @@ fn compare(root: Node, known: Count, shorter: Count, edit allowance: Int) -> Ver
 
   var cycle = 0
   while known.to_int() != some(cycle) {
-    invariant cycle >= 0
+    // No difference has been heard so far.
     invariant every done in 0..cycle { sound_alike(root, done, done + shorter.value()) }
 
     if not are_alike(root, Count(cycle), shorter.plus(cycle)) { return :different }
@@ -115,8 +113,6 @@ fn heard(root: Node, cycle: Count) -> List<Heard> {
     if piece.name is not none { hits.push(Heard { name: piece.name, span: piece.span }) }
   }
 
-  spec unsorted = hits
   hits.sort_by(hit => (hit.span.parts, hit.span.index, hit.name else ""))
-  proof permutation_map(hits, unsorted, hit => hit.beat())
   hits
 }

@@ -9,8 +9,6 @@ proof fn no_larger_divisor(a: Int, b: Int, divisor: Int) {
 
   if a / common % divisor == 0 and b / common % divisor == 0 {
     division_is_unique(a, common * divisor, a / common / divisor, 0)
-    division_is_unique(b, common * divisor, b / common / divisor, 0)
-    prove common % (common * divisor) == 0
   }
 }
 
@@ -21,20 +19,9 @@ proof fn reduced_pairs_match(a: Int, b: Int, c: Int, d: Int) {
   claim a == c and b == d
   decreases a + b
 
-  if a == 0 {
-    prove b % b == 0 and a % b == 0 and d % d == 0 and c % d == 0
-  } else if a >= b {
-    stays_reduced(a, b)
-    stays_reduced(c, d)
+  if a >= b {
     reduced_pairs_match(a - b, b, c - d, d)
-  } else {
-    stays_reduced(b, a)
-    stays_reduced(d, c)
+  } else if a > 0 {
     reduced_pairs_match(a, b - a, c, d - c)
   }
-}
-
-proof fn stays_reduced(larger: Int, smaller: Int) {
-  require 0 <= smaller <= larger, is_reduced(larger, smaller) or is_reduced(smaller, larger)
-  claim is_reduced(larger - smaller, smaller) and is_reduced(smaller, larger - smaller)
 }

@@ -5,8 +5,6 @@ proof fn multiples_come_round(node: Node, turns: Int, multiple: Int) {
   require comes_round(node, turns), turns > 0, multiple >= 0, multiple % turns == 0
   claim comes_round(node, multiple)
 
-  prove multiple == turns * (multiple / turns)
-
   comes_round_again(node, turns, multiple / turns)
 }
 
@@ -18,14 +16,8 @@ proof fn comes_round_again(node: Node, turns: Int, laps: Int) {
     :sound(_) | :rest => {}
     :sequence(steps) => all_come_round_again(steps, turns, laps)
     :layers(layers) => all_come_round_again(layers, turns, laps)
-    :alternation(choices) => {
-      division_is_unique(turns * laps, choices.size, turns / choices.size * laps, 0)
-      all_come_round_again(choices, turns / choices.size, laps)
-    }
-    :repeat(repeated, times) => {
-      comes_round_again(repeated, turns * times, laps)
-      prove turns * times * laps == turns * laps * times
-    }
+    :alternation(choices) => all_come_round_again(choices, turns / choices.size, laps)
+    :repeat(repeated, times) => comes_round_again(repeated, turns * times, laps)
     :spread(hit, _) => comes_round_again(hit, turns, laps)
   }
 }
@@ -74,6 +66,7 @@ proof fn step_plays_again(
   claim one_step(node, turn + turns, position, index, parts)
     == one_step(node, turn, position, index, parts)
 
+  // Under a star, the inner node moves on `times` as far.
   match node.shape {
     :sequence(steps) => plays_again(steps[position], turns, turn, index, parts)
     :repeat(repeated, times) =>

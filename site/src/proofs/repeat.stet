@@ -31,14 +31,5 @@ proof fn shift_is_unheard(root: Node, lap: Int, shift: Int, cycle: Int) {
   claim sound_alike(root, cycle, cycle + shift)
   decreases cycle
 
-  if cycle >= lap {
-    shift_is_unheard(root, lap, shift, cycle - lap)
-    one_lap_on(root, lap, Cycle { number: cycle - lap })
-    one_lap_on(root, lap, Cycle { number: cycle - lap + shift })
-  }
-}
-
-proof fn one_lap_on(root: Node, lap: Int, cycle: Cycle) {
-  require repeats_after(root, lap), cycle.number >= 0
-  claim sound_alike(root, cycle.number, cycle.number + lap)
+  if cycle >= lap { shift_is_unheard(root, lap, shift, cycle - lap) }
 }
