@@ -1,6 +1,6 @@
 // The brief's rules about filling and alternating, proved from what the notation means. Since
 // `unfold` is proved to give exactly those events, they hold for what it returns too.
-import ./meaning { Event, events, first_steps, one_step }
+import ./meaning { Event, division, events, first_steps, one_step }
 import ./node { Node }
 
 // Any instant, as a fraction of the cycle.
@@ -46,7 +46,7 @@ pub proof fn fills_its_span(node: Node, turn: Int, index: Int, parts: Int, insta
     :layers(layers) => layers_fill(layers, turn, index, parts, instant)
     :alternation(choices) =>
       fills_its_span(choices[turn % choices.size], turn / choices.size, index, parts, instant)
-    else => steps_fill(node, turn, index, parts, node.step_count(), instant)
+    else => steps_fill(node, turn, index, parts, division(node), instant)
   }
 }
 
@@ -64,9 +64,9 @@ proof fn layers_fill(layers: [Node], turn: Int, index: Int, parts: Int, instant:
 
 // The first `done` steps fill just that much of the span.
 proof fn steps_fill(node: Node, turn: Int, index: Int, parts: Int, done: Int, instant: Instant) {
-  require turn >= 0, instant.denominator > 0, 0 <= done <= node.step_count()
+  require turn >= 0, instant.denominator > 0, 0 <= done <= division(node)
 
-  spec count = node.step_count()
+  spec count = division(node)
   spec is_inside = index * count * instant.denominator
     <= instant.numerator * (parts * count)
     < (index * count + done) * instant.denominator
@@ -86,7 +86,7 @@ proof fn step_fills(
   parts: Int,
   instant: Instant,
 ) {
-  require turn >= 0, instant.denominator > 0, 0 <= position < node.step_count()
+  require turn >= 0, instant.denominator > 0, 0 <= position < division(node)
   claim is_filled(
     node,
     is_within(instant, index, parts),

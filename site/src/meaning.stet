@@ -16,23 +16,33 @@ pub spec fn events(node: Node, turn: Int, index: Int, parts: Int) -> [Event] {
     :rest => [Event { name: none, source: node.source, index, parts }]
     :layers(layers) => layers.flat_map(layer => events(layer, turn, index, parts))
     :alternation(choices) => events(choices[turn % choices.size], turn / choices.size, index, parts)
-    else => first_steps(node, turn, index, parts, node.step_count())
+    else => first_steps(node, turn, index, parts, division(node))
+  }
+}
+
+// How many equal steps a node divides its span into.
+pub spec fn division(node: Node) -> Int {
+  match node.shape {
+    :sequence(steps) => steps.size
+    :repeat(_, times) => times
+    :spread(_, slots) => slots.size
+    :sound(_) | :rest | :layers(_) | :alternation(_) => 1
   }
 }
 
 // What the first `done` steps play, for a node that divides its span.
 pub spec fn first_steps(node: Node, turn: Int, index: Int, parts: Int, done: Int) -> [Event] {
-  require turn >= 0, 0 <= done <= node.step_count()
+  require turn >= 0, 0 <= done <= division(node)
 
   if done == 0 { return [] }
-  (last, count) = (done - 1, node.step_count())
+  (last, count) = (done - 1, division(node))
   first_steps(node, turn, index, parts, last)
     + one_step(node, turn, last, index * count + last, parts * count)
 }
 
 // What the step at `position` plays, in the span that's its own.
 pub spec fn one_step(node: Node, turn: Int, position: Int, index: Int, parts: Int) -> [Event] {
-  require turn >= 0, 0 <= position < node.step_count()
+  require turn >= 0, 0 <= position < division(node)
 
   match node.shape {
     :sequence(steps) => events(steps[position], turn, index, parts)

@@ -1,6 +1,6 @@
 // How many cycles pass before every alternation is back at its first choice.
 import ./count { Count }
-import ./meaning { events, first_steps, one_step }
+import ./meaning { division, events, first_steps, one_step }
 import ./node { Node }
 
 part proofs/period
@@ -72,6 +72,6 @@ pub proof fn plays_again(node: Node, turns: Int, turn: Int, index: Int, parts: I
       count = choices.size
       plays_again(choices[turn % count], turns / count, turn / count, index, parts)
     }
-    else => steps_play_again(node, turns, turn, index, parts, node.step_count())
+    else => steps_play_again(node, turns, turn, index, parts, division(node))
   }
 }

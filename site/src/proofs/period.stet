@@ -43,12 +43,12 @@ proof fn layers_play_again(layers: [Node], turns: Int, turn: Int, index: Int, pa
 }
 
 proof fn steps_play_again(node: Node, turns: Int, turn: Int, index: Int, parts: Int, done: Int) {
-  require comes_round(node, turns), turns >= 0, turn >= 0, 0 <= done <= node.step_count()
+  require comes_round(node, turns), turns >= 0, turn >= 0, 0 <= done <= division(node)
   claim first_steps(node, turn + turns, index, parts, done)
     == first_steps(node, turn, index, parts, done)
 
   if done > 0 {
-    (last, count) = (done - 1, node.step_count())
+    (last, count) = (done - 1, division(node))
     steps_play_again(node, turns, turn, index, parts, last)
     step_plays_again(node, turns, turn, last, index * count + last, parts * count)
   }
@@ -62,7 +62,7 @@ proof fn step_plays_again(
   index: Int,
   parts: Int,
 ) {
-  require comes_round(node, turns), turns >= 0, turn >= 0, 0 <= position < node.step_count()
+  require comes_round(node, turns), turns >= 0, turn >= 0, 0 <= position < division(node)
   claim one_step(node, turn + turns, position, index, parts)
     == one_step(node, turn, position, index, parts)
 
