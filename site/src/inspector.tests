@@ -62,3 +62,17 @@ test "a picked hit outlasts a mistake, but not a new pattern" {
   tab.type("Pattern", "~")
   expect tab.has_text(css(".inspector"), "These cycles are silent.")
 }
+
+test "a hit coincides with another of the same name, but not with itself" {
+  tab = open_with("a, a b")
+  tab.click("a at 0 for 1 in cycle 1")
+  expect tab.texts(css(".notes li")) == ["It coincides with a"]
+}
+
+test "among many cells, the lit one is still in its place" {
+  tab = open_with("a*25")
+  tab.click("a at 2/5 for 1/25 in cycle 1")
+  (bar, cell) = (tab.bounding_box(css(".bar")), tab.bounding_box(css(".cell")))
+  expect (25.0 * (cell.x - bar.x) / bar.width).round() == 10.0
+  expect (25.0 * cell.width / bar.width).round() == 1.0
+}

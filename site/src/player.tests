@@ -1,4 +1,6 @@
 import test_tabs { BrowserTab, css, wait }
+import ./node { Source }
+import ./span { Span }
 import ./reading { in_cycle, open_with }
 
 with test_tabs
@@ -57,4 +59,10 @@ test "the pages turn with the music, and turning one moves the music" {
   expect tab.count(in_cycle("33", ".playhead")) == 1
   wait(3s)
   expect tab.is_visible("Cycles 1 to 16") and tab.count(in_cycle("1", ".playhead")) == 1
+}
+
+test "at half a cycle a second, a quarter of a cycle is half a second" {
+  piece = Piece { name: "c4", source: Source { from: 0, to: 2 }, span: Span { index: 1, parts: 8 } }
+  cue = cue_for(Passed { piece, distance: 0.25 }, 0.5)
+  expect cue == Cue { voice: voice_for("c4", 0.25), seconds: 0.5 }
 }

@@ -1,4 +1,4 @@
-import test_tabs { css, role, wait }
+import test_tabs { BrowserTab, css, role, wait }
 import ./reading { in_cycle, open_with }
 
 with test_tabs
@@ -66,4 +66,22 @@ test "a hit that's too narrow for its name has it in a tooltip" {
   tab.hover("a at 7/100 for 1/100 in cycle 1")
   wait(1s)
   expect tab.texts(role(:tooltip)) == ["a at 7/100 for 1/100"]
+}
+
+test "the ruler's marks line up with the hits below them" {
+  tab = open_with("a b c")
+  expect tab.texts(css(".marks span")) == ["0", "1/3", "2/3", "1"]
+  mark = tab.bounding_box(css(".marks span", text: "2/3"))
+  expect (mark.x - tab.bounding_box("c at 2/3 for 1/3 in cycle 1").x).abs() < 1.0
+}
+
+fn hue_of(tab: BrowserTab, hit: Str) -> Text? {
+  (try (try tab.attribute(hit, "style")).cut_text("--hue:").1).cut(';').0.trim()
+}
+
+test "a name has one color, and the next name has another" {
+  tab = open_with("a b a")
+  expect hue_of(tab, "a at 0 for 1/3 in cycle 1") == "35"
+  expect hue_of(tab, "b at 1/3 for 1/3 in cycle 1") == "195"
+  expect hue_of(tab, "a at 2/3 for 1/3 in cycle 1") == "35"
 }
