@@ -19,14 +19,31 @@
 
 body { background: var(--ground); color: var(--ink) }
 
-.page { background: none; max-width: 84rem; margin: 0 auto; padding: 1.5rem clamp(1rem, 3vw, 2.5rem) 4rem }
+.page {
+  background: none;
+  max-width: 84rem;
+  margin: 0 auto;
+  padding: 1.5rem clamp(1rem, 3vw, 2.5rem) 4rem;
+}
 
-.masthead { display: flex; flex-wrap: wrap; align-items: baseline; gap: 0.2rem 1.2rem; margin-bottom: 1.1rem }
+.masthead {
+  display: flex;
+  flex-wrap: wrap;
+  align-items: baseline;
+  gap: 0.2rem 1.2rem;
+  margin-bottom: 1.1rem;
+}
+
 .masthead h1 { margin: 0; font-size: 1.45rem; letter-spacing: -0.02em }
 .masthead h1 span { color: var(--accent-color) }
 .masthead p { flex: 1; margin: 0; color: var(--faint) }
 
-.desk { display: grid; grid-template-columns: auto minmax(0, 1fr); align-items: start; gap: 0 0.7rem }
+.desk {
+  display: grid;
+  grid-template-columns: auto minmax(0, 1fr);
+  align-items: start;
+  gap: 0 0.7rem;
+}
 
 .choices {
   display: flex;
@@ -39,9 +56,21 @@ body { background: var(--ground); color: var(--ink) }
 }
 
 .stale { opacity: 0.55 }
-.nothing { padding: 4rem 1rem; border: 1px dashed var(--line-strong); border-radius: 12px; color: var(--faint); text-align: center }
 
-.unfolded { display: grid; grid-template-columns: minmax(0, 1fr) 23rem; align-items: start; gap: 1.5rem 2rem }
+.nothing {
+  padding: 4rem 1rem;
+  border: 1px dashed var(--line-strong);
+  border-radius: 12px;
+  color: var(--faint);
+  text-align: center;
+}
+
+.unfolded {
+  display: grid;
+  grid-template-columns: minmax(0, 1fr) 23rem;
+  align-items: start;
+  gap: 1.5rem 2rem;
+}
 
 @media (width < 56rem) {
   .masthead { justify-content: space-between; gap: 0.2rem 0 }

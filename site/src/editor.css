@@ -6,7 +6,11 @@
   background: var(--panel);
 }
 
-.editor:focus-within { border-color: var(--accent-color); box-shadow: 0 0 0 1px var(--accent-color) }
+.editor:focus-within {
+  border-color: var(--accent-color);
+  box-shadow: 0 0 0 1px var(--accent-color);
+}
+
 .editor.wrong { border-color: var(--wrong); box-shadow: 0 0 0 1px var(--wrong) }
 
 /* The two must wrap at the same places, so everything that affects that is set for both. */
@@ -37,16 +41,27 @@ textarea {
   field-sizing: fixed;
   resize: none;
 }
+
 textarea::selection { background: #fff3; color: transparent }
 
 .colored { color: #8d887c }
 .wrong .colored { color: var(--ink) }
 .sound { --tint: oklch(0.82 0.15 var(--hue)); color: var(--tint) }
-.placing { color: var(--accent-color); text-shadow: 0 0 0.6em color-mix(in oklab, var(--accent-color) 60%, transparent) }
+
+.placing {
+  color: var(--accent-color);
+  text-shadow: 0 0 0.6em color-mix(in oklab, var(--accent-color) 60%, transparent);
+}
+
 .pointed { background: #ffffff24 }
 .chosen { border-radius: 4px; background: var(--tint, var(--faint)); color: var(--ground) }
 .sounding { border-radius: 4px; box-shadow: 0 0 0 2px var(--tint) }
-.faulty { background: color-mix(in oklab, var(--wrong) 25%, transparent); box-shadow: 0 2px var(--wrong); color: var(--wrong) }
+
+.faulty {
+  background: color-mix(in oklab, var(--wrong) 25%, transparent);
+  box-shadow: 0 2px var(--wrong);
+  color: var(--wrong);
+}
 
 .mistake { grid-column: 2; min-height: 1.5rem; margin: 0.3rem 0 0; color: var(--faint) }
 .mistake strong { color: var(--wrong); font-weight: 600 }

@@ -12,9 +12,24 @@
 .explained { --tint: oklch(0.82 0.15 var(--hue)) }
 .explained.rest { --tint: var(--faint) }
 
-header { display: flex; align-items: center; justify-content: space-between; gap: 0.6rem; min-height: 2.3rem }
+header {
+  display: flex;
+  align-items: center;
+  justify-content: space-between;
+  gap: 0.6rem;
+  min-height: 2.3rem;
+}
+
 h2 { margin: 0; color: var(--faint); font-size: 1rem; font-weight: 400; overflow-wrap: anywhere }
-h2 b { padding: 0.15rem 0.5rem; border-radius: 6px; background: var(--tint); color: var(--ground); font: 700 1.1rem var(--mono) }
+
+h2 b {
+  padding: 0.15rem 0.5rem;
+  border-radius: 6px;
+  background: var(--tint);
+  color: var(--ground);
+  font: 700 1.1rem var(--mono);
+}
+
 .hint { margin: 0; color: var(--faint); font-size: 0.8rem }
 .close { display: none; flex: none }
 

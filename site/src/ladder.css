@@ -2,9 +2,21 @@
 li { display: grid; grid-template-columns: minmax(0, 1fr); margin: 0 }
 
 /* Each level's words and bar sit on a wash that the funnel above pours into. */
-.says, code, .bar, .funnel { --wash: color-mix(in oklab, var(--tint) 13%, transparent); background: var(--wash) }
+.says, code, .bar, .funnel {
+  --wash: color-mix(in oklab, var(--tint) 13%, transparent);
+  background: var(--wash);
+}
 
-.says { display: flex; flex-wrap: wrap; justify-content: space-between; gap: 0 0.6rem; margin: 0; padding: 0.2rem 0.45rem 0; font-size: 0.82rem }
+.says {
+  display: flex;
+  flex-wrap: wrap;
+  justify-content: space-between;
+  gap: 0 0.6rem;
+  margin: 0;
+  padding: 0.2rem 0.45rem 0;
+  font-size: 0.82rem;
+}
+
 li:first-child .says { border-radius: 6px 6px 0 0 }
 .says span { color: var(--faint); overflow-wrap: anywhere }
 
@@ -33,8 +45,15 @@ code {
   text-overflow: ellipsis;
   white-space: nowrap;
 }
+
 .cell.lit { background: var(--tint); color: var(--ground); font-weight: 700 }
-.cell.lone { position: absolute; inset: 0 auto 0 var(--left); width: max(var(--width), 2px); box-shadow: none }
+
+.cell.lone {
+  position: absolute;
+  inset: 0 auto 0 var(--left);
+  width: max(var(--width), 2px);
+  box-shadow: none;
+}
 
 /* Layers and choices don't divide time, so their cells are rounded to tell them from steps. */
 .options .cell { border-radius: 0.75rem }

@@ -8,7 +8,13 @@
 .ruler, .cycle { display: grid; grid-column: 1 / -1; grid-template-columns: subgrid }
 .cycle { padding: 12px 0 }
 
-.number { align-self: center; color: var(--faint); font: 600 0.95rem var(--mono); text-align: right }
+.number {
+  align-self: center;
+  color: var(--faint);
+  font: 600 0.95rem var(--mono);
+  text-align: right;
+}
+
 .ruler .number { font: 0.75rem var(--font-sans) }
 
 .marks { position: relative; height: 1.4rem; border-bottom: 1px solid var(--line) }
@@ -20,7 +26,12 @@
   color: var(--faint);
   font: 0.75rem var(--mono);
 }
-.marks span:last-child { translate: -100%; border-left: 0; border-right: 1px solid var(--line-strong) }
+
+.marks span:last-child {
+  translate: -100%;
+  border-left: 0;
+  border-right: 1px solid var(--line-strong);
+}
 
 .track { position: relative; height: calc(var(--lanes) * var(--lane)) }
 
@@ -54,6 +65,7 @@
   background: linear-gradient(90deg, oklch(0.82 0.15 var(--hue)), oklch(0.7 0.13 var(--hue)));
   color: #14120f;
 }
+
 .rest .face { background: var(--rest) }
 .piece:hover .face { filter: brightness(1.15) }
 
@@ -65,7 +77,15 @@
 @container (width < 20px) { .face b { display: none } }
 
 /* A marker's line passes behind the pieces, and comes to the front on the hits that it joins. */
-.marker { position: absolute; top: -4px; bottom: 2px; width: 2px; background: var(--ink); pointer-events: none }
+.marker {
+  position: absolute;
+  top: -4px;
+  bottom: 2px;
+  width: 2px;
+  background: var(--ink);
+  pointer-events: none;
+}
+
 .met .face { border-left: 2px solid var(--ink); border-radius: 0 6px 6px 0 }
 .marker::before {
   content: "";
@@ -89,6 +109,7 @@
   font-size: 0.85rem;
   overflow-wrap: anywhere;
 }
+
 .repeat-line::after { content: ""; flex: 1 0 1rem; border-top: 1px dashed; opacity: 0.45 }
 
 .echo { display: contents }
@@ -99,7 +120,12 @@
 }
 
 .piece[aria-pressed="true"] { z-index: 2; background: none }
-.piece[aria-pressed="true"] .face { outline: 2px solid var(--ink); outline-offset: 1px; box-shadow: 0 0 0 1px var(--ground) }
+
+.piece[aria-pressed="true"] .face {
+  outline: 2px solid var(--ink);
+  outline-offset: 1px;
+  box-shadow: 0 0 0 1px var(--ground);
+}
 
 .nesting {
   position: absolute;
@@ -110,7 +136,15 @@
   opacity: calc(0.35 + var(--depth) * 0.2);
 }
 
-.playhead { position: absolute; inset-block: -6px -4px; z-index: 3; width: 2px; background: var(--accent-color); box-shadow: 0 0 10px var(--accent-color); pointer-events: none }
+.playhead {
+  position: absolute;
+  inset-block: -6px -4px;
+  z-index: 3;
+  width: 2px;
+  background: var(--accent-color);
+  box-shadow: 0 0 10px var(--accent-color);
+  pointer-events: none;
+}
 
 .flash {
   position: absolute;

@@ -6,8 +6,17 @@
   background: var(--accent-color);
   color: var(--ground);
 }
+
 .play :global(svg) { width: 1.5rem; height: 1.5rem; fill: currentColor }
 
-.tempo { display: flex; align-items: center; gap: 0.6rem; color: var(--faint); font-size: 0.85rem; white-space: nowrap }
+.tempo {
+  display: flex;
+  align-items: center;
+  gap: 0.6rem;
+  color: var(--faint);
+  font-size: 0.85rem;
+  white-space: nowrap;
+}
+
 .tempo input { width: 8rem; accent-color: var(--accent-color) }
 .tempo span { min-width: 7.2rem }

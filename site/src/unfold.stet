@@ -4,8 +4,8 @@ import ./meaning { Event, events, first_steps, one_step }
 import ./node { Node, Source }
 import ./span { Span, whole_cycle }
 
-// A sound, or a rest if it has no name. Its source is the word that it came from, or the spread
-// if it's one of that's empty slots.
+// A sound, or a rest if it has no name. Its source is the word that it came from, or for an empty
+// slot, the whole spread.
 pub data Piece { name: Text?, source: Source, span: Span }
 
 pub spec fn Piece.event(self) -> Event {
