@@ -31,6 +31,7 @@ code {
 }
 
 .bar { position: relative; display: flex; height: 1.5rem }
+.bar:has(.lone) { background: var(--line) }
 
 .cell {
   flex: 1 1 0;

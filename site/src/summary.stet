@@ -43,7 +43,7 @@ pub view Summary(score: Score) {
 
 fn caveat(repeat: Repeat) -> Text? {
   if not repeat.is_shortest {
-    return "That’s certain, but there are too many cycles to rule out a shorter repeat as well."
+    return "The repeat is certain, but there are too many cycles to rule out a shorter one as well."
   }
 
   if repeat.length == repeat.brackets_period { return none }

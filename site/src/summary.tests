@@ -25,6 +25,6 @@ test "the page says when the sounds are back before the brackets" {
 test "a length of 2 to the power 70 is given in full, and isn't called the shortest" {
   tab = open_with("<a ".repeat(70) + "b" + ">".repeat(70))
   expect tab.texts(css(".summary h2")) == ["Repeats every 1,180,591,620,717,411,303,424 cycles"]
-  expect tab.has_text(css(".caveat"), "too many cycles to rule out a shorter repeat")
+  expect tab.has_text(css(".caveat"), "too many cycles to rule out a shorter one")
   expect tab.texts(css(".summary li")).last() == "and 62 more"
 }
