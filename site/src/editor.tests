@@ -40,7 +40,7 @@ test "a whole file that's pasted by accident is refused, and isn't colored" {
 test "the field grows with a pattern that wraps" {
   tab = open_with("bd")
   one_line = tab.bounding_box("Pattern").height
-  tab.type("Pattern", "bd sn ".repeat(40))
+  tab.paste("Pattern", " sn bd".repeat(40))
   expect tab.bounding_box("Pattern").height > 2.0 * one_line
   expect tab.bounding_box("Pattern") == tab.bounding_box(css(".colored"))
 }
