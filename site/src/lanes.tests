@@ -16,7 +16,7 @@ expect placed("a [b, c], d") == ["a 0..2", "b 0..1", "c 1..2", "d 2..3"]
 expect placed("[a, b] [c, d, e]") == ["a 0..1", "b 1..3", "c 0..1", "d 1..2", "e 2..3"]
 
 test "the pieces of a cycle cover its row, and none hides another" (seed: u64, cycle: u8) {
-  root = parse(Sketch(seed).written())
+  root = parse(Sketch(seed).text)
   lanes = Lanes(root)
   pieces = unfold(root, Count(cycle))
   for lane in 0..lanes.count {

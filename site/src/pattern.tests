@@ -29,6 +29,6 @@ test "text that's very long or very deep is refused" {
 }
 
 test "no cycle has more pieces than its pattern says" (seed: u64, cycle: u16) {
-  pattern = Pattern(Sketch(seed).written())
+  pattern = Pattern(Sketch(seed).text)
   expect unfold(pattern.root, Count(cycle)).size <= pattern.most_pieces
 }

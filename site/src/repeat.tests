@@ -44,7 +44,7 @@ fn audible(notes: [Note]) -> List<Note> {
 
 test "the model hears a repeat at the stated length, and at no shorter one" (seed: u64) {
   var model = Sketch(seed)
-  repeat = find_repeat(Pattern(model.written()))
+  repeat = find_repeat(Pattern(model.text))
   length = repeat.length.to_int() else panic("a sketch is small")
   var cycles = List<List<Note>>()
   for _ in 0..3 * length { cycles.push(audible(model.play_next_cycle())) }

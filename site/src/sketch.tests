@@ -4,51 +4,113 @@
 
 import random
 
-pub type Sketch =
-  | word(Text)
+pub type Sketch { pub text: Text, form: Form }
+
+type Form =
+  | word
   | row(List<Sketch>)
   | together(List<Sketch>)
   | taking_turns(next: Int, choices: List<Sketch>)
   | repeated(Sketch, Int)
-  | two_of_three(Sketch)
+  | spaced_out(Sketch, List<Bool>)
+
+// No cycle of a sketch has more notes than this, so the page has to accept every one.
+const most_notes = 1_000
 
 // Generated trees are mostly tiny, so this grows a bushy one from a seed.
 pub fn Sketch.new(seed: u64) -> Sketch {
   var dice = random.new(seed)
-  grow(edit dice, 4)
+  depth = 2 + dice.below(4)
+  grow_group(edit dice, :bare, depth, most_notes)
 }
 
-fn grow(edit dice: random.Rng, depth: Int) -> Sketch {
-  kind = if depth == 0 { 0 } else { dice.below(8) }
-  if kind == 0 { return :word(["a", "b", "c", "~"][dice.below(4)]) }
-  if kind == 1 {
-    return :repeated(grow(edit dice, depth - 1), 1 + dice.below(4))
+type Wrapping = bare | square | angle
+
+// Grows a whole line, or what's in a bracket: some layers, each of which has some steps.
+fn grow_group(edit dice: random.Rng, wrapping: Wrapping, depth: Int, room: Int) -> Sketch {
+  layer_count = min([1, 1, 1, 1, 2, 2, 3][dice.below(7)], room)
+  var layers = List<Sketch>(), is_lone_step = layer_count == 1
+  for _ in 0..layer_count {
+    step_count = min(1 + dice.below(3), room / layer_count)
+    var steps = List<Sketch>()
+    for _ in 0..step_count {
+      step_depth = if wrapping == :bare { depth - 1 - dice.below(2) } else { dice.below(depth) }
+      steps.push(grow_step(edit dice, step_depth, room / layer_count / step_count))
+    }
+
+    if step_count > 1 { is_lone_step = false }
+    layers.push(if step_count == 1 { steps[0] } else { in_a_row(steps, wrapping) })
   }
 
-  if kind == 2 { return :two_of_three(grow(edit dice, depth - 1)) }
+  inside = if layer_count > 1 {
+    text = layers.map(layer => layer.text).join(any_comma(edit dice))
+    Sketch { text, form: :together(layers) }
+  } else if is_lone_step and wrapping != :bare {
+    in_a_row(layers, wrapping)
+  } else {
+    layers[0]
+  }
 
-  var children = List<Sketch>()
-  for _ in 0..=dice.below(3) { children.push(grow(edit dice, dice.below(depth))) }
-  match kind {
-    3 | 4 => :row(children)
-    5 => :together(children)
-    else => :taking_turns(0, children)
+  match wrapping {
+    :bare => inside
+    :square => Sketch { ..inside, text: "[{inside.text}]" }
+    :angle => Sketch { ..inside, text: "<{inside.text}>" }
   }
 }
 
-pub fn Sketch.written(self) -> Text {
-  match self {
-    :word(word) => word
-    :row(steps) => "[{steps.map(step => step.written()).join(" ")}]"
-    :together(layers) => "[{layers.map(layer => layer.written()).join(", ")}]"
-    :taking_turns(_, choices) => "<{choices.map(choice => choice.written()).join(" ")}>"
-    :repeated(inner, times) => "{inner.written()}*{times}"
-    :two_of_three(inner) => "{inner.written()}(2,3)"
+fn in_a_row(steps: List<Sketch>, wrapping: Wrapping) -> Sketch {
+  Sketch {
+    text: steps.map(step => step.text).join(" "),
+    form: if wrapping == :angle { :taking_turns(0, steps) } else { :row(steps) },
   }
 }
 
-// Every length in a sketch is a whole number of these.
-pub const ticks_in_a_cycle = 12 * 12 * 12 * 12
+fn any_comma(edit dice: random.Rng) -> Text { [",", ", ", " , "][dice.below(3)] }
+
+fn grow_step(edit dice: random.Rng, depth: Int, room: Int) -> Sketch {
+  match if depth == 0 { 0 } else { dice.below(8) } {
+    0 => Sketch { text: ["a", "b", "c", "~"][dice.below(4)], form: :word }
+    1 => {
+      times = min(1 + dice.below(4), room)
+      inner = grow_step(edit dice, depth - 1, room / times)
+      Sketch { text: "{inner.text}*{times}", form: :repeated(inner, times) }
+    }
+    2 => grow_spread(edit dice, depth, room)
+    3 | 4 | 5 => grow_group(edit dice, :square, depth, room)
+    else => grow_group(edit dice, :angle, depth, room)
+  }
+}
+
+// A spread may be empty or full, and its rotation may go more than once round.
+fn grow_spread(edit dice: random.Rng, depth: Int, room: Int) -> Sketch {
+  slots = min(1 + dice.below(8), room)
+  hits = dice.below(slots + 1)
+  rotation = if dice.below(2) == 0 { none } else { some(dice.below(2 * slots + 1)) }
+  numbers = [some(hits), some(slots), rotation].filter_map(number => "{try number}")
+  inner = grow_step(edit dice, depth - 1, room / slots)
+  Sketch {
+    text: "{inner.text}({numbers.join(any_comma(edit dice))})",
+    form: :spaced_out(inner, dealt(hits, slots, rotation else 0)),
+  }
+}
+
+// Bjorklund's algorithm as it's done by hand, with a pile for every slot.
+pub fn dealt(hits: Int, slots: Int, rotation: Int) -> List<Bool> {
+  var piles = List.filled(hits, Text("x")), spare = List.filled(slots - hits, Text("."))
+  while piles.size > 1 and spare.size > 1 {
+    pairs = min(piles.size, spare.size)
+    left_over = piles[pairs..] + spare[pairs..]
+    piles = List.filled_by(pairs, i => "{piles[i]}{spare[i]}")
+    spare = left_over
+  }
+
+  line = (piles + spare).join("")
+  List.filled_by(slots, i => line[(i + rotation) % slots] == 'x')
+}
+
+// A sketch divides time up to five times over, by up to 8, so each length is a whole number of
+// these.
+pub const ticks_in_a_cycle = 840 * 840 * 840 * 840 * 840
 
 pub data Note { word: Text, start: Int, length: Int }
 
@@ -56,8 +118,8 @@ pub fn Sketch.play_next_cycle(edit self) -> List<Note> { @play(0, ticks_in_a_cyc
 
 fn Sketch.play(edit self, start: Int, length: Int) -> List<Note> {
   var notes = List<Note>()
-  match edit self {
-    :word(word) => notes.push(Note { word, start, length })
+  match edit @form {
+    :word => notes.push(Note { word: @text, start, length })
     :row(steps) => {
       each = length / steps.size
       for i in 0..steps.size { notes.append(steps[i].play(start + i * each, each)) }
@@ -70,13 +132,38 @@ fn Sketch.play(edit self, start: Int, length: Int) -> List<Note> {
     :repeated(inner, times) => for i in 0..times {
       notes.append(inner.play(start + i * length / times, length / times))
     }
-    :two_of_three(inner) => {
-      third = length / 3
-      first = inner.play(start, third)
-      notes = first + first.map(note => Note { ..note, start: note.start + third })
-      notes.push(Note { word: "~", start: start + 2 * third, length: third })
+    :spaced_out(inner, slots) => {
+      each = length / slots.size
+      hit = inner.play(start, each)
+      rest = [Note { word: "~", start, length: each }]
+      for i, is_hit in slots {
+        for note in if is_hit { hit[..] } else { rest[..] } {
+          notes.push(Note { ..note, start: note.start + i * each })
+        }
+      }
     }
   }
 
   notes
+}
+
+fn Sketch.parts(self) -> List<Sketch> {
+  inner: List<Sketch> = match @form {
+    :word => []
+    :row(sketches) | :together(sketches) | :taking_turns(_, sketches) => sketches
+    :repeated(sketch, _) | :spaced_out(sketch, _) => [sketch]
+  }
+
+  [copy self] + inner.flat_map(sketch => sketch.parts())
+}
+
+test "sketches are written in all the ways that real lines are" {
+  lines = List.filled_by(100, seed => Sketch(u64(seed)))
+  parts = lines.flat_map(line => line.parts())
+  expect lines.any(line => line.form is :row(steps) and line.text.starts_with(steps[0].text))
+  expect lines.any(line => line.form is :together(layers) and line.text.starts_with(layers[0].text))
+  expect parts.any(part => part.form is :taking_turns(_, _) and not part.text.has('<'))
+  expect parts.any(part => part.form is :spaced_out(_, slots) and slots.has(true) and not slots[0])
+  expect parts.any(part => part.form is :spaced_out(_, slots) and not slots.has(true))
+  expect parts.any(part => part.form is :spaced_out(_, slots) and slots.size == 8)
 }

@@ -31,7 +31,7 @@ expect trail_of("a", 0, 0) == []
 expect start_as_sum(trail_of("[a b] c", 0, 1)) is none
 
 test "each piece's trail ends at that piece's own text and span" (seed: u64, cycle: u8) {
-  root = parse(Sketch(seed).written())
+  root = parse(Sketch(seed).text)
   for piece in unfold(root, Count(cycle)) {
     levels = trail(root, Count(cycle), piece)
     last = levels.last() else continue

@@ -45,7 +45,7 @@ test "a cycle that's too far off for an Int is still exact" {
 
 test "unfolding agrees with a model that plays the cycles in order" (seed: u64) {
   var model = Sketch(seed)
-  root = parse(model.written())
+  root = parse(model.text)
   for cycle in 0..24 {
     notes = unfold(root, Count(cycle)).map(piece => {
       length = ticks_in_a_cycle / piece.span.parts

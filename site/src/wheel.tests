@@ -11,7 +11,7 @@ expect listed("<a <b c d>>") == ["<a <b c d>> 2", "<b c d> 6"]
 expect listed("<a b c d>*6, <e f>*2") == ["<a b c d> 2", "<e f> 1"]
 
 test "the period is when all the wheels first line up" (seed: u64) {
-  root = parse(Sketch(seed).written())
+  root = parse(Sketch(seed).text)
   var together = Count(1)
   for wheel in wheels(root) { together = together.common_multiple(wheel.cycles) }
   expect together == period(root)
