@@ -25,6 +25,14 @@ test "long names and long numbers fit a phone" {
   expect not tab.overflows_horizontally(css("html"))
 }
 
+// The proofs leave out running out of stack, so this tries the deepest tree in a real browser.
+test "the deepest pattern that's accepted is drawn and explained" {
+  tab = open_with("<".repeat(99) + "a" + ">".repeat(99))
+  expect tab.texts(in_cycle("1", ".hit b")) == ["a"] and tab.count(css(".ladder li")) == 99
+  tab.paste("Pattern", "*1")
+  expect tab.texts(css(".mistake strong")) == ["This is nested too deeply to unfold."]
+}
+
 test "nothing that someone clicks or types at random breaks the page" {
   set_time_limit(2m)
   tab = open_with("bd <sn [~ cp]>, hh(3,8)")

@@ -1,9 +1,9 @@
 import ./count { Count }
-import ./parse { parse }
+import ./pattern { Pattern }
 import ./unfold { unfold }
 
 fn met(text: Str) -> List<Text> {
-  meetings(unfold(parse(text), Count(0)))
+  meetings(unfold(Pattern(text).root, Count(0)))
     .map((instant, hits) => "{instant} {hits.map(hit => hit.name else "~").join("+")}")
 }
 
@@ -18,5 +18,6 @@ test "a rest, or a hit that's only still sounding, meets nothing" {
 }
 
 test "starts that are less than a millionth apart don't meet" {
-  expect met("a(1,1000,999), b(1,1001,1000)") == []
+  // These start at 1/1000 and at 1/1001.
+  expect met("a(1,1000,999), b(1,13,12)(1,77)") == []
 }

@@ -1,4 +1,5 @@
 // A pattern that has been read, and found small enough to unfold.
+import ./extent { busiest, finest, fits }
 import ./fraction { most_parts }
 import ./mistake { Mistake }
 import ./node { Node, Source }
@@ -10,6 +11,9 @@ pub const most_pieces_in_a_cycle = 2_000
 
 // No cycle has more than `most_pieces` sounds and rests, though it may be that none has so many.
 pub type Pattern { pub readonly text: Text, pub readonly root: Node, pub readonly most_pieces: Int }
+  // This is what `unfold` needs in order never to panic.
+  claim fits(@root, 1)
+  claim @most_pieces == busiest(@root) and @most_pieces <= most_pieces_in_a_cycle
 
 pub fn Pattern.new(text: Str) -> Pattern fails Mistake {
   whole = Source { from: 0, to: text.size }
@@ -20,14 +24,34 @@ pub fn Pattern.new(text: Str) -> Pattern fails Mistake {
   Pattern { text, root, most_pieces: extent.pieces }
 }
 
+// The limits hold for each part of a pattern, even one that an empty spread never plays.
+spec fn is_within_limits(node: Node) -> Bool {
+  busiest(node) <= most_pieces_in_a_cycle and fits(node, 1) and match node.shape {
+    :sound(_) | :rest => true
+    :sequence(nodes) | :layers(nodes) | :alternation(nodes) =>
+      nodes.count(inner => not is_within_limits(inner)) == 0
+    :repeat(inner, _) | :spread(inner, _) => is_within_limits(inner)
+  }
+}
+
 // The most pieces that a node can play in one turn, and the most parts that it can divide into.
 data Extent { pieces: Int, parts: Int }
 
 // Fails at the innermost node that's too much, so a number here never gets near to overflowing.
 fn measure(node: Node) -> Extent fails Mistake | TooDeep {
   max_depth 100
+  claim if succeeds {
+    result.pieces == busiest(node) and result.parts == finest(node)
+  }
+
+  claim if succeeds { is_within_limits(node) }
+
+  // Nothing is called too busy or too fine unless it is.
+  claim if fails Mistake { .. } { not is_within_limits(node) }
 
   inner = node.children().map(measure)
+  prove inner.map(extent => extent.pieces) == node.children().map(child => busiest(child))
+  prove inner.map(extent => extent.parts) == node.children().map(child => finest(child))
   total = inner.sum(extent => extent.pieces)
   pieces = match node.shape {
     :sound(_) | :rest => 1

@@ -23,6 +23,17 @@ test "steps are exact down to a billionth of a cycle, and refused below that" {
   expect Pattern(halved(30)) fails Mistake { problem: :too_fine, .. }
 }
 
+test "a step is too fine in whichever choice or layer it's hidden" {
+  expect Pattern("<a {halved(30)} b>") fails Mistake { problem: :too_fine, .. }
+  expect Pattern("a, {halved(30)}, b") fails Mistake { problem: :too_fine, .. }
+  expect Pattern("<a {halved(29)}>*2") fails Mistake { problem: :too_fine, .. }
+}
+
+test "a damaged line that once reached `unfold` in a test is refused" {
+  line = "b(2,2)(2,33)(2,23)(2,23)(2,23)(2,2)(2,3)(2,3)(2,33)(2,3)"
+  expect Pattern(line) fails Mistake { problem: :too_busy(2_000), .. }
+}
+
 test "text that's very long or very deep is refused" {
   expect Pattern("a".repeat(4_001)) fails Mistake { problem: :too_long, .. }
   expect Pattern("a" + "*1".repeat(1_900)) fails Mistake { problem: :too_deep, .. }

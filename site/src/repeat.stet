@@ -3,6 +3,7 @@
 // The brackets' period always brings the same sounds back, but they may come back sooner, as in
 // <a b a b>. So this tries dividing the period by each of its primes, and listens for a difference.
 import ./count { Count }
+import ./extent { fits }
 import ./meaning { Event, events }
 import ./node { Node }
 import ./pattern { Pattern }
@@ -73,7 +74,7 @@ type Verdict = alike | different | gave_up
 // that finds no difference uses up some of the allowance.
 fn compare(root: Node, known: Count, shorter: Count, edit allowance: Int) -> Verdict {
   require not shorter.is_zero()
-  proved require repeats_after(root, known.value())
+  proved require fits(root, 1), repeats_after(root, known.value())
   claim if result == :alike { repeats_after(root, shorter.value()) }
 
   var cycle = 0
@@ -92,6 +93,7 @@ fn compare(root: Node, known: Count, shorter: Count, edit allowance: Int) -> Ver
 }
 
 fn are_alike(root: Node, cycle: Count, other: Count) -> Bool {
+  proved require fits(root, 1)
   claim if result { sound_alike(root, cycle.value(), other.value()) }
 
   heard(root, cycle) == heard(root, other)
@@ -103,6 +105,7 @@ spec fn Heard.beat(self) -> Beat { Beat { name: @name, index: @span.index, parts
 
 // These are sorted, so that it doesn't matter which layer plays what.
 fn heard(root: Node, cycle: Count) -> List<Heard> {
+  proved require fits(root, 1)
   claim is_permutation(result.map(hit => hit.beat()), beats(root, cycle.value()))
 
   pieces = unfold(root, cycle)

@@ -1,9 +1,9 @@
-import ./parse { parse }
+import ./pattern { Pattern }
 import ./sketch { Sketch }
 import ./unfold { unfold }
 
 fn trail_of(text: Str, cycle: Int, index: Int) -> List<Level> {
-  root = parse(text)
+  root = Pattern(text).root
   trail(root, Count(cycle), unfold(root, Count(cycle))[index])
 }
 
@@ -31,7 +31,7 @@ expect trail_of("a", 0, 0) == []
 expect start_as_sum(trail_of("[a b] c", 0, 1)) is none
 
 test "each piece's trail ends at that piece's own text and span" (seed: u64, cycle: u8) {
-  root = parse(Sketch(seed).text)
+  root = Pattern(Sketch(seed).text).root
   for piece in unfold(root, Count(cycle)) {
     levels = trail(root, Count(cycle), piece)
     last = levels.last() else continue

@@ -1,5 +1,6 @@
 // Works out what a pattern plays in a cycle.
 import ./count { Count }
+import ./extent { fits }
 import ./meaning { Event, events, first_steps, one_step }
 import ./node { Node, Source }
 import ./span { Span, whole_cycle }
@@ -16,12 +17,18 @@ pub spec fn events_of(pieces: [Piece]) -> [Event] { pieces.map(piece => piece.ev
 
 // Cycles are counted from 0. Any of them can be unfolded without those before it.
 pub fn unfold(root: Node, cycle: Count) -> List<Piece> {
+  proved require fits(root, 1)
   claim events_of(result) == events(root, cycle.value(), 0, 1)
+
+  // The stack is left out. A Pattern's limit on nesting sees to that, and is only tested.
+  claim never panics except ["deep recursion"]
+  claim terminates
 
   play(root, cycle, whole_cycle)
 }
 
 fn play(node: Node, turn: Count, span: Span) -> List<Piece> {
+  proved require fits(node, span.parts)
   claim events_of(result) == events(node, turn.value(), span.index, span.parts)
 
   match node.shape {
@@ -37,6 +44,7 @@ fn play(node: Node, turn: Count, span: Span) -> List<Piece> {
 }
 
 fn play_together(layers: [Node], turn: Count, span: Span) -> List<Piece> {
+  proved require every layer in layers { fits(layer, span.parts) }
   claim events_of(result)
     == layers.flat_map(layer => events(layer, turn.value(), span.index, span.parts))
 
@@ -46,6 +54,7 @@ fn play_together(layers: [Node], turn: Count, span: Span) -> List<Piece> {
 }
 
 fn play_in_order(node: Node, turn: Count, span: Span) -> List<Piece> {
+  proved require fits(node, span.parts)
   claim events_of(result)
     == first_steps(node, turn.value(), span.index, span.parts, node.step_count())
 
@@ -62,6 +71,7 @@ fn play_in_order(node: Node, turn: Count, span: Span) -> List<Piece> {
 
 fn play_step(node: Node, turn: Count, position: Int, span: Span) -> List<Piece> {
   require 0 <= position < node.step_count()
+  proved require every child in node.children() { fits(child, span.parts) }
   claim events_of(result) == one_step(node, turn.value(), position, span.index, span.parts)
 
   match node.shape {

@@ -1,15 +1,15 @@
-import ./parse { parse }
+import ./pattern { Pattern }
 import ./sketch { Note, Sketch, ticks_in_a_cycle }
 
 // Gives each piece as its name, its start and its length.
 fn timed(text: Str) -> List<Text> {
-  unfold(parse(text), Count(0))
+  unfold(Pattern(text).root, Count(0))
     .map(piece => "{piece.name else "~"} {piece.span.start()} {piece.span.length()}")
 }
 
 // Gives the names in each of the first cycles, with a bar between the cycles.
 fn names(text: Str, cycles: Int) -> Text {
-  root = parse(text)
+  root = Pattern(text).root
   List
     .filled_by(cycles, cycle => unfold(root, Count(cycle)).map(p => p.name else "~").join(" "))
     .join(" | ")
@@ -40,12 +40,12 @@ test "an alternation advances at each repeat of a star, but not at each hit of a
 
 test "a cycle that's too far off for an Int is still exact" {
   far = Count(Int.max_value()).times(3)
-  expect unfold(parse("<a b c>"), far.plus(2))[0].name == "c"
+  expect unfold(Pattern("<a b c>").root, far.plus(2))[0].name == "c"
 }
 
 test "unfolding agrees with a model that plays the cycles in order" (seed: u64) {
   var model = Sketch(seed)
-  root = parse(model.text)
+  root = Pattern(model.text).root
   for cycle in 0..24 {
     notes = unfold(root, Count(cycle)).map(piece => {
       length = ticks_in_a_cycle / piece.span.parts

@@ -1,0 +1,91 @@
+// How much a node can play, which is what the limits are about. Like meaning.stet, it never runs.
+import ./fraction { most_parts }
+import ./meaning { division, events, first_steps, one_step }
+import ./node { Node }
+
+// This is 1 if there are none, since nothing has fewer parts or pieces than that.
+spec fn largest(numbers: [Int]) -> Int {
+  claim result >= 1 and every number in numbers { number <= result }
+  claim result == 1 or any number in numbers { number == result }
+
+  if numbers.size == 0 { return 1 }
+  max(largest(numbers[..numbers.size - 1]), numbers[numbers.size - 1])
+}
+
+// The most parts that a node can divide its span into, on any turn.
+pub spec fn finest(node: Node) -> Int {
+  claim result >= 1
+
+  division(node) * match node.shape {
+    :sound(_) | :rest => 1
+    :sequence(nodes) | :layers(nodes) | :alternation(nodes) =>
+      largest(nodes.map(inner => finest(inner)))
+    :repeat(inner, _) | :spread(inner, _) => finest(inner)
+  }
+}
+
+// Given one of `parts` equal parts of the cycle, the node makes no step that's too short.
+pub spec fn fits(node: Node, parts: Int) -> Bool { parts * finest(node) <= most_parts }
+
+// How many sounds and rests a node would play, if every alternation made its busiest choice.
+pub spec fn busiest(node: Node) -> Int {
+  claim result >= 1
+
+  match node.shape {
+    :sound(_) | :rest => 1
+    :sequence(nodes) | :layers(nodes) => nodes.sum(inner => busiest(inner))
+    :alternation(choices) => largest(choices.map(choice => busiest(choice)))
+    :repeat(repeated, times) => times * busiest(repeated)
+    :spread(hit, slots) =>
+      slots.count(is_hit => is_hit) * busiest(hit) + slots.count(is_hit => not is_hit)
+  }
+}
+
+// No turn plays more than that.
+pub proof fn is_never_busier(node: Node, turn: Int, index: Int, parts: Int) {
+  require turn >= 0
+  claim events(node, turn, index, parts).size <= busiest(node)
+
+  match node.shape {
+    :sound(_) | :rest => {}
+    :layers(layers) => layers_are_never_busier(layers, turn, index, parts)
+    :alternation(choices) =>
+      is_never_busier(choices[turn % choices.size], turn / choices.size, index, parts)
+    else => steps_are_never_busier(node, turn, index, parts, division(node))
+  }
+}
+
+proof fn layers_are_never_busier(layers: [Node], turn: Int, index: Int, parts: Int) {
+  require turn >= 0
+  claim layers.flat_map(layer => events(layer, turn, index, parts)).size
+    <= layers.sum(layer => busiest(layer))
+
+  if layers.size > 0 {
+    layers_are_never_busier(layers[..layers.size - 1], turn, index, parts)
+    is_never_busier(layers[layers.size - 1], turn, index, parts)
+  }
+}
+
+proof fn steps_are_never_busier(node: Node, turn: Int, index: Int, parts: Int, done: Int) {
+  require turn >= 0, 0 <= done <= division(node)
+  claim first_steps(node, turn, index, parts, done).size <= match node.shape {
+    :sequence(steps) => steps[..done].sum(step => busiest(step))
+    :repeat(repeated, _) => done * busiest(repeated)
+    :spread(hit, slots) => slots[..done].count(is_hit => is_hit) * busiest(hit)
+      + slots[..done].count(is_hit => not is_hit)
+    else => done
+  }
+
+  if done > 0 {
+    (last, count) = (done - 1, division(node))
+    (own_index, own_parts) = (index * count + last, parts * count)
+    steps_are_never_busier(node, turn, index, parts, last)
+    match node.shape {
+      :sequence(steps) => is_never_busier(steps[last], turn, own_index, own_parts)
+      :repeat(repeated, times) =>
+        is_never_busier(repeated, turn * times + last, own_index, own_parts)
+      :spread(hit, _) => is_never_busier(hit, turn, own_index, own_parts)
+      else => {}
+    }
+  }
+}
