@@ -26,10 +26,20 @@ pub fn Count.plus(self, small: Int) -> Count {
 
 // This is none if `other` is larger.
 pub fn Count.minus(self, other: Count) -> Count? {
+  claim if result is some(left) {
+    left.value() == @value() - other.value()
+  } else {
+    @value() < other.value()
+  }
+
   Count { number: try @number.checked_sub(other.number) }
 }
 
-pub fn Count.is_less_than(self, other: Count) -> Bool { @number.compare(other.number) < 0 }
+pub fn Count.is_less_than(self, other: Count) -> Bool {
+  claim result == (@value() < other.value())
+
+  @number.compare(other.number) < 0
+}
 
 pub fn Count.times(self, small: Int) -> Count {
   require small >= 0
@@ -140,3 +150,12 @@ expect Count(12).common_multiple(Count(18)) == Count(36)
 expect Count(360).prime_factors() == [2, 2, 2, 3, 3, 5]
 expect Count.read(" 9,699,690") == Count(9_699_690) and Count.read("1.000") == Count(1_000)
 expect ["", "1.5", "-1", "two"].all(text => Count.read(text) is none)
+
+// The proofs are about a count's value, so only tests cover the digits that people see and type.
+test "a count is printed in groups of three, and reads back" (small: Size, thousands: u8) {
+  var count = Count(small)
+  expect count.with_commas() == small.with_commas() and count.ordinal() == (small + 1).with_commas()
+  for _ in 0..thousands { count = count.times(1_000).plus(7) }
+  expect small == 0 or count.with_commas() == small.with_commas() + ",007".repeat(thousands)
+  expect Count.read(count.with_commas()) == count
+}

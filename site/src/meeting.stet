@@ -2,7 +2,7 @@
 import ./fraction { Fraction, has_one_spelling }
 import ./unfold { Piece }
 
-spec fn hits_at(pieces: [Piece], instant: Fraction) -> [Piece] {
+pub spec fn hits_at(pieces: [Piece], instant: Fraction) -> [Piece] {
   pieces.filter(piece => piece.name is not none and starts_at(piece, instant))
 }
 
@@ -10,12 +10,16 @@ spec fn starts_at(piece: Piece, instant: Fraction) -> Bool {
   piece.span.index * instant.denominator == instant.numerator * piece.span.parts
 }
 
-// Returns each instant at which two or more hits start, with those hits.
-pub fn meetings(pieces: [Piece]) -> Map<Fraction, List<Piece>> {
-  claim every instant: Fraction {
+// Says that `found` has just the instants at which two or more hits start, each with those hits.
+pub spec fn are_meetings(found: Map<Fraction, List<Piece>>, pieces: [Piece]) -> Bool {
+  every instant: Fraction {
     hits = hits_at(pieces, instant)
-    if result.get(instant) is some(met) { met == hits and hits.size >= 2 } else { hits.size < 2 }
+    if found.get(instant) is some(met) { met == hits and hits.size >= 2 } else { hits.size < 2 }
   }
+}
+
+pub fn meetings(pieces: [Piece]) -> Map<Fraction, List<Piece>> {
+  claim are_meetings(result, pieces)
 
   var by_start = Map<Fraction, List<Piece>>()
   for done, piece in pieces {

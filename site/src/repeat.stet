@@ -36,17 +36,26 @@ spec fn beats(root: Node, cycle: Int) -> [Beat] {
 }
 
 // The two cycles have the same sounds, with the same starts and lengths, as many times each.
-spec fn sound_alike(root: Node, cycle: Int, other: Int) -> Bool {
+pub spec fn sound_alike(root: Node, cycle: Int, other: Int) -> Bool {
   cycle >= 0 and other >= 0 and is_permutation(beats(root, cycle), beats(root, other))
 }
 
 // This stands for any cycle at all, where an Int would only have 64 bits.
 spec data Cycle { number: Int }
 
-spec fn repeats_after(root: Node, length: Int) -> Bool {
+pub spec fn repeats_after(root: Node, length: Int) -> Bool {
   length > 0 and every cycle: Cycle {
     if cycle.number >= 0 { sound_alike(root, cycle.number, cycle.number + length) }
   }
+}
+
+// However many laps have gone by, a cycle sounds like its place in the first one.
+pub proof fn sounds_like_first_lap(root: Node, length: Int, cycle: Int) {
+  require repeats_after(root, length), cycle >= 0
+  claim sound_alike(root, cycle % length, cycle)
+  decreases cycle
+
+  if cycle >= length { sounds_like_first_lap(root, length, cycle - length) }
 }
 
 pub fn find_repeat(pattern: Pattern) -> Repeat {

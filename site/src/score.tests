@@ -15,3 +15,14 @@ test "a busy pattern has fewer rows on a page, but always one" {
   expect Score(Pattern("a*400")).rows_per_page() == 4
   expect Score(Pattern("a*2000")).rows_per_page() == 1
 }
+
+test "a page that starts at or past the end of the repeat has no rows" {
+  score = Score(Pattern("<a b c>"))
+  expect score.page(Count(3)).is_empty() and score.page(Count(Int.max_value()).times(9)).is_empty()
+}
+
+test "a cycle that's too far off for an Int is wrapped exactly" {
+  score = Score(Pattern("<a b c d e> <t u v w x y z>"))
+  expect score.wrapped(Count(Int.max_value()).times(35).plus(19)) == Count(19)
+  expect score.page_start(Count(19)) == Count(16)
+}

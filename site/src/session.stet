@@ -19,10 +19,7 @@ pub var mistake: Mistake? = none
 pub var first_cycle = Count(0)
 
 pub live rows: List<Row> = @score?.page(@first_cycle) else []
-
-// The first cycle of the second time round. It's unfolded afresh, and isn't a copy of the first
-// row.
-pub live echo: Row? = @score.map(score => score.row(score.repeat.length))
+pub live echo: Row? = @score?.echo()
 
 live all_rows: List<Row> = if @echo is some(echo) { @rows + [echo] } else { [] }
 
