@@ -9,11 +9,13 @@ pub fn Source.encloses(self, inner: Source) -> Bool { @from <= inner.from and in
 
 pub data Node { shape: Shape, source: Source }
 
+pub const largest_number = 2_000
+
 pub type Nodes = List<Node> where it.size > 0
-pub type Times = Int where it > 0
+pub type Times = Int where 0 < it <= largest_number
 
 // One for each slot of a spread, which is true if that slot has a hit.
-pub type Slots = List<Bool> where it.size > 0
+pub type Slots = List<Bool> where 0 < it.size <= largest_number
 
 pub type Shape =
   | sound(name: Text)                     // bd
@@ -33,7 +35,7 @@ pub fn Node.children(self) -> List<Node> {
 }
 
 // How many equal steps the node divides its span into.
-pub fn Node.step_count(self) -> Times {
+pub fn Node.step_count(self) -> Size {
   match @shape {
     :sequence(steps) => steps.size
     :repeat(_, times) => times
@@ -45,4 +47,30 @@ pub fn Node.step_count(self) -> Times {
 // Each sound's name, in the order that they're written, with any repeats.
 pub fn Node.names(self) -> List<Text> {
   if @shape is :sound(name) { [name] } else { @children().flat_map(child => child.names()) }
+}
+
+// Says that each node's text has its children's within it, in order, all the way down the tree.
+pub spec fn is_well_placed(node: Node) -> Bool {
+  lies_within(node.shape, node.source.from, node.source.to)
+}
+
+pub spec fn lies_within(shape: Shape, from: Int, to: Int) -> Bool {
+  match shape {
+    :sound(_) | :rest => true
+    :sequence(nodes) | :alternation(nodes) =>
+      are_in_order(nodes, from, to, 0) and nodes.count(node => not is_well_placed(node)) == 0
+    :layers(layers) =>
+      are_in_order(layers, from, to, 1) and layers.count(layer => not is_well_placed(layer)) == 0
+    :repeat(node, _) | :spread(node, _) =>
+      are_in_order([node], from, to, 0) and is_well_placed(node)
+  }
+}
+
+// The nodes are written between `from` and `to`, with at least `gap` bytes between any two.
+pub spec fn are_in_order(nodes: [Node], from: Int, to: Int, gap: Int) -> Bool {
+  every later, node in nodes {
+    from <= node.source.from
+      and node.source.to <= to
+      and every earlier in 0..later { nodes[earlier].source.to + gap <= node.source.from }
+  }
 }

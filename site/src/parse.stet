@@ -7,10 +7,13 @@
 import scan { Scanner }
 import unicode
 import ./mistake { Mistake, Problem }
-import ./node { Node, Nodes, Shape, Source }
+import ./node {
+  Node, Nodes, Shape, Slots, Source, Times, are_in_order, is_well_placed, largest_number,
+  lies_within,
+}
 import ./spread { spread }
 
-pub const largest_number = 2_000
+type Number = Int where 0 <= it <= largest_number
 
 table Bracket | opener: Str | closer: Str {
   square      | "["         | "]"
@@ -18,6 +21,8 @@ table Bracket | opener: Str | closer: Str {
 }
 
 pub fn parse(text: Str) -> Node fails Mistake {
+  claim if succeeds { is_well_placed(result) and result.source.to <= text.size }
+
   whole = Source { from: 0, to: text.size }
   if unicode.trim(text).is_empty() { fail Mistake { problem: :blank, source: whole } }
   if text.find('"') is some(at) {
@@ -33,29 +38,57 @@ pub fn parse(text: Str) -> Node fails Mistake {
   root
 }
 
+spec fn has_moved_on(before: Scanner, after: Scanner) -> Bool {
+  after.text == before.text and before.offset() <= after.offset()
+}
+
+spec fn was_read(node: Node, before: Scanner, after: Scanner) -> Bool {
+  is_well_placed(node) and before.offset() <= node.source.from and node.source.to <= after.offset()
+}
+
 // Reads up to a closing bracket or the end of the text. The steps are a sequence unless they're
 // in angle brackets.
 fn read_layers(edit input: Scanner, bracket: Bracket) -> Node fails Mistake | TooDeep {
+  claim has_moved_on(old input, input)
+  claim if succeeds { was_read(result, old input, input) }
+
   var layers: Nodes = [read_steps(edit input, bracket)]
-  while input.eat(",") { layers.push(read_steps(edit input, bracket)) }
+  while input.eat(",") {
+    invariant has_moved_on(old input, input)
+    invariant are_in_order(layers, old input.offset(), input.offset(), 1)
+    invariant every layer in layers { is_well_placed(layer) }
+
+    layers.push(read_steps(edit input, bracket))
+  }
+
   joined(layers, nodes => :layers(nodes))
 }
 
 fn read_steps(edit input: Scanner, bracket: Bracket) -> Node fails Mistake | TooDeep {
+  claim has_moved_on(old input, input)
+  claim if succeeds { was_read(result, old input, input) }
+
   skip_spaces(edit input)
   if is_after_steps(input) {
     fail Mistake { problem: :missing_step, source: next_char(input) }
   }
 
   var steps: Nodes = [read_step(edit input)]
-  while not is_after_steps(input) { steps.push(read_step(edit input)) }
+  while not is_after_steps(input) {
+    invariant has_moved_on(old input, input)
+    invariant are_in_order(steps, old input.offset(), input.offset(), 0)
+    invariant every step in steps { is_well_placed(step) }
+
+    steps.push(read_step(edit input))
+  }
+
   joined(steps, nodes => if bracket == :angle { :alternation(nodes) } else { :sequence(nodes) })
 }
 
 fn is_after_steps(input: Scanner) -> Bool { input.peek() is none | some(',' | ']' | '>') }
 
 // Makes several nodes into one. A lone node needs no parent, since it would fill it.
-fn joined(take nodes: Nodes, shape_of: fn(Nodes) -> Shape) -> Node {
+inline fn joined(take nodes: Nodes, shape_of: fn(Nodes) -> Shape) -> Node {
   if nodes.size == 1 { return nodes[0] }
   source = Source { from: nodes[0].source.from, to: nodes[nodes.size - 1].source.to }
   Node { shape: shape_of(nodes), source }
@@ -64,10 +97,15 @@ fn joined(take nodes: Nodes, shape_of: fn(Nodes) -> Shape) -> Node {
 // Reads a step, and the spaces after it.
 fn read_step(edit input: Scanner) -> Node fails Mistake | TooDeep {
   max_depth 100
+  claim has_moved_on(old input, input)
+  claim if succeeds { was_read(result, old input, input) }
 
   from = input.offset()
   var step = Node { shape: read_shape(edit input), source: since(from, input) }
   loop {
+    invariant has_moved_on(old input, input)
+    invariant is_well_placed(step)
+
     skip_spaces(edit input)
     shape: Shape = match input.peek() {
       some('*') => :repeat(step, read_times(edit input))
@@ -80,6 +118,9 @@ fn read_step(edit input: Scanner) -> Node fails Mistake | TooDeep {
 }
 
 fn read_shape(edit input: Scanner) -> Shape fails Mistake | TooDeep {
+  claim has_moved_on(old input, input)
+  claim if succeeds { lies_within(result, old input.offset(), input.offset()) }
+
   match input.peek() {
     some('[') => read_bracket(edit input, :square)
     some('<') => read_bracket(edit input, :angle)
@@ -89,6 +130,9 @@ fn read_shape(edit input: Scanner) -> Shape fails Mistake | TooDeep {
 }
 
 fn read_bracket(edit input: Scanner, bracket: Bracket) -> Shape fails Mistake | TooDeep {
+  claim has_moved_on(old input, input)
+  claim if succeeds { lies_within(result, old input.offset(), input.offset()) }
+
   unclosed = Mistake {
     problem: :unclosed(bracket.opener, bracket.closer),
     source: next_char(input),
@@ -110,7 +154,9 @@ fn is_bare_group(node: Node) -> Bool {
   children.size > 1 and children[0].source.from == node.source.from
 }
 
-fn read_times(edit input: Scanner) -> Int fails Mistake {
+fn read_times(edit input: Scanner) -> Times fails Mistake {
+  claim has_moved_on(old input, input)
+
   from = input.offset()
   _ = input.eat("*")
   times = read_number(edit input) else 0
@@ -121,7 +167,9 @@ fn read_times(edit input: Scanner) -> Int fails Mistake {
   times
 }
 
-fn read_slots(edit input: Scanner) -> List<Bool> fails Mistake {
+fn read_slots(edit input: Scanner) -> Slots fails Mistake {
+  claim has_moved_on(old input, input)
+
   from = input.offset()
   _ = input.eat("(")
   numbers = read_numbers(edit input) else []
@@ -140,8 +188,10 @@ fn read_slots(edit input: Scanner) -> List<Bool> fails Mistake {
 }
 
 // Reads numbers with commas between them, and the parenthesis that ends them.
-fn read_numbers(edit input: Scanner) -> List<Int>? fails Mistake {
-  var numbers = List<Int>()
+fn read_numbers(edit input: Scanner) -> List<Number>? fails Mistake {
+  claim has_moved_on(old input, input)
+
+  var numbers = List<Number>()
   loop {
     numbers.push(try read_number(edit input))
     skip_spaces(edit input)
@@ -151,12 +201,14 @@ fn read_numbers(edit input: Scanner) -> List<Int>? fails Mistake {
 }
 
 // This reads a whole word, so that 2.5 isn't taken for a 2 with something after it.
-fn read_number(edit input: Scanner) -> Int? fails Mistake {
+fn read_number(edit input: Scanner) -> Number? fails Mistake {
+  claim has_moved_on(old input, input)
+
   skip_spaces(edit input)
   from = input.offset()
   word = read_word(edit input)
   if word.is_empty() or not word.bytes.all(byte => byte.is_digit()) { return none }
-  if word.to_int() is some(number) and number <= largest_number { return number }
+  if word.to_int() is some(whole) and Number.of(whole) is some(number) { return number }
   fail Mistake { problem: :too_large(largest_number), source: since(from, input) }
 }
 
@@ -174,7 +226,7 @@ fn skip_spaces(edit input: Scanner) {
 
 fn unexpected(input: Scanner) -> Mistake {
   source = next_char(input)
-  sign = source.text_in(input.text)
+  sign = if input.peek() is some(c) { "{c}" } else { "" }
   problem: Problem = match sign {
     "]" | ">" | ")" => :unopened(sign)
     "*" | "(" => :nothing_to_change(sign)

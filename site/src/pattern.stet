@@ -1,8 +1,8 @@
 // A pattern that has been read, and found small enough to unfold.
 import ./extent { busiest, finest, fits }
-import ./fraction { most_parts }
+import ./fraction { Parts, most_parts }
 import ./mistake { Mistake }
-import ./node { Node, Source }
+import ./node { Node, Source, is_well_placed }
 import ./parse { parse }
 import ./spread { hit_count }
 
@@ -14,8 +14,13 @@ pub type Pattern { pub readonly text: Text, pub readonly root: Node, pub readonl
   // This is what `unfold` needs in order never to panic.
   claim fits(@root, 1)
   claim @most_pieces == busiest(@root) and @most_pieces <= most_pieces_in_a_cycle
+  // A hit is traced back to its layer by where it's written, which relies on this.
+  claim is_well_placed(@root) and @root.source.to <= @text.size
 
 pub fn Pattern.new(text: Str) -> Pattern fails Mistake {
+  claim if succeeds { result.text == text }
+  claim never panics except ["deep recursion"]
+
   whole = Source { from: 0, to: text.size }
   if text.size > longest_text { fail Mistake { problem: :too_long, source: whole } }
 
@@ -35,7 +40,8 @@ spec fn is_within_limits(node: Node) -> Bool {
 }
 
 // The most pieces that a node can play in one turn, and the most parts that it can divide into.
-data Extent { pieces: Int, parts: Int }
+data Extent { pieces: Pieces, parts: Parts }
+type Pieces = Int where 1 <= it <= most_pieces_in_a_cycle
 
 // Fails at the innermost node that's too much, so a number here never gets near to overflowing.
 fn measure(node: Node) -> Extent fails Mistake | TooDeep {
@@ -52,7 +58,7 @@ fn measure(node: Node) -> Extent fails Mistake | TooDeep {
   inner = node.children().map(measure)
   prove inner.map(extent => extent.pieces) == node.children().map(child => busiest(child))
   prove inner.map(extent => extent.parts) == node.children().map(child => finest(child))
-  total = inner.sum(extent => extent.pieces)
+  total = inner.sum(extent => Int(extent.pieces))
   pieces = match node.shape {
     :sound(_) | :rest => 1
     :sequence(_) | :layers(_) => total
@@ -61,11 +67,11 @@ fn measure(node: Node) -> Extent fails Mistake | TooDeep {
     :spread(_, slots) => total * hit_count(slots) + slots.size - hit_count(slots)
   }
 
-  parts = node.step_count() * (inner.map(extent => extent.parts).max() else 1)
   if pieces > most_pieces_in_a_cycle {
     fail Mistake { problem: :too_busy(most_pieces_in_a_cycle), source: node.source }
   }
 
+  parts = node.step_count() * (inner.map(extent => extent.parts).max() else 1)
   if parts > most_parts { fail Mistake { problem: :too_fine, source: node.source } }
   Extent { pieces, parts }
 }
