@@ -1,14 +1,31 @@
 // All that's said about one piece.
 import ./count { Count }
+import ./meaning { events }
+import ./meeting { hits_at }
 import ./place { Place }
 import ./score { Score }
-import ./trail { Level, trail }
+import ./trail { Level, leads_to, trail }
 import ./unfold { Piece }
 
 // `companions` names the other hits that start at the same instant.
 pub data Explanation { cycle: Count, piece: Piece, levels: List<Level>, companions: List<Text> }
 
 pub fn Explanation.new(score: Score, place: Place) -> Explanation {
+  spec root = score.pattern.root
+  spec cycle = place.cycle.value()
+  spec played = events(root, cycle, 0, 1)
+
+  // It's about the piece that was picked, and its levels are the brackets that placed that piece.
+  claim result.cycle == place.cycle and result.piece.event() == played[place.index]
+  claim leads_to(result.piece.event(), result.levels, root, cycle, 0, 1)
+
+  // A hit coincides with every other that starts with it, and a rest with nothing.
+  claim if score.row(place.cycle) returns shown {
+    others = hits_at(shown.pieces, result.piece.span.start()).filter(hit => hit != result.piece)
+    result.companions
+      == if result.piece.name is none { [] } else { others.filter_map(hit => hit.name) }
+  }
+
   row = score.row(place.cycle)
   piece = row.pieces[place.index]
   met = if row.is_met(piece) { row.meetings.get(piece.span.start()) else [] } else { [] }

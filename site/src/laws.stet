@@ -78,7 +78,7 @@ proof fn steps_fill(node: Node, turn: Int, index: Int, parts: Int, done: Int, in
   }
 }
 
-proof fn step_fills(
+pub proof fn step_fills(
   node: Node,
   turn: Int,
   position: Int,
@@ -122,7 +122,7 @@ pub proof fn advances_only_when_chosen(node: Node, turn: Int, index: Int, parts:
   if node.shape is :alternation(choices) { count_choices(turn % choices.size, choices.size, turn) }
 }
 
-proof fn count_choices(position: Int, choice_count: Int, turn: Int) {
+pub proof fn count_choices(position: Int, choice_count: Int, turn: Int) {
   require 0 <= position < choice_count, turn >= 0
   claim times_chosen(position, choice_count, turn)
     == turn / choice_count + (if position < turn % choice_count { 1 } else { 0 })

@@ -1,10 +1,10 @@
 // Generated patterns, and a slow model that plays them. The model shares no code with the page. It
 // plays the cycles in order, adds up fractions as it goes, and has each alternation remember
-// whose go it is.
+// whose go it is. Each bracket counts how often it has been played, and leaves a mark on its notes.
 
 import random
 
-pub type Sketch { pub text: Text, form: Form }
+pub type Sketch { pub text: Text, form: Form, times_played: Int = 0 }
 
 type Form =
   | word
@@ -114,37 +114,79 @@ pub const ticks_in_a_cycle = 840 * 840 * 840 * 840 * 840
 
 pub data Note { word: Text, start: Int, length: Int }
 
-pub fn Sketch.play_next_cycle(edit self) -> List<Note> { @play(0, ticks_in_a_cycle) }
+// A bracket that a note passed through, on its `turn`th playing, and the time that it gave the
+// note.
+pub data Mark { text: Text, title: Text, turn: Int, start: Int, length: Int }
 
-fn Sketch.play(edit self, start: Int, length: Int) -> List<Note> {
-  var notes = List<Note>()
+// The outermost mark is first.
+pub data MarkedNote { note: Note, marks: List<Mark> = [] }
+
+pub fn Sketch.play_next_cycle(edit self) -> List<Note> {
+  @mark_next_cycle().map(marked => marked.note)
+}
+
+pub fn Sketch.mark_next_cycle(edit self) -> List<MarkedNote> { @play(0, ticks_in_a_cycle) }
+
+fn Sketch.play(edit self, start: Int, length: Int) -> List<MarkedNote> {
+  @times_played += 1
+  whole = Mark { text: @text, title: "", turn: @times_played, start, length }
+  var notes = List<MarkedNote>()
   match edit @form {
-    :word => notes.push(Note { word: @text, start, length })
-    :row(steps) => {
-      each = length / steps.size
-      for i in 0..steps.size { notes.append(steps[i].play(start + i * each, each)) }
+    :word => notes.push(MarkedNote { note: Note { word: @text, start, length } })
+    :row(steps) => for i in 0..steps.size {
+      mark = whole.part("Step", i, steps.size)
+      notes.append(mark.on(steps[i].play(mark.start, mark.length)))
     }
-    :together(layers) => for edit layer in layers { notes.append(layer.play(start, length)) }
+    :together(layers) => for i in 0..layers.size {
+      notes.append(whole.titled("Layer", i, layers.size).on(layers[i].play(start, length)))
+    }
     :taking_turns(next, choices) => {
-      notes = choices[next].play(start, length)
+      notes = whole.titled("Choice", next, choices.size).on(choices[next].play(start, length))
       next = (next + 1) % choices.size
     }
     :repeated(inner, times) => for i in 0..times {
-      notes.append(inner.play(start + i * length / times, length / times))
+      mark = whole.part("Repeat", i, times)
+      notes.append(mark.on(inner.play(mark.start, mark.length)))
     }
     :spaced_out(inner, slots) => {
-      each = length / slots.size
-      hit = inner.play(start, each)
-      rest = [Note { word: "~", start, length: each }]
+      hit = inner.play(start, length / slots.size)
+      var hits_so_far = 0
       for i, is_hit in slots {
-        for note in if is_hit { hit[..] } else { rest[..] } {
-          notes.push(Note { ..note, start: note.start + i * each })
+        var mark = whole.part("Slot", i, slots.size)
+        if is_hit {
+          hits_so_far += 1
+          mark.title.add(", hit {hits_so_far} of {slots.count(slot => slot)}")
+          notes.append(mark.on(hit.map(marked => marked.delayed(mark.start - start))))
+        } else {
+          mark.title.add(", left empty")
+          rest = Note { word: "~", start: mark.start, length: mark.length }
+          notes.push(MarkedNote { note: rest, marks: [mark] })
         }
       }
     }
   }
 
   notes
+}
+
+fn Mark.titled(self, noun: Str, i: Int, count: Int) -> Mark {
+  Mark { ..self, title: "{noun} {i + 1} of {count}" }
+}
+
+fn Mark.part(self, noun: Str, i: Int, count: Int) -> Mark {
+  Mark { ..@titled(noun, i, count), start: @start + i * (@length / count), length: @length / count }
+}
+
+fn Mark.on(self, take notes: List<MarkedNote>) -> List<MarkedNote> {
+  for edit marked in notes { marked.marks.insert(0, self) }
+  notes
+}
+
+fn MarkedNote.delayed(self, ticks: Int) -> MarkedNote {
+  MarkedNote {
+    note: Note { ..@note, start: @note.start + ticks },
+    marks: @marks.map(mark => Mark { ..mark, start: mark.start + ticks }),
+  }
 }
 
 fn Sketch.parts(self) -> List<Sketch> {

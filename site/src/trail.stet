@@ -1,20 +1,94 @@
 // The nested divisions that placed a piece, from the whole cycle inward.
 import ./count { Count }
+import ./extent { fits }
 import ./fraction { Fraction }
-import ./node { Node }
+import ./laws { Instant, count_choices, is_within, step_fills, times_chosen }
+import ./meaning { Event, division, events, first_steps, one_step }
+import ./node { Node, is_well_placed }
 import ./span { Span, whole_cycle }
 import ./spread { hit_count }
 import ./unfold { Piece }
 
+part proofs/trail
+
 // On this turn, the node passed `span` to its step, layer or choice at `position`.
 pub data Level { node: Node, turn: Count, position: Int, span: Span }
 
-// The piece has to be one that `unfold` gave for this cycle.
+pub spec fn is_among(event: Event, played: [Event]) -> Bool { played.count_of(event) > 0 }
+
+// Says that the levels go all the way down from a node to one of its sounds or rests. Each has the
+// node and the turn that the level above passed its span to, and none is left out.
+pub spec fn leads_to(
+  event: Event,
+  levels: [Level],
+  node: Node,
+  turn: Int,
+  index: Int,
+  parts: Int,
+) -> Bool {
+  require turn >= 0
+  decreases levels.size
+
+  // No bracket is named unless it really plays the event, on the turn that it's said to be on.
+  if not is_among(event, events(node, turn, index, parts)) { return false }
+  if levels.size == 0 {
+    return node.shape is :sound(_) | :rest and events(node, turn, index, parts) == [event]
+  }
+
+  (level, below) = (levels[0], levels[1..])
+  position = level.position
+  own_parts = parts * division(node)
+  own_index = if node.shape is :layers(_) | :alternation(_) {
+    index
+  } else {
+    index * division(node) + position
+  }
+
+  identical(level.node, node)
+    and level.turn.value() == turn
+    and position >= 0
+    and level.span.index == own_index
+    and level.span.parts == own_parts
+    and match node.shape {
+      :sound(_) | :rest => false
+      :sequence(nodes) | :layers(nodes) => position < nodes.size
+        and leads_to(event, below, nodes[position], turn, own_index, own_parts)
+      :alternation(choices) => {
+        own_turn = times_chosen(position, choices.size, turn)
+        position == turn % choices.size
+          and leads_to(event, below, choices[position], own_turn, own_index, own_parts)
+      }
+      :repeat(repeated, times) => position < times
+        and leads_to(event, below, repeated, turn * times + position, own_index, own_parts)
+      :spread(hit, slots) => position < slots.size
+        and if slots[position] {
+          leads_to(event, below, hit, turn, own_index, own_parts)
+        } else {
+          below.size == 0
+            and event
+              == Event { name: none, source: node.source, index: own_index, parts: own_parts }
+        }
+    }
+}
+
 pub fn trail(root: Node, cycle: Count, piece: Piece) -> List<Level> {
+  proved require fits(root, 1), is_well_placed(root)
+  proved require is_among(piece.event(), events(root, cycle.value(), 0, 1))
+  claim leads_to(piece.event(), result, root, cycle.value(), 0, 1)
+  claim never panics except ["deep recursion"]
+
   descend(root, cycle, whole_cycle, piece)
 }
 
 fn descend(node: Node, turn: Count, outer: Span, piece: Piece) -> List<Level> {
+  proved require fits(node, outer.parts), is_well_placed(node)
+  proved require is_among(piece.event(), events(node, turn.value(), outer.index, outer.parts))
+  claim leads_to(piece.event(), result, node, turn.value(), outer.index, outer.parts)
+
+  proof if node.shape is :alternation(choices) {
+    count_choices(turn.value() % choices.size, choices.size, turn.value())
+  }
+
   position = position_of(piece, node, turn, outer) else return []
   span = if node.step_count() > 1 { outer.step(position, node.step_count()) } else { outer }
   below = match node.shape {
@@ -31,13 +105,24 @@ fn descend(node: Node, turn: Count, outer: Span, piece: Piece) -> List<Level> {
 
 // Which of the node's steps, layers or choices leads to the piece.
 fn position_of(piece: Piece, node: Node, turn: Count, outer: Span) -> Int? {
+  proved require fits(node, outer.parts), is_well_placed(node)
+  proved require is_among(piece.event(), events(node, turn.value(), outer.index, outer.parts))
+  claim (result is none) == (node.shape is :sound(_) | :rest)
+  claim if result is some(position) {
+    comes_from(piece.event(), position, node, turn.value(), outer.index, outer.parts)
+  }
+
   match node.shape {
     :sound(_) | :rest => none
-    :layers(layers) => Int(try layers.find_where(layer => layer.source.encloses(piece.source)))
+    :layers(layers) => {
+      proof is_written_in_a_layer(layers, turn.value(), outer.index, outer.parts, piece.event())
+      Int(try layers.find_where(layer => layer.source.encloses(piece.source)))
+    }
     :alternation(choices) => turn.divided_by(choices.size).1
     else => {
       count = node.step_count()
-      piece.span.index * outer.parts * count / piece.span.parts % count
+      proof starts_in_its_step(node, turn.value(), outer.index, outer.parts, count, piece.event())
+      piece.span.index * (outer.parts * count) / piece.span.parts % count
     }
   }
 }

@@ -1,5 +1,5 @@
 import ./pattern { Pattern }
-import ./sketch { Sketch }
+import ./sketch { Mark, Sketch, ticks_in_a_cycle }
 import ./unfold { unfold }
 
 fn trail_of(text: Str, cycle: Int, index: Int) -> List<Level> {
@@ -44,4 +44,54 @@ test "each piece's trail ends at that piece's own text and span" (seed: u64, cyc
     expect delays.sum(delay => delay.numerator * piece.span.parts / delay.denominator)
       == piece.span.index
   }
+}
+
+fn as_mark(level: Level, text: Str) -> Mark {
+  length = ticks_in_a_cycle / level.span.parts
+  Mark {
+    text: level.node.source.text_in(text),
+    title: level.title(),
+    turn: (level.turn.to_int() else panic("a sketch is small")) + 1,
+    start: level.span.index * length,
+    length,
+  }
+}
+
+test "each level has the bracket, turn and time that a model counts as it plays" (seed: u64) {
+  var model = Sketch(seed)
+  pattern = Pattern(model.text)
+  for cycle in 0..12 {
+    expected = model.mark_next_cycle()
+    for index, piece in unfold(pattern.root, Count(cycle)) {
+      levels = trail(pattern.root, Count(cycle), piece)
+      marks = expected[index].marks
+      expect levels.map(level => as_mark(level, pattern.text)) == marks
+      for i, mark in marks {
+        if mark.title.starts_with("Choice") {
+          expect levels[i].effect() == "on this bracket’s turn {mark.turn.with_commas()}"
+        }
+      }
+    }
+  }
+}
+
+test "twin layers are told apart by where they're written" {
+  expect told(trail_of("a,a,a", 0, 1)) == ["Layer 2 of 3: all play at once"]
+  expect told(trail_of("a(0,1),a(0,1)", 0, 1))
+    == ["Layer 2 of 2: all play at once", "Slot 1 of 1, left empty: 0 to 1"]
+}
+
+test "the finest step is traced exactly" {
+  levels = trail_of("[a ".repeat(29) + "b" + "]".repeat(29), 0, 29)
+  expect levels.map(level => level.title()) == List.filled(29, Text("Step 2 of 2"))
+}
+
+test "a turn that's too far off for an Int is told in full" {
+  root = Pattern("<a <b c>*3>").root
+  cycle = Count(Int.max_value()).times(2).plus(1)
+  expect told(trail(root, cycle, unfold(root, cycle)[2])) == [
+    "Choice 2 of 2: on this bracket’s turn 18,446,744,073,709,551,616",
+    "Repeat 3 of 3: 2/3 to 1",
+    "Choice 2 of 2: on this bracket’s turn 27,670,116,110,564,327,424",
+  ]
 }
