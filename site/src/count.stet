@@ -74,7 +74,8 @@ pub fn Count.is_zero(self) -> Bool {
 
 // The least count that both of these divide. It's only proved that they both do.
 pub fn Count.common_multiple(self, other: Count) -> Count {
-  claim if @value() > 0 and other.value() > 0 {
+  require not other.is_zero()
+  claim if @value() > 0 {
     result.value() > 0 and result.value() % @value() == 0 and result.value() % other.value() == 0
   }
 
@@ -84,11 +85,23 @@ pub fn Count.common_multiple(self, other: Count) -> Count {
 
 // Euclid's algorithm. A Nat has a gcd of its own, but nothing is proved about that one.
 fn common_divisor(a: Count, b: Count) -> Count {
-  claim if a.value() > 0 {
+  claim if a.value() > 0 or b.value() > 0 {
     result.value() > 0 and a.value() % result.value() == 0 and b.value() % result.value() == 0
   }
 
   if b.is_zero() { a } else { common_divisor(b, a.divided_by_count(b).1) }
+}
+
+pub spec fn product(factors: [Int]) -> Int {
+  claim if every factor in factors { factor >= 1 } { result >= 1 }
+
+  if factors.size == 0 { 1 } else { factors[0] * product(factors[1..]) }
+}
+
+proof fn product_with(factors: [Int], last: Int) {
+  claim product(factors + [last]) == product(factors) * last
+
+  if factors.size > 0 { product_with(factors[1..], last) }
 }
 
 // The primes that multiply to this count, smallest first. It takes as many steps as the largest,
@@ -96,10 +109,17 @@ fn common_divisor(a: Count, b: Count) -> Count {
 pub fn Count.prime_factors(self) -> List<Int> {
   require not @is_zero()
 
+  // That they're prime is only tested.
+  claim product(result) == @value() and every factor in result { factor >= 2 }
+
   var factors = List<Int>(), rest = copy self, divisor = 2
   while rest != Count(1) {
+    invariant product(factors) * rest.value() == @value()
+    invariant divisor >= 2 and every factor in factors { factor >= 2 }
+
     (quotient, remainder) = rest.divided_by(divisor)
     if remainder == 0 {
+      proof product_with(factors, divisor)
       factors.push(divisor)
       rest = quotient
     } else {

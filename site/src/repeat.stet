@@ -2,7 +2,7 @@
 //
 // The brackets' period always brings the same sounds back, but they may come back sooner, as in
 // <a b a b>. So this tries dividing the period by each of its primes, and listens for a difference.
-import ./count { Count }
+import ./count { Count, product }
 import ./extent { fits }
 import ./meaning { Event, events }
 import ./node { Node }
@@ -61,11 +61,18 @@ pub proof fn sounds_like_first_lap(root: Node, length: Int, cycle: Int) {
 pub fn find_repeat(pattern: Pattern) -> Repeat {
   claim repeats_after(pattern.root, result.length.value())
 
+  // The guard in `prime_factors` is on its trial divisor, which would have to count up to 2^63.
+  claim never panics except ["deep recursion", Count.prime_factors]
+
   full = period(pattern.root)
   proof period_repeats(pattern.root, full.value())
   var length = copy full, is_shortest = true
   var allowance = min(most_pieces_compared / pattern.most_pieces, most_cycles_compared)
-  for prime in full.prime_factors() {
+  primes = full.prime_factors()
+  for done, prime in primes {
+    // So dividing never brings the length down to 0.
+    invariant length.value() >= product(primes[done..])
+
     (shorter, _) = length.divided_by(prime)
     match compare(pattern.root, length, shorter, edit allowance) {
       :alike => length = shorter
