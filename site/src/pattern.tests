@@ -35,8 +35,19 @@ test "a damaged line that once reached `unfold` in a test is refused" {
 }
 
 test "text that's very long or very deep is refused" {
+  expect Pattern("a".repeat(4_000)) succeeds
   expect Pattern("a".repeat(4_001)) fails Mistake { problem: :too_long, .. }
   expect Pattern("a" + "*1".repeat(1_900)) fails Mistake { problem: :too_deep, .. }
+}
+
+fn refusal(text: Str) -> Text {
+  _ = Pattern(text) catch mistake { return mistake.problem.message() }
+  "none"
+}
+
+test "a refusal says which limit was passed" {
+  expect refusal("a*2000 b") == "This could put more than 2,000 steps in one cycle."
+  expect refusal(halved(30)) == "This makes steps that are shorter than a billionth of a cycle."
 }
 
 test "no cycle has more pieces than its pattern says" (seed: u64, cycle: u16) {

@@ -1,4 +1,5 @@
 import ./pattern { Pattern }
+import ./sketch { Note, Sketch, audible, ticks_in_a_cycle }
 
 test "hits are passed in the right cycle, at the right distance" {
   score = Score(Pattern("a ~ <b c> d"))
@@ -21,4 +22,30 @@ test "however the time is cut up, no hit is skipped or played twice" (twelfths: 
 
   expect "abcabd".repeat(twelfths.size + 1).starts_with(played)
   expect (played.size - twelfths.sum(step => Int(step % 16)) / 4).abs() <= 1
+}
+
+test "going back from the first cycle leads to the repeat's last, and from any other to the one before" {
+  score = Score(Pattern("<a b c d e>"))
+  cycles =
+    List.filled_by(5, cycle => Playhead { cycle: Count(cycle), phase: 0.25 }.back(score, 0.5))
+  expect cycles == [4, 0, 1, 2, 3].map(cycle => Playhead { cycle: Count(cycle), phase: 0.75 })
+}
+
+test "what's played, on round the repeat, is what a model plays that never goes back" (seed: u64) {
+  var model = Sketch(seed), playhead = Playhead { cycle: Count(0), phase: 0.0 }
+  score = Score(Pattern(model.text))
+  for _ in 0..24 {
+    var notes = List<Note>()
+    for quarter in 0..4 {
+      for hit in playhead.advance(score, 0.25) {
+        length = ticks_in_a_cycle / hit.piece.span.parts
+        start = hit.piece.span.index * length
+        expect (F64(quarter) / 4.0 + hit.distance - F64(start) / F64(ticks_in_a_cycle)).abs()
+          < 1e-12
+        notes.push(Note { word: hit.piece.name else panic("a rest was played"), start, length })
+      }
+    }
+
+    expect audible(notes) == audible(model.play_next_cycle())
+  }
 }

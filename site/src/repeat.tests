@@ -1,4 +1,4 @@
-import ./sketch { Note, Sketch }
+import ./sketch { Note, Sketch, audible }
 
 fn stated(text: Str) -> (Int?, Bool) {
   repeat = find_repeat(Pattern(text))
@@ -36,10 +36,6 @@ test "a length that's far too long to draw can still be the shortest" {
 test "a difference that comes too late to find is never taken for a repeat" {
   late = "<a ".repeat(20) + "b" + ">".repeat(20)
   expect stated(late) == (1_048_576, false)
-}
-
-fn audible(notes: [Note]) -> List<Note> {
-  notes.filter(note => note.word != "~").sorted_by(note => (note.start, note.length, note.word[..]))
 }
 
 test "the model hears a repeat at the stated length, and at no shorter one" (seed: u64) {

@@ -114,6 +114,11 @@ pub const ticks_in_a_cycle = 840 * 840 * 840 * 840 * 840
 
 pub data Note { word: Text, start: Int, length: Int }
 
+// What a listener hears, whichever layer plays it.
+pub fn audible(notes: [Note]) -> List<Note> {
+  notes.filter(note => note.word != "~").sorted_by(note => (note.start, note.length, note.word[..]))
+}
+
 // A bracket that a note passed through, on its `turn`th playing, and the time that it gave the
 // note.
 pub data Mark { text: Text, title: Text, turn: Int, start: Int, length: Int }

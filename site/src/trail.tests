@@ -95,3 +95,43 @@ test "a turn that's too far off for an Int is told in full" {
     "Choice 2 of 2: on this bracket’s turn 27,670,116,110,564,327,424",
   ]
 }
+
+// Reads a fraction such as "3/8" or "1".
+fn in_ticks(fraction: Str) -> Int {
+  (top, bottom) = fraction.cut('/')
+  ticks_in_a_cycle / number(bottom else "1") * number(top)
+}
+
+fn number(digits: Str) -> Int { digits.to_int() else panic("not a number") }
+
+fn sides(equation: Str) -> (Text, Text) {
+  (left, right) = equation.cut_text(" = ")
+  (left, right else panic("not an equation"))
+}
+
+test "the sums that are shown come out right, at the piece's start and length" (seed: u64) {
+  var model = Sketch(seed)
+  root = Pattern(model.text).root
+  expected = model.mark_next_cycle()
+  for index, piece in unfold(root, Count(0)) {
+    (levels, note) = (trail(root, Count(0), piece), expected[index].note)
+    if start_as_sum(levels) is some(sum) {
+      (terms, total) = sides(sum)
+      expect in_ticks(total) == note.start
+      expect terms.split_text(" + ").map(in_ticks).sum() == note.start
+    }
+
+    if length_as_divisions(levels) is some(divisions) {
+      (terms, length) = sides(divisions)
+      var left = ticks_in_a_cycle
+      for divisor in terms.split_text(" ÷ ") { left /= number(divisor) }
+      expect in_ticks(length) == note.length and left == note.length
+    }
+  }
+}
+
+test "a sum has a term for every level that delays or divides" {
+  levels = trail_of("a b [c*5]", 0, 6)
+  expect start_as_sum(levels) == "2/3 + 4/15 = 14/15"
+  expect length_as_divisions(levels) == "1 ÷ 3 ÷ 5 = 1/15"
+}

@@ -8,6 +8,8 @@ fn listed(text: Str) -> List<Text> {
 
 expect listed("a <b> c*3") == []
 expect listed("<a <b c d>>") == ["<a <b c d>> 2", "<b c d> 6"]
+expect listed("<a b c d <e f>>") == ["<a b c d <e f>> 5", "<e f> 10"]
+expect listed("<a b, c d e>") == ["a b 2", "c d e 3"]
 expect listed("<a b c d>*6, <e f>*2") == ["<a b c d> 2", "<e f> 1"]
 
 test "the period is when all the wheels first line up" (seed: u64) {
