@@ -14,6 +14,12 @@ test "the selected hit's word and its own brackets light up in the text" {
   expect marked(tab, "placing") == "[]"
 }
 
+test "a layer's commas light up, but not those of a bracket beside it" {
+  tab = open_with("<a b, c> [d, e]")
+  tab.click("b at 0 for 1/2 in cycle 2")
+  expect marked(tab, "placing") == "<,>"
+}
+
 test "pointing at a level or an alternation shows where it's written" {
   tab = open_with("a <[b c] d>")
   tab.hover(css(".ladder li:last-child"))

@@ -26,6 +26,27 @@ test "clicking a hit gives its times and the divisions that placed it" {
   expect tab.count(in_cycle("2", ".nesting")) == 3
 }
 
+test "each level says what it did, and a spread's bar shows its rotated slots" {
+  tab = open_with("<a <b c>*3>(3,8,2), d")
+  tab.click("b at 13/24 for 1/24 in cycle 4")
+  expect tab.texts(css(".ladder .says")) == [
+    "Layer 1 of 2 all play at once",
+    "Slot 5 of 8, hit 2 of 3 1/2 to 5/8",
+    "Choice 2 of 2 on this bracket’s turn 4",
+    "Repeat 2 of 3 13/24 to 7/12",
+    "Choice 1 of 2 on this bracket’s turn 5",
+  ]
+  expect tab.texts(css(".ladder li:nth-child(2) .cell")).join("") == "·●··●·●·"
+}
+
+test "a hit in the second time round is explained by its own cycle's turns" {
+  tab = open_with("<a b>, <b a>")
+  tab.click("b at 0 for 1 in cycle 2")
+  expect tab.texts(css(".inspector h2")) == ["b in cycle 2"]
+  expect tab.texts(css(".ladder .says"))
+    == ["Layer 1 of 2 all play at once", "Choice 2 of 2 on this bracket’s turn 2"]
+}
+
 test "a rest is explained too, and coincides with nothing" {
   tab = open_with("a(1,2), b*2, c*2")
   tab.click("Rest at 1/2 for 1/2 in cycle 1")

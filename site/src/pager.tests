@@ -33,6 +33,17 @@ test "going past the end leads to the cycle that sounds the same" {
   expect tab.is_visible("Cycles 17 to 32")
 }
 
+test "only a cycle past the end is said to sound like another" {
+  tab = open_with(thirty_five_cycles)
+  for cycle in ["1", "35"] {
+    go_to(tab, cycle)
+    expect tab.texts(css(".pager p")) == [""]
+  }
+
+  go_to(tab, "36")
+  expect tab.texts(css(".pager p")) == ["Cycle 36 sounds the same as cycle 1."]
+}
+
 test "something that isn't a cycle's number goes nowhere" {
   tab = open_with(thirty_five_cycles)
   for wrong in ["", "0", "-3", "1.5", "soon"] {

@@ -1,5 +1,6 @@
 import test_tabs { BrowserTab, css, role, wait }
 import ./reading { in_cycle, open_with }
+import ./sketch { Note, Sketch, ticks_in_a_cycle }
 
 with test_tabs
 
@@ -30,6 +31,58 @@ test "each cycle has its own markers" {
   expect tab.attribute(in_cycle("1", ".marker"), "aria-label") == "a + b coincide at 0"
   expect tab.attribute(in_cycle("2", ".marker"), "aria-label") == "a + c coincide at 1/2"
   expect tab.texts(in_cycle("2", ".met small")) == ["1/2", "1/2"]
+}
+
+// How far along the track a time is, in pixels.
+fn pixels(ticks: Int, track_width: F64) -> F64 { track_width * F64(ticks) / F64(ticks_in_a_cycle) }
+
+fn in_cycles(ticks: Int) -> Text {
+  common = ticks.gcd(ticks_in_a_cycle)
+  (top, bottom) = (ticks / common, ticks_in_a_cycle / common)
+  if bottom == 1 { "{top}" } else { "{top}/{bottom}" }
+}
+
+fn shared_starts(hits: [Note]) -> List<Int> {
+  starts = Set.of(hits.map(hit => hit.start)).keys()
+  starts.filter(start => hits.count(hit => hit.start == start) > 1).sorted()
+}
+
+test "generated lines are drawn as the model plays them, with a marker at each shared start" {
+  set_time_limit(2m)
+  var most_markers = 0
+  for seed in [0, 1, 2, 3, 8, 14] {
+    var model = Sketch(u64(seed))
+    tab = open_with(model.text)
+    for cycle in ["1", "2"] {
+      notes = model.play_next_cycle()
+      hits = notes.filter(note => note.word != "~")
+      track = tab.bounding_box(in_cycle(cycle, ".track"))
+      blocks = tab.bounding_boxes(in_cycle(cycle, ".piece"))
+      expect blocks.size == notes.size
+      for i, note in notes {
+        // A narrow hit doesn't show its name, but every piece has it in its label.
+        name = if note.word == "~" { "Rest" } else { note.word }
+        expect tab.attribute(in_cycle(cycle, ".piece:nth-child({i + 1})"), "aria-label")
+          == "{name} at {in_cycles(note.start)} for {in_cycles(note.length)} in cycle {cycle}"
+        expect (blocks[i].x - track.x - pixels(note.start, track.width)).abs() < 1.0
+        expect (blocks[i].width - pixels(note.length, track.width)).abs() < 1.0
+      }
+
+      starts = shared_starts(hits)
+      expect tab.count(in_cycle(cycle, ".marker")) == starts.size
+      most_markers = max(most_markers, starts.size)
+      if starts.is_empty() { continue }
+      markers = tab.bounding_boxes(in_cycle(cycle, ".marker")).sorted_by(marker => marker.x)
+      for i, start in starts {
+        expect (markers[i].x - track.x - pixels(start, track.width)).abs() < 1.0
+      }
+    }
+
+    tab.close()
+  }
+
+  // If sketches change, choose seeds again so that one of them is this crowded.
+  expect most_markers >= 6
 }
 
 test "the arrow keys move along a lane, across lanes and across rows" {
