@@ -115,7 +115,6 @@ pub fn Count.prime_factors(self) -> List<Int> {
   var factors = List<Int>(), rest = copy self, divisor = 2
   while rest != Count(1) {
     invariant product(factors) * rest.value() == @value()
-    invariant divisor >= 2 and every factor in factors { factor >= 2 }
 
     (quotient, remainder) = rest.divided_by(divisor)
     if remainder == 0 {

@@ -80,6 +80,8 @@ proof fn steps_are_never_busier(node: Node, turn: Int, index: Int, parts: Int, d
     (last, count) = (done - 1, division(node))
     (own_index, own_parts) = (index * count + last, parts * count)
     steps_are_never_busier(node, turn, index, parts, last)
+
+    // The last step is either a smaller node or an empty slot, which is one rest.
     match node.shape {
       :sequence(steps) => is_never_busier(steps[last], turn, own_index, own_parts)
       :repeat(repeated, times) =>

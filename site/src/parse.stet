@@ -54,9 +54,7 @@ fn read_layers(edit input: Scanner, bracket: Bracket) -> Node fails Mistake | To
 
   var layers: Nodes = [read_steps(edit input, bracket)]
   while input.eat(",") {
-    invariant has_moved_on(old input, input)
     invariant are_in_order(layers, old input.offset(), input.offset(), 1)
-    invariant every layer in layers { is_well_placed(layer) }
 
     layers.push(read_steps(edit input, bracket))
   }
@@ -75,9 +73,7 @@ fn read_steps(edit input: Scanner, bracket: Bracket) -> Node fails Mistake | Too
 
   var steps: Nodes = [read_step(edit input)]
   while not is_after_steps(input) {
-    invariant has_moved_on(old input, input)
     invariant are_in_order(steps, old input.offset(), input.offset(), 0)
-    invariant every step in steps { is_well_placed(step) }
 
     steps.push(read_step(edit input))
   }
@@ -103,9 +99,6 @@ fn read_step(edit input: Scanner) -> Node fails Mistake | TooDeep {
   from = input.offset()
   var step = Node { shape: read_shape(edit input), source: since(from, input) }
   loop {
-    invariant has_moved_on(old input, input)
-    invariant is_well_placed(step)
-
     skip_spaces(edit input)
     shape: Shape = match input.peek() {
       some('*') => :repeat(step, read_times(edit input))

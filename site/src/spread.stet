@@ -27,6 +27,8 @@ fn bjorklund(hits: Size, slots: Size) -> List<Bool> {
 
   var front = Runs { copies: hits, run: [true] }
   var back = Runs { copies: slots - hits, run: [false] }
+
+  // These place the two bands that proofs/spread.stet describes.
   spec var low = 0
   spec var is_front_lower = true
   while front.copies > 1 and back.copies > 1 {
@@ -67,7 +69,6 @@ fn Runs.joined(self) -> List<Bool> {
   var slots = List<Bool>()
   for done in 0..@copies {
     invariant slots.size == done * @run.size and hit_count(slots) == done * hit_count(@run)
-    invariant slots == repeated(@run, done)
 
     slots.extend(@run)
   }

@@ -61,6 +61,7 @@ fn play_in_order(node: Node, turn: Count, span: Span) -> List<Piece> {
   count = node.step_count()
   var pieces = List<Piece>()
   for position in 0..count {
+    // The steps so far have played what they mean.
     invariant events_of(pieces) == first_steps(node, turn.value(), span.index, span.parts, position)
 
     pieces.append(play_step(node, turn, position, span.step(position, count)))

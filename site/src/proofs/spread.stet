@@ -39,12 +39,6 @@ proof fn stays_when_joined(a: [Bool], b: [Bool], hits: Int, slots: Int, low: Int
   require stays(a, hits, slots, low, width)
   require stays(b, hits, slots, low + rise(a, hits, slots), width)
   claim stays(a + b, hits, slots, low, width)
-
-  prove every done in 0..=a.size + b.size {
-    0 <= low + rise((a + b)[..done], hits, slots) <= slots - width
-  } by {
-    prove (a + b)[..done] == if done <= a.size { a[..done] } else { a + b[..done - a.size] }
-  }
 }
 
 // Copies of a run stay in range if each of them starts in its band.
@@ -88,9 +82,7 @@ proof fn ends_level(
   middle = start + front.copies * rise(front.run, hits, slots)
   front_low = if is_front_lower { low } else { low + back.copies }
   back_low = if is_front_lower { low + front.copies } else { low }
-  prove 0 <= start < slots
   copies_stay(front, front.copies, hits, slots, front_low, start)
-  prove 0 <= middle < slots
   copies_stay(back, back.copies, hits, slots, back_low, middle)
   stays_when_joined(first, second, hits, slots, start, 1)
 }
@@ -143,12 +135,9 @@ proof fn any_stretch_is_fair(slots: [Bool], from: Int, width: Int) {
   spec stretch = (slots + slots)[from..from + width]
   claim is_fair(stretch, slots)
 
-  if from + width <= slots.size {
-    prove stretch == slots[from..from + width]
-  } else {
+  if from + width > slots.size {
     to = from + width - slots.size
     prove stretch == slots[from..] + slots[..to]
     prove slots == slots[..to] + slots[to..from] + slots[from..]
-    prove is_fair(slots[to..from], slots)
   }
 }

@@ -109,8 +109,9 @@ proof fn starts_in_its_step(
     start = Instant { numerator: event.index, denominator: event.parts }
     step_fills(node, turn, last, index * count + last, parts * count, start)
     prove is_within(start, event.index, event.parts)
+
+    // The event is under way at its own start, and a step plays nothing outside its span.
     prove is_within(start, index * count + last, parts * count)
     prove event.index * parts * count / event.parts == index * count + last
-    prove position == last
   }
 }
