@@ -49,24 +49,54 @@ every such tree.
   earlier time that it was picked (laws.stet).
 - **The stated repeat length brings back the same events,** from every cycle, even if it has more
   digits than a machine's integers (period.stet, repeat.stet).
-- **The instants that get a marker** are exactly those at which two or more hits start (meeting.stet).
-- **A spread has just as many hits and slots as it asks for** (spread.stet).
+- **The instants that get a marker** are exactly those at which two or more of that row's hits start
+  (meeting.stet, score.stet).
+- **Each row is its own cycle.** A page of rows has consecutive cycles, with none left out, up to its
+  size or the end of the repeat. Where the page says that one cycle sounds the same as another, it
+  does, and going to any cycle leads to a page with one that sounds like it (score.stet).
+- **A hit's explanation names the brackets that placed it.** It goes from the whole line down to that
+  very hit or rest, and skips no level. Each level has the right step, layer or choice, the right
+  span and the right turn. The hits that it's said to coincide with are just the others that start
+  with it (trail.stet, explanation.stet).
+- **A spread is as even as it can be,** at any size. It has the hits and slots that it asks for, and
+  no stretch of slots has two more hits than another that's as long, even across its end. It starts
+  on a hit if it has one, and a rotation starts the same ring of slots further in (spread.stet).
+- **The limits on steps hold in every cycle.** An accepted pattern never has more than 2,000 steps in
+  one, or a step under a billionth of one. A pattern is only called too busy or too fine if some
+  part of it is, with each alternation at its worst choice (pattern.stet, extent.stet).
+- **No text makes the reader panic, and an accepted pattern unfolds without a panic.** That covers any
+  cycle or page of rows, the search for the repeat, and tracing a hit to its brackets.
 
-The proofs are about calls that return. They don't say that the page never panics.
+### Where the proofs stop
+
+- They begin at the tree. Of reading, it's only proved that it doesn't panic, and that the parts of
+  the tree lie in order in the text. A reader that refused every line would pass.
+- They end at the values that the views are given. No claim covers the state in session.stet, what's
+  drawn, or how a number or a level is put into words.
+- The proofs against panics leave out running out of stack or memory, and an overflow of the counter
+  that factors the repeat length. They don't cover lanes, colors, the arrow keys, playback or the
+  views. There a bad index or an overflow is checked at run time, and panics.
+- The other proofs are about calls that return. Only unfolding a cycle is proved to end.
+- They rely on the claims of Stet's own libraries, such as its big integers.
 
 ## What's only tested
 
-- Reading the text into a tree, the messages for mistakes, and the limits below.
-- That a spread is as even as it can be, for up to 32 slots.
+- Reading the text into the right tree, the messages for mistakes, and the limits on a text's length
+  and nesting. The deepest pattern is tried in Chromium, to see that the stack is enough.
+- That a spread is Bjorklund's, and not another rotation that's just as even. That's tried for every
+  spread of up to 20 slots, and for generated ones of up to 2,000.
 - That the repeat length is the shortest. The search for a shorter one has a budget, and the page
   says when that ran out. The length is then still right, but may not be the least.
-- The explanation of a hit, the lanes, and how often each alternation comes round.
+- The words and sums of an explanation, the signs that it lights up, the lanes, and how often each
+  alternation comes round.
 - The drawing and printing. Page tests read back the figures and lists, and measure where hits,
   markers and the playhead are.
 - Which hits are played and when. What comes out of the loudspeaker has no test.
 
-Unfolding and the repeat length are also compared with a slow model on generated patterns
-(sketch.tests). It plays the cycles in order, and shares no code with the page.
+A slow model (sketch.tests) plays generated patterns cycle by cycle, counts each bracket's turns, and
+shares no code with the page. Its patterns use all of the notation, with spreads of up to 8 slots.
+Unfolding, the repeat length, explanations and playback are compared with it, and so are the rows
+that are drawn for six of its lines.
 
 ## Limits
 
@@ -81,9 +111,10 @@ such as `f#3` get that note, and any other gets a note that's made up from its l
 
 ## The code
 
-It's all in site/src. The rules have no vars or views, and run from parse and pattern through unfold,
-repeat, meeting and trail to score. session, player, speaker and link hold the state. app and the
-files that it imports are the views, most with a style sheet beside them.
+It's all in site/src. The rules have no vars or views, and run from parse and pattern through
+unfold, repeat, meeting and trail to score. The longer proofs are in site/src/proofs. session,
+player, speaker and link hold the state. app and the files that it imports are the views, most with
+a style sheet beside them.
 
 Of Stet's parts, the page uses the look, icons, toasts, tooltips and shortcuts. It leaves out these:
 
