@@ -1,4 +1,5 @@
 import test_tabs { css }
+import ./count { Count }
 import ./reading { open_with }
 
 with test_tabs
@@ -27,4 +28,12 @@ test "a length of 2 to the power 70 is given in full, and isn't called the short
   expect tab.texts(css(".summary h2")) == ["Repeats every 1,180,591,620,717,411,303,424 cycles"]
   expect tab.has_text(css(".caveat"), "too many cycles to rule out a shorter one")
   expect tab.texts(css(".summary li")).last() == "and 62 more"
+}
+
+test "a busy pattern whose length has hundreds of prime factors doesn't freeze the page" {
+  tab = open_with("<".repeat(97) + "a" + "{"~".repeat(31)}>".repeat(97) + "(2000,2000)")
+  var length = Count(1)
+  for _ in 0..97 { length = length.times(32) }
+  expect tab.texts(css(".summary h2")) == ["Repeats every {length.with_commas()} cycles"]
+  expect tab.count(css(".caveat")) == 0
 }
