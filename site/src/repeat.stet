@@ -61,6 +61,10 @@ pub proof fn sounds_like_first_lap(root: Node, length: Int, cycle: Int) {
 pub fn find_repeat(pattern: Pattern) -> Repeat {
   claim repeats_after(pattern.root, result.length.value())
 
+  // However long the repeat is, the search keeps to its budget. A comparison unfolds two cycles.
+  claim unfold.unfold.calls.size <= 2 * most_cycles_compared
+  claim unfold.unfold.calls.size * pattern.most_pieces <= 2 * most_pieces_compared
+
   // The guard in `prime_factors` is on its trial divisor, which would have to count up to 2^63.
   claim never panics except ["deep recursion", Count.prime_factors]
 
