@@ -70,28 +70,31 @@ pub fn find_repeat(pattern: Pattern) -> Repeat {
 
   full = period(pattern.root)
   proof period_repeats(pattern.root, full.value())
-  var length = copy full, is_shortest = true
-  var allowance = min(most_pieces_compared / pattern.most_pieces, most_cycles_compared)
+  budget = min(most_pieces_compared / pattern.most_pieces, most_cycles_compared)
+  var length = copy full, allowance = budget, ruled_out: Int? = none
   primes = full.prime_factors()
   for done, prime in primes {
     // So dividing never brings the length down to 0.
     invariant length.value() >= product(primes[done..])
+    invariant allowance >= 0 and unfold.unfold.calls.size == 2 * (budget - allowance)
 
+    // Equal primes come together, and trying one again would only hear the same difference.
+    if ruled_out == prime { continue }
     (shorter, _) = length.divided_by(prime)
     match compare(pattern.root, length, shorter, edit allowance) {
       :alike => length = shorter
-      :different => {}
-      :gave_up => is_shortest = false
+      :different => ruled_out = prime
+      :gave_up => return Repeat { length, is_shortest: false, brackets_period: full }
     }
   }
 
-  Repeat { length, is_shortest, brackets_period: full }
+  Repeat { length, is_shortest: true, brackets_period: full }
 }
 
 type Verdict = alike | different | gave_up
 
 // Compares each cycle of a known repeat with the one that's `shorter` after it. Each comparison
-// that finds no difference uses up some of the allowance.
+// uses up some of the allowance.
 fn compare(root: Node, known: Count, shorter: Count, edit allowance: Int) -> Verdict {
   require not shorter.is_zero()
   proved require fits(root, 1), repeats_after(root, known.value())
@@ -102,9 +105,9 @@ fn compare(root: Node, known: Count, shorter: Count, edit allowance: Int) -> Ver
     // No difference has been heard so far.
     invariant every done in 0..cycle { sound_alike(root, done, done + shorter.value()) }
 
-    if not are_alike(root, Count(cycle), shorter.plus(cycle)) { return :different }
     if allowance <= 0 { return :gave_up }
     allowance -= 1
+    if not are_alike(root, Count(cycle), shorter.plus(cycle)) { return :different }
     cycle += 1
   }
 

@@ -17,6 +17,7 @@ test "the length is the period when every choice sounds different" {
 test "the length is shorter when the sounds come back before the brackets do" {
   expect stated("<a b a b>") == (2, true)
   expect stated("<a a> <b c d>") == (3, true)
+  expect stated("<a b c d a b c d> <x y z x y z x y z>") == (12, true)
   expect stated("<a*2 [a a]>") == (1, true)
   expect stated("<a b>, <b a>") == (1, true)
   expect stated("<~ [~ ~]>") == (1, true)
