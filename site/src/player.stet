@@ -1,6 +1,6 @@
 // Playing the pattern. The pages of rows turn with the music, and turning one moves the music.
 import ./count { Count }
-import ./playhead { Passed, Playhead }
+import ./playhead { Passed, Playhead, thinned }
 import ./score { Score }
 import ./session
 import ./speaker { Cue }
@@ -68,8 +68,7 @@ fn advance(score: Score, seconds: F64) {
 
   // The pattern may have been changed to one with a shorter repeat.
   @booked.cycle = score.wrapped(@booked.cycle)
-  var passed = @booked.advance(score, seconds * cycles_a_second)
-  passed.truncate(most_cues_in_a_tick)
+  passed = thinned(@booked.advance(score, seconds * cycles_a_second), most_cues_in_a_tick)
   speaker.book(passed.map(hit => cue_for(hit, cycles_a_second)), seconds)
 
   @cycles_played += seconds * cycles_a_second

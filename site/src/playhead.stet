@@ -30,6 +30,12 @@ pub fn Playhead.advance(edit self, score: Score, distance: F64) -> List<Passed> 
   passed
 }
 
+// The hits to play, when there's only room for `most` of them.
+pub fn thinned(take passed: List<Passed>, most: Size) -> List<Passed> {
+  passed.truncate(most)
+  passed
+}
+
 // Where the playhead was a little earlier, by less than a cycle.
 pub fn Playhead.back(self, score: Score, distance: F64) -> Playhead {
   if @phase >= distance { return Playhead { ..self, phase: @phase - distance } }

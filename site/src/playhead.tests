@@ -49,3 +49,9 @@ test "what's played, on round the repeat, is what a model plays that never goes 
     expect audible(notes) == audible(model.play_next_cycle())
   }
 }
+
+test "a roll that's too fast to play in full doesn't silence the layer after it" {
+  var playhead = Playhead { cycle: Count(0), phase: 0.0 }
+  played = thinned(playhead.advance(Score(Pattern("hh*1900, bd*4")), 0.01), 16)
+  expect played.size == 16 and played.count(hit => hit.piece.name == "bd") == 1
+}
