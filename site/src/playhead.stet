@@ -32,6 +32,17 @@ pub fn Playhead.advance(edit self, score: Score, distance: F64) -> List<Passed> 
 
 // The hits to play, when there's only room for `most` of them.
 pub fn thinned(take passed: List<Passed>, most: Size) -> List<Passed> {
+  claim result.size == min(old passed.size, most)
+  claim every hit in result {
+    any given in old passed { identical(hit, given) }
+  }
+
+  // No hit is left out for the sake of a shorter one, whichever layers they're in.
+  claim every given in old passed {
+    (any hit in result { identical(hit, given) })
+      or every hit in result { hit.piece.span.parts <= given.piece.span.parts }
+  }
+
   passed.truncate(most)
   passed
 }
