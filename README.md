@@ -107,7 +107,7 @@ can go to any cycle by its number.
 
 The sounds are synthesized. Common drum names such as `bd`, `sn`, `hh` and `cp` get a drum, names
 such as `f#3` get that note, and any other gets a note that's made up from its letters. No more than
-16 sounds start in one tick of about 16 ms, though all are drawn.
+16 sounds start in one tick of about 16 ms, though all are drawn. The shortest are left out first.
 
 ## The code
 

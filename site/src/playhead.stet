@@ -30,7 +30,7 @@ pub fn Playhead.advance(edit self, score: Score, distance: F64) -> List<Passed> 
   passed
 }
 
-// The hits to play, when there's only room for `most` of them.
+// The hits to play, when there's only room for `most` of them. The shortest are missed least.
 pub fn thinned(take passed: List<Passed>, most: Size) -> List<Passed> {
   claim result.size == min(old passed.size, most)
   claim every hit in result {
@@ -43,6 +43,7 @@ pub fn thinned(take passed: List<Passed>, most: Size) -> List<Passed> {
       or every hit in result { hit.piece.span.parts <= given.piece.span.parts }
   }
 
+  passed.sort_by(hit => hit.piece.span.parts)
   passed.truncate(most)
   passed
 }
