@@ -1,4 +1,5 @@
 // Playing the pattern. The pages of rows turn with the music, and turning one moves the music.
+import ./booking { latency }
 import ./count { Count }
 import ./playhead { Passed, Playhead, thinned }
 import ./score { Score }
@@ -72,7 +73,7 @@ fn advance(score: Score, seconds: F64) {
   speaker.book(passed.map(hit => cue_for(hit, cycles_a_second)), seconds)
 
   @cycles_played += seconds * cycles_a_second
-  now_heard = @booked.back(score, min(speaker.latency * cycles_a_second, @cycles_played))
+  now_heard = @booked.back(score, min(latency * cycles_a_second, @cycles_played))
   session.show_cycle(now_heard.cycle)
   @heard = now_heard
 }

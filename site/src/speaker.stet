@@ -1,9 +1,7 @@
 // Plays voices through the browser's Web Audio.
 import browser
+import ./booking { Booking }
 import ./voice { Hiss, Tone, Voice }
-
-// Sounds are booked this many seconds ahead, so that a late timer doesn't bend the rhythm.
-pub const latency = 0.12
 
 // A voice, and how many seconds into its stretch of time it starts.
 pub data Cue { voice: Voice, seconds: F64 }
@@ -11,9 +9,7 @@ pub data Cue { voice: Voice, seconds: F64 }
 data Rig { context: AudioContext, output: GainNode, noise: AudioBuffer }
 
 var rig: Rig? = none
-
-// The time on the audio clock up to which sounds have been booked.
-var booked_until = 0.0
+var bookings = Booking()
 
 // A browser only allows sound after a click or a key press, so call this from one.
 pub action wake() {
@@ -38,20 +34,16 @@ fn build_rig() -> Rig {
   Rig { context, output, noise }
 }
 
-// Books the next stretch of time, which follows on exactly from the last unless that's too late.
+// Books the next `seconds` of music.
 pub fn book(cues: [Cue], seconds: F64) {
   built = @rig else return
   if built.context.state != :running { return }
 
-  now = built.context.current_time
-  if not now < @booked_until < now + 2.0 * latency { @booked_until = now + latency }
-  for cue in cues {
-    at = @booked_until + cue.seconds
-    if cue.voice.tone is some(tone) { play_tone(built, tone, at) }
-    if cue.voice.hiss is some(hiss) { play_hiss(built, hiss, at) }
+  times = @bookings.book(built.context.current_time, seconds, cues.map(cue => cue.seconds))
+  for i, cue in cues {
+    if cue.voice.tone is some(tone) { play_tone(built, tone, times[i]) }
+    if cue.voice.hiss is some(hiss) { play_hiss(built, hiss, times[i]) }
   }
-
-  @booked_until += seconds
 }
 
 fn play_tone(built: Rig, tone: Tone, at: F64) {

@@ -1,0 +1,16 @@
+// Where each stretch of the music goes on the audio clock. All times are in seconds.
+
+// Sounds are booked this far ahead, so that a late timer doesn't bend the rhythm.
+pub const latency = 0.12
+
+// The time on the audio clock up to which sounds have been booked.
+pub type Booking { until: F64 }
+
+pub fn Booking.new() -> Booking { Booking { until: 0.0 } }
+
+// Books the next `seconds` of music, and returns the time for each of these offsets into it.
+pub fn Booking.book(edit self, now: F64, seconds: F64, offsets: [F64]) -> List<F64> {
+  from = if now < @until < now + 2.0 * latency { @until } else { now + latency }
+  @until = from + seconds
+  offsets.map(offset => from + offset)
+}
