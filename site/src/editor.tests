@@ -50,3 +50,9 @@ test "the field grows with a pattern that wraps" {
   expect tab.bounding_box("Pattern").height > 2.0 * one_line
   expect tab.bounding_box("Pattern") == tab.bounding_box(css(".colored"))
 }
+
+test "a sign that may only be inside a name is marked when it comes first" {
+  tab = open_with("0 -1 3")
+  expect tab.texts(css(".mistake strong")) == ["- isn’t part of this notation."]
+  expect marked(tab, "faulty") == "-"
+}
