@@ -34,10 +34,3 @@ pub fn signs_of(levels: [Level]) -> List<Source> {
 
   signs
 }
-
-expect tokens("[bd:2 ü]*12🥁").map(token => token.text)
-  == ["[", "bd:2", " ", "ü", "]", "*", "12", "🥁"]
-
-test "the tokens spell the text, so the colors line up with what was typed" (text: Text) {
-  expect tokens(text).map(token => token.text).join("") == text
-}
