@@ -117,7 +117,7 @@ fn read_shape(edit input: Scanner) -> Shape fails Mistake | TooDeep {
   match input.peek() {
     some('[') => read_bracket(edit input, :square)
     some('<') => read_bracket(edit input, :angle)
-    some(first) if is_alphanumeric(first) => :sound(read_word(edit input))
+    some(first) if can_start_name(first) => :sound(read_word(edit input))
     else => if input.eat("~") { :rest } else { fail unexpected(input) }
   }
 }
@@ -207,10 +207,10 @@ fn read_number(edit input: Scanner) -> Number? fails Mistake {
 
 // Besides letters and digits, a word can have the signs in names such as bd:3, f#4 and c'maj.
 pub fn read_word(edit input: Scanner) -> Text {
-  input.eat_chars_while(c => is_alphanumeric(c) or c is ':' | '#' | '.' | '-' | '_' | '\'')
+  input.eat_chars_while(c => can_start_name(c) or c is ':' | '#' | '.' | '-' | '_' | '\'')
 }
 
-fn is_alphanumeric(c: Char) -> Bool { unicode.is_word_char(c) and c != '_' }
+pub fn can_start_name(c: Char) -> Bool { unicode.is_word_char(c) and c != '_' }
 
 // Chat programs slip unusual spaces into what's pasted from them, so any space will do.
 fn skip_spaces(edit input: Scanner) {

@@ -1,7 +1,7 @@
 // Splits a pattern's text into words and signs, so that each can have a color of its own.
 import scan
 import ./node { Source }
-import ./parse { read_word }
+import ./parse { can_start_name, read_word }
 import ./trail { Level }
 
 pub data Token { text: Text, source: Source }
@@ -11,7 +11,7 @@ pub fn tokens(text: Str) -> List<Token> {
   var input = scan.new(text), found = List<Token>()
   while not input.is_at_end() {
     from = input.offset()
-    if read_word(edit input).is_empty() { _ = input.next() }
+    if input.next() is some(first) and can_start_name(first) { _ = read_word(edit input) }
     found.push(Token { text: input.text_since(from), source: Source { from, to: input.offset() } })
   }
 
