@@ -100,3 +100,8 @@ test "any jumble of signs is either read or refused" (picks: List<u8>) {
   text = picks.map(pick => Text(signs[Int(pick) % signs.size])).join("")
   expect not complaint(text).is_empty()
 }
+
+test "the invisible characters that chat programs add between steps make no difference" {
+  expect outline_of("bd \u{fe0f} sn") == "sequence(bd sn)"
+  expect outline_of("\u{200e}bd*2,\u{200b} hh") == "layers(repeat(bd 2) hh)"
+}
