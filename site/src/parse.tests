@@ -1,3 +1,5 @@
+import ./sketch { Sketch }
+
 // Spells a tree out with a word for each kind of node.
 fn outline(node: Node) -> Text {
   inner = node.children().map(outline).join(" ")
@@ -104,4 +106,23 @@ test "any jumble of signs is either read or refused" (picks: List<u8>) {
 test "the invisible characters that chat programs add between steps make no difference" {
   expect outline_of("bd \u{fe0f} sn") == "sequence(bd sn)"
   expect outline_of("\u{200e}bd*2,\u{200b} hh") == "layers(repeat(bd 2) hh)"
+}
+
+fn outline_if_read(text: Str) -> Text? {
+  outline_of(text) catch Mistake(_) { return none }
+}
+
+test "what can't be seen never changes a rhythm, and is only refused inside a word" (
+  seed: u64,
+  place: u16,
+) {
+  text = Sketch(seed).text.replace("a", "bd:12")
+  at = Int(place) % (text.size + 1)
+  (before, after) = (text[..at], text[at..])
+  is_in_word =
+    0 < at < text.size and text.bytes[at - 1..=at].all(byte => "bcd:0123456789".has(byte))
+  for unseen in "\u{7}\u{ad}\u{200b}\u{200d}\u{200e}\u{2060}\u{3164}\u{fe0f}\u{feff}".chars {
+    expect outline_if_read("{before}{unseen}{unseen}{after}")
+      == if is_in_word { none } else { outline_of(text) }
+  }
 }
