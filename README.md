@@ -34,6 +34,7 @@ resembles, but they haven't been run against it.
 - **"The same events" are the same names, starts and lengths,** whichever layer plays them. So
   `<a b>, <b a>` repeats every cycle, and the page adds that its brackets take two.
 - **Other signs, such as `/`, `!`, `@` and `?`, are refused** with a message, and never guessed at.
+- **Invisible characters,** which chat programs add, are ignored between steps and refused inside a word.
 
 ## The rules, and what's proved
 

@@ -13,6 +13,7 @@ pub type Problem =
   | bad_spread
   | more_hits_than_slots(hits: Int, slots: Int)
   | quote
+  | broken_word
   | unknown(sign: Text)
   | too_large(most: Int)
   | too_deep
@@ -32,6 +33,7 @@ pub fn Problem.message(self) -> Text {
     :more_hits_than_slots(hits, slots) =>
       "{hits} hits don’t fit in {slots.with_noun("slot", "slots")}."
     :quote => "Paste only what’s between the quotes."
+    :broken_word => "This has an invisible character in it. Type it again."
     :unknown(sign) => "{sign} isn’t part of this notation."
     :too_large(most) => "This number is too large to draw. The most is {most.with_commas()}."
     :too_deep => "This is nested too deeply to unfold."

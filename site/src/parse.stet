@@ -24,10 +24,12 @@ pub fn parse(text: Str) -> Node fails Mistake {
   claim if succeeds { is_well_placed(result) and result.source.to <= text.size }
 
   whole = Source { from: 0, to: text.size }
-  if unicode.trim(text).is_empty() { fail Mistake { problem: :blank, source: whole } }
+  if is_only_spaces(text) { fail Mistake { problem: :blank, source: whole } }
   if text.find('"') is some(at) {
     fail Mistake { problem: :quote, source: Source { from: at, to: at + 1 } }
   }
+
+  if find_broken_word(text) is some(source) { fail Mistake { problem: :broken_word, source } }
 
   var input = scan.new(text)
   root = read_layers(edit input, :square) catch TooDeep(_) {
@@ -36,6 +38,23 @@ pub fn parse(text: Str) -> Node fails Mistake {
 
   if not input.is_at_end() { fail unexpected(input) }
   root
+}
+
+// A word with something invisible inside it looks like one step, and could be meant as two.
+fn find_broken_word(text: Str) -> Source? {
+  var input = scan.new(text)
+  while not input.is_at_end() {
+    from = input.offset()
+    if read_word(edit input).is_empty() {
+      _ = input.next()
+      continue
+    }
+
+    _ = input.eat_chars_while(is_invisible)
+    if not read_word(edit input).is_empty() { return since(from, input) }
+  }
+
+  none
 }
 
 spec fn has_moved_on(before: Scanner, after: Scanner) -> Bool {
@@ -132,7 +151,7 @@ fn read_bracket(edit input: Scanner, bracket: Bracket) -> Shape fails Mistake | 
   }
 
   _ = input.eat(bracket.opener)
-  if unicode.trim(input.rest).is_empty() { fail unclosed }
+  if is_only_spaces(input.rest) { fail unclosed }
   inside = read_layers(edit input, bracket)
   if not input.eat(bracket.closer) { fail unclosed }
 
@@ -210,12 +229,19 @@ pub fn read_word(edit input: Scanner) -> Text {
   input.eat_chars_while(c => can_start_name(c) or c is ':' | '#' | '.' | '-' | '_' | '\'')
 }
 
-pub fn can_start_name(c: Char) -> Bool { unicode.is_word_char(c) and c != '_' }
+// Unicode counts some invisible characters as letters or marks.
+pub fn can_start_name(c: Char) -> Bool { unicode.is_word_char(c) and not is_invisible(c) }
 
-// Chat programs slip unusual spaces into what's pasted from them, so any space will do.
-fn skip_spaces(edit input: Scanner) {
-  _ = input.eat_chars_while(c => unicode.trim("{c}").is_empty())
+fn is_invisible(c: Char) -> Bool {
+  not c.is_space() and (unicode.is_default_ignorable(c) or unicode.category(c) == :control)
 }
+
+// Chat programs slip unusual spaces and invisible marks into what's pasted from them.
+fn counts_as_space(c: Char) -> Bool { c.is_space() or is_invisible(c) }
+
+fn is_only_spaces(text: Str) -> Bool { text.chars.all(counts_as_space) }
+
+fn skip_spaces(edit input: Scanner) { _ = input.eat_chars_while(counts_as_space) }
 
 fn unexpected(input: Scanner) -> Mistake {
   source = next_char(input)

@@ -95,6 +95,7 @@ test "signs from other notations are refused, and never taken for sounds" {
 }
 
 expect parse(" \n") fails Mistake { problem: :blank, .. }
+expect parse("\u{200b}") fails Mistake { problem: :blank, .. }
 expect parse("[".repeat(500) + "a") fails Mistake { problem: :too_deep, .. }
 
 test "any jumble of signs is either read or refused" (picks: List<u8>) {
@@ -106,6 +107,11 @@ test "any jumble of signs is either read or refused" (picks: List<u8>) {
 test "the invisible characters that chat programs add between steps make no difference" {
   expect outline_of("bd \u{fe0f} sn") == "sequence(bd sn)"
   expect outline_of("\u{200e}bd*2,\u{200b} hh") == "layers(repeat(bd 2) hh)"
+}
+
+test "a word with an invisible character in it is pointed at" {
+  expect complaint("a bd\u{200b}sn b")
+    == "a «bd\u{200b}sn» b This has an invisible character in it. Type it again."
 }
 
 fn outline_if_read(text: Str) -> Text? {
