@@ -56,3 +56,10 @@ test "a sign that may only be inside a name is marked when it comes first" {
   expect tab.texts(css(".mistake strong")) == ["- isn’t part of this notation."]
   expect marked(tab, "faulty") == "-"
 }
+
+test "the keyboard can show which of two like alternations is meant" {
+  tab = open_with("<a b> <c <a b>>")
+  tab.focus("Tempo")
+  tab.press("tab")
+  expect marked(tab, "pointed") == "<ab>"
+}
