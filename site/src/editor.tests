@@ -63,3 +63,24 @@ test "the keyboard can show which of two like alternations is meant" {
   tab.press("tab")
   expect marked(tab, "pointed") == "<ab>"
 }
+
+test "Tab lights up each place that hovering over any list item does, in the same order" {
+  tab = open_with("a <[b c*2] <d e>(1,2)>, f")
+  var hovered = List<Text>(), tabbed = List<Text>()
+  for list in [".summary", ".ladder", ".notes"] {
+    for i in 1..=tab.count(css("{list} li")) {
+      tab.hover(css("{list} li:nth-child({i})"))
+      hovered.push(marked(tab, "pointed"))
+    }
+  }
+
+  tab.hover(css("h1"))
+  tab.focus("Tempo")
+  for _ in 0..12 {
+    tab.press("tab")
+    tabbed.push(marked(tab, "pointed"))
+  }
+
+  hovered.retain(place => not place.is_empty())
+  expect hovered.size == 7 and tabbed.filter(place => not place.is_empty()) == hovered
+}
