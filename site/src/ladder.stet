@@ -14,8 +14,11 @@ pub view Ladder(text: Str, levels: [Level]) {
       <li
         style.--left="{left}%"
         style.--width="{width}%"
+        tabindex="0"
         on.pointerenter={session.point_at(level.node.source)}
         on.pointerleave={session.point_at(none)}
+        on.focus={session.point_at(level.node.source)}
+        on.blur={session.point_at(none)}
       >
         <p class="says"><strong>{level.title()}</strong> " " <span>{level.effect()}</span></p>
         <code>{level.node.source.text_in(text)}</code>

@@ -26,8 +26,11 @@ pub view Summary(score: Score) {
       <ul aria-label="How often each alternation comes round">
         for i, wheel in @all_wheels[..min(@all_wheels.size, most_wheels_listed)] key i {
           <li
+            tabindex="0"
             on.pointerenter={session.point_at(wheel.source)}
             on.pointerleave={session.point_at(none)}
+            on.focus={session.point_at(wheel.source)}
+            on.blur={session.point_at(none)}
           >
             <code>{wheel.source.text_in(score.pattern.text)}</code>
             " every {wheel.cycles.with_commas()}"
