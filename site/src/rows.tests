@@ -138,3 +138,14 @@ test "a name has one color, and the next name has another" {
   expect hue_of(tab, "b at 1/3 for 1/3 in cycle 1") == "195"
   expect hue_of(tab, "a at 2/3 for 1/3 in cycle 1") == "35"
 }
+
+test "an arrow with Alt, Ctrl or ⌘ is left to the browser, which may use it for Back" {
+  tab = open_with("<a b> c d, e")
+  tab.click("c at 1/3 for 1/3 in cycle 2")
+  for modifier in ["alt", "control", "meta"] {
+    for arrow in ["right", "up", "down"] {
+      tab.press("{modifier}+{arrow}")
+      expect tab.texts(css(".inspector h2")) == ["c in cycle 2"]
+    }
+  }
+}
