@@ -10,14 +10,7 @@ import ./trail { Level }
 import ./unfold { Piece }
 
 pub view Rows(score: Score) {
-  <div
-    class="rows"
-    style.--lanes={score.lanes.count}
-    on.keydown.left.prevent={move(:left)}
-    on.keydown.right.prevent={move(:right)}
-    on.keydown.up.prevent={move(:up)}
-    on.keydown.down.prevent={move(:down)}
-  >
+  <div class="rows" style.--lanes={score.lanes.count} on.keydown={move(event)}>
     <div class="ruler" aria-hidden="true">
       <span class="number">"Cycle"</span>
       <div class="marks">
@@ -38,7 +31,19 @@ fn pick(take place: Place) {
   Window.scroll_into_view("tab-stop")
 }
 
-fn move(direction: Direction) {
+table direction_of(key: Str) -> Direction? {
+  "ArrowLeft"  => :left
+  "ArrowRight" => :right
+  "ArrowUp"    => :up
+  "ArrowDown"  => :down
+  else         => none
+}
+
+// Only a bare arrow is ours. Alt+Left, for one, is the browser's Back.
+fn move(press: KeyEvent) {
+  if press.alt or press.ctrl or press.meta or press.shift { return }
+  direction = direction_of(press.key) else return
+  press.prevent_default()
   session.pick_neighbor(direction)
   Window.focus("tab-stop")
 }
