@@ -3,7 +3,8 @@
 Paste a live coder's one-line rhythm, and this page unfolds it into exact beats. It draws a row for
 each cycle, marks where layers coincide with a ◆, and says when the pattern repeats. Click a hit to
 see the nested divisions that placed it, with its brackets lit up in the text. The arrow keys move
-between hits, Play (or Ctrl+Enter) plays the pattern, and the address is a link to it.
+between hits, and pointing or tabbing to a level of the explanation shows where it's written.
+Play (or Ctrl+Enter) plays the pattern, and the address is a link to it.
 
 | Write | For |
 |-|-|
@@ -32,9 +33,16 @@ resembles, but they haven't been run against it.
 - **Spreads are Bjorklund's,** so `(5,8)` is `x.xx.xx.`. The third number is an addition to the brief.
 - **Layers coincide where hits start together.** A hit that's only still sounding doesn't count.
 - **"The same events" are the same names, starts and lengths,** whichever layer plays them. So
-  `<a b>, <b a>` repeats every cycle, and the page adds that its brackets take two.
-- **Other signs, such as `/`, `!`, `@` and `?`, are refused** with a message, and never guessed at.
-- **Invisible characters,** which chat programs add, are ignored between steps and refused inside a word.
+  `<a b>, <b a>` repeats every cycle, and the page adds that its brackets take two. Rests aren't
+  events, so `<~ [~ ~]>` repeats every cycle too.
+- **Other signs, such as `/`, `!`, `@` and `?`, are refused** with a message, and never guessed at. So
+  are brackets in place of a number, as in `hh*<2 4>`.
+- **A name can have `: # . - _ '` after its first character,** for `bd:3` or `c'maj`. So `0..3` and
+  `bd_` are each one sound, with no warning, though a Tidal user may have meant more.
+- **A line break counts as a space,** so a line that was wrapped still works. But two patterns that
+  are pasted together become one sequence, with no warning.
+- **Invisible characters are ignored between steps,** since chat programs add them. One that's inside
+  a word is refused.
 
 ## The rules, and what's proved
 
@@ -49,7 +57,8 @@ every such tree.
 - **A nested alternation advances only when it's chosen.** A choice has moved on once for each
   earlier time that it was picked (laws.stet).
 - **The stated repeat length brings back the same events,** from every cycle, even if it has more
-  digits than a machine's integers (period.stet, repeat.stet).
+  digits than a machine's integers. The search for a shorter one compares at most 500 pairs of
+  cycles, and fewer for a busy pattern (period.stet, repeat.stet).
 - **The instants that get a marker** are exactly those at which two or more of that row's hits start
   (meeting.stet, score.stet).
 - **Each row is its own cycle.** A page of rows has consecutive cycles, with none left out, up to its
@@ -87,12 +96,14 @@ every such tree.
 - That a spread is Bjorklund's, and not another rotation that's just as even. That's tried for every
   spread of up to 20 slots, and for generated ones of up to 2,000.
 - That the repeat length is the shortest. The search for a shorter one has a budget, and the page
-  says when that ran out. The length is then still right, but may not be the least.
+  says when that ran out. The length is then still right, but may not be the least: `<a b a b>` beside
+  alternations of 5, 7 and 11 is given as 1,540 cycles, where 770 would do.
 - The words and sums of an explanation, the signs that it lights up, the lanes, and how often each
   alternation comes round.
 - The drawing and printing. Page tests read back the figures and lists, and measure where hits,
   markers and the playhead are.
-- Which hits are played and when. What comes out of the loudspeaker has no test.
+- Which hits are played and when, and that they stay in order if the page stalls. It's only proved
+  that a crowded tick leaves out its shortest hits. What comes out of the loudspeaker has no test.
 
 A slow model (sketch.tests) plays generated patterns cycle by cycle, counts each bracket's turns, and
 shares no code with the page. Its patterns use all of the notation, with spreads of up to 8 slots.
