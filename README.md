@@ -13,6 +13,10 @@ Play (or Ctrl+Enter) plays the pattern, and the address is a link to it.
 | `<sn cp>` | One choice each time |
 | `hh*3` | A step that plays three times in its own space |
 | `bd(3,8)` | 3 hits spread over 8 slots. `bd(3,8,2)` starts 2 slots in |
+| `bd@3 sn` | A step that takes three shares of its sequence. So does `bd _ _ sn` |
+| `bd!3 sn` | A step that's written out three times. A plain `!` adds one copy |
+| `[bd sn hh]/2` | A step that's cut into two parts, and plays the next one each time |
+| `<c@2 e>` | A choice that's slowed over two turns |
 | `bd*2, hh*3` | Layers that play at once, at the top or in either kind of bracket |
 
 It runs in the browser with no server. It's written in Stet, whose pages are experimental, and it has
@@ -25,20 +29,43 @@ only been tried in Chromium.
 
 ## Open questions
 
-The brief leaves these open. The first three are meant to follow TidalCycles, whose notation this
-resembles, but they haven't been run against it.
+- **Should a slowed step count in full toward the 2,000 steps?** It does, as if one part had all of
+  its steps, just as an alternation counts at its busiest choice. So `a*2000/2 b` is refused, though
+  no cycle of it has more than 1,001.
+- **Is a bracket that touches a `!` meant as its number?** It's taken that way, so `bd!<2 3>` and
+  `bd![sn cp]` are refused. With a space, `bd! [sn cp]` is `bd bd [sn cp]`.
+
+## The rules of the notation
+
+The first three are meant to follow TidalCycles, whose notation this resembles, but they haven't been
+run against it.
 
 - **An alternation under a star advances at each repeat,** so `<a b>*2` plays `a b` in every cycle.
+  A slowed step does too.
 - **The hits of a spread all share one choice,** so `<a b>(3,8)` is three of `a`, and then three of `b`.
+  They share one part of a slowed step too.
 - **Spreads are Bjorklund's,** so `(5,8)` is `x.xx.xx.`. The third number is an addition to the brief.
-- **Layers coincide where hits start together.** A hit that's only still sounding doesn't count.
-- **"The same events" are the same names, starts and lengths,** whichever layer plays them. So
-  `<a b>, <b a>` repeats every cycle, and the page adds that its brackets take two. Rests aren't
-  events, so `<~ [~ ~]>` repeats every cycle too.
-- **Other signs, such as `/`, `!`, `@` and `?`, are refused** with a message, and never guessed at. So
-  are brackets in place of a number, as in `hh*<2 4>`.
+- **A weight is a number of shares,** where a plain step has one, and each `_` adds another. In angle
+  brackets it slows the choice, so `<x@3 y>` plays the three parts of `x`, and then `y`.
+- **A copy is the step written out again,** with its weight, and it counts its own turns. A number
+  has to touch its `!`, so `0 ! 3` is `0 0 3`.
+- **A slowed step plays its next part each time its place comes up,** stretched to fill that place.
+  What's inside it moves on only after the last part.
+- **A sound that crosses the edge of a part is cut there.** Its first piece is a hit, and the later
+  ones are held. A held piece is never struck, and pieces are never joined. Its full length is the
+  length that the sound would have if nothing had cut it. Rests are simply cut.
+- **The signs after a step have an order:** its stars, slashes and spreads, applied left to right, then
+  one `@`, any `_`, one `!` with a number, and any plain `!`. Their numbers are whole, from 1 to 2,000.
+- **Layers coincide where hits start together.** A hit that's only still sounding doesn't count, and
+  nor does a held piece.
+- **"The same events" are the same names, starts, lengths, held pieces and full lengths,** whichever
+  layer plays them. So `<a b>, <b a>` repeats every cycle, and the page adds that its brackets take
+  two. Rests aren't events, so `<~ [~ ~]>` repeats every cycle too.
+- **Other signs, such as `?` and `|`, are refused** with a message, and never guessed at. So are
+  brackets in place of a number, as in `hh*<2 4>`.
 - **A name can have `: # . - _ '` after its first character,** for `bd:3` or `c'maj`. So `0..3` and
-  `bd_` are each one sound, with no warning, though a Tidal user may have meant more.
+  `bd_` are each one sound, with no warning, though a Tidal user may have meant more. A number can be
+  followed by `_`, as in `bd*2_`, but can't have one inside it.
 - **A line break counts as a space,** so a line that was wrapped still works. But two patterns that
   are pasted together become one sequence, with no warning.
 - **Invisible characters are ignored between steps,** since chat programs add them. One that's inside
@@ -113,9 +140,13 @@ that are drawn for six of its lines.
 ## Limits
 
 A pattern is refused, with a message, if it's over 4,000 bytes, has a number over 2,000 or about 100
-levels of nesting, could put more than 2,000 steps in a cycle, or makes a step that's shorter than a
-billionth of one. The repeat length has no limit. A long one is drawn up to 16 rows at a time, and you
-can go to any cycle by its number.
+levels of nesting, or could put more than 2,000 steps in a cycle. Copies count as steps, and whatever
+is slowed must itself be within the limits. It's too fine if the divisions along one nesting, counted
+in shares, multiply to over a billion, and too slow if the slowings do.
+
+The repeat length has no limit. A long one is drawn up to 16 rows at a time, and you can go to any
+cycle by its number. That marks its row, brings it into view and explains its first hit. If it has no
+hit, its first held piece is explained, or else its first rest.
 
 The sounds are synthesized. Common drum names such as `bd`, `sn`, `hh` and `cp` get a drum, names
 such as `f#3` get that note, and any other gets a note that's made up from its letters. No more than
