@@ -17,7 +17,14 @@
 
 .ruler .number { font: 0.75rem var(--font-sans) }
 
-.marks { position: relative; height: 1.4rem; border-bottom: 1px solid var(--line) }
+.marks {
+  position: relative;
+  height: 1.4rem;
+  border-bottom: 1px solid var(--line);
+  container-type: inline-size;
+}
+
+/* Each label is to the right of its mark, so the last one is in the page's margin. */
 .marks span {
   position: absolute;
   bottom: 0;
@@ -27,11 +34,11 @@
   font: 0.75rem var(--mono);
 }
 
-.marks span:last-child {
-  translate: -100%;
-  border-left: 0;
-  border-right: 1px solid var(--line-strong);
-}
+.marks span:last-child { padding-right: 0 }
+
+/* A label needs about 2rem. Where there's less, every other one is left out. */
+@container (width < 17rem) { .marks:has(:nth-child(7)) span:nth-child(even) { display: none } }
+@container (width < 11rem) { .marks span:nth-child(even) { display: none } }
 
 .track { position: relative; height: calc(var(--lanes) * var(--lane)) }
 

@@ -128,6 +128,36 @@ test "the ruler's marks line up with the hits below them" {
   expect (mark.x - tab.bounding_box("c at 2/3 for 1/3 in cycle 1").x).abs() < 1.0
 }
 
+test "the ruler's labels never run together, however narrow the rows are" {
+  set_time_limit(2m)
+
+  // Far into this repeat, the cycles' long numbers leave the least room for the rows.
+  far_off = "<a ".repeat(30) + "b" + ">".repeat(30)
+  for slots in [16, 7, 6, 5] {
+    tab = open_with("bd(5,{slots}), {far_off}")
+    for cycle in ["1", "1,000,000"] {
+      tab.type("Go to cycle", cycle)
+      tab.click("Go")
+      for width in [280, 320, 390, 900] {
+        tab.resize(width, 800)
+        labels = tab.bounding_boxes(css(".marks span"))
+        expect labels.size >= 3 and not tab.overflows_horizontally(css("html"))
+        for i in 1..labels.size { expect labels[i - 1].x + labels[i - 1].width <= labels[i].x }
+      }
+    }
+
+    tab.close()
+  }
+}
+
+test "a phone has room for every label of a ruler in eighths" {
+  tab = open_with("bd(5,16)")
+  tab.resize(390, 800)
+  expect tab.texts(css(".marks span")).join(" ") == "0 1/8 1/4 3/8 1/2 5/8 3/4 7/8 1"
+  expect not tab.bounding_box(css(".marks span", text: "7/8"))
+    .overlaps(tab.bounding_box(css(".marks span:last-child")))
+}
+
 fn hue_of(tab: BrowserTab, hit: Str) -> Text? {
   (try (try tab.attribute(hit, "style")).cut_text("--hue:").1).cut(';').0.trim()
 }
