@@ -19,10 +19,13 @@ pub view Pager(score: Score) {
       return
     }
 
-    turn_to(cycle)
+    session.go_to_cycle(cycle)
+    Window.scroll_into_view("marked-cycle")
     same = score.wrapped(cycle)
-    if same != cycle {
-      @answer = "Cycle {cycle.ordinal()} sounds the same as cycle {same.ordinal()}."
+    @answer = if same == cycle {
+      ""
+    } else {
+      "Cycle {cycle.ordinal()} sounds the same as cycle {same.ordinal()}."
     }
   }
 

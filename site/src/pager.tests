@@ -60,3 +60,29 @@ test "the one different hit in 2 to the power 70 cycles can be reached" {
   expect tab.texts(in_cycle("1,180,591,620,717,411,303,424", ".hit b")) == ["b"]
   expect tab.count(css(".hit b", text: "b")) == 1
 }
+
+fn marked_rows(tab: BrowserTab) -> List<Text> { tab.texts(css("[aria-current=true] .number")) }
+
+test "going to a cycle marks its row, brings it into view and explains its first hit" {
+  for (width, height) in [(1280, 720), (390, 800)] {
+    tab = open_with("<a b c d e f g> <a b c d e>")
+    tab.resize(width, height)
+    go_to(tab, "30")
+    expect marked_rows(tab) == ["30"]
+    expect tab.texts(css(".inspector h2")) == ["b in cycle 30"]
+    row = tab.bounding_box(css("[aria-label='Cycle 30']"))
+    expect row.y >= 0.0 and row.y + row.height <= F64(height)
+    expect not row.overlaps(tab.bounding_box(css(".inspector")))
+    tab.close()
+  }
+}
+
+test "a cycle's first hit is the earliest in any layer, and a silent cycle explains its own rest" {
+  tab = open_with("~ ~ <a ~ b c d>, ~ <t ~ u v w x y>")
+  go_to(tab, "31")
+  expect tab.texts(css(".inspector h2")) == ["u in cycle 31"]
+  go_to(tab, "37")
+  expect marked_rows(tab) == ["2"] and tab.texts(css(".inspector h2")) == ["Rest in cycle 2"]
+  tab.type("Pattern", thirty_five_cycles)
+  expect marked_rows(tab) == []
+}

@@ -3,6 +3,7 @@ import ./count { Count }
 import ./lanes { Lanes }
 import ./score { Row }
 import ./span { Span }
+import ./unfold { Piece }
 
 // The piece at `index` in a cycle's row.
 pub data Place { cycle: Count, index: Int }
@@ -19,6 +20,21 @@ pub fn featured(rows: [Row]) -> Place? {
   }
 
   best
+}
+
+// The hit that starts first, which is the top one if several do. A silent row gives its first rest.
+pub fn opening(row: Row) -> Place {
+  var first = 0
+  for index, piece in row.pieces {
+    if comes_before(piece, row.pieces[first]) { first = index }
+  }
+
+  Place { cycle: row.cycle, index: first }
+}
+
+fn comes_before(piece: Piece, other: Piece) -> Bool {
+  if (piece.name is none) != (other.name is none) { return other.name is none }
+  piece.span.start().is_less_than(other.span.start())
 }
 
 pub type Direction = left | right | up | down

@@ -15,6 +15,14 @@
   text-align: right;
 }
 
+.cycle[aria-current="true"] {
+  border-radius: 6px;
+  background: color-mix(in oklab, var(--accent-color) 14%, transparent);
+  box-shadow: 0 0 0 1px var(--accent-color);
+  scroll-margin-block: 1rem;
+}
+
+.cycle[aria-current="true"] .number { color: var(--accent-color) }
 .ruler .number { font: 0.75rem var(--font-sans) }
 
 .marks {
@@ -168,4 +176,4 @@
 @media (prefers-reduced-motion: reduce) { .flash { animation: none } }
 
 /* This leaves room for the sheet that explains a picked piece. */
-@media (width < 56rem) { .piece { scroll-margin-bottom: 56dvh } }
+@media (width < 56rem) { .piece, .cycle[aria-current="true"] { scroll-margin-bottom: 56dvh } }

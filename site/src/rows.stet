@@ -66,7 +66,15 @@ view RepeatLine(score: Score) {
 }
 
 view CycleRow(score: Score, row: Row) {
-  <div class="cycle" role="group" aria-label="Cycle {row.cycle.ordinal()}">
+  is_marked = session.marked_cycle == row.cycle
+
+  <div
+    id={if is_marked { "marked-cycle" }}
+    class="cycle"
+    role="group"
+    aria-label="Cycle {row.cycle.ordinal()}"
+    aria-current={is_marked}
+  >
     <span class="number">{shortened(row.cycle.ordinal())}</span>
     <div class="track">
       for index, piece in row.pieces key index {

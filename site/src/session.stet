@@ -4,7 +4,7 @@ import ./explanation { Explanation }
 import ./mistake { Mistake }
 import ./node { Source }
 import ./pattern { Pattern }
-import ./place { Direction, Place, featured, neighbor }
+import ./place { Direction, Place, featured, neighbor, opening }
 import ./score { Row, Score }
 
 pub const first_pattern = "bd [~ bd] <sn [sn <cp rim*3>]> ~, hh(5,8)"
@@ -17,6 +17,9 @@ pub var mistake: Mistake? = none
 
 // The cycle at the top of the page of rows that's showing.
 pub var first_cycle = Count(0)
+
+// The cycle that someone last went to by its number.
+pub var marked_cycle: Count? = none
 
 pub live rows: List<Row> = @score?.page(@first_cycle) else []
 pub live echo: Row? = @score?.echo()
@@ -62,11 +65,20 @@ pub fn set_text(new_text: Str) {
   @score = Score(pattern)
   @mistake = none
   @first_cycle = Count(0)
-  @picked = none
+  (@marked_cycle, @picked) = (none, none)
 }
 
 // Turns to the page that has this cycle on it, or the one that it repeats.
 pub fn show_cycle(cycle: Count) {
   current = @score else return
   @first_cycle = current.page_start(current.wrapped(cycle))
+}
+
+// Shows the cycle as `show_cycle` does, and also marks its row and picks its first hit.
+pub fn go_to_cycle(cycle: Count) {
+  current = @score else return
+  row = current.row(current.wrapped(cycle))
+  show_cycle(cycle)
+  @marked_cycle = row.cycle
+  pick(opening(row))
 }
