@@ -1,6 +1,6 @@
 // All that's said about one piece.
 import ./count { Count }
-import ./meaning { events }
+import ./meaning { events, whole_frame }
 import ./meeting { hits_at }
 import ./place { Place }
 import ./score { Score }
@@ -13,11 +13,11 @@ pub data Explanation { cycle: Count, piece: Piece, levels: List<Level>, companio
 pub fn Explanation.new(score: Score, place: Place) -> Explanation {
   spec root = score.pattern.root
   spec cycle = place.cycle.value()
-  spec played = events(root, cycle, 0, 1)
+  spec played = events(root, cycle, whole_frame())
 
   // It's about the piece that was picked, and its levels are the brackets that placed that piece.
   claim result.cycle == place.cycle and result.piece.event() == played[place.index]
-  claim leads_to(result.piece.event(), result.levels, root, cycle, 0, 1)
+  claim leads_to(result.piece.event(), result.levels, root, cycle, whole_frame())
 
   // A hit coincides with every other that starts with it, and a rest with nothing.
   claim if score.row(place.cycle) returns shown {

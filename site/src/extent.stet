@@ -1,6 +1,6 @@
 // How much a node can play, which is what the limits are about. Like meaning.stet, it never runs.
 import ./fraction { most_parts }
-import ./meaning { division, events, first_steps, one_step }
+import ./meaning { Frame, division, events, first_steps, one_step }
 import ./node { Node }
 
 // This is 1 if there are none, since nothing has fewer parts or pieces than that.
@@ -42,33 +42,33 @@ pub spec fn busiest(node: Node) -> Int {
 }
 
 // No turn plays more than that.
-pub proof fn is_never_busier(node: Node, turn: Int, index: Int, parts: Int) {
+pub proof fn is_never_busier(node: Node, turn: Int, frame: Frame) {
   require turn >= 0
-  claim events(node, turn, index, parts).size <= busiest(node)
+  claim events(node, turn, frame).size <= busiest(node)
 
   match node.shape {
     :sound(_) | :rest => {}
-    :layers(layers) => layers_are_never_busier(layers, turn, index, parts)
+    :layers(layers) => layers_are_never_busier(layers, turn, frame)
     :alternation(choices) =>
-      is_never_busier(choices[turn % choices.size], turn / choices.size, index, parts)
-    else => steps_are_never_busier(node, turn, index, parts, division(node))
+      is_never_busier(choices[turn % choices.size], turn / choices.size, frame)
+    else => steps_are_never_busier(node, turn, frame, division(node))
   }
 }
 
-proof fn layers_are_never_busier(layers: [Node], turn: Int, index: Int, parts: Int) {
+proof fn layers_are_never_busier(layers: [Node], turn: Int, frame: Frame) {
   require turn >= 0
-  claim layers.flat_map(layer => events(layer, turn, index, parts)).size
+  claim layers.flat_map(layer => events(layer, turn, frame)).size
     <= layers.sum(layer => busiest(layer))
 
   if layers.size > 0 {
-    layers_are_never_busier(layers[..layers.size - 1], turn, index, parts)
-    is_never_busier(layers[layers.size - 1], turn, index, parts)
+    layers_are_never_busier(layers[..layers.size - 1], turn, frame)
+    is_never_busier(layers[layers.size - 1], turn, frame)
   }
 }
 
-proof fn steps_are_never_busier(node: Node, turn: Int, index: Int, parts: Int, done: Int) {
+proof fn steps_are_never_busier(node: Node, turn: Int, frame: Frame, done: Int) {
   require turn >= 0, 0 <= done <= division(node)
-  claim first_steps(node, turn, index, parts, done).size <= match node.shape {
+  claim first_steps(node, turn, frame, done).size <= match node.shape {
     :sequence(steps) => steps[..done].sum(step => busiest(step))
     :repeat(repeated, _) => done * busiest(repeated)
     :spread(hit, slots) => slots[..done].count(is_hit => is_hit) * busiest(hit)
@@ -78,15 +78,14 @@ proof fn steps_are_never_busier(node: Node, turn: Int, index: Int, parts: Int, d
 
   if done > 0 {
     (last, count) = (done - 1, division(node))
-    (own_index, own_parts) = (index * count + last, parts * count)
-    steps_are_never_busier(node, turn, index, parts, last)
+    own = frame.step(last, count)
+    steps_are_never_busier(node, turn, frame, last)
 
     // The last step is either a smaller node or an empty slot, which is one rest.
     match node.shape {
-      :sequence(steps) => is_never_busier(steps[last], turn, own_index, own_parts)
-      :repeat(repeated, times) =>
-        is_never_busier(repeated, turn * times + last, own_index, own_parts)
-      :spread(hit, _) => is_never_busier(hit, turn, own_index, own_parts)
+      :sequence(steps) => is_never_busier(steps[last], turn, own)
+      :repeat(repeated, times) => is_never_busier(repeated, turn * times + last, own)
+      :spread(hit, _) => is_never_busier(hit, turn, own)
       else => {}
     }
   }

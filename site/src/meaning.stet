@@ -4,19 +4,32 @@
 // whole pattern takes one turn in each cycle.
 import ./node { Node, Source }
 
-// A sound, or a rest if it has no name, from index/parts to (index + 1)/parts of its cycle.
-pub spec data Event { name: Text?, source: Source, index: Int, parts: Int }
+// The time from from/parts to to/parts of a cycle.
+pub spec data Frame { from: Int, to: Int, parts: Int }
 
-// What a node plays on one of its turns, when it's given the span at `index` out of `parts`.
-pub spec fn events(node: Node, turn: Int, index: Int, parts: Int) -> [Event] {
+pub spec fn whole_frame() -> Frame { Frame { from: 0, to: 1, parts: 1 } }
+
+pub spec fn Frame.is_proper(self) -> Bool { 0 <= @from < @to <= @parts }
+
+// Divides the frame into `count` equal steps, and gives the one at `position`.
+pub spec fn Frame.step(self, position: Int, count: Int) -> Frame {
+  from = @from * count + position * (@to - @from)
+  Frame { from, to: from + @to - @from, parts: @parts * count }
+}
+
+// A sound, or a rest if it has no name.
+pub spec data Event { name: Text?, source: Source, frame: Frame }
+
+// What a node plays on one of its turns, when it's given this frame to fill.
+pub spec fn events(node: Node, turn: Int, frame: Frame) -> [Event] {
   require turn >= 0
 
   match node.shape {
-    :sound(name) => [Event { name, source: node.source, index, parts }]
-    :rest => [Event { name: none, source: node.source, index, parts }]
-    :layers(layers) => layers.flat_map(layer => events(layer, turn, index, parts))
-    :alternation(choices) => events(choices[turn % choices.size], turn / choices.size, index, parts)
-    else => first_steps(node, turn, index, parts, division(node))
+    :sound(name) => [Event { name, source: node.source, frame }]
+    :rest => [Event { name: none, source: node.source, frame }]
+    :layers(layers) => layers.flat_map(layer => events(layer, turn, frame))
+    :alternation(choices) => events(choices[turn % choices.size], turn / choices.size, frame)
+    else => first_steps(node, turn, frame, division(node))
   }
 }
 
@@ -31,23 +44,22 @@ pub spec fn division(node: Node) -> Int {
 }
 
 // What the first `done` steps play, for a node that divides its span.
-pub spec fn first_steps(node: Node, turn: Int, index: Int, parts: Int, done: Int) -> [Event] {
+pub spec fn first_steps(node: Node, turn: Int, frame: Frame, done: Int) -> [Event] {
   require turn >= 0, 0 <= done <= division(node)
 
   if done == 0 { return [] }
   (last, count) = (done - 1, division(node))
-  first_steps(node, turn, index, parts, last)
-    + one_step(node, turn, last, index * count + last, parts * count)
+  first_steps(node, turn, frame, last) + one_step(node, turn, last, frame.step(last, count))
 }
 
 // What the step at `position` plays, in the span that's its own.
-pub spec fn one_step(node: Node, turn: Int, position: Int, index: Int, parts: Int) -> [Event] {
+pub spec fn one_step(node: Node, turn: Int, position: Int, frame: Frame) -> [Event] {
   require turn >= 0, 0 <= position < division(node)
 
   match node.shape {
-    :sequence(steps) => events(steps[position], turn, index, parts)
-    :repeat(repeated, times) => events(repeated, turn * times + position, index, parts)
-    :spread(hit, slots) if slots[position] => events(hit, turn, index, parts)
-    else => [Event { name: none, source: node.source, index, parts }]
+    :sequence(steps) => events(steps[position], turn, frame)
+    :repeat(repeated, times) => events(repeated, turn * times + position, frame)
+    :spread(hit, slots) if slots[position] => events(hit, turn, frame)
+    else => [Event { name: none, source: node.source, frame }]
   }
 }

@@ -7,7 +7,7 @@ pub spec fn hits_at(pieces: [Piece], instant: Fraction) -> [Piece] {
 }
 
 spec fn starts_at(piece: Piece, instant: Fraction) -> Bool {
-  piece.span.index * instant.denominator == instant.numerator * piece.span.parts
+  piece.span.from * instant.denominator == instant.numerator * piece.span.parts
 }
 
 // Says that `found` has just the instants at which two or more hits start, each with those hits.

@@ -1,6 +1,6 @@
 // How many cycles pass before every alternation is back at its first choice.
 import ./count { Count }
-import ./meaning { division, events, first_steps, one_step }
+import ./meaning { Frame, division, events, first_steps, one_step }
 import ./node { Node }
 
 part proofs/period
@@ -61,17 +61,17 @@ pub fn sped_up(inner: Count, times: Int) -> Count {
 }
 
 // A node that has come round plays just what it did before.
-pub proof fn plays_again(node: Node, turns: Int, turn: Int, index: Int, parts: Int) {
+pub proof fn plays_again(node: Node, turns: Int, turn: Int, frame: Frame) {
   require comes_round(node, turns), turns >= 0, turn >= 0
-  claim events(node, turn + turns, index, parts) == events(node, turn, index, parts)
+  claim events(node, turn + turns, frame) == events(node, turn, frame)
 
   match node.shape {
     :sound(_) | :rest => {}
-    :layers(layers) => layers_play_again(layers, turns, turn, index, parts)
+    :layers(layers) => layers_play_again(layers, turns, turn, frame)
     :alternation(choices) => {
       count = choices.size
-      plays_again(choices[turn % count], turns / count, turn / count, index, parts)
+      plays_again(choices[turn % count], turns / count, turn / count, frame)
     }
-    else => steps_play_again(node, turns, turn, index, parts, division(node))
+    else => steps_play_again(node, turns, turn, frame, division(node))
   }
 }

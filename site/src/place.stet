@@ -1,5 +1,6 @@
 // Choosing a piece among the rows that are showing.
 import ./count { Count }
+import ./fraction { Fraction }
 import ./lanes { Lanes }
 import ./score { Row }
 import ./span { Span }
@@ -10,11 +11,12 @@ pub data Place { cycle: Count, index: Int }
 
 // The hit that's explained until someone picks one. The shortest usually has the most to explain.
 pub fn featured(rows: [Row]) -> Place? {
-  var best: Place? = none, best_parts = 0
+  var best: Place? = none, shortest: Fraction? = none
   for row in rows {
     for index, piece in row.pieces {
-      if piece.name is not none and piece.span.parts > best_parts {
-        (best, best_parts) = (Place { cycle: row.cycle, index }, piece.span.parts)
+      length = piece.span.length()
+      if piece.name is not none and (shortest.map(other => length.is_less_than(other)) else true) {
+        (best, shortest) = (Place { cycle: row.cycle, index }, length)
       }
     }
   }

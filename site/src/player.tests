@@ -1,6 +1,6 @@
 import test_tabs { BrowserTab, css, wait }
 import ./node { Source }
-import ./span { Span }
+import ./span { whole_cycle }
 import ./reading { in_cycle, open_with }
 
 with test_tabs
@@ -62,7 +62,7 @@ test "the pages turn with the music, and turning one moves the music" {
 }
 
 test "at half a cycle a second, a quarter of a cycle is half a second" {
-  piece = Piece { name: "c4", source: Source { from: 0, to: 2 }, span: Span { index: 1, parts: 8 } }
+  piece = Piece { name: "c4", source: Source { from: 0, to: 2 }, span: whole_cycle.step(1, 8) }
   cue = cue_for(Passed { piece, distance: 0.25 }, 0.5)
   expect cue == Cue { voice: voice_for("c4", 0.25), seconds: 0.5 }
 }

@@ -40,12 +40,16 @@ pub fn thinned(take passed: List<Passed>, most: Size) -> List<Passed> {
   // No hit is left out for the sake of a shorter one, whichever layers they're in.
   claim every given in old passed {
     (any hit in result { identical(hit, given) })
-      or every hit in result { hit.piece.span.parts <= given.piece.span.parts }
+      or every hit in result { not is_longer(given, hit) }
   }
 
-  passed.sort_by(hit => hit.piece.span.parts)
+  passed.sort_with(is_longer)
   passed.truncate(most)
   passed
+}
+
+fn is_longer(hit: Passed, other: Passed) -> Bool {
+  other.piece.span.length().is_less_than(hit.piece.span.length())
 }
 
 // Where the playhead was a little earlier, by less than a cycle.

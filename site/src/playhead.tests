@@ -1,5 +1,6 @@
 import ./pattern { Pattern }
 import ./sketch { Note, Sketch, audible, ticks_in_a_cycle }
+import ./ticks { as_note }
 
 test "hits are passed in the right cycle, at the right distance" {
   score = Score(Pattern("a ~ <b c> d"))
@@ -38,11 +39,11 @@ test "what's played, on round the repeat, is what a model plays that never goes 
     var notes = List<Note>()
     for quarter in 0..4 {
       for hit in playhead.advance(score, 0.25) {
-        length = ticks_in_a_cycle / hit.piece.span.parts
-        start = hit.piece.span.index * length
-        expect (F64(quarter) / 4.0 + hit.distance - F64(start) / F64(ticks_in_a_cycle)).abs()
+        note = as_note(hit.piece)
+        expect (F64(quarter) / 4.0 + hit.distance - F64(note.start) / F64(ticks_in_a_cycle)).abs()
           < 1e-12
-        notes.push(Note { word: hit.piece.name else panic("a rest was played"), start, length })
+        expect hit.piece.name is not none
+        notes.push(note)
       }
     }
 

@@ -4,12 +4,12 @@
 // <a b a b>. So this tries dividing the period by each of its primes, and listens for a difference.
 import ./count { Count, product }
 import ./extent { fits }
-import ./meaning { Event, events }
+import ./fraction { Fraction }
+import ./meaning { Event, Frame, events, whole_frame }
 import ./node { Node }
 import ./pattern { Pattern }
 import ./period { comes_round, period, plays_again }
-import ./span { Span }
-import ./unfold { events_of, unfold }
+import ./unfold { Piece, events_of, unfold }
 
 part proofs/repeat
 
@@ -21,18 +21,30 @@ const most_cycles_compared = 500
 pub data Repeat { length: Count, is_shortest: Bool, brackets_period: Count }
 
 // All that a listener can tell about a hit.
-spec data Beat { name: Text?, index: Int, parts: Int }
+spec data Beat { name: Text?, start: (Int, Int), length: (Int, Int) }
+
+spec fn lowest_terms(numerator: Int, denominator: Int) -> (Int, Int) {
+  common = max(numerator.gcd(denominator), 1)
+  (numerator / common, denominator / common)
+}
+
+spec fn beat_of(event: Event) -> Beat {
+  frame = event.frame
+  Beat {
+    name: event.name,
+    start: lowest_terms(frame.from, frame.parts),
+    length: lowest_terms(frame.to - frame.from, frame.parts),
+  }
+}
 
 spec fn beats_in(played: [Event]) -> [Beat] {
-  played
-    .filter(event => event.name is not none)
-    .map(event => Beat { name: event.name, index: event.index, parts: event.parts })
+  played.filter(event => event.name is not none).map(event => beat_of(event))
 }
 
 spec fn beats(root: Node, cycle: Int) -> [Beat] {
   require cycle >= 0
 
-  beats_in(events(root, cycle, 0, 1))
+  beats_in(events(root, cycle, whole_frame()))
 }
 
 // The two cycles have the same sounds, with the same starts and lengths, as many times each.
@@ -122,9 +134,17 @@ fn are_alike(root: Node, cycle: Count, other: Count) -> Bool {
   heard(root, cycle) == heard(root, other)
 }
 
-data Heard { name: Text?, span: Span }
+data Heard { name: Text?, start: (Int, Int), length: (Int, Int) }
 
-spec fn Heard.beat(self) -> Beat { Beat { name: @name, index: @span.index, parts: @span.parts } }
+spec fn Heard.beat(self) -> Beat { Beat { name: @name, start: @start, length: @length } }
+
+fn Heard.new(piece: Piece) -> Heard {
+  claim result.beat() == beat_of(piece.event())
+
+  Heard { name: piece.name, start: terms(piece.span.start()), length: terms(piece.span.length()) }
+}
+
+fn terms(fraction: Fraction) -> (Int, Int) { (fraction.numerator, fraction.denominator) }
 
 // These are sorted, so that it doesn't matter which layer plays what.
 fn heard(root: Node, cycle: Count) -> List<Heard> {
@@ -136,9 +156,9 @@ fn heard(root: Node, cycle: Count) -> List<Heard> {
   for done, piece in pieces {
     invariant hits.map(hit => hit.beat()) == beats_in(events_of(pieces[..done]))
 
-    if piece.name is not none { hits.push(Heard { name: piece.name, span: piece.span }) }
+    if piece.name is not none { hits.push(Heard(piece)) }
   }
 
-  hits.sort_by(hit => (hit.span.parts, hit.span.index, hit.name else ""))
+  hits.sort_by(hit => (hit.start, hit.length, hit.name else ""))
   hits
 }

@@ -153,7 +153,7 @@ view Nesting(levels: [Level]) {
 
 // The playhead, and a flash over each hit as it sounds.
 view Playing(score: Score) {
-  for piece in player.sounding key (piece.source.from, piece.span.index) {
+  for piece in player.sounding key (piece.source.from, piece.span.from) {
     band = score.lanes.band(piece.source)
     <span
       class="flash"

@@ -2,7 +2,7 @@
 import ./count { Count }
 import ./fraction { Fraction }
 import ./lanes { Lanes }
-import ./meaning { events }
+import ./meaning { events, whole_frame }
 import ./meeting { are_meetings, hits_at, meetings }
 import ./node { Node }
 import ./pattern { Pattern }
@@ -35,7 +35,7 @@ pub type Row {
 
 // Says that the row has this cycle's number, and just the sounds and rests that it means.
 pub spec fn Row.shows(self, root: Node, cycle: Int) -> Bool {
-  @cycle.value() == cycle and events_of(@pieces) == events(root, cycle, 0, 1)
+  @cycle.value() == cycle and events_of(@pieces) == events(root, cycle, whole_frame())
 }
 
 // Whether this is a hit that starts together with another.

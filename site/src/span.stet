@@ -1,35 +1,45 @@
 // Stretches of time within a cycle.
 import ./fraction { Fraction, Parts, most_parts }
+import ./meaning { Frame }
 
-// The notation only ever divides time evenly, so every stretch of it is one of some number of
-// equal parts of the cycle. This one runs from index/parts to (index + 1)/parts.
-pub data Span { index: Int, parts: Parts } where 0 <= index < parts
+// This runs from from/parts to to/parts of the cycle.
+pub data Span { from: Int, to: Int, parts: Parts } where 0 <= from < to <= parts
 
-pub const whole_cycle = Span { index: 0, parts: 1 }
+pub const whole_cycle = Span { from: 0, to: 1, parts: 1 }
+
+pub spec fn Span.frame(self) -> Frame { Frame { from: @from, to: @to, parts: @parts } }
 
 pub fn Span.start(self) -> Fraction {
-  claim result.numerator * @parts == @index * result.denominator
+  claim result.numerator * @parts == @from * result.denominator
 
-  Fraction(@index, @parts)
+  Fraction(@from, @parts)
 }
 
 pub fn Span.length(self) -> Fraction {
-  claim result.numerator * @parts == result.denominator
+  claim result.numerator * @parts == (@to - @from) * result.denominator
 
-  Fraction(1, @parts)
+  Fraction(@to - @from, @parts)
 }
 
 pub fn Span.end(self) -> Fraction {
-  claim result.numerator * @parts == (@index + 1) * result.denominator
+  claim result.numerator * @parts == @to * result.denominator
 
-  Fraction(@index + 1, @parts)
+  Fraction(@to, @parts)
 }
 
 // Divides the span into `count` equal steps, and returns the one at `position`.
 pub fn Span.step(self, position: Int, count: Int) -> Span {
   require 0 <= position < count, @parts * count <= most_parts
+  claim result.frame() == @frame().step(position, count)
 
-  Span { index: @index * count + position, parts: @parts * count }
+  from = @from * count + position * (@to - @from)
+  Span { from, to: from + @to - @from, parts: @parts * count }
+}
+
+// Which of `count` equal steps an instant is in.
+pub fn Span.step_at(self, instant: Fraction, count: Int) -> Int {
+  into = i128(instant.numerator) * @parts - i128(@from) * instant.denominator
+  Int(into * count / (i128(@to - @from) * instant.denominator))
 }
 
 // Says that the fractions a/b and c/d are equal.
@@ -40,16 +50,13 @@ pub proof fn steps_fill_their_parent(parent: Span, position: Int, count: Int) {
   require 0 <= position < count, parent.parts * count <= most_parts
 
   spec step = parent.step(position, count)
-  claim are_equal(count, step.parts, 1, parent.parts)
-  claim if position == 0 {
-    are_equal(step.index, step.parts, parent.index, parent.parts)
-  }
-
+  claim are_equal(count * (step.to - step.from), step.parts, parent.to - parent.from, parent.parts)
+  claim if position == 0 { are_equal(step.from, step.parts, parent.from, parent.parts) }
   claim if position == count - 1 {
-    are_equal(step.index + 1, step.parts, parent.index + 1, parent.parts)
+    are_equal(step.to, step.parts, parent.to, parent.parts)
   } else {
     next = parent.step(position + 1, count)
-    are_equal(step.index + 1, step.parts, next.index, next.parts)
+    are_equal(step.to, step.parts, next.from, next.parts)
   }
 }
 

@@ -3,7 +3,7 @@ import ./count { Count }
 import ./extent { fits }
 import ./fraction { Fraction }
 import ./laws { Instant, count_choices, is_within, step_fills, times_chosen }
-import ./meaning { Event, division, events, first_steps, one_step }
+import ./meaning { Event, Frame, division, events, first_steps, one_step, whole_frame }
 import ./node { Node, is_well_placed }
 import ./span { Span, whole_cycle }
 import ./spread { hit_count }
@@ -18,63 +18,51 @@ pub spec fn is_among(event: Event, played: [Event]) -> Bool { played.count_of(ev
 
 // Says that the levels go all the way down from a node to one of its sounds or rests. Each has the
 // node and the turn that the level above passed its span to, and none is left out.
-pub spec fn leads_to(
-  event: Event,
-  levels: [Level],
-  node: Node,
-  turn: Int,
-  index: Int,
-  parts: Int,
-) -> Bool {
+pub spec fn leads_to(event: Event, levels: [Level], node: Node, turn: Int, frame: Frame) -> Bool {
   require turn >= 0
   decreases levels.size
 
   // No bracket is named unless it really plays the event, on the turn that it's said to be on.
-  if not is_among(event, events(node, turn, index, parts)) { return false }
+  if not is_among(event, events(node, turn, frame)) { return false }
   if levels.size == 0 {
-    return node.shape is :sound(_) | :rest and events(node, turn, index, parts) == [event]
+    return node.shape is :sound(_) | :rest and events(node, turn, frame) == [event]
   }
 
   (level, below) = (levels[0], levels[1..])
   position = level.position
-  own_parts = parts * division(node)
-  own_index = if node.shape is :layers(_) | :alternation(_) {
-    index
+  own = if node.shape is :layers(_) | :alternation(_) {
+    frame
   } else {
-    index * division(node) + position
+    frame.step(position, division(node))
   }
 
   identical(level.node, node)
     and level.turn.value() == turn
     and position >= 0
-    and level.span.index == own_index
-    and level.span.parts == own_parts
+    and level.span.frame() == own
     and match node.shape {
       :sound(_) | :rest => false
-      :sequence(nodes) | :layers(nodes) => position < nodes.size
-        and leads_to(event, below, nodes[position], turn, own_index, own_parts)
+      :sequence(nodes) | :layers(nodes) =>
+        position < nodes.size and leads_to(event, below, nodes[position], turn, own)
       :alternation(choices) => {
         own_turn = times_chosen(position, choices.size, turn)
-        position == turn % choices.size
-          and leads_to(event, below, choices[position], own_turn, own_index, own_parts)
+        position == turn % choices.size and leads_to(event, below, choices[position], own_turn, own)
       }
-      :repeat(repeated, times) => position < times
-        and leads_to(event, below, repeated, turn * times + position, own_index, own_parts)
+      :repeat(repeated, times) =>
+        position < times and leads_to(event, below, repeated, turn * times + position, own)
       :spread(hit, slots) => position < slots.size
         and if slots[position] {
-          leads_to(event, below, hit, turn, own_index, own_parts)
+          leads_to(event, below, hit, turn, own)
         } else {
-          below.size == 0
-            and event
-              == Event { name: none, source: node.source, index: own_index, parts: own_parts }
+          below.size == 0 and event == Event { name: none, source: node.source, frame: own }
         }
     }
 }
 
 pub fn trail(root: Node, cycle: Count, piece: Piece) -> List<Level> {
   proved require fits(root, 1), is_well_placed(root)
-  proved require is_among(piece.event(), events(root, cycle.value(), 0, 1))
-  claim leads_to(piece.event(), result, root, cycle.value(), 0, 1)
+  proved require is_among(piece.event(), events(root, cycle.value(), whole_frame()))
+  claim leads_to(piece.event(), result, root, cycle.value(), whole_frame())
   claim never panics except ["deep recursion"]
 
   descend(root, cycle, whole_cycle, piece)
@@ -82,8 +70,8 @@ pub fn trail(root: Node, cycle: Count, piece: Piece) -> List<Level> {
 
 fn descend(node: Node, turn: Count, outer: Span, piece: Piece) -> List<Level> {
   proved require fits(node, outer.parts), is_well_placed(node)
-  proved require is_among(piece.event(), events(node, turn.value(), outer.index, outer.parts))
-  claim leads_to(piece.event(), result, node, turn.value(), outer.index, outer.parts)
+  proved require is_among(piece.event(), events(node, turn.value(), outer.frame()))
+  claim leads_to(piece.event(), result, node, turn.value(), outer.frame())
 
   proof if node.shape is :alternation(choices) {
     count_choices(turn.value() % choices.size, choices.size, turn.value())
@@ -106,34 +94,29 @@ fn descend(node: Node, turn: Count, outer: Span, piece: Piece) -> List<Level> {
 // Which of the node's steps, layers or choices leads to the piece.
 fn position_of(piece: Piece, node: Node, turn: Count, outer: Span) -> Int? {
   proved require fits(node, outer.parts), is_well_placed(node)
-  proved require is_among(piece.event(), events(node, turn.value(), outer.index, outer.parts))
+  proved require is_among(piece.event(), events(node, turn.value(), outer.frame()))
   claim (result is none) == (node.shape is :sound(_) | :rest)
   claim if result is some(position) {
-    comes_from(piece.event(), position, node, turn.value(), outer.index, outer.parts)
+    comes_from(piece.event(), position, node, turn.value(), outer.frame())
   }
 
   match node.shape {
     :sound(_) | :rest => none
     :layers(layers) => {
-      proof is_written_in_a_layer(layers, turn.value(), outer.index, outer.parts, piece.event())
+      proof is_written_in_a_layer(layers, turn.value(), outer.frame(), piece.event())
       Int(try layers.find_where(layer => layer.source.encloses(piece.source)))
     }
     :alternation(choices) => turn.divided_by(choices.size).1
     else => {
       count = node.step_count()
-      proof starts_in_its_step(node, turn.value(), outer.index, outer.parts, count, piece.event())
-      piece.span.index * (outer.parts * count) / piece.span.parts % count
+      proof starts_in_its_step(node, turn.value(), outer.frame(), count, piece.event())
+      outer.step_at(piece.span.start(), count)
     }
   }
 }
 
 // How many steps, layers or choices there were.
 pub fn Level.option_count(self) -> Int { max(@node.step_count(), @node.children().size) }
-
-// How much later than its parent the chosen step starts.
-pub fn Level.delay(self) -> Fraction {
-  Fraction(if @node.step_count() > 1 { @position } else { 0 }, @span.parts)
-}
 
 pub fn Level.title(self) -> Text {
   place = "{@position + 1} of {@option_count()}"
@@ -156,11 +139,23 @@ pub fn Level.effect(self) -> Text {
   }
 }
 
+// How much later each level's step starts than the one above it.
+fn delays(levels: [Level]) -> List<Fraction> {
+  var outer = whole_cycle, found = List<Fraction>()
+  for level in levels {
+    span = level.span
+    found.push(Fraction(span.from - outer.from * (span.parts / outer.parts), span.parts))
+    outer = span
+  }
+
+  found
+}
+
 // The start as a sum of each level's delay, such as "1/2 + 1/8 = 5/8", if it has several terms.
 pub fn start_as_sum(levels: [Level]) -> Text? {
-  delays = levels.map(level => level.delay()).filter(delay => delay.numerator > 0)
-  if delays.size < 2 { return none }
-  "{delays.map(delay => "{delay}").join(" + ")} = {(try levels.last()).span.start()}"
+  terms = delays(levels).filter(delay => delay.numerator > 0)
+  if terms.size < 2 { return none }
+  "{terms.map(delay => "{delay}").join(" + ")} = {(try levels.last()).span.start()}"
 }
 
 // The length as a row of divisions, such as "1 ÷ 4 ÷ 2 = 1/8", if there are several.

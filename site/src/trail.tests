@@ -1,5 +1,6 @@
 import ./pattern { Pattern }
 import ./sketch { Mark, Sketch, ticks_in_a_cycle }
+import ./ticks { ticks }
 import ./unfold { unfold }
 
 fn trail_of(text: Str, cycle: Int, index: Int) -> List<Level> {
@@ -40,20 +41,17 @@ test "each piece's trail ends at that piece's own text and span" (seed: u64, cyc
       or last.node.children()[min(last.position, last.node.children().size - 1)].source
         == piece.source
 
-    delays = levels.map(level => level.delay())
-    expect delays.sum(delay => delay.numerator * piece.span.parts / delay.denominator)
-      == piece.span.index
+    expect delays(levels).sum(ticks) == ticks(piece.span.start())
   }
 }
 
 fn as_mark(level: Level, text: Str) -> Mark {
-  length = ticks_in_a_cycle / level.span.parts
   Mark {
     text: level.node.source.text_in(text),
     title: level.title(),
     turn: (level.turn.to_int() else panic("a sketch is small")) + 1,
-    start: level.span.index * length,
-    length,
+    start: ticks(level.span.start()),
+    length: ticks(level.span.length()),
   }
 }
 

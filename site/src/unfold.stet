@@ -1,7 +1,7 @@
 // Works out what a pattern plays in a cycle.
 import ./count { Count }
 import ./extent { fits }
-import ./meaning { Event, events, first_steps, one_step }
+import ./meaning { Event, events, first_steps, one_step, whole_frame }
 import ./node { Node, Source }
 import ./span { Span, whole_cycle }
 
@@ -10,7 +10,7 @@ import ./span { Span, whole_cycle }
 pub data Piece { name: Text?, source: Source, span: Span }
 
 pub spec fn Piece.event(self) -> Event {
-  Event { name: @name, source: @source, index: @span.index, parts: @span.parts }
+  Event { name: @name, source: @source, frame: @span.frame() }
 }
 
 pub spec fn events_of(pieces: [Piece]) -> [Event] { pieces.map(piece => piece.event()) }
@@ -18,7 +18,7 @@ pub spec fn events_of(pieces: [Piece]) -> [Event] { pieces.map(piece => piece.ev
 // Cycles are counted from 0. Any of them can be unfolded without those before it.
 pub fn unfold(root: Node, cycle: Count) -> List<Piece> {
   proved require fits(root, 1)
-  claim events_of(result) == events(root, cycle.value(), 0, 1)
+  claim events_of(result) == events(root, cycle.value(), whole_frame())
 
   // The stack is left out. A Pattern's limit on nesting sees to that, and is only tested.
   claim never panics except ["deep recursion"]
@@ -29,7 +29,7 @@ pub fn unfold(root: Node, cycle: Count) -> List<Piece> {
 
 fn play(node: Node, turn: Count, span: Span) -> List<Piece> {
   proved require fits(node, span.parts)
-  claim events_of(result) == events(node, turn.value(), span.index, span.parts)
+  claim events_of(result) == events(node, turn.value(), span.frame())
 
   match node.shape {
     :sound(name) => [Piece { name, source: node.source, span }]
@@ -45,8 +45,7 @@ fn play(node: Node, turn: Count, span: Span) -> List<Piece> {
 
 fn play_together(layers: [Node], turn: Count, span: Span) -> List<Piece> {
   proved require every layer in layers { fits(layer, span.parts) }
-  claim events_of(result)
-    == layers.flat_map(layer => events(layer, turn.value(), span.index, span.parts))
+  claim events_of(result) == layers.flat_map(layer => events(layer, turn.value(), span.frame()))
 
   var pieces = List<Piece>()
   for layer in layers { pieces.append(play(layer, turn, span)) }
@@ -55,14 +54,13 @@ fn play_together(layers: [Node], turn: Count, span: Span) -> List<Piece> {
 
 fn play_in_order(node: Node, turn: Count, span: Span) -> List<Piece> {
   proved require fits(node, span.parts)
-  claim events_of(result)
-    == first_steps(node, turn.value(), span.index, span.parts, node.step_count())
+  claim events_of(result) == first_steps(node, turn.value(), span.frame(), node.step_count())
 
   count = node.step_count()
   var pieces = List<Piece>()
   for position in 0..count {
     // The steps so far have played what they mean.
-    invariant events_of(pieces) == first_steps(node, turn.value(), span.index, span.parts, position)
+    invariant events_of(pieces) == first_steps(node, turn.value(), span.frame(), position)
 
     pieces.append(play_step(node, turn, position, span.step(position, count)))
   }
@@ -73,7 +71,7 @@ fn play_in_order(node: Node, turn: Count, span: Span) -> List<Piece> {
 fn play_step(node: Node, turn: Count, position: Int, span: Span) -> List<Piece> {
   require 0 <= position < node.step_count()
   proved require every child in node.children() { fits(child, span.parts) }
-  claim events_of(result) == one_step(node, turn.value(), position, span.index, span.parts)
+  claim events_of(result) == one_step(node, turn.value(), position, span.frame())
 
   match node.shape {
     :sequence(steps) => play(steps[position], turn, span)

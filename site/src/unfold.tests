@@ -1,5 +1,6 @@
 import ./pattern { Pattern }
-import ./sketch { Note, Sketch, ticks_in_a_cycle }
+import ./sketch { Sketch }
+import ./ticks { as_note }
 
 // Gives each piece as its name, its start and its length.
 fn timed(text: Str) -> List<Text> {
@@ -47,11 +48,6 @@ test "unfolding agrees with a model that plays the cycles in order" (seed: u64) 
   var model = Sketch(seed)
   root = Pattern(model.text).root
   for cycle in 0..24 {
-    notes = unfold(root, Count(cycle)).map(piece => {
-      length = ticks_in_a_cycle / piece.span.parts
-      Note { word: piece.name else "~", start: piece.span.index * length, length }
-    })
-
-    expect notes == model.play_next_cycle()
+    expect unfold(root, Count(cycle)).map(as_note) == model.play_next_cycle()
   }
 }

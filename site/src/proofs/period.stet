@@ -31,47 +31,37 @@ proof fn all_come_round_again(nodes: [Node], turns: Int, laps: Int) {
   }
 }
 
-proof fn layers_play_again(layers: [Node], turns: Int, turn: Int, index: Int, parts: Int) {
+proof fn layers_play_again(layers: [Node], turns: Int, turn: Int, frame: Frame) {
   require turns >= 0, turn >= 0, every layer in layers { comes_round(layer, turns) }
-  claim layers.flat_map(layer => events(layer, turn + turns, index, parts))
-    == layers.flat_map(layer => events(layer, turn, index, parts))
+  claim layers.flat_map(layer => events(layer, turn + turns, frame))
+    == layers.flat_map(layer => events(layer, turn, frame))
 
   if layers.size > 0 {
-    layers_play_again(layers[..layers.size - 1], turns, turn, index, parts)
-    plays_again(layers[layers.size - 1], turns, turn, index, parts)
+    layers_play_again(layers[..layers.size - 1], turns, turn, frame)
+    plays_again(layers[layers.size - 1], turns, turn, frame)
   }
 }
 
-proof fn steps_play_again(node: Node, turns: Int, turn: Int, index: Int, parts: Int, done: Int) {
+proof fn steps_play_again(node: Node, turns: Int, turn: Int, frame: Frame, done: Int) {
   require comes_round(node, turns), turns >= 0, turn >= 0, 0 <= done <= division(node)
-  claim first_steps(node, turn + turns, index, parts, done)
-    == first_steps(node, turn, index, parts, done)
+  claim first_steps(node, turn + turns, frame, done) == first_steps(node, turn, frame, done)
 
   if done > 0 {
     (last, count) = (done - 1, division(node))
-    steps_play_again(node, turns, turn, index, parts, last)
-    step_plays_again(node, turns, turn, last, index * count + last, parts * count)
+    steps_play_again(node, turns, turn, frame, last)
+    step_plays_again(node, turns, turn, last, frame.step(last, count))
   }
 }
 
-proof fn step_plays_again(
-  node: Node,
-  turns: Int,
-  turn: Int,
-  position: Int,
-  index: Int,
-  parts: Int,
-) {
+proof fn step_plays_again(node: Node, turns: Int, turn: Int, position: Int, frame: Frame) {
   require comes_round(node, turns), turns >= 0, turn >= 0, 0 <= position < division(node)
-  claim one_step(node, turn + turns, position, index, parts)
-    == one_step(node, turn, position, index, parts)
+  claim one_step(node, turn + turns, position, frame) == one_step(node, turn, position, frame)
 
   // Under a star, the inner node moves on `times` as far.
   match node.shape {
-    :sequence(steps) => plays_again(steps[position], turns, turn, index, parts)
-    :repeat(repeated, times) =>
-      plays_again(repeated, turns * times, turn * times + position, index, parts)
-    :spread(hit, _) => plays_again(hit, turns, turn, index, parts)
+    :sequence(steps) => plays_again(steps[position], turns, turn, frame)
+    :repeat(repeated, times) => plays_again(repeated, turns * times, turn * times + position, frame)
+    :spread(hit, _) => plays_again(hit, turns, turn, frame)
     else => {}
   }
 }

@@ -8,7 +8,7 @@ proof fn period_repeats(root: Node, length: Int) {
   prove every cycle: Cycle {
     if cycle.number >= 0 { sound_alike(root, cycle.number, cycle.number + length) }
   } by {
-    plays_again(root, length, cycle.number, 0, 1)
+    plays_again(root, length, cycle.number, whole_frame())
   }
 }
 
