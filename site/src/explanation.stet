@@ -19,11 +19,11 @@ pub fn Explanation.new(score: Score, place: Place) -> Explanation {
   claim result.cycle == place.cycle and result.piece.event() == played[place.index]
   claim leads_to(result.piece.event(), result.levels, root, cycle, whole_frame())
 
-  // A hit coincides with every other that starts with it, and a rest with nothing.
+  // A hit coincides with every other that starts with it, and a rest or a held piece with nothing.
   claim if score.row(place.cycle) returns shown {
     others = hits_at(shown.pieces, result.piece.span.start()).filter(hit => hit != result.piece)
     result.companions
-      == if result.piece.name is none { [] } else { others.filter_map(hit => hit.name) }
+      == if result.piece.event().is_hit() { others.filter_map(hit => hit.name) } else { [] }
   }
 
   row = score.row(place.cycle)

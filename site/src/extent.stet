@@ -1,5 +1,5 @@
 // How much a node can play, which is what the limits are about. Like meaning.stet, it never runs.
-import ./fraction { most_parts }
+import ./fraction { most_parts, most_slowing }
 import ./meaning { Frame, division, events, first_steps, one_step }
 import ./node { Node }
 
@@ -20,14 +20,31 @@ pub spec fn finest(node: Node) -> Int {
     :sound(_) | :rest => 1
     :sequence(nodes) | :layers(nodes) | :alternation(nodes) =>
       largest(nodes.map(inner => finest(inner)))
-    :repeat(inner, _) | :spread(inner, _) => finest(inner)
+    :repeat(inner, _) | :slow(inner, _) | :spread(inner, _) => finest(inner)
   }
 }
 
-// Given one of `parts` equal parts of the cycle, the node makes no step that's too short.
-pub spec fn fits(node: Node, parts: Int) -> Bool { parts * finest(node) <= most_parts }
+// The most that the slowings along one nesting multiply to.
+pub spec fn slowest(node: Node) -> Int {
+  claim result >= 1
 
-// How many sounds and rests a node would play, if every alternation made its busiest choice.
+  match node.shape {
+    :sound(_) | :rest => 1
+    :sequence(nodes) | :layers(nodes) | :alternation(nodes) =>
+      largest(nodes.map(inner => slowest(inner)))
+    :slow(inner, parts) => parts * slowest(inner)
+    :repeat(inner, _) | :spread(inner, _) => slowest(inner)
+  }
+}
+
+// Given this frame, the node neither divides the cycle too finely nor makes a sound too long.
+pub spec fn fits(node: Node, frame: Frame) -> Bool {
+  frame.parts * finest(node) <= most_parts
+    and frame.full_size * slowest(node) <= most_slowing * frame.parts
+}
+
+// How many sounds and rests a node would play, if every alternation made its busiest choice and
+// every slowed step were played whole.
 pub spec fn busiest(node: Node) -> Int {
   claim result >= 1
 
@@ -36,6 +53,7 @@ pub spec fn busiest(node: Node) -> Int {
     :sequence(nodes) | :layers(nodes) => nodes.sum(inner => busiest(inner))
     :alternation(choices) => largest(choices.map(choice => busiest(choice)))
     :repeat(repeated, times) => times * busiest(repeated)
+    :slow(slowed, _) => busiest(slowed)
     :spread(hit, slots) =>
       slots.count(is_hit => is_hit) * busiest(hit) + slots.count(is_hit => not is_hit)
   }
@@ -51,6 +69,8 @@ pub proof fn is_never_busier(node: Node, turn: Int, frame: Frame) {
     :layers(layers) => layers_are_never_busier(layers, turn, frame)
     :alternation(choices) =>
       is_never_busier(choices[turn % choices.size], turn / choices.size, frame)
+    :slow(slowed, parts) =>
+      is_never_busier(slowed, turn / parts, frame.stretched(turn % parts, parts))
     else => steps_are_never_busier(node, turn, frame, division(node))
   }
 }

@@ -1,15 +1,17 @@
 // Exact fractions of a cycle.
 part proofs/fraction
 
-// No step is shorter than a billionth of a cycle, which lets two fractions be cross-multiplied
-// in an Int.
+// A cycle is never divided into more than a billion parts, and a sound is never slowed over more
+// than a billion cycles. So a time, counted in those parts, fits in an Int.
 pub const most_parts = 1_000_000_000
+pub const most_slowing = 1_000_000_000
+const largest_numerator = most_parts * most_slowing
 
 pub type Parts = Int where 1 <= it <= most_parts
 
-// A number from 0 to 1, in lowest terms.
+// A number of cycles, in lowest terms.
 pub type Fraction { pub readonly numerator: Int, pub readonly denominator: Parts }
-  where 0 <= numerator <= denominator
+  where 0 <= numerator <= largest_numerator
   claim is_reduced(@numerator, @denominator)
 
 spec fn is_reduced(a: Int, b: Int) -> Bool {
@@ -17,7 +19,7 @@ spec fn is_reduced(a: Int, b: Int) -> Bool {
 }
 
 pub fn Fraction.new(numerator: Int, denominator: Parts) -> Fraction {
-  require 0 <= numerator <= denominator
+  require 0 <= numerator <= largest_numerator
 
   // Reducing a fraction doesn't change its value.
   claim result.numerator * denominator == numerator * result.denominator
@@ -42,7 +44,7 @@ pub proof fn has_one_spelling(a: Fraction, b: Fraction) {
 }
 
 pub fn Fraction.is_less_than(self, other: Fraction) -> Bool {
-  @numerator * other.denominator < other.numerator * @denominator
+  i128(@numerator) * other.denominator < i128(other.numerator) * @denominator
 }
 
 // This rounds, so it's only for placing things on the screen and in the loudspeaker.
@@ -60,3 +62,4 @@ expect "{Fraction(8, 8)}" == "1"
 expect Fraction(2, 6) == Fraction(3, 9)
 expect Fraction(333_333_333, most_parts).is_less_than(Fraction(1, 3))
 expect not Fraction(1, 3).is_less_than(Fraction(2, 6))
+expect Fraction(1, most_parts).is_less_than(Fraction(largest_numerator, 7))

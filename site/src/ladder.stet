@@ -50,7 +50,11 @@ view Bar(text: Str, level: Level) {
 fn cell_text(text: Str, level: Level, position: Int) -> Text {
   match level.node.shape {
     :sequence(nodes) | :layers(nodes) | :alternation(nodes) => nodes[position].source.text_in(text)
-    :repeat(_, times) => if times <= most_numbered_cells { "{position + 1}" } else { "●" }
+    :repeat(_, times) | :slow(_, times) => if times <= most_numbered_cells {
+      "{position + 1}"
+    } else {
+      "●"
+    }
     :spread(_, slots) if slots[position] => "●"
     else => "·"
   }

@@ -24,6 +24,7 @@ pub spec fn has_layers(node: Node) -> Bool {
     :sequence(steps) => steps.count(step => has_layers(step)) > 0
     :alternation(choices) => choices.count(choice => has_layers(choice)) > 0
     :repeat(repeated, _) => has_layers(repeated)
+    :slow(slowed, _) => has_layers(slowed)
     :spread(hit, _) => has_layers(hit)
   }
 }
@@ -44,6 +45,8 @@ pub proof fn fills_its_span(node: Node, turn: Int, frame: Frame, instant: Instan
     :layers(layers) => layers_fill(layers, turn, frame, instant)
     :alternation(choices) =>
       fills_its_span(choices[turn % choices.size], turn / choices.size, frame, instant)
+    :slow(slowed, parts) =>
+      fills_its_span(slowed, turn / parts, frame.stretched(turn % parts, parts), instant)
     else => steps_fill(node, turn, frame, division(node), instant)
   }
 }

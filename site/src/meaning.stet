@@ -4,21 +4,43 @@
 // whole pattern takes one turn in each cycle.
 import ./node { Node, Source }
 
-// The time from from/parts to to/parts of a cycle.
-pub spec data Frame { from: Int, to: Int, parts: Int }
+// A node's time, counted in `parts` of a cycle. The node is laid out over the `full_size` that
+// begins at `full_from`, but only what lies between `from` and `to` is played. The two are the same
+// unless slowing has cut it.
+pub spec data Frame { from: Int, to: Int, full_from: Int, full_size: Int, parts: Int }
 
-pub spec fn whole_frame() -> Frame { Frame { from: 0, to: 1, parts: 1 } }
+pub spec fn whole_frame() -> Frame {
+  Frame { from: 0, to: 1, full_from: 0, full_size: 1, parts: 1 }
+}
 
-pub spec fn Frame.is_proper(self) -> Bool { 0 <= @from < @to <= @parts }
+pub spec fn Frame.is_proper(self) -> Bool {
+  0 <= @from < @to <= @parts and @full_from <= @from and @to <= @full_from + @full_size
+}
 
 // Divides the frame into `count` equal steps, and gives the one at `position`.
 pub spec fn Frame.step(self, position: Int, count: Int) -> Frame {
-  from = @from * count + position * (@to - @from)
-  Frame { from, to: from + @to - @from, parts: @parts * count }
+  full_from = @full_from * count + position * @full_size
+  Frame {
+    from: max(@from * count, full_from),
+    to: min(@to * count, full_from + @full_size),
+    full_from,
+    full_size: @full_size,
+    parts: @parts * count,
+  }
+}
+
+pub spec fn Frame.is_cut_away(self) -> Bool { @from >= @to }
+
+// Lays something out `count` times as long, so that the frame has just its part at `position`.
+pub spec fn Frame.stretched(self, position: Int, count: Int) -> Frame {
+  Frame { ..self, full_from: @full_from - position * @full_size, full_size: @full_size * count }
 }
 
 // A sound, or a rest if it has no name.
 pub spec data Event { name: Text?, source: Source, frame: Frame }
+
+// A sound is struck where it begins, so a piece that's lost its beginning isn't a hit. It's held.
+pub spec fn Event.is_hit(self) -> Bool { @name is not none and @frame.from == @frame.full_from }
 
 // What a node plays on one of its turns, when it's given this frame to fill.
 pub spec fn events(node: Node, turn: Int, frame: Frame) -> [Event] {
@@ -29,6 +51,7 @@ pub spec fn events(node: Node, turn: Int, frame: Frame) -> [Event] {
     :rest => [Event { name: none, source: node.source, frame }]
     :layers(layers) => layers.flat_map(layer => events(layer, turn, frame))
     :alternation(choices) => events(choices[turn % choices.size], turn / choices.size, frame)
+    :slow(slowed, parts) => events(slowed, turn / parts, frame.stretched(turn % parts, parts))
     else => first_steps(node, turn, frame, division(node))
   }
 }
@@ -39,7 +62,7 @@ pub spec fn division(node: Node) -> Int {
     :sequence(steps) => steps.size
     :repeat(_, times) => times
     :spread(_, slots) => slots.size
-    :sound(_) | :rest | :layers(_) | :alternation(_) => 1
+    :sound(_) | :rest | :layers(_) | :alternation(_) | :slow(_, _) => 1
   }
 }
 
@@ -56,6 +79,7 @@ pub spec fn first_steps(node: Node, turn: Int, frame: Frame, done: Int) -> [Even
 pub spec fn one_step(node: Node, turn: Int, position: Int, frame: Frame) -> [Event] {
   require turn >= 0, 0 <= position < division(node)
 
+  if frame.is_cut_away() { return [] }
   match node.shape {
     :sequence(steps) => events(steps[position], turn, frame)
     :repeat(repeated, times) => events(repeated, turn * times + position, frame)

@@ -3,7 +3,7 @@ import ./fraction { Fraction, has_one_spelling }
 import ./unfold { Piece }
 
 pub spec fn hits_at(pieces: [Piece], instant: Fraction) -> [Piece] {
-  pieces.filter(piece => piece.name is not none and starts_at(piece, instant))
+  pieces.filter(piece => piece.event().is_hit() and starts_at(piece, instant))
 }
 
 spec fn starts_at(piece: Piece, instant: Fraction) -> Bool {
@@ -27,7 +27,7 @@ pub fn meetings(pieces: [Piece]) -> Map<Fraction, List<Piece>> {
       (by_start.get(instant) else []) == hits_at(pieces[..done], instant)
     }
 
-    if piece.name is none { continue }
+    if not piece.is_hit() { continue }
     start = piece.span.start()
     prove every instant: Fraction { starts_at(piece, instant) == (start == instant) } by {
       has_one_spelling(start, instant)

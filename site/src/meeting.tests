@@ -17,6 +17,8 @@ test "a rest, or a hit that's only still sounding, meets nothing" {
   expect met("a, ~ b") == []
 }
 
+test "a held piece meets nothing" { expect met("a/2*2, b*2") == ["0 a+b"] }
+
 test "starts that are less than a millionth apart don't meet" {
   // These start at 1/1000 and at 1/1001.
   expect met("a(1,1000,999), b(1,13,12)(1,77)") == []

@@ -3,13 +3,18 @@ import ./node { Source }
 
 pub data Mistake { problem: Problem, source: Source }
 
+pub table NumberedSign | text: Str | noun: Str | example: Str {
+  star                 | "*"       | "A star"  | "hh*4"
+  slash                | "/"       | "A slash" | "[bd sn]/2"
+}
+
 pub type Problem =
   | blank
   | unclosed(opener: Text, closer: Text)
   | unopened(closer: Text)
   | missing_step
   | nothing_to_change(sign: Text)
-  | bad_repeat
+  | bad_number(sign: NumberedSign)
   | bad_spread
   | more_hits_than_slots(hits: Int, slots: Int)
   | quote
@@ -20,6 +25,7 @@ pub type Problem =
   | too_long
   | too_busy(most: Int)
   | too_fine
+  | too_slow
 
 pub fn Problem.message(self) -> Text {
   match self {
@@ -28,7 +34,7 @@ pub fn Problem.message(self) -> Text {
     :unopened(closer) => "This {closer} doesn’t close anything that’s open."
     :missing_step => "A step is missing here. For silence, write ~."
     :nothing_to_change(sign) => "This {sign} needs a sound or a bracket before it."
-    :bad_repeat => "A star needs a whole number from 1 up, as in hh*4."
+    :bad_number(sign) => "{sign.noun} needs a whole number from 1 up, as in {sign.example}."
     :bad_spread => "A spread needs whole numbers for its hits and its slots, as in bd(3,8)."
     :more_hits_than_slots(hits, slots) =>
       "{hits} hits don’t fit in {slots.with_noun("slot", "slots")}."
@@ -40,5 +46,6 @@ pub fn Problem.message(self) -> Text {
     :too_long => "This is too long to unfold."
     :too_busy(most) => "This could put more than {most.with_commas()} steps in one cycle."
     :too_fine => "This makes steps that are shorter than a billionth of a cycle."
+    :too_slow => "This is too slow. Its slowings multiply to over a billion."
   }
 }

@@ -24,13 +24,14 @@ pub type Shape =
   | layers(layers: Nodes)                 // [a, b]
   | alternation(choices: Nodes)           // <a b>
   | repeat(repeated: Node, times: Times)  // a*4
+  | slow(slowed: Node, parts: Times)      // a/2
   | spread(hit: Node, slots: Slots)       // a(3,8)
 
 pub fn Node.children(self) -> List<Node> {
   match @shape {
     :sound(_) | :rest => []
     :sequence(nodes) | :layers(nodes) | :alternation(nodes) => nodes
-    :repeat(node, _) | :spread(node, _) => [node]
+    :repeat(node, _) | :slow(node, _) | :spread(node, _) => [node]
   }
 }
 
@@ -42,6 +43,11 @@ pub fn Node.step_count(self) -> Size {
     :spread(_, slots) => slots.size
     else => 1
   }
+}
+
+// How many times longer the node makes what's inside it.
+pub fn Node.slowing(self) -> Times {
+  if @shape is :slow(_, parts) { parts } else { 1 }
 }
 
 // Each sound's name, in the order that they're written, with any repeats.
@@ -61,7 +67,7 @@ pub spec fn lies_within(shape: Shape, from: Int, to: Int) -> Bool {
       are_in_order(nodes, from, to, 0) and nodes.count(node => not is_well_placed(node)) == 0
     :layers(layers) =>
       are_in_order(layers, from, to, 1) and layers.count(layer => not is_well_placed(layer)) == 0
-    :repeat(node, _) | :spread(node, _) =>
+    :repeat(node, _) | :slow(node, _) | :spread(node, _) =>
       are_in_order([node], from, to, 0) and is_well_placed(node)
   }
 }

@@ -3,10 +3,10 @@
 //     layers = steps ("," steps)*
 //     steps  = step+
 //     step   = (name | "~" | "[" layers "]" | "<" layers ">") suffix*
-//     suffix = "*" number | "(" number "," number ("," number)? ")"
+//     suffix = "*" number | "/" number | "(" number "," number ("," number)? ")"
 import scan { Scanner }
 import unicode
-import ./mistake { Mistake, Problem }
+import ./mistake { Mistake, NumberedSign, Problem }
 import ./node {
   Node, Nodes, Shape, Slots, Source, Times, are_in_order, is_well_placed, largest_number,
   lies_within,
@@ -120,7 +120,8 @@ fn read_step(edit input: Scanner) -> Node fails Mistake | TooDeep {
   loop {
     skip_spaces(edit input)
     shape: Shape = match input.peek() {
-      some('*') => :repeat(step, read_times(edit input))
+      some('*') => :repeat(step, read_times(edit input, :star))
+      some('/') => :slow(step, read_times(edit input, :slash))
       some('(') => :spread(step, read_slots(edit input))
       else => return step
     }
@@ -166,14 +167,14 @@ fn is_bare_group(node: Node) -> Bool {
   children.size > 1 and children[0].source.from == node.source.from
 }
 
-fn read_times(edit input: Scanner) -> Times fails Mistake {
+fn read_times(edit input: Scanner, sign: NumberedSign) -> Times fails Mistake {
   claim has_moved_on(old input, input)
 
   from = input.offset()
-  _ = input.eat("*")
+  _ = input.eat(sign.text)
   times = read_number(edit input) else 0
   if times == 0 {
-    fail Mistake { problem: :bad_repeat, source: since(from, input) }
+    fail Mistake { problem: :bad_number(sign), source: since(from, input) }
   }
 
   times
@@ -248,7 +249,7 @@ fn unexpected(input: Scanner) -> Mistake {
   sign = if input.peek() is some(c) { "{c}" } else { "" }
   problem: Problem = match sign {
     "]" | ">" | ")" => :unopened(sign)
-    "*" | "(" => :nothing_to_change(sign)
+    "*" | "/" | "(" => :nothing_to_change(sign)
     else => :unknown(sign)
   }
 

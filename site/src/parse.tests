@@ -10,6 +10,7 @@ fn outline(node: Node) -> Text {
     :layers(_) => "layers({inner})"
     :alternation(_) => "alternation({inner})"
     :repeat(_, times) => "repeat({inner} {times})"
+    :slow(_, parts) => "slow({inner} {parts})"
     :spread(_, slots) => "spread({inner} {slots.map(s => if s { "x" } else { "." }).join("")})"
   }
 }
@@ -40,6 +41,7 @@ test "each sign of the notation is read" {
   expect outline_of("[a b]*2 c") == "sequence(repeat(sequence(a b) 2) c)"
   expect outline_of("a(3,8)*2") == "repeat(spread(a x..x..x.) 2)"
   expect outline_of("a(3,8,2)") == "spread(a .x..x.x.)"
+  expect outline_of("a/2*3(1,2) / 4") == "slow(spread(repeat(slow(a 2) 3) x.) 4)"
 }
 
 test "a bracket round one step is kept" {
@@ -86,8 +88,19 @@ test "a mistake in a number is pointed at" {
   expect complaint("a*{"9".repeat(30)}").ends_with("The most is 2,000.")
 }
 
+test "a slash needs a step before it, and a whole number up to 2,000 after it" {
+  for suffix in ["/", "/0", "/1.5", "/-1"] {
+    expect complaint("bd{suffix}")
+      .starts_with("bd«{suffix}» A slash needs a whole number from 1 up")
+  }
+
+  expect complaint("bd/<1 2>").starts_with("bd«/»<1 2> A slash needs a whole number")
+  expect complaint("bd/2001") == "bd/«2001» This number is too large to draw. The most is 2,000."
+  expect complaint("[/2]") == "[«/»2] This / needs a sound or a bracket before it."
+}
+
 test "signs from other notations are refused, and never taken for sounds" {
-  for sign in ["/", "!", "@", "?", "_", ".", "-", "|", "\{", "🥁"] {
+  for sign in ["!", "@", "?", "_", ".", "-", "|", "\{", "🥁"] {
     expect complaint("a {sign} b") == "a «{sign}» b {sign} isn’t part of this notation."
   }
 
@@ -99,7 +112,7 @@ expect parse("\u{200b}") fails Mistake { problem: :blank, .. }
 expect parse("[".repeat(500) + "a") fails Mistake { problem: :too_deep, .. }
 
 test "any jumble of signs is either read or refused" (picks: List<u8>) {
-  signs = ["a", "ü", "~", " ", "[", "]", "<", ">", ",", "*", "(", ")", "2", "0", "(2,3)"]
+  signs = ["a", "ü", "~", " ", "[", "]", "<", ">", ",", "*", "/", "(", ")", "2", "0", "(2,3)"]
   text = picks.map(pick => Text(signs[Int(pick) % signs.size])).join("")
   expect not complaint(text).is_empty()
 }

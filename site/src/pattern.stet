@@ -1,6 +1,7 @@
 // A pattern that has been read, and found small enough to unfold.
-import ./extent { busiest, finest, fits }
-import ./fraction { Parts, most_parts }
+import ./extent { busiest, finest, fits, slowest }
+import ./fraction { Parts, most_parts, most_slowing }
+import ./meaning { whole_frame }
 import ./mistake { Mistake }
 import ./node { Node, Source, is_well_placed }
 import ./parse { parse }
@@ -12,7 +13,7 @@ pub const most_pieces_in_a_cycle = 2_000
 // No cycle has more than `most_pieces` sounds and rests, though it may be that none has so many.
 pub type Pattern { pub readonly text: Text, pub readonly root: Node, pub readonly most_pieces: Int }
   // This is what `unfold` needs in order never to panic.
-  claim fits(@root, 1)
+  claim fits(@root, whole_frame())
   claim @most_pieces == busiest(@root) and @most_pieces <= most_pieces_in_a_cycle
   // A hit is traced back to its layer by where it's written, which relies on this.
   claim is_well_placed(@root) and @root.source.to <= @text.size
@@ -31,37 +32,42 @@ pub fn Pattern.new(text: Str) -> Pattern fails Mistake {
 
 // The limits hold for each part of a pattern, even one that an empty spread never plays.
 spec fn is_within_limits(node: Node) -> Bool {
-  busiest(node) <= most_pieces_in_a_cycle and fits(node, 1) and match node.shape {
+  busiest(node) <= most_pieces_in_a_cycle and fits(node, whole_frame()) and match node.shape {
     :sound(_) | :rest => true
     :sequence(nodes) | :layers(nodes) | :alternation(nodes) =>
       nodes.count(inner => not is_within_limits(inner)) == 0
-    :repeat(inner, _) | :spread(inner, _) => is_within_limits(inner)
+    :repeat(inner, _) | :slow(inner, _) | :spread(inner, _) => is_within_limits(inner)
   }
 }
 
-// The most pieces that a node can play in one turn, and the most parts that it can divide into.
-data Extent { pieces: Pieces, parts: Parts }
+// The most pieces that a node can play in one turn, the most parts that it can divide into, and the
+// most that it can slow anything down.
+data Extent { pieces: Pieces, parts: Parts, slowing: Slowing }
+type Slowing = Int where 1 <= it <= most_slowing
 type Pieces = Int where 1 <= it <= most_pieces_in_a_cycle
 
 // Fails at the innermost node that's too much, so a number here never gets near to overflowing.
 fn measure(node: Node) -> Extent fails Mistake | TooDeep {
   max_depth 100
   claim if succeeds {
-    result.pieces == busiest(node) and result.parts == finest(node)
+    result.pieces == busiest(node)
+      and result.parts == finest(node)
+      and result.slowing == slowest(node)
   }
 
   claim if succeeds { is_within_limits(node) }
 
-  // Nothing is called too busy or too fine unless it is.
+  // Nothing is called too busy, too fine or too slow unless it is.
   claim if fails Mistake { .. } { not is_within_limits(node) }
 
   inner = node.children().map(measure)
   prove inner.map(extent => extent.pieces) == node.children().map(child => busiest(child))
   prove inner.map(extent => extent.parts) == node.children().map(child => finest(child))
+  prove inner.map(extent => extent.slowing) == node.children().map(child => slowest(child))
   total = inner.sum(extent => Int(extent.pieces))
   pieces = match node.shape {
     :sound(_) | :rest => 1
-    :sequence(_) | :layers(_) => total
+    :sequence(_) | :layers(_) | :slow(_, _) => total
     :alternation(_) => inner.map(extent => extent.pieces).max() else 0
     :repeat(_, times) => total * times
     :spread(_, slots) => total * hit_count(slots) + slots.size - hit_count(slots)
@@ -73,5 +79,8 @@ fn measure(node: Node) -> Extent fails Mistake | TooDeep {
 
   parts = node.step_count() * (inner.map(extent => extent.parts).max() else 1)
   if parts > most_parts { fail Mistake { problem: :too_fine, source: node.source } }
-  Extent { pieces, parts }
+
+  slowing = node.slowing() * (inner.map(extent => extent.slowing).max() else 1)
+  if slowing > most_slowing { fail Mistake { problem: :too_slow, source: node.source } }
+  Extent { pieces, parts, slowing }
 }

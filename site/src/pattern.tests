@@ -29,6 +29,17 @@ test "a step is too fine in whichever choice or layer it's hidden" {
   expect Pattern("<a {halved(29)}>*2") fails Mistake { problem: :too_fine, .. }
 }
 
+test "the slowings along one nesting can multiply to a billion" {
+  expect Pattern("a/1000/1000/1000 b/1000/1000/1000") succeeds
+  expect Pattern("a/1000/1000/1001") fails Mistake { problem: :too_slow, .. }
+  expect Pattern("<a [b, c/1000*2/1000]>/1001") fails Mistake { problem: :too_slow, .. }
+}
+
+test "whatever is slowed must itself be within the limits" {
+  expect Pattern("[a*2000 b]/2") fails Mistake { problem: :too_busy(2_000), .. }
+  expect Pattern("{halved(30)}/2") fails Mistake { problem: :too_fine, .. }
+}
+
 test "a damaged line that once reached `unfold` in a test is refused" {
   line = "b(2,2)(2,33)(2,23)(2,23)(2,23)(2,2)(2,3)(2,3)(2,33)(2,3)"
   expect Pattern(line) fails Mistake { problem: :too_busy(2_000), .. }
@@ -48,6 +59,7 @@ fn refusal(text: Str) -> Text {
 test "a refusal says which limit was passed" {
   expect refusal("a*2000 b") == "This could put more than 2,000 steps in one cycle."
   expect refusal(halved(30)) == "This makes steps that are shorter than a billionth of a cycle."
+  expect refusal("a/2000/2000/2000") == "This is too slow. Its slowings multiply to over a billion."
 }
 
 test "no cycle has more pieces than its pattern says" (seed: u64, cycle: u16) {

@@ -1,11 +1,12 @@
-// How many cycles pass before every alternation is back at its first choice.
+// How many cycles pass before every alternation is back at its first choice, and every slowed step
+// at its first part.
 import ./count { Count }
 import ./meaning { Frame, division, events, first_steps, one_step }
 import ./node { Node }
 
 part proofs/period
 
-// Says that moving a node on by this many turns leaves all of its alternations as they were.
+// Says that moving a node on by this many turns leaves all of its choices and parts as they were.
 pub spec fn comes_round(node: Node, turns: Int) -> Bool {
   match node.shape {
     :sound(_) | :rest => true
@@ -14,6 +15,7 @@ pub spec fn comes_round(node: Node, turns: Int) -> Bool {
     :alternation(choices) => turns % choices.size == 0
       and choices.count(choice => not comes_round(choice, turns / choices.size)) == 0
     :repeat(repeated, times) => comes_round(repeated, turns * times)
+    :slow(slowed, parts) => turns % parts == 0 and comes_round(slowed, turns / parts)
     :spread(hit, _) => comes_round(hit, turns)
   }
 }
@@ -32,6 +34,7 @@ pub fn period(node: Node) -> Count {
       proof multiples_come_round(repeated, inner.value(), outer.value() * times)
       outer
     }
+    :slow(slowed, parts) => period(slowed).times(parts)
     :spread(hit, _) => period(hit)
   }
 }
@@ -72,6 +75,8 @@ pub proof fn plays_again(node: Node, turns: Int, turn: Int, frame: Frame) {
       count = choices.size
       plays_again(choices[turn % count], turns / count, turn / count, frame)
     }
+    :slow(slowed, parts) =>
+      plays_again(slowed, turns / parts, turn / parts, frame.stretched(turn % parts, parts))
     else => steps_play_again(node, turns, turn, frame, division(node))
   }
 }

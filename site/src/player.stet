@@ -79,7 +79,7 @@ fn advance(score: Score, seconds: F64) {
 }
 
 fn cue_for(hit: Passed, cycles_a_second: F64) -> Cue {
-  step_seconds = hit.piece.span.length().approximate() / cycles_a_second
+  step_seconds = hit.piece.span.full_length().approximate() / cycles_a_second
   Cue {
     voice: voice_for(hit.piece.name else "", step_seconds),
     seconds: hit.distance / cycles_a_second,

@@ -62,7 +62,13 @@ test "the pages turn with the music, and turning one moves the music" {
 }
 
 test "at half a cycle a second, a quarter of a cycle is half a second" {
-  piece = Piece { name: "c4", source: Source { from: 0, to: 2 }, span: whole_cycle.step(1, 8) }
+  span = whole_cycle.step(1, 8) else panic("nothing is cut")
+  piece = Piece { name: "c4", source: Source { from: 0, to: 2 }, span }
   cue = cue_for(Passed { piece, distance: 0.25 }, 0.5)
   expect cue == Cue { voice: voice_for("c4", 0.25), seconds: 0.5 }
+}
+
+test "a note that's cut rings for its full length" {
+  piece = Piece { name: "c4", source: Source { from: 0, to: 2 }, span: whole_cycle.stretched(0, 3) }
+  expect cue_for(Passed { piece, distance: 0.0 }, 4.0).voice == voice_for("c4", 0.75)
 }

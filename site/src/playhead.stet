@@ -16,7 +16,7 @@ pub fn Playhead.advance(edit self, score: Score, distance: F64) -> List<Passed> 
   loop {
     for piece in unfold(score.pattern.root, @cycle) {
       start = piece.span.start().approximate()
-      if piece.name is not none and from <= start < to {
+      if piece.is_hit() and from <= start < to {
         passed.push(Passed { piece, distance: start - from })
       }
     }
@@ -49,7 +49,7 @@ pub fn thinned(take passed: List<Passed>, most: Size) -> List<Passed> {
 }
 
 fn is_longer(hit: Passed, other: Passed) -> Bool {
-  other.piece.span.length().is_less_than(hit.piece.span.length())
+  other.piece.span.full_length().is_less_than(hit.piece.span.full_length())
 }
 
 // Where the playhead was a little earlier, by less than a cycle.

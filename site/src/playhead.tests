@@ -1,5 +1,5 @@
 import ./pattern { Pattern }
-import ./sketch { Note, Sketch, audible, ticks_in_a_cycle }
+import ./sketch { Note, Sketch, audible, struck, ticks_in_a_cycle }
 import ./ticks { as_note }
 
 test "hits are passed in the right cycle, at the right distance" {
@@ -47,7 +47,7 @@ test "what's played, on round the repeat, is what a model plays that never goes 
       }
     }
 
-    expect audible(notes) == audible(model.play_next_cycle())
+    expect audible(notes) == audible(struck(model.play_next_cycle()))
   }
 }
 
@@ -55,4 +55,10 @@ test "a roll that's too fast to play in full doesn't silence the layer after it"
   var playhead = Playhead { cycle: Count(0), phase: 0.0 }
   played = thinned(playhead.advance(Score(Pattern("hh*1900, bd*4")), 0.01), 16)
   expect played.size == 16 and played.count(hit => hit.piece.name == "bd") == 1
+}
+
+test "a held sound is struck once" {
+  var playhead = Playhead { cycle: Count(0), phase: 0.0 }
+  played = playhead.advance(Score(Pattern("[bd sn hh]/2, cp*3")), 2.0)
+  expect played.filter_map(hit => hit.piece.name).join(" ") == "bd sn cp cp cp hh cp cp cp"
 }

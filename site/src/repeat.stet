@@ -20,8 +20,14 @@ const most_cycles_compared = 500
 // `is_shortest` is false if the search had to stop before it had ruled out every shorter length.
 pub data Repeat { length: Count, is_shortest: Bool, brackets_period: Count }
 
-// All that a listener can tell about a hit.
-spec data Beat { name: Text?, start: (Int, Int), length: (Int, Int) }
+// All that counts about a hit or a held piece.
+spec data Beat {
+  name: Text?,
+  is_hit: Bool,
+  start: (Int, Int),
+  length: (Int, Int),
+  full_length: (Int, Int),
+}
 
 spec fn lowest_terms(numerator: Int, denominator: Int) -> (Int, Int) {
   common = max(numerator.gcd(denominator), 1)
@@ -32,8 +38,10 @@ spec fn beat_of(event: Event) -> Beat {
   frame = event.frame
   Beat {
     name: event.name,
+    is_hit: event.is_hit(),
     start: lowest_terms(frame.from, frame.parts),
     length: lowest_terms(frame.to - frame.from, frame.parts),
+    full_length: lowest_terms(frame.full_size, frame.parts),
   }
 }
 
@@ -47,7 +55,8 @@ spec fn beats(root: Node, cycle: Int) -> [Beat] {
   beats_in(events(root, cycle, whole_frame()))
 }
 
-// The two cycles have the same sounds, with the same starts and lengths, as many times each.
+// The two cycles have the same hits and held pieces, with the same starts, lengths and full
+// lengths, as many times each.
 pub spec fn sound_alike(root: Node, cycle: Int, other: Int) -> Bool {
   cycle >= 0 and other >= 0 and is_permutation(beats(root, cycle), beats(root, other))
 }
@@ -109,7 +118,7 @@ type Verdict = alike | different | gave_up
 // uses up some of the allowance.
 fn compare(root: Node, known: Count, shorter: Count, edit allowance: Int) -> Verdict {
   require not shorter.is_zero()
-  proved require fits(root, 1), repeats_after(root, known.value())
+  proved require fits(root, whole_frame()), repeats_after(root, known.value())
   claim if result == :alike { repeats_after(root, shorter.value()) }
 
   var cycle = 0
@@ -128,27 +137,41 @@ fn compare(root: Node, known: Count, shorter: Count, edit allowance: Int) -> Ver
 }
 
 fn are_alike(root: Node, cycle: Count, other: Count) -> Bool {
-  proved require fits(root, 1)
+  proved require fits(root, whole_frame())
   claim if result { sound_alike(root, cycle.value(), other.value()) }
 
   heard(root, cycle) == heard(root, other)
 }
 
-data Heard { name: Text?, start: (Int, Int), length: (Int, Int) }
+data Heard {
+  name: Text?,
+  is_hit: Bool,
+  start: (Int, Int),
+  length: (Int, Int),
+  full_length: (Int, Int),
+}
 
-spec fn Heard.beat(self) -> Beat { Beat { name: @name, start: @start, length: @length } }
+spec fn Heard.beat(self) -> Beat {
+  Beat { name: @name, is_hit: @is_hit, start: @start, length: @length, full_length: @full_length }
+}
 
 fn Heard.new(piece: Piece) -> Heard {
   claim result.beat() == beat_of(piece.event())
 
-  Heard { name: piece.name, start: terms(piece.span.start()), length: terms(piece.span.length()) }
+  Heard {
+    name: piece.name,
+    is_hit: piece.is_hit(),
+    start: terms(piece.span.start()),
+    length: terms(piece.span.length()),
+    full_length: terms(piece.span.full_length()),
+  }
 }
 
 fn terms(fraction: Fraction) -> (Int, Int) { (fraction.numerator, fraction.denominator) }
 
 // These are sorted, so that it doesn't matter which layer plays what.
 fn heard(root: Node, cycle: Count) -> List<Heard> {
-  proved require fits(root, 1)
+  proved require fits(root, whole_frame())
   claim is_permutation(result.map(hit => hit.beat()), beats(root, cycle.value()))
 
   pieces = unfold(root, cycle)
@@ -159,6 +182,6 @@ fn heard(root: Node, cycle: Count) -> List<Heard> {
     if piece.name is not none { hits.push(Heard(piece)) }
   }
 
-  hits.sort_by(hit => (hit.start, hit.length, hit.name else ""))
+  hits.sort_by(hit => (hit.start, hit.length, hit.full_length, hit.is_hit, hit.name else ""))
   hits
 }

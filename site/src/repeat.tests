@@ -29,6 +29,22 @@ test "a different length, or a doubled sound, is a difference" {
   expect stated("<a [a, a]>") == (2, true)
 }
 
+test "a held piece, or a different full length, is a difference" {
+  expect stated("a/3") == (3, true)
+  expect stated("[bd sn hh]/2, cp*3") == (2, true)
+  expect stated("bd <a b>/2") == (4, true)
+  expect stated("a/1000/1000/1000") == (1_000_000_000, true)
+
+  // Each of these cycles is filled by a hit, and only their full lengths differ.
+  expect not are_alike(Pattern("<a/2 a/3>").root, Count(0), Count(1))
+}
+
+test "a slowed step whose parts are alike repeats sooner" {
+  expect stated("a*4/2") == (1, true)
+  expect stated("~/7 a") == (1, true)
+  expect stated("<a*2/2 a>") == (1, true)
+}
+
 test "a length that's far too long to draw can still be the shortest" {
   text = [2, 3, 5, 7, 11, 13, 17, 19].map(wheel).join(" ")
   expect stated(text) == (9_699_690, true)

@@ -40,9 +40,9 @@ pub spec fn Row.shows(self, root: Node, cycle: Int) -> Bool {
 
 // Whether this is a hit that starts together with another.
 pub fn Row.is_met(self, piece: Piece) -> Bool {
-  claim result == (piece.name is not none and hits_at(@pieces, piece.span.start()).size >= 2)
+  claim result == (piece.event().is_hit() and hits_at(@pieces, piece.span.start()).size >= 2)
 
-  piece.name is not none and @meetings.has(piece.span.start())
+  piece.is_hit() and @meetings.has(piece.span.start())
 }
 
 pub fn Score.new(take pattern: Pattern) -> Score {

@@ -1,6 +1,7 @@
 // Generated patterns, and a slow model that plays them. The model shares no code with the page. It
 // plays the cycles in order, adds up fractions as it goes, and has each alternation remember
-// whose go it is. Each bracket counts how often it has been played, and leaves a mark on its notes.
+// whose go it is. A slowed step plays a whole turn at once, and keeps the parts that are still to
+// come. Each bracket counts how often it has been played, and leaves a mark on its notes.
 
 import random
 
@@ -13,6 +14,7 @@ type Form =
   | taking_turns(next: Int, choices: List<Sketch>)
   | repeated(Sketch, Int)
   | spaced_out(Sketch, List<Bool>)
+  | slowed(Sketch, parts: Int, waiting: List<List<MarkedNote>>)
 
 // No cycle of a sketch has more notes than this, so the page has to accept every one.
 const most_notes = 1_000
@@ -68,7 +70,7 @@ fn in_a_row(steps: List<Sketch>, wrapping: Wrapping) -> Sketch {
 fn any_comma(edit dice: random.Rng) -> Text { [",", ", ", " , "][dice.below(3)] }
 
 fn grow_step(edit dice: random.Rng, depth: Int, room: Int) -> Sketch {
-  match if depth == 0 { 0 } else { dice.below(8) } {
+  match if depth == 0 { 0 } else { dice.below(9) } {
     0 => Sketch { text: ["a", "b", "c", "~"][dice.below(4)], form: :word }
     1 => {
       times = min(1 + dice.below(4), room)
@@ -77,7 +79,12 @@ fn grow_step(edit dice: random.Rng, depth: Int, room: Int) -> Sketch {
     }
     2 => grow_spread(edit dice, depth, room)
     3 | 4 | 5 => grow_group(edit dice, :square, depth, room)
-    else => grow_group(edit dice, :angle, depth, room)
+    6 | 7 => grow_group(edit dice, :angle, depth, room)
+    else => {
+      parts = 1 + dice.below(4)
+      inner = grow_step(edit dice, depth - 1, room)
+      Sketch { text: "{inner.text}/{parts}", form: :slowed(inner, parts, []) }
+    }
   }
 }
 
@@ -112,11 +119,17 @@ pub fn dealt(hits: Int, slots: Int, rotation: Int) -> List<Bool> {
 // these.
 pub const ticks_in_a_cycle = 840 * 840 * 840 * 840 * 840
 
-pub data Note { word: Text, start: Int, length: Int }
+pub data Note { word: Text, start: Int, length: Int, full_length: Int, is_held: Bool = false }
 
 // What a listener hears, whichever layer plays it.
 pub fn audible(notes: [Note]) -> List<Note> {
-  notes.filter(note => note.word != "~").sorted_by(note => (note.start, note.length, note.word[..]))
+  notes
+    .filter(note => note.word != "~")
+    .sorted_by(note => (note.start, note.length, note.full_length, note.is_held, note.word[..]))
+}
+
+pub fn struck(notes: [Note]) -> List<Note> {
+  notes.filter(note => note.word != "~" and not note.is_held)
 }
 
 // A bracket that a note passed through, on its `turn`th playing, and the time that it gave the
@@ -137,7 +150,8 @@ fn Sketch.play(edit self, start: Int, length: Int) -> List<MarkedNote> {
   whole = Mark { text: @text, title: "", turn: @times_played, start, length }
   var notes = List<MarkedNote>()
   match edit @form {
-    :word => notes.push(MarkedNote { note: Note { word: @text, start, length } })
+    :word =>
+      notes.push(MarkedNote { note: Note { word: @text, start, length, full_length: length } })
     :row(steps) => for i in 0..steps.size {
       mark = whole.part("Step", i, steps.size)
       notes.append(mark.on(steps[i].play(mark.start, mark.length)))
@@ -153,6 +167,14 @@ fn Sketch.play(edit self, start: Int, length: Int) -> List<MarkedNote> {
       mark = whole.part("Repeat", i, times)
       notes.append(mark.on(inner.play(mark.start, mark.length)))
     }
+    :slowed(inner, parts, waiting) => {
+      if waiting.is_empty() {
+        waiting = cut_up(inner.play(0, length * parts), parts, length)
+      }
+
+      mark = whole.titled("Part", parts - waiting.size, parts)
+      notes = mark.on(waiting.remove(0).map(marked => marked.delayed(start)))
+    }
     :spaced_out(inner, slots) => {
       hit = inner.play(start, length / slots.size)
       var hits_so_far = 0
@@ -164,7 +186,13 @@ fn Sketch.play(edit self, start: Int, length: Int) -> List<MarkedNote> {
           notes.append(mark.on(hit.map(marked => marked.delayed(mark.start - start))))
         } else {
           mark.title.add(", left empty")
-          rest = Note { word: "~", start: mark.start, length: mark.length }
+          rest = Note {
+            word: "~",
+            start: mark.start,
+            length: mark.length,
+            full_length: mark.length,
+          }
+
           notes.push(MarkedNote { note: rest, marks: [mark] })
         }
       }
@@ -172,6 +200,31 @@ fn Sketch.play(edit self, start: Int, length: Int) -> List<MarkedNote> {
   }
 
   notes
+}
+
+// Cuts what was played from time 0 into parts of this length, and starts each of them at 0.
+fn cut_up(played: [MarkedNote], parts: Int, length: Int) -> List<List<MarkedNote>> {
+  List.filled_by(
+    parts,
+    i => played.filter_map(marked => marked.delayed(-i * length).trimmed(length)),
+  )
+}
+
+// What's left of a note between time 0 and `end`.
+fn MarkedNote.trimmed(self, end: Int) -> MarkedNote? {
+  (start, length) = overlap(@note.start, @note.length, end)
+  if length <= 0 { return none }
+  is_held = @note.word != "~" and (@note.is_held or @note.start < 0)
+  marks = @marks.map(mark => {
+    (mark_start, mark_length) = overlap(mark.start, mark.length, end)
+    Mark { ..mark, start: mark_start, length: mark_length }
+  })
+
+  MarkedNote { note: Note { ..@note, start, length, is_held }, marks }
+}
+
+fn overlap(start: Int, length: Int, end: Int) -> (Int, Int) {
+  (max(start, 0), min(start + length, end) - max(start, 0))
 }
 
 fn Mark.titled(self, noun: Str, i: Int, count: Int) -> Mark {
@@ -198,7 +251,7 @@ fn Sketch.parts(self) -> List<Sketch> {
   inner: List<Sketch> = match @form {
     :word => []
     :row(sketches) | :together(sketches) | :taking_turns(_, sketches) => sketches
-    :repeated(sketch, _) | :spaced_out(sketch, _) => [sketch]
+    :repeated(sketch, _) | :spaced_out(sketch, _) | :slowed(sketch, _, _) => [sketch]
   }
 
   [copy self] + inner.flat_map(sketch => sketch.parts())
@@ -213,4 +266,5 @@ test "sketches are written in all the ways that real lines are" {
   expect parts.any(part => part.form is :spaced_out(_, slots) and slots.has(true) and not slots[0])
   expect parts.any(part => part.form is :spaced_out(_, slots) and not slots.has(true))
   expect parts.any(part => part.form is :spaced_out(_, slots) and slots.size == 8)
+  expect parts.any(part => part.form is :slowed(inner, 3, _) and inner.form is :row(_))
 }

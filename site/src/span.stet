@@ -1,13 +1,19 @@
 // Stretches of time within a cycle.
-import ./fraction { Fraction, Parts, most_parts }
+import ./fraction { Fraction, Parts, most_parts, most_slowing }
 import ./meaning { Frame }
 
-// This runs from from/parts to to/parts of the cycle.
-pub data Span { from: Int, to: Int, parts: Parts } where 0 <= from < to <= parts
+// This runs from from/parts to to/parts of the cycle. Slowing may have cut it out of something
+// longer, which begins at full_from/parts and lasts full_size/parts.
+pub data Span { from: Int, to: Int, full_from: Int, full_size: Int, parts: Parts }
+  where 0 <= from < to <= parts
+    and 1 <= full_size <= most_slowing * parts
+    and to - full_size <= full_from <= from
 
-pub const whole_cycle = Span { from: 0, to: 1, parts: 1 }
+pub const whole_cycle = Span { from: 0, to: 1, full_from: 0, full_size: 1, parts: 1 }
 
-pub spec fn Span.frame(self) -> Frame { Frame { from: @from, to: @to, parts: @parts } }
+pub spec fn Span.frame(self) -> Frame {
+  Frame { from: @from, to: @to, full_from: @full_from, full_size: @full_size, parts: @parts }
+}
 
 pub fn Span.start(self) -> Fraction {
   claim result.numerator * @parts == @from * result.denominator
@@ -27,40 +33,75 @@ pub fn Span.end(self) -> Fraction {
   Fraction(@to, @parts)
 }
 
-// Divides the span into `count` equal steps, and returns the one at `position`.
-pub fn Span.step(self, position: Int, count: Int) -> Span {
-  require 0 <= position < count, @parts * count <= most_parts
-  claim result.frame() == @frame().step(position, count)
+// The length that it would have if nothing had cut it.
+pub fn Span.full_length(self) -> Fraction {
+  claim result.numerator * @parts == @full_size * result.denominator
 
-  from = @from * count + position * (@to - @from)
-  Span { from, to: from + @to - @from, parts: @parts * count }
+  Fraction(@full_size, @parts)
+}
+
+pub fn Span.is_cut_at_start(self) -> Bool { @full_from < @from }
+pub fn Span.is_cut_at_end(self) -> Bool { @to < @full_from + @full_size }
+pub fn Span.is_cut(self) -> Bool { @is_cut_at_start() or @is_cut_at_end() }
+
+// Divides the span's full length into `count` equal steps, and returns what's left of the one at
+// `position`. That's none if it has all been cut away.
+pub fn Span.step(self, position: Int, count: Int) -> Span? {
+  require 0 <= position < count, @parts * count <= most_parts
+
+  spec meant = @frame().step(position, count)
+  claim if result is some(step) { step.frame() == meant } else { meant.is_cut_away() }
+
+  full_from = @full_from * count + position * @full_size
+  (from, to) = (max(@from * count, full_from), min(@to * count, full_from + @full_size))
+  if from >= to { return none }
+  Span { from, to, full_from, full_size: @full_size, parts: @parts * count }
+}
+
+// The same time, as the part at `position` of something that's `count` times as long.
+pub fn Span.stretched(self, position: Int, count: Int) -> Span {
+  require 0 <= position < count, @full_size * count <= most_slowing * @parts
+  claim result.frame() == @frame().stretched(position, count)
+
+  Span { ..self, full_from: @full_from - position * @full_size, full_size: @full_size * count }
 }
 
 // Which of `count` equal steps an instant is in.
 pub fn Span.step_at(self, instant: Fraction, count: Int) -> Int {
-  into = i128(instant.numerator) * @parts - i128(@from) * instant.denominator
-  Int(into * count / (i128(@to - @from) * instant.denominator))
+  into = i128(instant.numerator) * @parts - i128(@full_from) * instant.denominator
+  Int(into * count / (i128(@full_size) * instant.denominator))
 }
 
 // Says that the fractions a/b and c/d are equal.
 spec fn are_equal(a: Int, b: Int, c: Int, d: Int) -> Bool { a * d == c * b }
 
-// The steps of a span are equally long, and fill it with no gap and no overlap.
+// Before any cut, the steps of a span are equally long, and fill it with no gap and no overlap.
 pub proof fn steps_fill_their_parent(parent: Span, position: Int, count: Int) {
-  require 0 <= position < count, parent.parts * count <= most_parts
+  require 0 <= position < count
 
-  spec step = parent.step(position, count)
-  claim are_equal(count * (step.to - step.from), step.parts, parent.to - parent.from, parent.parts)
-  claim if position == 0 { are_equal(step.from, step.parts, parent.from, parent.parts) }
+  spec step = parent.frame().step(position, count)
+  spec end = step.full_from + step.full_size
+  claim are_equal(count * step.full_size, step.parts, parent.full_size, parent.parts)
+  claim if position == 0 {
+    are_equal(step.full_from, step.parts, parent.full_from, parent.parts)
+  }
+
   claim if position == count - 1 {
-    are_equal(step.to, step.parts, parent.to, parent.parts)
+    are_equal(end, step.parts, parent.full_from + parent.full_size, parent.parts)
   } else {
-    next = parent.step(position + 1, count)
-    are_equal(step.to, step.parts, next.from, next.parts)
+    next = parent.frame().step(position + 1, count)
+    are_equal(end, step.parts, next.full_from, next.parts)
   }
 }
 
 test "the last fifth of the middle third runs from 3/5 to 2/3" {
-  span = whole_cycle.step(1, 3).step(4, 5)
+  span = whole_cycle.step(1, 3)?.step(4, 5) else panic("nothing is cut")
   expect "{span.start()} + {span.length()} = {span.end()}" == "3/5 + 1/15 = 2/3"
+}
+
+test "the second half of three steps has the end of the middle one, and none of the first" {
+  half = whole_cycle.stretched(1, 2)
+  span = half.step(1, 3) else panic("some of it is left")
+  expect "{span.start()} to {span.end()}, of {span.full_length()}" == "0 to 1/3, of 2/3"
+  expect span.is_cut_at_start() and not span.is_cut_at_end() and half.step(0, 3) is none
 }

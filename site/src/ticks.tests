@@ -10,5 +10,7 @@ pub fn as_note(piece: Piece) -> Note {
     word: piece.name else "~",
     start: ticks(piece.span.start()),
     length: ticks(piece.span.length()),
+    full_length: ticks(piece.span.full_length()),
+    is_held: piece.is_held(),
   }
 }

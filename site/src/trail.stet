@@ -11,7 +11,7 @@ import ./unfold { Piece }
 
 part proofs/trail
 
-// On this turn, the node passed `span` to its step, layer or choice at `position`.
+// On this turn, the node passed `span` to its step, layer, choice or part at `position`.
 pub data Level { node: Node, turn: Count, position: Int, span: Span }
 
 pub spec fn is_among(event: Event, played: [Event]) -> Bool { played.count_of(event) > 0 }
@@ -32,6 +32,8 @@ pub spec fn leads_to(event: Event, levels: [Level], node: Node, turn: Int, frame
   position = level.position
   own = if node.shape is :layers(_) | :alternation(_) {
     frame
+  } else if node.shape is :slow(_, parts) {
+    frame.stretched(position, parts)
   } else {
     frame.step(position, division(node))
   }
@@ -50,6 +52,8 @@ pub spec fn leads_to(event: Event, levels: [Level], node: Node, turn: Int, frame
       }
       :repeat(repeated, times) =>
         position < times and leads_to(event, below, repeated, turn * times + position, own)
+      :slow(slowed, parts) =>
+        position == turn % parts and leads_to(event, below, slowed, turn / parts, own)
       :spread(hit, slots) => position < slots.size
         and if slots[position] {
           leads_to(event, below, hit, turn, own)
@@ -60,7 +64,7 @@ pub spec fn leads_to(event: Event, levels: [Level], node: Node, turn: Int, frame
 }
 
 pub fn trail(root: Node, cycle: Count, piece: Piece) -> List<Level> {
-  proved require fits(root, 1), is_well_placed(root)
+  proved require fits(root, whole_frame()), is_well_placed(root)
   proved require is_among(piece.event(), events(root, cycle.value(), whole_frame()))
   claim leads_to(piece.event(), result, root, cycle.value(), whole_frame())
   claim never panics except ["deep recursion"]
@@ -69,7 +73,7 @@ pub fn trail(root: Node, cycle: Count, piece: Piece) -> List<Level> {
 }
 
 fn descend(node: Node, turn: Count, outer: Span, piece: Piece) -> List<Level> {
-  proved require fits(node, outer.parts), is_well_placed(node)
+  proved require fits(node, outer.frame()), is_well_placed(node)
   proved require is_among(piece.event(), events(node, turn.value(), outer.frame()))
   claim leads_to(piece.event(), result, node, turn.value(), outer.frame())
 
@@ -78,12 +82,18 @@ fn descend(node: Node, turn: Count, outer: Span, piece: Piece) -> List<Level> {
   }
 
   position = position_of(piece, node, turn, outer) else return []
-  span = if node.step_count() > 1 { outer.step(position, node.step_count()) } else { outer }
+  span = match node.shape {
+    :layers(_) | :alternation(_) => outer
+    :slow(_, parts) => outer.stretched(position, parts)
+    else => outer.step(position, node.step_count()) else panic("the piece is in this step")
+  }
+
   below = match node.shape {
     :sequence(nodes) | :layers(nodes) => descend(nodes[position], turn, span, piece)
     :alternation(choices) =>
       descend(choices[position], turn.divided_by(choices.size).0, span, piece)
     :repeat(repeated, times) => descend(repeated, turn.times(times).plus(position), span, piece)
+    :slow(slowed, parts) => descend(slowed, turn.divided_by(parts).0, span, piece)
     :spread(hit, slots) if slots[position] => descend(hit, turn, span, piece)
     else => List<Level>()
   }
@@ -91,9 +101,9 @@ fn descend(node: Node, turn: Count, outer: Span, piece: Piece) -> List<Level> {
   [Level { node, turn: copy turn, position, span }] + below
 }
 
-// Which of the node's steps, layers or choices leads to the piece.
+// Which of the node's steps, layers, choices or parts leads to the piece.
 fn position_of(piece: Piece, node: Node, turn: Count, outer: Span) -> Int? {
-  proved require fits(node, outer.parts), is_well_placed(node)
+  proved require fits(node, outer.frame()), is_well_placed(node)
   proved require is_among(piece.event(), events(node, turn.value(), outer.frame()))
   claim (result is none) == (node.shape is :sound(_) | :rest)
   claim if result is some(position) {
@@ -107,6 +117,7 @@ fn position_of(piece: Piece, node: Node, turn: Count, outer: Span) -> Int? {
       Int(try layers.find_where(layer => layer.source.encloses(piece.source)))
     }
     :alternation(choices) => turn.divided_by(choices.size).1
+    :slow(_, parts) => turn.divided_by(parts).1
     else => {
       count = node.step_count()
       proof starts_in_its_step(node, turn.value(), outer.frame(), count, piece.event())
@@ -115,8 +126,10 @@ fn position_of(piece: Piece, node: Node, turn: Count, outer: Span) -> Int? {
   }
 }
 
-// How many steps, layers or choices there were.
-pub fn Level.option_count(self) -> Int { max(@node.step_count(), @node.children().size) }
+// How many steps, layers, choices or parts there were.
+pub fn Level.option_count(self) -> Int {
+  max(@node.step_count() * @node.slowing(), @node.children().size)
+}
 
 pub fn Level.title(self) -> Text {
   place = "{@position + 1} of {@option_count()}"
@@ -124,6 +137,7 @@ pub fn Level.title(self) -> Text {
     :layers(_) => "Layer {place}"
     :alternation(_) => "Choice {place}"
     :repeat(_, _) => "Repeat {place}"
+    :slow(_, _) => "Part {place}"
     :spread(_, slots) if slots[@position] =>
       "Slot {place}, hit {hit_count(slots[..@position]) + 1} of {hit_count(slots)}"
     :spread(_, _) => "Slot {place}, left empty"
@@ -135,7 +149,8 @@ pub fn Level.effect(self) -> Text {
   match @node.shape {
     :layers(_) => "all play at once"
     :alternation(_) => "on this bracket’s turn {@turn.ordinal()}"
-    else => "{@span.start()} to {@span.end()}"
+    :slow(_, _) => "stretched over {@span.start()} to {@span.end()}"
+    else => "{@span.start()} to {@span.end()}{if @span.is_cut() { ", once cut" } else { "" }}"
   }
 }
 
@@ -158,9 +173,15 @@ pub fn start_as_sum(levels: [Level]) -> Text? {
   "{terms.map(delay => "{delay}").join(" + ")} = {(try levels.last()).span.start()}"
 }
 
-// The length as a row of divisions, such as "1 ÷ 4 ÷ 2 = 1/8", if there are several.
+// The full length as a row of divisions and slowings, such as "1 × 2 ÷ 3 = 2/3", if there are
+// several.
 pub fn length_as_divisions(levels: [Level]) -> Text? {
-  counts = levels.map(level => level.node.step_count()).filter(count => count > 1)
-  if counts.size < 2 { return none }
-  "1 ÷ {counts.map(count => "{count}").join(" ÷ ")} = {(try levels.last()).span.length()}"
+  var terms = List<Text>()
+  for level in levels {
+    if level.node.step_count() > 1 { terms.push("÷ {level.node.step_count()}") }
+    if level.node.slowing() > 1 { terms.push("× {level.node.slowing()}") }
+  }
+
+  if terms.size < 2 { return none }
+  "1 {terms.join(" ")} = {(try levels.last()).span.full_length()}"
 }

@@ -28,6 +28,17 @@ test "a spread's level counts both its slots and its hits" {
   expect told(trail_of("a(3,8)", 0, 1)) == ["Slot 2 of 8, left empty: 1/8 to 1/4"]
 }
 
+test "a slowed step's level gives its part, and the levels inside give what's left of them" {
+  levels = trail_of("x [bd sn hh]/2", 1, 1)
+  expect told(levels) == [
+    "Step 2 of 2: 1/2 to 1",
+    "Part 2 of 2: stretched over 1/2 to 1",
+    "Step 2 of 3: 1/2 to 2/3, once cut",
+  ]
+  expect length_as_divisions(levels) == "1 ÷ 2 × 2 ÷ 3 = 1/3"
+  expect start_as_sum(trail_of("x [bd sn hh]/2", 1, 2)) == "1/2 + 1/6 = 2/3"
+}
+
 expect trail_of("a", 0, 0) == []
 expect start_as_sum(trail_of("[a b] c", 0, 1)) is none
 
@@ -107,12 +118,16 @@ fn sides(equation: Str) -> (Text, Text) {
   (left, right else panic("not an equation"))
 }
 
-test "the sums that are shown come out right, at the piece's start and length" (seed: u64) {
+test "the sums that are shown come out right, at the piece's start and length" (
+  seed: u64,
+  cycle: u8,
+) {
   var model = Sketch(seed)
   root = Pattern(model.text).root
+  for _ in 0..cycle % 4 { _ = model.play_next_cycle() }
   expected = model.mark_next_cycle()
-  for index, piece in unfold(root, Count(0)) {
-    (levels, note) = (trail(root, Count(0), piece), expected[index].note)
+  for index, piece in unfold(root, Count(cycle % 4)) {
+    (levels, note) = (trail(root, Count(cycle % 4), piece), expected[index].note)
     if start_as_sum(levels) is some(sum) {
       (terms, total) = sides(sum)
       expect in_ticks(total) == note.start
@@ -121,9 +136,17 @@ test "the sums that are shown come out right, at the piece's start and length" (
 
     if length_as_divisions(levels) is some(divisions) {
       (terms, length) = sides(divisions)
-      var left = ticks_in_a_cycle
-      for divisor in terms.split_text(" ÷ ") { left /= number(divisor) }
-      expect in_ticks(length) == note.length and left == note.length
+      words = terms.split(' ').list()
+      var left = in_ticks(words[0])
+      for i in 1..words.size by 2 {
+        left = if words[i] == "÷" {
+          left / number(words[i + 1])
+        } else {
+          left * number(words[i + 1])
+        }
+      }
+
+      expect in_ticks(length) == note.full_length and left == note.full_length
     }
   }
 }

@@ -9,6 +9,16 @@ import ./span { Span, whole_cycle }
 // slot, the whole spread.
 pub data Piece { name: Text?, source: Source, span: Span }
 
+// Whether this is where a sound is struck.
+pub fn Piece.is_hit(self) -> Bool {
+  claim result == @event().is_hit()
+
+  @name is not none and not @span.is_cut_at_start()
+}
+
+// Whether this goes on with a sound that was struck in an earlier part.
+pub fn Piece.is_held(self) -> Bool { @name is not none and not @is_hit() }
+
 pub spec fn Piece.event(self) -> Event {
   Event { name: @name, source: @source, frame: @span.frame() }
 }
@@ -17,7 +27,7 @@ pub spec fn events_of(pieces: [Piece]) -> [Event] { pieces.map(piece => piece.ev
 
 // Cycles are counted from 0. Any of them can be unfolded without those before it.
 pub fn unfold(root: Node, cycle: Count) -> List<Piece> {
-  proved require fits(root, 1)
+  proved require fits(root, whole_frame())
   claim events_of(result) == events(root, cycle.value(), whole_frame())
 
   // The stack is left out. A Pattern's limit on nesting sees to that, and is only tested.
@@ -28,7 +38,7 @@ pub fn unfold(root: Node, cycle: Count) -> List<Piece> {
 }
 
 fn play(node: Node, turn: Count, span: Span) -> List<Piece> {
-  proved require fits(node, span.parts)
+  proved require fits(node, span.frame())
   claim events_of(result) == events(node, turn.value(), span.frame())
 
   match node.shape {
@@ -39,12 +49,16 @@ fn play(node: Node, turn: Count, span: Span) -> List<Piece> {
       (times_chosen, chosen) = turn.divided_by(choices.size)
       play(choices[chosen], times_chosen, span)
     }
+    :slow(slowed, parts) => {
+      (own_turn, part) = turn.divided_by(parts)
+      play(slowed, own_turn, span.stretched(part, parts))
+    }
     else => play_in_order(node, turn, span)
   }
 }
 
 fn play_together(layers: [Node], turn: Count, span: Span) -> List<Piece> {
-  proved require every layer in layers { fits(layer, span.parts) }
+  proved require every layer in layers { fits(layer, span.frame()) }
   claim events_of(result) == layers.flat_map(layer => events(layer, turn.value(), span.frame()))
 
   var pieces = List<Piece>()
@@ -53,7 +67,7 @@ fn play_together(layers: [Node], turn: Count, span: Span) -> List<Piece> {
 }
 
 fn play_in_order(node: Node, turn: Count, span: Span) -> List<Piece> {
-  proved require fits(node, span.parts)
+  proved require fits(node, span.frame()), node.shape is not :slow(_, _)
   claim events_of(result) == first_steps(node, turn.value(), span.frame(), node.step_count())
 
   count = node.step_count()
@@ -62,7 +76,8 @@ fn play_in_order(node: Node, turn: Count, span: Span) -> List<Piece> {
     // The steps so far have played what they mean.
     invariant events_of(pieces) == first_steps(node, turn.value(), span.frame(), position)
 
-    pieces.append(play_step(node, turn, position, span.step(position, count)))
+    own = span.step(position, count) else continue
+    pieces.append(play_step(node, turn, position, own))
   }
 
   pieces
@@ -70,7 +85,7 @@ fn play_in_order(node: Node, turn: Count, span: Span) -> List<Piece> {
 
 fn play_step(node: Node, turn: Count, position: Int, span: Span) -> List<Piece> {
   require 0 <= position < node.step_count()
-  proved require every child in node.children() { fits(child, span.parts) }
+  proved require every child in node.children() { fits(child, span.frame()) }
   claim events_of(result) == one_step(node, turn.value(), position, span.frame())
 
   match node.shape {

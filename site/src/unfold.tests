@@ -16,6 +16,14 @@ fn names(text: Str, cycles: Int) -> Text {
     .join(" | ")
 }
 
+// Gives each piece of a cycle in full, with a dash before one that's held.
+fn cut(text: Str, cycle: Int) -> List<Text> {
+  unfold(Pattern(text).root, Count(cycle)).map(piece => {
+    name = "{if piece.is_held() { "-" } else { "" }}{piece.name else "~"}"
+    "{name} {piece.span.start()} {piece.span.length()} of {piece.span.full_length()}"
+  })
+}
+
 test "steps and rests share their parent evenly" {
   expect timed("a ~ b") == ["a 0 1/3", "~ 1/3 1/3", "b 2/3 1/3"]
   expect timed("a [b [c ~ d]]")
@@ -37,6 +45,33 @@ test "a nested alternation advances only when it's chosen" {
 test "an alternation advances at each repeat of a star, but not at each hit of a spread" {
   expect names("<a b c>*2", 3) == "a b | c a | b c"
   expect names("<a b>(2,3)", 2) == "a a ~ | b b ~"
+}
+
+test "a slowed step plays its next part each time, and a sound that crosses a part's edge is held" {
+  expect cut("[bd sn hh]/2", 0) == ["bd 0 2/3 of 2/3", "sn 2/3 1/3 of 2/3"]
+  expect cut("[bd sn hh]/2", 1) == ["-sn 0 1/3 of 2/3", "hh 1/3 2/3 of 2/3"]
+  expect [0, 1, 2, 3, 4].map(cycle => cut("bd <a b>/2", cycle)[1])
+    == ["a 1/2 1/2 of 1", "-a 1/2 1/2 of 1", "b 1/2 1/2 of 1", "-b 1/2 1/2 of 1", "a 1/2 1/2 of 1"]
+}
+
+test "a slowed spread holds nothing if its slots meet the edge" {
+  expect cut("bd(3,8)/2", 0).filter(piece => piece.contains("bd"))
+    == ["bd 0 1/4 of 1/4", "bd 3/4 1/4 of 1/4"]
+  expect cut("bd(3,8)/2", 1).filter(piece => piece.contains("bd")) == ["bd 1/2 1/4 of 1/4"]
+}
+
+test "pieces aren't joined within a row, and a rest is simply cut" {
+  expect cut("a/2*2", 0) == ["a 0 1/2 of 1", "-a 1/2 1/2 of 1"]
+  expect cut("a*2/2", 1) == ["a 0 1 of 1"]
+  expect cut("~/2", 1) == ["~ 0 1 of 2"]
+}
+
+test "the hits of a spread share one part" {
+  expect cut("a/2(2,2)", 1) == ["-a 0 1/2 of 1", "-a 1/2 1/2 of 1"]
+}
+
+test "the slowest sound ends in one held piece" {
+  expect cut("a/1000/1000/1000", 999_999_999) == ["-a 0 1 of 1000000000"]
 }
 
 test "a cycle that's too far off for an Int is still exact" {

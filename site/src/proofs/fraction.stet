@@ -2,7 +2,7 @@
 part of fraction
 
 proof fn no_larger_divisor(a: Int, b: Int, divisor: Int) {
-  require 0 <= a <= b, 1 <= b <= most_parts, 2 <= divisor <= most_parts
+  require 0 <= a <= largest_numerator, 1 <= b <= most_parts, 2 <= divisor <= most_parts
 
   spec common = a.gcd(b)
   claim a / common % divisor != 0 or b / common % divisor != 0
@@ -14,7 +14,8 @@ proof fn no_larger_divisor(a: Int, b: Int, divisor: Int) {
 
 // This follows Euclid's algorithm on both fractions at once.
 proof fn reduced_pairs_match(a: Int, b: Int, c: Int, d: Int) {
-  require 0 <= a <= most_parts, 1 <= b <= most_parts, 0 <= c <= most_parts, 1 <= d <= most_parts
+  require 0 <= a <= largest_numerator, 1 <= b <= most_parts
+  require 0 <= c <= largest_numerator, 1 <= d <= most_parts
   require is_reduced(a, b), is_reduced(c, d), a * d == c * b
   claim a == c and b == d
   decreases a + b

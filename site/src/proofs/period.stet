@@ -18,6 +18,7 @@ proof fn comes_round_again(node: Node, turns: Int, laps: Int) {
     :layers(layers) => all_come_round_again(layers, turns, laps)
     :alternation(choices) => all_come_round_again(choices, turns / choices.size, laps)
     :repeat(repeated, times) => comes_round_again(repeated, turns * times, laps)
+    :slow(slowed, parts) => comes_round_again(slowed, turns / parts, laps)
     :spread(hit, _) => comes_round_again(hit, turns, laps)
   }
 }

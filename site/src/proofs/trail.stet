@@ -11,6 +11,7 @@ spec fn comes_from(event: Event, position: Int, node: Node, turn: Int, frame: Fr
     :layers(layers) =>
       0 <= position < layers.size and is_among(event, events(layers[position], turn, frame))
     :alternation(choices) => position == turn % choices.size
+    :slow(_, parts) => position == turn % parts
     else => 0 <= position < count
       and is_among(event, one_step(node, turn, position, frame.step(position, count)))
   }
@@ -29,6 +30,8 @@ proof fn is_written_in(node: Node, turn: Int, frame: Frame, event: Event) {
     :layers(layers) => is_written_in_a_layer(layers, turn, frame, event)
     :alternation(choices) =>
       is_written_in(choices[turn % choices.size], turn / choices.size, frame, event)
+    :slow(slowed, parts) =>
+      is_written_in(slowed, turn / parts, frame.stretched(turn % parts, parts), event)
     else => is_written_in_a_step(node, turn, frame, division(node), event)
   }
 }
