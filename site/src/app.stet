@@ -69,6 +69,9 @@ view Unfolded(score: Score) {
       <p class="legend">
         "Times are fractions of a cycle. "
         if score.lanes.count > 1 { "A ◆ marks where layers coincide. " }
+        if session.rows.any(row => row.pieces.any(piece => piece.is_held())) {
+          "A striped piece is held, and isn’t struck again. "
+        }
         <span class="wide-only">"The arrow keys move from a clicked hit to its neighbors."</span>
       </p>
     </section>

@@ -35,7 +35,7 @@ h2 b {
 
 .times { display: flex; flex-wrap: wrap; gap: 0.3rem 1.6rem; margin: 0.7rem 0 0.9rem }
 dt { color: var(--faint); font-size: 0.75rem; font-weight: 400 }
-dd { margin: 0; font: 600 1.3rem var(--mono) }
+dd { margin: 0; font: 600 1.3rem var(--mono); overflow-wrap: anywhere }
 
 .notes { margin: 0.9rem 0 0; padding: 0; color: var(--faint); font-size: 0.85rem; list-style: none }
 .notes li { margin: 0.2rem 0; overflow-wrap: anywhere }

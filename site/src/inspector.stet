@@ -29,7 +29,10 @@ view Explained(score: Score, explanation: Explanation) {
     style.--hue={score.hue(piece.name else "") else 0}
   >
     <header>
-      <h2><b>{piece.name else "Rest"}</b> " in cycle {cycle.ordinal()}"</h2>
+      <h2>
+        <b>{piece.name else "Rest"}</b>
+        "{if piece.is_held() { " held" } else { "" }} in cycle {cycle.ordinal()}"
+      </h2>
       if session.picked is none {
         <p class="hint">"Click any other hit"</p>
       } else {
@@ -42,13 +45,22 @@ view Explained(score: Score, explanation: Explanation) {
       <div><dt>"Starts"</dt><dd>"{piece.span.start()}"</dd></div>
       <div><dt>"Lasts"</dt><dd>"{piece.span.length()}"</dd></div>
       <div><dt>"Ends"</dt><dd>"{piece.span.end()}"</dd></div>
+      if piece.name is not none and piece.span.is_cut() {
+        <div><dt>"Full length"</dt><dd>"{piece.span.full_length()}"</dd></div>
+      }
     </dl>
     <Ladder text={score.pattern.text} levels={levels}/>
     <ul class="notes">
+      if piece.is_held() {
+        <li>"It goes on from an earlier part, and isn’t struck again."</li>
+      }
       if levels.is_empty() { <li>"Nothing divides the cycle, so this has all of it."</li> }
       if start_as_sum(levels) is some(sum) { <li>"Its start is " <code>{sum}</code></li> }
       if length_as_divisions(levels) is some(divisions) {
-        <li>"Its length is " <code>{divisions}</code></li>
+        <li>
+          if piece.span.is_cut() { "Uncut, its length is " } else { "Its length is " }
+          <code>{divisions}</code>
+        </li>
       }
       if not companions.is_empty() {
         <li>"It coincides with " <code>{companions.join(", ")}</code></li>

@@ -97,3 +97,29 @@ test "among many cells, the lit one is still in its place" {
   expect (25.0 * (cell.x - bar.x) / bar.width).round() == 10.0
   expect (25.0 * cell.width / bar.width).round() == 1.0
 }
+
+test "a held piece gives its part, its own times and its sound's full length" {
+  tab = open_with("[bd sn hh]/2, cp*3")
+  tab.click("sn held at 0 for 1/3 in cycle 2")
+  expect tab.texts(css(".inspector h2")) == ["sn held in cycle 2"]
+  expect tab.texts(css(".times dt")) == ["Starts", "Lasts", "Ends", "Full length"]
+  expect tab.texts(css(".times dd")) == ["0", "1/3", "1/3", "2/3"]
+  expect tab.texts(css(".ladder strong")) == ["Layer 1 of 2", "Part 2 of 2", "Step 2 of 3"]
+  expect tab.texts(css(".colored .placing")).join("") == "[]/2,"
+  expect tab.texts(css(".notes li")) == [
+    "It goes on from an earlier part, and isn’t struck again.",
+    "Uncut, its length is 1 × 2 ÷ 3 = 2/3",
+  ]
+
+  tab.click("sn at 2/3 for 1/3 in cycle 1")
+  expect tab.texts(css(".times dd")) == ["2/3", "1/3", "1", "2/3"]
+  tab.click("hh at 1/3 for 2/3 in cycle 2")
+  expect tab.texts(css(".times dd")) == ["1/3", "2/3", "1"]
+}
+
+test "a page that has only held pieces isn't called silent" {
+  tab = open_with("a/40")
+  expect tab.texts(css(".inspector h2")) == ["a in cycle 1"]
+  tab.click("Later cycles")
+  expect tab.texts(css(".inspector h2")) == ["a held in cycle 17"]
+}

@@ -64,3 +64,5 @@ code {
   background: linear-gradient(color-mix(in oklab, var(--tint) 55%, transparent), var(--wash));
   clip-path: polygon(var(--left) 0, calc(var(--left) + var(--width)) 0, 100% 100%, 0 100%);
 }
+
+.funnel.straight { clip-path: inset(0 calc(100% - var(--left) - var(--width)) 0 var(--left)) }

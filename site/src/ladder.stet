@@ -1,4 +1,5 @@
-// A piece's trail as a ladder of bars. Each bar is a close-up of the lit cell in the one above.
+// A piece's trail as a ladder of bars. Each bar is a close-up of the lit cell in the one above,
+// except that a slowed step is drawn whole, straight under its parts.
 import ./session
 import ./trail { Level }
 
@@ -23,7 +24,9 @@ pub view Ladder(text: Str, levels: [Level]) {
         <p class="says"><strong>{level.title()}</strong> " " <span>{level.effect()}</span></p>
         <code>{level.node.source.text_in(text)}</code>
         <Bar text={text} level={level}/>
-        if i < levels.size - 1 { <div class="funnel"></div> }
+        if i < levels.size - 1 {
+          <div class="funnel" class.straight={level.node.shape is :slow(_, _)}></div>
+        }
       </li>
     }
   </ol>

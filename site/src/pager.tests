@@ -86,3 +86,14 @@ test "a cycle's first hit is the earliest in any layer, and a silent cycle expla
   tab.type("Pattern", thirty_five_cycles)
   expect marked_rows(tab) == []
 }
+
+test "going to a cycle passes over a held piece for its first hit, if it has one" {
+  tab = open_with("a/20 b")
+  go_to(tab, "18")
+  expect tab.texts(css(".inspector h2")) == ["b in cycle 18"]
+  tab.type("Pattern", "a/1000/1000/1000")
+  go_to(tab, "1,000,000,000")
+  expect tab.texts(css(".summary h2")) == ["Repeats every 1,000,000,000 cycles"]
+  expect tab.count(in_cycle("1,000,000,000", ".piece")) == 1
+  expect tab.texts(css(".inspector h2")) == ["a held in cycle 1,000,000,000"]
+}

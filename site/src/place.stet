@@ -9,34 +9,41 @@ import ./unfold { Piece }
 // The piece at `index` in a cycle's row.
 pub data Place { cycle: Count, index: Int }
 
-// The hit that's explained until someone picks one. The shortest usually has the most to explain.
+// The piece that's explained until someone picks one. The shortest hit usually has the most to
+// explain, and where there's no hit, a held piece will do.
 pub fn featured(rows: [Row]) -> Place? {
-  var best: Place? = none, shortest: Fraction? = none
+  var best: Place? = none, best_piece: Piece? = none
   for row in rows {
     for index, piece in row.pieces {
-      length = piece.span.length()
-      if piece.name is not none and (shortest.map(other => length.is_less_than(other)) else true) {
-        (best, shortest) = (Place { cycle: row.cycle, index }, length)
+      if piece.name is none { continue }
+      if best_piece is some(other) and not outranks(piece, other, span => span.length()) {
+        continue
       }
+
+      (best, best_piece) = (Place { cycle: row.cycle, index }, piece)
     }
   }
 
   best
 }
 
-// The hit that starts first, which is the top one if several do. A silent row gives its first rest.
+// The hit that starts first, which is the top one if several do. A row with no hit gives its first
+// held piece, or else its first rest.
 pub fn opening(row: Row) -> Place {
   var first = 0
   for index, piece in row.pieces {
-    if comes_before(piece, row.pieces[first]) { first = index }
+    if outranks(piece, row.pieces[first], span => span.start()) { first = index }
   }
 
   Place { cycle: row.cycle, index: first }
 }
 
-fn comes_before(piece: Piece, other: Piece) -> Bool {
-  if (piece.name is none) != (other.name is none) { return other.name is none }
-  piece.span.start().is_less_than(other.span.start())
+// A hit outranks a held piece, and that outranks a rest. Between two of a kind, the lesser time
+// wins.
+fn outranks(piece: Piece, other: Piece, time_of: fn(Span) -> Fraction) -> Bool {
+  if piece.is_hit() != other.is_hit() { return piece.is_hit() }
+  if piece.is_held() != other.is_held() { return piece.is_held() }
+  time_of(piece.span).is_less_than(time_of(other.span))
 }
 
 pub type Direction = left | right | up | down

@@ -61,6 +61,15 @@ test "the pages turn with the music, and turning one moves the music" {
   expect tab.is_visible("Cycles 1 to 16") and tab.count(in_cycle("1", ".playhead")) == 1
 }
 
+test "a held piece goes on sounding in the text, but doesn't flash as a hit does" {
+  tab = open_with("a/2")
+  tab.click("Play")
+  wait(500ms)
+  expect words_sounding(tab) == ["a"] and tab.count(css(".flash")) == 1
+  wait(2s)
+  expect words_sounding(tab) == ["a"] and tab.count(css(".flash")) == 0
+}
+
 test "at half a cycle a second, a quarter of a cycle is half a second" {
   span = whole_cycle.step(1, 8) else panic("nothing is cut")
   piece = Piece { name: "c4", source: Source { from: 0, to: 2 }, span }

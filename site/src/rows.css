@@ -81,6 +81,21 @@
   color: #14120f;
 }
 
+/* A held piece is striped and has an open left end, and a piece that goes on has an open right one. */
+.held .face {
+  border-block: 2px solid oklch(0.7 0.13 var(--hue));
+  border-right: 2px solid oklch(0.7 0.13 var(--hue));
+  border-radius: 0 6px 6px 0;
+  background: repeating-linear-gradient(
+    135deg,
+    oklch(0.4 0.08 var(--hue)) 0 5px,
+    oklch(0.32 0.06 var(--hue)) 5px 10px
+  );
+  color: oklch(0.94 0.06 var(--hue));
+}
+
+.piece.cut .face { border-right: 0; border-top-right-radius: 0; border-bottom-right-radius: 0 }
+
 .rest .face { background: var(--rest) }
 .piece:hover .face { filter: brightness(1.15) }
 
@@ -133,6 +148,8 @@
   box-shadow: inset 0 0 0 1px oklch(0.6 0.1 var(--hue));
   color: oklch(0.88 0.1 var(--hue));
 }
+
+.echo .held .face { opacity: 0.65 }
 
 .piece[aria-pressed="true"] { z-index: 2; background: none }
 

@@ -106,12 +106,14 @@ view Block(score: Score, place: Place, piece: Piece, is_met: Bool) {
     id={if is_tab_stop { "tab-stop" }}
     tabindex={if is_tab_stop { 0 } else { -1 }}
     class="plain piece"
-    class.hit={piece.name is not none}
+    class.hit={piece.is_hit()}
+    class.held={piece.is_held()}
+    class.cut={piece.span.is_cut_at_end()}
     class.met={is_met}
     class.rest={piece.name is none}
-    aria-label="{piece.name else "Rest"} at {start} for {length} in cycle {place.cycle.ordinal()}"
+    aria-label="{piece.label()} at {start} for {length} in cycle {place.cycle.ordinal()}"
     aria-pressed={session.selected is some(selected) and selected == place}
-    data-tip="{piece.name else "Rest"} at {start} for {length}"
+    data-tip="{piece.label()} at {start} for {length}"
     style.left="{percent(start)}%"
     style.width="{percent(length)}%"
     style.--top={band.top}
@@ -120,7 +122,13 @@ view Block(score: Score, place: Place, piece: Piece, is_met: Bool) {
     on.click={pick(place)}
   >
     <span class="face">
-      if piece.name is some(name) { <b>{name}</b> <small>"{start}"</small> }
+      if piece.name is some(name) {
+        if piece.is_held() {
+          <b>"…{name}"</b> <small>"held"</small>
+        } else {
+          <b>{name}</b> <small>"{start}"</small>
+        }
+      }
     </span>
   </button>
 }
@@ -153,7 +161,8 @@ view Nesting(levels: [Level]) {
 
 // The playhead, and a flash over each hit as it sounds.
 view Playing(score: Score) {
-  for piece in player.sounding key (piece.source.from, piece.span.from) {
+  for piece in player.sounding.filter(piece => piece.is_hit())
+      key (piece.source.from, piece.span.from) {
     band = score.lanes.band(piece.source)
     <span
       class="flash"

@@ -1,6 +1,6 @@
 import test_tabs { BrowserTab, css, role, wait }
 import ./reading { in_cycle, open_with }
-import ./sketch { Note, Sketch, ticks_in_a_cycle }
+import ./sketch { Note, Sketch, struck, ticks_in_a_cycle }
 
 with test_tabs
 
@@ -33,6 +33,31 @@ test "each cycle has its own markers" {
   expect tab.texts(in_cycle("2", ".met small")) == ["1/2", "1/2"]
 }
 
+test "a held piece is labeled as going on, and gets no marker" {
+  tab = open_with("[bd sn hh]/2, cp*3")
+  expect tab.texts(css(".summary h2")) == ["Repeats every 2 cycles"]
+  expect tab.is_visible("bd at 0 for 2/3 in cycle 1")
+    and tab.is_visible("sn at 2/3 for 1/3 in cycle 1")
+  expect tab.count(in_cycle("1", ".marker")) == 2
+  expect tab.is_visible(in_cycle("1", "[aria-label='bd + cp coincide at 0']"))
+  expect tab.is_visible(in_cycle("1", "[aria-label='sn + cp coincide at 2/3']"))
+  expect tab.attribute(css(".held"), "aria-label") == "sn held at 0 for 1/3 in cycle 2"
+  expect tab.texts(css(".held b")) == ["…sn"] and tab.texts(css(".held small")) == ["held"]
+  expect tab.is_visible("hh at 1/3 for 2/3 in cycle 2")
+  expect tab.attribute(in_cycle("2", ".marker"), "aria-label") == "hh + cp coincide at 1/3"
+  expect tab.has_text(css(".legend"), "A striped piece is held")
+}
+
+test "the arrow keys reach a held piece" {
+  tab = open_with("[bd sn hh]/2")
+  tab.click("hh at 1/3 for 2/3 in cycle 2")
+  tab.press("left")
+  expect tab.is_focused("sn held at 0 for 1/3 in cycle 2")
+  tab.press("up")
+  tab.press("down")
+  expect tab.is_focused("sn held at 0 for 1/3 in cycle 2")
+}
+
 // How far along the track a time is, in pixels.
 fn pixels(ticks: Int, track_width: F64) -> F64 { track_width * F64(ticks) / F64(ticks_in_a_cycle) }
 
@@ -55,13 +80,20 @@ test "generated lines are drawn as the model plays them, with a marker at each s
     tab = open_with(model.text)
     for cycle in ["1", "2"] {
       notes = model.play_next_cycle()
-      hits = notes.filter(note => note.word != "~")
+      hits = struck(notes)
       track = tab.bounding_box(in_cycle(cycle, ".track"))
       blocks = tab.bounding_boxes(in_cycle(cycle, ".piece"))
       expect blocks.size == notes.size
       for i, note in notes {
         // A narrow hit doesn't show its name, but every piece has it in its label.
-        name = if note.word == "~" { "Rest" } else { note.word }
+        name = if note.word == "~" {
+          "Rest"
+        } else if note.is_held {
+          "{note.word} held"
+        } else {
+          note.word
+        }
+
         expect tab.attribute(in_cycle(cycle, ".piece:nth-child({i + 1})"), "aria-label")
           == "{name} at {in_cycles(note.start)} for {in_cycles(note.length)} in cycle {cycle}"
         expect (blocks[i].x - track.x - pixels(note.start, track.width)).abs() < 1.0

@@ -37,3 +37,9 @@ test "a busy pattern whose length has hundreds of prime factors doesn't freeze t
   expect tab.texts(css(".summary h2")) == ["Repeats every {length.with_commas()} cycles"]
   expect tab.count(css(".caveat")) == 0
 }
+
+test "a slowed step is listed with how often it comes round" {
+  tab = open_with("bd <a b>/2")
+  expect tab.texts(css(".summary h2")) == ["Repeats every 4 cycles"]
+  expect tab.texts(css(".summary li")) == ["<a b>/2 every 2", "<a b> every 4"]
+}

@@ -19,6 +19,8 @@ pub fn Piece.is_hit(self) -> Bool {
 // Whether this goes on with a sound that was struck in an earlier part.
 pub fn Piece.is_held(self) -> Bool { @name is not none and not @is_hit() }
 
+pub fn Piece.label(self) -> Text { "{@name else "Rest"}{if @is_held() { " held" } else { "" }}" }
+
 pub spec fn Piece.event(self) -> Event {
   Event { name: @name, source: @source, frame: @span.frame() }
 }
