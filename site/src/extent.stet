@@ -1,6 +1,6 @@
 // How much a node can play, which is what the limits are about. Like meaning.stet, it never runs.
 import ./fraction { most_parts, most_slowing }
-import ./meaning { Frame, division, events, first_steps, one_step }
+import ./meaning { Frame, chosen, chosen_turn, division, events, first_steps, step_frame, steps_in }
 import ./node { Node }
 
 // This is 1 if there are none, since nothing has fewer parts or pieces than that.
@@ -18,8 +18,8 @@ pub spec fn finest(node: Node) -> Int {
 
   division(node) * match node.shape {
     :sound(_) | :rest => 1
-    :sequence(nodes) | :layers(nodes) | :alternation(nodes) =>
-      largest(nodes.map(inner => finest(inner)))
+    :layers(layers) => largest(layers.map(inner => finest(inner)))
+    :sequence(steps) | :alternation(steps) => largest(steps.nodes.map(inner => finest(inner)))
     :repeat(inner, _) | :slow(inner, _) | :spread(inner, _) => finest(inner)
   }
 }
@@ -30,8 +30,8 @@ pub spec fn slowest(node: Node) -> Int {
 
   match node.shape {
     :sound(_) | :rest => 1
-    :sequence(nodes) | :layers(nodes) | :alternation(nodes) =>
-      largest(nodes.map(inner => slowest(inner)))
+    :layers(layers) => largest(layers.map(inner => slowest(inner)))
+    :sequence(steps) | :alternation(steps) => largest(steps.nodes.map(inner => slowest(inner)))
     :slow(inner, parts) => parts * slowest(inner)
     :repeat(inner, _) | :spread(inner, _) => slowest(inner)
   }
@@ -50,8 +50,9 @@ pub spec fn busiest(node: Node) -> Int {
 
   match node.shape {
     :sound(_) | :rest => 1
-    :sequence(nodes) | :layers(nodes) => nodes.sum(inner => busiest(inner))
-    :alternation(choices) => largest(choices.map(choice => busiest(choice)))
+    :layers(layers) => layers.sum(layer => busiest(layer))
+    :sequence(steps) => steps.nodes.sum(step => busiest(step))
+    :alternation(choices) => largest(choices.nodes.map(choice => busiest(choice)))
     :repeat(repeated, times) => times * busiest(repeated)
     :slow(slowed, _) => busiest(slowed)
     :spread(hit, slots) =>
@@ -68,10 +69,10 @@ pub proof fn is_never_busier(node: Node, turn: Int, frame: Frame) {
     :sound(_) | :rest => {}
     :layers(layers) => layers_are_never_busier(layers, turn, frame)
     :alternation(choices) =>
-      is_never_busier(choices[turn % choices.size], turn / choices.size, frame)
+      is_never_busier(choices.nodes[chosen(choices, turn)], chosen_turn(choices, turn), frame)
     :slow(slowed, parts) =>
       is_never_busier(slowed, turn / parts, frame.stretched(turn % parts, parts))
-    else => steps_are_never_busier(node, turn, frame, division(node))
+    else => steps_are_never_busier(node, turn, frame, steps_in(node))
   }
 }
 
@@ -87,9 +88,9 @@ proof fn layers_are_never_busier(layers: [Node], turn: Int, frame: Frame) {
 }
 
 proof fn steps_are_never_busier(node: Node, turn: Int, frame: Frame, done: Int) {
-  require turn >= 0, 0 <= done <= division(node)
+  require turn >= 0, 0 <= done <= steps_in(node)
   claim first_steps(node, turn, frame, done).size <= match node.shape {
-    :sequence(steps) => steps[..done].sum(step => busiest(step))
+    :sequence(steps) => steps.nodes[..done].sum(step => busiest(step))
     :repeat(repeated, _) => done * busiest(repeated)
     :spread(hit, slots) => slots[..done].count(is_hit => is_hit) * busiest(hit)
       + slots[..done].count(is_hit => not is_hit)
@@ -97,13 +98,13 @@ proof fn steps_are_never_busier(node: Node, turn: Int, frame: Frame, done: Int) 
   }
 
   if done > 0 {
-    (last, count) = (done - 1, division(node))
-    own = frame.step(last, count)
+    last = done - 1
+    own = step_frame(node, frame, last)
     steps_are_never_busier(node, turn, frame, last)
 
     // The last step is either a smaller node or an empty slot, which is one rest.
     match node.shape {
-      :sequence(steps) => is_never_busier(steps[last], turn, own)
+      :sequence(steps) => is_never_busier(steps.nodes[last], turn, own)
       :repeat(repeated, times) => is_never_busier(repeated, turn * times + last, own)
       :spread(hit, _) => is_never_busier(hit, turn, own)
       else => {}

@@ -123,3 +123,27 @@ test "a page that has only held pieces isn't called silent" {
   tab.click("Later cycles")
   expect tab.texts(css(".inspector h2")) == ["a held in cycle 17"]
 }
+
+test "each level gives its shares, drawn to scale, and lights up just its own weight" {
+  for (text, sign) in [("bd@3 [sn cp@2]", "[@2]"), ("bd _ _ [sn cp _]", "[_]")] {
+    tab = open_with(text)
+    tab.click("cp at 5/6 for 1/6 in cycle 1")
+    expect tab.texts(css(".ladder strong"))
+      == ["Step 2 of 2, 1 of 4 shares", "Step 2 of 2, 2 of 3 shares"]
+    expect tab.texts(css(".notes li"))
+      == ["Its start is 3/4 + 1/12 = 5/6", "Its length is 1 ÷ 4 ÷ 3 × 2 = 1/6"]
+    expect tab.texts(css(".colored .placing")).join("") == sign
+    bar = tab.bounding_box(css("li:first-child .bar"))
+    cells = tab.bounding_boxes(css(".cell"))
+    expect cells.map(cell => (12.0 * cell.width / bar.width).round()) == [9.0, 3.0, 4.0, 8.0]
+    tab.close()
+  }
+}
+
+test "a weighted choice gives its shares, and then the part that it's on" {
+  tab = open_with("<c@2 <e g>>")
+  tab.click("c held at 0 for 1 in cycle 5")
+  expect tab.texts(css(".ladder strong")) == ["Choice 1 of 2, 2 of 3 shares", "Part 2 of 2"]
+  expect tab.texts(css(".times dd")) == ["0", "1", "1", "2"]
+  expect tab.texts(css(".colored .placing")).join("") == "<@2>"
+}

@@ -34,9 +34,8 @@ code {
 .bar:has(.lone) { background: var(--line) }
 
 .cell {
-  flex: 1 1 0;
+  flex: none;
   min-width: 0;
-  padding: 0 min(0.4rem, 1%);
   overflow: hidden;
   background: var(--line);
   box-shadow: inset 0 0 0 1px var(--panel);
@@ -47,7 +46,7 @@ code {
   white-space: nowrap;
 }
 
-.cell.lit { background: var(--tint); color: var(--ground); font-weight: 700 }
+.cell.lit { min-width: 2px; background: var(--tint); color: var(--ground); font-weight: 700 }
 
 .cell.lone {
   position: absolute;

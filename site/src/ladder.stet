@@ -10,11 +10,9 @@ const most_numbered_cells = 12
 pub view Ladder(text: Str, levels: [Level]) {
   <ol class="ladder">
     for i, level in levels key i {
-      width = 100.0 / F64(level.option_count())
-      left = width * F64(level.position)
       <li
-        style.--left="{left}%"
-        style.--width="{width}%"
+        style.--left="{percent(level, level.cell.first_share)}%"
+        style.--width="{percent(level, level.cell.weight)}%"
         tabindex="0"
         on.pointerenter={session.point_at(level.node.source)}
         on.pointerleave={session.point_at(none)}
@@ -42,7 +40,12 @@ view Bar(text: Str, level: Level) {
       <span class="cell lit lone"></span>
     } else {
       for position in 0..level.option_count() {
-        <span class="cell" class.lit={position == level.position}>
+        cell = level.node.cell(position)
+        <span
+          class="cell"
+          class.lit={cell == level.cell}
+          style.width="{percent(level, cell.weight)}%"
+        >
           {cell_text(text, level, position)}
         </span>
       }
@@ -50,14 +53,14 @@ view Bar(text: Str, level: Level) {
   </div>
 }
 
+fn percent(level: Level, shares: Int) -> F64 { 100.0 * F64(shares) / F64(level.share_count()) }
+
 fn cell_text(text: Str, level: Level, position: Int) -> Text {
   match level.node.shape {
-    :sequence(nodes) | :layers(nodes) | :alternation(nodes) => nodes[position].source.text_in(text)
-    :repeat(_, times) | :slow(_, times) => if times <= most_numbered_cells {
-      "{position + 1}"
-    } else {
-      "●"
-    }
+    :layers(layers) => layers[position].source.text_in(text)
+    :sequence(steps) | :alternation(steps) => steps.nodes[position].source.text_in(text)
+    :repeat(_, _) | :slow(_, _) if level.option_count() <= most_numbered_cells => "{position + 1}"
+    :repeat(_, _) | :slow(_, _) => "●"
     :spread(_, slots) if slots[position] => "●"
     else => "·"
   }

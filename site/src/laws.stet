@@ -1,6 +1,9 @@
 // The brief's rules about filling and alternating, proved from what the notation means. Since
 // `unfold` is proved to give exactly those events, they hold for what it returns too.
-import ./meaning { Event, Frame, division, events, first_steps, one_step }
+import ./meaning {
+  Event, Frame, chosen, chosen_turn, division, events, first_steps, lap, one_step, shares_of_first,
+  step_frame, steps_in,
+}
 import ./node { Node }
 
 // Any instant, as a fraction of the cycle.
@@ -21,8 +24,8 @@ pub spec fn has_layers(node: Node) -> Bool {
   match node.shape {
     :sound(_) | :rest => false
     :layers(_) => true
-    :sequence(steps) => steps.count(step => has_layers(step)) > 0
-    :alternation(choices) => choices.count(choice => has_layers(choice)) > 0
+    :sequence(steps) => steps.nodes.count(step => has_layers(step)) > 0
+    :alternation(choices) => choices.nodes.count(choice => has_layers(choice)) > 0
     :repeat(repeated, _) => has_layers(repeated)
     :slow(slowed, _) => has_layers(slowed)
     :spread(hit, _) => has_layers(hit)
@@ -43,11 +46,15 @@ pub proof fn fills_its_span(node: Node, turn: Int, frame: Frame, instant: Instan
   match node.shape {
     :sound(_) | :rest => {}
     :layers(layers) => layers_fill(layers, turn, frame, instant)
-    :alternation(choices) =>
-      fills_its_span(choices[turn % choices.size], turn / choices.size, frame, instant)
+    :alternation(choices) => fills_its_span(
+      choices.nodes[chosen(choices, turn)],
+      chosen_turn(choices, turn),
+      frame,
+      instant,
+    )
     :slow(slowed, parts) =>
       fills_its_span(slowed, turn / parts, frame.stretched(turn % parts, parts), instant)
-    else => steps_fill(node, turn, frame, division(node), instant)
+    else => steps_fill(node, turn, frame, steps_in(node), instant)
   }
 }
 
@@ -65,22 +72,22 @@ proof fn layers_fill(layers: [Node], turn: Int, frame: Frame, instant: Instant) 
 
 // The first `done` steps fill just that much of the span.
 proof fn steps_fill(node: Node, turn: Int, frame: Frame, done: Int, instant: Instant) {
-  require turn >= 0, instant.denominator > 0, frame.is_proper(), 0 <= done <= division(node)
+  require turn >= 0, instant.denominator > 0, frame.is_proper(), 0 <= done <= steps_in(node)
 
   spec count = division(node)
   spec is_inside = is_within(instant, frame)
     and instant.numerator * (frame.parts * count)
-      < frame.step(done, count).from * instant.denominator
+      < frame.step(shares_of_first(node, done), 0, count).full_from * instant.denominator
   claim is_filled(node, is_inside, under_way(first_steps(node, turn, frame, done), instant))
 
   if done > 0 {
     steps_fill(node, turn, frame, done - 1, instant)
-    step_fills(node, turn, done - 1, frame.step(done - 1, count), instant)
+    step_fills(node, turn, done - 1, step_frame(node, frame, done - 1), instant)
   }
 }
 
 pub proof fn step_fills(node: Node, turn: Int, position: Int, frame: Frame, instant: Instant) {
-  require turn >= 0, instant.denominator > 0, frame.is_proper(), 0 <= position < division(node)
+  require turn >= 0, instant.denominator > 0, frame.is_proper(), 0 <= position < steps_in(node)
   claim is_filled(
     node,
     is_within(instant, frame),
@@ -89,36 +96,41 @@ pub proof fn step_fills(node: Node, turn: Int, position: Int, frame: Frame, inst
 
   // A step is either a smaller node or an empty slot, which is one rest.
   match node.shape {
-    :sequence(steps) => fills_its_span(steps[position], turn, frame, instant)
+    :sequence(steps) => fills_its_span(steps.nodes[position], turn, frame, instant)
     :repeat(repeated, times) => fills_its_span(repeated, turn * times + position, frame, instant)
     :spread(hit, _) => fills_its_span(hit, turn, frame, instant)
     else => {}
   }
 }
 
-// How many of an alternation's turns before this one picked the choice at `position`.
-pub spec fn times_chosen(position: Int, choice_count: Int, turn: Int) -> Int {
-  require choice_count > 0
+// How many of an alternation's turns before this one went to the choice that has `weight` shares of
+// each lap, from `first` on.
+pub spec fn times_chosen(first: Int, weight: Int, lap_size: Int, turn: Int) -> Int {
+  require lap_size > 0
 
-  range_list(0, turn).count(earlier => earlier % choice_count == position)
+  range_list(0, turn).count(earlier => first <= earlier % lap_size < first + weight)
 }
 
 // A choice has moved on once for each time that it was chosen before, and for nothing else.
 pub proof fn advances_only_when_chosen(node: Node, turn: Int, frame: Frame) {
   require turn >= 0
   claim if node.shape is :alternation(choices) {
-    chosen = turn % choices.size
+    position = chosen(choices, turn)
+    (first, weight) = (choices.edges[position], choices.portions[position].weight)
     events(node, turn, frame)
-      == events(choices[chosen], times_chosen(chosen, choices.size, turn), frame)
+      == events(choices.nodes[position], times_chosen(first, weight, lap(choices), turn), frame)
   }
 
-  if node.shape is :alternation(choices) { count_choices(turn % choices.size, choices.size, turn) }
+  if node.shape is :alternation(choices) {
+    position = chosen(choices, turn)
+    count_choices(choices.edges[position], choices.portions[position].weight, lap(choices), turn)
+  }
 }
 
-pub proof fn count_choices(position: Int, choice_count: Int, turn: Int) {
-  require 0 <= position < choice_count, turn >= 0
-  claim times_chosen(position, choice_count, turn)
-    == turn / choice_count + (if position < turn % choice_count { 1 } else { 0 })
+pub proof fn count_choices(first: Int, weight: Int, lap_size: Int, turn: Int) {
+  require 0 <= first, 1 <= weight <= lap_size - first, turn >= 0
+  claim times_chosen(first, weight, lap_size, turn)
+    == turn / lap_size * weight + min(max(turn % lap_size - first, 0), weight)
 
-  if turn > 0 { count_choices(position, choice_count, turn - 1) }
+  if turn > 0 { count_choices(first, weight, lap_size, turn - 1) }
 }

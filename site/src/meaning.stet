@@ -3,6 +3,7 @@
 // Each node has its own count of *turns*, which is how many times it has been played before. The
 // whole pattern takes one turn in each cycle.
 import ./node { Node, Source }
+import ./steps { Steps }
 
 // A node's time, counted in `parts` of a cycle. The node is laid out over the `full_size` that
 // begins at `full_from`, but only what lies between `from` and `to` is played. The two are the same
@@ -17,14 +18,15 @@ pub spec fn Frame.is_proper(self) -> Bool {
   0 <= @from < @to <= @parts and @full_from <= @from and @to <= @full_from + @full_size
 }
 
-// Divides the frame into `count` equal steps, and gives the one at `position`.
-pub spec fn Frame.step(self, position: Int, count: Int) -> Frame {
-  full_from = @full_from * count + position * @full_size
+// Divides the frame into `count` equal shares, and gives `weight` of them, from `first` on.
+pub spec fn Frame.step(self, first: Int, weight: Int, count: Int) -> Frame {
+  full_from = @full_from * count + first * @full_size
+  full_size = weight * @full_size
   Frame {
     from: max(@from * count, full_from),
-    to: min(@to * count, full_from + @full_size),
+    to: min(@to * count, full_from + full_size),
     full_from,
-    full_size: @full_size,
+    full_size,
     parts: @parts * count,
   }
 }
@@ -50,38 +52,78 @@ pub spec fn events(node: Node, turn: Int, frame: Frame) -> [Event] {
     :sound(name) => [Event { name, source: node.source, frame }]
     :rest => [Event { name: none, source: node.source, frame }]
     :layers(layers) => layers.flat_map(layer => events(layer, turn, frame))
-    :alternation(choices) => events(choices[turn % choices.size], turn / choices.size, frame)
+    :alternation(choices) =>
+      events(choices.nodes[chosen(choices, turn)], chosen_turn(choices, turn), frame)
     :slow(slowed, parts) => events(slowed, turn / parts, frame.stretched(turn % parts, parts))
-    else => first_steps(node, turn, frame, division(node))
+    else => first_steps(node, turn, frame, steps_in(node))
   }
 }
 
-// How many equal steps a node divides its span into.
-pub spec fn division(node: Node) -> Int {
+// How many turns an alternation takes to go through its choices. Each has a turn for each share.
+pub spec fn lap(choices: Steps) -> Int { choices.edges[choices.nodes.size] }
+
+// Which choice an alternation plays on this turn.
+pub spec fn chosen(choices: Steps, turn: Int) -> Int {
+  require turn >= 0
+  claim 0 <= result < choices.nodes.size
+  claim choices.edges[result] <= turn % lap(choices) < choices.edges[result + 1]
+
+  choices.edges.find_last_where(edge => edge <= turn % lap(choices)) else 0
+}
+
+// Which of its own turns that choice is on.
+pub spec fn chosen_turn(choices: Steps, turn: Int) -> Int {
+  require turn >= 0
+  claim result >= 0
+
+  position = chosen(choices, turn)
+  weight = choices.portions[position].weight
+  turn / lap(choices) * weight + (turn % lap(choices) - choices.edges[position])
+}
+
+// How many steps a node divides its frame into.
+pub spec fn steps_in(node: Node) -> Int {
   match node.shape {
-    :sequence(steps) => steps.size
+    :sequence(steps) => steps.nodes.size
     :repeat(_, times) => times
     :spread(_, slots) => slots.size
     :sound(_) | :rest | :layers(_) | :alternation(_) | :slow(_, _) => 1
   }
 }
 
-// What the first `done` steps play, for a node that divides its span.
+// How many shares its first `done` steps have.
+pub spec fn shares_of_first(node: Node, done: Int) -> Int {
+  require 0 <= done <= steps_in(node)
+
+  if node.shape is :sequence(steps) { steps.edges[done] } else { done }
+}
+
+// How many equal shares it divides its frame into.
+pub spec fn division(node: Node) -> Int { shares_of_first(node, steps_in(node)) }
+
+pub spec fn step_frame(node: Node, frame: Frame, position: Int) -> Frame {
+  require 0 <= position < steps_in(node)
+
+  weight = if node.shape is :sequence(steps) { steps.portions[position].weight } else { 1 }
+  frame.step(shares_of_first(node, position), weight, division(node))
+}
+
+// What the first `done` steps play, for a node that divides its frame.
 pub spec fn first_steps(node: Node, turn: Int, frame: Frame, done: Int) -> [Event] {
-  require turn >= 0, 0 <= done <= division(node)
+  require turn >= 0, 0 <= done <= steps_in(node)
 
   if done == 0 { return [] }
-  (last, count) = (done - 1, division(node))
-  first_steps(node, turn, frame, last) + one_step(node, turn, last, frame.step(last, count))
+  last = done - 1
+  first_steps(node, turn, frame, last) + one_step(node, turn, last, step_frame(node, frame, last))
 }
 
 // What the step at `position` plays, in the span that's its own.
 pub spec fn one_step(node: Node, turn: Int, position: Int, frame: Frame) -> [Event] {
-  require turn >= 0, 0 <= position < division(node)
+  require turn >= 0, 0 <= position < steps_in(node)
 
   if frame.is_cut_away() { return [] }
   match node.shape {
-    :sequence(steps) => events(steps[position], turn, frame)
+    :sequence(steps) => events(steps.nodes[position], turn, frame)
     :repeat(repeated, times) => events(repeated, turn * times + position, frame)
     :spread(hit, slots) if slots[position] => events(hit, turn, frame)
     else => [Event { name: none, source: node.source, frame }]

@@ -3,9 +3,10 @@ import ./node { Source }
 
 pub data Mistake { problem: Problem, source: Source }
 
-pub table NumberedSign | text: Str | noun: Str | example: Str {
-  star                 | "*"       | "A star"  | "hh*4"
-  slash                | "/"       | "A slash" | "[bd sn]/2"
+pub table NumberedSign | text: Str | noun: Str  | example: Str {
+  star                 | "*"       | "A star"   | "hh*4"
+  slash                | "/"       | "A slash"  | "[bd sn]/2"
+  at                   | "@"       | "A weight" | "bd@3"
 }
 
 pub type Problem =
@@ -15,6 +16,7 @@ pub type Problem =
   | missing_step
   | nothing_to_change(sign: Text)
   | bad_number(sign: NumberedSign)
+  | out_of_order(sign: Text)
   | bad_spread
   | more_hits_than_slots(hits: Int, slots: Int)
   | quote
@@ -25,6 +27,7 @@ pub type Problem =
   | too_long
   | too_busy(most: Int)
   | too_fine
+  | too_many_shares
   | too_slow
 
 pub fn Problem.message(self) -> Text {
@@ -35,6 +38,7 @@ pub fn Problem.message(self) -> Text {
     :missing_step => "A step is missing here. For silence, write ~."
     :nothing_to_change(sign) => "This {sign} needs a sound or a bracket before it."
     :bad_number(sign) => "{sign.noun} needs a whole number from 1 up, as in {sign.example}."
+    :out_of_order(sign) => "This {sign} is out of order. After a step come its stars, slashes and spreads, then one @, then any _."
     :bad_spread => "A spread needs whole numbers for its hits and its slots, as in bd(3,8)."
     :more_hits_than_slots(hits, slots) =>
       "{hits} hits don’t fit in {slots.with_noun("slot", "slots")}."
@@ -46,6 +50,8 @@ pub fn Problem.message(self) -> Text {
     :too_long => "This is too long to unfold."
     :too_busy(most) => "This could put more than {most.with_commas()} steps in one cycle."
     :too_fine => "This makes steps that are shorter than a billionth of a cycle."
+    :too_many_shares =>
+      "This is too fine. Its divisions, counted in shares, multiply to over a billion."
     :too_slow => "This is too slow. Its slowings multiply to over a billion."
   }
 }

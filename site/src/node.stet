@@ -1,4 +1,5 @@
 // The parts of a pattern, as a tree.
+import ./steps { Amount, Cell, Shares, Steps }
 
 // The bytes of the pattern's text that something was read from.
 pub data Source { from: Size, to: Size } where from <= to
@@ -20,33 +21,54 @@ pub type Slots = List<Bool> where 0 < it.size <= largest_number
 pub type Shape =
   | sound(name: Text)                     // bd
   | rest                                  // ~
-  | sequence(steps: Nodes)                // [a b]
+  | sequence(steps: Steps)                // [a@3 b]
   | layers(layers: Nodes)                 // [a, b]
-  | alternation(choices: Nodes)           // <a b>
+  | alternation(choices: Steps)           // <a b>
   | repeat(repeated: Node, times: Times)  // a*4
-  | slow(slowed: Node, parts: Times)      // a/2
+  | slow(slowed: Node, parts: Amount)     // a/2, or the a@2 in <a@2 b>
   | spread(hit: Node, slots: Slots)       // a(3,8)
 
 pub fn Node.children(self) -> List<Node> {
   match @shape {
     :sound(_) | :rest => []
-    :sequence(nodes) | :layers(nodes) | :alternation(nodes) => nodes
+    :layers(layers) => layers
+    :sequence(steps) | :alternation(steps) => steps.nodes
     :repeat(node, _) | :slow(node, _) | :spread(node, _) => [node]
   }
 }
 
-// How many equal steps the node divides its span into.
+// How many steps the node divides its span into.
 pub fn Node.step_count(self) -> Size {
   match @shape {
-    :sequence(steps) => steps.size
+    :sequence(steps) => steps.nodes.size
     :repeat(_, times) => times
     :spread(_, slots) => slots.size
     else => 1
   }
 }
 
+// How many equal shares those steps have between them.
+pub fn Node.share_count(self) -> Shares {
+  if @shape is :sequence(steps) { steps.share_count() } else { @step_count() }
+}
+
+// Only a step or a choice can have more than one share. Anything else has one.
+pub fn Node.cell(self, position: Int) -> Cell {
+  match @shape {
+    :sequence(steps) | :alternation(steps) => steps.cell(position)
+    else => Cell { position, first_share: position, weight: 1 }
+  }
+}
+
+pub fn Node.cell_at(self, share: Int) -> Cell {
+  match @shape {
+    :sequence(steps) | :alternation(steps) => steps.cell_at(share)
+    else => @cell(share)
+  }
+}
+
 // How many times longer the node makes what's inside it.
-pub fn Node.slowing(self) -> Times {
+pub fn Node.slowing(self) -> Amount {
   if @shape is :slow(_, parts) { parts } else { 1 }
 }
 
@@ -63,8 +85,8 @@ pub spec fn is_well_placed(node: Node) -> Bool {
 pub spec fn lies_within(shape: Shape, from: Int, to: Int) -> Bool {
   match shape {
     :sound(_) | :rest => true
-    :sequence(nodes) | :alternation(nodes) =>
-      are_in_order(nodes, from, to, 0) and nodes.count(node => not is_well_placed(node)) == 0
+    :sequence(steps) | :alternation(steps) => are_in_order(steps.nodes, from, to, 0)
+      and steps.nodes.count(node => not is_well_placed(node)) == 0
     :layers(layers) =>
       are_in_order(layers, from, to, 1) and layers.count(layer => not is_well_placed(layer)) == 0
     :repeat(node, _) | :slow(node, _) | :spread(node, _) =>

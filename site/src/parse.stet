@@ -1,7 +1,7 @@
 // Reads a pattern's text into a tree, by this grammar:
 //
 //     layers = steps ("," steps)*
-//     steps  = step+
+//     steps  = (step ("@" number)? "_"*)+
 //     step   = (name | "~" | "[" layers "]" | "<" layers ">") suffix*
 //     suffix = "*" number | "/" number | "(" number "," number ("," number)? ")"
 import scan { Scanner }
@@ -12,12 +12,19 @@ import ./node {
   lies_within,
 }
 import ./spread { spread }
+import ./steps { Amount, Portion, Steps }
 
 type Number = Int where 0 <= it <= largest_number
+
+const underscore = ascii_set("_")
 
 table Bracket | opener: Str | closer: Str {
   square      | "["         | "]"
   angle       | "<"         | ">"
+}
+
+fn Bracket.around(self, take steps: Steps) -> Shape {
+  if self == :angle { :alternation(steps) } else { :sequence(steps) }
 }
 
 pub fn parse(text: Str) -> Node fails Mistake {
@@ -44,6 +51,8 @@ pub fn parse(text: Str) -> Node fails Mistake {
 fn find_broken_word(text: Str) -> Source? {
   var input = scan.new(text)
   while not input.is_at_end() {
+    // An underscore is only part of a word that has already begun.
+    if input.eat("_") { continue }
     from = input.offset()
     if read_word(edit input).is_empty() {
       _ = input.next()
@@ -78,7 +87,9 @@ fn read_layers(edit input: Scanner, bracket: Bracket) -> Node fails Mistake | To
     layers.push(read_steps(edit input, bracket))
   }
 
-  joined(layers, nodes => :layers(nodes))
+  if layers.size == 1 { return layers[0] }
+  source = Source { from: layers[0].source.from, to: layers[layers.size - 1].source.to }
+  Node { shape: :layers(layers), source }
 }
 
 fn read_steps(edit input: Scanner, bracket: Bracket) -> Node fails Mistake | TooDeep {
@@ -90,23 +101,77 @@ fn read_steps(edit input: Scanner, bracket: Bracket) -> Node fails Mistake | Too
     fail Mistake { problem: :missing_step, source: next_char(input) }
   }
 
-  var steps: Nodes = [read_step(edit input)]
-  while not is_after_steps(input) {
-    invariant are_in_order(steps, old input.offset(), input.offset(), 0)
+  (first, first_portion) = read_portioned(edit input, bracket)
 
-    steps.push(read_step(edit input))
+  // A lone step with no signs after it needs no parent, since it would fill it.
+  if is_after_steps(input) and first_portion.weight == 1 and first_portion.source == first.source {
+    return first
   }
 
-  joined(steps, nodes => if bracket == :angle { :alternation(nodes) } else { :sequence(nodes) })
+  var steps = Steps(first, first_portion), source = first_portion.source
+  while not is_after_steps(input) {
+    invariant are_in_order(steps.nodes, source.from, source.to, 0)
+
+    (step, portion) = read_portioned(edit input, bracket)
+    if not steps.push(step, portion) { fail Mistake { problem: :too_long, source } }
+    source.to = portion.source.to
+  }
+
+  Node { shape: bracket.around(steps), source }
 }
 
 fn is_after_steps(input: Scanner) -> Bool { input.peek() is none | some(',' | ']' | '>') }
 
-// Makes several nodes into one. A lone node needs no parent, since it would fill it.
-inline fn joined(take nodes: Nodes, shape_of: fn(Nodes) -> Shape) -> Node {
-  if nodes.size == 1 { return nodes[0] }
-  source = Source { from: nodes[0].source.from, to: nodes[nodes.size - 1].source.to }
-  Node { shape: shape_of(nodes), source }
+// Reads a step with its weight, and the spaces after them.
+fn read_portioned(edit input: Scanner, bracket: Bracket) -> (Node, Portion)
+    fails Mistake | TooDeep {
+  claim has_moved_on(old input, input)
+  claim if succeeds {
+    was_read(result.0, old input, input)
+      and result.1.source.from == result.0.source.from
+      and result.0.source.to <= result.1.source.to <= input.offset()
+  }
+
+  var step = read_step(edit input), source = step.source
+  weight = read_weight(edit input, edit source)
+
+  // In angle brackets, a weight slows the choice over as many turns as it has shares.
+  if bracket == :angle and weight > 1 { step = Node { shape: :slow(step, weight), source } }
+
+  if input.peek() is some('*' | '/' | '(' | '@') {
+    at = next_char(input)
+    fail Mistake { problem: :out_of_order(at.text_in(input.text)), source: at }
+  }
+
+  (step, Portion { weight, source })
+}
+
+// Reads any @ and underscores, and extends the step's source over them.
+fn read_weight(edit input: Scanner, edit source: Source) -> Amount fails Mistake {
+  require source.to <= input.offset()
+  claim has_moved_on(old input, input) and has_grown(old source, source, input)
+
+  var weight: Amount = 1
+  if input.peek() == some('@') {
+    weight = read_times(edit input, :at)
+    end_sign(edit input, edit source)
+  }
+
+  while input.eat("_") {
+    weight = Amount.of(weight + 1) else fail Mistake { problem: :too_long, source }
+    end_sign(edit input, edit source)
+  }
+
+  weight
+}
+
+spec fn has_grown(before: Source, after: Source, input: Scanner) -> Bool {
+  after.from == before.from and before.to <= after.to <= input.offset()
+}
+
+fn end_sign(edit input: Scanner, edit source: Source) {
+  source = since(source.from, input)
+  skip_spaces(edit input)
 }
 
 // Reads a step, and the spaces after it.
@@ -158,13 +223,16 @@ fn read_bracket(edit input: Scanner, bracket: Bracket) -> Shape fails Mistake | 
 
   // A bracket round a lone step stays in the tree, so that the step keeps its own source.
   if is_bare_group(inside) { return inside.shape }
-  if bracket == :angle { :alternation([inside]) } else { :sequence([inside]) }
+  bracket.around(Steps(inside, Portion { weight: 1, source: inside.source }))
 }
 
 // Whether this is a row of steps or layers that has no brackets of its own.
 fn is_bare_group(node: Node) -> Bool {
-  children = node.children()
-  children.size > 1 and children[0].source.from == node.source.from
+  match node.shape {
+    :layers(layers) => layers[0].source.from == node.source.from
+    :sequence(steps) | :alternation(steps) => steps.nodes[0].source.from == node.source.from
+    else => false
+  }
 }
 
 fn read_times(edit input: Scanner, sign: NumberedSign) -> Times fails Mistake {
@@ -172,7 +240,9 @@ fn read_times(edit input: Scanner, sign: NumberedSign) -> Times fails Mistake {
 
   from = input.offset()
   _ = input.eat(sign.text)
-  times = read_number(edit input) else 0
+  skip_spaces(edit input)
+  number_from = input.offset()
+  times = number_in(read_sign_number(edit input), since(number_from, input)) else 0
   if times == 0 {
     fail Mistake { problem: :bad_number(sign), source: since(from, input) }
   }
@@ -219,10 +289,23 @@ fn read_number(edit input: Scanner) -> Number? fails Mistake {
 
   skip_spaces(edit input)
   from = input.offset()
-  word = read_word(edit input)
+  number_in(read_word(edit input), since(from, input))
+}
+
+fn number_in(word: Str, source: Source) -> Number? fails Mistake {
   if word.is_empty() or not word.bytes.all(byte => byte.is_digit()) { return none }
   if word.to_int() is some(whole) and Number.of(whole) is some(number) { return number }
-  fail Mistake { problem: :too_large(largest_number), source: since(from, input) }
+  fail Mistake { problem: :too_large(largest_number), source }
+}
+
+// Reads the word that stands where a sign's number should. Any underscores at its end are left,
+// since it isn't a name.
+pub fn read_sign_number(edit input: Scanner) -> Text {
+  var ahead = copy input
+  word = read_word(edit ahead)
+  number = word.trim_end_chars(underscore)
+  _ = input.eat(number)
+  number
 }
 
 // Besides letters and digits, a word can have the signs in names such as bd:3, f#4 and c'maj.
@@ -242,14 +325,14 @@ fn counts_as_space(c: Char) -> Bool { c.is_space() or is_invisible(c) }
 
 fn is_only_spaces(text: Str) -> Bool { text.chars.all(counts_as_space) }
 
-fn skip_spaces(edit input: Scanner) { _ = input.eat_chars_while(counts_as_space) }
+pub fn skip_spaces(edit input: Scanner) { _ = input.eat_chars_while(counts_as_space) }
 
 fn unexpected(input: Scanner) -> Mistake {
   source = next_char(input)
   sign = if input.peek() is some(c) { "{c}" } else { "" }
   problem: Problem = match sign {
     "]" | ">" | ")" => :unopened(sign)
-    "*" | "/" | "(" => :nothing_to_change(sign)
+    "*" | "/" | "(" | "@" | "_" => :nothing_to_change(sign)
     else => :unknown(sign)
   }
 

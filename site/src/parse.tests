@@ -2,7 +2,13 @@ import ./sketch { Sketch }
 
 // Spells a tree out with a word for each kind of node.
 fn outline(node: Node) -> Text {
-  inner = node.children().map(outline).join(" ")
+  inner = match node.shape {
+    :sequence(steps) | :alternation(steps) => List
+      .filled_by(steps.nodes.size, i => outline(steps.nodes[i]) + signs(steps.portions[i]))
+      .join(" ")
+    else => node.children().map(outline).join(" ")
+  }
+
   match node.shape {
     :sound(name) => name
     :rest => "rest"
@@ -13,6 +19,10 @@ fn outline(node: Node) -> Text {
     :slow(_, parts) => "slow({inner} {parts})"
     :spread(_, slots) => "spread({inner} {slots.map(s => if s { "x" } else { "." }).join("")})"
   }
+}
+
+fn signs(portion: Portion) -> Text {
+  if portion.weight > 1 { "@{portion.weight}" } else { "" }
 }
 
 fn outline_of(text: Str) -> Text { outline(parse(text)) }
@@ -42,6 +52,23 @@ test "each sign of the notation is read" {
   expect outline_of("a(3,8)*2") == "repeat(spread(a x..x..x.) 2)"
   expect outline_of("a(3,8,2)") == "spread(a .x..x.x.)"
   expect outline_of("a/2*3(1,2) / 4") == "slow(spread(repeat(slow(a 2) 3) x.) 4)"
+}
+
+test "a weight is written with an @, with underscores, or with both" {
+  for text in ["a@3 b", "a @ 3 b", "a _ _ b", "a __b", "a@2 _ b", "a@2_ b", "a@1__ b"] {
+    expect outline_of(text) == "sequence(a@3 b)"
+  }
+
+  expect outline_of("[a b]_ ~_ c*2_ d(1,2)_")
+    == "sequence(sequence(a b)@2 rest@2 repeat(c 2)@2 spread(d x.)@2)"
+  expect outline_of("a@2000 _") == "sequence(a@2001)"
+  expect outline_of("[a@2]") == "sequence(a@2)"
+  expect outline_of("bd_ sn 2_") == "sequence(bd_ sn 2_)"
+}
+
+test "in angle brackets, a weight slows the choice" {
+  expect outline_of("<a@3 b>") == "alternation(slow(a 3)@3 b)"
+  expect outline_of("<a _, b>") == "layers(alternation(slow(a 2)@2) b)"
 }
 
 test "a bracket round one step is kept" {
@@ -99,8 +126,35 @@ test "a slash needs a step before it, and a whole number up to 2,000 after it" {
   expect complaint("[/2]") == "[«/»2] This / needs a sound or a bracket before it."
 }
 
+test "a mistake in a weight is pointed at" {
+  for suffix in ["@", "@0", "@1.5", "@-1", "@1_000"] {
+    expect complaint("bd{suffix}")
+      == "bd«{suffix}» A weight needs a whole number from 1 up, as in bd@3."
+  }
+
+  expect complaint("bd@<1 2>").starts_with("bd«@»<1 2> A weight needs a whole number")
+  expect complaint("bd@2001_") == "bd@«2001»_ This number is too large to draw. The most is 2,000."
+  expect complaint("_ bd") == "«_» bd This _ needs a sound or a bracket before it."
+  expect complaint("a, @2") == "a, «@»2 This @ needs a sound or a bracket before it."
+}
+
+test "a sign that's out of order is pointed at" {
+  cases = [
+    ("bd@2", "*", "3"),
+    ("bd@2", "@", "3"),
+    ("bd@1 ", "/", "3"),
+    ("bd _", "(", "3,8)"),
+    ("bd _ ", "@", "2"),
+  ]
+
+  for (before, sign, after) in cases {
+    expect complaint("{before}{sign}{after}")
+      .starts_with("{before}«{sign}»{after} This {sign} is out of order.")
+  }
+}
+
 test "signs from other notations are refused, and never taken for sounds" {
-  for sign in ["!", "@", "?", "_", ".", "-", "|", "\{", "🥁"] {
+  for sign in ["!", "?", ".", "-", "|", "\{", "🥁"] {
     expect complaint("a {sign} b") == "a «{sign}» b {sign} isn’t part of this notation."
   }
 
@@ -112,7 +166,9 @@ expect parse("\u{200b}") fails Mistake { problem: :blank, .. }
 expect parse("[".repeat(500) + "a") fails Mistake { problem: :too_deep, .. }
 
 test "any jumble of signs is either read or refused" (picks: List<u8>) {
-  signs = ["a", "ü", "~", " ", "[", "]", "<", ">", ",", "*", "/", "(", ")", "2", "0", "(2,3)"]
+  signs = [
+    "a", "ü", "~", " ", "[", "]", "<", ">", ",", "*", "/", "@", "_", "(", ")", "2", "0", "(2,3)",
+  ]
   text = picks.map(pick => Text(signs[Int(pick) % signs.size])).join("")
   expect not complaint(text).is_empty()
 }
@@ -120,6 +176,7 @@ test "any jumble of signs is either read or refused" (picks: List<u8>) {
 test "the invisible characters that chat programs add between steps make no difference" {
   expect outline_of("bd \u{fe0f} sn") == "sequence(bd sn)"
   expect outline_of("\u{200e}bd*2,\u{200b} hh") == "layers(repeat(bd 2) hh)"
+  expect outline_of("bd _\u{200b}_\u{200b}sn") == "sequence(bd@3 sn)"
 }
 
 test "a word with an invisible character in it is pointed at" {

@@ -34,8 +34,9 @@ pub fn Pattern.new(text: Str) -> Pattern fails Mistake {
 spec fn is_within_limits(node: Node) -> Bool {
   busiest(node) <= most_pieces_in_a_cycle and fits(node, whole_frame()) and match node.shape {
     :sound(_) | :rest => true
-    :sequence(nodes) | :layers(nodes) | :alternation(nodes) =>
-      nodes.count(inner => not is_within_limits(inner)) == 0
+    :layers(layers) => layers.count(inner => not is_within_limits(inner)) == 0
+    :sequence(steps) | :alternation(steps) =>
+      steps.nodes.count(inner => not is_within_limits(inner)) == 0
     :repeat(inner, _) | :slow(inner, _) | :spread(inner, _) => is_within_limits(inner)
   }
 }
@@ -77,10 +78,21 @@ fn measure(node: Node) -> Extent fails Mistake | TooDeep {
     fail Mistake { problem: :too_busy(most_pieces_in_a_cycle), source: node.source }
   }
 
-  parts = node.step_count() * (inner.map(extent => extent.parts).max() else 1)
-  if parts > most_parts { fail Mistake { problem: :too_fine, source: node.source } }
+  parts = node.share_count() * (inner.map(extent => extent.parts).max() else 1)
+  if parts > most_parts {
+    fail Mistake {
+      problem: if is_even(node) { :too_fine } else { :too_many_shares },
+      source: node.source,
+    }
+  }
 
   slowing = node.slowing() * (inner.map(extent => extent.slowing).max() else 1)
   if slowing > most_slowing { fail Mistake { problem: :too_slow, source: node.source } }
   Extent { pieces, parts, slowing }
+}
+
+// Whether the node's shortest step is sure to be just one of its finest shares. A weight or a
+// slowing can make it longer.
+fn is_even(node: Node) -> Bool {
+  node.share_count() == node.step_count() and node.slowing() == 1 and node.children().all(is_even)
 }

@@ -29,6 +29,20 @@ test "a step is too fine in whichever choice or layer it's hidden" {
   expect Pattern("<a {halved(29)}>*2") fails Mistake { problem: :too_fine, .. }
 }
 
+test "divisions are counted in shares, and a choice's weight is a slowing" {
+  expect Pattern("[[a@999 b]@999 c]@999 d") succeeds
+  expect Pattern("[[a@1999 b]@1999 c]@1999 d") fails Mistake { problem: :too_many_shares, .. }
+  expect Pattern("<<<a@1000 b>@1000 c>@1000 d>*2000") succeeds
+  expect Pattern("<<<a@1000 b>@1000 c>@1001 d>") fails Mistake { problem: :too_slow, .. }
+}
+
+test "the finest and slowest step is still exact" {
+  root = Pattern("[[[a@999 b]@999 c]@999 d]/1000/1000/1000").root
+  [piece] = unfold(root, Count(997_002_998)) else panic("one sound fills the cycle")
+  expect piece.is_held() and "{piece.span.full_length()}" == "997002999"
+  expect unfold(root, Count(997_002_999)).map(next => next.label()) == ["b"]
+}
+
 test "the slowings along one nesting can multiply to a billion" {
   expect Pattern("a/1000/1000/1000 b/1000/1000/1000") succeeds
   expect Pattern("a/1000/1000/1001") fails Mistake { problem: :too_slow, .. }
@@ -59,6 +73,8 @@ fn refusal(text: Str) -> Text {
 test "a refusal says which limit was passed" {
   expect refusal("a*2000 b") == "This could put more than 2,000 steps in one cycle."
   expect refusal(halved(30)) == "This makes steps that are shorter than a billionth of a cycle."
+  expect refusal("[[a@1999 b]@1999 c]@1999 d")
+    == "This is too fine. Its divisions, counted in shares, multiply to over a billion."
   expect refusal("a/2000/2000/2000") == "This is too slow. Its slowings multiply to over a billion."
 }
 

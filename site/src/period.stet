@@ -1,8 +1,11 @@
 // How many cycles pass before every alternation is back at its first choice, and every slowed step
 // at its first part.
 import ./count { Count }
-import ./meaning { Frame, division, events, first_steps, one_step }
+import ./meaning {
+  Frame, chosen, chosen_turn, events, first_steps, lap, one_step, step_frame, steps_in,
+}
 import ./node { Node }
+import ./steps { Steps }
 
 part proofs/period
 
@@ -10,14 +13,23 @@ part proofs/period
 pub spec fn comes_round(node: Node, turns: Int) -> Bool {
   match node.shape {
     :sound(_) | :rest => true
-    :sequence(steps) => steps.count(step => not comes_round(step, turns)) == 0
+    :sequence(steps) => steps.nodes.count(step => not comes_round(step, turns)) == 0
     :layers(layers) => layers.count(layer => not comes_round(layer, turns)) == 0
-    :alternation(choices) => turns % choices.size == 0
-      and choices.count(choice => not comes_round(choice, turns / choices.size)) == 0
+    :alternation(choices) => turns % lap(choices) == 0
+      and choices_come_round(choices, turns / lap(choices), choices.nodes.size)
     :repeat(repeated, times) => comes_round(repeated, turns * times)
     :slow(slowed, parts) => turns % parts == 0 and comes_round(slowed, turns / parts)
     :spread(hit, _) => comes_round(hit, turns)
   }
+}
+
+// Says that the first `done` choices come round in this many of their alternation's laps.
+spec fn choices_come_round(choices: Steps, laps: Int, done: Int) -> Bool {
+  require 0 <= done <= choices.nodes.size
+
+  done == 0
+    or (choices_come_round(choices, laps, done - 1)
+      and comes_round(choices.nodes[done - 1], laps * choices.portions[done - 1].weight))
 }
 
 // This is worked out from the brackets alone, so it's quick however long the answer is.
@@ -26,8 +38,9 @@ pub fn period(node: Node) -> Count {
 
   match node.shape {
     :sound(_) | :rest => Count(1)
-    :sequence(nodes) | :layers(nodes) => common_period(nodes)
-    :alternation(choices) => common_period(choices).times(choices.size)
+    :layers(layers) => common_period(layers)
+    :sequence(steps) => common_period(steps.nodes)
+    :alternation(choices) => laps_to_come_round(choices).times(choices.share_count())
     :repeat(repeated, times) => {
       inner = period(repeated)
       outer = sped_up(inner, times)
@@ -53,6 +66,18 @@ fn common_period(nodes: [Node]) -> Count {
   common
 }
 
+// A choice takes a turn for each of its shares in every lap.
+fn laps_to_come_round(choices: Steps) -> Count {
+  claim result.value() > 0 and choices_come_round(choices, result.value(), choices.nodes.size)
+
+  var laps = Count(1)
+  for position, choice in choices.nodes {
+    laps = laps.common_multiple(sped_up(period(choice), choices.portions[position].weight))
+  }
+
+  laps
+}
+
 // The period of something that takes `times` turns for each of its parent's.
 pub fn sped_up(inner: Count, times: Int) -> Count {
   require times > 0
@@ -72,11 +97,12 @@ pub proof fn plays_again(node: Node, turns: Int, turn: Int, frame: Frame) {
     :sound(_) | :rest => {}
     :layers(layers) => layers_play_again(layers, turns, turn, frame)
     :alternation(choices) => {
-      count = choices.size
-      plays_again(choices[turn % count], turns / count, turn / count, frame)
+      position = chosen(choices, turn)
+      own_turns = turns / lap(choices) * choices.portions[position].weight
+      plays_again(choices.nodes[position], own_turns, chosen_turn(choices, turn), frame)
     }
     :slow(slowed, parts) =>
       plays_again(slowed, turns / parts, turn / parts, frame.stretched(turn % parts, parts))
-    else => steps_play_again(node, turns, turn, frame, division(node))
+    else => steps_play_again(node, turns, turn, frame, steps_in(node))
   }
 }

@@ -71,7 +71,7 @@ test "a held piece goes on sounding in the text, but doesn't flash as a hit does
 }
 
 test "at half a cycle a second, a quarter of a cycle is half a second" {
-  span = whole_cycle.step(1, 8) else panic("nothing is cut")
+  span = whole_cycle.step(1, 1, 8) else panic("nothing is cut")
   piece = Piece { name: "c4", source: Source { from: 0, to: 2 }, span }
   cue = cue_for(Passed { piece, distance: 0.25 }, 0.5)
   expect cue == Cue { voice: voice_for("c4", 0.25), seconds: 0.5 }

@@ -39,6 +39,17 @@ test "a held piece, or a different full length, is a difference" {
   expect not are_alike(Pattern("<a/2 a/3>").root, Count(0), Count(1))
 }
 
+test "weights only lengthen the repeat in angle brackets" {
+  expect stated("bd@3 [sn cp@2]") == (1, true)
+  expect stated("<c@2 <e g>>") == (6, true)
+  expect stated("<c@2 e>*2") == (3, true)
+}
+
+test "times are the same however their shares are counted" {
+  expect stated("<[a@2 b@2] [a b]>") == (1, true)
+  expect stated("<[a*2]@2 a>") == (1, true)
+}
+
 test "a slowed step whose parts are alike repeats sooner" {
   expect stated("a*4/2") == (1, true)
   expect stated("~/7 a") == (1, true)

@@ -75,7 +75,7 @@ fn shared_starts(hits: [Note]) -> List<Int> {
 test "generated lines are drawn as the model plays them, with a marker at each shared start" {
   set_time_limit(2m)
   var most_markers = 0
-  for seed in [0, 1, 2, 3, 8, 14] {
+  for seed in [0, 1, 2, 3, 6, 8] {
     var model = Sketch(u64(seed))
     tab = open_with(model.text)
     for cycle in ["1", "2"] {

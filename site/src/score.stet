@@ -130,6 +130,6 @@ pub fn Score.ruler(self) -> List<Fraction> {
 }
 
 fn outermost_division(node: Node) -> Int? {
-  if node.step_count() > 1 { return node.step_count() }
+  if node.share_count() > 1 { return node.share_count() }
   node.children().filter_map(outermost_division).first()
 }

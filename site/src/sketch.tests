@@ -5,13 +5,20 @@
 
 import random
 
-pub type Sketch { pub text: Text, form: Form, times_played: Int = 0 }
+// `signs` is what's written after the text, in the row that the sketch is a step of.
+pub type Sketch {
+  pub text: Text,
+  form: Form,
+  times_played: Int = 0,
+  weight: Int = 1,
+  signs: Text = "",
+}
 
 type Form =
   | word
   | row(List<Sketch>)
   | together(List<Sketch>)
-  | taking_turns(next: Int, choices: List<Sketch>)
+  | taking_turns(next: Int, goes_had: Int, choices: List<Sketch>)
   | repeated(Sketch, Int)
   | spaced_out(Sketch, List<Bool>)
   | slowed(Sketch, parts: Int, waiting: List<List<MarkedNote>>)
@@ -34,14 +41,18 @@ fn grow_group(edit dice: random.Rng, wrapping: Wrapping, depth: Int, room: Int) 
   var layers = List<Sketch>(), is_lone_step = layer_count == 1
   for _ in 0..layer_count {
     step_count = min(1 + dice.below(3), room / layer_count)
-    var steps = List<Sketch>()
+    var steps = List<Sketch>(), spare_shares = if wrapping == :angle { 2 } else { 8 - step_count }
     for _ in 0..step_count {
       step_depth = if wrapping == :bare { depth - 1 - dice.below(2) } else { dice.below(depth) }
-      steps.push(grow_step(edit dice, step_depth, room / layer_count / step_count))
+      weight = if dice.below(5) == 0 { 1 + dice.below(spare_shares + 1) } else { 1 }
+      spare_shares -= weight - 1
+      step = grow_step(edit dice, step_depth, room / layer_count / step_count)
+      steps.push(weighted(edit dice, step, weight, wrapping))
     }
 
-    if step_count > 1 { is_lone_step = false }
-    layers.push(if step_count == 1 { steps[0] } else { in_a_row(steps, wrapping) })
+    is_plain_step = steps.size == 1 and steps[0].weight == 1
+    if not is_plain_step { is_lone_step = false }
+    layers.push(if is_plain_step { steps[0] } else { in_a_row(steps, wrapping) })
   }
 
   inside = if layer_count > 1 {
@@ -60,10 +71,22 @@ fn grow_group(edit dice: random.Rng, wrapping: Wrapping, depth: Int, room: Int) 
   }
 }
 
+// A weight is written with an @, with underscores, or with both.
+fn weighted(edit dice: random.Rng, take step: Sketch, weight: Int, wrapping: Wrapping) -> Sketch {
+  if weight == 1 { return step }
+  number = dice.below(weight + 1)
+  signs = (if number == 0 { "" } else { "@{number}" }) + " _".repeat(weight - max(number, 1))
+  if wrapping == :angle {
+    Sketch { text: step.text + signs, form: :slowed(step, weight, []), weight }
+  } else {
+    Sketch { ..step, weight, signs }
+  }
+}
+
 fn in_a_row(steps: List<Sketch>, wrapping: Wrapping) -> Sketch {
   Sketch {
-    text: steps.map(step => step.text).join(" "),
-    form: if wrapping == :angle { :taking_turns(0, steps) } else { :row(steps) },
+    text: steps.map(step => step.text + step.signs).join(" "),
+    form: if wrapping == :angle { :taking_turns(0, 0, steps) } else { :row(steps) },
   }
 }
 
@@ -115,8 +138,8 @@ pub fn dealt(hits: Int, slots: Int, rotation: Int) -> List<Bool> {
   List.filled_by(slots, i => line[(i + rotation) % slots] == 'x')
 }
 
-// A sketch divides time up to five times over, by up to 8, so each length is a whole number of
-// these.
+// A sketch divides time up to five times over, into up to 8 shares, so each length is a whole
+// number of these.
 pub const ticks_in_a_cycle = 840 * 840 * 840 * 840 * 840
 
 pub data Note { word: Text, start: Int, length: Int, full_length: Int, is_held: Bool = false }
@@ -152,16 +175,28 @@ fn Sketch.play(edit self, start: Int, length: Int) -> List<MarkedNote> {
   match edit @form {
     :word =>
       notes.push(MarkedNote { note: Note { word: @text, start, length, full_length: length } })
-    :row(steps) => for i in 0..steps.size {
-      mark = whole.part("Step", i, steps.size)
-      notes.append(mark.on(steps[i].play(mark.start, mark.length)))
+    :row(steps) => {
+      share = length / steps.sum(step => step.weight)
+      var at = start
+      for i in 0..steps.size {
+        mark = Mark {
+          ..whole.of_step("Step", i, steps),
+          start: at,
+          length: share * steps[i].weight,
+        }
+
+        notes.append(mark.on(steps[i].play(mark.start, mark.length)))
+        at += mark.length
+      }
     }
     :together(layers) => for i in 0..layers.size {
       notes.append(whole.titled("Layer", i, layers.size).on(layers[i].play(start, length)))
     }
-    :taking_turns(next, choices) => {
-      notes = whole.titled("Choice", next, choices.size).on(choices[next].play(start, length))
-      next = (next + 1) % choices.size
+    :taking_turns(next, goes_had, choices) => {
+      mark = whole.of_step("Choice", next, choices)
+      notes = mark.on(choices[next].play(start, length))
+      goes_had += 1
+      if goes_had == choices[next].weight { (next, goes_had) = ((next + 1) % choices.size, 0) }
     }
     :repeated(inner, times) => for i in 0..times {
       mark = whole.part("Repeat", i, times)
@@ -231,6 +266,15 @@ fn Mark.titled(self, noun: Str, i: Int, count: Int) -> Mark {
   Mark { ..self, title: "{noun} {i + 1} of {count}" }
 }
 
+fn Mark.of_step(self, noun: Str, i: Int, steps: [Sketch]) -> Mark {
+  var mark = @titled(noun, i, steps.size)
+  if steps.any(step => step.weight > 1) {
+    mark.title.add(", {steps[i].weight} of {steps.sum(step => step.weight)} shares")
+  }
+
+  mark
+}
+
 fn Mark.part(self, noun: Str, i: Int, count: Int) -> Mark {
   Mark { ..@titled(noun, i, count), start: @start + i * (@length / count), length: @length / count }
 }
@@ -250,7 +294,7 @@ fn MarkedNote.delayed(self, ticks: Int) -> MarkedNote {
 fn Sketch.parts(self) -> List<Sketch> {
   inner: List<Sketch> = match @form {
     :word => []
-    :row(sketches) | :together(sketches) | :taking_turns(_, sketches) => sketches
+    :row(sketches) | :together(sketches) | :taking_turns(_, _, sketches) => sketches
     :repeated(sketch, _) | :spaced_out(sketch, _) | :slowed(sketch, _, _) => [sketch]
   }
 
@@ -262,9 +306,11 @@ test "sketches are written in all the ways that real lines are" {
   parts = lines.flat_map(line => line.parts())
   expect lines.any(line => line.form is :row(steps) and line.text.starts_with(steps[0].text))
   expect lines.any(line => line.form is :together(layers) and line.text.starts_with(layers[0].text))
-  expect parts.any(part => part.form is :taking_turns(_, _) and not part.text.has('<'))
+  expect parts.any(part => part.form is :taking_turns(_, _, _) and not part.text.has('<'))
   expect parts.any(part => part.form is :spaced_out(_, slots) and slots.has(true) and not slots[0])
   expect parts.any(part => part.form is :spaced_out(_, slots) and not slots.has(true))
   expect parts.any(part => part.form is :spaced_out(_, slots) and slots.size == 8)
   expect parts.any(part => part.form is :slowed(inner, 3, _) and inner.form is :row(_))
+  expect parts.any(part => part.signs.has('@') and part.signs.has('_'))
+  expect parts.any(part => part.form is :slowed(_, _, _) and part.weight > 1)
 }

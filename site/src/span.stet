@@ -44,18 +44,18 @@ pub fn Span.is_cut_at_start(self) -> Bool { @full_from < @from }
 pub fn Span.is_cut_at_end(self) -> Bool { @to < @full_from + @full_size }
 pub fn Span.is_cut(self) -> Bool { @is_cut_at_start() or @is_cut_at_end() }
 
-// Divides the span's full length into `count` equal steps, and returns what's left of the one at
-// `position`. That's none if it has all been cut away.
-pub fn Span.step(self, position: Int, count: Int) -> Span? {
-  require 0 <= position < count, @parts * count <= most_parts
+// Divides the span's full length into `count` equal shares, and returns what's left of a step that
+// has `weight` of them, from `first` on. That's none if it has all been cut away.
+pub fn Span.step(self, first: Int, weight: Int, count: Int) -> Span? {
+  require 0 <= first, 1 <= weight <= count - first, @parts * count <= most_parts
 
-  spec meant = @frame().step(position, count)
+  spec meant = @frame().step(first, weight, count)
   claim if result is some(step) { step.frame() == meant } else { meant.is_cut_away() }
 
-  full_from = @full_from * count + position * @full_size
-  (from, to) = (max(@from * count, full_from), min(@to * count, full_from + @full_size))
+  (full_from, full_size) = (@full_from * count + first * @full_size, weight * @full_size)
+  (from, to) = (max(@from * count, full_from), min(@to * count, full_from + full_size))
   if from >= to { return none }
-  Span { from, to, full_from, full_size: @full_size, parts: @parts * count }
+  Span { from, to, full_from, full_size, parts: @parts * count }
 }
 
 // The same time, as the part at `position` of something that's `count` times as long.
@@ -66,8 +66,8 @@ pub fn Span.stretched(self, position: Int, count: Int) -> Span {
   Span { ..self, full_from: @full_from - position * @full_size, full_size: @full_size * count }
 }
 
-// Which of `count` equal steps an instant is in.
-pub fn Span.step_at(self, instant: Fraction, count: Int) -> Int {
+// Which of `count` equal shares an instant is in.
+pub fn Span.share_at(self, instant: Fraction, count: Int) -> Int {
   into = i128(instant.numerator) * @parts - i128(@full_from) * instant.denominator
   Int(into * count / (i128(@full_size) * instant.denominator))
 }
@@ -75,33 +75,34 @@ pub fn Span.step_at(self, instant: Fraction, count: Int) -> Int {
 // Says that the fractions a/b and c/d are equal.
 spec fn are_equal(a: Int, b: Int, c: Int, d: Int) -> Bool { a * d == c * b }
 
-// Before any cut, the steps of a span are equally long, and fill it with no gap and no overlap.
-pub proof fn steps_fill_their_parent(parent: Span, position: Int, count: Int) {
-  require 0 <= position < count
-
-  spec step = parent.frame().step(position, count)
+// Before any cut, a step's length goes by its weight, and steps fill their parent with no gap and
+// no overlap.
+pub proof fn steps_fill_their_parent(parent: Span, first: Int, weight: Int, count: Int) {
+  spec step = parent.frame().step(first, weight, count)
   spec end = step.full_from + step.full_size
-  claim are_equal(count * step.full_size, step.parts, parent.full_size, parent.parts)
-  claim if position == 0 {
+  claim are_equal(count * step.full_size, step.parts, weight * parent.full_size, parent.parts)
+  claim if first == 0 {
     are_equal(step.full_from, step.parts, parent.full_from, parent.parts)
   }
 
-  claim if position == count - 1 {
+  claim if first + weight == count {
     are_equal(end, step.parts, parent.full_from + parent.full_size, parent.parts)
   } else {
-    next = parent.frame().step(position + 1, count)
-    are_equal(end, step.parts, next.full_from, next.parts)
+    every next_weight: Int {
+      next = parent.frame().step(first + weight, next_weight, count)
+      are_equal(end, step.parts, next.full_from, next.parts)
+    }
   }
 }
 
 test "the last fifth of the middle third runs from 3/5 to 2/3" {
-  span = whole_cycle.step(1, 3)?.step(4, 5) else panic("nothing is cut")
+  span = whole_cycle.step(1, 1, 3)?.step(4, 1, 5) else panic("nothing is cut")
   expect "{span.start()} + {span.length()} = {span.end()}" == "3/5 + 1/15 = 2/3"
 }
 
 test "the second half of three steps has the end of the middle one, and none of the first" {
   half = whole_cycle.stretched(1, 2)
-  span = half.step(1, 3) else panic("some of it is left")
+  span = half.step(1, 1, 3) else panic("some of it is left")
   expect "{span.start()} to {span.end()}, of {span.full_length()}" == "0 to 1/3, of 2/3"
-  expect span.is_cut_at_start() and not span.is_cut_at_end() and half.step(0, 3) is none
+  expect span.is_cut_at_start() and not span.is_cut_at_end() and half.step(0, 1, 3) is none
 }

@@ -1,7 +1,8 @@
 // Splits a pattern's text into words and signs, so that each can have a color of its own.
-import scan
+import scan { Scanner }
+import ./mistake { NumberedSign }
 import ./node { Source }
-import ./parse { can_start_name, read_word }
+import ./parse { can_start_name, read_sign_number, read_word, skip_spaces }
 import ./trail { Level }
 
 pub data Token { text: Text, source: Source }
@@ -12,21 +13,41 @@ pub fn tokens(text: Str) -> List<Token> {
   while not input.is_at_end() {
     from = input.offset()
     if input.next() is some(first) and can_start_name(first) { _ = read_word(edit input) }
-    found.push(Token { text: input.text_since(from), source: Source { from, to: input.offset() } })
+    end_token(edit found, input)
+
+    // The 2_ of bd*2_ isn't one word, as it would be anywhere else.
+    if NumberedSign.all.any(sign => sign.text == input.text_since(from)) {
+      skip_spaces(edit input)
+      end_token(edit found, input)
+      _ = read_sign_number(edit input)
+      end_token(edit found, input)
+    }
   }
 
   found
 }
 
+// Adds whatever has been read since the last token.
+fn end_token(edit found: List<Token>, input: Scanner) {
+  source = Source { from: found.last()?.source.to else 0, to: input.offset() }
+  if source.from < source.to {
+    found.push(Token { text: source.text_in(input.text), source })
+  }
+}
+
 // The stretches of text that belong to these levels themselves, and not to what's inside them:
-// their brackets, commas, stars and numbers.
+// their brackets, commas, stars, slashes and numbers, and the weight of the step that they lead to.
 pub fn signs_of(levels: [Level]) -> List<Source> {
   var signs = List<Source>()
   for level in levels {
     var from = level.node.source.from
-    for child in level.node.children() {
+    for position, child in level.node.children() {
       signs.push(Source { from, to: child.source.from })
-      from = child.source.to
+      from = match level.node.shape {
+        :sequence(steps) | :alternation(steps) if position != level.cell.position =>
+          steps.portions[position].source.to
+        else => child.source.to
+      }
     }
 
     signs.push(Source { from, to: level.node.source.to })

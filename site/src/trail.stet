@@ -3,16 +3,20 @@ import ./count { Count }
 import ./extent { fits }
 import ./fraction { Fraction }
 import ./laws { Instant, count_choices, is_within, step_fills, times_chosen }
-import ./meaning { Event, Frame, division, events, first_steps, one_step, whole_frame }
+import ./meaning {
+  Event, Frame, chosen, chosen_turn, division, events, first_steps, lap, one_step, shares_of_first,
+  step_frame, steps_in, whole_frame,
+}
 import ./node { Node, is_well_placed }
 import ./span { Span, whole_cycle }
 import ./spread { hit_count }
-import ./unfold { Piece }
+import ./steps { Cell }
+import ./unfold { Piece, choose }
 
 part proofs/trail
 
-// On this turn, the node passed `span` to its step, layer, choice or part at `position`.
-pub data Level { node: Node, turn: Count, position: Int, span: Span }
+// On this turn, the node passed `span` to its step, layer, choice or part in `cell`.
+pub data Level { node: Node, turn: Count, cell: Cell, span: Span }
 
 pub spec fn is_among(event: Event, played: [Event]) -> Bool { played.count_of(event) > 0 }
 
@@ -29,38 +33,50 @@ pub spec fn leads_to(event: Event, levels: [Level], node: Node, turn: Int, frame
   }
 
   (level, below) = (levels[0], levels[1..])
-  position = level.position
-  own = if node.shape is :layers(_) | :alternation(_) {
-    frame
-  } else if node.shape is :slow(_, parts) {
-    frame.stretched(position, parts)
-  } else {
-    frame.step(position, division(node))
+  position = level.cell.position
+  if not is_cell_of(level.cell, node) { return false }
+  own = match node.shape {
+    :layers(_) | :alternation(_) => frame
+    :slow(_, parts) => frame.stretched(position, parts)
+    else => step_frame(node, frame, position)
   }
 
   identical(level.node, node)
     and level.turn.value() == turn
-    and position >= 0
     and level.span.frame() == own
     and match node.shape {
       :sound(_) | :rest => false
-      :sequence(nodes) | :layers(nodes) =>
-        position < nodes.size and leads_to(event, below, nodes[position], turn, own)
+      :layers(layers) => leads_to(event, below, layers[position], turn, own)
+      :sequence(steps) => leads_to(event, below, steps.nodes[position], turn, own)
       :alternation(choices) => {
-        own_turn = times_chosen(position, choices.size, turn)
-        position == turn % choices.size and leads_to(event, below, choices[position], own_turn, own)
+        (first, weight) = (level.cell.first_share, level.cell.weight)
+        own_turn = times_chosen(first, weight, lap(choices), turn)
+        first <= turn % lap(choices) < first + weight
+          and leads_to(event, below, choices.nodes[position], own_turn, own)
       }
-      :repeat(repeated, times) =>
-        position < times and leads_to(event, below, repeated, turn * times + position, own)
+      :repeat(repeated, times) => leads_to(event, below, repeated, turn * times + position, own)
       :slow(slowed, parts) =>
         position == turn % parts and leads_to(event, below, slowed, turn / parts, own)
-      :spread(hit, slots) => position < slots.size
-        and if slots[position] {
-          leads_to(event, below, hit, turn, own)
-        } else {
-          below.size == 0 and event == Event { name: none, source: node.source, frame: own }
-        }
+      :spread(hit, slots) => if slots[position] {
+        leads_to(event, below, hit, turn, own)
+      } else {
+        below.size == 0 and event == Event { name: none, source: node.source, frame: own }
+      }
     }
+}
+
+// Says that the node has this cell, with just these shares.
+spec fn is_cell_of(cell: Cell, node: Node) -> Bool {
+  position = cell.position
+  has_one_share = cell.first_share == position and cell.weight == 1
+  position >= 0 and match node.shape {
+    :sequence(steps) | :alternation(steps) => position < steps.nodes.size
+      and cell.weight == steps.portions[position].weight
+      and cell.first_share == steps.edges[position]
+    :layers(layers) => position < layers.size and has_one_share
+    :slow(_, parts) => position < parts and has_one_share
+    else => position < steps_in(node) and has_one_share
+  }
 }
 
 pub fn trail(root: Node, cycle: Count, piece: Piece) -> List<Level> {
@@ -77,51 +93,52 @@ fn descend(node: Node, turn: Count, outer: Span, piece: Piece) -> List<Level> {
   proved require is_among(piece.event(), events(node, turn.value(), outer.frame()))
   claim leads_to(piece.event(), result, node, turn.value(), outer.frame())
 
+  cell = cell_of(piece, node, turn, outer) else return []
+  position = cell.position
   proof if node.shape is :alternation(choices) {
-    count_choices(turn.value() % choices.size, choices.size, turn.value())
+    count_choices(cell.first_share, cell.weight, lap(choices), turn.value())
   }
 
-  position = position_of(piece, node, turn, outer) else return []
   span = match node.shape {
     :layers(_) | :alternation(_) => outer
     :slow(_, parts) => outer.stretched(position, parts)
-    else => outer.step(position, node.step_count()) else panic("the piece is in this step")
+    else => outer.step(cell.first_share, cell.weight, node.share_count())
+      else panic("the piece is in this step")
   }
 
   below = match node.shape {
-    :sequence(nodes) | :layers(nodes) => descend(nodes[position], turn, span, piece)
-    :alternation(choices) =>
-      descend(choices[position], turn.divided_by(choices.size).0, span, piece)
+    :layers(layers) => descend(layers[position], turn, span, piece)
+    :sequence(steps) => descend(steps.nodes[position], turn, span, piece)
+    :alternation(choices) => descend(choices.nodes[position], choose(choices, turn).1, span, piece)
     :repeat(repeated, times) => descend(repeated, turn.times(times).plus(position), span, piece)
     :slow(slowed, parts) => descend(slowed, turn.divided_by(parts).0, span, piece)
     :spread(hit, slots) if slots[position] => descend(hit, turn, span, piece)
     else => List<Level>()
   }
 
-  [Level { node, turn: copy turn, position, span }] + below
+  [Level { node, turn: copy turn, cell, span }] + below
 }
 
 // Which of the node's steps, layers, choices or parts leads to the piece.
-fn position_of(piece: Piece, node: Node, turn: Count, outer: Span) -> Int? {
+fn cell_of(piece: Piece, node: Node, turn: Count, outer: Span) -> Cell? {
   proved require fits(node, outer.frame()), is_well_placed(node)
   proved require is_among(piece.event(), events(node, turn.value(), outer.frame()))
   claim (result is none) == (node.shape is :sound(_) | :rest)
-  claim if result is some(position) {
-    comes_from(piece.event(), position, node, turn.value(), outer.frame())
+  claim if result is some(cell) {
+    is_cell_of(cell, node) and comes_from(piece.event(), cell, node, turn.value(), outer.frame())
   }
 
   match node.shape {
     :sound(_) | :rest => none
     :layers(layers) => {
       proof is_written_in_a_layer(layers, turn.value(), outer.frame(), piece.event())
-      Int(try layers.find_where(layer => layer.source.encloses(piece.source)))
+      node.cell(try layers.find_where(layer => layer.source.encloses(piece.source)))
     }
-    :alternation(choices) => turn.divided_by(choices.size).1
-    :slow(_, parts) => turn.divided_by(parts).1
+    :alternation(choices) => choose(choices, turn).0
+    :slow(_, parts) => node.cell(turn.divided_by(parts).1)
     else => {
-      count = node.step_count()
-      proof starts_in_its_step(node, turn.value(), outer.frame(), count, piece.event())
-      outer.step_at(piece.span.start(), count)
+      proof starts_in_its_step(node, turn.value(), outer.frame(), steps_in(node), piece.event())
+      node.cell_at(outer.share_at(piece.span.start(), node.share_count()))
     }
   }
 }
@@ -131,17 +148,32 @@ pub fn Level.option_count(self) -> Int {
   max(@node.step_count() * @node.slowing(), @node.children().size)
 }
 
+// How many shares they had between them.
+pub fn Level.share_count(self) -> Int {
+  match @node.shape {
+    :sequence(steps) | :alternation(steps) => steps.share_count()
+    else => @option_count()
+  }
+}
+
 pub fn Level.title(self) -> Text {
-  place = "{@position + 1} of {@option_count()}"
+  position = @cell.position
+  place = "{position + 1} of {@option_count()}"
+  shares = if @share_count() > @option_count() {
+    ", {@cell.weight} of {@share_count()} shares"
+  } else {
+    ""
+  }
+
   match @node.shape {
     :layers(_) => "Layer {place}"
-    :alternation(_) => "Choice {place}"
+    :alternation(_) => "Choice {place}{shares}"
     :repeat(_, _) => "Repeat {place}"
     :slow(_, _) => "Part {place}"
-    :spread(_, slots) if slots[@position] =>
-      "Slot {place}, hit {hit_count(slots[..@position]) + 1} of {hit_count(slots)}"
+    :spread(_, slots) if slots[position] =>
+      "Slot {place}, hit {hit_count(slots[..position]) + 1} of {hit_count(slots)}"
     :spread(_, _) => "Slot {place}, left empty"
-    else => "Step {place}"
+    else => "Step {place}{shares}"
   }
 }
 
@@ -173,13 +205,15 @@ pub fn start_as_sum(levels: [Level]) -> Text? {
   "{terms.map(delay => "{delay}").join(" + ")} = {(try levels.last()).span.start()}"
 }
 
-// The full length as a row of divisions and slowings, such as "1 × 2 ÷ 3 = 2/3", if there are
-// several.
+// The full length as a row of divisions, weights and slowings, such as "1 × 2 ÷ 3 = 2/3", if there
+// are several.
 pub fn length_as_divisions(levels: [Level]) -> Text? {
   var terms = List<Text>()
   for level in levels {
-    if level.node.step_count() > 1 { terms.push("÷ {level.node.step_count()}") }
-    if level.node.slowing() > 1 { terms.push("× {level.node.slowing()}") }
+    node = level.node
+    factor = if node.shape is :sequence(_) { level.cell.weight } else { node.slowing() }
+    if node.share_count() > 1 { terms.push("÷ {node.share_count()}") }
+    if factor > 1 { terms.push("× {factor}") }
   }
 
   if terms.size < 2 { return none }

@@ -49,7 +49,7 @@ test "each piece's trail ends at that piece's own text and span" (seed: u64, cyc
     last = levels.last() else continue
     expect last.span == piece.span
     expect last.node.source == piece.source
-      or last.node.children()[min(last.position, last.node.children().size - 1)].source
+      or last.node.children()[min(last.cell.position, last.node.children().size - 1)].source
         == piece.source
 
     expect delays(levels).sum(ticks) == ticks(piece.span.start())

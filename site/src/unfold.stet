@@ -1,9 +1,10 @@
 // Works out what a pattern plays in a cycle.
 import ./count { Count }
 import ./extent { fits }
-import ./meaning { Event, events, first_steps, one_step, whole_frame }
+import ./meaning { Event, chosen, chosen_turn, events, first_steps, one_step, whole_frame }
 import ./node { Node, Source }
 import ./span { Span, whole_cycle }
+import ./steps { Cell, Steps }
 
 // A sound, or a rest if it has no name. Its source is the word that it came from, or for an empty
 // slot, the whole spread.
@@ -48,8 +49,8 @@ fn play(node: Node, turn: Count, span: Span) -> List<Piece> {
     :rest => [Piece { name: none, source: node.source, span }]
     :layers(layers) => play_together(layers, turn, span)
     :alternation(choices) => {
-      (times_chosen, chosen) = turn.divided_by(choices.size)
-      play(choices[chosen], times_chosen, span)
+      (cell, own_turn) = choose(choices, turn)
+      play(choices.nodes[cell.position], own_turn, span)
     }
     :slow(slowed, parts) => {
       (own_turn, part) = turn.divided_by(parts)
@@ -57,6 +58,16 @@ fn play(node: Node, turn: Count, span: Span) -> List<Piece> {
     }
     else => play_in_order(node, turn, span)
   }
+}
+
+// The choice that an alternation plays on this turn, and which of its own turns that choice is on.
+pub fn choose(choices: Steps, turn: Count) -> (Cell, Count) {
+  claim result.0.position == chosen(choices, turn.value())
+  claim result.1.value() == chosen_turn(choices, turn.value())
+
+  (laps, share) = turn.divided_by(choices.share_count())
+  cell = choices.cell_at(share)
+  (cell, laps.times(cell.weight).plus(share - cell.first_share))
 }
 
 fn play_together(layers: [Node], turn: Count, span: Span) -> List<Piece> {
@@ -72,13 +83,13 @@ fn play_in_order(node: Node, turn: Count, span: Span) -> List<Piece> {
   proved require fits(node, span.frame()), node.shape is not :slow(_, _)
   claim events_of(result) == first_steps(node, turn.value(), span.frame(), node.step_count())
 
-  count = node.step_count()
   var pieces = List<Piece>()
-  for position in 0..count {
+  for position in 0..node.step_count() {
     // The steps so far have played what they mean.
     invariant events_of(pieces) == first_steps(node, turn.value(), span.frame(), position)
 
-    own = span.step(position, count) else continue
+    cell = node.cell(position)
+    own = span.step(cell.first_share, cell.weight, node.share_count()) else continue
     pieces.append(play_step(node, turn, position, own))
   }
 
@@ -91,7 +102,7 @@ fn play_step(node: Node, turn: Count, position: Int, span: Span) -> List<Piece> 
   claim events_of(result) == one_step(node, turn.value(), position, span.frame())
 
   match node.shape {
-    :sequence(steps) => play(steps[position], turn, span)
+    :sequence(steps) => play(steps.nodes[position], turn, span)
     :repeat(repeated, times) => play(repeated, turn.times(times).plus(position), span)
     :spread(hit, slots) if slots[position] => play(hit, turn, span)
     else => [Piece { name: none, source: node.source, span }]

@@ -32,6 +32,26 @@ test "steps and rests share their parent evenly" {
   expect timed("a b(2,3)") == ["a 0 1/2", "b 1/2 1/6", "b 2/3 1/6", "~ 5/6 1/6"]
 }
 
+test "steps share their parent by their weights" {
+  for text in ["bd@3 [sn cp@2]", "bd _ _ [sn cp _]"] {
+    expect timed(text) == ["bd 0 3/4", "sn 3/4 1/12", "cp 5/6 1/6"]
+  }
+
+  expect timed("bd_ sn") == ["bd_ 0 1/2", "sn 1/2 1/2"]
+  expect timed("[a@1999 b]@1999 c")[0] == "a 0 3996001/4000000"
+}
+
+test "a weighted choice plays its parts on turns in a row, and then moves on" {
+  expect List.filled_by(7, cycle => cut("<c@2 <e g>>", cycle).join("")) == [
+    "c 0 1 of 2", "-c 0 1 of 2", "e 0 1 of 1", "c 0 1 of 2", "-c 0 1 of 2", "g 0 1 of 1",
+    "c 0 1 of 2",
+  ]
+  expect cut("<c@2 e>*2", 0) == ["c 0 1/2 of 1", "-c 1/2 1/2 of 1"]
+  expect cut("<c@2 e>*2", 1) == ["e 0 1/2 of 1/2", "c 1/2 1/2 of 1"]
+  expect cut("<c@2 e>*2", 2) == ["-c 0 1/2 of 1", "e 1/2 1/2 of 1/2"]
+  expect names("<[a <b c>]@2 d>", 6) == "a | b | d | a | c | d"
+}
+
 test "each layer has the whole of its parent" {
   expect timed("a [b c, d]") == ["a 0 1/2", "b 1/2 1/4", "c 3/4 1/4", "d 1/2 1/2"]
 }

@@ -8,13 +8,25 @@ import ./period { sped_up }
 pub data Wheel { source: Source, cycles: Count }
 
 pub fn wheels(node: Node) -> List<Wheel> {
-  inner = node.children().flat_map(wheels)
   match node.shape {
-    :alternation(choices) => geared_down(node, choices.size, inner)
-    :slow(_, parts) => geared_down(node, parts, inner)
-    :repeat(_, times) => inner.map(wheel => Wheel { ..wheel, cycles: sped_up(wheel.cycles, times) })
-    else => inner
+    :alternation(choices) => {
+      var inner = List<Wheel>()
+      for position, choice in choices.nodes {
+        inner.append(geared_up(wheels(choice), choices.portions[position].weight))
+      }
+
+      geared_down(node, choices.share_count(), inner)
+    }
+    :slow(slowed, parts) => geared_down(node, parts, wheels(slowed))
+    :repeat(repeated, times) => geared_up(wheels(repeated), times)
+    else => node.children().flat_map(wheels)
   }
+}
+
+// The wheels of something that takes this many turns at a time.
+fn geared_up(inner: [Wheel], turns: Int) -> List<Wheel> {
+  if turns == 1 { return inner }
+  inner.map(wheel => Wheel { ..wheel, cycles: sped_up(wheel.cycles, turns) })
 }
 
 // A node that takes this many turns to go round once, and then the wheels inside it.

@@ -13,6 +13,8 @@ expect listed("<a b, c d e>") == ["a b 2", "c d e 3"]
 expect listed("<a b c d>*6, <e f>*2") == ["<a b c d> 2", "<e f> 1"]
 expect listed("<a b>/2 c/1") == ["<a b>/2 2", "<a b> 4"]
 expect listed("<a b/3>, c/6*4") == ["<a b/3> 2", "b/3 6", "c/6 3"]
+expect listed("<c@2 <e g>>") == ["<c@2 <e g>> 3", "c@2 3", "<e g> 6"]
+expect listed("<<a b>@3 c>") == ["<<a b>@3 c> 4", "<a b>@3 4", "<a b> 8"]
 
 test "the period is when all the wheels first line up" (seed: u64) {
   root = parse(Sketch(seed).text)

@@ -14,9 +14,10 @@ proof fn comes_round_again(node: Node, turns: Int, laps: Int) {
 
   match node.shape {
     :sound(_) | :rest => {}
-    :sequence(steps) => all_come_round_again(steps, turns, laps)
+    :sequence(steps) => all_come_round_again(steps.nodes, turns, laps)
     :layers(layers) => all_come_round_again(layers, turns, laps)
-    :alternation(choices) => all_come_round_again(choices, turns / choices.size, laps)
+    :alternation(choices) =>
+      choices_come_round_again(choices, turns / lap(choices), laps, choices.nodes.size)
     :repeat(repeated, times) => comes_round_again(repeated, turns * times, laps)
     :slow(slowed, parts) => comes_round_again(slowed, turns / parts, laps)
     :spread(hit, _) => comes_round_again(hit, turns, laps)
@@ -32,6 +33,17 @@ proof fn all_come_round_again(nodes: [Node], turns: Int, laps: Int) {
   }
 }
 
+proof fn choices_come_round_again(choices: Steps, laps: Int, times: Int, done: Int) {
+  require laps >= 0, times >= 0, 0 <= done <= choices.nodes.size
+  require choices_come_round(choices, laps, done)
+  claim choices_come_round(choices, laps * times, done)
+
+  if done > 0 {
+    choices_come_round_again(choices, laps, times, done - 1)
+    comes_round_again(choices.nodes[done - 1], laps * choices.portions[done - 1].weight, times)
+  }
+}
+
 proof fn layers_play_again(layers: [Node], turns: Int, turn: Int, frame: Frame) {
   require turns >= 0, turn >= 0, every layer in layers { comes_round(layer, turns) }
   claim layers.flat_map(layer => events(layer, turn + turns, frame))
@@ -44,23 +56,23 @@ proof fn layers_play_again(layers: [Node], turns: Int, turn: Int, frame: Frame) 
 }
 
 proof fn steps_play_again(node: Node, turns: Int, turn: Int, frame: Frame, done: Int) {
-  require comes_round(node, turns), turns >= 0, turn >= 0, 0 <= done <= division(node)
+  require comes_round(node, turns), turns >= 0, turn >= 0, 0 <= done <= steps_in(node)
   claim first_steps(node, turn + turns, frame, done) == first_steps(node, turn, frame, done)
 
   if done > 0 {
-    (last, count) = (done - 1, division(node))
+    last = done - 1
     steps_play_again(node, turns, turn, frame, last)
-    step_plays_again(node, turns, turn, last, frame.step(last, count))
+    step_plays_again(node, turns, turn, last, step_frame(node, frame, last))
   }
 }
 
 proof fn step_plays_again(node: Node, turns: Int, turn: Int, position: Int, frame: Frame) {
-  require comes_round(node, turns), turns >= 0, turn >= 0, 0 <= position < division(node)
+  require comes_round(node, turns), turns >= 0, turn >= 0, 0 <= position < steps_in(node)
   claim one_step(node, turn + turns, position, frame) == one_step(node, turn, position, frame)
 
   // Under a star, the inner node moves on `times` as far.
   match node.shape {
-    :sequence(steps) => plays_again(steps[position], turns, turn, frame)
+    :sequence(steps) => plays_again(steps.nodes[position], turns, turn, frame)
     :repeat(repeated, times) => plays_again(repeated, turns * times, turn * times + position, frame)
     :spread(hit, _) => plays_again(hit, turns, turn, frame)
     else => {}

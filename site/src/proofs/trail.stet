@@ -2,18 +2,16 @@
 // played it, and that its start picks out the step.
 part of trail
 
-// Says that the node's step, layer or choice at `position` is one that plays the event.
-spec fn comes_from(event: Event, position: Int, node: Node, turn: Int, frame: Frame) -> Bool {
-  require turn >= 0
+// Says that the node's step, layer, choice or part in `cell` is one that plays the event.
+spec fn comes_from(event: Event, cell: Cell, node: Node, turn: Int, frame: Frame) -> Bool {
+  require turn >= 0, is_cell_of(cell, node)
 
-  count = division(node)
+  position = cell.position
   match node.shape {
-    :layers(layers) =>
-      0 <= position < layers.size and is_among(event, events(layers[position], turn, frame))
-    :alternation(choices) => position == turn % choices.size
+    :layers(layers) => is_among(event, events(layers[position], turn, frame))
+    :alternation(choices) => position == chosen(choices, turn)
     :slow(_, parts) => position == turn % parts
-    else => 0 <= position < count
-      and is_among(event, one_step(node, turn, position, frame.step(position, count)))
+    else => is_among(event, one_step(node, turn, position, step_frame(node, frame, position)))
   }
 }
 
@@ -29,10 +27,10 @@ proof fn is_written_in(node: Node, turn: Int, frame: Frame, event: Event) {
     :sound(_) | :rest => {}
     :layers(layers) => is_written_in_a_layer(layers, turn, frame, event)
     :alternation(choices) =>
-      is_written_in(choices[turn % choices.size], turn / choices.size, frame, event)
+      is_written_in(choices.nodes[chosen(choices, turn)], chosen_turn(choices, turn), frame, event)
     :slow(slowed, parts) =>
       is_written_in(slowed, turn / parts, frame.stretched(turn % parts, parts), event)
-    else => is_written_in_a_step(node, turn, frame, division(node), event)
+    else => is_written_in_a_step(node, turn, frame, steps_in(node), event)
   }
 }
 
@@ -55,17 +53,17 @@ proof fn is_written_in_a_layer(layers: [Node], turn: Int, frame: Frame, event: E
 }
 
 proof fn is_written_in_a_step(node: Node, turn: Int, frame: Frame, done: Int, event: Event) {
-  require turn >= 0, frame.is_proper(), is_well_placed(node), 0 <= done <= division(node)
+  require turn >= 0, frame.is_proper(), is_well_placed(node), 0 <= done <= steps_in(node)
   require is_among(event, first_steps(node, turn, frame, done))
   claim node.source.encloses(event.source) and event.frame.is_proper()
 
-  (last, count) = (done - 1, division(node))
-  own = frame.step(last, count)
+  last = done - 1
+  own = step_frame(node, frame, last)
   if is_among(event, first_steps(node, turn, frame, last)) {
     is_written_in_a_step(node, turn, frame, last, event)
   } else {
     match node.shape {
-      :sequence(steps) => is_written_in(steps[last], turn, own, event)
+      :sequence(steps) => is_written_in(steps.nodes[last], turn, own, event)
       :repeat(repeated, times) => is_written_in(repeated, turn * times + last, own, event)
       :spread(hit, slots) if slots[last] => is_written_in(hit, turn, own, event)
       else => {}
@@ -75,14 +73,13 @@ proof fn is_written_in_a_step(node: Node, turn: Int, frame: Frame, done: Int, ev
 
 // What a node's steps play comes from the step that it starts in.
 proof fn starts_in_its_step(node: Node, turn: Int, frame: Frame, done: Int, event: Event) {
-  require turn >= 0, frame.is_proper(), event.frame.is_proper(), 0 <= done <= division(node)
+  require turn >= 0, frame.is_proper(), event.frame.is_proper(), 0 <= done <= steps_in(node)
   require is_among(event, first_steps(node, turn, frame, done))
 
-  spec count = division(node)
   spec start = Instant { numerator: event.frame.from, denominator: event.frame.parts }
   claim any position in 0..done {
-    is_within(start, frame.step(position, count))
-      and is_among(event, one_step(node, turn, position, frame.step(position, count)))
+    is_within(start, step_frame(node, frame, position))
+      and is_among(event, one_step(node, turn, position, step_frame(node, frame, position)))
   }
 
   last = done - 1
@@ -90,7 +87,7 @@ proof fn starts_in_its_step(node: Node, turn: Int, frame: Frame, done: Int, even
     starts_in_its_step(node, turn, frame, last, event)
   } else {
     // The event is under way at its own start, and a step plays nothing outside its span.
-    step_fills(node, turn, last, frame.step(last, count), start)
+    step_fills(node, turn, last, step_frame(node, frame, last), start)
     prove is_within(start, event.frame)
   }
 }
