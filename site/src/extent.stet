@@ -1,7 +1,11 @@
 // How much a node can play, which is what the limits are about. Like meaning.stet, it never runs.
 import ./fraction { most_parts, most_slowing }
-import ./meaning { Frame, chosen, chosen_turn, division, events, first_steps, step_frame, steps_in }
+import ./meaning {
+  Frame, chosen, chosen_turn, copies_of, division, events, first_copies, first_steps, step_frame,
+  steps_in,
+}
 import ./node { Node }
+import ./steps { Steps }
 
 // This is 1 if there are none, since nothing has fewer parts or pieces than that.
 spec fn largest(numbers: [Int]) -> Int {
@@ -51,13 +55,23 @@ pub spec fn busiest(node: Node) -> Int {
   match node.shape {
     :sound(_) | :rest => 1
     :layers(layers) => layers.sum(layer => busiest(layer))
-    :sequence(steps) => steps.nodes.sum(step => busiest(step))
+    :sequence(steps) => busiest_steps(steps, steps.nodes.size)
     :alternation(choices) => largest(choices.nodes.map(choice => busiest(choice)))
     :repeat(repeated, times) => times * busiest(repeated)
     :slow(slowed, _) => busiest(slowed)
     :spread(hit, slots) =>
       slots.count(is_hit => is_hit) * busiest(hit) + slots.count(is_hit => not is_hit)
   }
+}
+
+// The same for a sequence's first `done` steps, with all of their copies.
+pub spec fn busiest_steps(steps: Steps, done: Int) -> Int {
+  require 0 <= done <= steps.nodes.size
+  claim result >= done
+
+  if done == 0 { return 0 }
+  last = done - 1
+  busiest_steps(steps, last) + steps.portions[last].copies * busiest(steps.nodes[last])
 }
 
 // No turn plays more than that.
@@ -90,7 +104,7 @@ proof fn layers_are_never_busier(layers: [Node], turn: Int, frame: Frame) {
 proof fn steps_are_never_busier(node: Node, turn: Int, frame: Frame, done: Int) {
   require turn >= 0, 0 <= done <= steps_in(node)
   claim first_steps(node, turn, frame, done).size <= match node.shape {
-    :sequence(steps) => steps.nodes[..done].sum(step => busiest(step))
+    :sequence(steps) => busiest_steps(steps, done)
     :repeat(repeated, _) => done * busiest(repeated)
     :spread(hit, slots) => slots[..done].count(is_hit => is_hit) * busiest(hit)
       + slots[..done].count(is_hit => not is_hit)
@@ -98,14 +112,29 @@ proof fn steps_are_never_busier(node: Node, turn: Int, frame: Frame, done: Int) 
   }
 
   if done > 0 {
-    last = done - 1
-    own = step_frame(node, frame, last)
-    steps_are_never_busier(node, turn, frame, last)
+    steps_are_never_busier(node, turn, frame, done - 1)
+    copies_are_never_busier(node, turn, frame, done - 1, copies_of(node, done - 1))
+  }
+}
 
-    // The last step is either a smaller node or an empty slot, which is one rest.
+proof fn copies_are_never_busier(node: Node, turn: Int, frame: Frame, position: Int, done: Int) {
+  require turn >= 0, 0 <= position < steps_in(node), done >= 0
+  claim first_copies(node, turn, frame, position, done).size
+    <= done * match node.shape {
+      :sequence(steps) => busiest(steps.nodes[position])
+      :repeat(repeated, _) => busiest(repeated)
+      :spread(hit, slots) if slots[position] => busiest(hit)
+      else => 1
+    }
+
+  if done > 0 {
+    own = step_frame(node, frame, position, done - 1)
+    copies_are_never_busier(node, turn, frame, position, done - 1)
+
+    // The last copy is either a smaller node or an empty slot, which is one rest.
     match node.shape {
-      :sequence(steps) => is_never_busier(steps.nodes[last], turn, own)
-      :repeat(repeated, times) => is_never_busier(repeated, turn * times + last, own)
+      :sequence(steps) => is_never_busier(steps.nodes[position], turn, own)
+      :repeat(repeated, times) => is_never_busier(repeated, turn * times + position, own)
       :spread(hit, _) => is_never_busier(hit, turn, own)
       else => {}
     }

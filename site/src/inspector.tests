@@ -147,3 +147,25 @@ test "a weighted choice gives its shares, and then the part that it's on" {
   expect tab.texts(css(".times dd")) == ["0", "1", "1", "2"]
   expect tab.texts(css(".colored .placing")).join("") == "<@2>"
 }
+
+test "a copy says which it is, and has a cell of its own" {
+  tab = open_with("hh!2 bd@2!2 sn")
+  tab.click("bd at 4/7 for 2/7 in cycle 1")
+  expect tab.texts(css(".ladder strong")) == ["Step 4 of 5, copy 2 of 2, 2 of 7 shares"]
+  expect tab.texts(css(".cell")) == ["hh", "hh", "bd", "bd", "sn"]
+  expect tab.texts(css(".cell:nth-child(4).lit")) == ["bd"]
+  expect tab.texts(css(".colored .placing")).join("") == "@2!2"
+}
+
+test "a choice among billions is drawn and explained without a wait" {
+  tab = open_with("<<<a!2000 b>!2000 c>!2000 d>")
+  expect tab.texts(css(".summary h2")) == ["Repeats every 8,012,006,001 cycles"]
+  tab.type("Go to cycle", "8,008,002,001")
+  tab.click("Go")
+  expect tab.texts(css(".inspector h2")) == ["b in cycle 8,008,002,001"]
+  expect tab.texts(css(".ladder strong")) == [
+    "Choice 1 of 2001, copy 1 of 2000",
+    "Choice 1 of 2001, copy 1 of 2000",
+    "Choice 2001 of 2001",
+  ]
+}

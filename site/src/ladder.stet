@@ -39,14 +39,13 @@ view Bar(text: Str, level: Level) {
     if level.option_count() > most_cells {
       <span class="cell lit lone"></span>
     } else {
-      for position in 0..level.option_count() {
-        cell = level.node.cell(position)
+      for cell in level.options() key cell.first_share {
         <span
           class="cell"
           class.lit={cell == level.cell}
           style.width="{percent(level, cell.weight)}%"
         >
-          {cell_text(text, level, position)}
+          {cell_text(text, level, cell.position)}
         </span>
       }
     }

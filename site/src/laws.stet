@@ -1,8 +1,8 @@
 // The brief's rules about filling and alternating, proved from what the notation means. Since
 // `unfold` is proved to give exactly those events, they hold for what it returns too.
 import ./meaning {
-  Event, Frame, chosen, chosen_turn, division, events, first_steps, lap, one_step, shares_of_first,
-  step_frame, steps_in,
+  Event, Frame, chosen, chosen_turn, copies_of, division, events, first_copies, first_steps, lap,
+  one_step, shares_of_first, step_frame, steps_in, weight_of,
 }
 import ./node { Node }
 
@@ -70,19 +70,54 @@ proof fn layers_fill(layers: [Node], turn: Int, frame: Frame, instant: Instant) 
   }
 }
 
-// The first `done` steps fill just that much of the span.
+// Says that the instant is in the frame, and within the first `done` of its `count` shares.
+spec fn is_within_first(instant: Instant, frame: Frame, done: Int, count: Int) -> Bool {
+  is_within(instant, frame)
+    and instant.numerator * (frame.parts * count)
+      < (frame.full_from * count + done * frame.full_size) * instant.denominator
+}
+
+// The first `done` steps fill just their own shares of the span.
 proof fn steps_fill(node: Node, turn: Int, frame: Frame, done: Int, instant: Instant) {
   require turn >= 0, instant.denominator > 0, frame.is_proper(), 0 <= done <= steps_in(node)
-
-  spec count = division(node)
-  spec is_inside = is_within(instant, frame)
-    and instant.numerator * (frame.parts * count)
-      < frame.step(shares_of_first(node, done), 0, count).full_from * instant.denominator
-  claim is_filled(node, is_inside, under_way(first_steps(node, turn, frame, done), instant))
+  claim is_filled(
+    node,
+    is_within_first(instant, frame, shares_of_first(node, done), division(node)),
+    under_way(first_steps(node, turn, frame, done), instant),
+  )
 
   if done > 0 {
     steps_fill(node, turn, frame, done - 1, instant)
-    step_fills(node, turn, done - 1, step_frame(node, frame, done - 1), instant)
+    copies_fill(node, turn, frame, done - 1, copies_of(node, done - 1), instant)
+  }
+}
+
+// So do the first `done` copies of a step.
+proof fn copies_fill(
+  node: Node,
+  turn: Int,
+  frame: Frame,
+  position: Int,
+  done: Int,
+  instant: Instant,
+) {
+  require turn >= 0,
+    instant.denominator > 0,
+    frame.is_proper(),
+    0 <= position < steps_in(node),
+    done >= 0
+
+  spec first = shares_of_first(node, position)
+  claim is_filled(
+    node,
+    is_within_first(instant, frame, first + done * weight_of(node, position), division(node))
+      and not is_within_first(instant, frame, first, division(node)),
+    under_way(first_copies(node, turn, frame, position, done), instant),
+  )
+
+  if done > 0 {
+    copies_fill(node, turn, frame, position, done - 1, instant)
+    step_fills(node, turn, position, step_frame(node, frame, position, done - 1), instant)
   }
 }
 
@@ -111,19 +146,32 @@ pub spec fn times_chosen(first: Int, weight: Int, lap_size: Int, turn: Int) -> I
   range_list(0, turn).count(earlier => first <= earlier % lap_size < first + weight)
 }
 
-// A choice has moved on once for each time that it was chosen before, and for nothing else.
-pub proof fn advances_only_when_chosen(node: Node, turn: Int, frame: Frame) {
-  require turn >= 0
-  claim if node.shape is :alternation(choices) {
-    position = chosen(choices, turn)
-    (first, weight) = (choices.edges[position], choices.portions[position].weight)
-    events(node, turn, frame)
-      == events(choices.nodes[position], times_chosen(first, weight, lap(choices), turn), frame)
+// A choice has moved on once for each time that it was chosen before, and for nothing else. That
+// goes for each of its copies by itself.
+pub proof fn advances_only_when_chosen(
+  node: Node,
+  turn: Int,
+  frame: Frame,
+  position: Int,
+  copy_number: Int,
+) {
+  require turn >= 0, position >= 0, copy_number >= 0
+  claim if node.shape is :alternation(choices)
+      and position < choices.nodes.size
+      and copy_number < choices.portions[position].copies {
+    weight = choices.portions[position].weight
+    first = choices.edges[position] + copy_number * weight
+    if first <= turn % lap(choices) < first + weight {
+      events(node, turn, frame)
+        == events(choices.nodes[position], times_chosen(first, weight, lap(choices), turn), frame)
+    }
   }
 
-  if node.shape is :alternation(choices) {
-    position = chosen(choices, turn)
-    count_choices(choices.edges[position], choices.portions[position].weight, lap(choices), turn)
+  if node.shape is :alternation(choices)
+      and position < choices.nodes.size
+      and copy_number < choices.portions[position].copies {
+    weight = choices.portions[position].weight
+    count_choices(choices.edges[position] + copy_number * weight, weight, lap(choices), turn)
   }
 }
 

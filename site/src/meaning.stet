@@ -71,17 +71,17 @@ pub spec fn chosen(choices: Steps, turn: Int) -> Int {
   choices.edges.find_last_where(edge => edge <= turn % lap(choices)) else 0
 }
 
-// Which of its own turns that choice is on.
+// Which of its own turns that choice is on. Each of its copies counts only its own.
 pub spec fn chosen_turn(choices: Steps, turn: Int) -> Int {
   require turn >= 0
   claim result >= 0
 
   position = chosen(choices, turn)
   weight = choices.portions[position].weight
-  turn / lap(choices) * weight + (turn % lap(choices) - choices.edges[position])
+  turn / lap(choices) * weight + (turn % lap(choices) - choices.edges[position]) % weight
 }
 
-// How many steps a node divides its frame into.
+// How many steps a node divides its frame into, not counting copies.
 pub spec fn steps_in(node: Node) -> Int {
   match node.shape {
     :sequence(steps) => steps.nodes.size
@@ -101,11 +101,24 @@ pub spec fn shares_of_first(node: Node, done: Int) -> Int {
 // How many equal shares it divides its frame into.
 pub spec fn division(node: Node) -> Int { shares_of_first(node, steps_in(node)) }
 
-pub spec fn step_frame(node: Node, frame: Frame, position: Int) -> Frame {
+pub spec fn copies_of(node: Node, position: Int) -> Int {
   require 0 <= position < steps_in(node)
 
-  weight = if node.shape is :sequence(steps) { steps.portions[position].weight } else { 1 }
-  frame.step(shares_of_first(node, position), weight, division(node))
+  if node.shape is :sequence(steps) { steps.portions[position].copies } else { 1 }
+}
+
+pub spec fn weight_of(node: Node, position: Int) -> Int {
+  require 0 <= position < steps_in(node)
+
+  if node.shape is :sequence(steps) { steps.portions[position].weight } else { 1 }
+}
+
+// The frame that one copy of a step gets.
+pub spec fn step_frame(node: Node, frame: Frame, position: Int, copy_number: Int) -> Frame {
+  require 0 <= position < steps_in(node)
+
+  weight = weight_of(node, position)
+  frame.step(shares_of_first(node, position) + copy_number * weight, weight, division(node))
 }
 
 // What the first `done` steps play, for a node that divides its frame.
@@ -114,7 +127,18 @@ pub spec fn first_steps(node: Node, turn: Int, frame: Frame, done: Int) -> [Even
 
   if done == 0 { return [] }
   last = done - 1
-  first_steps(node, turn, frame, last) + one_step(node, turn, last, step_frame(node, frame, last))
+  first_steps(node, turn, frame, last)
+    + first_copies(node, turn, frame, last, copies_of(node, last))
+}
+
+// What the first `done` copies of one step play. They're all on the same turn.
+pub spec fn first_copies(node: Node, turn: Int, frame: Frame, position: Int, done: Int) -> [Event] {
+  require turn >= 0, 0 <= position < steps_in(node), done >= 0
+
+  if done == 0 { return [] }
+  last = done - 1
+  first_copies(node, turn, frame, position, last)
+    + one_step(node, turn, position, step_frame(node, frame, position, last))
 }
 
 // What the step at `position` plays, in the span that's its own.

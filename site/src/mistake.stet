@@ -3,10 +3,11 @@ import ./node { Source }
 
 pub data Mistake { problem: Problem, source: Source }
 
-pub table NumberedSign | text: Str | noun: Str  | example: Str {
-  star                 | "*"       | "A star"   | "hh*4"
-  slash                | "/"       | "A slash"  | "[bd sn]/2"
-  at                   | "@"       | "A weight" | "bd@3"
+pub table NumberedSign | text: Str | noun: Str             | example: Str {
+  star                 | "*"       | "A star"              | "hh*4"
+  slash                | "/"       | "A slash"             | "[bd sn]/2"
+  at                   | "@"       | "A weight"            | "bd@3"
+  exclamation_mark     | "!"       | "An exclamation mark" | "bd!3"
 }
 
 pub type Problem =
@@ -17,6 +18,7 @@ pub type Problem =
   | nothing_to_change(sign: Text)
   | bad_number(sign: NumberedSign)
   | out_of_order(sign: Text)
+  | bracket_for_copies
   | bad_spread
   | more_hits_than_slots(hits: Int, slots: Int)
   | quote
@@ -38,7 +40,8 @@ pub fn Problem.message(self) -> Text {
     :missing_step => "A step is missing here. For silence, write ~."
     :nothing_to_change(sign) => "This {sign} needs a sound or a bracket before it."
     :bad_number(sign) => "{sign.noun} needs a whole number from 1 up, as in {sign.example}."
-    :out_of_order(sign) => "This {sign} is out of order. After a step come its stars, slashes and spreads, then one @, then any _."
+    :out_of_order(sign) => "This {sign} is out of order. After a step come its stars, slashes and spreads, then one @, any _, one ! with a number, and any plain !."
+    :bracket_for_copies => "Brackets can’t be the number of copies. If this ! is just one more copy, put a space after it."
     :bad_spread => "A spread needs whole numbers for its hits and its slots, as in bd(3,8)."
     :more_hits_than_slots(hits, slots) =>
       "{hits} hits don’t fit in {slots.with_noun("slot", "slots")}."

@@ -21,7 +21,7 @@ pub type Slots = List<Bool> where 0 < it.size <= largest_number
 pub type Shape =
   | sound(name: Text)                     // bd
   | rest                                  // ~
-  | sequence(steps: Steps)                // [a@3 b]
+  | sequence(steps: Steps)                // [a@3 b!2]
   | layers(layers: Nodes)                 // [a, b]
   | alternation(choices: Steps)           // <a b>
   | repeat(repeated: Node, times: Times)  // a*4
@@ -37,7 +37,7 @@ pub fn Node.children(self) -> List<Node> {
   }
 }
 
-// How many steps the node divides its span into.
+// How many steps the node divides its span into, not counting copies.
 pub fn Node.step_count(self) -> Size {
   match @shape {
     :sequence(steps) => steps.nodes.size
@@ -52,11 +52,18 @@ pub fn Node.share_count(self) -> Shares {
   if @shape is :sequence(steps) { steps.share_count() } else { @step_count() }
 }
 
-// Only a step or a choice can have more than one share. Anything else has one.
-pub fn Node.cell(self, position: Int) -> Cell {
+// Only a step or a choice can have more than one copy, or more than one share.
+pub fn Node.copies(self, position: Int) -> Amount {
   match @shape {
-    :sequence(steps) | :alternation(steps) => steps.cell(position)
-    else => Cell { position, first_share: position, weight: 1 }
+    :sequence(steps) | :alternation(steps) => steps.portions[position].copies
+    else => 1
+  }
+}
+
+pub fn Node.cell(self, position: Int, copy_number: Int = 0) -> Cell {
+  match @shape {
+    :sequence(steps) | :alternation(steps) => steps.cell(position, copy_number)
+    else => Cell { position, copy_number, first_share: position, weight: 1 }
   }
 }
 

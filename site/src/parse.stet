@@ -1,7 +1,7 @@
 // Reads a pattern's text into a tree, by this grammar:
 //
 //     layers = steps ("," steps)*
-//     steps  = (step ("@" number)? "_"*)+
+//     steps  = (step ("@" number)? "_"* ("!" number)? "!"*)+
 //     step   = (name | "~" | "[" layers "]" | "<" layers ">") suffix*
 //     suffix = "*" number | "/" number | "(" number "," number ("," number)? ")"
 import scan { Scanner }
@@ -104,9 +104,7 @@ fn read_steps(edit input: Scanner, bracket: Bracket) -> Node fails Mistake | Too
   (first, first_portion) = read_portioned(edit input, bracket)
 
   // A lone step with no signs after it needs no parent, since it would fill it.
-  if is_after_steps(input) and first_portion.weight == 1 and first_portion.source == first.source {
-    return first
-  }
+  if is_after_steps(input) and first_portion == plain(first) { return first }
 
   var steps = Steps(first, first_portion), source = first_portion.source
   while not is_after_steps(input) {
@@ -120,9 +118,11 @@ fn read_steps(edit input: Scanner, bracket: Bracket) -> Node fails Mistake | Too
   Node { shape: bracket.around(steps), source }
 }
 
+fn plain(step: Node) -> Portion { Portion { weight: 1, copies: 1, source: step.source } }
+
 fn is_after_steps(input: Scanner) -> Bool { input.peek() is none | some(',' | ']' | '>') }
 
-// Reads a step with its weight, and the spaces after them.
+// Reads a step with its weight and copies, and the spaces after them.
 fn read_portioned(edit input: Scanner, bracket: Bracket) -> (Node, Portion)
     fails Mistake | TooDeep {
   claim has_moved_on(old input, input)
@@ -138,12 +138,13 @@ fn read_portioned(edit input: Scanner, bracket: Bracket) -> (Node, Portion)
   // In angle brackets, a weight slows the choice over as many turns as it has shares.
   if bracket == :angle and weight > 1 { step = Node { shape: :slow(step, weight), source } }
 
-  if input.peek() is some('*' | '/' | '(' | '@') {
+  copies = read_copies(edit input, edit source)
+  if input.peek() is some('*' | '/' | '(' | '@' | '_' | '!') {
     at = next_char(input)
     fail Mistake { problem: :out_of_order(at.text_in(input.text)), source: at }
   }
 
-  (step, Portion { weight, source })
+  (step, Portion { weight, copies, source })
 }
 
 // Reads any @ and underscores, and extends the step's source over them.
@@ -163,6 +164,47 @@ fn read_weight(edit input: Scanner, edit source: Source) -> Amount fails Mistake
   }
 
   weight
+}
+
+// Reads any exclamation marks, and extends the step's source over them.
+fn read_copies(edit input: Scanner, edit source: Source) -> Amount fails Mistake {
+  require source.to <= input.offset()
+  claim has_moved_on(old input, input) and has_grown(old source, source, input)
+
+  var copies: Amount = 1
+  if input.peek() == some('!') and is_at_numbered_sign(input) {
+    copies = read_times(edit input, :exclamation_mark)
+    end_sign(edit input, edit source)
+  }
+
+  while input.peek() == some('!') and not is_at_numbered_sign(input) {
+    if touching_next(input) is some('[' | '<') {
+      fail Mistake { problem: :bracket_for_copies, source: next_char(input) }
+    }
+
+    _ = input.eat("!")
+    copies = Amount.of(copies + 1) else fail Mistake { problem: :too_long, source }
+    end_sign(edit input, edit source)
+  }
+
+  copies
+}
+
+// A ! only has a number if that touches it. One such as -1 or .5 counts, so that it's refused.
+pub fn is_at_numbered_sign(input: Scanner) -> Bool {
+  match input.peek() {
+    some('*' | '/' | '@') => true
+    some('!') => touching_next(input) is some('0'..='9' | '-' | '.')
+    else => false
+  }
+}
+
+// What's seen straight after the next character.
+fn touching_next(input: Scanner) -> Char? {
+  var ahead = copy input
+  _ = ahead.next()
+  _ = ahead.eat_chars_while(is_invisible)
+  ahead.peek()
 }
 
 spec fn has_grown(before: Source, after: Source, input: Scanner) -> Bool {
@@ -223,7 +265,7 @@ fn read_bracket(edit input: Scanner, bracket: Bracket) -> Shape fails Mistake | 
 
   // A bracket round a lone step stays in the tree, so that the step keeps its own source.
   if is_bare_group(inside) { return inside.shape }
-  bracket.around(Steps(inside, Portion { weight: 1, source: inside.source }))
+  bracket.around(Steps(inside, plain(inside)))
 }
 
 // Whether this is a row of steps or layers that has no brackets of its own.
@@ -332,7 +374,7 @@ fn unexpected(input: Scanner) -> Mistake {
   sign = if input.peek() is some(c) { "{c}" } else { "" }
   problem: Problem = match sign {
     "]" | ">" | ")" => :unopened(sign)
-    "*" | "/" | "(" | "@" | "_" => :nothing_to_change(sign)
+    "*" | "/" | "(" | "@" | "_" | "!" => :nothing_to_change(sign)
     else => :unknown(sign)
   }
 

@@ -22,7 +22,8 @@ fn outline(node: Node) -> Text {
 }
 
 fn signs(portion: Portion) -> Text {
-  if portion.weight > 1 { "@{portion.weight}" } else { "" }
+  (if portion.weight > 1 { "@{portion.weight}" } else { "" })
+    + (if portion.copies > 1 { "!{portion.copies}" } else { "" })
 }
 
 fn outline_of(text: Str) -> Text { outline(parse(text)) }
@@ -69,6 +70,16 @@ test "a weight is written with an @, with underscores, or with both" {
 test "in angle brackets, a weight slows the choice" {
   expect outline_of("<a@3 b>") == "alternation(slow(a 3)@3 b)"
   expect outline_of("<a _, b>") == "layers(alternation(slow(a 2)@2) b)"
+}
+
+test "copies are written with a number that touches its sign, with plain signs, or with both" {
+  for text in ["a!3 b", "a !3 b", "a!! b", "a ! !b", "a!2! b", "a!1 ! ! b", "a!\u{200b}3 b"] {
+    expect outline_of(text) == "sequence(a!3 b)"
+  }
+
+  expect outline_of("0 ! 3") == "sequence(0!2 3)"
+  expect outline_of("a*2@2_!2! [b]") == "sequence(repeat(a 2)@3!3 sequence(b))"
+  expect outline_of("<a@2!2>") == "alternation(slow(a 2)@2!2)"
 }
 
 test "a bracket round one step is kept" {
@@ -138,6 +149,18 @@ test "a mistake in a weight is pointed at" {
   expect complaint("a, @2") == "a, «@»2 This @ needs a sound or a bracket before it."
 }
 
+test "a mistake in the copies is pointed at" {
+  for suffix in ["!0", "!1.5", "!-1", "!.5", "!2b"] {
+    expect complaint("bd{suffix}")
+      == "bd«{suffix}» An exclamation mark needs a whole number from 1 up, as in bd!3."
+  }
+
+  expect complaint("bd!<1 2>").starts_with("bd«!»<1 2> Brackets can’t be the number of copies.")
+  expect complaint("bd!![1 2]").starts_with("bd!«!»[1 2] Brackets can’t be the number of copies.")
+  expect complaint("bd!2001") == "bd!«2001» This number is too large to draw. The most is 2,000."
+  expect complaint("<! bd>") == "<«!» bd> This ! needs a sound or a bracket before it."
+}
+
 test "a sign that's out of order is pointed at" {
   cases = [
     ("bd@2", "*", "3"),
@@ -145,6 +168,11 @@ test "a sign that's out of order is pointed at" {
     ("bd@1 ", "/", "3"),
     ("bd _", "(", "3,8)"),
     ("bd _ ", "@", "2"),
+    ("bd!2", "@", "3"),
+    ("bd!2", "_", ""),
+    ("bd!2", "!", "3"),
+    ("bd! ", "!", "2"),
+    ("bd!", "*", "2"),
   ]
 
   for (before, sign, after) in cases {
@@ -154,7 +182,7 @@ test "a sign that's out of order is pointed at" {
 }
 
 test "signs from other notations are refused, and never taken for sounds" {
-  for sign in ["!", "?", ".", "-", "|", "\{", "🥁"] {
+  for sign in ["?", ".", "-", "|", "\{", "🥁"] {
     expect complaint("a {sign} b") == "a «{sign}» b {sign} isn’t part of this notation."
   }
 
@@ -167,7 +195,8 @@ expect parse("[".repeat(500) + "a") fails Mistake { problem: :too_deep, .. }
 
 test "any jumble of signs is either read or refused" (picks: List<u8>) {
   signs = [
-    "a", "ü", "~", " ", "[", "]", "<", ">", ",", "*", "/", "@", "_", "(", ")", "2", "0", "(2,3)",
+    "a", "ü", "~", " ", "[", "]", "<", ">", ",", "*", "/", "@", "_", "!", "(", ")", "2", "0",
+    "(2,3)",
   ]
   text = picks.map(pick => Text(signs[Int(pick) % signs.size])).join("")
   expect not complaint(text).is_empty()

@@ -1,11 +1,12 @@
 // A pattern that has been read, and found small enough to unfold.
-import ./extent { busiest, finest, fits, slowest }
+import ./extent { busiest, busiest_steps, finest, fits, slowest }
 import ./fraction { Parts, most_parts, most_slowing }
 import ./meaning { whole_frame }
 import ./mistake { Mistake }
 import ./node { Node, Source, is_well_placed }
 import ./parse { parse }
 import ./spread { hit_count }
+import ./steps { Steps }
 
 pub const longest_text = 4_000
 pub const most_pieces_in_a_cycle = 2_000
@@ -68,7 +69,8 @@ fn measure(node: Node) -> Extent fails Mistake | TooDeep {
   total = inner.sum(extent => Int(extent.pieces))
   pieces = match node.shape {
     :sound(_) | :rest => 1
-    :sequence(_) | :layers(_) | :slow(_, _) => total
+    :layers(_) | :slow(_, _) => total
+    :sequence(steps) => with_copies(steps, inner)
     :alternation(_) => inner.map(extent => extent.pieces).max() else 0
     :repeat(_, times) => total * times
     :spread(_, slots) => total * hit_count(slots) + slots.size - hit_count(slots)
@@ -91,8 +93,25 @@ fn measure(node: Node) -> Extent fails Mistake | TooDeep {
   Extent { pieces, parts, slowing }
 }
 
+// Adds up the pieces of a sequence's steps, which have these extents.
+fn with_copies(steps: Steps, inner: [Extent]) -> Int {
+  proved require inner.map(extent => extent.pieces) == steps.nodes.map(step => busiest(step))
+  claim result == busiest_steps(steps, steps.nodes.size)
+
+  var pieces = 0
+  for position, portion in steps.portions {
+    invariant pieces == busiest_steps(steps, position)
+    invariant pieces <= steps.edges[position] * most_pieces_in_a_cycle
+
+    pieces += Int(portion.copies) * inner[position].pieces
+  }
+
+  pieces
+}
+
 // Whether the node's shortest step is sure to be just one of its finest shares. A weight or a
 // slowing can make it longer.
 fn is_even(node: Node) -> Bool {
-  node.share_count() == node.step_count() and node.slowing() == 1 and node.children().all(is_even)
+  is_weighted = node.shape is :sequence(steps) and steps.portions.any(portion => portion.weight > 1)
+  not is_weighted and node.slowing() == 1 and node.children().all(is_even)
 }

@@ -29,6 +29,13 @@ test "a step is too fine in whichever choice or layer it's hidden" {
   expect Pattern("<a {halved(29)}>*2") fails Mistake { problem: :too_fine, .. }
 }
 
+test "copies count as steps in a sequence, where they all play in one cycle" {
+  expect Pattern("a!2000").most_pieces == 2_000 and Pattern("<a!2000 b>").most_pieces == 1
+  expect Pattern("a!2000 b") fails Mistake { problem: :too_busy(2_000), .. }
+  expect Pattern("[[[[a!2000]!2000]!2000]!2000]") fails Mistake { problem: :too_busy(2_000), .. }
+  expect Pattern("[a b@2000]@2000!500") fails Mistake { problem: :too_many_shares, .. }
+}
+
 test "divisions are counted in shares, and a choice's weight is a slowing" {
   expect Pattern("[[a@999 b]@999 c]@999 d") succeeds
   expect Pattern("[[a@1999 b]@1999 c]@1999 d") fails Mistake { problem: :too_many_shares, .. }

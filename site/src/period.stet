@@ -2,7 +2,8 @@
 // at its first part.
 import ./count { Count }
 import ./meaning {
-  Frame, chosen, chosen_turn, events, first_steps, lap, one_step, step_frame, steps_in,
+  Frame, chosen, chosen_turn, copies_of, events, first_copies, first_steps, lap, one_step,
+  step_frame, steps_in,
 }
 import ./node { Node }
 import ./steps { Steps }

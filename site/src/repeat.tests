@@ -45,6 +45,13 @@ test "weights only lengthen the repeat in angle brackets" {
   expect stated("<c@2 e>*2") == (3, true)
 }
 
+test "copies in an alternation lengthen the repeat, unless they sound alike" {
+  expect stated("<a b>!2 c") == (2, true)
+  expect stated("<<a b>!2 c>") == (6, true)
+  expect stated("<a!2 b a!2 b>") == (3, true)
+  expect stated("<<<a!2000 b>!2000 c>!2000 d>").0 == 8_012_006_001
+}
+
 test "times are the same however their shares are counted" {
   expect stated("<[a@2 b@2] [a b]>") == (1, true)
   expect stated("<[a*2]@2 a>") == (1, true)

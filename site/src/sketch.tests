@@ -5,12 +5,14 @@
 
 import random
 
-// `signs` is what's written after the text, in the row that the sketch is a step of.
+// The last three fields are about a step's place in its row. `signs` is written after its text, and
+// `copy_of` is (2, 3) for the second of three copies, each of which is a sketch of its own.
 pub type Sketch {
   pub text: Text,
   form: Form,
   times_played: Int = 0,
   weight: Int = 1,
+  copy_of: (Int, Int) = (1, 1),
   signs: Text = "",
 }
 
@@ -46,8 +48,17 @@ fn grow_group(edit dice: random.Rng, wrapping: Wrapping, depth: Int, room: Int) 
       step_depth = if wrapping == :bare { depth - 1 - dice.below(2) } else { dice.below(depth) }
       weight = if dice.below(5) == 0 { 1 + dice.below(spare_shares + 1) } else { 1 }
       spare_shares -= weight - 1
-      step = grow_step(edit dice, step_depth, room / layer_count / step_count)
-      steps.push(weighted(edit dice, step, weight, wrapping))
+      step_room = room / layer_count / step_count
+      copies = if dice.below(5) == 0 {
+        min(1 + dice.below(spare_shares / weight + 1), step_room)
+      } else {
+        1
+      }
+
+      spare_shares -= (copies - 1) * weight
+      step = grow_step(edit dice, step_depth, step_room / copies)
+      heavier = weighted(edit dice, step, weight, wrapping)
+      steps.append(copied(edit dice, heavier, copies))
     }
 
     is_plain_step = steps.size == 1 and steps[0].weight == 1
@@ -83,9 +94,18 @@ fn weighted(edit dice: random.Rng, take step: Sketch, weight: Int, wrapping: Wra
   }
 }
 
+// Copies are written with a number, with plain exclamation marks, or with both.
+fn copied(edit dice: random.Rng, step: Sketch, copies: Int) -> List<Sketch> {
+  if copies == 1 { return [step] }
+  number = dice.below(copies + 1)
+  plain = [" !", "!"][dice.below(2)].repeat(copies - max(number, 1))
+  signs = step.signs + (if number == 0 { "" } else { "!{number}" }) + plain
+  List.filled_by(copies, i => Sketch { ..step, signs, copy_of: (i + 1, copies) })
+}
+
 fn in_a_row(steps: List<Sketch>, wrapping: Wrapping) -> Sketch {
   Sketch {
-    text: steps.map(step => step.text + step.signs).join(" "),
+    text: steps.filter(step => step.copy_of.0 == 1).map(step => step.text + step.signs).join(" "),
     form: if wrapping == :angle { :taking_turns(0, 0, steps) } else { :row(steps) },
   }
 }
@@ -268,6 +288,8 @@ fn Mark.titled(self, noun: Str, i: Int, count: Int) -> Mark {
 
 fn Mark.of_step(self, noun: Str, i: Int, steps: [Sketch]) -> Mark {
   var mark = @titled(noun, i, steps.size)
+  (copy_number, copies) = steps[i].copy_of
+  if copies > 1 { mark.title.add(", copy {copy_number} of {copies}") }
   if steps.any(step => step.weight > 1) {
     mark.title.add(", {steps[i].weight} of {steps.sum(step => step.weight)} shares")
   }
@@ -313,4 +335,6 @@ test "sketches are written in all the ways that real lines are" {
   expect parts.any(part => part.form is :slowed(inner, 3, _) and inner.form is :row(_))
   expect parts.any(part => part.signs.has('@') and part.signs.has('_'))
   expect parts.any(part => part.form is :slowed(_, _, _) and part.weight > 1)
+  expect parts.any(part => part.copy_of.1 > 1 and part.weight > 1)
+  expect parts.any(part => part.form is :taking_turns(_, _, choices) and choices[0].copy_of.1 > 1)
 }

@@ -1,8 +1,7 @@
 // Splits a pattern's text into words and signs, so that each can have a color of its own.
 import scan { Scanner }
-import ./mistake { NumberedSign }
 import ./node { Source }
-import ./parse { can_start_name, read_sign_number, read_word, skip_spaces }
+import ./parse { can_start_name, is_at_numbered_sign, read_sign_number, read_word, skip_spaces }
 import ./trail { Level }
 
 pub data Token { text: Text, source: Source }
@@ -11,12 +10,12 @@ pub data Token { text: Text, source: Source }
 pub fn tokens(text: Str) -> List<Token> {
   var input = scan.new(text), found = List<Token>()
   while not input.is_at_end() {
-    from = input.offset()
+    has_number = is_at_numbered_sign(input)
     if input.next() is some(first) and can_start_name(first) { _ = read_word(edit input) }
     end_token(edit found, input)
 
     // The 2_ of bd*2_ isn't one word, as it would be anywhere else.
-    if NumberedSign.all.any(sign => sign.text == input.text_since(from)) {
+    if has_number {
       skip_spaces(edit input)
       end_token(edit found, input)
       _ = read_sign_number(edit input)
@@ -36,7 +35,8 @@ fn end_token(edit found: List<Token>, input: Scanner) {
 }
 
 // The stretches of text that belong to these levels themselves, and not to what's inside them:
-// their brackets, commas, stars, slashes and numbers, and the weight of the step that they lead to.
+// their brackets, commas, stars, slashes and numbers, and the weight and copies of the step that
+// they lead to.
 pub fn signs_of(levels: [Level]) -> List<Source> {
   var signs = List<Source>()
   for level in levels {

@@ -6,6 +6,8 @@ expect tokens("[bd:2 ü]*12🥁").map(token => token.text)
 
 expect tokens("a*2_ 2_").map(token => token.text) == ["a", "*", "2", "_", " ", "2_"]
 
+expect tokens("a! 2_").map(token => token.text) == ["a", "!", " ", "2_"]
+
 test "the tokens spell the text, so the colors line up with what was typed" (text: Text) {
   expect tokens(text).map(token => token.text).join("") == text
 }
@@ -21,7 +23,7 @@ fn sources(node: Node) -> List<Source> { [node.source] + node.children().flat_ma
 test "whatever the reader points at is made of whole tokens, so it can be lit up" (
   picks: List<u8>,
 ) {
-  signs = "a ü 2 ~ [ ] < > , * ( ) (2,3) : # . - _ ' / @ 🥁 \u{fe0f}".split(' ').list() + [" "]
+  signs = "a ü 2 ~ [ ] < > , * ( ) (2,3) : # . - _ ' / @ ! 🥁 \u{fe0f}".split(' ').list() + [" "]
   text = picks.map(pick => signs[Int(pick) % signs.size]).join("")
   for place in places(text) {
     lit = tokens(text).filter(token => place.encloses(token.source))

@@ -4,8 +4,8 @@ import ./extent { fits }
 import ./fraction { Fraction }
 import ./laws { Instant, count_choices, is_within, step_fills, times_chosen }
 import ./meaning {
-  Event, Frame, chosen, chosen_turn, division, events, first_steps, lap, one_step, shares_of_first,
-  step_frame, steps_in, whole_frame,
+  Event, Frame, chosen, chosen_turn, copies_of, division, events, first_copies, first_steps, lap,
+  one_step, shares_of_first, step_frame, steps_in, whole_frame,
 }
 import ./node { Node, is_well_placed }
 import ./span { Span, whole_cycle }
@@ -38,7 +38,7 @@ pub spec fn leads_to(event: Event, levels: [Level], node: Node, turn: Int, frame
   own = match node.shape {
     :layers(_) | :alternation(_) => frame
     :slow(_, parts) => frame.stretched(position, parts)
-    else => step_frame(node, frame, position)
+    else => step_frame(node, frame, position, level.cell.copy_number)
   }
 
   identical(level.node, node)
@@ -68,11 +68,12 @@ pub spec fn leads_to(event: Event, levels: [Level], node: Node, turn: Int, frame
 // Says that the node has this cell, with just these shares.
 spec fn is_cell_of(cell: Cell, node: Node) -> Bool {
   position = cell.position
-  has_one_share = cell.first_share == position and cell.weight == 1
+  has_one_share = cell.copy_number == 0 and cell.first_share == position and cell.weight == 1
   position >= 0 and match node.shape {
     :sequence(steps) | :alternation(steps) => position < steps.nodes.size
       and cell.weight == steps.portions[position].weight
-      and cell.first_share == steps.edges[position]
+      and 0 <= cell.copy_number < steps.portions[position].copies
+      and cell.first_share == steps.edges[position] + cell.copy_number * cell.weight
     :layers(layers) => position < layers.size and has_one_share
     :slow(_, parts) => position < parts and has_one_share
     else => position < steps_in(node) and has_one_share
@@ -143,9 +144,28 @@ fn cell_of(piece: Piece, node: Node, turn: Count, outer: Span) -> Cell? {
   }
 }
 
-// How many steps, layers, choices or parts there were.
-pub fn Level.option_count(self) -> Int {
+// How many steps, layers, choices or parts are written.
+fn Level.written_count(self) -> Int {
   max(@node.step_count() * @node.slowing(), @node.children().size)
+}
+
+// How many the first `written` of them stand for, with their copies.
+fn Level.count_of_first(self, written: Int) -> Int {
+  var count = 0
+  for position in 0..written { count += @node.copies(position) }
+  count
+}
+
+pub fn Level.option_count(self) -> Int { @count_of_first(@written_count()) }
+
+// This writes out every copy, so look at `option_count` first.
+pub fn Level.options(self) -> List<Cell> {
+  var cells = List<Cell>()
+  for position in 0..@written_count() {
+    for copy_number in 0..@node.copies(position) { cells.push(@node.cell(position, copy_number)) }
+  }
+
+  cells
 }
 
 // How many shares they had between them.
@@ -157,8 +177,10 @@ pub fn Level.share_count(self) -> Int {
 }
 
 pub fn Level.title(self) -> Text {
-  position = @cell.position
-  place = "{position + 1} of {@option_count()}"
+  (position, copies) = (@cell.position, @node.copies(@cell.position))
+  number = @count_of_first(position) + @cell.copy_number + 1
+  place = "{number} of {@option_count()}"
+  copy_place = if copies > 1 { ", copy {@cell.copy_number + 1} of {copies}" } else { "" }
   shares = if @share_count() > @option_count() {
     ", {@cell.weight} of {@share_count()} shares"
   } else {
@@ -167,13 +189,13 @@ pub fn Level.title(self) -> Text {
 
   match @node.shape {
     :layers(_) => "Layer {place}"
-    :alternation(_) => "Choice {place}{shares}"
+    :alternation(_) => "Choice {place}{copy_place}{shares}"
     :repeat(_, _) => "Repeat {place}"
     :slow(_, _) => "Part {place}"
     :spread(_, slots) if slots[position] =>
       "Slot {place}, hit {hit_count(slots[..position]) + 1} of {hit_count(slots)}"
     :spread(_, _) => "Slot {place}, left empty"
-    else => "Step {place}{shares}"
+    else => "Step {place}{copy_place}{shares}"
   }
 }
 

@@ -1,7 +1,9 @@
 // Works out what a pattern plays in a cycle.
 import ./count { Count }
 import ./extent { fits }
-import ./meaning { Event, chosen, chosen_turn, events, first_steps, one_step, whole_frame }
+import ./meaning {
+  Event, chosen, chosen_turn, events, first_copies, first_steps, one_step, whole_frame,
+}
 import ./node { Node, Source }
 import ./span { Span, whole_cycle }
 import ./steps { Cell, Steps }
@@ -63,6 +65,7 @@ fn play(node: Node, turn: Count, span: Span) -> List<Piece> {
 // The choice that an alternation plays on this turn, and which of its own turns that choice is on.
 pub fn choose(choices: Steps, turn: Count) -> (Cell, Count) {
   claim result.0.position == chosen(choices, turn.value())
+  claim result.0 == choices.cell_at(turn.value() % choices.share_count())
   claim result.1.value() == chosen_turn(choices, turn.value())
 
   (laps, share) = turn.divided_by(choices.share_count())
@@ -80,7 +83,8 @@ fn play_together(layers: [Node], turn: Count, span: Span) -> List<Piece> {
 }
 
 fn play_in_order(node: Node, turn: Count, span: Span) -> List<Piece> {
-  proved require fits(node, span.frame()), node.shape is not :slow(_, _)
+  proved require fits(node, span.frame()),
+    node.shape is :sequence(_) | :repeat(_, _) | :spread(_, _)
   claim events_of(result) == first_steps(node, turn.value(), span.frame(), node.step_count())
 
   var pieces = List<Piece>()
@@ -88,7 +92,25 @@ fn play_in_order(node: Node, turn: Count, span: Span) -> List<Piece> {
     // The steps so far have played what they mean.
     invariant events_of(pieces) == first_steps(node, turn.value(), span.frame(), position)
 
-    cell = node.cell(position)
+    pieces.append(play_copies(node, turn, span, position))
+  }
+
+  pieces
+}
+
+fn play_copies(node: Node, turn: Count, span: Span, position: Int) -> List<Piece> {
+  require 0 <= position < node.step_count()
+  proved require fits(node, span.frame()),
+    node.shape is :sequence(_) | :repeat(_, _) | :spread(_, _)
+  claim events_of(result)
+    == first_copies(node, turn.value(), span.frame(), position, node.copies(position))
+
+  var pieces = List<Piece>()
+  for copy_number in 0..node.copies(position) {
+    invariant events_of(pieces)
+      == first_copies(node, turn.value(), span.frame(), position, copy_number)
+
+    cell = node.cell(position, copy_number)
     own = span.step(cell.first_share, cell.weight, node.share_count()) else continue
     pieces.append(play_step(node, turn, position, own))
   }

@@ -52,6 +52,26 @@ test "a weighted choice plays its parts on turns in a row, and then moves on" {
   expect names("<[a <b c>]@2 d>", 6) == "a | b | d | a | c | d"
 }
 
+test "a copy is the step written out again, with its weight" {
+  expect timed("0 ! 3") == ["0 0 1/3", "0 1/3 1/3", "3 2/3 1/3"]
+  expect timed("bd@2!2 sn") == ["bd 0 2/5", "bd 2/5 2/5", "sn 4/5 1/5"]
+  expect List.filled_by(5, cycle => cut("<a@2!2 b>", cycle).join(""))
+    == ["a 0 1 of 2", "-a 0 1 of 2", "a 0 1 of 2", "-a 0 1 of 2", "b 0 1 of 1"]
+}
+
+test "each copy counts its own turns" {
+  expect timed("<a b>!2 c") == ["a 0 1/3", "a 1/3 1/3", "c 2/3 1/3"]
+  expect names("<a b>!2 c", 3) == "a a c | b b c | a a c"
+  expect names("<<a b>!2 c>", 7) == "a | a | c | b | b | c | a"
+}
+
+test "copies of copies are never written out" {
+  root = Pattern("<<<a!2000 b>!2000 c>!2000 d>").root
+  expect [1, 2_001, 4_002_001, 8_008_002_001].map(
+    cycle => unfold(root, Count(cycle - 1))[0].label()
+  ) == ["a", "d", "c", "b"]
+}
+
 test "each layer has the whole of its parent" {
   expect timed("a [b c, d]") == ["a 0 1/2", "b 1/2 1/4", "c 3/4 1/4", "d 1/2 1/2"]
 }

@@ -60,9 +60,26 @@ proof fn steps_play_again(node: Node, turns: Int, turn: Int, frame: Frame, done:
   claim first_steps(node, turn + turns, frame, done) == first_steps(node, turn, frame, done)
 
   if done > 0 {
-    last = done - 1
-    steps_play_again(node, turns, turn, frame, last)
-    step_plays_again(node, turns, turn, last, step_frame(node, frame, last))
+    steps_play_again(node, turns, turn, frame, done - 1)
+    copies_play_again(node, turns, turn, frame, done - 1, copies_of(node, done - 1))
+  }
+}
+
+proof fn copies_play_again(
+  node: Node,
+  turns: Int,
+  turn: Int,
+  frame: Frame,
+  position: Int,
+  done: Int,
+) {
+  require comes_round(node, turns), turns >= 0, turn >= 0, 0 <= position < steps_in(node), done >= 0
+  claim first_copies(node, turn + turns, frame, position, done)
+    == first_copies(node, turn, frame, position, done)
+
+  if done > 0 {
+    copies_play_again(node, turns, turn, frame, position, done - 1)
+    step_plays_again(node, turns, turn, position, step_frame(node, frame, position, done - 1))
   }
 }
 

@@ -9,9 +9,13 @@ spec fn comes_from(event: Event, cell: Cell, node: Node, turn: Int, frame: Frame
   position = cell.position
   match node.shape {
     :layers(layers) => is_among(event, events(layers[position], turn, frame))
-    :alternation(choices) => position == chosen(choices, turn)
+    :alternation(choices) =>
+      cell.first_share <= turn % lap(choices) < cell.first_share + cell.weight
     :slow(_, parts) => position == turn % parts
-    else => is_among(event, one_step(node, turn, position, step_frame(node, frame, position)))
+    else => is_among(
+      event,
+      one_step(node, turn, position, step_frame(node, frame, position, cell.copy_number)),
+    )
   }
 }
 
@@ -52,23 +56,29 @@ proof fn is_written_in_a_layer(layers: [Node], turn: Int, frame: Frame, event: E
   }
 }
 
+// Says that this copy of a step plays the event.
+spec fn is_played_by(
+  event: Event,
+  node: Node,
+  turn: Int,
+  frame: Frame,
+  position: Int,
+  copy_number: Int,
+) -> Bool {
+  require turn >= 0
+
+  0 <= position < steps_in(node)
+    and 0 <= copy_number < copies_of(node, position)
+    and is_among(
+      event,
+      one_step(node, turn, position, step_frame(node, frame, position, copy_number)),
+    )
+}
+
 proof fn is_written_in_a_step(node: Node, turn: Int, frame: Frame, done: Int, event: Event) {
   require turn >= 0, frame.is_proper(), is_well_placed(node), 0 <= done <= steps_in(node)
   require is_among(event, first_steps(node, turn, frame, done))
   claim node.source.encloses(event.source) and event.frame.is_proper()
-
-  last = done - 1
-  own = step_frame(node, frame, last)
-  if is_among(event, first_steps(node, turn, frame, last)) {
-    is_written_in_a_step(node, turn, frame, last, event)
-  } else {
-    match node.shape {
-      :sequence(steps) => is_written_in(steps.nodes[last], turn, own, event)
-      :repeat(repeated, times) => is_written_in(repeated, turn * times + last, own, event)
-      :spread(hit, slots) if slots[last] => is_written_in(hit, turn, own, event)
-      else => {}
-    }
-  }
 }
 
 // What a node's steps play comes from the step that it starts in.
@@ -78,16 +88,9 @@ proof fn starts_in_its_step(node: Node, turn: Int, frame: Frame, done: Int, even
 
   spec start = Instant { numerator: event.frame.from, denominator: event.frame.parts }
   claim any position in 0..done {
-    is_within(start, step_frame(node, frame, position))
-      and is_among(event, one_step(node, turn, position, step_frame(node, frame, position)))
-  }
-
-  last = done - 1
-  if is_among(event, first_steps(node, turn, frame, last)) {
-    starts_in_its_step(node, turn, frame, last, event)
-  } else {
-    // The event is under way at its own start, and a step plays nothing outside its span.
-    step_fills(node, turn, last, step_frame(node, frame, last), start)
-    prove is_within(start, event.frame)
+    any copy_number in 0..copies_of(node, position) {
+      is_within(start, step_frame(node, frame, position, copy_number))
+        and is_played_by(event, node, turn, frame, position, copy_number)
+    }
   }
 }
