@@ -92,43 +92,6 @@ fn common_divisor(a: Count, b: Count) -> Count {
   if b.is_zero() { a } else { common_divisor(b, a.divided_by_count(b).1) }
 }
 
-pub spec fn product(factors: [Int]) -> Int {
-  claim if every factor in factors { factor >= 1 } { result >= 1 }
-
-  if factors.size == 0 { 1 } else { factors[0] * product(factors[1..]) }
-}
-
-proof fn product_with(factors: [Int], last: Int) {
-  claim product(factors + [last]) == product(factors) * last
-
-  if factors.size > 0 { product_with(factors[1..], last) }
-}
-
-// The primes that multiply to this count, smallest first. It takes as many steps as the largest,
-// which for a period is at most the number of choices in an alternation.
-pub fn Count.prime_factors(self) -> List<Int> {
-  require not @is_zero()
-
-  // That they're prime is only tested.
-  claim product(result) == @value() and every factor in result { factor >= 2 }
-
-  var factors = List<Int>(), rest = copy self, divisor = 2
-  while rest != Count(1) {
-    invariant product(factors) * rest.value() == @value()
-
-    (quotient, remainder) = rest.divided_by(divisor)
-    if remainder == 0 {
-      proof product_with(factors, divisor)
-      factors.push(divisor)
-      rest = quotient
-    } else {
-      divisor += 1
-    }
-  }
-
-  factors
-}
-
 pub fn Count.to_int(self) -> Int? {
   claim if result is some(small) { small == @value() } else { @value() > Int.max_value() }
 
@@ -166,7 +129,6 @@ expect Count(7).times(3).plus(2).divided_by(5) == (Count(4), 3)
 expect Count(Int.max_value()).plus(1).to_int() is none
 expect Count(Int.max_value()).times(6).plus(5).divided_by(6) == (Count(Int.max_value()), 5)
 expect Count(12).common_multiple(Count(18)) == Count(36)
-expect Count(360).prime_factors() == [2, 2, 2, 3, 3, 5]
 expect Count.read(" 9,699,690") == Count(9_699_690) and Count.read("1.000") == Count(1_000)
 expect ["", "1.5", "-1", "two"].all(text => Count.read(text) is none)
 

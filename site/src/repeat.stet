@@ -2,13 +2,14 @@
 //
 // The brackets' period always brings the same sounds back, but they may come back sooner, as in
 // <a b a b>. So this tries dividing the period by each of its primes, and listens for a difference.
-import ./count { Count, product }
+import ./count { Count }
 import ./extent { fits }
 import ./fraction { Fraction }
 import ./meaning { Event, Frame, events, whole_frame }
 import ./node { Node }
 import ./pattern { Pattern }
 import ./period { comes_round, period, plays_again }
+import ./primes { likely_primes }
 import ./unfold { Piece, events_of, unfold }
 
 part proofs/repeat
@@ -86,26 +87,25 @@ pub fn find_repeat(pattern: Pattern) -> Repeat {
   claim unfold.unfold.calls.size <= 2 * most_cycles_compared
   claim unfold.unfold.calls.size * pattern.most_pieces <= 2 * most_pieces_compared
 
-  // The guard in `prime_factors` is on its trial divisor, which would have to count up to 2^63.
-  claim never panics except ["deep recursion", Count.prime_factors]
+  claim never panics except ["deep recursion"]
 
   full = period(pattern.root)
   proof period_repeats(pattern.root, full.value())
   budget = min(most_pieces_compared / pattern.most_pieces, most_cycles_compared)
-  var length = copy full, allowance = budget, ruled_out: Int? = none
-  primes = full.prime_factors()
-  for done, prime in primes {
-    // So dividing never brings the length down to 0.
-    invariant length.value() >= product(primes[done..])
+  var length = copy full, allowance = budget
+  for prime in likely_primes(pattern.root) {
     invariant allowance >= 0 and unfold.unfold.calls.size == 2 * (budget - allowance)
 
-    // Equal primes come together, and trying one again would only hear the same difference.
-    if ruled_out == prime { continue }
-    (shorter, _) = length.divided_by(prime)
-    match compare(pattern.root, length, shorter, edit allowance) {
-      :alike => length = shorter
-      :different => ruled_out = prime
-      :gave_up => return Repeat { length, is_shortest: false, brackets_period: full }
+    loop {
+      invariant allowance >= 0 and unfold.unfold.calls.size == 2 * (budget - allowance)
+
+      (shorter, remainder) = length.divided_by(prime)
+      if remainder != 0 { break }
+      match compare(pattern.root, length, shorter, edit allowance) {
+        :alike => length = shorter
+        :different => break
+        :gave_up => return Repeat { length, is_shortest: false, brackets_period: full }
+      }
     }
   }
 

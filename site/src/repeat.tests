@@ -85,3 +85,9 @@ test "the model hears a repeat at the stated length, and at no shorter one" (see
     for shift in 1..length { expect cycles[shift..] != cycles[..cycles.size - shift] }
   }
 }
+
+test "a length with huge prime factors is searched without a wait" {
+  // These take 600,000,017 and 600,000,041 turns to go round, and both numbers are prime.
+  many = "a@2000!2000 ".repeat(150)
+  expect stated("<{many}b!17> <{many}c!41>") == (600_000_017 * 600_000_041, true)
+}
