@@ -17,3 +17,11 @@ test "every example and every sign's sample unfolds" {
 
   expect tab.texts(in_cycle("1", ".hit b")) == ["bd", "bd", "hh", "hh", "hh"]
 }
+
+test "an example has a held sound, and so does the slash's sample" {
+  tab = open_tab("/")
+  tab.click("Held notes")
+  expect tab.texts(in_cycle("2", ".held b")) == ["…c3", "…g4"]
+  tab.click("Try [c e g]/2")
+  expect tab.texts(in_cycle("2", ".held b")) == ["…e"]
+}
