@@ -106,16 +106,17 @@ fn read_steps(edit input: Scanner, bracket: Bracket) -> Node fails Mistake | Too
   // A lone step with no signs after it needs no parent, since it would fill it.
   if is_after_steps(input) and first_portion == plain(first) { return first }
 
-  var steps = Steps(first, first_portion), source = first_portion.source
+  from = first.source.from
+  var steps = Steps(first, first_portion), to = first_portion.source.to
   while not is_after_steps(input) {
-    invariant are_in_order(steps.nodes, source.from, source.to, 0)
+    invariant are_in_order(steps.nodes, from, to, 0)
 
     (step, portion) = read_portioned(edit input, bracket)
-    if not steps.push(step, portion) { fail Mistake { problem: :too_long, source } }
-    source.to = portion.source.to
+    if not steps.push(step, portion) { fail Mistake { problem: :too_long, source: portion.source } }
+    to = portion.source.to
   }
 
-  Node { shape: bracket.around(steps), source }
+  Node { shape: bracket.around(steps), source: Source { from, to } }
 }
 
 fn plain(step: Node) -> Portion { Portion { weight: 1, copies: 1, source: step.source } }
