@@ -35,7 +35,8 @@ code {
 
 .cell {
   flex: none;
-  min-width: 0;
+  width: var(--share);
+  padding: 0 min(0.4rem, 1%, var(--share, 0%) / 4);
   overflow: hidden;
   background: var(--line);
   box-shadow: inset 0 0 0 1px var(--panel);

@@ -43,7 +43,7 @@ view Bar(text: Str, level: Level) {
         <span
           class="cell"
           class.lit={cell == level.cell}
-          style.width="{percent(level, cell.weight)}%"
+          style.--share="{percent(level, cell.weight)}%"
         >
           {cell_text(text, level, cell.position)}
         </span>
