@@ -21,6 +21,7 @@ pub fn Count.plus(self, small: Int) -> Count {
   require small >= 0
   claim result.value() == @value() + small
 
+  if small == 0 { return self }
   Count { number: @number.add(Count(small).number) }
 }
 
@@ -45,6 +46,7 @@ pub fn Count.times(self, small: Int) -> Count {
   require small >= 0
   claim result.value() == @value() * small
 
+  if small == 1 { return self }
   Count { number: @number.mul(Count(small).number) }
 }
 

@@ -110,7 +110,10 @@ fn descend(node: Node, turn: Count, outer: Span, piece: Piece) -> List<Level> {
   below = match node.shape {
     :layers(layers) => descend(layers[position], turn, span, piece)
     :sequence(steps) => descend(steps.nodes[position], turn, span, piece)
-    :alternation(choices) => descend(choices.nodes[position], choose(choices, turn).1, span, piece)
+    :alternation(choices) => {
+      (laps, share) = turn.divided_by(choices.share_count())
+      descend(choices.nodes[position], choose(choices, laps, share).1, span, piece)
+    }
     :repeat(repeated, times) => descend(repeated, turn.times(times).plus(position), span, piece)
     :slow(slowed, parts) => descend(slowed, turn.divided_by(parts).0, span, piece)
     :spread(hit, slots) if slots[position] => descend(hit, turn, span, piece)
@@ -135,7 +138,7 @@ fn cell_of(piece: Piece, node: Node, turn: Count, outer: Span) -> Cell? {
       proof is_written_in_a_layer(layers, turn.value(), outer.frame(), piece.event())
       node.cell(try layers.find_where(layer => layer.source.encloses(piece.source)))
     }
-    :alternation(choices) => choose(choices, turn).0
+    :alternation(choices) => choices.cell_at(turn.divided_by(choices.share_count()).1)
     :slow(_, parts) => node.cell(turn.divided_by(parts).1)
     else => {
       proof starts_in_its_step(node, turn.value(), outer.frame(), steps_in(node), piece.event())

@@ -1,5 +1,6 @@
 // Works out what a pattern plays in a cycle.
 import ./count { Count }
+import ./divider { Divider }
 import ./extent { fits }
 import ./meaning {
   Event, chosen, chosen_turn, events, first_copies, first_steps, one_step, whole_frame,
@@ -39,50 +40,53 @@ pub fn unfold(root: Node, cycle: Count) -> List<Piece> {
   claim never panics except ["deep recursion"]
   claim terminates
 
-  play(root, cycle, whole_cycle)
+  var divider = Divider()
+  play(root, cycle, whole_cycle, edit divider)
 }
 
-fn play(node: Node, turn: Count, span: Span) -> List<Piece> {
+fn play(node: Node, turn: Count, span: Span, edit divider: Divider) -> List<Piece> {
   proved require fits(node, span.frame())
   claim events_of(result) == events(node, turn.value(), span.frame())
 
   match node.shape {
     :sound(name) => [Piece { name, source: node.source, span }]
     :rest => [Piece { name: none, source: node.source, span }]
-    :layers(layers) => play_together(layers, turn, span)
+    :layers(layers) => play_together(layers, turn, span, edit divider)
     :alternation(choices) => {
-      (cell, own_turn) = choose(choices, turn)
-      play(choices.nodes[cell.position], own_turn, span)
+      (laps, share) = divider.divide(turn, choices.share_count(), node.source)
+      (cell, own_turn) = choose(choices, laps, share)
+      play(choices.nodes[cell.position], own_turn, span, edit divider)
     }
     :slow(slowed, parts) => {
-      (own_turn, part) = turn.divided_by(parts)
-      play(slowed, own_turn, span.stretched(part, parts))
+      (own_turn, part) = divider.divide(turn, parts, node.source)
+      play(slowed, own_turn, span.stretched(part, parts), edit divider)
     }
-    else => play_in_order(node, turn, span)
+    else => play_in_order(node, turn, span, edit divider)
   }
 }
 
-// The choice that an alternation plays on this turn, and which of its own turns that choice is on.
-pub fn choose(choices: Steps, turn: Count) -> (Cell, Count) {
-  claim result.0.position == chosen(choices, turn.value())
-  claim result.0 == choices.cell_at(turn.value() % choices.share_count())
-  claim result.1.value() == chosen_turn(choices, turn.value())
+// The choice that an alternation plays at this share of a lap, and which of its own turns that is.
+pub fn choose(choices: Steps, laps: Count, share: Int) -> (Cell, Count) {
+  require 0 <= share < choices.share_count()
 
-  (laps, share) = turn.divided_by(choices.share_count())
+  spec turn = laps.value() * choices.share_count() + share
+  claim result.0 == choices.cell_at(share) and result.0.position == chosen(choices, turn)
+  claim result.1.value() == chosen_turn(choices, turn)
+
   cell = choices.cell_at(share)
   (cell, laps.times(cell.weight).plus(share - cell.first_share))
 }
 
-fn play_together(layers: [Node], turn: Count, span: Span) -> List<Piece> {
+fn play_together(layers: [Node], turn: Count, span: Span, edit divider: Divider) -> List<Piece> {
   proved require every layer in layers { fits(layer, span.frame()) }
   claim events_of(result) == layers.flat_map(layer => events(layer, turn.value(), span.frame()))
 
   var pieces = List<Piece>()
-  for layer in layers { pieces.append(play(layer, turn, span)) }
+  for layer in layers { pieces.append(play(layer, turn, span, edit divider)) }
   pieces
 }
 
-fn play_in_order(node: Node, turn: Count, span: Span) -> List<Piece> {
+fn play_in_order(node: Node, turn: Count, span: Span, edit divider: Divider) -> List<Piece> {
   proved require fits(node, span.frame()),
     node.shape is :sequence(_) | :repeat(_, _) | :spread(_, _)
   claim events_of(result) == first_steps(node, turn.value(), span.frame(), node.step_count())
@@ -92,13 +96,19 @@ fn play_in_order(node: Node, turn: Count, span: Span) -> List<Piece> {
     // The steps so far have played what they mean.
     invariant events_of(pieces) == first_steps(node, turn.value(), span.frame(), position)
 
-    pieces.append(play_copies(node, turn, span, position))
+    pieces.append(play_copies(node, turn, span, position, edit divider))
   }
 
   pieces
 }
 
-fn play_copies(node: Node, turn: Count, span: Span, position: Int) -> List<Piece> {
+fn play_copies(
+  node: Node,
+  turn: Count,
+  span: Span,
+  position: Int,
+  edit divider: Divider,
+) -> List<Piece> {
   require 0 <= position < node.step_count()
   proved require fits(node, span.frame()),
     node.shape is :sequence(_) | :repeat(_, _) | :spread(_, _)
@@ -112,21 +122,27 @@ fn play_copies(node: Node, turn: Count, span: Span, position: Int) -> List<Piece
 
     cell = node.cell(position, copy_number)
     own = span.step(cell.first_share, cell.weight, node.share_count()) else continue
-    pieces.append(play_step(node, turn, position, own))
+    pieces.append(play_step(node, turn, position, own, edit divider))
   }
 
   pieces
 }
 
-fn play_step(node: Node, turn: Count, position: Int, span: Span) -> List<Piece> {
+fn play_step(
+  node: Node,
+  turn: Count,
+  position: Int,
+  span: Span,
+  edit divider: Divider,
+) -> List<Piece> {
   require 0 <= position < node.step_count()
   proved require every child in node.children() { fits(child, span.frame()) }
   claim events_of(result) == one_step(node, turn.value(), position, span.frame())
 
   match node.shape {
-    :sequence(steps) => play(steps.nodes[position], turn, span)
-    :repeat(repeated, times) => play(repeated, turn.times(times).plus(position), span)
-    :spread(hit, slots) if slots[position] => play(hit, turn, span)
+    :sequence(steps) => play(steps.nodes[position], turn, span, edit divider)
+    :repeat(repeated, times) => play(repeated, turn.times(times).plus(position), span, edit divider)
+    :spread(hit, slots) if slots[position] => play(hit, turn, span, edit divider)
     else => [Piece { name: none, source: node.source, span }]
   }
 }

@@ -72,6 +72,15 @@ test "copies of copies are never written out" {
   ) == ["a", "d", "c", "b"]
 }
 
+test "under a star, brackets on turns too long for an Int play as they do one turn at a time" {
+  nest = "<".repeat(9) + "<a b c>/2" + "!1999 d>".repeat(9)
+  far = Count(Int.max_value()).times(Int.max_value())
+  (starred, single) = (Pattern("{nest}*2000").root, Pattern(nest).root)
+  together = unfold(starred, far).map(piece => piece.label())
+  expect together == List.filled_by(2_000, i => unfold(single, far.times(2_000).plus(i))[0].label())
+  expect together.has("d") and not together.all(label => label == "d")
+}
+
 test "each layer has the whole of its parent" {
   expect timed("a [b c, d]") == ["a 0 1/2", "b 1/2 1/4", "c 3/4 1/4", "d 1/2 1/2"]
 }
