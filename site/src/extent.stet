@@ -47,6 +47,46 @@ pub spec fn fits(node: Node, frame: Frame) -> Bool {
     and frame.full_size * slowest(node) <= most_slowing * frame.parts
 }
 
+// Then what's inside the node fits too, in whichever step it's given.
+pub proof fn fits_in_a_step(node: Node, frame: Frame, first: Int, weight: Int) {
+  require fits(node, frame), frame.is_proper(), 1 <= weight <= division(node)
+  require node.shape is :sequence(_) | :repeat(_, _) | :spread(_, _)
+
+  spec own = frame.step(first, weight, division(node))
+  claim own.parts <= most_parts
+  claim match node.shape {
+    :sequence(steps) => every step in steps.nodes { fits(step, own) }
+    :repeat(inner, _) | :spread(inner, _) => fits(inner, own)
+    else => true
+  }
+
+  match node.shape {
+    :sequence(steps) => prove every step in steps.nodes { fits(step, own) } by {
+      prove division(node) * finest(step) <= finest(node) and slowest(step) <= slowest(node)
+      fits_if_divided(node, step, frame, first, weight, division(node))
+    }
+    :repeat(inner, _) | :spread(inner, _) =>
+      fits_if_divided(node, inner, frame, first, weight, division(node))
+    else => {}
+  }
+}
+
+proof fn fits_if_divided(
+  outer: Node,
+  inner: Node,
+  frame: Frame,
+  first: Int,
+  weight: Int,
+  count: Int,
+) {
+  require fits(outer, frame), frame.is_proper(), 1 <= weight <= count
+  require count * finest(inner) <= finest(outer), slowest(inner) <= slowest(outer)
+  claim fits(inner, frame.step(first, weight, count))
+
+  prove frame.full_size * slowest(inner) <= most_slowing * frame.parts
+  prove weight * (frame.full_size * slowest(inner)) <= count * (most_slowing * frame.parts)
+}
+
 // How many sounds and rests a node would play, if every alternation made its busiest choice and
 // every slowed step were played whole.
 pub spec fn busiest(node: Node) -> Int {

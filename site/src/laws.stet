@@ -5,6 +5,7 @@ import ./meaning {
   one_step, shares_of_first, step_frame, steps_in, weight_of,
 }
 import ./node { Node }
+import ./steps { Portion, Steps }
 
 // Any instant, as a fraction of the cycle.
 pub spec data Instant { numerator: Int, denominator: Int }
@@ -13,6 +14,31 @@ pub spec fn is_within(instant: Instant, frame: Frame) -> Bool {
   frame.from * instant.denominator
     <= instant.numerator * frame.parts
     < frame.to * instant.denominator
+}
+
+// How far through a frame's full length an instant is, which is `done` out of `size`.
+pub spec data Progress { done: Int, size: Int }
+
+pub spec fn progress(instant: Instant, frame: Frame) -> Progress {
+  Progress {
+    done: instant.numerator * frame.parts - frame.full_from * instant.denominator,
+    size: frame.full_size * instant.denominator,
+  }
+}
+
+// An instant is in a step just when it's in the step's parent, and within the step's shares of
+// that.
+pub proof fn is_within_step(instant: Instant, frame: Frame, first: Int, weight: Int, count: Int) {
+  require instant.denominator > 0, frame.is_proper(), count > 0
+
+  spec own = frame.step(first, weight, count)
+  spec outer = progress(instant, frame)
+  claim own.is_proper() or own.is_cut_away()
+  claim progress(instant, own)
+    == Progress { done: outer.done * count - first * outer.size, size: weight * outer.size }
+  claim is_within(instant, own)
+    == (is_within(instant, frame)
+      and first * outer.size <= outer.done * count < (first + weight) * outer.size)
 }
 
 // How many of these sounds and rests are under way at an instant.
@@ -72,9 +98,8 @@ proof fn layers_fill(layers: [Node], turn: Int, frame: Frame, instant: Instant) 
 
 // Says that the instant is in the frame, and within the first `done` of its `count` shares.
 spec fn is_within_first(instant: Instant, frame: Frame, done: Int, count: Int) -> Bool {
-  is_within(instant, frame)
-    and instant.numerator * (frame.parts * count)
-      < (frame.full_from * count + done * frame.full_size) * instant.denominator
+  so_far = progress(instant, frame)
+  is_within(instant, frame) and so_far.done * count < done * so_far.size
 }
 
 // The first `done` steps fill just their own shares of the span.
@@ -117,17 +142,22 @@ proof fn copies_fill(
 
   if done > 0 {
     copies_fill(node, turn, frame, position, done - 1, instant)
+    weight = weight_of(node, position)
+    is_within_step(instant, frame, first + (done - 1) * weight, weight, division(node))
     step_fills(node, turn, position, step_frame(node, frame, position, done - 1), instant)
   }
 }
 
 pub proof fn step_fills(node: Node, turn: Int, position: Int, frame: Frame, instant: Instant) {
-  require turn >= 0, instant.denominator > 0, frame.is_proper(), 0 <= position < steps_in(node)
+  require turn >= 0, instant.denominator > 0, 0 <= position < steps_in(node)
+  require frame.is_proper() or frame.is_cut_away()
   claim is_filled(
     node,
     is_within(instant, frame),
     under_way(one_step(node, turn, position, frame), instant),
   )
+
+  if frame.is_cut_away() { return }
 
   // A step is either a smaller node or an empty slot, which is one rest.
   match node.shape {
@@ -140,10 +170,22 @@ pub proof fn step_fills(node: Node, turn: Int, position: Int, frame: Frame, inst
 
 // How many of an alternation's turns before this one went to the choice that has `weight` shares of
 // each lap, from `first` on.
-pub spec fn times_chosen(first: Int, weight: Int, lap_size: Int, turn: Int) -> Int {
+spec fn times_chosen(first: Int, weight: Int, lap_size: Int, turn: Int) -> Int {
   require lap_size > 0
 
   range_list(0, turn).count(earlier => first <= earlier % lap_size < first + weight)
+}
+
+pub spec fn times_copy_was_chosen(
+  choices: Steps,
+  turn: Int,
+  position: Int,
+  copy_number: Int,
+) -> Int {
+  require 0 <= position < choices.nodes.size
+
+  weight = choices.portions[position].weight
+  times_chosen(choices.edges[position] + copy_number * weight, weight, lap(choices), turn)
 }
 
 // A choice has moved on once for each time that it was chosen before, and for nothing else. That
@@ -155,27 +197,42 @@ pub proof fn advances_only_when_chosen(
   position: Int,
   copy_number: Int,
 ) {
-  require turn >= 0, position >= 0, copy_number >= 0
+  require turn >= 0
   claim if node.shape is :alternation(choices)
-      and position < choices.nodes.size
-      and copy_number < choices.portions[position].copies {
-    weight = choices.portions[position].weight
-    first = choices.edges[position] + copy_number * weight
-    if first <= turn % lap(choices) < first + weight {
-      events(node, turn, frame)
-        == events(choices.nodes[position], times_chosen(first, weight, lap(choices), turn), frame)
-    }
+      and is_its_turn(choices, turn, position, copy_number) {
+    events(node, turn, frame) == events(
+      choices.nodes[position],
+      times_copy_was_chosen(choices, turn, position, copy_number),
+      frame,
+    )
   }
 
-  if node.shape is :alternation(choices)
-      and position < choices.nodes.size
-      and copy_number < choices.portions[position].copies {
-    weight = choices.portions[position].weight
-    count_choices(choices.edges[position] + copy_number * weight, weight, lap(choices), turn)
+  if node.shape is :alternation(choices) and is_its_turn(choices, turn, position, copy_number) {
+    counts_its_own_turns(choices, turn, position, copy_number)
   }
 }
 
-pub proof fn count_choices(first: Int, weight: Int, lap_size: Int, turn: Int) {
+// Says that there's such a copy of a choice, and that this turn is one of its shares.
+pub spec fn is_its_turn(choices: Steps, turn: Int, position: Int, copy_number: Int) -> Bool {
+  if not 0 <= position < choices.nodes.size { return false }
+  Portion { weight, copies, .. } = choices.portions[position]
+  first = choices.edges[position] + copy_number * weight
+  0 <= copy_number < copies and first <= turn % lap(choices) < first + weight
+}
+
+pub proof fn counts_its_own_turns(choices: Steps, turn: Int, position: Int, copy_number: Int) {
+  require turn >= 0, is_its_turn(choices, turn, position, copy_number)
+  claim chosen(choices, turn) == position
+  claim chosen_turn(choices, turn) == times_copy_was_chosen(choices, turn, position, copy_number)
+
+  weight = choices.portions[position].weight
+  (first, share) = (choices.edges[position] + copy_number * weight, turn % lap(choices))
+  prove first + weight <= choices.edges[position + 1]
+  division_is_unique(share - choices.edges[position], weight, copy_number, share - first)
+  count_choices(first, weight, lap(choices), turn)
+}
+
+proof fn count_choices(first: Int, weight: Int, lap_size: Int, turn: Int) {
   require 0 <= first, 1 <= weight <= lap_size - first, turn >= 0
   claim times_chosen(first, weight, lap_size, turn)
     == turn / lap_size * weight + min(max(turn % lap_size - first, 0), weight)

@@ -53,21 +53,21 @@ pub fn Node.share_count(self) -> Shares {
 }
 
 // Only a step or a choice can have more than one copy, or more than one share.
-pub fn Node.copies(self, position: Int) -> Amount {
+pub inline fn Node.copies(self, position: Int) -> Amount {
   match @shape {
     :sequence(steps) | :alternation(steps) => steps.portions[position].copies
     else => 1
   }
 }
 
-pub fn Node.cell(self, position: Int, copy_number: Int = 0) -> Cell {
+pub inline fn Node.cell(self, position: Int, copy_number: Int = 0) -> Cell {
   match @shape {
     :sequence(steps) | :alternation(steps) => steps.cell(position, copy_number)
     else => Cell { position, copy_number, first_share: position, weight: 1 }
   }
 }
 
-pub fn Node.cell_at(self, share: Int) -> Cell {
+pub inline fn Node.cell_at(self, share: Int) -> Cell {
   match @shape {
     :sequence(steps) | :alternation(steps) => steps.cell_at(share)
     else => @cell(share)

@@ -140,9 +140,8 @@ fn read_portioned(edit input: Scanner, bracket: Bracket) -> (Node, Portion)
   if bracket == :angle and weight > 1 { step = Node { shape: :slow(step, weight), source } }
 
   copies = read_copies(edit input, edit source)
-  if input.peek() is some('*' | '/' | '(' | '@' | '_' | '!') {
-    at = next_char(input)
-    fail Mistake { problem: :out_of_order(at.text_in(input.text)), source: at }
+  if input.peek() is some(sign) and sign is '*' | '/' | '(' | '@' | '_' | '!' {
+    fail Mistake { problem: :out_of_order("{sign}"), source: next_char(input) }
   }
 
   (step, Portion { weight, copies, source })

@@ -83,7 +83,7 @@ fn measure(node: Node) -> Extent fails Mistake | TooDeep {
   parts = node.share_count() * (inner.map(extent => extent.parts).max() else 1)
   if parts > most_parts {
     fail Mistake {
-      problem: if is_even(node) { :too_fine } else { :too_many_shares },
+      problem: if is_evenly_divided(node) { :too_fine } else { :too_many_shares },
       source: node.source,
     }
   }
@@ -111,7 +111,7 @@ fn with_copies(steps: Steps, inner: [Extent]) -> Int {
 
 // Whether the node's shortest step is sure to be just one of its finest shares. A weight or a
 // slowing can make it longer.
-fn is_even(node: Node) -> Bool {
+fn is_evenly_divided(node: Node) -> Bool {
   is_weighted = node.shape is :sequence(steps) and steps.portions.any(portion => portion.weight > 1)
-  not is_weighted and node.slowing() == 1 and node.children().all(is_even)
+  not is_weighted and node.slowing() == 1 and node.children().all(is_evenly_divided)
 }

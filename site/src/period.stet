@@ -73,7 +73,15 @@ fn laps_to_come_round(choices: Steps) -> Count {
 
   var laps = Count(1)
   for position, choice in choices.nodes {
-    laps = laps.common_multiple(sped_up(period(choice), choices.portions[position].weight))
+    invariant laps.value() > 0 and choices_come_round(choices, laps.value(), position)
+
+    (own, weight) = (period(choice), choices.portions[position].weight)
+    own_laps = sped_up(own, weight)
+    next = laps.common_multiple(own_laps)
+    proof multiples_come_round(choice, own.value(), own_laps.value() * weight)
+    proof comes_round_again(choice, own_laps.value() * weight, next.value() / own_laps.value())
+    proof choices_come_round_again(choices, laps.value(), next.value() / laps.value(), position)
+    laps = next
   }
 
   laps
@@ -100,6 +108,8 @@ pub proof fn plays_again(node: Node, turns: Int, turn: Int, frame: Frame) {
     :alternation(choices) => {
       position = chosen(choices, turn)
       own_turns = turns / lap(choices) * choices.portions[position].weight
+      each_choice_comes_round(choices, turns / lap(choices), choices.nodes.size, position)
+      laps_later(choices, turn, turns / lap(choices))
       plays_again(choices.nodes[position], own_turns, chosen_turn(choices, turn), frame)
     }
     :slow(slowed, parts) =>

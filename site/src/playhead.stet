@@ -12,6 +12,9 @@ pub data Passed { piece: Piece, distance: F64 }
 // Moves on by `distance` cycles. A hit that's exactly where this stops is left for the next call,
 // so each is passed once.
 pub fn Playhead.advance(edit self, score: Score, distance: F64) -> List<Passed> {
+  // A held piece is never struck, and nor is a rest.
+  claim every hit in result { hit.piece.event().is_hit() }
+
   var passed = List<Passed>(), from = @phase, to = @phase + distance
   loop {
     for piece in unfold(score.pattern.root, @cycle) {

@@ -31,7 +31,11 @@ spec data Beat {
 }
 
 spec fn lowest_terms(numerator: Int, denominator: Int) -> (Int, Int) {
-  common = max(numerator.gcd(denominator), 1)
+  // Reducing a fraction doesn't change its value, so different times are never taken for the same.
+  claim result.0 * denominator == numerator * result.1 and (denominator <= 0 or result.1 > 0)
+
+  is_in_range = 0 <= numerator <= Int.max_value() and 0 < denominator <= Int.max_value()
+  common = if is_in_range { numerator.gcd(denominator) } else { 1 }
   (numerator / common, denominator / common)
 }
 

@@ -66,10 +66,16 @@ pub fn Span.stretched(self, position: Int, count: Int) -> Span {
   Span { ..self, full_from: @full_from - position * @full_size, full_size: @full_size * count }
 }
 
-// Which of `count` equal shares an instant is in.
-pub fn Span.share_at(self, instant: Fraction, count: Int) -> Int {
-  into = i128(instant.numerator) * @parts - i128(@full_from) * instant.denominator
-  Int(into * count / (i128(@full_size) * instant.denominator))
+// Which of `count` equal shares of the span's full length another span starts in.
+pub fn Span.share_at(self, inner: Span, count: Parts) -> Int {
+  spec done = inner.from * @parts - @full_from * inner.parts
+  spec size = @full_size * inner.parts
+
+  proved require 0 <= done < size
+  claim result * size <= done * count < (result + 1) * size
+
+  into = i128(inner.from) * @parts - i128(@full_from) * inner.parts
+  Int(into * count / (i128(@full_size) * inner.parts))
 }
 
 // Says that the fractions a/b and c/d are equal.

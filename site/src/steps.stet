@@ -48,6 +48,8 @@ pub fn Steps.share_count(self) -> Shares {
 }
 
 pub fn Steps.cell(self, position: Int, copy_number: Int) -> Cell {
+  require 0 <= position < @nodes.size, 0 <= copy_number < @portions[position].copies
+
   weight = @portions[position].weight
   Cell { position, copy_number, first_share: @edges[position] + copy_number * weight, weight }
 }

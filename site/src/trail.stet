@@ -1,11 +1,14 @@
 // The nested divisions that placed a piece, from the whole cycle inward.
 import ./count { Count }
-import ./extent { fits }
+import ./extent { fits, fits_in_a_step }
 import ./fraction { Fraction }
-import ./laws { Instant, count_choices, is_within, step_fills, times_chosen }
+import ./laws {
+  Instant, counts_its_own_turns, fills_its_span, is_its_turn, is_within, is_within_step, progress,
+  step_fills, times_copy_was_chosen,
+}
 import ./meaning {
   Event, Frame, chosen, chosen_turn, copies_of, division, events, first_copies, first_steps, lap,
-  one_step, shares_of_first, step_frame, steps_in, whole_frame,
+  one_step, shares_of_first, step_frame, steps_in, weight_of, whole_frame,
 }
 import ./node { Node, is_well_placed }
 import ./span { Span, whole_cycle }
@@ -49,9 +52,8 @@ pub spec fn leads_to(event: Event, levels: [Level], node: Node, turn: Int, frame
       :layers(layers) => leads_to(event, below, layers[position], turn, own)
       :sequence(steps) => leads_to(event, below, steps.nodes[position], turn, own)
       :alternation(choices) => {
-        (first, weight) = (level.cell.first_share, level.cell.weight)
-        own_turn = times_chosen(first, weight, lap(choices), turn)
-        first <= turn % lap(choices) < first + weight
+        own_turn = times_copy_was_chosen(choices, turn, position, level.cell.copy_number)
+        is_its_turn(choices, turn, position, level.cell.copy_number)
           and leads_to(event, below, choices.nodes[position], own_turn, own)
       }
       :repeat(repeated, times) => leads_to(event, below, repeated, turn * times + position, own)
@@ -97,7 +99,12 @@ fn descend(node: Node, turn: Count, outer: Span, piece: Piece) -> List<Level> {
   cell = cell_of(piece, node, turn, outer) else return []
   position = cell.position
   proof if node.shape is :alternation(choices) {
-    count_choices(cell.first_share, cell.weight, lap(choices), turn.value())
+    counts_its_own_turns(choices, turn.value(), position, cell.copy_number)
+  }
+
+  proof if node.shape is :sequence(_) | :repeat(_, _) | :spread(_, _) {
+    prove cell.first_share >= 0 and cell.first_share + cell.weight <= division(node)
+    fits_in_a_step(node, outer.frame(), cell.first_share, cell.weight)
   }
 
   span = match node.shape {
@@ -141,8 +148,22 @@ fn cell_of(piece: Piece, node: Node, turn: Count, outer: Span) -> Cell? {
     :alternation(choices) => choices.cell_at(turn.divided_by(choices.share_count()).1)
     :slow(_, parts) => node.cell(turn.divided_by(parts).1)
     else => {
-      proof starts_in_its_step(node, turn.value(), outer.frame(), steps_in(node), piece.event())
-      node.cell_at(outer.share_at(piece.span.start(), node.share_count()))
+      proof fills_its_span(node, turn.value(), outer.frame(), Instant {
+        numerator: piece.span.from,
+        denominator: piece.span.parts,
+      })
+
+      share = outer.share_at(piece.span, node.share_count())
+      proof starts_in_its_step(
+        node,
+        turn.value(),
+        outer.frame(),
+        steps_in(node),
+        piece.event(),
+        share,
+      )
+      prove 0 <= share < node.share_count()
+      node.cell_at(share)
     }
   }
 }

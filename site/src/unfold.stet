@@ -1,7 +1,7 @@
 // Works out what a pattern plays in a cycle.
 import ./count { Count }
 import ./divider { Divider }
-import ./extent { fits }
+import ./extent { fits, fits_in_a_step }
 import ./meaning {
   Event, chosen, chosen_turn, events, first_copies, first_steps, one_step, whole_frame,
 }
@@ -121,6 +121,7 @@ fn play_copies(
       == first_copies(node, turn.value(), span.frame(), position, copy_number)
 
     cell = node.cell(position, copy_number)
+    proof fits_in_a_step(node, span.frame(), cell.first_share, cell.weight)
     own = span.step(cell.first_share, cell.weight, node.share_count()) else continue
     pieces.append(play_step(node, turn, position, own, edit divider))
   }

@@ -44,6 +44,26 @@ proof fn choices_come_round_again(choices: Steps, laps: Int, times: Int, done: I
   }
 }
 
+proof fn each_choice_comes_round(choices: Steps, laps: Int, done: Int, position: Int) {
+  require 0 <= position < done <= choices.nodes.size, choices_come_round(choices, laps, done)
+  claim comes_round(choices.nodes[position], laps * choices.portions[position].weight)
+
+  if position < done - 1 { each_choice_comes_round(choices, laps, done - 1, position) }
+}
+
+// Whole laps later, the choice is the same, and it has had a turn for each of its shares in each
+// lap.
+proof fn laps_later(choices: Steps, turn: Int, laps: Int) {
+  require turn >= 0, laps >= 0
+
+  spec later = turn + laps * lap(choices)
+  claim chosen(choices, later) == chosen(choices, turn)
+  claim chosen_turn(choices, later)
+    == chosen_turn(choices, turn) + laps * choices.portions[chosen(choices, turn)].weight
+
+  division_is_unique(later, lap(choices), turn / lap(choices) + laps, turn % lap(choices))
+}
+
 proof fn layers_play_again(layers: [Node], turns: Int, turn: Int, frame: Frame) {
   require turns >= 0, turn >= 0, every layer in layers { comes_round(layer, turns) }
   claim layers.flat_map(layer => events(layer, turn + turns, frame))

@@ -9,8 +9,7 @@ spec fn comes_from(event: Event, cell: Cell, node: Node, turn: Int, frame: Frame
   position = cell.position
   match node.shape {
     :layers(layers) => is_among(event, events(layers[position], turn, frame))
-    :alternation(choices) =>
-      cell.first_share <= turn % lap(choices) < cell.first_share + cell.weight
+    :alternation(choices) => is_its_turn(choices, turn, position, cell.copy_number)
     :slow(_, parts) => position == turn % parts
     else => is_among(
       event,
@@ -56,41 +55,119 @@ proof fn is_written_in_a_layer(layers: [Node], turn: Int, frame: Frame, event: E
   }
 }
 
-// Says that this copy of a step plays the event.
-spec fn is_played_by(
+proof fn is_written_in_a_step(node: Node, turn: Int, frame: Frame, done: Int, event: Event) {
+  require turn >= 0, frame.is_proper(), is_well_placed(node), 0 <= done <= steps_in(node)
+  require is_among(event, first_steps(node, turn, frame, done))
+  claim node.source.encloses(event.source) and event.frame.is_proper()
+
+  if is_among(event, first_steps(node, turn, frame, done - 1)) {
+    is_written_in_a_step(node, turn, frame, done - 1, event)
+  } else {
+    is_written_in_a_copy(node, turn, frame, done - 1, copies_of(node, done - 1), event)
+  }
+}
+
+proof fn is_written_in_a_copy(
+  node: Node,
+  turn: Int,
+  frame: Frame,
+  position: Int,
+  done: Int,
+  event: Event,
+) {
+  require turn >= 0,
+    frame.is_proper(),
+    is_well_placed(node),
+    0 <= position < steps_in(node),
+    done >= 0
+  require is_among(event, first_copies(node, turn, frame, position, done))
+  claim node.source.encloses(event.source) and event.frame.is_proper()
+
+  own = step_frame(node, frame, position, done - 1)
+  if is_among(event, first_copies(node, turn, frame, position, done - 1)) {
+    is_written_in_a_copy(node, turn, frame, position, done - 1, event)
+  } else {
+    match node.shape {
+      :sequence(steps) => is_written_in(steps.nodes[position], turn, own, event)
+      :repeat(repeated, times) => is_written_in(repeated, turn * times + position, own, event)
+      :spread(hit, slots) if slots[position] => is_written_in(hit, turn, own, event)
+      else => {}
+    }
+  }
+}
+
+// Says that `share` is the one of the frame's `count` shares in which the event starts.
+spec fn starts_in_share(event: Event, frame: Frame, share: Int, count: Int) -> Bool {
+  so_far = progress(Instant { numerator: event.frame.from, denominator: event.frame.parts }, frame)
+  share * so_far.size <= so_far.done * count < (share + 1) * so_far.size
+}
+
+// Says that the step at `position` has this share, and that its copy there plays the event.
+spec fn is_played_at(
   event: Event,
   node: Node,
   turn: Int,
   frame: Frame,
   position: Int,
-  copy_number: Int,
+  share: Int,
 ) -> Bool {
-  require turn >= 0
+  require turn >= 0, 0 <= position < steps_in(node)
 
-  0 <= position < steps_in(node)
-    and 0 <= copy_number < copies_of(node, position)
-    and is_among(
-      event,
-      one_step(node, turn, position, step_frame(node, frame, position, copy_number)),
-    )
+  first = shares_of_first(node, position)
+  own = step_frame(node, frame, position, (share - first) / weight_of(node, position))
+  first <= share < shares_of_first(node, position + 1)
+    and is_among(event, one_step(node, turn, position, own))
 }
 
-proof fn is_written_in_a_step(node: Node, turn: Int, frame: Frame, done: Int, event: Event) {
-  require turn >= 0, frame.is_proper(), is_well_placed(node), 0 <= done <= steps_in(node)
-  require is_among(event, first_steps(node, turn, frame, done))
-  claim node.source.encloses(event.source) and event.frame.is_proper()
-}
-
-// What a node's steps play comes from the step that it starts in.
-proof fn starts_in_its_step(node: Node, turn: Int, frame: Frame, done: Int, event: Event) {
+// What a node's steps play comes from the copy that has the share it starts in.
+proof fn starts_in_its_step(
+  node: Node,
+  turn: Int,
+  frame: Frame,
+  done: Int,
+  event: Event,
+  share: Int,
+) {
   require turn >= 0, frame.is_proper(), event.frame.is_proper(), 0 <= done <= steps_in(node)
   require is_among(event, first_steps(node, turn, frame, done))
+  require starts_in_share(event, frame, share, division(node))
+  claim any position in 0..done { is_played_at(event, node, turn, frame, position, share) }
 
-  spec start = Instant { numerator: event.frame.from, denominator: event.frame.parts }
-  claim any position in 0..done {
-    any copy_number in 0..copies_of(node, position) {
-      is_within(start, step_frame(node, frame, position, copy_number))
-        and is_played_by(event, node, turn, frame, position, copy_number)
-    }
+  if is_among(event, first_steps(node, turn, frame, done - 1)) {
+    starts_in_its_step(node, turn, frame, done - 1, event, share)
+  } else {
+    starts_in_its_copy(node, turn, frame, done - 1, copies_of(node, done - 1), event, share)
+  }
+}
+
+proof fn starts_in_its_copy(
+  node: Node,
+  turn: Int,
+  frame: Frame,
+  position: Int,
+  done: Int,
+  event: Event,
+  share: Int,
+) {
+  require turn >= 0, frame.is_proper(), event.frame.is_proper(), 0 <= position < steps_in(node)
+  require 0 <= done <= copies_of(node, position)
+  require is_among(event, first_copies(node, turn, frame, position, done))
+  require starts_in_share(event, frame, share, division(node))
+  claim is_played_at(event, node, turn, frame, position, share)
+
+  last = done - 1
+  if is_among(event, first_copies(node, turn, frame, position, last)) {
+    starts_in_its_copy(node, turn, frame, position, last, event, share)
+  } else {
+    // The event is under way at its own start, and a step plays nothing outside its span.
+    start = Instant { numerator: event.frame.from, denominator: event.frame.parts }
+    weight = weight_of(node, position)
+    first = shares_of_first(node, position) + last * weight
+    is_within_step(start, frame, first, weight, division(node))
+    step_fills(node, turn, position, step_frame(node, frame, position, last), start)
+    prove is_within(start, event.frame)
+    prove is_within(start, step_frame(node, frame, position, last))
+    prove first <= share < first + weight
+    prove (share - shares_of_first(node, position)) / weight == last
   }
 }
