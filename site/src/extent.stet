@@ -83,7 +83,6 @@ proof fn fits_if_divided(
   require count * finest(inner) <= finest(outer), slowest(inner) <= slowest(outer)
   claim fits(inner, frame.step(first, weight, count))
 
-  prove frame.full_size * slowest(inner) <= most_slowing * frame.parts
   prove weight * (frame.full_size * slowest(inner)) <= count * (most_slowing * frame.parts)
 }
 

@@ -227,7 +227,6 @@ pub proof fn counts_its_own_turns(choices: Steps, turn: Int, position: Int, copy
 
   weight = choices.portions[position].weight
   (first, share) = (choices.edges[position] + copy_number * weight, turn % lap(choices))
-  prove first + weight <= choices.edges[position + 1]
   division_is_unique(share - choices.edges[position], weight, copy_number, share - first)
   count_choices(first, weight, lap(choices), turn)
 }

@@ -100,6 +100,7 @@ fn with_copies(steps: Steps, inner: [Extent]) -> Int {
 
   var pieces = 0
   for position, portion in steps.portions {
+    // The steps so far have been counted, and each has no more copies than shares.
     invariant pieces == busiest_steps(steps, position)
     invariant pieces <= steps.edges[position] * most_pieces_in_a_cycle
 

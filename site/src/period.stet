@@ -73,6 +73,7 @@ fn laps_to_come_round(choices: Steps) -> Count {
 
   var laps = Count(1)
   for position, choice in choices.nodes {
+    // The choices so far all come round in this many laps.
     invariant laps.value() > 0 and choices_come_round(choices, laps.value(), position)
 
     (own, weight) = (period(choice), choices.portions[position].weight)

@@ -82,6 +82,7 @@ proof fn step_looks_the_same(node: Node, turn: Int, position: Int, a: View, b: V
   claim glimpses(one_step(node, turn, position, a.frame), a.instant)
     == glimpses(one_step(node, turn, position, b.frame), b.instant)
 
+  // A step is either a smaller node or an empty slot, and it plays nothing outside its span.
   if are_in_step(a, b) {
     match node.shape {
       :sequence(steps) => looks_the_same(steps.nodes[position], turn, a, b)
