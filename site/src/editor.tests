@@ -84,3 +84,17 @@ test "Tab lights up each place that hovering over any list item does, in the sam
   hovered.retain(place => not place.is_empty())
   expect hovered.size == 7 and tabbed.filter(place => not place.is_empty()) == hovered
 }
+
+test "a misplaced or misnumbered weight, copy or slash is marked" {
+  cases = [
+    ("_ bd", "_"), ("bd@0", "@0"), ("bd!0", "!0"), ("bd/0", "/0"), ("bd@1.5", "@1.5"),
+    ("bd/2001", "2001"), ("bd@2*3", "*"), ("bd@2@3", "@"), ("bd!2@3", "@"), ("bd/<1 2>", "/"),
+  ]
+
+  tab = open_with("bd_ sn")
+  expect marked(tab, "sound") == "bd_sn" and marked(tab, "faulty") == ""
+  for (text, fault) in cases {
+    tab.type("Pattern", text)
+    expect marked(tab, "faulty") == fault and tab.count(css(".mistake strong")) == 1
+  }
+}

@@ -4,7 +4,7 @@ import ./reading { in_cycle, open_with }
 with test_tabs
 
 test "a copied link opens the same pattern, whatever signs it has" {
-  pattern = "f#4 <ü [~ b*2]>,  c(3,8) % + &"
+  pattern = "f#4 <ü [~ b*2]>,  c(3,8)/2@2 _! % + &"
   tab = open_with(pattern)
   tab.click("Copy link")
   expect tab.is_visible("Copied a link to this pattern.")

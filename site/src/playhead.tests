@@ -62,3 +62,11 @@ test "a held sound is struck once" {
   played = playhead.advance(Score(Pattern("[bd sn hh]/2, cp*3")), 2.0)
   expect played.filter_map(hit => hit.piece.name).join(" ") == "bd sn cp cp cp hh cp cp cp"
 }
+
+test "a crowded tick goes by a sound's full length, and not by the piece that a cut has left" {
+  var playhead = Playhead { cycle: Count(0), phase: 0.0 }
+
+  // Only 1/8 of bd is in this cycle, but it lasts for 2.
+  played = thinned(playhead.advance(Score(Pattern("hh, bd/16 ~@7")), 0.01), 1)
+  expect played.map(hit => hit.piece.label()) == ["bd"]
+}

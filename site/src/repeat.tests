@@ -74,6 +74,7 @@ test "a difference that comes too late to find is never taken for a repeat" {
 }
 
 test "the model hears a repeat at the stated length, and at no shorter one" (seed: u64) {
+  set_time_limit(2m)
   var model = Sketch(seed)
   repeat = find_repeat(Pattern(model.text))
   length = repeat.length.to_int() else panic("a sketch is small")

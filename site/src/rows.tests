@@ -74,13 +74,14 @@ fn shared_starts(hits: [Note]) -> List<Int> {
 
 test "generated lines are drawn as the model plays them, with a marker at each shared start" {
   set_time_limit(2m)
-  var most_markers = 0
+  var most_markers = 0, held_pieces = 0
   for seed in [0, 1, 2, 3, 6, 8] {
     var model = Sketch(u64(seed))
     tab = open_with(model.text)
     for cycle in ["1", "2"] {
       notes = model.play_next_cycle()
       hits = struck(notes)
+      held_pieces += notes.count(note => note.is_held)
       track = tab.bounding_box(in_cycle(cycle, ".track"))
       blocks = tab.bounding_boxes(in_cycle(cycle, ".piece"))
       expect blocks.size == notes.size
@@ -113,8 +114,9 @@ test "generated lines are drawn as the model plays them, with a marker at each s
     tab.close()
   }
 
-  // If sketches change, choose seeds again so that one of them is this crowded.
-  expect most_markers >= 6
+  // If sketches change, choose seeds again so that one of them is this crowded, and one has a held
+  // piece.
+  expect most_markers >= 6 and held_pieces > 0
 }
 
 test "the arrow keys move along a lane, across lanes and across rows" {

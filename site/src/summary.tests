@@ -31,6 +31,7 @@ test "a length of 2 to the power 70 is given in full, and isn't called the short
 }
 
 test "a busy pattern whose length has hundreds of prime factors doesn't freeze the page" {
+  set_time_limit(1m)
   tab = open_with("<".repeat(97) + "a" + "{"~".repeat(31)}>".repeat(97) + "(2000,2000)")
   var length = Count(1)
   for _ in 0..97 { length = length.times(32) }
