@@ -4,6 +4,7 @@ Paste a live coder's one-line rhythm, and this page unfolds it into exact beats.
 each cycle, marks where layers coincide with a ◆, and says when the pattern repeats. Click a hit to
 see the nested divisions that placed it, with its brackets lit up in the text. The arrow keys move
 between hits, and pointing or tabbing to a level of the explanation shows where it's written.
+A sound that goes on from an earlier part of a slowed step is drawn striped, as a held piece.
 Play (or Ctrl+Enter) plays the pattern, and the address is a link to it.
 
 | Write | For |
@@ -78,41 +79,47 @@ any cycle, however far off, unfolds into exactly those sounds and rests. These a
 every such tree.
 
 - **Starts and lengths are exact fractions,** in lowest terms (fraction.stet, span.stet).
-- **Steps and rests fill their parent exactly.** A span's steps are equally long, and meet end to
-  end. At any depth of nesting, something is under way at every instant of a step and nothing spills
-  out of it. Unless the step has a comma in it, that's exactly one thing (span.stet, laws.stet).
-- **A nested alternation advances only when it's chosen.** A choice has moved on once for each
-  earlier time that it was picked (laws.stet).
-- **The stated repeat length brings back the same events,** from every cycle, even if it has more
-  digits than a machine's integers. The search for a shorter one compares at most 500 pairs of
-  cycles, and fewer for a busy pattern (period.stet, repeat.stet).
-- **The instants that get a marker** are exactly those at which two or more of that row's hits start
-  (meeting.stet, score.stet).
+- **Hits, held pieces and rests fill their parent exactly,** whatever the weights. Before any cut, a
+  step's length goes by its weight, and steps meet end to end. At any depth of nesting, something is
+  under way at every instant of a step and nothing spills out of it. Unless the step has a comma in
+  it, that's exactly one thing (span.stet, laws.stet).
+- **Slowing loses and doubles nothing.** With a slowed step's parts laid end to end, each instant has
+  the same sounds and rests under way as in the step itself, just as far through. A sound is struck
+  at the one instant where the step would strike it (slowing.stet).
+- **A nested alternation advances only when it's chosen.** A choice, or each copy of one, has moved on
+  once for each earlier time that it was picked (laws.stet).
+- **The stated repeat length brings back the same hits and held pieces,** with the same full lengths,
+  from every cycle, even if it has more digits than a machine's integers. The search for a shorter one
+  compares at most 500 pairs of cycles, and fewer for a busy pattern (period.stet, repeat.stet).
+- **The instants that get a marker** are exactly those at which two or more of that row's hits start.
+  Held pieces don't count (meeting.stet, score.stet).
 - **Each row is its own cycle.** A page of rows has consecutive cycles, with none left out, up to its
   size or the end of the repeat. Where the page says that one cycle sounds the same as another, it
   does, and going to any cycle leads to a page with one that sounds like it (score.stet).
 - **A hit's explanation names the brackets that placed it.** It goes from the whole line down to that
-  very hit or rest, and skips no level. Each level has the right step, layer or choice, the right
-  span and the right turn. The hits that it's said to coincide with are just the others that start
-  with it (trail.stet, explanation.stet).
+  very piece, and skips no level. Each level has the right step, copy, layer, choice or part, and the
+  right shares, span and turn. The hits that it's said to coincide with are just the others that start
+  with it, and a held piece has none (trail.stet, explanation.stet).
 - **A spread is as even as it can be,** at any size. It has the hits and slots that it asks for, and
   no stretch of slots has two more hits than another that's as long, even across its end. It starts
   on a hit if it has one, and a rotation starts the same ring of slots further in (spread.stet).
 - **The limits on steps hold in every cycle.** An accepted pattern never has more than 2,000 steps in
-  one, or a step under a billionth of one. A pattern is only called too busy or too fine if some
-  part of it is, with each alternation at its worst choice (pattern.stet, extent.stet).
+  one, a step under a billionth of one, or a sound over a billion cycles long. A pattern is only
+  called too busy, too fine or too slow if some part of it is, with each alternation at its worst
+  choice and each slowed step counted whole (pattern.stet, extent.stet).
 - **No text makes the reader panic, and an accepted pattern unfolds without a panic.** That covers any
   cycle or page of rows, the search for the repeat, and tracing a hit to its brackets.
 
 ### Where the proofs stop
 
 - They begin at the tree. Of reading, it's only proved that it doesn't panic, and that the parts of
-  the tree lie in order in the text. A reader that refused every line would pass.
+  the tree lie in order in the text. A reader that refused every line would pass. It's the reader
+  that turns the weight of a choice into a slowing, so that's only tested.
 - They end at the values that the views are given. No claim covers the state in session.stet, what's
   drawn, or how a number or a level is put into words.
-- The proofs against panics leave out running out of stack or memory, and an overflow of the counter
-  that factors the repeat length. They don't cover lanes, colors, the arrow keys, playback or the
-  views. There a bad index or an overflow is checked at run time, and panics.
+- The proofs against panics leave out running out of stack or memory. They don't cover lanes, colors,
+  the arrow keys, playback or the views. There a bad index or an overflow is checked at run time, and
+  panics.
 - The other proofs are about calls that return. Only unfolding a cycle is proved to end.
 - They rely on the claims of Stet's own libraries, such as its big integers.
 
@@ -124,16 +131,19 @@ every such tree.
   spread of up to 20 slots, and for generated ones of up to 2,000.
 - That the repeat length is the shortest. The search for a shorter one has a budget, and the page
   says when that ran out. The length is then still right, but may not be the least: `<a b a b>` beside
-  alternations of 5, 7 and 11 is given as 1,540 cycles, where 770 would do.
+  alternations of 5, 7 and 11 is given as 1,540 cycles, where 770 would do, and `<a!2000>` as 2,000.
 - The words and sums of an explanation, the signs that it lights up, the lanes, and how often each
-  alternation comes round.
+  alternation or slowed step comes round.
+- That a sound is cut only at the edges of parts, and which piece is explained after going to a cycle.
 - The drawing and printing. Page tests read back the figures and lists, and measure where hits,
   markers and the playhead are.
 - Which hits are played and when, and that they stay in order if the page stalls. It's only proved
-  that a crowded tick leaves out its shortest hits. What comes out of the loudspeaker has no test.
+  that the playhead passes on nothing but hits, and that a crowded tick leaves out those with the
+  shortest full lengths. What comes out of the loudspeaker has no test.
 
 A slow model (sketch.tests) plays generated patterns cycle by cycle, counts each bracket's turns, and
-shares no code with the page. Its patterns use all of the notation, with spreads of up to 8 slots.
+shares no code with the page. It writes every copy out, and cuts a slowed step up after playing it.
+Its patterns use all of the notation, with up to 8 slots or shares, and up to 4 parts.
 Unfolding, the repeat length, explanations and playback are compared with it, and so are the rows
 that are drawn for six of its lines.
 
@@ -146,7 +156,11 @@ in shares, multiply to over a billion, and too slow if the slowings do.
 
 The repeat length has no limit. A long one is drawn up to 16 rows at a time, and you can go to any
 cycle by its number. That marks its row, brings it into view and explains its first hit. If it has no
-hit, its first held piece is explained, or else its first rest.
+hit, its first held piece is explained, or else its first rest. A ruler that's too narrow for all of
+its labels shows every other one.
+
+Copies are counted and never written out, so billions of choices are drawn as quickly as two. What
+takes time is 2,000 steps that are each nested about 100 deep, which takes 2 to 4 seconds.
 
 The sounds are synthesized. Common drum names such as `bd`, `sn`, `hh` and `cp` get a drum, names
 such as `f#3` get that note, and any other gets a note that's made up from its letters. No more than
@@ -154,7 +168,7 @@ such as `f#3` get that note, and any other gets a note that's made up from its l
 
 ## The code
 
-It's all in site/src. The rules have no vars or views, and run from parse and pattern through
+It's all in site/src. The rules have no vars or views, and run from parse, steps and pattern through
 unfold, repeat, meeting and trail to score. The longer proofs are in site/src/proofs. session,
 player, speaker and link hold the state. app and the files that it imports are the views, most with
 a style sheet beside them.
