@@ -220,6 +220,16 @@ pub spec fn is_its_turn(choices: Steps, turn: Int, position: Int, copy_number: I
   0 <= copy_number < copies and first <= turn % lap(choices) < first + weight
 }
 
+// Every turn is some copy's, so the rule above leaves none out.
+pub proof fn no_turn_is_missed(choices: Steps, turn: Int) {
+  require turn >= 0
+
+  spec position = chosen(choices, turn)
+  spec copy_number =
+    (turn % lap(choices) - choices.edges[position]) / choices.portions[position].weight
+  claim is_its_turn(choices, turn, position, copy_number)
+}
+
 pub proof fn counts_its_own_turns(choices: Steps, turn: Int, position: Int, copy_number: Int) {
   require turn >= 0, is_its_turn(choices, turn, position, copy_number)
   claim chosen(choices, turn) == position

@@ -42,8 +42,10 @@ pub fn thinned(take passed: List<Passed>, most: Size) -> List<Passed> {
 
   // No hit is left out for the sake of a shorter one, whichever layers they're in.
   claim every given in old passed {
-    (any hit in result { identical(hit, given) })
-      or every hit in result { not is_longer(given, hit) }
+    (any hit in result { identical(hit, given) }) or every hit in result {
+      hit.piece.span.full_size * given.piece.span.parts
+        >= given.piece.span.full_size * hit.piece.span.parts
+    }
   }
 
   passed.sort_with(is_longer)
