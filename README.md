@@ -30,11 +30,10 @@ only been tried in Chromium.
 
 ## Open questions
 
-- **Should a slowed step count in full toward the 2,000 steps?** It does, as if one part had all of
-  its steps, just as an alternation counts at its busiest choice. So `a*2000/2 b` is refused, though
-  no cycle of it has more than 1,001.
-- **Is a bracket that touches a `!` meant as its number?** It's taken that way, so `bd!<2 3>` and
-  `bd![sn cp]` are refused. With a space, `bd! [sn cp]` is `bd bd [sn cp]`.
+- **Does what's under a star's list move on at each repeat?** It does, as under a plain star, so
+  `<a b c>*<1 2>` plays `a`, and then `b c`. TidalCycles may count those turns differently.
+- **Which of a list's numbers should the ruler follow?** It follows the largest, so `hh*<2 4>` is in
+  quarters, and `hh*<2 3>` in thirds.
 
 ## The rules of the notation
 
@@ -46,12 +45,22 @@ run against it.
 - **The hits of a spread all share one choice,** so `<a b>(3,8)` is three of `a`, and then three of `b`.
   They share one part of a slowed step too.
 - **Spreads are Bjorklund's,** so `(5,8)` is `x.xx.xx.`. The third number is an addition to the brief.
+- **A star with a list takes its next number each time its place comes up,** and goes round the list.
+  Its repeats share its space equally and fill it exactly, whichever number that is. The hits of a
+  spread share one number, as they share one choice.
+- **A star's list has only whole numbers from 1 to 2,000,** which can be copied with `!` as choices
+  can. For the limits, the star counts at its largest number.
 - **A weight is a number of shares,** where a plain step has one, and each `_` adds another. In angle
   brackets it slows the choice, so `<x@3 y>` plays the three parts of `x`, and then `y`.
 - **A copy is the step written out again,** with its weight, and it counts its own turns. A number
   has to touch its `!`, so `0 ! 3` is `0 0 3`.
+- **A bracket that touches a `!` is taken for its number,** so `bd!<2 3>` and `bd![sn cp]` are refused.
+  With a space, `bd! [sn cp]` is `bd bd [sn cp]`.
 - **A slowed step plays its next part each time its place comes up,** stretched to fill that place.
   What's inside it moves on only after the last part.
+- **A slowed step counts in full toward the 2,000 steps,** as if one part had all of its steps, just as
+  an alternation counts at its busiest choice. So `a*2000/2 b` is refused, though no cycle of it has
+  more than 1,001.
 - **A sound that crosses the edge of a part is cut there.** Its first piece is a hit, and the later
   ones are held. A held piece is never struck, and pieces are never joined. Its full length is the
   length that the sound would have if nothing had cut it. Rests are simply cut.
@@ -62,8 +71,10 @@ run against it.
 - **"The same events" are the same names, starts, lengths, held pieces and full lengths,** whichever
   layer plays them. So `<a b>, <b a>` repeats every cycle, and the page adds that its brackets take
   two. Rests aren't events, so `<~ [~ ~]>` repeats every cycle too.
+- **The ruler follows the first outermost division that isn't slowed,** and is in quarters if there's
+  none. So `[c e g]/3, bd*5` is in fifths. A `/1` slows nothing.
 - **Other signs, such as `?` and `|`, are refused** with a message, and never guessed at. So are
-  brackets in place of a number, as in `hh*<2 4>`.
+  brackets in place of a number, as in `bd/<1 2>` or `hh*[2 4]`, apart from a star's list.
 - **A name can have `: # . - _ '` after its first character,** for `bd:3` or `c'maj`. So `0..3` and
   `bd_` are each one sound, with no warning, though a Tidal user may have meant more. A number can be
   followed by `_`, as in `bd*2_`, but can't have one inside it.
