@@ -129,7 +129,9 @@ pub fn Score.ruler(self) -> List<Fraction> {
   List.filled_by(marks + 1, i => Fraction(i, marks))
 }
 
+// A slowed division is passed over, since it divides several cycles and not one.
 fn outermost_division(node: Node) -> Int? {
+  if node.slowing() > 1 { return none }
   if node.share_count() > 1 { return node.share_count() }
   node.children().filter_map(outermost_division).first()
 }

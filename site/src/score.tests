@@ -6,6 +6,20 @@ expect ruler_of("a@3 b@2") == "0 1/5 2/5 3/5 4/5 1"
 expect ruler_of("a") == "0 1/4 1/2 3/4 1"
 expect ruler_of("a*13") == "0 1"
 
+test "the ruler passes over a slowed division, and is in quarters if that leaves none" {
+  for text in ["[c e g]/3, bd*4", "[c e g]/3", "c*3/2", "<[c e g]@2 d>"] {
+    expect ruler_of(text) == "0 1/4 1/2 3/4 1"
+  }
+
+  expect ruler_of("[c e g]/3, bd*5") == "0 1/5 2/5 3/5 4/5 1"
+}
+
+test "the ruler still follows a division that isn't itself slowed" {
+  for text in ["c e g, bd*4", "[c e g]/1, bd*4", "c/2 e g", "[c e]/2*3"] {
+    expect ruler_of(text) == "0 1/3 2/3 1"
+  }
+}
+
 test "a page stops at the end of the repeat" {
   score = Score(Pattern("<a b c d> <a b c d e>"))
   expect score.page(Count(0)).size == 16
