@@ -18,6 +18,7 @@ pub fn Divider.divide(edit self, turn: Count, divisor: Int, asker: Source) -> (C
   require divisor > 0
   claim result.0.value() == turn.value() / divisor and result.1 == turn.value() % divisor
 
+  if divisor == 1 { return (turn, 0) }
   if turn.to_int() is not none { return turn.divided_by(divisor) }
   if @answers.get(asker) is some(last) and last.divisor == divisor and last.turn == turn {
     return (last.quotient, last.remainder)

@@ -1,8 +1,8 @@
 // How much a node can play, which is what the limits are about. Like meaning.stet, it never runs.
 import ./fraction { most_parts, most_slowing }
 import ./meaning {
-  Frame, chosen, chosen_turn, copies_of, division, events, first_copies, first_steps, step_frame,
-  steps_in,
+  Frame, chosen, chosen_turn, copies_of, division, events, first_copies, first_steps,
+  repeats_before, step_frame, steps_in,
 }
 import ./node { Node }
 import ./steps { Steps }
@@ -16,11 +16,16 @@ spec fn largest(numbers: [Int]) -> Int {
   max(largest(numbers[..numbers.size - 1]), numbers[numbers.size - 1])
 }
 
+// The most shares that a node itself has on any turn.
+spec fn most_shares(node: Node) -> Int {
+  if node.shape is :repeat(_, star) { star.largest } else { division(node, 0) }
+}
+
 // The most parts that a node can divide its span into, on any turn.
 pub spec fn finest(node: Node) -> Int {
   claim result >= 1
 
-  division(node) * match node.shape {
+  most_shares(node) * match node.shape {
     :sound(_) | :rest => 1
     :layers(layers) => largest(layers.map(inner => finest(inner)))
     :sequence(steps) | :alternation(steps) => largest(steps.nodes.map(inner => finest(inner)))
@@ -48,11 +53,11 @@ pub spec fn fits(node: Node, frame: Frame) -> Bool {
 }
 
 // Then what's inside the node fits too, in whichever step it's given.
-pub proof fn fits_in_a_step(node: Node, frame: Frame, first: Int, weight: Int) {
-  require fits(node, frame), frame.is_proper(), 1 <= weight <= division(node)
+pub proof fn fits_in_a_step(node: Node, turn: Int, frame: Frame, first: Int, weight: Int) {
+  require turn >= 0, fits(node, frame), frame.is_proper(), 1 <= weight <= division(node, turn)
   require node.shape is :sequence(_) | :repeat(_, _) | :spread(_, _)
 
-  spec own = frame.step(first, weight, division(node))
+  spec own = frame.step(first, weight, division(node, turn))
   claim own.parts <= most_parts
   claim match node.shape {
     :sequence(steps) => every step in steps.nodes { fits(step, own) }
@@ -62,11 +67,11 @@ pub proof fn fits_in_a_step(node: Node, frame: Frame, first: Int, weight: Int) {
 
   match node.shape {
     :sequence(steps) => prove every step in steps.nodes { fits(step, own) } by {
-      prove division(node) * finest(step) <= finest(node) and slowest(step) <= slowest(node)
-      fits_if_divided(node, step, frame, first, weight, division(node))
+      prove division(node, turn) * finest(step) <= finest(node) and slowest(step) <= slowest(node)
+      fits_if_divided(node, step, frame, first, weight, division(node, turn))
     }
     :repeat(inner, _) | :spread(inner, _) =>
-      fits_if_divided(node, inner, frame, first, weight, division(node))
+      fits_if_divided(node, inner, frame, first, weight, division(node, turn))
     else => {}
   }
 }
@@ -96,7 +101,7 @@ pub spec fn busiest(node: Node) -> Int {
     :layers(layers) => layers.sum(layer => busiest(layer))
     :sequence(steps) => busiest_steps(steps, steps.nodes.size)
     :alternation(choices) => largest(choices.nodes.map(choice => busiest(choice)))
-    :repeat(repeated, times) => times * busiest(repeated)
+    :repeat(repeated, star) => star.largest * busiest(repeated)
     :slow(slowed, _) => busiest(slowed)
     :spread(hit, slots) =>
       slots.count(is_hit => is_hit) * busiest(hit) + slots.count(is_hit => not is_hit)
@@ -125,7 +130,7 @@ pub proof fn is_never_busier(node: Node, turn: Int, frame: Frame) {
       is_never_busier(choices.nodes[chosen(choices, turn)], chosen_turn(choices, turn), frame)
     :slow(slowed, parts) =>
       is_never_busier(slowed, turn / parts, frame.stretched(turn % parts, parts))
-    else => steps_are_never_busier(node, turn, frame, steps_in(node))
+    else => steps_are_never_busier(node, turn, frame, steps_in(node, turn))
   }
 }
 
@@ -141,7 +146,7 @@ proof fn layers_are_never_busier(layers: [Node], turn: Int, frame: Frame) {
 }
 
 proof fn steps_are_never_busier(node: Node, turn: Int, frame: Frame, done: Int) {
-  require turn >= 0, 0 <= done <= steps_in(node)
+  require turn >= 0, 0 <= done <= steps_in(node, turn)
   claim first_steps(node, turn, frame, done).size <= match node.shape {
     :sequence(steps) => busiest_steps(steps, done)
     :repeat(repeated, _) => done * busiest(repeated)
@@ -152,12 +157,12 @@ proof fn steps_are_never_busier(node: Node, turn: Int, frame: Frame, done: Int) 
 
   if done > 0 {
     steps_are_never_busier(node, turn, frame, done - 1)
-    copies_are_never_busier(node, turn, frame, done - 1, copies_of(node, done - 1))
+    copies_are_never_busier(node, turn, frame, done - 1, copies_of(node, turn, done - 1))
   }
 }
 
 proof fn copies_are_never_busier(node: Node, turn: Int, frame: Frame, position: Int, done: Int) {
-  require turn >= 0, 0 <= position < steps_in(node), done >= 0
+  require turn >= 0, 0 <= position < steps_in(node, turn), done >= 0
   claim first_copies(node, turn, frame, position, done).size
     <= done * match node.shape {
       :sequence(steps) => busiest(steps.nodes[position])
@@ -167,13 +172,14 @@ proof fn copies_are_never_busier(node: Node, turn: Int, frame: Frame, position: 
     }
 
   if done > 0 {
-    own = step_frame(node, frame, position, done - 1)
+    own = step_frame(node, turn, frame, position, done - 1)
     copies_are_never_busier(node, turn, frame, position, done - 1)
 
     // The last copy is either a smaller node or an empty slot, which is one rest.
     match node.shape {
       :sequence(steps) => is_never_busier(steps.nodes[position], turn, own)
-      :repeat(repeated, times) => is_never_busier(repeated, turn * times + position, own)
+      :repeat(repeated, star) =>
+        is_never_busier(repeated, repeats_before(star, turn) + position, own)
       :spread(hit, _) => is_never_busier(hit, turn, own)
       else => {}
     }

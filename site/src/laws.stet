@@ -2,7 +2,7 @@
 // `unfold` is proved to give exactly those events, they hold for what it returns too.
 import ./meaning {
   Event, Frame, chosen, chosen_turn, copies_of, division, events, first_copies, first_steps, lap,
-  one_step, shares_of_first, step_frame, steps_in, weight_of,
+  one_step, repeats_before, shares_of_first, step_frame, steps_in, weight_of,
 }
 import ./node { Node }
 import ./steps { Portion, Steps }
@@ -80,7 +80,7 @@ pub proof fn fills_its_span(node: Node, turn: Int, frame: Frame, instant: Instan
     )
     :slow(slowed, parts) =>
       fills_its_span(slowed, turn / parts, frame.stretched(turn % parts, parts), instant)
-    else => steps_fill(node, turn, frame, steps_in(node), instant)
+    else => steps_fill(node, turn, frame, steps_in(node, turn), instant)
   }
 }
 
@@ -104,16 +104,16 @@ spec fn is_within_first(instant: Instant, frame: Frame, done: Int, count: Int) -
 
 // The first `done` steps fill just their own shares of the span.
 proof fn steps_fill(node: Node, turn: Int, frame: Frame, done: Int, instant: Instant) {
-  require turn >= 0, instant.denominator > 0, frame.is_proper(), 0 <= done <= steps_in(node)
+  require turn >= 0, instant.denominator > 0, frame.is_proper(), 0 <= done <= steps_in(node, turn)
   claim is_filled(
     node,
-    is_within_first(instant, frame, shares_of_first(node, done), division(node)),
+    is_within_first(instant, frame, shares_of_first(node, turn, done), division(node, turn)),
     under_way(first_steps(node, turn, frame, done), instant),
   )
 
   if done > 0 {
     steps_fill(node, turn, frame, done - 1, instant)
-    copies_fill(node, turn, frame, done - 1, copies_of(node, done - 1), instant)
+    copies_fill(node, turn, frame, done - 1, copies_of(node, turn, done - 1), instant)
   }
 }
 
@@ -129,27 +129,31 @@ proof fn copies_fill(
   require turn >= 0,
     instant.denominator > 0,
     frame.is_proper(),
-    0 <= position < steps_in(node),
+    0 <= position < steps_in(node, turn),
     done >= 0
 
-  spec first = shares_of_first(node, position)
+  spec first = shares_of_first(node, turn, position)
   claim is_filled(
     node,
-    is_within_first(instant, frame, first + done * weight_of(node, position), division(node))
-      and not is_within_first(instant, frame, first, division(node)),
+    is_within_first(
+      instant,
+      frame,
+      first + done * weight_of(node, turn, position),
+      division(node, turn),
+    ) and not is_within_first(instant, frame, first, division(node, turn)),
     under_way(first_copies(node, turn, frame, position, done), instant),
   )
 
   if done > 0 {
     copies_fill(node, turn, frame, position, done - 1, instant)
-    weight = weight_of(node, position)
-    is_within_step(instant, frame, first + (done - 1) * weight, weight, division(node))
-    step_fills(node, turn, position, step_frame(node, frame, position, done - 1), instant)
+    weight = weight_of(node, turn, position)
+    is_within_step(instant, frame, first + (done - 1) * weight, weight, division(node, turn))
+    step_fills(node, turn, position, step_frame(node, turn, frame, position, done - 1), instant)
   }
 }
 
 pub proof fn step_fills(node: Node, turn: Int, position: Int, frame: Frame, instant: Instant) {
-  require turn >= 0, instant.denominator > 0, 0 <= position < steps_in(node)
+  require turn >= 0, instant.denominator > 0, 0 <= position < steps_in(node, turn)
   require frame.is_proper() or frame.is_cut_away()
   claim is_filled(
     node,
@@ -162,7 +166,8 @@ pub proof fn step_fills(node: Node, turn: Int, position: Int, frame: Frame, inst
   // A step is either a smaller node or an empty slot, which is one rest.
   match node.shape {
     :sequence(steps) => fills_its_span(steps.nodes[position], turn, frame, instant)
-    :repeat(repeated, times) => fills_its_span(repeated, turn * times + position, frame, instant)
+    :repeat(repeated, star) =>
+      fills_its_span(repeated, repeats_before(star, turn) + position, frame, instant)
     :spread(hit, _) => fills_its_span(hit, turn, frame, instant)
     else => {}
   }

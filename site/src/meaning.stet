@@ -3,6 +3,7 @@
 // Each node has its own count of *turns*, which is how many times it has been played before. The
 // whole pattern takes one turn in each cycle.
 import ./node { Node, Source }
+import ./star { Star }
 import ./steps { Steps }
 
 // A node's time, counted in `parts` of a cycle. The node is laid out over the `full_size` that
@@ -55,7 +56,7 @@ pub spec fn events(node: Node, turn: Int, frame: Frame) -> [Event] {
     :alternation(choices) =>
       events(choices.nodes[chosen(choices, turn)], chosen_turn(choices, turn), frame)
     :slow(slowed, parts) => events(slowed, turn / parts, frame.stretched(turn % parts, parts))
-    else => first_steps(node, turn, frame, steps_in(node))
+    else => first_steps(node, turn, frame, steps_in(node, turn))
   }
 }
 
@@ -81,74 +82,114 @@ pub spec fn chosen_turn(choices: Steps, turn: Int) -> Int {
   turn / lap(choices) * weight + (turn % lap(choices) - choices.edges[position]) % weight
 }
 
-// How many steps a node divides its frame into, not counting copies.
-pub spec fn steps_in(node: Node) -> Int {
+// Which of its numbers a star takes on this turn. Each has a turn for each of its copies.
+pub spec fn picked(star: Star, turn: Int) -> Int {
+  require turn >= 0
+  claim 0 <= result < star.entries.size
+  claim star.edges[result] <= turn % star.turns_in_a_lap() < star.edges[result + 1]
+
+  star.edges.find_last_where(edge => edge <= turn % star.turns_in_a_lap()) else 0
+}
+
+pub spec fn times_on(star: Star, turn: Int) -> Int {
+  require turn >= 0
+  claim 1 <= result <= star.largest
+
+  star.entries[picked(star, turn)].times
+}
+
+// What's under a star has had a turn for each repeat that the star has played.
+pub spec fn repeats_before(star: Star, turn: Int) -> Int {
+  require turn >= 0
+  claim result >= 0
+
+  if turn == 0 { 0 } else { repeats_before(star, turn - 1) + times_on(star, turn - 1) }
+}
+
+// How many steps a node divides its frame into on this turn, not counting copies.
+pub spec fn steps_in(node: Node, turn: Int) -> Int {
+  require turn >= 0
+
   match node.shape {
     :sequence(steps) => steps.nodes.size
-    :repeat(_, times) => times
+    :repeat(_, star) => times_on(star, turn)
     :spread(_, slots) => slots.size
     :sound(_) | :rest | :layers(_) | :alternation(_) | :slow(_, _) => 1
   }
 }
 
 // How many shares its first `done` steps have.
-pub spec fn shares_of_first(node: Node, done: Int) -> Int {
-  require 0 <= done <= steps_in(node)
+pub spec fn shares_of_first(node: Node, turn: Int, done: Int) -> Int {
+  require turn >= 0, 0 <= done <= steps_in(node, turn)
 
   if node.shape is :sequence(steps) { steps.edges[done] } else { done }
 }
 
 // How many equal shares it divides its frame into.
-pub spec fn division(node: Node) -> Int { shares_of_first(node, steps_in(node)) }
+pub spec fn division(node: Node, turn: Int) -> Int {
+  require turn >= 0
 
-pub spec fn copies_of(node: Node, position: Int) -> Int {
-  require 0 <= position < steps_in(node)
+  shares_of_first(node, turn, steps_in(node, turn))
+}
+
+pub spec fn copies_of(node: Node, turn: Int, position: Int) -> Int {
+  require turn >= 0, 0 <= position < steps_in(node, turn)
 
   if node.shape is :sequence(steps) { steps.portions[position].copies } else { 1 }
 }
 
-pub spec fn weight_of(node: Node, position: Int) -> Int {
-  require 0 <= position < steps_in(node)
+pub spec fn weight_of(node: Node, turn: Int, position: Int) -> Int {
+  require turn >= 0, 0 <= position < steps_in(node, turn)
 
   if node.shape is :sequence(steps) { steps.portions[position].weight } else { 1 }
 }
 
 // The frame that one copy of a step gets.
-pub spec fn step_frame(node: Node, frame: Frame, position: Int, copy_number: Int) -> Frame {
-  require 0 <= position < steps_in(node)
+pub spec fn step_frame(
+  node: Node,
+  turn: Int,
+  frame: Frame,
+  position: Int,
+  copy_number: Int,
+) -> Frame {
+  require turn >= 0, 0 <= position < steps_in(node, turn)
 
-  weight = weight_of(node, position)
-  frame.step(shares_of_first(node, position) + copy_number * weight, weight, division(node))
+  weight = weight_of(node, turn, position)
+  frame.step(
+    shares_of_first(node, turn, position) + copy_number * weight,
+    weight,
+    division(node, turn),
+  )
 }
 
 // What the first `done` steps play, for a node that divides its frame.
 pub spec fn first_steps(node: Node, turn: Int, frame: Frame, done: Int) -> [Event] {
-  require turn >= 0, 0 <= done <= steps_in(node)
+  require turn >= 0, 0 <= done <= steps_in(node, turn)
 
   if done == 0 { return [] }
   last = done - 1
   first_steps(node, turn, frame, last)
-    + first_copies(node, turn, frame, last, copies_of(node, last))
+    + first_copies(node, turn, frame, last, copies_of(node, turn, last))
 }
 
 // What the first `done` copies of one step play. They're all on the same turn.
 pub spec fn first_copies(node: Node, turn: Int, frame: Frame, position: Int, done: Int) -> [Event] {
-  require turn >= 0, 0 <= position < steps_in(node), done >= 0
+  require turn >= 0, 0 <= position < steps_in(node, turn), done >= 0
 
   if done == 0 { return [] }
   last = done - 1
   first_copies(node, turn, frame, position, last)
-    + one_step(node, turn, position, step_frame(node, frame, position, last))
+    + one_step(node, turn, position, step_frame(node, turn, frame, position, last))
 }
 
 // What the step at `position` plays, in the span that's its own.
 pub spec fn one_step(node: Node, turn: Int, position: Int, frame: Frame) -> [Event] {
-  require turn >= 0, 0 <= position < steps_in(node)
+  require turn >= 0, 0 <= position < steps_in(node, turn)
 
   if frame.is_cut_away() { return [] }
   match node.shape {
     :sequence(steps) => events(steps.nodes[position], turn, frame)
-    :repeat(repeated, times) => events(repeated, turn * times + position, frame)
+    :repeat(repeated, star) => events(repeated, repeats_before(star, turn) + position, frame)
     :spread(hit, slots) if slots[position] => events(hit, turn, frame)
     else => [Event { name: none, source: node.source, frame }]
   }

@@ -1,4 +1,6 @@
 // The parts of a pattern, as a tree.
+import ./count { Count }
+import ./star { Star }
 import ./steps { Amount, Cell, Shares, Steps }
 
 // The bytes of the pattern's text that something was read from.
@@ -19,14 +21,14 @@ pub type Times = Int where 0 < it <= largest_number
 pub type Slots = List<Bool> where 0 < it.size <= largest_number
 
 pub type Shape =
-  | sound(name: Text)                     // bd
-  | rest                                  // ~
-  | sequence(steps: Steps)                // [a@3 b!2]
-  | layers(layers: Nodes)                 // [a, b]
-  | alternation(choices: Steps)           // <a b>
-  | repeat(repeated: Node, times: Times)  // a*4
-  | slow(slowed: Node, parts: Amount)     // a/2, or the a@2 in <a@2 b>
-  | spread(hit: Node, slots: Slots)       // a(3,8)
+  | sound(name: Text)                   // bd
+  | rest                                // ~
+  | sequence(steps: Steps)              // [a@3 b!2]
+  | layers(layers: Nodes)               // [a, b]
+  | alternation(choices: Steps)         // <a b>
+  | repeat(repeated: Node, star: Star)  // a*4, or a*<2 4>
+  | slow(slowed: Node, parts: Amount)   // a/2, or the a@2 in <a@2 b>
+  | spread(hit: Node, slots: Slots)     // a(3,8)
 
 pub fn Node.children(self) -> List<Node> {
   match @shape {
@@ -37,11 +39,12 @@ pub fn Node.children(self) -> List<Node> {
   }
 }
 
-// How many steps the node divides its span into, not counting copies.
+// How many steps the node divides its span into, not counting copies. A star counts at its largest
+// number.
 pub fn Node.step_count(self) -> Size {
   match @shape {
     :sequence(steps) => steps.nodes.size
-    :repeat(_, times) => times
+    :repeat(_, star) => star.largest
     :spread(_, slots) => slots.size
     else => 1
   }
@@ -50,6 +53,11 @@ pub fn Node.step_count(self) -> Size {
 // How many equal shares those steps have between them.
 pub fn Node.share_count(self) -> Shares {
   if @shape is :sequence(steps) { steps.share_count() } else { @step_count() }
+}
+
+// The same on one turn, when a star may have taken a smaller number.
+pub fn Node.share_count_on(self, turn: Count) -> Shares {
+  if @shape is :repeat(_, star) { star.pick(turn).times } else { @share_count() }
 }
 
 // Only a step or a choice can have more than one copy, or more than one share.

@@ -12,6 +12,7 @@ import ./node {
   lies_within,
 }
 import ./spread { spread }
+import ./star { Entry, Star }
 import ./steps { Amount, Portion, Steps }
 
 type Number = Int where 0 <= it <= largest_number
@@ -227,7 +228,7 @@ fn read_step(edit input: Scanner) -> Node fails Mistake | TooDeep {
   loop {
     skip_spaces(edit input)
     shape: Shape = match input.peek() {
-      some('*') => :repeat(step, read_times(edit input, :star))
+      some('*') => :repeat(step, read_star(edit input))
       some('/') => :slow(step, read_times(edit input, :slash))
       some('(') => :spread(step, read_slots(edit input))
       else => return step
@@ -275,6 +276,14 @@ fn is_bare_group(node: Node) -> Bool {
     :sequence(steps) | :alternation(steps) => steps.nodes[0].source.from == node.source.from
     else => false
   }
+}
+
+fn read_star(edit input: Scanner) -> Star fails Mistake {
+  claim has_moved_on(old input, input)
+
+  from = input.offset()
+  times = read_times(edit input, :star)
+  Star(Entry { times, copies: 1, source: since(from, input) })
 }
 
 fn read_times(edit input: Scanner, sign: NumberedSign) -> Times fails Mistake {

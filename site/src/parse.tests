@@ -15,7 +15,7 @@ fn outline(node: Node) -> Text {
     :sequence(_) => "sequence({inner})"
     :layers(_) => "layers({inner})"
     :alternation(_) => "alternation({inner})"
-    :repeat(_, times) => "repeat({inner} {times})"
+    :repeat(_, star) => "repeat({inner} {star.entries.map(spelled).join(" ")})"
     :slow(_, parts) => "slow({inner} {parts})"
     :spread(_, slots) => "spread({inner} {slots.map(s => if s { "x" } else { "." }).join("")})"
   }
@@ -24,6 +24,10 @@ fn outline(node: Node) -> Text {
 fn signs(portion: Portion) -> Text {
   (if portion.weight > 1 { "@{portion.weight}" } else { "" })
     + (if portion.copies > 1 { "!{portion.copies}" } else { "" })
+}
+
+fn spelled(entry: Entry) -> Text {
+  if entry.copies > 1 { "{entry.times}!{entry.copies}" } else { "{entry.times}" }
 }
 
 fn outline_of(text: Str) -> Text { outline(parse(text)) }

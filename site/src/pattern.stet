@@ -72,7 +72,7 @@ fn measure(node: Node) -> Extent fails Mistake | TooDeep {
     :layers(_) | :slow(_, _) => total
     :sequence(steps) => with_copies(steps, inner)
     :alternation(_) => inner.map(extent => extent.pieces).max() else 0
-    :repeat(_, times) => total * times
+    :repeat(_, star) => total * star.largest
     :spread(_, slots) => total * hit_count(slots) + slots.size - hit_count(slots)
   }
 

@@ -1,16 +1,17 @@
-// How many cycles pass before every alternation is back at its first choice, and every slowed step
-// at its first part.
+// How many cycles pass before every alternation is back at its first choice, every slowed step at
+// its first part, and every star at its first number.
 import ./count { Count }
 import ./meaning {
   Frame, chosen, chosen_turn, copies_of, events, first_copies, first_steps, lap, one_step,
-  step_frame, steps_in,
+  repeats_before, step_frame, steps_in,
 }
 import ./node { Node }
 import ./steps { Steps }
 
 part proofs/period
 
-// Says that moving a node on by this many turns leaves all of its choices and parts as they were.
+// Says that moving a node on by this many turns leaves all of its choices, parts and numbers as
+// they were.
 pub spec fn comes_round(node: Node, turns: Int) -> Bool {
   match node.shape {
     :sound(_) | :rest => true
@@ -18,7 +19,8 @@ pub spec fn comes_round(node: Node, turns: Int) -> Bool {
     :layers(layers) => layers.count(layer => not comes_round(layer, turns)) == 0
     :alternation(choices) => turns % lap(choices) == 0
       and choices_come_round(choices, turns / lap(choices), choices.nodes.size)
-    :repeat(repeated, times) => comes_round(repeated, turns * times)
+    :repeat(repeated, star) => turns % star.turns_in_a_lap() == 0
+      and comes_round(repeated, turns / star.turns_in_a_lap() * star.repeats_in_a_lap())
     :slow(slowed, parts) => turns % parts == 0 and comes_round(slowed, turns / parts)
     :spread(hit, _) => comes_round(hit, turns)
   }
@@ -42,11 +44,11 @@ pub fn period(node: Node) -> Count {
     :layers(layers) => common_period(layers)
     :sequence(steps) => common_period(steps.nodes)
     :alternation(choices) => laps_to_come_round(choices).times(choices.share_count())
-    :repeat(repeated, times) => {
+    :repeat(repeated, star) => {
       inner = period(repeated)
-      outer = sped_up(inner, times)
-      proof multiples_come_round(repeated, inner.value(), outer.value() * times)
-      outer
+      laps = sped_up(inner, star.repeats_in_a_lap())
+      proof multiples_come_round(repeated, inner.value(), laps.value() * star.repeats_in_a_lap())
+      laps.times(star.turns_in_a_lap())
     }
     :slow(slowed, parts) => period(slowed).times(parts)
     :spread(hit, _) => period(hit)
@@ -115,6 +117,6 @@ pub proof fn plays_again(node: Node, turns: Int, turn: Int, frame: Frame) {
     }
     :slow(slowed, parts) =>
       plays_again(slowed, turns / parts, turn / parts, frame.stretched(turn % parts, parts))
-    else => steps_play_again(node, turns, turn, frame, steps_in(node))
+    else => steps_play_again(node, turns, turn, frame, steps_in(node, turn))
   }
 }

@@ -18,10 +18,10 @@ pub fn likely_primes(node: Node) -> List<Int> {
 }
 
 fn wheel_sizes(node: Node) -> List<Shares> {
-  own: Shares = if node.shape is :alternation(choices) {
-    choices.share_count()
-  } else {
-    node.slowing()
+  own: Shares = match node.shape {
+    :alternation(choices) => choices.share_count()
+    :repeat(_, star) => star.turns_in_a_lap()
+    else => node.slowing()
   }
 
   [own] + node.children().flat_map(wheel_sizes)

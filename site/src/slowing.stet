@@ -2,7 +2,7 @@
 import ./laws { Instant, Progress, is_within, is_within_step, progress, step_fills }
 import ./meaning {
   Event, Frame, chosen, chosen_turn, copies_of, division, events, first_copies, first_steps,
-  one_step, shares_of_first, step_frame, steps_in, weight_of, whole_frame,
+  one_step, repeats_before, shares_of_first, step_frame, steps_in, weight_of, whole_frame,
 }
 import ./node { Node, Source }
 

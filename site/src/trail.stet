@@ -8,7 +8,7 @@ import ./laws {
 }
 import ./meaning {
   Event, Frame, chosen, chosen_turn, copies_of, division, events, first_copies, first_steps, lap,
-  one_step, shares_of_first, step_frame, steps_in, weight_of, whole_frame,
+  one_step, repeats_before, shares_of_first, step_frame, steps_in, weight_of, whole_frame,
 }
 import ./node { Node, is_well_placed }
 import ./span { Span, whole_cycle }
@@ -37,11 +37,11 @@ pub spec fn leads_to(event: Event, levels: [Level], node: Node, turn: Int, frame
 
   (level, below) = (levels[0], levels[1..])
   position = level.cell.position
-  if not is_cell_of(level.cell, node) { return false }
+  if not is_cell_of(level.cell, node, turn) { return false }
   own = match node.shape {
     :layers(_) | :alternation(_) => frame
     :slow(_, parts) => frame.stretched(position, parts)
-    else => step_frame(node, frame, position, level.cell.copy_number)
+    else => step_frame(node, turn, frame, position, level.cell.copy_number)
   }
 
   identical(level.node, node)
@@ -56,7 +56,8 @@ pub spec fn leads_to(event: Event, levels: [Level], node: Node, turn: Int, frame
         is_its_turn(choices, turn, position, level.cell.copy_number)
           and leads_to(event, below, choices.nodes[position], own_turn, own)
       }
-      :repeat(repeated, times) => leads_to(event, below, repeated, turn * times + position, own)
+      :repeat(repeated, star) =>
+        leads_to(event, below, repeated, repeats_before(star, turn) + position, own)
       :slow(slowed, parts) =>
         position == turn % parts and leads_to(event, below, slowed, turn / parts, own)
       :spread(hit, slots) => if slots[position] {
@@ -67,8 +68,10 @@ pub spec fn leads_to(event: Event, levels: [Level], node: Node, turn: Int, frame
     }
 }
 
-// Says that the node has this cell, with just these shares.
-spec fn is_cell_of(cell: Cell, node: Node) -> Bool {
+// Says that the node has this cell on this turn, with just these shares.
+spec fn is_cell_of(cell: Cell, node: Node, turn: Int) -> Bool {
+  require turn >= 0
+
   position = cell.position
   has_one_share = cell.copy_number == 0 and cell.first_share == position and cell.weight == 1
   position >= 0 and match node.shape {
@@ -78,7 +81,7 @@ spec fn is_cell_of(cell: Cell, node: Node) -> Bool {
       and cell.first_share == steps.edges[position] + cell.copy_number * cell.weight
     :layers(layers) => position < layers.size and has_one_share
     :slow(_, parts) => position < parts and has_one_share
-    else => position < steps_in(node) and has_one_share
+    else => position < steps_in(node, turn) and has_one_share
   }
 }
 
@@ -103,14 +106,14 @@ fn descend(node: Node, turn: Count, outer: Span, piece: Piece) -> List<Level> {
   }
 
   proof if node.shape is :sequence(_) | :repeat(_, _) | :spread(_, _) {
-    prove cell.first_share >= 0 and cell.first_share + cell.weight <= division(node)
-    fits_in_a_step(node, outer.frame(), cell.first_share, cell.weight)
+    prove cell.first_share >= 0 and cell.first_share + cell.weight <= division(node, turn.value())
+    fits_in_a_step(node, turn.value(), outer.frame(), cell.first_share, cell.weight)
   }
 
   span = match node.shape {
     :layers(_) | :alternation(_) => outer
     :slow(_, parts) => outer.stretched(position, parts)
-    else => outer.step(cell.first_share, cell.weight, node.share_count())
+    else => outer.step(cell.first_share, cell.weight, node.share_count_on(turn))
       else panic("the piece is in this step")
   }
 
@@ -121,7 +124,10 @@ fn descend(node: Node, turn: Count, outer: Span, piece: Piece) -> List<Level> {
       (laps, share) = turn.divided_by(choices.share_count())
       descend(choices.nodes[position], choose(choices, laps, share).1, span, piece)
     }
-    :repeat(repeated, times) => descend(repeated, turn.times(times).plus(position), span, piece)
+    :repeat(repeated, star) => {
+      (laps, place) = turn.divided_by(star.turns_in_a_lap())
+      descend(repeated, star.repeats(laps, place).1.plus(position), span, piece)
+    }
     :slow(slowed, parts) => descend(slowed, turn.divided_by(parts).0, span, piece)
     :spread(hit, slots) if slots[position] => descend(hit, turn, span, piece)
     else => List<Level>()
@@ -136,7 +142,8 @@ fn cell_of(piece: Piece, node: Node, turn: Count, outer: Span) -> Cell? {
   proved require is_among(piece.event(), events(node, turn.value(), outer.frame()))
   claim (result is none) == (node.shape is :sound(_) | :rest)
   claim if result is some(cell) {
-    is_cell_of(cell, node) and comes_from(piece.event(), cell, node, turn.value(), outer.frame())
+    is_cell_of(cell, node, turn.value())
+      and comes_from(piece.event(), cell, node, turn.value(), outer.frame())
   }
 
   match node.shape {
@@ -153,23 +160,27 @@ fn cell_of(piece: Piece, node: Node, turn: Count, outer: Span) -> Cell? {
         denominator: piece.span.parts,
       })
 
-      share = outer.share_at(piece.span, node.share_count())
+      share = outer.share_at(piece.span, node.share_count_on(turn))
       proof starts_in_its_step(
         node,
         turn.value(),
         outer.frame(),
-        steps_in(node),
+        steps_in(node, turn.value()),
         piece.event(),
         share,
       )
-      prove 0 <= share < node.share_count()
+      prove 0 <= share < division(node, turn.value())
       node.cell_at(share)
     }
   }
 }
 
-// How many steps, layers, choices or parts are written.
+// How many equal shares the level divides its time into.
+pub fn Level.division(self) -> Int { @node.share_count_on(@turn) }
+
+// How many steps, layers, choices or parts are written, or how many repeats were picked.
 fn Level.written_count(self) -> Int {
+  if @node.shape is :repeat(_, _) { return @division() }
   max(@node.step_count() * @node.slowing(), @node.children().size)
 }
 
@@ -258,7 +269,7 @@ pub fn length_as_divisions(levels: [Level]) -> Text? {
   for level in levels {
     node = level.node
     factor = if node.shape is :sequence(_) { level.cell.weight } else { node.slowing() }
-    if node.share_count() > 1 { terms.push("÷ {node.share_count()}") }
+    if level.division() > 1 { terms.push("÷ {level.division()}") }
     if factor > 1 { terms.push("× {factor}") }
   }
 

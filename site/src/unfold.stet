@@ -61,6 +61,7 @@ fn play(node: Node, turn: Count, span: Span, edit divider: Divider) -> List<Piec
       (own_turn, part) = divider.divide(turn, parts, node.source)
       play(slowed, own_turn, span.stretched(part, parts), edit divider)
     }
+    :repeat(_, _) => play_repeats(node, turn, span, edit divider)
     else => play_in_order(node, turn, span, edit divider)
   }
 }
@@ -86,9 +87,27 @@ fn play_together(layers: [Node], turn: Count, span: Span, edit divider: Divider)
   pieces
 }
 
+fn play_repeats(node: Node, turn: Count, span: Span, edit divider: Divider) -> List<Piece> {
+  proved require fits(node, span.frame()), node.shape is :repeat(_, _)
+  claim events_of(result) == events(node, turn.value(), span.frame())
+
+  :repeat(repeated, star) = node.shape else panic("only a star has repeats")
+  (laps, place) = divider.divide(turn, star.turns_in_a_lap(), node.source)
+  (times, earlier) = star.repeats(laps, place)
+  var pieces = List<Piece>()
+  for position in 0..times {
+    invariant events_of(pieces) == first_steps(node, turn.value(), span.frame(), position)
+
+    proof fits_in_a_step(node, turn.value(), span.frame(), position, 1)
+    own = span.step(position, 1, times) else continue
+    pieces.append(play(repeated, earlier.plus(position), own, edit divider))
+  }
+
+  pieces
+}
+
 fn play_in_order(node: Node, turn: Count, span: Span, edit divider: Divider) -> List<Piece> {
-  proved require fits(node, span.frame()),
-    node.shape is :sequence(_) | :repeat(_, _) | :spread(_, _)
+  proved require fits(node, span.frame()), node.shape is :sequence(_) | :spread(_, _)
   claim events_of(result) == first_steps(node, turn.value(), span.frame(), node.step_count())
 
   var pieces = List<Piece>()
@@ -110,8 +129,7 @@ fn play_copies(
   edit divider: Divider,
 ) -> List<Piece> {
   require 0 <= position < node.step_count()
-  proved require fits(node, span.frame()),
-    node.shape is :sequence(_) | :repeat(_, _) | :spread(_, _)
+  proved require fits(node, span.frame()), node.shape is :sequence(_) | :spread(_, _)
   claim events_of(result)
     == first_copies(node, turn.value(), span.frame(), position, node.copies(position))
 
@@ -121,7 +139,7 @@ fn play_copies(
       == first_copies(node, turn.value(), span.frame(), position, copy_number)
 
     cell = node.cell(position, copy_number)
-    proof fits_in_a_step(node, span.frame(), cell.first_share, cell.weight)
+    proof fits_in_a_step(node, turn.value(), span.frame(), cell.first_share, cell.weight)
     own = span.step(cell.first_share, cell.weight, node.share_count()) else continue
     pieces.append(play_step(node, turn, position, own, edit divider))
   }
@@ -137,12 +155,12 @@ fn play_step(
   edit divider: Divider,
 ) -> List<Piece> {
   require 0 <= position < node.step_count()
+  proved require node.shape is :sequence(_) | :spread(_, _)
   proved require every child in node.children() { fits(child, span.frame()) }
   claim events_of(result) == one_step(node, turn.value(), position, span.frame())
 
   match node.shape {
     :sequence(steps) => play(steps.nodes[position], turn, span, edit divider)
-    :repeat(repeated, times) => play(repeated, turn.times(times).plus(position), span, edit divider)
     :spread(hit, slots) if slots[position] => play(hit, turn, span, edit divider)
     else => [Piece { name: none, source: node.source, span }]
   }

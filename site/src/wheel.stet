@@ -1,5 +1,5 @@
-// Why a pattern takes as long as it does to repeat. Each alternation or slowed step is a wheel,
-// which turns more slowly inside another wheel and faster under a star.
+// Why a pattern takes as long as it does to repeat. Each alternation, slowed step or star's list is
+// a wheel, which turns more slowly inside another wheel and faster under a star.
 import ./count { Count }
 import ./node { Node, Source }
 import ./period { sped_up }
@@ -15,10 +15,13 @@ pub fn wheels(node: Node) -> List<Wheel> {
         inner.append(geared_up(wheels(choice), choices.portions[position].weight))
       }
 
-      geared_down(node, choices.share_count(), inner)
+      geared_down(node.source, choices.share_count(), inner)
     }
-    :slow(slowed, parts) => geared_down(node, parts, wheels(slowed))
-    :repeat(repeated, times) => geared_up(wheels(repeated), times)
+    :slow(slowed, parts) => geared_down(node.source, parts, wheels(slowed))
+    :repeat(repeated, star) => {
+      inner = geared_up(wheels(repeated), star.repeats_in_a_lap())
+      if star.list is some(list) { geared_down(list, star.turns_in_a_lap(), inner) } else { inner }
+    }
     else => node.children().flat_map(wheels)
   }
 }
@@ -29,9 +32,9 @@ fn geared_up(inner: [Wheel], turns: Int) -> List<Wheel> {
   inner.map(wheel => Wheel { ..wheel, cycles: sped_up(wheel.cycles, turns) })
 }
 
-// A node that takes this many turns to go round once, and then the wheels inside it.
-fn geared_down(node: Node, turns: Int, inner: [Wheel]) -> List<Wheel> {
+// Something that takes this many turns to go round once, and then the wheels inside it.
+fn geared_down(source: Source, turns: Int, inner: [Wheel]) -> List<Wheel> {
   if turns == 1 { return inner }
-  [Wheel { source: node.source, cycles: Count(turns) }]
+  [Wheel { source, cycles: Count(turns) }]
     + inner.map(wheel => Wheel { ..wheel, cycles: wheel.cycles.times(turns) })
 }

@@ -18,7 +18,8 @@ proof fn comes_round_again(node: Node, turns: Int, laps: Int) {
     :layers(layers) => all_come_round_again(layers, turns, laps)
     :alternation(choices) =>
       choices_come_round_again(choices, turns / lap(choices), laps, choices.nodes.size)
-    :repeat(repeated, times) => comes_round_again(repeated, turns * times, laps)
+    :repeat(repeated, star) =>
+      comes_round_again(repeated, turns / star.turns_in_a_lap() * star.repeats_in_a_lap(), laps)
     :slow(slowed, parts) => comes_round_again(slowed, turns / parts, laps)
     :spread(hit, _) => comes_round_again(hit, turns, laps)
   }
@@ -76,12 +77,12 @@ proof fn layers_play_again(layers: [Node], turns: Int, turn: Int, frame: Frame) 
 }
 
 proof fn steps_play_again(node: Node, turns: Int, turn: Int, frame: Frame, done: Int) {
-  require comes_round(node, turns), turns >= 0, turn >= 0, 0 <= done <= steps_in(node)
+  require comes_round(node, turns), turns >= 0, turn >= 0, 0 <= done <= steps_in(node, turn)
   claim first_steps(node, turn + turns, frame, done) == first_steps(node, turn, frame, done)
 
   if done > 0 {
     steps_play_again(node, turns, turn, frame, done - 1)
-    copies_play_again(node, turns, turn, frame, done - 1, copies_of(node, done - 1))
+    copies_play_again(node, turns, turn, frame, done - 1, copies_of(node, turn, done - 1))
   }
 }
 
@@ -93,24 +94,33 @@ proof fn copies_play_again(
   position: Int,
   done: Int,
 ) {
-  require comes_round(node, turns), turns >= 0, turn >= 0, 0 <= position < steps_in(node), done >= 0
+  require comes_round(node, turns),
+    turns >= 0,
+    turn >= 0,
+    0 <= position < steps_in(node, turn),
+    done >= 0
   claim first_copies(node, turn + turns, frame, position, done)
     == first_copies(node, turn, frame, position, done)
 
   if done > 0 {
     copies_play_again(node, turns, turn, frame, position, done - 1)
-    step_plays_again(node, turns, turn, position, step_frame(node, frame, position, done - 1))
+    step_plays_again(node, turns, turn, position, step_frame(node, turn, frame, position, done - 1))
   }
 }
 
 proof fn step_plays_again(node: Node, turns: Int, turn: Int, position: Int, frame: Frame) {
-  require comes_round(node, turns), turns >= 0, turn >= 0, 0 <= position < steps_in(node)
+  require comes_round(node, turns), turns >= 0, turn >= 0, 0 <= position < steps_in(node, turn)
   claim one_step(node, turn + turns, position, frame) == one_step(node, turn, position, frame)
 
-  // Under a star, the inner node moves on `times` as far.
+  // Under a star, the inner node moves on once for each repeat.
   match node.shape {
     :sequence(steps) => plays_again(steps.nodes[position], turns, turn, frame)
-    :repeat(repeated, times) => plays_again(repeated, turns * times, turn * times + position, frame)
+    :repeat(repeated, star) => plays_again(
+      repeated,
+      turns / star.turns_in_a_lap() * star.repeats_in_a_lap(),
+      repeats_before(star, turn) + position,
+      frame,
+    )
     :spread(hit, _) => plays_again(hit, turns, turn, frame)
     else => {}
   }

@@ -28,7 +28,7 @@ proof fn looks_the_same(node: Node, turn: Int, a: View, b: View) {
       View { ..a, frame: a.frame.stretched(turn % parts, parts) },
       View { ..b, frame: b.frame.stretched(turn % parts, parts) },
     )
-    else => steps_look_the_same(node, turn, a, b, steps_in(node))
+    else => steps_look_the_same(node, turn, a, b, steps_in(node, turn))
   }
 }
 
@@ -44,29 +44,29 @@ proof fn layers_look_the_same(layers: [Node], turn: Int, a: View, b: View) {
 }
 
 proof fn steps_look_the_same(node: Node, turn: Int, a: View, b: View, done: Int) {
-  require turn >= 0, are_in_step(a, b), 0 <= done <= steps_in(node)
+  require turn >= 0, are_in_step(a, b), 0 <= done <= steps_in(node, turn)
   claim glimpses(first_steps(node, turn, a.frame, done), a.instant)
     == glimpses(first_steps(node, turn, b.frame, done), b.instant)
 
   if done > 0 {
     steps_look_the_same(node, turn, a, b, done - 1)
-    copies_look_the_same(node, turn, a, b, done - 1, copies_of(node, done - 1))
+    copies_look_the_same(node, turn, a, b, done - 1, copies_of(node, turn, done - 1))
   }
 }
 
 proof fn copies_look_the_same(node: Node, turn: Int, a: View, b: View, position: Int, done: Int) {
-  require turn >= 0, are_in_step(a, b), 0 <= position < steps_in(node), done >= 0
+  require turn >= 0, are_in_step(a, b), 0 <= position < steps_in(node, turn), done >= 0
   claim glimpses(first_copies(node, turn, a.frame, position, done), a.instant)
     == glimpses(first_copies(node, turn, b.frame, position, done), b.instant)
 
   if done > 0 {
     copies_look_the_same(node, turn, a, b, position, done - 1)
-    own_a = View { ..a, frame: step_frame(node, a.frame, position, done - 1) }
-    own_b = View { ..b, frame: step_frame(node, b.frame, position, done - 1) }
-    weight = weight_of(node, position)
-    first = shares_of_first(node, position) + (done - 1) * weight
-    is_within_step(a.instant, a.frame, first, weight, division(node))
-    is_within_step(b.instant, b.frame, first, weight, division(node))
+    own_a = View { ..a, frame: step_frame(node, turn, a.frame, position, done - 1) }
+    own_b = View { ..b, frame: step_frame(node, turn, b.frame, position, done - 1) }
+    weight = weight_of(node, turn, position)
+    first = shares_of_first(node, turn, position) + (done - 1) * weight
+    is_within_step(a.instant, a.frame, first, weight, division(node, turn))
+    is_within_step(b.instant, b.frame, first, weight, division(node, turn))
     step_looks_the_same(node, turn, position, own_a, own_b)
   }
 }
@@ -74,7 +74,7 @@ proof fn copies_look_the_same(node: Node, turn: Int, a: View, b: View, position:
 // The instant is either at the same point of both steps, or in neither.
 proof fn step_looks_the_same(node: Node, turn: Int, position: Int, a: View, b: View) {
   require turn >= 0,
-    0 <= position < steps_in(node),
+    0 <= position < steps_in(node, turn),
     a.instant.denominator > 0,
     b.instant.denominator > 0
   require a.frame.is_proper() or a.frame.is_cut_away(), b.frame.is_proper() or b.frame.is_cut_away()
@@ -86,7 +86,8 @@ proof fn step_looks_the_same(node: Node, turn: Int, position: Int, a: View, b: V
   if are_in_step(a, b) {
     match node.shape {
       :sequence(steps) => looks_the_same(steps.nodes[position], turn, a, b)
-      :repeat(repeated, times) => looks_the_same(repeated, turn * times + position, a, b)
+      :repeat(repeated, star) =>
+        looks_the_same(repeated, repeats_before(star, turn) + position, a, b)
       :spread(hit, _) => looks_the_same(hit, turn, a, b)
       else => {}
     }

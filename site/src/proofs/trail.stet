@@ -4,7 +4,7 @@ part of trail
 
 // Says that the node's step, layer, choice or part in `cell` is one that plays the event.
 spec fn comes_from(event: Event, cell: Cell, node: Node, turn: Int, frame: Frame) -> Bool {
-  require turn >= 0, is_cell_of(cell, node)
+  require turn >= 0, is_cell_of(cell, node, turn)
 
   position = cell.position
   match node.shape {
@@ -13,7 +13,7 @@ spec fn comes_from(event: Event, cell: Cell, node: Node, turn: Int, frame: Frame
     :slow(_, parts) => position == turn % parts
     else => is_among(
       event,
-      one_step(node, turn, position, step_frame(node, frame, position, cell.copy_number)),
+      one_step(node, turn, position, step_frame(node, turn, frame, position, cell.copy_number)),
     )
   }
 }
@@ -33,7 +33,7 @@ proof fn is_written_in(node: Node, turn: Int, frame: Frame, event: Event) {
       is_written_in(choices.nodes[chosen(choices, turn)], chosen_turn(choices, turn), frame, event)
     :slow(slowed, parts) =>
       is_written_in(slowed, turn / parts, frame.stretched(turn % parts, parts), event)
-    else => is_written_in_a_step(node, turn, frame, steps_in(node), event)
+    else => is_written_in_a_step(node, turn, frame, steps_in(node, turn), event)
   }
 }
 
@@ -56,14 +56,14 @@ proof fn is_written_in_a_layer(layers: [Node], turn: Int, frame: Frame, event: E
 }
 
 proof fn is_written_in_a_step(node: Node, turn: Int, frame: Frame, done: Int, event: Event) {
-  require turn >= 0, frame.is_proper(), is_well_placed(node), 0 <= done <= steps_in(node)
+  require turn >= 0, frame.is_proper(), is_well_placed(node), 0 <= done <= steps_in(node, turn)
   require is_among(event, first_steps(node, turn, frame, done))
   claim node.source.encloses(event.source) and event.frame.is_proper()
 
   if is_among(event, first_steps(node, turn, frame, done - 1)) {
     is_written_in_a_step(node, turn, frame, done - 1, event)
   } else {
-    is_written_in_a_copy(node, turn, frame, done - 1, copies_of(node, done - 1), event)
+    is_written_in_a_copy(node, turn, frame, done - 1, copies_of(node, turn, done - 1), event)
   }
 }
 
@@ -78,18 +78,19 @@ proof fn is_written_in_a_copy(
   require turn >= 0,
     frame.is_proper(),
     is_well_placed(node),
-    0 <= position < steps_in(node),
+    0 <= position < steps_in(node, turn),
     done >= 0
   require is_among(event, first_copies(node, turn, frame, position, done))
   claim node.source.encloses(event.source) and event.frame.is_proper()
 
-  own = step_frame(node, frame, position, done - 1)
+  own = step_frame(node, turn, frame, position, done - 1)
   if is_among(event, first_copies(node, turn, frame, position, done - 1)) {
     is_written_in_a_copy(node, turn, frame, position, done - 1, event)
   } else {
     match node.shape {
       :sequence(steps) => is_written_in(steps.nodes[position], turn, own, event)
-      :repeat(repeated, times) => is_written_in(repeated, turn * times + position, own, event)
+      :repeat(repeated, star) =>
+        is_written_in(repeated, repeats_before(star, turn) + position, own, event)
       :spread(hit, slots) if slots[position] => is_written_in(hit, turn, own, event)
       else => {}
     }
@@ -111,11 +112,11 @@ spec fn is_played_at(
   position: Int,
   share: Int,
 ) -> Bool {
-  require turn >= 0, 0 <= position < steps_in(node)
+  require turn >= 0, 0 <= position < steps_in(node, turn)
 
-  first = shares_of_first(node, position)
-  own = step_frame(node, frame, position, (share - first) / weight_of(node, position))
-  first <= share < shares_of_first(node, position + 1)
+  first = shares_of_first(node, turn, position)
+  own = step_frame(node, turn, frame, position, (share - first) / weight_of(node, turn, position))
+  first <= share < shares_of_first(node, turn, position + 1)
     and is_among(event, one_step(node, turn, position, own))
 }
 
@@ -128,15 +129,15 @@ proof fn starts_in_its_step(
   event: Event,
   share: Int,
 ) {
-  require turn >= 0, frame.is_proper(), event.frame.is_proper(), 0 <= done <= steps_in(node)
+  require turn >= 0, frame.is_proper(), event.frame.is_proper(), 0 <= done <= steps_in(node, turn)
   require is_among(event, first_steps(node, turn, frame, done))
-  require starts_in_share(event, frame, share, division(node))
+  require starts_in_share(event, frame, share, division(node, turn))
   claim any position in 0..done { is_played_at(event, node, turn, frame, position, share) }
 
   if is_among(event, first_steps(node, turn, frame, done - 1)) {
     starts_in_its_step(node, turn, frame, done - 1, event, share)
   } else {
-    starts_in_its_copy(node, turn, frame, done - 1, copies_of(node, done - 1), event, share)
+    starts_in_its_copy(node, turn, frame, done - 1, copies_of(node, turn, done - 1), event, share)
   }
 }
 
@@ -149,10 +150,13 @@ proof fn starts_in_its_copy(
   event: Event,
   share: Int,
 ) {
-  require turn >= 0, frame.is_proper(), event.frame.is_proper(), 0 <= position < steps_in(node)
-  require 0 <= done <= copies_of(node, position)
+  require turn >= 0,
+    frame.is_proper(),
+    event.frame.is_proper(),
+    0 <= position < steps_in(node, turn)
+  require 0 <= done <= copies_of(node, turn, position)
   require is_among(event, first_copies(node, turn, frame, position, done))
-  require starts_in_share(event, frame, share, division(node))
+  require starts_in_share(event, frame, share, division(node, turn))
   claim is_played_at(event, node, turn, frame, position, share)
 
   last = done - 1
@@ -161,13 +165,13 @@ proof fn starts_in_its_copy(
   } else {
     // The event is under way at its own start, and a step plays nothing outside its span.
     start = Instant { numerator: event.frame.from, denominator: event.frame.parts }
-    weight = weight_of(node, position)
-    first = shares_of_first(node, position) + last * weight
-    is_within_step(start, frame, first, weight, division(node))
-    step_fills(node, turn, position, step_frame(node, frame, position, last), start)
+    weight = weight_of(node, turn, position)
+    first = shares_of_first(node, turn, position) + last * weight
+    is_within_step(start, frame, first, weight, division(node, turn))
+    step_fills(node, turn, position, step_frame(node, turn, frame, position, last), start)
     prove is_within(start, event.frame)
-    prove is_within(start, step_frame(node, frame, position, last))
+    prove is_within(start, step_frame(node, turn, frame, position, last))
     prove first <= share < first + weight
-    prove (share - shares_of_first(node, position)) / weight == last
+    prove (share - shares_of_first(node, turn, position)) / weight == last
   }
 }
