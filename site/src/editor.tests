@@ -98,3 +98,18 @@ test "a misplaced or misnumbered weight, copy or slash is marked" {
     expect marked(tab, "faulty") == fault and tab.count(css(".mistake strong")) == 1
   }
 }
+
+test "a mistake in a star's list is marked" {
+  cases = [
+    ("hh*<>", ">"), ("hh*<2 0>", "0"), ("hh*<2 2001>", "2001"), ("hh*<2 1.5>", "1.5"),
+    ("hh*<2 ~>", "~"), ("hh*<2 bd>", "bd"), ("hh*<2, 4>", ","), ("hh*<2@3 4>", "@"),
+    ("hh*<2 <3 4>>", "<"), ("hh*<2 4", "<"), ("hh*[2 4]", "*"), ("bd(<3 5>,8)", "("),
+  ]
+
+  tab = open_with("hh*<2 4>")
+  expect marked(tab, "faulty") == ""
+  for (text, fault) in cases {
+    tab.type("Pattern", text)
+    expect marked(tab, "faulty") == fault and tab.count(css(".mistake strong")) == 1
+  }
+}

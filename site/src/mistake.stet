@@ -17,6 +17,7 @@ pub type Problem =
   | missing_step
   | nothing_to_change(sign: Text)
   | bad_number(sign: NumberedSign)
+  | bad_list(most: Int)
   | out_of_order(sign: Text)
   | bracket_for_copies
   | bad_spread
@@ -40,6 +41,7 @@ pub fn Problem.message(self) -> Text {
     :missing_step => "A step is missing here. For silence, write ~."
     :nothing_to_change(sign) => "This {sign} needs a sound or a bracket before it."
     :bad_number(sign) => "{sign.noun} needs a whole number from 1 up, as in {sign.example}."
+    :bad_list(most) => "A star’s list needs whole numbers from 1 to {most.with_commas()}, and nothing else but ! to copy one, as in hh*<4!3 8>."
     :out_of_order(sign) => "This {sign} is out of order. After a step come its stars, slashes and spreads, then one @, any _, one ! with a number, and any plain !."
     :bracket_for_copies => "Brackets can’t be the number of copies. If this ! is just one more copy, put a space after it."
     :bad_spread => "A spread needs whole numbers for its hits and its slots, as in bd(3,8)."

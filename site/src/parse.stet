@@ -3,7 +3,8 @@
 //     layers = steps ("," steps)*
 //     steps  = (step ("@" number)? "_"* ("!" number)? "!"*)+
 //     step   = (name | "~" | "[" layers "]" | "<" layers ">") suffix*
-//     suffix = "*" number | "/" number | "(" number "," number ("," number)? ")"
+//     suffix = "*" (number | list) | "/" number | "(" number "," number ("," number)? ")"
+//     list   = "<" (number ("!" number)? "!"*)+ ">"
 import scan { Scanner }
 import unicode
 import ./mistake { Mistake, NumberedSign, Problem }
@@ -254,11 +255,7 @@ fn read_bracket(edit input: Scanner, bracket: Bracket) -> Shape fails Mistake | 
   claim has_moved_on(old input, input)
   claim if succeeds { lies_within(result, old input.offset(), input.offset()) }
 
-  unclosed = Mistake {
-    problem: :unclosed(bracket.opener, bracket.closer),
-    source: next_char(input),
-  }
-
+  unclosed = unclosed_at(input, bracket)
   _ = input.eat(bracket.opener)
   if is_only_spaces(input.rest) { fail unclosed }
   inside = read_layers(edit input, bracket)
@@ -267,6 +264,10 @@ fn read_bracket(edit input: Scanner, bracket: Bracket) -> Shape fails Mistake | 
   // A bracket round a lone step stays in the tree, so that the step keeps its own source.
   if is_bare_group(inside) { return inside.shape }
   bracket.around(Steps(inside, plain(inside)))
+}
+
+fn unclosed_at(input: Scanner, bracket: Bracket) -> Mistake {
+  Mistake { problem: :unclosed(bracket.opener, bracket.closer), source: next_char(input) }
 }
 
 // Whether this is a row of steps or layers that has no brackets of its own.
@@ -281,9 +282,51 @@ fn is_bare_group(node: Node) -> Bool {
 fn read_star(edit input: Scanner) -> Star fails Mistake {
   claim has_moved_on(old input, input)
 
+  var ahead = input
+  _ = ahead.eat("*")
+  skip_spaces(edit ahead)
+  if ahead.peek() == some('<') {
+    input = ahead
+    return read_list(edit input)
+  }
+
   from = input.offset()
   times = read_times(edit input, :star)
   Star(Entry { times, copies: 1, source: since(from, input) })
+}
+
+fn read_list(edit input: Scanner) -> Star fails Mistake {
+  claim has_moved_on(old input, input)
+
+  from = input.offset()
+  unclosed = unclosed_at(input, :angle)
+  _ = input.eat("<")
+  skip_spaces(edit input)
+  var star = Star(read_entry(edit input, unclosed))
+  while not input.eat(">") {
+    entry = read_entry(edit input, unclosed)
+    if not star.push(entry) { fail Mistake { problem: :too_long, source: entry.source } }
+  }
+
+  star.list = since(from, input)
+  star
+}
+
+// Reads one of a list's numbers with its copies, and the spaces after them.
+fn read_entry(edit input: Scanner, unclosed: Mistake) -> Entry fails Mistake {
+  claim has_moved_on(old input, input)
+
+  if input.peek() is none | some(']') { fail unclosed }
+  from = input.offset()
+  word = read_word(edit input)
+  if word.is_empty() { _ = input.next() }
+  var source = since(from, input)
+  not_allowed = Mistake { problem: :bad_list(largest_number), source }
+  number = number_in(word, source) catch _ { fail not_allowed }
+  times = Times.of(number else 0) else fail not_allowed
+  skip_spaces(edit input)
+  copies = read_copies(edit input, edit source)
+  Entry { times, copies, source }
 }
 
 fn read_times(edit input: Scanner, sign: NumberedSign) -> Times fails Mistake {

@@ -86,6 +86,20 @@ test "copies are written with a number that touches its sign, with plain signs, 
   expect outline_of("<a@2!2>") == "alternation(slow(a 2)@2!2)"
 }
 
+test "a star can have a list of numbers, wherever it can have one" {
+  expect outline_of("hh*<2 4>") == "repeat(hh 2 4)" and outline_of("hh * < 3 >") == "repeat(hh 3)"
+  expect outline_of("a/2*<1 2000>(1,2)*<3 4>") == "repeat(spread(repeat(slow(a 2) 1 2000) x.) 3 4)"
+  expect outline_of("[a b]*<1 2>@2_!2 c") == "sequence(repeat(sequence(a b) 1 2)@3!2 c)"
+  expect outline_of("<a*<1 2>>") == "alternation(repeat(a 1 2))"
+  expect outline_of("a*2<3 4>") == "sequence(repeat(a 2) alternation(3 4))"
+}
+
+test "a list's number is copied as a choice is" {
+  for list in ["4!3 8", "4 !3 8", "4!! 8", "4 ! ! 8", "4!2! 8"] {
+    expect outline_of("bd*<{list}>") == "repeat(bd 4!3 8)"
+  }
+}
+
 test "a bracket round one step is kept" {
   expect outline_of("<[a b]>") == "alternation(sequence(a b))"
   expect outline_of("[<a b>]") == "sequence(alternation(a b))"
@@ -128,6 +142,33 @@ test "a mistake in a number is pointed at" {
   expect complaint("a*2000") == "none"
   expect complaint("a*2001") == "a*«2001» This number is too large to draw. The most is 2,000."
   expect complaint("a*{"9".repeat(30)}").ends_with("The most is 2,000.")
+}
+
+test "anything else in a star's list is pointed at, with what's allowed" {
+  allowed = "A star’s list needs whole numbers from 1 to 2,000, and nothing else but ! to copy one, as in hh*<4!3 8>."
+  cases = [
+    ("", ">", ""), ("2 ", "0", ">"), ("2 ", "2001", ">"), ("2 ", "1.5", ">"), ("2 ", "-1", ">"),
+    ("2 ", "~", ">"), ("2 ", "bd", ">"), ("2", ",", " 4>"), ("2", "@", "3 4>"), ("2 ", "_", " 4>"),
+    ("", "2_", " 4>"), ("2 ", "<", "3 4>>"), ("", "[", "3 4]>"), ("2", "*", "2>"), ("2", "/", "2>"),
+    ("2", "(", "3,8)>"), ("", "!", "2>"), ("2!2", "!", "3>"), ("", "99999999999999999999", ">"),
+  ]
+
+  for (before, fault, after) in cases {
+    expect complaint("hh*<{before}{fault}{after}") == "hh*<{before}«{fault}»{after} {allowed}"
+  }
+
+  expect complaint("hh*<2!0>").starts_with("hh*<2«!0»> An exclamation mark needs a whole number")
+  expect complaint("hh*<2!2001>").starts_with("hh*<2!«2001»> This number is too large")
+  expect complaint("hh*<2!<3>>").starts_with("hh*<2«!»<3>> Brackets can’t be the number of copies.")
+}
+
+test "a star's list has to be closed, and no other brackets stand for a number" {
+  for rest in ["", "2 4", "2 4]"] {
+    expect complaint("hh*<{rest}") == "hh*«<»{rest} This < is never closed. It needs a >."
+  }
+
+  expect complaint("hh*[2 4]").starts_with("hh«*»[2 4] A star needs a whole number")
+  expect complaint("bd(<3 5>,8)").starts_with("bd«(»<3 5>,8) A spread needs whole numbers")
 }
 
 test "a slash needs a step before it, and a whole number up to 2,000 after it" {
@@ -200,7 +241,7 @@ expect parse("[".repeat(500) + "a") fails Mistake { problem: :too_deep, .. }
 test "any jumble of signs is either read or refused" (picks: List<u8>) {
   signs = [
     "a", "ü", "~", " ", "[", "]", "<", ">", ",", "*", "/", "@", "_", "!", "(", ")", "2", "0",
-    "(2,3)",
+    "(2,3)", "*<", "*<2 3>",
   ]
   text = picks.map(pick => Text(signs[Int(pick) % signs.size])).join("")
   expect not complaint(text).is_empty()

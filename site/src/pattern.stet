@@ -111,8 +111,10 @@ fn with_copies(steps: Steps, inner: [Extent]) -> Int {
 }
 
 // Whether the node's shortest step is sure to be just one of its finest shares. A weight or a
-// slowing can make it longer.
+// slowing can make it longer, and a star may never play it at its largest number.
 fn is_evenly_divided(node: Node) -> Bool {
   is_weighted = node.shape is :sequence(steps) and steps.portions.any(portion => portion.weight > 1)
-  not is_weighted and node.slowing() == 1 and node.children().all(is_evenly_divided)
+  is_varied =
+    node.shape is :repeat(_, star) and star.entries.any(entry => entry.times < star.largest)
+  not (is_weighted or is_varied) and node.slowing() == 1 and node.children().all(is_evenly_divided)
 }

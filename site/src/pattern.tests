@@ -36,6 +36,16 @@ test "copies count as steps in a sequence, where they all play in one cycle" {
   expect Pattern("[a b@2000]@2000!500") fails Mistake { problem: :too_many_shares, .. }
 }
 
+test "a star counts at its largest number" {
+  expect Pattern("hh*<1 2000>").most_pieces == 2_000 and Pattern("a*<3!2000 2>").most_pieces == 3
+  expect Pattern("hh*<1 2000> bd") fails Mistake { problem: :too_busy(2_000), .. }
+  expect Pattern("{halved(28)}*<1 3 2>") succeeds
+  expect Pattern("{halved(28)}*<4>") fails Mistake { problem: :too_fine, .. }
+
+  // The finest steps only ever get the 1 here, so none is really under a billionth.
+  expect Pattern("<{halved(28)} a!4>*<1 4>") fails Mistake { problem: :too_many_shares, .. }
+}
+
 test "divisions are counted in shares, and a choice's weight is a slowing" {
   expect Pattern("[[a@999 b]@999 c]@999 d") succeeds
   expect Pattern("[[a@1999 b]@1999 c]@1999 d") fails Mistake { problem: :too_many_shares, .. }

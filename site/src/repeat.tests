@@ -52,6 +52,17 @@ test "copies in an alternation lengthen the repeat, unless they sound alike" {
   expect stated("<<<a!2000 b>!2000 c>!2000 d>").0 == 8_012_006_001
 }
 
+test "a star's list lengthens the repeat, unless its numbers sound alike" {
+  expect stated("hh*<2 4>") == (2, true) and stated("bd hh*<1 2 3>") == (3, true)
+  expect stated("bd*<4!3 8>") == (4, true) and stated("bd*<1 2> hh*<1 2 3>") == (6, true)
+  expect stated("hh*<2 2>") == (1, true) and stated("hh*<3>") == (1, true)
+  expect stated("hh*<2 4 2 4>") == (2, true) and stated("~*<2 3>") == (1, true)
+}
+
+test "what's under a star's list has to come round with it" {
+  expect stated("<a b>*<1 2>") == (4, true) and stated("<a b c>*<1 2>") == (2, true)
+}
+
 test "times are the same however their shares are counted" {
   expect stated("<[a@2 b@2] [a b]>") == (1, true)
   expect stated("<[a*2]@2 a>") == (1, true)

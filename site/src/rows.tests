@@ -33,6 +33,13 @@ test "each cycle has its own markers" {
   expect tab.texts(in_cycle("2", ".met small")) == ["1/2", "1/2"]
 }
 
+test "the markers follow the number that a star takes" {
+  tab = open_with("hh*<2 3>, bd*2")
+  expect tab.count(in_cycle("1", ".marker")) == 2
+  expect tab.texts(in_cycle("1", ".met small")) == ["0", "1/2", "0", "1/2"]
+  expect tab.attribute(in_cycle("2", ".marker"), "aria-label") == "hh + bd coincide at 0"
+}
+
 test "a held piece is labeled as going on, and gets no marker" {
   tab = open_with("[bd sn hh]/2, cp*3")
   expect tab.texts(css(".summary h2")) == ["Repeats every 2 cycles"]

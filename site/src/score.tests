@@ -4,6 +4,7 @@ expect ruler_of("a b c") == "0 1/3 2/3 1"
 expect ruler_of("<a b>, c*10") == "0 1/5 2/5 3/5 4/5 1"
 expect ruler_of("a@3 b@2") == "0 1/5 2/5 3/5 4/5 1"
 expect ruler_of("a") == "0 1/4 1/2 3/4 1"
+expect ruler_of("a*<2 6 3>") == "0 1/6 1/3 1/2 2/3 5/6 1"
 expect ruler_of("a*13") == "0 1"
 
 test "the ruler passes over a slowed division, and is in quarters if that leaves none" {

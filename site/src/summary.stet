@@ -23,7 +23,7 @@ pub view Summary(score: Score) {
     <p class="time">"{playing_time(length, player.cycles_a_minute)} at this tempo"</p>
     if caveat(score.repeat) is some(words) { <p class="caveat">{words}</p> }
     if not @all_wheels.is_empty() {
-      <ul aria-label="How often each alternation or slowed step comes round">
+      <ul aria-label="How often each alternation, slowed step or star’s list comes round">
         for i, wheel in @all_wheels[..min(@all_wheels.size, most_wheels_listed)] key i {
           <li
             tabindex="0"

@@ -44,3 +44,9 @@ test "a slowed step is listed with how often it comes round" {
   expect tab.texts(css(".summary h2")) == ["Repeats every 4 cycles"]
   expect tab.texts(css(".summary li")) == ["<a b>/2 every 2", "<a b> every 4"]
 }
+
+test "a star's list is listed with how often it comes round" {
+  tab = open_with("bd*<1 2> hh*<1 2 3>")
+  expect tab.texts(css(".summary h2")) == ["Repeats every 6 cycles"]
+  expect tab.texts(css(".summary li")) == ["<1 2> every 2", "<1 2 3> every 3"]
+}

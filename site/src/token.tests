@@ -23,7 +23,8 @@ fn sources(node: Node) -> List<Source> { [node.source] + node.children().flat_ma
 test "whatever the reader points at is made of whole tokens, so it can be lit up" (
   picks: List<u8>,
 ) {
-  signs = "a ü 2 ~ [ ] < > , * ( ) (2,3) : # . - _ ' / @ ! 🥁 \u{fe0f}".split(' ').list() + [" "]
+  signs =
+    "a ü 2 ~ [ ] < > , * *< *<2 ( ) (2,3) : # . - _ ' / @ ! 🥁 \u{fe0f}".split(' ').list() + [" "]
   text = picks.map(pick => signs[Int(pick) % signs.size]).join("")
   for place in places(text) {
     lit = tokens(text).filter(token => place.encloses(token.source))

@@ -96,6 +96,38 @@ test "an alternation advances at each repeat of a star, but not at each hit of a
   expect names("<a b>(2,3)", 2) == "a a ~ | b b ~"
 }
 
+test "a star takes its next number each time, and plays that many times in its own space" {
+  expect cut("hh*<2 4>", 0) == ["hh 0 1/2 of 1/2", "hh 1/2 1/2 of 1/2"]
+  expect cut("hh*<2 4>", 1) == ["0", "1/4", "1/2", "3/4"].map(start => "hh {start} 1/4 of 1/4")
+  expect [0, 1, 2].map(cycle => cut("bd hh*<1 2 3>", cycle).join(", ")) == [
+    "bd 0 1/2 of 1/2, hh 1/2 1/2 of 1/2",
+    "bd 0 1/2 of 1/2, hh 1/2 1/4 of 1/4, hh 3/4 1/4 of 1/4",
+    "bd 0 1/2 of 1/2, hh 1/2 1/6 of 1/6, hh 2/3 1/6 of 1/6, hh 5/6 1/6 of 1/6",
+  ]
+  for cycle, times in [4, 4, 4, 8, 4] { expect cut("bd*<4!3 8>", cycle) == cut("bd*{times}", 0) }
+}
+
+test "a star's list moves on only when its place comes up" {
+  expect names("<a*<1 2> b>", 5) == "a | b | a a | b | a"
+  expect names("<a*<1 2>!2>", 4) == "a | a | a a | a a"
+  expect names("a*<2 4>/2", 4) == "a | a | a a | a a"
+  expect timed("a*<1 2>*2") == ["a 0 1/2", "a 1/2 1/4", "a 3/4 1/4"]
+}
+
+test "what's under a star's list moves on once for each repeat" {
+  expect names("<a b c d>*<1 2>", 6) == "a | b c | d | a b | c | d a"
+  expect names("[a b]/2*<1!2 3>", 4) == "a | b | a b a | b"
+}
+
+test "the hits of a spread share one of a star's numbers" {
+  [first, second] = [0, 1].map(
+    cycle => cut("bd*<1 2>(3,8)", cycle).filter(piece => piece.contains("bd"))
+  ) else panic("there are two")
+  expect first == ["0", "3/8", "3/4"].map(start => "bd {start} 1/8 of 1/8")
+  expect second
+    == ["0", "1/16", "3/8", "7/16", "3/4", "13/16"].map(start => "bd {start} 1/16 of 1/16")
+}
+
 test "a slowed step plays its next part each time, and a sound that crosses a part's edge is held" {
   expect cut("[bd sn hh]/2", 0) == ["bd 0 2/3 of 2/3", "sn 2/3 1/3 of 2/3"]
   expect cut("[bd sn hh]/2", 1) == ["-sn 0 1/3 of 2/3", "hh 1/3 2/3 of 2/3"]
@@ -126,6 +158,9 @@ test "the slowest sound ends in one held piece" {
 test "a cycle that's too far off for an Int is still exact" {
   far = Count(Int.max_value()).times(3)
   expect unfold(Pattern("<a b c>").root, far.plus(2))[0].name == "c"
+
+  // Each lap has six repeats, and the number of laps leaves 2 when it's divided by 5.
+  expect unfold(Pattern("<a b c d e>*<1 2 3>").root, far.plus(1)).map(p => p.label()) == ["d", "e"]
 }
 
 test "unfolding agrees with a model that plays the cycles in order" (seed: u64) {

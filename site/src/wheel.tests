@@ -15,6 +15,9 @@ expect listed("<a b>/2 c/1") == ["<a b>/2 2", "<a b> 4"]
 expect listed("<a b/3>, c/6*4") == ["<a b/3> 2", "b/3 6", "c/6 3"]
 expect listed("<c@2 <e g>>") == ["<c@2 <e g>> 3", "c@2 3", "<e g> 6"]
 expect listed("<<a b>@3 c>") == ["<<a b>@3 c> 4", "<a b>@3 4", "<a b> 8"]
+expect listed("a*<4!3 8> b*<3>") == ["<4!3 8> 4"]
+expect listed("<a*<1 2 3> b>, c*<1 2>*2") == ["<a*<1 2 3> b> 2", "<1 2 3> 6", "<1 2> 1"]
+expect listed("<a b>*<1 2>") == ["<1 2> 2", "<a b> 4"]
 
 test "the period is when all the wheels first line up" (seed: u64) {
   root = parse(Sketch(seed).text)
