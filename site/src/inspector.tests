@@ -169,3 +169,44 @@ test "a choice among billions is drawn and explained without a wait" {
     "Choice 2001 of 2001",
   ]
 }
+
+test "a star's list says which number was picked and which repeat this is, and lights it up" {
+  tab = open_with("hh*<2 4>")
+  tab.click("hh at 1/2 for 1/4 in cycle 2")
+  expect tab.texts(css(".ladder .says"))
+    == ["Number 2 of 2 picks 4 on this star’s turn 2", "Repeat 3 of 4 1/2 to 3/4"]
+  expect tab.texts(css(".cell")) == ["2", "4", "1", "2", "3", "4"]
+  expect tab.texts(css(".cell.lit")) == ["4", "3"]
+  expect tab.texts(css(".colored .placing")).join("") == "*<4>"
+
+  tab.click("hh at 1/2 for 1/2 in cycle 1")
+  expect tab.texts(css(".ladder strong")) == ["Number 1 of 2", "Repeat 2 of 2"]
+  expect tab.texts(css(".colored .placing")).join("") == "*<2>"
+}
+
+test "a copied number says which copy it is, and the sums go by that number" {
+  tab = open_with("sn bd*<1 4!3 8>")
+  tab.click("bd at 5/8 for 1/8 in cycle 3")
+  expect tab.texts(css(".ladder strong"))
+    == ["Step 2 of 2", "Number 3 of 5, copy 2 of 3", "Repeat 2 of 4"]
+  expect tab.texts(css(".options .cell")) == ["1", "4", "4", "4", "8"]
+  expect tab.texts(css(".options .cell:nth-child(3).lit")) == ["4"]
+  expect tab.texts(css(".colored .placing")).join("") == "*<4!3>"
+  expect tab.texts(css(".notes li"))
+    == ["Its start is 1/2 + 1/8 = 5/8", "Its length is 1 ÷ 2 ÷ 4 = 1/8"]
+  expect tab.count(css(".nesting")) == 2
+
+  // A 1 divides nothing.
+  tab.click("bd at 1/2 for 1/2 in cycle 1")
+  expect tab.count(css(".notes li")) == 0 and tab.count(css(".nesting")) == 1
+}
+
+test "a list of one number is explained as a list, and a long one isn't written out" {
+  tab = open_with("hh*<3>")
+  expect tab.texts(css(".ladder strong")) == ["Number 1 of 1", "Repeat 1 of 3"]
+  tab.type("Pattern", "hh*<2!2000 3>")
+  tab.type("Go to cycle", "2001")
+  tab.click("Go")
+  expect tab.texts(css(".ladder strong")) == ["Number 2001 of 2001", "Repeat 1 of 3"]
+  expect tab.count(css(".options .cell")) == 1
+}

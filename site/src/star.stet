@@ -87,3 +87,9 @@ pub fn Star.repeats(self, laps: Count, place: Int) -> (Times, Count) {
   Pick { position, copy_number, times, .. } = @pick_at(place)
   (times, laps.times(@repeats_in_a_lap()).plus(@totals[position] + copy_number * times))
 }
+
+pub fn Star.title(self, pick: Pick) -> Text {
+  copies = @entries[pick.position].copies
+  copy_place = if copies > 1 { ", copy {pick.copy_number + 1} of {copies}" } else { "" }
+  "Number {pick.place + 1} of {@turns_in_a_lap()}{copy_place}"
+}

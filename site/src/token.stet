@@ -36,7 +36,7 @@ fn end_token(edit found: List<Token>, input: Scanner) {
 
 // The stretches of text that belong to these levels themselves, and not to what's inside them:
 // their brackets, commas, stars, slashes and numbers, and the weight and copies of the step that
-// they lead to.
+// they lead to. Of a star's list, that's only the number that was picked.
 pub fn signs_of(levels: [Level]) -> List<Source> {
   var signs = List<Source>()
   for level in levels {
@@ -48,6 +48,12 @@ pub fn signs_of(levels: [Level]) -> List<Source> {
           steps.portions[position].source.to
         else => child.source.to
       }
+    }
+
+    if level.node.shape is :repeat(_, star) and star.list is some(list) {
+      signs.push(Source { from, to: list.from + 1 })
+      signs.push(star.entries[star.pick(level.turn).position].source)
+      from = list.to - 1
     }
 
     signs.push(Source { from, to: level.node.source.to })
