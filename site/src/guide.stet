@@ -18,6 +18,7 @@ table Sign | title: Str         | pattern: Str       | meaning: Str {
   square   | "Square brackets"  | "bd [hh hh sn]"    | "What’s inside shares one step."
   angle    | "Angle brackets"   | "bd <sn <cp rim>>" | "One choice each time. An inner one moves on only when it’s chosen."
   star     | "Star"             | "bd hh*3"          | "A step plays that many times in its own space."
+  list     | "Star with a list" | "hh*<2!3 4>"       | "The star takes the next number each time. A ! copies a number."
   spread   | "Two numbers"      | "bd(3,8)"          | "3 hits spread over 8 slots. A third number starts that many slots in."
   weight   | "At sign"          | "bd@3 sn"          | "A step takes that many shares, where a plain one takes one."
   extend   | "Underscore"       | "bd _ _ sn"        | "Each adds a share to the step before it."

@@ -25,3 +25,9 @@ test "an example has a held sound, and so does the slash's sample" {
   tab.click("Try [c e g]/2")
   expect tab.texts(in_cycle("2", ".held b")) == ["…e"]
 }
+
+test "the guide has a star with a list" {
+  tab = open_tab("/")
+  tab.click("Try hh*<2!3 4>")
+  expect ["1", "2", "3", "4"].map(cycle => tab.count(in_cycle(cycle, ".hit"))) == [2, 2, 2, 4]
+}
