@@ -1,7 +1,8 @@
 // Generated patterns, and a slow model that plays them. The model shares no code with the page. It
 // plays the cycles in order, adds up fractions as it goes, and has each alternation remember
-// whose go it is. A slowed step plays a whole turn at once, and keeps the parts that are still to
-// come. Each bracket counts how often it has been played, and leaves a mark on its notes.
+// whose go it is. A star sends each number that it has played to the back of its queue. A slowed
+// step plays a whole turn at once, and keeps the parts that are still to come. Each bracket counts
+// how often it has been played, and leaves a mark on its notes.
 
 import random
 
@@ -21,9 +22,15 @@ type Form =
   | row(List<Sketch>)
   | together(List<Sketch>)
   | taking_turns(next: Int, goes_had: Int, choices: List<Sketch>)
-  | repeated(Sketch, Int)
+  | repeated(Sketch, queue: List<StarNumber>)
   | spaced_out(Sketch, List<Bool>)
-  | slowed(Sketch, parts: Int, waiting: List<List<MarkedNote>>)
+  | slowed(Sketch, parts: Int, waiting: List<Part>)
+
+// A plain star's number has no title.
+data StarNumber { times: Int, title: Text? = none }
+
+// One part of a slowed step, and the length that it was cut to.
+data Part { notes: List<MarkedNote>, length: Int }
 
 // No cycle of a sketch has more notes than this, so the page has to accept every one.
 const most_notes = 1_000
@@ -115,10 +122,11 @@ fn any_comma(edit dice: random.Rng) -> Text { [",", ", ", " , "][dice.below(3)] 
 fn grow_step(edit dice: random.Rng, depth: Int, room: Int) -> Sketch {
   match if depth == 0 { 0 } else { dice.below(9) } {
     0 => Sketch { text: ["a", "b", "c", "~"][dice.below(4)], form: :word }
+    1 if dice.below(2) == 0 => grow_list(edit dice, depth, room)
     1 => {
       times = min(1 + dice.below(4), room)
       inner = grow_step(edit dice, depth - 1, room / times)
-      Sketch { text: "{inner.text}*{times}", form: :repeated(inner, times) }
+      Sketch { text: "{inner.text}*{times}", form: :repeated(inner, [StarNumber { times }]) }
     }
     2 => grow_spread(edit dice, depth, room)
     3 | 4 | 5 => grow_group(edit dice, :square, depth, room)
@@ -129,6 +137,26 @@ fn grow_step(edit dice: random.Rng, depth: Int, room: Int) -> Sketch {
       Sketch { text: "{inner.text}/{parts}", form: :slowed(inner, parts, []) }
     }
   }
+}
+
+// A star with a list, which has up to four numbers once its copies are written out.
+fn grow_list(edit dice: random.Rng, depth: Int, room: Int) -> Sketch {
+  size = 1 + dice.below(4)
+  var words = List<Sketch>(), numbers = List<Int>()
+  while words.size < size {
+    times = min(1 + dice.below(4), room)
+    copies = if dice.below(3) == 0 { 1 + dice.below(size - words.size) } else { 1 }
+    words.append(copied(edit dice, Sketch { text: "{times}", form: :word }, copies))
+    numbers.grow_by(copies, times)
+  }
+
+  queue = List.filled_by(size, i => StarNumber {
+    times: numbers[i],
+    title: step_title("Number", i, words),
+  })
+
+  inner = grow_step(edit dice, depth - 1, room / (numbers.max() else 1))
+  Sketch { text: "{inner.text}*<{in_a_row(words, :angle).text}>", form: :repeated(inner, queue) }
 }
 
 // A spread may be empty or full, and its rotation may go more than once round.
@@ -176,8 +204,8 @@ pub fn struck(notes: [Note]) -> List<Note> {
 }
 
 // A bracket that a note passed through, on its `turn`th playing, and the time that it gave the
-// note.
-pub data Mark { text: Text, title: Text, turn: Int, start: Int, length: Int }
+// note. `pick` is the title of the number that a star took from its list.
+pub data Mark { text: Text, title: Text, pick: Text? = none, turn: Int, start: Int, length: Int }
 
 // The outermost mark is first.
 pub data MarkedNote { note: Note, marks: List<Mark> = [] }
@@ -218,9 +246,14 @@ fn Sketch.play(edit self, start: Int, length: Int) -> List<MarkedNote> {
       goes_had += 1
       if goes_had == choices[next].weight { (next, goes_had) = ((next + 1) % choices.size, 0) }
     }
-    :repeated(inner, times) => for i in 0..times {
-      mark = whole.part("Repeat", i, times)
-      notes.append(mark.on(inner.play(mark.start, mark.length)))
+    :repeated(inner, queue) => {
+      number = queue.remove(0)
+      for i in 0..number.times {
+        mark = Mark { ..whole.part("Repeat", i, number.times), pick: number.title }
+        notes.append(mark.on(inner.play(mark.start, mark.length)))
+      }
+
+      queue.push(number)
     }
     :slowed(inner, parts, waiting) => {
       if waiting.is_empty() {
@@ -228,7 +261,11 @@ fn Sketch.play(edit self, start: Int, length: Int) -> List<MarkedNote> {
       }
 
       mark = whole.titled("Part", parts - waiting.size, parts)
-      notes = mark.on(waiting.remove(0).map(marked => marked.delayed(start)))
+
+      // Under a star's list, the place that a part has to fill may not be as long as the last one.
+      next = waiting.remove(0)
+      notes =
+        mark.on(next.notes.map(marked => marked.stretched(next.length, length).delayed(start)))
     }
     :spaced_out(inner, slots) => {
       hit = inner.play(start, length / slots.size)
@@ -258,11 +295,11 @@ fn Sketch.play(edit self, start: Int, length: Int) -> List<MarkedNote> {
 }
 
 // Cuts what was played from time 0 into parts of this length, and starts each of them at 0.
-fn cut_up(played: [MarkedNote], parts: Int, length: Int) -> List<List<MarkedNote>> {
-  List.filled_by(
-    parts,
-    i => played.filter_map(marked => marked.delayed(-i * length).trimmed(length)),
-  )
+fn cut_up(played: [MarkedNote], parts: Int, length: Int) -> List<Part> {
+  List.filled_by(parts, i => Part {
+    notes: played.filter_map(marked => marked.delayed(-i * length).trimmed(length)),
+    length,
+  })
 }
 
 // What's left of a note between time 0 and `end`.
@@ -287,14 +324,18 @@ fn Mark.titled(self, noun: Str, i: Int, count: Int) -> Mark {
 }
 
 fn Mark.of_step(self, noun: Str, i: Int, steps: [Sketch]) -> Mark {
-  var mark = @titled(noun, i, steps.size)
+  Mark { ..self, title: step_title(noun, i, steps) }
+}
+
+fn step_title(noun: Str, i: Int, steps: [Sketch]) -> Text {
+  var title = "{noun} {i + 1} of {steps.size}"
   (copy_number, copies) = steps[i].copy_of
-  if copies > 1 { mark.title.add(", copy {copy_number} of {copies}") }
+  if copies > 1 { title.add(", copy {copy_number} of {copies}") }
   if steps.any(step => step.weight > 1) {
-    mark.title.add(", {steps[i].weight} of {steps.sum(step => step.weight)} shares")
+    title.add(", {steps[i].weight} of {steps.sum(step => step.weight)} shares")
   }
 
-  mark
+  title
 }
 
 fn Mark.part(self, noun: Str, i: Int, count: Int) -> Mark {
@@ -312,6 +353,24 @@ fn MarkedNote.delayed(self, ticks: Int) -> MarkedNote {
     marks: @marks.map(mark => Mark { ..mark, start: mark.start + ticks }),
   }
 }
+
+fn MarkedNote.stretched(self, from: Int, to: Int) -> MarkedNote {
+  MarkedNote {
+    note: Note {
+      ..@note,
+      start: scaled(@note.start, from, to),
+      length: scaled(@note.length, from, to),
+      full_length: scaled(@note.full_length, from, to),
+    },
+    marks: @marks.map(mark => Mark {
+      ..mark,
+      start: scaled(mark.start, from, to),
+      length: scaled(mark.length, from, to),
+    }),
+  }
+}
+
+fn scaled(ticks: Int, from: Int, to: Int) -> Int { Int(i128(ticks) * to / from) }
 
 fn Sketch.parts(self) -> List<Sketch> {
   inner: List<Sketch> = match @form {
@@ -337,4 +396,9 @@ test "sketches are written in all the ways that real lines are" {
   expect parts.any(part => part.form is :slowed(_, _, _) and part.weight > 1)
   expect parts.any(part => part.copy_of.1 > 1 and part.weight > 1)
   expect parts.any(part => part.form is :taking_turns(_, _, choices) and choices[0].copy_of.1 > 1)
+  expect parts.any(part => part.form is :repeated(_, queue) and queue[0].title is none)
+  expect parts.any(
+    part => part.form is :repeated(_, [first, second, ..]) and first.times != second.times
+  )
+  expect parts.any(part => part.form is :repeated(_, queue) and (queue[0].title else "").has(','))
 }

@@ -60,6 +60,10 @@ fn as_mark(level: Level, text: Str) -> Mark {
   Mark {
     text: level.node.source.text_in(text),
     title: level.title(),
+    pick: match level.node.shape {
+      :repeat(_, star) if star.list is not none => some(star.title(star.pick(level.turn)))
+      else => none
+    },
     turn: (level.turn.to_int() else panic("a sketch is small")) + 1,
     start: ticks(level.span.start()),
     length: ticks(level.span.length()),

@@ -119,6 +119,11 @@ test "what's under a star's list moves on once for each repeat" {
   expect names("[a b]/2*<1!2 3>", 4) == "a | b | a b a | b"
 }
 
+test "under a star's list, each part of a slowed step is stretched to fill its own repeat" {
+  expect cut("a/2*<1 4>", 0) == ["a 0 1 of 2"]
+  expect cut("a/2*<1 4>", 1)[..2] == ["-a 0 1/4 of 1/2", "a 1/4 1/4 of 1/2"]
+}
+
 test "the hits of a spread share one of a star's numbers" {
   [first, second] = [0, 1].map(
     cycle => cut("bd*<1 2>(3,8)", cycle).filter(piece => piece.contains("bd"))
