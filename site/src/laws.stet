@@ -2,9 +2,10 @@
 // `unfold` is proved to give exactly those events, they hold for what it returns too.
 import ./meaning {
   Event, Frame, chosen, chosen_turn, copies_of, division, events, first_copies, first_steps, lap,
-  one_step, repeats_before, shares_of_first, step_frame, steps_in, weight_of,
+  one_step, repeats_before, shares_of_first, step_frame, steps_in, times_on, weight_of,
 }
 import ./node { Node }
+import ./star { Star, count_repeats }
 import ./steps { Portion, Steps }
 
 // Any instant, as a fraction of the cycle.
@@ -171,6 +172,41 @@ pub proof fn step_fills(node: Node, turn: Int, position: Int, frame: Frame, inst
     :spread(hit, _) => fills_its_span(hit, turn, frame, instant)
     else => {}
   }
+}
+
+// Whichever number a star takes, it has that many repeats. Before any cut, they're equally long,
+// and run end to end from the start of its space to the end.
+pub proof fn repeats_share_equally(node: Node, turn: Int, frame: Frame, position: Int) {
+  require turn >= 0, 0 <= position < steps_in(node, turn)
+  claim if node.shape is :repeat(_, star) {
+    (times, own) = (times_on(star, turn), step_frame(node, turn, frame, position, 0))
+    steps_in(node, turn) == times
+      and copies_of(node, turn, position) == 1
+      and own.parts == frame.parts * times
+      and own.full_size == frame.full_size
+      and own.full_from == frame.full_from * times + position * own.full_size
+  }
+}
+
+// In every lap, a star takes its numbers in the order that they're written, once for each copy.
+pub proof fn goes_round_its_list(star: Star, laps: Int, position: Int, copy_number: Int) {
+  require laps >= 0, 0 <= position < star.entries.size
+  require 0 <= copy_number < star.entries[position].copies
+
+  spec place = star.edges[position] + copy_number
+  claim times_on(star, laps * star.turns_in_a_lap() + place) == star.entries[position].times
+
+  count_repeats(star, laps, place)
+}
+
+// A star with one number plays it on every turn, and moves what's under it on by that many.
+pub proof fn plain_star_is_steady(star: Star, turn: Int) {
+  require star.entries.size == 1, turn >= 0
+
+  spec times = star.entries[0].times
+  claim times_on(star, turn) == times and repeats_before(star, turn) == turn * times
+
+  if turn > 0 { plain_star_is_steady(star, turn - 1) }
 }
 
 // How many of an alternation's turns before this one went to the choice that has `weight` shares of

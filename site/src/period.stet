@@ -6,6 +6,7 @@ import ./meaning {
   repeats_before, step_frame, steps_in,
 }
 import ./node { Node }
+import ./star { count_repeats }
 import ./steps { Steps }
 
 part proofs/period
@@ -117,6 +118,9 @@ pub proof fn plays_again(node: Node, turns: Int, turn: Int, frame: Frame) {
     }
     :slow(slowed, parts) =>
       plays_again(slowed, turns / parts, turn / parts, frame.stretched(turn % parts, parts))
-    else => steps_play_again(node, turns, turn, frame, steps_in(node, turn))
+    else => {
+      star_comes_round(node, turns, turn)
+      steps_play_again(node, turns, turn, frame, steps_in(node, turn))
+    }
   }
 }

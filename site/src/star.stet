@@ -73,6 +73,8 @@ pub fn Star.pick_at(self, place: Int) -> Pick {
 pub fn Star.pick(self, turn: Count) -> Pick {
   claim result.position == picked(self, turn.value())
   claim result.times == times_on(self, turn.value())
+  claim result.place == turn.value() % @turns_in_a_lap()
+  claim result.copy_number == result.place - @edges[result.position]
 
   @pick_at(turn.divided_by(@turns_in_a_lap()).1)
 }
@@ -84,8 +86,39 @@ pub fn Star.repeats(self, laps: Count, place: Int) -> (Times, Count) {
   spec turn = laps.value() * @turns_in_a_lap() + place
   claim result.0 == times_on(self, turn) and result.1.value() == repeats_before(self, turn)
 
+  proof count_repeats(self, laps.value(), place)
   Pick { position, copy_number, times, .. } = @pick_at(place)
   (times, laps.times(@repeats_in_a_lap()).plus(@totals[position] + copy_number * times))
+}
+
+// The repeats so far can be counted from the laps and the totals, without going through each turn.
+pub proof fn count_repeats(star: Star, laps: Int, place: Int) {
+  require laps >= 0, 0 <= place < star.turns_in_a_lap()
+
+  spec turn = laps * star.turns_in_a_lap() + place
+  spec position = picked(star, place)
+  claim picked(star, turn) == position
+  claim repeats_before(star, turn)
+    == laps * star.repeats_in_a_lap()
+      + star.totals[position]
+      + (place - star.edges[position]) * star.entries[position].times
+
+  decreases laps * star.turns_in_a_lap() + place
+
+  division_is_unique(turn, star.turns_in_a_lap(), laps, place)
+  if place > 0 {
+    count_repeats(star, laps, place - 1)
+
+    // The turn before had either an earlier copy of this number, or the last of the one before it.
+    if place > star.edges[position] {
+      prove picked(star, place - 1) == position
+    } else {
+      prove picked(star, place - 1) == position - 1
+      prove place - star.edges[position - 1] == star.entries[position - 1].copies
+    }
+  } else if laps > 0 {
+    count_repeats(star, laps - 1, star.turns_in_a_lap() - 1)
+  }
 }
 
 pub fn Star.title(self, pick: Pick) -> Text {

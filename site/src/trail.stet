@@ -176,7 +176,11 @@ fn cell_of(piece: Piece, node: Node, turn: Count, outer: Span) -> Cell? {
 }
 
 // How many equal shares the level divides its time into.
-pub fn Level.division(self) -> Int { @node.share_count_on(@turn) }
+pub fn Level.division(self) -> Int {
+  claim result == division(@node, @turn.value())
+
+  @node.share_count_on(@turn)
+}
 
 // How many steps, layers, choices or parts are written, or how many repeats were picked.
 fn Level.written_count(self) -> Int {

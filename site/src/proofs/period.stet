@@ -65,6 +65,22 @@ proof fn laps_later(choices: Steps, turn: Int, laps: Int) {
   division_is_unique(later, lap(choices), turn / lap(choices) + laps, turn % lap(choices))
 }
 
+// A star that has come round takes the same number, and has played a lap's repeats in each lap.
+proof fn star_comes_round(node: Node, turns: Int, turn: Int) {
+  require comes_round(node, turns), turns >= 0, turn >= 0
+  claim steps_in(node, turn + turns) == steps_in(node, turn)
+  claim if node.shape is :repeat(_, star) {
+    repeats_before(star, turn + turns)
+      == repeats_before(star, turn) + turns / star.turns_in_a_lap() * star.repeats_in_a_lap()
+  }
+
+  if node.shape is :repeat(_, star) {
+    size = star.turns_in_a_lap()
+    count_repeats(star, turn / size, turn % size)
+    count_repeats(star, turn / size + turns / size, turn % size)
+  }
+}
+
 proof fn layers_play_again(layers: [Node], turns: Int, turn: Int, frame: Frame) {
   require turns >= 0, turn >= 0, every layer in layers { comes_round(layer, turns) }
   claim layers.flat_map(layer => events(layer, turn + turns, frame))
@@ -78,6 +94,7 @@ proof fn layers_play_again(layers: [Node], turns: Int, turn: Int, frame: Frame) 
 
 proof fn steps_play_again(node: Node, turns: Int, turn: Int, frame: Frame, done: Int) {
   require comes_round(node, turns), turns >= 0, turn >= 0, 0 <= done <= steps_in(node, turn)
+  require steps_in(node, turn + turns) == steps_in(node, turn)
   claim first_steps(node, turn + turns, frame, done) == first_steps(node, turn, frame, done)
 
   if done > 0 {
@@ -99,6 +116,7 @@ proof fn copies_play_again(
     turn >= 0,
     0 <= position < steps_in(node, turn),
     done >= 0
+  require steps_in(node, turn + turns) == steps_in(node, turn)
   claim first_copies(node, turn + turns, frame, position, done)
     == first_copies(node, turn, frame, position, done)
 
@@ -110,9 +128,11 @@ proof fn copies_play_again(
 
 proof fn step_plays_again(node: Node, turns: Int, turn: Int, position: Int, frame: Frame) {
   require comes_round(node, turns), turns >= 0, turn >= 0, 0 <= position < steps_in(node, turn)
+  require steps_in(node, turn + turns) == steps_in(node, turn)
   claim one_step(node, turn + turns, position, frame) == one_step(node, turn, position, frame)
 
   // Under a star, the inner node moves on once for each repeat.
+  star_comes_round(node, turns, turn)
   match node.shape {
     :sequence(steps) => plays_again(steps.nodes[position], turns, turn, frame)
     :repeat(repeated, star) => plays_again(
