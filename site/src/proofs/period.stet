@@ -131,16 +131,17 @@ proof fn step_plays_again(node: Node, turns: Int, turn: Int, position: Int, fram
   require steps_in(node, turn + turns) == steps_in(node, turn)
   claim one_step(node, turn + turns, position, frame) == one_step(node, turn, position, frame)
 
-  // Under a star, the inner node moves on once for each repeat.
   star_comes_round(node, turns, turn)
   match node.shape {
     :sequence(steps) => plays_again(steps.nodes[position], turns, turn, frame)
+    // Under a star, the inner node moves on once for each repeat.
     :repeat(repeated, star) => plays_again(
       repeated,
       turns / star.turns_in_a_lap() * star.repeats_in_a_lap(),
       repeats_before(star, turn) + position,
       frame,
     )
+    // The hits of a spread share its turn.
     :spread(hit, _) => plays_again(hit, turns, turn, frame)
     else => {}
   }
