@@ -13,6 +13,7 @@ Play (or Ctrl+Enter) plays the pattern, and the address is a link to it.
 | `bd [hh hh]` | A step that's divided again |
 | `<sn cp>` | One choice each time |
 | `hh*3` | A step that plays three times in its own space |
+| `hh*<2 4>` | A star that takes the next number each time. `bd*<4!3 8>` has three copies of its 4 |
 | `bd(3,8)` | 3 hits spread over 8 slots. `bd(3,8,2)` starts 2 slots in |
 | `bd@3 sn` | A step that takes three shares of its sequence. So does `bd _ _ sn` |
 | `bd!3 sn` | A step that's written out three times. A plain `!` adds one copy |
@@ -97,6 +98,9 @@ every such tree.
 - **Slowing loses and doubles nothing.** With a slowed step's parts laid end to end, each instant has
   the same sounds and rests under way as in the step itself, just as far through. A sound is struck
   at the one instant where the step would strike it (slowing.stet).
+- **A star's repeats share its space equally and fill it exactly, whichever number is picked.** It
+  takes its numbers in order, once for each copy, and what's under it has moved on once for each
+  repeat so far. A star with one number plays that many on every turn (laws.stet, star.stet).
 - **A nested alternation advances only when it's chosen.** A choice, or each copy of one, has moved on
   once for each earlier time that it was picked (laws.stet).
 - **The stated repeat length brings back the same hits and held pieces,** with the same full lengths,
@@ -108,16 +112,18 @@ every such tree.
   size or the end of the repeat. Where the page says that one cycle sounds the same as another, it
   does, and going to any cycle leads to a page with one that sounds like it (score.stet).
 - **A hit's explanation names the brackets that placed it.** It goes from the whole line down to that
-  very piece, and skips no level. Each level has the right step, copy, layer, choice or part, and the
-  right shares, span and turn. The hits that it's said to coincide with are just the others that start
-  with it, and a held piece has none (trail.stet, explanation.stet).
+  very piece, and skips no level. Each level has the right step, copy, layer, choice, repeat or part,
+  and the right shares, span and turn, and a star's pick is the one for that turn. The hits that it's
+  said to coincide with are just the others that start with it, and a held piece has none
+  (trail.stet, star.stet, explanation.stet).
 - **A spread is as even as it can be,** at any size. It has the hits and slots that it asks for, and
   no stretch of slots has two more hits than another that's as long, even across its end. It starts
   on a hit if it has one, and a rotation starts the same ring of slots further in (spread.stet).
 - **The limits on steps hold in every cycle.** An accepted pattern never has more than 2,000 steps in
   one, a step under a billionth of one, or a sound over a billion cycles long. A pattern is only
   called too busy, too fine or too slow if some part of it is, with each alternation at its worst
-  choice and each slowed step counted whole (pattern.stet, extent.stet).
+  choice, each star at its largest number and each slowed step counted whole (pattern.stet,
+  extent.stet).
 - **No text makes the reader panic, and an accepted pattern unfolds without a panic.** That covers any
   cycle or page of rows, the search for the repeat, and tracing a hit to its brackets.
 
@@ -143,8 +149,9 @@ every such tree.
 - That the repeat length is the shortest. The search for a shorter one has a budget, and the page
   says when that ran out. The length is then still right, but may not be the least: `<a b a b>` beside
   alternations of 5, 7 and 11 is given as 1,540 cycles, where 770 would do, and `<a!2000>` as 2,000.
-- The words and sums of an explanation, the signs that it lights up, the lanes, and how often each
-  alternation or slowed step comes round.
+- The words and sums of an explanation, the signs that it lights up, the lanes, the ruler, and how
+  often each alternation, slowed step or star's list comes round. One that's inside another is counted
+  in whole laps of the outer one, so `<a b>*<2 4>` gives both as every 2.
 - That a sound is cut only at the edges of parts, and which piece is explained after going to a cycle.
 - The drawing and printing. Page tests read back the figures and lists, and measure where hits,
   markers and the playhead are.
@@ -154,9 +161,9 @@ every such tree.
 
 A slow model (sketch.tests) plays generated patterns cycle by cycle, counts each bracket's turns, and
 shares no code with the page. It writes every copy out, and cuts a slowed step up after playing it.
-Its patterns use all of the notation, with up to 8 slots or shares, and up to 4 parts.
-Unfolding, the repeat length, explanations and playback are compared with it, and so are the rows
-that are drawn for six of its lines.
+Its patterns use all of the notation, with up to 8 slots or shares, and up to 4 parts or numbers in
+a list. Unfolding, the repeat length, explanations and playback are compared with it, and so are the
+rows that are drawn for six of its lines.
 
 ## Limits
 
@@ -171,7 +178,8 @@ hit, its first held piece is explained, or else its first rest. A ruler that's t
 its labels shows every other one.
 
 Copies are counted and never written out, so billions of choices are drawn as quickly as two. What
-takes time is 2,000 steps that are each nested about 100 deep, which takes 2 to 4 seconds.
+takes time is 2,000 steps that are each nested about 100 deep, which takes 2 to 4 seconds. If each of
+those levels is a star with a long list of a different length, it's about 9.
 
 The sounds are synthesized. Common drum names such as `bd`, `sn`, `hh` and `cp` get a drum, names
 such as `f#3` get that note, and any other gets a note that's made up from its letters. No more than
@@ -179,8 +187,8 @@ such as `f#3` get that note, and any other gets a note that's made up from its l
 
 ## The code
 
-It's all in site/src. The rules have no vars or views, and run from parse, steps and pattern through
-unfold, repeat, meeting and trail to score. The longer proofs are in site/src/proofs. session,
+It's all in site/src. The rules have no vars or views, and run from parse, steps, star and pattern
+through unfold, repeat, meeting and trail to score. The longer proofs are in site/src/proofs. session,
 player, speaker and link hold the state. app and the files that it imports are the views, most with
 a style sheet beside them.
 
