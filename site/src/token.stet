@@ -18,6 +18,9 @@ pub fn tokens(text: Str) -> List<Token> {
     if has_number {
       skip_spaces(edit input)
       end_token(edit found, input)
+
+      // An underscore never begins a word, even here.
+      while input.eat("_") { end_token(edit found, input) }
       _ = read_sign_number(edit input)
       end_token(edit found, input)
     }

@@ -31,3 +31,9 @@ test "whatever the reader points at is made of whole tokens, so it can be lit up
     expect lit.map(token => token.text).join("") == place.text_in(text)
   }
 }
+
+test "a broken word after a sign and an underscore can be lit up" {
+  text = "/_a\u{fe0f}a"
+  expect places(text) == [Source { from: 2, to: text.size }]
+  expect tokens(text).map(token => token.text) == ["/", "_", "a", "\u{fe0f}", "a"]
+}
