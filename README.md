@@ -86,21 +86,21 @@ run against it.
 
 ## The rules, and what's proved
 
-site/src/meaning.stet defines what a pattern means once it has been read into a tree. It's proved that
-any cycle, however far off, unfolds into exactly those sounds and rests. These are proved too, for
-every such tree.
+The page first reads a line into a tree of its steps and brackets, and site/src/meaning.stet defines
+what that tree plays. It's proved that any cycle, however far off, unfolds into exactly those sounds
+and rests. The rules below are proved too, for every such tree. Reading the line and drawing the
+answer are only tested.
 
 - **Starts and lengths are exact fractions,** in lowest terms (fraction.stet, span.stet).
 - **Hits, held pieces and rests fill their parent exactly,** whatever the weights. Before any cut, a
   step's length goes by its weight, and steps meet end to end. At any depth of nesting, something is
   under way at every instant of a step and nothing spills out of it. Unless the step has a comma in
   it, that's exactly one thing (span.stet, laws.stet).
-- **Slowing loses and doubles nothing.** With a slowed step's parts laid end to end, each instant has
-  the same sounds and rests under way as in the step itself, just as far through. A sound is struck
-  at the one instant where the step would strike it (slowing.stet).
+- **Slowing loses and doubles nothing.** Laid end to end, a slowed step's parts play just what the
+  step would, stretched out. Each sound is struck once, at the same point in the step (slowing.stet).
 - **A star's repeats share its space equally and fill it exactly, whichever number is picked.** It
   takes its numbers in order, once for each copy, and what's under it has moved on once for each
-  repeat so far. A star with one number plays that many on every turn (laws.stet, star.stet).
+  repeat so far. A star with one number plays that many every time (laws.stet, star.stet).
 - **A nested alternation advances only when it's chosen.** A choice, or each copy of one, has moved on
   once for each earlier time that it was picked (laws.stet).
 - **The stated repeat length brings back the same hits and held pieces,** with the same full lengths,
@@ -111,32 +111,33 @@ every such tree.
 - **Each row is its own cycle.** A page of rows has consecutive cycles, with none left out, up to its
   size or the end of the repeat. Where the page says that one cycle sounds the same as another, it
   does, and going to any cycle leads to a page with one that sounds like it (score.stet).
-- **A hit's explanation names the brackets that placed it.** It goes from the whole line down to that
-  very piece, and skips no level. Each level has the right step, copy, layer, choice, repeat or part,
-  and the right shares, span and turn, and a star's pick is the one for that turn. The hits that it's
-  said to coincide with are just the others that start with it, and a held piece has none
-  (trail.stet, star.stet, explanation.stet).
+- **A hit's explanation names the brackets that placed it,** from the whole line down to that very
+  piece, and skips none. For each bracket, it finds the right step, layer, choice, number, repeat or
+  part, when that starts and ends, and how often the bracket has played before. Numbering them, as in
+  "Step 3 of 5", is only tested (trail.stet, star.stet).
+- **A hit is said to coincide with just the others that start with it,** and a held piece with none
+  (explanation.stet).
 - **A spread is as even as it can be,** at any size. It has the hits and slots that it asks for, and
   no stretch of slots has two more hits than another that's as long, even across its end. It starts
   on a hit if it has one, and a rotation starts the same ring of slots further in (spread.stet).
 - **The limits on steps hold in every cycle.** An accepted pattern never has more than 2,000 steps in
-  one, a step under a billionth of one, or a sound over a billion cycles long. A pattern is only
-  called too busy, too fine or too slow if some part of it is, with each alternation at its worst
-  choice, each star at its largest number and each slowed step counted whole (pattern.stet,
-  extent.stet).
-- **No text makes the reader panic, and an accepted pattern unfolds without a panic.** That covers any
+  one, a step under a billionth of one, or a sound over a billion cycles long. The check for too busy,
+  too fine and too slow only refuses a pattern if some part of it is over a limit, with each
+  alternation at its worst choice, each star at its largest number and each slowed step counted whole.
+  That the message names the right limit is only tested (pattern.stet, extent.stet).
+- **No text crashes the reader, and an accepted pattern unfolds without a crash.** That covers any
   cycle or page of rows, the search for the repeat, and tracing a hit to its brackets.
 
 ### Where the proofs stop
 
-- They begin at the tree. Of reading, it's only proved that it doesn't panic, and that the parts of
-  the tree lie in order in the text. A reader that refused every line would pass. It's the reader
-  that turns the weight of a choice into a slowing, so that's only tested.
-- They end at the values that the views are given. No claim covers the state in session.stet, what's
-  drawn, or how a number or a level is put into words.
-- The proofs against panics leave out running out of stack or memory. They don't cover lanes, colors,
-  the arrow keys, playback or the views. There a bad index or an overflow is checked at run time, and
-  panics.
+- They begin at the tree. Of reading, it's only proved that it doesn't crash, and that the parts of
+  the tree lie in order in the text. A reader that misread a line, or refused every line, would pass.
+  Which numbers a star or a spread gets, and that `<c@2 e>` slows its `c`, are part of reading.
+- They end before the screen. They don't cover which pattern, page or hit is showing, the cycle number
+  that someone types, what's drawn, or how anything is put into words.
+- The proofs against crashes cover only the jobs named above, and leave out running out of stack or
+  memory. Elsewhere, as in the summary, the ruler or playback, a bad index or an overflow is checked
+  at run time, and stops that part of the page.
 - The other proofs are about calls that return. Only unfolding a cycle is proved to end.
 - They rely on the claims of Stet's own libraries, such as its big integers.
 
