@@ -55,3 +55,64 @@ It doesn't name these, which an owner could fairly have wanted.
 - Links from a subfolder, damaged links, reloading, undo, and Back and Forward after an example.
 - The times at which sounds are booked: on the first Play and the second, after turning the page,
   and for busy lines. Changing or clearing the line while it plays. Nothing was listened to.
+
+## 2027-01-09, second review, at 6859521
+
+One small bug was found, and no wrong hit, marker or explanation. The bug above is still there.
+Everything below was seen in the built page, in Chromium.
+
+### Bug
+
+**A stray closing bracket is blamed on a bracket that's correct.**
+
+- Input: `[bd <sn cp>> hh]`, which has one `>` too many.
+- The right answer: the extra `>` is marked, as it is in `bd <sn cp>> hh`, where the page says "This >
+  doesn't close anything that's open." The `[` is closed, and the line is accepted once that `>` is
+  taken out. A stray `)` is marked rightly, as in `[bd sn) hh]`.
+- What the page did: it marked only the `[`, and said "This [ is never closed. It needs a ]." That's
+  untrue, and adding a `]` at the end brings the same message.
+- `<bd [sn cp]] hh>` and `[hh*<2 4>> bd]` do the same. Each line is rightly refused, so only the
+  message and its place are wrong.
+
+### For the owner to decide
+
+README.md names these gaps, and the first review didn't list them.
+
+- **A space before a number of copies makes it a sound.** `bd ! 3 sn` is `bd bd 3 sn`, with no warning,
+  though `bd * 3` is read as `bd*3`.
+- **A sparse line can be refused as too busy.** `[hh*16 sn]*128/64` has 34 steps in every cycle, but the
+  page says that it could put more than 2,000 in one.
+- **A big chord silences the drums.** With `bd*4, hh*8` and 16 layers of one note each, the notes are
+  played at 0, and `bd` and `hh` aren't, though they're drawn.
+
+It doesn't name these, which an owner could fairly have wanted.
+
+- **A narrow hit's name is cut off with no `…`, and can read as another name.** On a screen 390 pixels
+  wide, in `bd:1 bd:12 bd:1 bd:13 sn bd:12 bd:1 bd:13 bd:1 sn`, every `bd` reads `bd:1`. Only their
+  colors differ.
+- **With high-contrast colors forced, the ◆ markers vanish,** and so do the boxes of the hits, apart
+  from the picked one, and the lit brackets in the text.
+- **A comma in a number starts a layer, with no warning.** `hh*2,000`, as the page itself writes that
+  number, is `hh*2` with a sound named `000`. `bd@1,5 sn`, with a German decimal comma, is `bd` with
+  `5 sn`, though `bd*1.5` is refused.
+- **A sign's number is colored as a sound if one has that name,** like the last `3` in `0 3, <bd sn>/3`.
+- **Going to a cycle while it plays doesn't move the music there.** Going to 10 leaves it in cycle 1,
+  and going to 40 moves it to 33. Typing even a space then sends it back to cycle 1.
+- **In a hidden tab, a long silence is stretched.** `<bd ~!19>` strikes again after 40 seconds in front,
+  but hadn't after 75 when hidden. `hh*8` kept its time.
+
+### What else was tried
+
+- The numbering in explanations, which the first review didn't check. About 5,100 clicks and 400 taps on
+  1,900 generated lines agreed with a new, separate model on which piece was picked and where it's
+  drawn, each level's title and turn, its lit cell, and the signs that are lit in the text.
+- About 1,400 lines with random typos. Each of the 800 that were refused had a visible mark.
+- That the arrow keys reach every piece and take the focus with them, in 221 generated lines.
+- That the colored text takes as many lines as the field over it, at four widths, and typing `~` with a
+  dead key.
+- Fast typing followed at once by Copy link, or by an example and Back. Only a reload within half a
+  second of typing 30 characters a second or more lost any text.
+- Ctrl+Enter with the focus in several places, and odd cycle numbers such as `1.000`, `007` and `+5`.
+- Playback with the processor slowed four times, two minutes of it while watching memory, and 3,600
+  random edits, page turns, picks and Backs, with Play going on and off. Nothing panicked. Nothing was
+  listened to, and no other browser was tried.
