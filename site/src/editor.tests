@@ -113,3 +113,23 @@ test "a mistake in a star's list is marked" {
     expect marked(tab, "faulty") == fault and tab.count(css(".mistake strong")) == 1
   }
 }
+
+test "a bracket in place of the end of a name is marked, and the form that's suggested works" {
+  cases = [
+    ("bd:<0 3> sn", "bd:<"), ("bd:[1 2] sn", "bd:["), ("c'<maj min> e", "c'<"),
+    ("bd*4, hh:<0 1>*8", "hh:<"),
+  ]
+
+  tab = open_with("bd")
+  for (text, fault) in cases {
+    tab.type("Pattern", text)
+    expect marked(tab, "faulty") == fault and tab.has_text(css(".mistake"), "<bd:0 bd:3>")
+  }
+
+  tab.type("Pattern", "<bd:0 bd:3> sn")
+  expect tab.is_visible("sn at 1/2 for 1/2 in cycle 1")
+  expect tab.texts(css(".summary h2")) == ["Repeats every 2 cycles"]
+  tab.type("Pattern", "c' e' bd[sn cp]")
+  expect tab.is_visible("sn at 3/4 for 1/8 in cycle 1")
+  expect tab.is_visible("cp at 7/8 for 1/8 in cycle 1")
+}

@@ -171,6 +171,23 @@ test "a star's list has to be closed, and no other brackets stand for a number" 
   expect complaint("bd(<3 5>,8)").starts_with("bd«(»<3 5>,8) A spread needs whole numbers")
 }
 
+test "a bracket can't stand for a sample's number or a chord's name" {
+  advice = "Brackets can’t be part of a name. Write each name in full, as in <bd:0 bd:3> or <c'maj c'min>. If the bracket is the next step, put a space before it."
+  expect complaint("bd:<0 3> sn") == "«bd:<»0 3> sn {advice}"
+  expect complaint("bd:[1 2] sn") == "«bd:[»1 2] sn {advice}"
+  expect complaint("c'<maj min> e") == "«c'<»maj min> e {advice}"
+  expect complaint("bd*4, hh:<0 1>*8") == "bd*4, «hh:<»0 1>*8 {advice}"
+  expect complaint("bd:\u{200b}<0 3>") == "«bd:\u{200b}<»0 3> {advice}"
+}
+
+test "a bracket is the next step after a space, or after any other name" {
+  expect outline_of("<bd:0 bd:3> <c'maj c'min>")
+    == "sequence(alternation(bd:0 bd:3) alternation(c'maj c'min))"
+  expect outline_of("bd: <0 3> sn") == "sequence(bd: alternation(0 3) sn)"
+  expect outline_of("c' e' bd[sn cp]") == "sequence(c' e' bd sequence(sn cp))"
+  expect outline_of("[bd:]<c'>") == "sequence(sequence(bd:) alternation(c'))"
+}
+
 test "a slash needs a step before it, and a whole number up to 2,000 after it" {
   for suffix in ["/", "/0", "/1.5", "/-1"] {
     expect complaint("bd{suffix}")
