@@ -293,3 +293,37 @@ test "what can't be seen never changes a rhythm, and is only refused inside a wo
       == if is_in_word { none } else { outline_of(text) }
   }
 }
+
+// A generated line whose names are samples and chords.
+fn with_long_names(seed: u64) -> Text {
+  Sketch(seed).text.replace("b", "bd:12").replace("c", "c'7").replace("a", "f#:0")
+}
+
+test "brackets round any number are refused, unless they make a star's list" (seed: u64) {
+  text = with_long_names(seed)
+  digits = ascii_set("0123456789")
+  for from in 1..text.size {
+    if not digits.has(text[from]) or digits.has(text[from - 1]) { continue }
+    to = text.bytes.skip(from, digits)
+    for bracket in Bracket.all {
+      changed = "{text[..from]}{bracket.opener}{text[from..to]}{bracket.closer}{text[to..]}"
+      is_list = bracket == :angle and text[from - 1] == '*'
+      expect outline_if_read(changed) == if is_list { outline_of(text) } else { none }
+    }
+  }
+}
+
+test "a space between a name and a bracket only matters if the name looks unfinished" (
+  seed: u64,
+  picks: List<u8>,
+) {
+  signs = ["a", "ü", "3", ":", "'", "#", ".", "-", "_"]
+  name = "n" + picks.map(pick => Text(signs[Int(pick) % signs.size])).join("")
+  is_unfinished = name.ends_with(":") or name.ends_with("'")
+  for bracket in Bracket.all {
+    step = "{bracket.opener}{Sketch(seed).text}{bracket.closer}"
+    spaced = outline_of("{name} {step}")
+    expect spaced == "sequence({name} {outline_of(step)})"
+    expect outline_if_read("{name}{step}") == if is_unfinished { none } else { spaced }
+  }
+}
