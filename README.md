@@ -79,6 +79,9 @@ run against it.
 - **A name can have `: # . - _ '` after its first character,** for `bd:3` or `c'maj`. So `0..3` and
   `bd_` are each one sound, with no warning, though a Tidal user may have meant more. A number can be
   followed by `_`, as in `bd*2_`, but can't have one inside it.
+- **A bracket can't touch a `:` or `'` at the end of a name,** so `bd:<0 3>` and `c'[maj min]` are
+  refused. Write `<bd:0 bd:3>`. That's all that is caught: after a space or any other name, a bracket is
+  the next step, with no warning. So `bd: <0 3>`, `bd[sn cp]` and `c#<3 4>` are each two steps.
 - **A line break counts as a space,** so a line that was wrapped still works. But two patterns that
   are pasted together become one sequence, with no warning.
 - **Invisible characters are ignored between steps,** since chat programs add them. One that's inside

@@ -20,6 +20,7 @@ pub type Problem =
   | bad_list(most: Int)
   | out_of_order(sign: Text)
   | bracket_for_copies
+  | bracket_in_name
   | bad_spread
   | more_hits_than_slots(hits: Int, slots: Int)
   | quote
@@ -44,6 +45,7 @@ pub fn Problem.message(self) -> Text {
     :bad_list(most) => "A star’s list needs whole numbers from 1 to {most.with_commas()}, and nothing else but ! to copy one, as in hh*<4!3 8>."
     :out_of_order(sign) => "This {sign} is out of order. After a step come its stars, slashes and spreads, then one @, any _, one ! with a number, and any plain !."
     :bracket_for_copies => "Brackets can’t be the number of copies. If this ! is just one more copy, put a space after it."
+    :bracket_in_name => "Brackets can’t be part of a name. Write each name in full, as in <bd:0 bd:3> or <c'maj c'min>. If the bracket is the next step, put a space before it."
     :bad_spread => "A spread needs whole numbers for its hits and its slots, as in bd(3,8)."
     :more_hits_than_slots(hits, slots) =>
       "{hits} hits don’t fit in {slots.with_noun("slot", "slots")}."

@@ -246,9 +246,24 @@ fn read_shape(edit input: Scanner) -> Shape fails Mistake | TooDeep {
   match input.peek() {
     some('[') => read_bracket(edit input, :square)
     some('<') => read_bracket(edit input, :angle)
-    some(first) if can_start_name(first) => :sound(read_word(edit input))
+    some(first) if can_start_name(first) => :sound(read_name(edit input))
     else => if input.eat("~") { :rest } else { fail unexpected(input) }
   }
+}
+
+// The bracket in bd:<0 3> is meant as the rest of the name, and not as the next step.
+fn read_name(edit input: Scanner) -> Text fails Mistake {
+  claim has_moved_on(old input, input)
+
+  from = input.offset()
+  name = read_word(edit input)
+  var ahead = copy input
+  _ = ahead.eat_chars_while(is_invisible)
+  if (name.ends_with(":") or name.ends_with("'")) and ahead.next() is some('[' | '<') {
+    fail Mistake { problem: :bracket_in_name, source: since(from, ahead) }
+  }
+
+  name
 }
 
 fn read_bracket(edit input: Scanner, bracket: Bracket) -> Shape fails Mistake | TooDeep {
