@@ -133,3 +133,12 @@ test "a bracket in place of the end of a name is marked, and the form that's sug
   expect tab.is_visible("sn at 3/4 for 1/8 in cycle 1")
   expect tab.is_visible("cp at 7/8 for 1/8 in cycle 1")
 }
+
+test "a stray closing bracket is marked, and not the good one round it" {
+  tab = open_with("[bd <sn cp>> hh]")
+  expect tab.texts(css(".mistake strong")) == ["This > doesn’t close anything that’s open."]
+  expect marked(tab, "faulty") == ">" and marked(tab, "faulty ~ span") == "hh]"
+  tab.type("Pattern", "[bd <sn cp] hh")
+  expect tab.texts(css(".mistake strong")) == ["This < needs a > before the ]."]
+  expect marked(tab, "faulty") == "<"
+}

@@ -121,10 +121,29 @@ test "each node knows its own text" {
 test "a mistake in the brackets is pointed at" {
   expect complaint("a [b c") == "a «[»b c This [ is never closed. It needs a ]."
   expect complaint("a <") == "a «<» This < is never closed. It needs a >."
-  expect complaint("[a <b c]") == "[a «<»b c] This < is never closed. It needs a >."
   expect complaint("a b] c") == "a b«]» c This ] doesn’t close anything that’s open."
   expect complaint("a []") == "a [«]» A step is missing here. For silence, write ~."
   expect complaint("a,") == "a,«» A step is missing here. For silence, write ~."
+}
+
+test "a closing bracket is pointed at if none of its kind is open" {
+  cases = [
+    ("[bd <sn cp>", ">", " hh]"), ("[hh*<2 4>", ">", " bd]"), ("<bd [sn cp]", "]", " hh>"),
+    ("hh*<2 4", "]", ""), ("[", ">", " a]"), ("<a, ", "]", ""), ("", "]", " a"),
+  ]
+
+  for (before, sign, after) in cases {
+    expect complaint("{before}{sign}{after}")
+      == "{before}«{sign}»{after} This {sign} doesn’t close anything that’s open."
+  }
+}
+
+test "a bracket that's still open when one round it closes is pointed at" {
+  expect complaint("[bd <sn cp] hh") == "[bd «<»sn cp] hh This < needs a > before the ]."
+  expect complaint("<a [b [c] d> e]") == "<a «[»b [c] d> e] This [ needs a ] before the >."
+  expect complaint("[hh*<2 4] a") == "[hh*«<»2 4] a This < needs a > before the ]."
+  expect complaint("[a <]") == "[a «<»] This < needs a > before the ]."
+  expect complaint("[bd sn") == "«[»bd sn This [ is never closed. It needs a ]."
 }
 
 test "a mistake in a number is pointed at" {
@@ -163,7 +182,7 @@ test "anything else in a star's list is pointed at, with what's allowed" {
 }
 
 test "a star's list has to be closed, and no other brackets stand for a number" {
-  for rest in ["", "2 4", "2 4]"] {
+  for rest in ["", "2 4"] {
     expect complaint("hh*<{rest}") == "hh*«<»{rest} This < is never closed. It needs a >."
   }
 
