@@ -346,3 +346,43 @@ test "a space between a name and a bracket only matters if the name looks unfini
     expect outline_if_read("{name}{step}") == if is_unfinished { none } else { spaced }
   }
 }
+
+test "a closing bracket of the wrong kind gets the same rule, wherever it's put" (seed: u64) {
+  text = Sketch(seed).text
+  var open = List<Int>(), is_in_spread = false
+  for at in 0..=text.size {
+    (before, after) = (text[..at], text[at..])
+    is_between_steps = at == 0 or "[]<>, ".has(text[at - 1]) or after.starts_with(" ")
+    for (opener, closer) in [("[", "]"), ("<", ">")] {
+      is_matched = open.last() is some(from) and text[from..].starts_with(opener)
+      if is_matched or is_in_spread or not is_between_steps { continue }
+      said = complaint("{before}{closer}{after}")
+      if open.any(from => text[from..].starts_with(opener)) {
+        from = open[open.size - 1]
+        (inner, needed) = if opener == "[" { ("<", ">") } else { ("[", "]") }
+        expect said
+          == "{before[..from]}«{inner}»{before[from + 1..]}{closer}{after} This {inner} needs a {needed} before the {closer}."
+      } else {
+        expect said == "{before}«{closer}»{after} This {closer} doesn’t close anything that’s open."
+      }
+    }
+
+    match after.bytes.first() {
+      some('[' | '<') => open.push(at)
+      some(']' | '>') => _ = open.pop()
+      some('(') => is_in_spread = true
+      some(')') => is_in_spread = false
+      else => {}
+    }
+  }
+}
+
+test "a bracket is only said to be never closed if closing it would help" (picks: List<u8>) {
+  signs = ["a ", "a ", "[", "]", "<", ">", ",", "a*<2 "]
+  text = picks.map(pick => Text(signs[Int(pick) % signs.size])).join("")
+  _ = parse(text) catch mistake {
+    if mistake.problem is :unclosed(_, closer) {
+      expect complaint(text + closer) != complaint(text).replace(" This ", "{closer} This ")
+    }
+  }
+}
