@@ -82,6 +82,9 @@ run against it.
 - **A bracket can't touch a `:` or `'` at the end of a name,** so `bd:<0 3>` and `c'[maj min]` are
   refused. Write `<bd:0 bd:3>`. That's all that is caught: after a space or any other name, a bracket is
   the next step, with no warning. So `bd: <0 3>`, `bd[sn cp]` and `c#<3 4>` are each two steps.
+- **A `]` or `>` that doesn't match the innermost open bracket** is marked if none of its own kind is
+  open. Otherwise the innermost open bracket is marked, as needing to be closed first. That can't always
+  find the slip: in `<[bd <sn cp>> hh] rim>` it marks the `[`, though there's one `>` too many.
 - **A line break counts as a space,** so a line that was wrapped still works. But two patterns that
   are pasted together become one sequence, with no warning.
 - **Invisible characters are ignored between steps,** since chat programs add them. One that's inside

@@ -13,6 +13,7 @@ pub table NumberedSign | text: Str | noun: Str             | example: Str {
 pub type Problem =
   | blank
   | unclosed(opener: Text, closer: Text)
+  | still_open(opener: Text, closer: Text, before: Text)
   | unopened(closer: Text)
   | missing_step
   | nothing_to_change(sign: Text)
@@ -38,6 +39,7 @@ pub fn Problem.message(self) -> Text {
   match self {
     :blank => "There’s no pattern yet."
     :unclosed(opener, closer) => "This {opener} is never closed. It needs a {closer}."
+    :still_open(opener, closer, before) => "This {opener} needs a {closer} before the {before}."
     :unopened(closer) => "This {closer} doesn’t close anything that’s open."
     :missing_step => "A step is missing here. For silence, write ~."
     :nothing_to_change(sign) => "This {sign} needs a sound or a bracket before it."

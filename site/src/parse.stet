@@ -100,7 +100,7 @@ fn read_steps(edit input: Scanner, bracket: Bracket) -> Node fails Mistake | Too
 
   skip_spaces(edit input)
   if is_after_steps(input) {
-    fail Mistake { problem: :missing_step, source: next_char(input) }
+    fail wrong_closer(input) else Mistake { problem: :missing_step, source: next_char(input) }
   }
 
   (first, first_portion) = read_portioned(edit input, bracket)
@@ -274,7 +274,7 @@ fn read_bracket(edit input: Scanner, bracket: Bracket) -> Shape fails Mistake | 
   _ = input.eat(bracket.opener)
   if is_only_spaces(input.rest) { fail unclosed }
   inside = read_layers(edit input, bracket)
-  if not input.eat(bracket.closer) { fail unclosed }
+  if not input.eat(bracket.closer) { fail wrong_closer(input) else unclosed }
 
   // A bracket round a lone step stays in the tree, so that the step keeps its own source.
   if is_bare_group(inside) { return inside.shape }
@@ -283,6 +283,34 @@ fn read_bracket(edit input: Scanner, bracket: Bracket) -> Shape fails Mistake | 
 
 fn unclosed_at(input: Scanner, bracket: Bracket) -> Mistake {
   Mistake { problem: :unclosed(bracket.opener, bracket.closer), source: next_char(input) }
+}
+
+// The mistake, if what comes next is a ] or > that doesn't match the innermost open bracket.
+fn wrong_closer(input: Scanner) -> Mistake? {
+  closing = try Bracket.all.first_where(bracket => input.rest.starts_with(bracket.closer))
+  open = open_brackets(input.text_since(0))
+  if not open.any(opening => opening.bracket == closing) { return unexpected(input) }
+  Opening { bracket, source } = try open.last()
+  if bracket == closing { return none }
+  Mistake { problem: :still_open(bracket.opener, bracket.closer, closing.closer), source }
+}
+
+data Opening { bracket: Bracket, source: Source }
+
+// The brackets that are open at the end of some text that has been read, outermost first.
+fn open_brackets(text: Str) -> List<Opening> {
+  var open = List<Opening>()
+  for at, byte in text.bytes {
+    source = Source { from: at, to: at + 1 }
+    match byte {
+      '[' => open.push(Opening { bracket: :square, source })
+      '<' => open.push(Opening { bracket: :angle, source })
+      ']' | '>' => _ = open.pop()
+      else => {}
+    }
+  }
+
+  open
 }
 
 // Whether this is a row of steps or layers that has no brackets of its own.
@@ -331,7 +359,7 @@ fn read_list(edit input: Scanner) -> Star fails Mistake {
 fn read_entry(edit input: Scanner, unclosed: Mistake) -> Entry fails Mistake {
   claim has_moved_on(old input, input)
 
-  if input.peek() is none | some(']') { fail unclosed }
+  if input.peek() is none | some(']') { fail wrong_closer(input) else unclosed }
   from = input.offset()
   word = read_word(edit input)
   if word.is_empty() { _ = input.next() }
