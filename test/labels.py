@@ -4,15 +4,18 @@ import itertools
 import sys
 
 sys.dont_write_bytecode = True
-from support.chromium import open_page
+from support.chromium import run_tests
 
-FIRST_ROW = "[aria-label='Cycle 1']"
+FIRST_ROW, SECOND_ROW = "[aria-label='Cycle 1']", "[aria-label='Cycle 2']"
 
-# The only ink that this leaves is the names'.
+# This keeps the rows in the window, and the only ink that it leaves in them is the names'.
 NAMES_IN_BLACK = """
-    .track { background: #fff }
-    .track * { background: none !important; border-color: transparent !important;
-               outline: 0 !important; box-shadow: none !important; color: transparent !important }
+    .desk, .summary { display: none !important }
+    body { background: #fff !important }
+    .track * {
+        background: none !important; border-color: transparent !important; outline: 0 !important;
+        box-shadow: none !important; color: transparent !important;
+    }
     .track .face b { color: #000 !important }
 """
 
@@ -22,11 +25,21 @@ LABELS = """row => [...document.querySelectorAll(`${row} .piece:has(b)`)].map(pi
         const range = document.createRange()
         range.selectNodeContents(label)
         const text = range.getBoundingClientRect()
-        const clips = [label, label.parentElement].map(box => box.getBoundingClientRect())
-        const across = Math.min(text.right, ...clips.map(clip => clip.right)) - text.left
-        const down = Math.min(text.bottom, ...clips.map(clip => clip.bottom)) - text.top
-        const shows = across <= 0 || down <= 0 ? "none" : across > text.width - 0.02 ? "all" : "some"
-        return { text: label.textContent, width: text.width, shows }
+        const face = label.parentElement
+        const { left, top } = face.getBoundingClientRect()
+        const inside = new DOMRect(
+            left + face.clientLeft, top + face.clientTop, face.clientWidth + 0.5, face.clientHeight)
+        const clips = [text, label.getBoundingClientRect(), inside]
+        const shown = (low, high) =>
+            Math.min(...clips.map(clip => clip[high])) - Math.max(...clips.map(clip => clip[low]))
+        const across = shown("left", "right"), down = shown("top", "bottom")
+        const isAll = across > text.width - 0.02 && down > text.height - 0.5
+        return {
+            text: label.textContent,
+            width: text.width,
+            size: parseFloat(getComputedStyle(label).fontSize),
+            shows: across <= 0 || down <= 0 ? "none" : isAll ? "all" : "some",
+        }
     }
 
     const [name, time] = [...piece.querySelectorAll("b, small")].map(measure)
@@ -34,17 +47,22 @@ LABELS = """row => [...document.querySelectorAll(`${row} .piece:has(b)`)].map(pi
 })"""
 
 
-def blots(picture, box):
-    """The height of each run of columns that have ink in them, in the page's pixels."""
-    heights = [sum(red < 128 for red, _, _ in column) for column in picture.columns(box)]
-    return [max(run) / picture.scale for inked, run in itertools.groupby(heights, bool) if inked]
-
-
 def read_name(picture, piece):
-    found = blots(picture, piece["box"])
-    if not found:
+    ink = [
+        (x, y)
+        for x, column in enumerate(picture.columns(piece["box"]))
+        for y, (red, _, _) in enumerate(column)
+        if red < 128
+    ]
+
+    if not ink:
         return "left out"
-    if len(found) >= 3 and max(found[-3:]) < 3:
+
+    # An ellipsis is about a letter's width of ink that's all too low to be a letter.
+    em = piece["name"]["size"] * picture.scale
+    end, floor = max(ink)
+    last_tall = max((x for x, y in ink if abs(y - floor) > 0.25 * em), default=-1)
+    if end - min((x for x, _ in ink if x > last_tall), default=end) > 0.45 * em:
         return "ends in …"
     return "whole" if piece["name"]["shows"] == "all" else "cut off"
 
@@ -54,10 +72,10 @@ def show(page, pattern):
     page.add_style(NAMES_IN_BLACK)
 
 
-def read_row(page, width):
+def read_row(page, width, row=FIRST_ROW):
     page.resize(width, scale=3)
-    picture = page.picture(f"{FIRST_ROW} .track")
-    return [(piece, read_name(picture, piece)) for piece in page.run(LABELS, FIRST_ROW)]
+    picture = page.picture(f"{row} .track")
+    return [(piece, read_name(picture, piece)) for piece in page.run(LABELS, row)]
 
 
 def test_one_sample_is_not_shown_as_another(page):
@@ -69,5 +87,40 @@ def test_one_sample_is_not_shown_as_another(page):
     assert [reading for _, reading in read_row(page, 1280)] == ["whole"] * 10
 
 
-with open_page() as page:
-    test_one_sample_is_not_shown_as_another(page)
+def test_no_label_is_cut_off_at_any_width(page):
+    growing = " ".join(f"NAME@{shares}" for shares in range(3, 12))
+    lines = [
+        # Names of several lengths, and with wide letters, on hits that coincide.
+        *(f"{growing}, {growing}".replace("NAME", name) for name in ["a", "bd:12", "ǄǄ", "c'maj7sus4"]),
+        # Held pieces, which have less room inside their borders.
+        " ".join(f"<sn:12@2>@{shares}" for shares in range(3, 12)),
+        # The thinnest lanes, where an umlaut or an underscore could be cut off.
+        "<Ä_b@2>, Ä_b, a, b, c",
+        # Starts whose fractions have many digits.
+        "[~ [~ a@1998]@1996] [~ [~ bd@990]@996] [~ [~ bd:12@1992]@1986]",
+    ]
+
+    faults, seen = set(), set()
+    for line, root_size in itertools.product(lines, [16, 24]):
+        show(page, line)
+        page.add_style(f"html {{ font-size: {root_size}px }}")
+        row = SECOND_ROW if "<" in line else FIRST_ROW
+        for width in [280, 390, 470, 700, 1280]:
+            for piece, reading in read_row(page, width, row):
+                name, time, room = piece["name"], piece["time"], piece["box"]["width"]
+                seen |= {reading, time["shows"]}
+                if reading == "cut off":
+                    faults.add(f"{name['text']} is cut off")
+                if time["shows"] == "some":
+                    faults.add(f"{time['text']} is cut off")
+                if reading != "whole" and room >= max(20, name["width"] + 13):
+                    faults.add(f"{name['text']} isn't whole, though there's room")
+
+    assert not faults, sorted(faults)
+    assert seen == {"whole", "ends in …", "left out", "all", "none"}, seen
+
+
+run_tests(
+    test_one_sample_is_not_shown_as_another,
+    test_no_label_is_cut_off_at_any_width,
+)

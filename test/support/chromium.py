@@ -14,6 +14,7 @@ import threading
 import urllib.parse
 
 MOST_SECONDS = 300
+HEIGHT = 1200
 
 
 class Picture:
@@ -78,8 +79,8 @@ class Page:
     def resize(self, width, scale=1):
         self.scale = scale
         self.call(
-            "Emulation.setDeviceMetricsOverride", width=width, height=1200, deviceScaleFactor=scale,
-            mobile=False,
+            "Emulation.setDeviceMetricsOverride", width=width, height=HEIGHT,
+            deviceScaleFactor=scale, mobile=False,
         )
 
     def add_style(self, css):
@@ -95,6 +96,7 @@ class Page:
 
     def picture(self, selector, margin=0):
         [box] = self.boxes(selector)
+        assert box["bottom"] + margin < HEIGHT, f"{selector} is below the window"
         left, top = int(box["left"]) - margin, int(box["top"]) - margin
         clip = {
             "x": left, "y": top, "scale": 1,
@@ -148,3 +150,16 @@ def open_page():
         ) as browser:
             address = f"http://127.0.0.1:{server.server_port}"
             yield Page(address, browser.stdin, messages(browser.stdout.buffer))
+
+
+def run_tests(*tests):
+    has_failed = False
+    with open_page() as page:
+        for test in tests:
+            try:
+                test(page)
+            except AssertionError as fault:
+                print(f"{test.__name__} failed: {fault}")
+                has_failed = True
+
+    sys.exit(has_failed)
