@@ -179,6 +179,9 @@ levels of nesting, or could put more than 2,000 steps in a cycle. Copies count a
 is slowed must itself be within the limits. It's too fine if the divisions along one nesting, counted
 in shares, multiply to over a billion, and too slow if the slowings do.
 
+A piece's name is shown whole, or ends in `…`, or is left out, as its width allows. Its time is only
+shown if all of it fits beside the name. Its tooltip has both.
+
 The repeat length has no limit. A long one is drawn up to 16 rows at a time, and you can go to any
 cycle by its number. That marks its row, brings it into view and explains its first hit. If it has no
 hit, its first held piece is explained, or else its first rest. A ruler that's too narrow for all of

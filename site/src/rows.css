@@ -1,5 +1,5 @@
 .rows {
-  --lane: clamp(20px, 96px / var(--lanes), 44px);
+  --lane: clamp(1.25rem, 96px / var(--lanes), 44px);
   display: grid;
   grid-template-columns: auto minmax(0, 1fr);
   gap: 0 0.9rem;
@@ -68,9 +68,9 @@
   position: absolute;
   inset: 0 min(2px, 25%) 2px 0;
   display: flex;
+  flex-wrap: wrap;
   align-items: center;
-  gap: 0.5em;
-  overflow: hidden;
+  overflow: clip;
   border-radius: 2px 6px 6px 2px;
   font: 0.85rem var(--mono);
   white-space: nowrap;
@@ -92,6 +92,9 @@
     oklch(0.32 0.06 var(--hue)) 5px 10px
   );
   color: oklch(0.94 0.06 var(--hue));
+
+  /* In a thin lane, the borders would cut off an umlaut or an underscore. */
+  font-size: min(0.85rem, (var(--height) * var(--lane) - 6px) / 1.2);
 }
 
 .piece.cut .face { border-right: 0; border-top-right-radius: 0; border-bottom-right-radius: 0 }
@@ -99,11 +102,25 @@
 .rest .face { background: var(--rest) }
 .piece:hover .face { filter: brightness(1.15) }
 
-.face b { margin-left: 7px; overflow: hidden; text-overflow: ellipsis }
-.face small { color: inherit; font-size: 0.72rem; opacity: 0.8 }
+/* This is the name's margin. It also makes the first line as tall as the face, so a time that doesn't
+   fit beside the name wraps out of sight. */
+.face::before { content: ""; width: 7px; height: 100% }
+
+.face b { flex: none; max-width: calc(100% - 7px); overflow: hidden; text-overflow: ellipsis }
+.face small { margin-left: 0.425rem; color: inherit; font-size: 0.72rem; opacity: 0.8 }
+
+/* A browser keeps the first thing on a line, even if that cuts off the ellipsis. So it gets this. */
+.face b::before { content: ""; display: inline-block }
 
 @container (width < 76px) { .face small { display: none } }
-@container (width < 44px) { .face b { margin-left: 3px; font-size: 0.7rem; text-overflow: clip } }
+
+/* Here the margin gives way before the name does. */
+@container (width < 44px) {
+  .face { flex-wrap: nowrap }
+  .face::before { width: 3px }
+  .face b { max-width: calc(100% - 1px); font-size: 0.7rem; letter-spacing: -0.02em }
+}
+
 @container (width < 20px) { .face b { display: none } }
 
 /* A marker's line passes behind the pieces, and comes to the front on the hits that it joins. */
