@@ -41,9 +41,7 @@ class Picture:
 class Page:
     def __init__(self, address, requests, replies):
         self.address, self.requests, self.replies = address, requests, replies
-        self.session, self.calls, self.scale = None, 0, 1
-        target = self.call("Target.createTarget", url="about:blank")["targetId"]
-        self.session = self.call("Target.attachToTarget", targetId=target, flatten=True)["sessionId"]
+        self.target, self.session, self.calls, self.scale = None, None, 0, 1
 
     def call(self, method, **params):
         self.calls += 1
@@ -67,12 +65,43 @@ class Page:
         return reply["result"].get("value")
 
     def wait_for(self, selector):
-        self.run("""async selector => {
-            do await new Promise(requestAnimationFrame); while (!document.querySelector(selector))
-        }""", selector)
+        assert self.run("""async selector => {
+            const end = performance.now() + 30_000
+            do await new Promise(requestAnimationFrame)
+            while (!document.querySelector(selector) && performance.now() < end)
+            return !!document.querySelector(selector)
+        }""", selector), f"{selector} never appeared"
 
-    def open(self, pattern):
-        self.call("Page.navigate", url="about:blank")
+    def click(self, selector):
+        self.run("selector => document.querySelector(selector).click()", selector)
+
+    def type(self, label, text):
+        """Replaces what's in a field."""
+        self.run("""(label, text) => {
+            const field = document.querySelector(`[aria-label="${label}"]`)
+            field.value = text
+            field.dispatchEvent(new Event("input", { bubbles: true }))
+        }""", label, text)
+
+    def go_to(self, cycle):
+        self.type("Go to cycle", str(cycle))
+        self.click(".pager button:not([type])")
+
+    def open(self, pattern, forced_colors=None):
+        """Starts again in a new tab. `forced_colors` is "light" or "dark"."""
+        self.session = None
+        if self.target:
+            self.call("Target.closeTarget", targetId=self.target)
+        self.target = self.call("Target.createTarget", url="about:blank")["targetId"]
+        self.session = self.call(
+            "Target.attachToTarget", targetId=self.target, flatten=True)["sessionId"]
+        self.resize(1280)
+        if forced_colors:
+            self.call("Emulation.setEmulatedMedia", features=[
+                {"name": "forced-colors", "value": "active"},
+                {"name": "prefers-color-scheme", "value": forced_colors},
+            ])
+
         self.call("Page.navigate", url=f"{self.address}/#pattern={urllib.parse.quote(pattern)}")
         self.wait_for(".piece, .faulty")
 
