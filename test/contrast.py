@@ -97,9 +97,103 @@ def test_an_explanation_has_cells_of_which_one_is_lit(page):
             assert inked_share(scheme, picture, cell) > 0.5, (scheme, cell)
 
 
+def test_the_playhead_shows_over_a_hit_and_a_rest(page):
+    for scheme in GROUNDS:
+        page.open("a, ~", scheme)
+        page.add_style(".playhead { left: 50% !important } .flash { display: none }")
+        page.type("Tempo", "6")
+        page.click(".play")
+        page.wait_for(".playhead")
+        [line] = page.boxes(".playhead")
+        picture = page.picture_of(line, margin=8)
+        for face in page.boxes(".cycle:has(.playhead) .face"):
+            x, y = line["left"], (face["top"] + face["bottom"]) / 2
+            across = [picture.color(x + step, y) for step in range(-2, 4)]
+            assert any(stands_out(color, picture.color(x - 6, y)) for color in across), (scheme, face)
+
+
+# Swaps the page for a copy that keeps still, and numbers one element for each way that a class or a
+# state is used in the field, the rows and the explanation.
+LIST_MARKS = """() => {
+    const main = document.querySelector("main")
+    main.replaceWith(main.cloneNode(true))
+    const marks = new Map()
+    const drawn = ":is(.editor, .rows, .ladder), :is(.editor, .rows, .ladder) *"
+    for (const [probe, element] of document.querySelectorAll(drawn).entries()) {
+        element.dataset.probe = probe
+        const states = ["aria-current", "aria-pressed"].filter(s => element.getAttribute(s) == "true")
+        const all = [...element.classList, ...states]
+        for (const mark of all) {
+            const name = `${mark} (of ${element.closest(".echo") ? "echo " : ""}${all.join(" ")})`
+            if (!marks.has(name)) marks.set(name, [name, mark, `[data-probe="${probe}"]`])
+        }
+    }
+
+    return [...marks.values()]
+}"""
+
+TOGGLE = """(selector, mark) => {
+    const element = document.querySelector(selector)
+    if (mark.startsWith("aria-")) element.setAttribute(mark, element.getAttribute(mark) != "true")
+    else element.classList.toggle(mark)
+}"""
+
+
+def show_everything(page, scheme):
+    page.open("[~ a]*30 b/2, c d, <e!8 f>", scheme)
+    page.type("Tempo", "6")
+    page.go_to(2)
+    page.wait_for("#marked-cycle")
+    page.click(".play")
+    page.run("() => document.querySelector('.ladder li:last-child').focus()")
+    page.wait_for(".sounding")
+
+    # A flash is over too soon to take its picture.
+    page.add_style(".flash, .rows > .cycle:nth-child(n + 4) { display: none !important }")
+
+
+def show_a_mistake(page, scheme):
+    page.open("a >", scheme)
+
+
+def visible_marks(page, show, scheme, differ):
+    """The marks that change at least 12 pixels when they're taken away."""
+    show(page, scheme)
+    page.add_style("* { transition: none !important }")
+    found = set()
+    for name, mark, selector in page.run(LIST_MARKS):
+        [box] = page.boxes(selector)
+        if box["width"] and box["height"]:
+            corner = {**box, "right": min(box["right"], box["left"] + 60),
+                      "bottom": min(box["bottom"], box["top"] + 60)}
+            before = page.picture_of(corner, margin=4)
+            page.run(TOGGLE, selector, mark)
+            after = page.picture_of(corner, margin=4)
+            page.run(TOGGLE, selector, mark)
+            if sum(map(differ, before.colors(), after.colors())) >= 12:
+                found.add(name)
+
+    return found
+
+
+def test_whatever_shows_in_ordinary_colors_shows_in_forced_ones(page):
+    lost = set()
+    for show in [show_everything, show_a_mistake]:
+        ordinary = visible_marks(page, show, None, lambda color, other: color != other)
+        assert any(name.startswith(("playhead", "faulty")) for name in ordinary), ordinary
+        for scheme in GROUNDS:
+            lost |= ordinary - visible_marks(page, show, scheme, stands_out)
+
+    # A sound's color only repeats its name, and forced colors are meant to replace it.
+    lost = sorted(name for name in lost if not name.startswith("sound "))
+    assert not lost, lost
+
+
 run_tests(
     test_markers_and_the_ends_of_hits_are_drawn,
     test_hits_held_pieces_and_rests_differ,
     test_a_picked_hit_and_a_mistake_are_marked_in_the_text,
     test_an_explanation_has_cells_of_which_one_is_lit,
+    test_the_playhead_shows_over_a_hit_and_a_rest,
+    test_whatever_shows_in_ordinary_colors_shows_in_forced_ones,
 )

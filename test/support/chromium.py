@@ -28,6 +28,9 @@ class Picture:
         at = 4 * (row * self.width + column)
         return tuple(self.rgba[at:at + 3])
 
+    def colors(self):
+        return zip(self.rgba[0::4], self.rgba[1::4], self.rgba[2::4])
+
     def columns(self, box):
         """The colors in a box, a column at a time from the left."""
         def between(low, high):
@@ -125,7 +128,10 @@ class Page:
 
     def picture(self, selector, margin=0):
         [box] = self.boxes(selector)
-        assert box["bottom"] + margin < HEIGHT, f"{selector} is below the window"
+        return self.picture_of(box, margin)
+
+    def picture_of(self, box, margin=0):
+        assert box["bottom"] + margin < HEIGHT, f"{box} is below the window"
         left, top = int(box["left"]) - margin, int(box["top"]) - margin
         clip = {
             "x": left, "y": top, "scale": 1,
