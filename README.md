@@ -5,6 +5,7 @@ each cycle, marks where layers coincide with a ◆, and says when the pattern re
 see the nested divisions that placed it, with its brackets lit up in the text. The arrow keys move
 between hits, and pointing or tabbing to a level of the explanation shows where it's written.
 A sound that goes on from an earlier part of a slowed step is drawn striped, as a held piece.
+With high-contrast colors forced, a hit is solid, a held piece is still striped and a rest is empty.
 Play (or Ctrl+Enter) plays the pattern, and the address is a link to it.
 
 | Write | For |

@@ -140,7 +140,7 @@ TOGGLE = """(selector, mark) => {
 
 
 def show_everything(page, scheme):
-    page.open("[~ a]*30 b/2, c d, <e!8 f>", scheme)
+    page.open("b/2 [~ a], [c d]@3 d, <e!8 f>", scheme)
     page.type("Tempo", "6")
     page.go_to(2)
     page.wait_for("#marked-cycle")
@@ -157,8 +157,9 @@ def show_a_mistake(page, scheme):
 
 
 def visible_marks(page, show, scheme, differ):
-    """The marks that change at least 12 pixels when they're taken away."""
+    """The marks that change at least 12 of the screen's pixels when they're taken away."""
     show(page, scheme)
+    page.resize(1280, scale=2)
     page.add_style("* { transition: none !important }")
     found = set()
     for name, mark, selector in page.run(LIST_MARKS):
@@ -184,8 +185,8 @@ def test_whatever_shows_in_ordinary_colors_shows_in_forced_ones(page):
         for scheme in GROUNDS:
             lost |= ordinary - visible_marks(page, show, scheme, stands_out)
 
-    # A sound's color only repeats its name, and forced colors are meant to replace it.
-    lost = sorted(name for name in lost if not name.startswith("sound "))
+    # A sound's color only repeats its name, and plain only takes a button's own color away.
+    lost = sorted(name for name in lost if not name.startswith(("sound ", "plain ")))
     assert not lost, lost
 
 

@@ -65,3 +65,22 @@ textarea::selection { background: #fff3; color: transparent }
 
 .mistake { grid-column: 2; min-height: 1.5rem; margin: 0.3rem 0 0; color: var(--faint) }
 .mistake strong { color: var(--wrong); font-weight: 600 }
+
+/* Forced colors would drop the marks, and make the field's own text cover the copy beneath it. */
+@media (forced-colors: active) {
+  .editor:focus-within { outline: 2px solid Highlight }
+  .editor.wrong { border-style: dashed }
+
+  .colored, textarea { forced-color-adjust: none }
+  textarea { caret-color: CanvasText }
+  textarea::placeholder { color: GrayText }
+  textarea::selection { background: Highlight; color: HighlightText }
+
+  .colored, .wrong .colored, .sound { color: CanvasText }
+  .pointed { background: none; box-shadow: 0 2px Canvas, 0 5px CanvasText }
+  .placing { background: Highlight; color: HighlightText; text-shadow: none }
+  .chosen, .faulty { background: CanvasText; color: Canvas }
+  .faulty { box-shadow: none }
+  .sounding { outline: 2px solid CanvasText; outline-offset: 1px }
+  .sounding:not(.pointed) { box-shadow: none }
+}

@@ -56,7 +56,9 @@ view ColoredText() {
       <span
         class.sound={hue is not none}
         class.chosen={@explanation?.piece.source == token.source}
-        class.placing={@signs.any(sign => sign.encloses(token.source))}
+        class.placing={
+          not token.text.is_blank() and @signs.any(sign => sign.encloses(token.source))
+        }
         class.pointed={is_in(token, @pointed_at)}
         class.sounding={@sounding.has(token.source)}
         class.faulty={is_in(token, wrong)}

@@ -66,3 +66,11 @@ code {
 }
 
 .funnel.straight { clip-path: inset(0 calc(100% - var(--left) - var(--width)) 0 var(--left)) }
+
+/* Forced colors would drop the cells' edges and backgrounds. */
+@media (forced-colors: active) {
+  .bar { forced-color-adjust: none; background: Canvas; color: CanvasText }
+  .cell, .bar:has(.lone) { background: Canvas; box-shadow: inset 0 0 0 1px; color: CanvasText }
+  .cell.lit { background: Highlight; box-shadow: none; color: HighlightText }
+  .funnel { background: Highlight; opacity: 0.5 }
+}

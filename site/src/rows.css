@@ -211,3 +211,30 @@
 
 /* This leaves room for the sheet that explains a picked piece. */
 @media (width < 56rem) { .piece, .cycle[aria-current="true"] { scroll-margin-bottom: 56dvh } }
+
+/* Forced colors drop shadows, gradients and any background that isn't one of the system's colors. */
+@media (forced-colors: active) {
+  .face, .playhead { forced-color-adjust: none }
+  .marker, .marker::before, .nesting { background: CanvasText; opacity: 1 }
+  .playhead { background: Highlight; box-shadow: 0 0 0 1px Canvas }
+  .cycle[aria-current="true"] { outline: 2px solid Highlight }
+
+  /* A hit is solid, a held piece is striped and a rest is empty. */
+  .hit .face { background: CanvasText; color: Canvas }
+  .met .face { border-color: CanvasText; box-shadow: inset 1px 0 Canvas }
+  .echo .hit .face { background: Canvas; box-shadow: inset 0 0 0 1px; color: CanvasText }
+  .rest .face { border: 1px dashed GrayText; background: Canvas }
+
+  .held .face {
+    border-color: CanvasText;
+    background: repeating-linear-gradient(135deg, CanvasText 0 2px, Canvas 2px 7px);
+    color: CanvasText;
+  }
+
+  .held b, .held small { background: Canvas; box-shadow: 0 0 0 4px Canvas }
+  .face small, .echo .held .face { opacity: 1 }
+
+  .piece[aria-pressed="true"] .face { outline-color: Highlight; box-shadow: 0 0 0 1px Canvas }
+  .piece.hit[aria-pressed="true"] .face { background: Highlight; color: HighlightText }
+  .piece:focus-visible { outline-color: CanvasText }
+}
