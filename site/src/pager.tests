@@ -1,14 +1,7 @@
 import test_tabs { BrowserTab, css }
-import ./reading { in_cycle, open_with }
+import ./reading { go_to, in_cycle, open_with, thirty_five_cycles }
 
 with test_tabs
-
-const thirty_five_cycles = "<a b c d e> <t u v w x y z>"
-
-fn go_to(tab: BrowserTab, cycle: Str) {
-  tab.type("Go to cycle", cycle)
-  tab.click("Go")
-}
 
 test "a long repeat is drawn a page at a time" {
   tab = open_with(thirty_five_cycles)

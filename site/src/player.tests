@@ -1,7 +1,7 @@
 import test_tabs { BrowserTab, css, wait }
 import ./node { Source }
 import ./span { whole_cycle }
-import ./reading { in_cycle, open_with }
+import ./reading { go_to, in_cycle, open_with, thirty_five_cycles }
 
 with test_tabs
 
@@ -59,6 +59,61 @@ test "the pages turn with the music, and turning one moves the music" {
   expect tab.count(in_cycle("33", ".playhead")) == 1
   wait(3s)
   expect tab.is_visible("Cycles 1 to 16") and tab.count(in_cycle("1", ".playhead")) == 1
+}
+
+fn cycles_playing(tab: BrowserTab) -> List<Text> { tab.texts(css(".cycle:has(.playhead) .number")) }
+
+test "Play starts at the cycle that was gone to, or at the one that it repeats" {
+  for cycle in ["24", "59"] {
+    tab = open_with(thirty_five_cycles)
+    go_to(tab, cycle)
+    tab.click("Play")
+    wait(500ms)
+    expect cycles_playing(tab) == ["24"] and words_sounding(tab) == ["d"]
+    wait(1s)
+    expect cycles_playing(tab) == ["24"] and words_sounding(tab) == ["v"]
+    tab.close()
+  }
+}
+
+test "going to a cycle moves the music to its start, and Play ignores a mark on another page" {
+  tab = open_with(thirty_five_cycles)
+  tab.click("Play")
+  wait(1.5s)
+  go_to(tab, "10")
+  wait(200ms)
+  expect cycles_playing(tab) == ["10"] and words_sounding(tab) == ["e"]
+  tab.click("Stop")
+  tab.click("Later cycles")
+  tab.click("Play")
+  wait(200ms)
+  expect cycles_playing(tab) == ["17"] and words_sounding(tab) == ["b"]
+}
+
+test "the music keeps its place when the line is changed, and the page follows" {
+  tab = open_with(thirty_five_cycles)
+  tab.click("Later cycles")
+  tab.click("Play")
+  wait(15.3s)
+  tab.paste("Pattern", " ")
+  wait(100ms)
+  expect cycles_playing(tab) == ["24"] and words_sounding(tab) == ["v"]
+  expect tab.is_visible("Cycles 17 to 32")
+  tab.type("Pattern", "<a b c d e>")
+  wait(100ms)
+  expect cycles_playing(tab) == ["4"] and words_sounding(tab) == ["d"]
+}
+
+test "a change in the last moment of a repeat doesn't lose the music's place" {
+  tab = open_with("<a b>")
+  tab.click("Play")
+
+  // By now, the sounds that are being booked are those of cycle 1 again.
+  wait(4.06s)
+  expect cycles_playing(tab) == ["2"]
+  tab.type("Pattern", "<a b c d e>")
+  wait(500ms)
+  expect cycles_playing(tab) == ["3"] and words_sounding(tab) == ["c"]
 }
 
 test "a held piece goes on sounding in the text, but doesn't flash as a hit does" {

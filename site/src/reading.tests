@@ -1,11 +1,18 @@
 // Ways for page tests to read back what's drawn.
 import test_tabs { BrowserTab, css, open_tab }
 
+pub const thirty_five_cycles = "<a b c d e> <t u v w x y z>"
+
 pub fn open_with(pattern: Str) -> BrowserTab {
   tab = open_tab("/")
   tab.type("Pattern", "")
   tab.paste("Pattern", pattern)
   tab
+}
+
+pub fn go_to(tab: BrowserTab, cycle: Str) {
+  tab.type("Go to cycle", cycle)
+  tab.click("Go")
 }
 
 pub fn in_cycle(number: Str, selector: Str) -> Text {
