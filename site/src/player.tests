@@ -1,3 +1,4 @@
+import random
 import test_tabs { BrowserTab, css, wait }
 import ./node { Source }
 import ./span { whole_cycle }
@@ -135,4 +136,86 @@ test "at half a cycle a second, a quarter of a cycle is half a second" {
 test "a note that's cut rings for its full length" {
   piece = Piece { name: "c4", source: Source { from: 0, to: 2 }, span: whole_cycle.stretched(0, 3) }
   expect cue_for(Passed { piece, distance: 0.0 }, 4.0).voice == voice_for("c4", 0.75)
+}
+
+// Where the playhead is drawn, in cycles from the start of cycle 1.
+fn place_playing(tab: BrowserTab) -> F64 {
+  track = tab.bounding_box(css(".track:has(.playhead)"))
+  number = cycles_playing(tab)[0].to_float() else panic("a row has a number")
+  number - 1.0 + (tab.bounding_box(css(".playhead")).x - track.x) / track.width
+}
+
+fn cycles_showing(tab: BrowserTab) -> List<Int> {
+  tab.texts(css(".rows > .cycle .number")).filter_map(number => (try number.to_int()) - 1)
+}
+
+// Whether two places are about the same, in something that goes round every `lap` cycles.
+fn is_near(place: F64, other: F64, lap: Int) -> Bool {
+  laps = (place - other) / F64(lap)
+  (laps - laps.round()).abs() * F64(lap) < 0.05
+}
+
+test "whatever someone does, in any order, the music is where they'd look for it" {
+  set_time_limit(2m)
+
+  // Each has its repeat length. The last is busy enough to have fewer rows on a page.
+  lines = [
+    (Text(thirty_five_cycles), 35), ("{thirty_five_cycles} ", 35), ("<a b c d e>", 5),
+    ("<a!52 b>", 53), ("<a!19 b> ~*100", 20),
+  ]
+
+  var dice = random.new(1), lap = 35, mark: Int? = none, is_on = false, checks = Set<Int>()
+  tab = open_with(thirty_five_cycles)
+  tab.type("Tempo", "60")
+  for _ in 0..70 {
+    showing = cycles_showing(tab)
+    before = if is_on { place_playing(tab) } else { 0.0 }
+
+    // This is where the playhead should go on from. After a jump, it waits for the sound.
+    var from = before
+    deed = dice.below(5)
+    match deed {
+      0 => {
+        if is_on { tab.click("Stop") }
+        tab.click("Play")
+        from =
+          F64(if mark is some(cycle) and showing.has(cycle) { cycle } else { showing[0] }) - latency
+        is_on = true
+      }
+      1 if tab.is_visible("Go") => {
+        cycle = dice.below(80)
+        go_to(tab, "{cycle + 1}")
+        (mark, from) = (cycle % lap, F64(cycle % lap) - latency)
+      }
+      2 if tab.is_visible("Go") => {
+        tab.click(if showing.has(lap - 1) { "Earlier cycles" } else { "Later cycles" })
+        top = cycles_showing(tab)[0]
+        expect not showing.has(top)
+        booked_phase = before + latency - (before + latency).floor()
+        from = F64(top) + booked_phase - latency
+      }
+      3 => {
+        (line, length) = lines[dice.below(lines.size)]
+        tab.press_in("Pattern", "control+a")
+        tab.paste("Pattern", line)
+        (lap, mark) = (length, none)
+        expect is_on or cycles_showing(tab)[0] == 0
+      }
+      4 if is_on and dice.below(2) == 0 => {
+        tab.click("Stop")
+        is_on = false
+      }
+      else => {}
+    }
+
+    wait(300ms)
+    if is_on {
+      expect is_near(place_playing(tab), from + 0.3, lap)
+      checks.add(deed)
+    } else {
+      expect cycles_playing(tab) == []
+    }
+  }
+
+  expect checks.size == 5
 }
