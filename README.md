@@ -91,6 +91,19 @@ run against it.
 - **Invisible characters are ignored between steps,** since chat programs add them. One that's inside
   a word is refused.
 
+## Where the music plays
+
+- **Play starts at the marked cycle** if that's on the page that's showing, and otherwise at the top
+  of the page.
+- **Going to a cycle while it plays moves the music to that cycle's start.** Turning a page moves it to
+  the same point in the page's first cycle.
+- **Changing the line while it plays keeps the music's place,** in the cycle of the same number or the
+  one that this repeats, and the page follows. That holds for each keystroke that leaves a good line, so
+  typing through a line with a shorter repeat brings the place into that repeat. Changing the line while
+  it's stopped goes back to the first page, and any change clears the mark.
+- **What's heard is the row that the playhead is crossing.** But sounds are booked 0.12 seconds ahead,
+  and those still play after a jump or a change. After a jump, the playhead waits for them.
+
 ## The rules, and what's proved
 
 The page first reads a line into a tree of its steps and brackets, and site/src/meaning.stet defines

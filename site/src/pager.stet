@@ -1,6 +1,7 @@
 // Moving through a repeat that's too long to draw at once.
 import icons { Icon }
 import ./count { Count }
+import ./player
 import ./score { Score }
 import ./session
 
@@ -10,7 +11,7 @@ pub view Pager(score: Score) {
 
   fn turn_to(cycle: Count) {
     @answer = ""
-    session.show_cycle(cycle)
+    player.turn_to(cycle)
   }
 
   fn go() {
@@ -19,7 +20,7 @@ pub view Pager(score: Score) {
       return
     }
 
-    session.go_to_cycle(cycle)
+    player.go_to_cycle(cycle)
     Window.scroll_into_view("marked-cycle")
     same = score.wrapped(cycle)
     @answer = if same == cycle {

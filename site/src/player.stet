@@ -1,4 +1,5 @@
-// Playing the pattern. The pages of rows turn with the music, and turning one moves the music.
+// Playing the pattern. The pages of rows turn with the music, so whatever else changes the page or
+// the line goes through here, and says what becomes of the music.
 import ./booking { latency }
 import ./count { Count }
 import ./playhead { Passed, Playhead, thinned }
@@ -39,43 +40,65 @@ pub fn set_tempo(tempo: Int) { @cycles_a_minute = tempo }
 pub fn play_or_stop() {
   if @is_playing or session.score is none { return stop() }
   speaker.wake()
-  jump_to(Playhead { cycle: session.first_cycle, phase: 0.0 })
+  jump_to(Playhead { cycle: session.starting_cycle, phase: 0.0 })
   @is_playing = true
 }
 
 fn stop() { (@is_playing, @heard) = (false, none) }
 
-fn jump_to(playhead: Playhead) { (@booked, @cycles_played) = (playhead, 0.0) }
+fn jump_to(playhead: Playhead) {
+  (@booked, @heard, @cycles_played) = (playhead, playhead, 0.0)
+}
+
+// The music goes on from the same point in the new page's first cycle.
+pub fn turn_to(cycle: Count) {
+  session.show_cycle(cycle)
+  if @is_playing { jump_to(Playhead { ..@booked, cycle: session.first_cycle }) }
+}
+
+pub fn go_to_cycle(cycle: Count) {
+  session.go_to_cycle(cycle)
+  if @is_playing {
+    jump_to(Playhead { cycle: session.starting_cycle, phase: 0.0 })
+  }
+}
+
+// The music keeps its place in the new line.
+pub fn set_text(text: Str) {
+  session.set_text(text)
+  score = session.score else return
+  place = @heard else return
+
+  // This counts from what's heard, since the bookings may have gone round the old line's repeat.
+  @booked.cycle = score.wrapped(place.cycle.plus(if @booked.phase < place.phase { 1 } else { 0 }))
+  follow(Playhead { ..place, cycle: score.wrapped(place.cycle) })
+}
+
+fn follow(now_heard: Playhead) {
+  session.show_cycle(now_heard.cycle)
+  @heard = now_heard
+}
 
 task play {
   run while @is_playing
 
-  var last_time = Clock.monotonic(), last_page = copy session.first_cycle
+  var last_time = Clock.monotonic()
   loop {
     await sleep(tick)
     score = session.score else return stop()
-    if session.first_cycle != last_page {
-      jump_to(Playhead { ..@booked, cycle: session.first_cycle })
-    }
-
     now = Clock.monotonic()
     advance(score, min((now - last_time).float_seconds(), longest_tick))
-    (last_time, last_page) = (now, session.first_cycle)
+    last_time = now
   }
 }
 
 fn advance(score: Score, seconds: F64) {
   cycles_a_second = F64(@cycles_a_minute) / 60.0
-
-  // The pattern may have been changed to one with a shorter repeat.
-  @booked.cycle = score.wrapped(@booked.cycle)
   passed = thinned(@booked.advance(score, seconds * cycles_a_second), most_cues_in_a_tick)
   speaker.book(passed.map(hit => cue_for(hit, cycles_a_second)), seconds)
 
   @cycles_played += seconds * cycles_a_second
-  now_heard = @booked.back(score, min(latency * cycles_a_second, @cycles_played))
-  session.show_cycle(now_heard.cycle)
-  @heard = now_heard
+  follow(@booked.back(score, min(latency * cycles_a_second, @cycles_played)))
 }
 
 fn cue_for(hit: Passed, cycles_a_second: F64) -> Cue {

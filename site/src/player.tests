@@ -93,9 +93,9 @@ test "going to a cycle moves the music to its start, and Play ignores a mark on 
 
 test "the music keeps its place when the line is changed, and the page follows" {
   tab = open_with(thirty_five_cycles)
-  tab.click("Later cycles")
+  go_to(tab, "23")
   tab.click("Play")
-  wait(15.3s)
+  wait(3.3s)
   tab.paste("Pattern", " ")
   wait(100ms)
   expect cycles_playing(tab) == ["24"] and words_sounding(tab) == ["v"]

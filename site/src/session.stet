@@ -24,6 +24,12 @@ pub var marked_cycle: Count? = none
 pub live rows: List<Row> = @score?.page(@first_cycle) else []
 pub live echo: Row? = @score?.echo()
 
+// Where Play starts.
+pub live starting_cycle: Count = match @marked_cycle {
+  some(marked) if @rows.any(row => row.cycle == marked) => marked
+  else => @first_cycle
+}
+
 live all_rows: List<Row> = if @echo is some(echo) { @rows + [echo] } else { [] }
 
 // The piece that someone has clicked. It stays picked when its page is turned.
