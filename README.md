@@ -26,16 +26,9 @@ It runs in the browser with no server. It's written in Stet, whose pages are exp
 only been tried in Chromium.
 
     stet run --watch    # serves it at http://127.0.0.1:8080
-    stet test           # the page tests need Chromium
+    stet test --scripts # the page tests need Chromium, and the scripts Python too
     stet prove
     stet release        # writes the site to site/dist
-
-## Open questions
-
-- **Does what's under a star's list move on at each repeat?** It does, as under a plain star, so
-  `<a b c>*<1 2>` plays `a`, and then `b c`. TidalCycles may count those turns differently.
-- **Which of a list's numbers should the ruler follow?** It follows the largest, so `hh*<2 4>` is in
-  quarters, and `hh*<2 3>` in thirds.
 
 ## The rules of the notation
 
@@ -50,6 +43,8 @@ run against it.
 - **A star with a list takes its next number each time its place comes up,** and goes round the list.
   Its repeats share its space equally and fill it exactly, whichever number that is. The hits of a
   spread share one number, as they share one choice.
+- **What's under a star's list moves on at each repeat,** as under a plain star, so `<a b c>*<1 2>`
+  plays `a`, and then `b c`. TidalCycles may count those turns differently.
 - **A star's list has only whole numbers from 1 to 2,000,** which can be copied with `!` as choices
   can. For the limits, the star counts at its largest number.
 - **A weight is a number of shares,** where a plain step has one, and each `_` adds another. In angle
@@ -75,6 +70,8 @@ run against it.
   two. Rests aren't events, so `<~ [~ ~]>` repeats every cycle too.
 - **The ruler follows the first outermost division that isn't slowed,** and is in quarters if there's
   none. So `[c e g]/3, bd*5` is in fifths. A `/1` slows nothing.
+- **The ruler follows the largest of a list's numbers,** so `hh*<2 4>` is in quarters, and `hh*<2 3>`
+  in thirds.
 - **Other signs, such as `?` and `|`, are refused** with a message, and never guessed at. So are
   brackets in place of a number, as in `bd/<1 2>` or `hh*[2 4]`, apart from a star's list.
 - **A name can have `: # . - _ '` after its first character,** for `bd:3` or `c'maj`. So `0..3` and
@@ -175,7 +172,11 @@ answer are only tested.
   in whole laps of the outer one, so `<a b>*<2 4>` gives both as every 2.
 - That a sound is cut only at the edges of parts, and which piece is explained after going to a cycle.
 - The drawing and printing. Page tests read back the figures and lists, and measure where hits,
-  markers and the playhead are.
+  markers and the playhead are. Scripts in test/ look at the pixels, to see that no label is cut off
+  and that every mark shows with colors forced. They use Chromium's imitation of a light and a dark
+  scheme, and no real system's.
+- Where the music is after Play, a jump, a page turn or an edit. A script also notes which pitches are
+  booked.
 - Which hits are played and when, and that they stay in order if the page stalls. It's only proved
   that the playhead passes on nothing but hits, and that a crowded tick leaves out those with the
   shortest full lengths. What comes out of the loudspeaker has no test.
@@ -213,7 +214,8 @@ such as `f#3` get that note, and any other gets a note that's made up from its l
 
 It's all in site/src. The rules have no vars or views, and run from parse, steps, star and pattern
 through unfold, repeat, meeting and trail to score. The longer proofs are in site/src/proofs. session,
-player, speaker and link hold the state. app and the files that it imports are the views, most with
+player, speaker and link hold the state. Edits and moves between pages go through player, which keeps
+the music in step. app and the files that it imports are the views, most with
 a style sheet beside them.
 
 Of Stet's parts, the page uses the look, icons, toasts, tooltips and shortcuts. It leaves out these:
