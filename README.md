@@ -215,8 +215,8 @@ such as `f#3` get that note, and any other gets a note that's made up from its l
 It's all in site/src. The rules have no vars or views, and run from parse, steps, star and pattern
 through unfold, repeat, meeting and trail to score. The longer proofs are in site/src/proofs. session,
 player, speaker and link hold the state. Edits and moves between pages go through player, which keeps
-the music in step. app and the files that it imports are the views, most with
-a style sheet beside them.
+the music in step. app and the files that it imports are the views, most with a style sheet beside
+them.
 
 Of Stet's parts, the page uses the look, icons, toasts, tooltips and shortcuts. It leaves out these:
 

@@ -70,6 +70,7 @@
   display: flex;
   flex-wrap: wrap;
   align-items: center;
+  gap: 0.5em;
   overflow: clip;
   border-radius: 2px 6px 6px 2px;
   font: 0.85rem var(--mono);
@@ -102,26 +103,26 @@
 .rest .face { background: var(--rest) }
 .piece:hover .face { filter: brightness(1.15) }
 
-/* This is the name's margin. It also makes the first line as tall as the face, so a time that doesn't
-   fit beside the name wraps out of sight. */
-.face::before { content: ""; width: 7px; height: 100% }
-
-.face b { flex: none; max-width: calc(100% - 7px); overflow: hidden; text-overflow: ellipsis }
-.face small { margin-left: 0.425rem; color: inherit; font-size: 0.72rem; opacity: 0.8 }
-
-/* A browser keeps the first thing on a line, even if that cuts off the ellipsis. So it gets this. */
-.face b::before { content: ""; display: inline-block }
-
-@container (width < 76px) { .face small { display: none } }
-
-/* Here the margin gives way before the name does. */
-@container (width < 44px) {
-  .face { flex-wrap: nowrap }
-  .face::before { width: 3px }
-  .face b { max-width: calc(100% - 1px); font-size: 0.7rem; letter-spacing: -0.02em }
+/* The name is as tall as the face, so a time that doesn't fit beside it wraps out of sight. */
+.face b {
+  align-content: center;
+  height: 100%;
+  margin-left: 7px;
+  overflow: hidden;
+  text-overflow: ellipsis;
 }
 
+.face small { color: inherit; font-size: 0.72rem; opacity: 0.8 }
+
+@container (width < 76px) { .face small { display: none } }
 @container (width < 20px) { .face b { display: none } }
+
+@container (20px <= width < 44px) {
+  .face b { margin-left: 2px; font-size: 0.7rem; letter-spacing: -0.03em }
+}
+
+/* A browser keeps the first thing on a line even if that cuts off the ellipsis. So this is first. */
+@container (20px <= width < 4rem) { .face b::before { content: ""; display: inline-block } }
 
 /* A marker's line passes behind the pieces, and comes to the front on the hits that it joins. */
 .marker {
@@ -231,7 +232,13 @@
     color: CanvasText;
   }
 
-  .held b, .held small { background: Canvas; box-shadow: 0 0 0 4px Canvas }
+  .held b, .held small {
+    align-content: center;
+    height: 100%;
+    background: Canvas;
+    box-shadow: 0 0 0 0.3rem Canvas;
+  }
+
   .face small, .echo .held .face { opacity: 1 }
 
   .piece[aria-pressed="true"] .face { outline-color: Highlight; box-shadow: 0 0 0 1px Canvas }
