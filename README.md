@@ -97,7 +97,7 @@ run against it.
 - **Changing the line while it plays keeps the music's place,** in the cycle of the same number or the
   one that this repeats, and the page follows. That holds for each keystroke that leaves a good line, so
   typing through a line with a shorter repeat brings the place into that repeat. Changing the line while
-  it's stopped goes back to the first page, and any change clears the mark.
+  it's stopped goes back to the first page, and any new good line clears the mark.
 - **What's heard is the row that the playhead is crossing.** But sounds are booked 0.12 seconds ahead,
   and those still play after a jump or a change. After a jump, the playhead waits for them.
 
