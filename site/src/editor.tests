@@ -1,9 +1,7 @@
-import test_tabs { BrowserTab, css }
-import ./reading { open_with }
+import test_tabs { css }
+import ./reading { marked, open_with }
 
 with test_tabs
-
-fn marked(tab: BrowserTab, kind: Str) -> Text { tab.texts(css(".colored .{kind}")).join("") }
 
 test "the selected hit's word and its own brackets light up in the text" {
   tab = open_with("[a b] <[c d(3,8)]*2 [e]>")

@@ -1,5 +1,5 @@
 import test_tabs { css }
-import ./reading { in_cycle, open_with }
+import ./reading { in_cycle, marked, open_with }
 
 with test_tabs
 
@@ -105,7 +105,7 @@ test "a held piece gives its part, its own times and its sound's full length" {
   expect tab.texts(css(".times dt")) == ["Starts", "Lasts", "Ends", "Full length"]
   expect tab.texts(css(".times dd")) == ["0", "1/3", "1/3", "2/3"]
   expect tab.texts(css(".ladder strong")) == ["Layer 1 of 2", "Part 2 of 2", "Step 2 of 3"]
-  expect tab.texts(css(".colored .placing")).join("") == "[]/2,"
+  expect marked(tab, "placing") == "[]/2,"
   expect tab.texts(css(".notes li")) == [
     "It goes on from an earlier part, and isn’t struck again.",
     "Uncut, its length is 1 × 2 ÷ 3 = 2/3",
@@ -132,7 +132,7 @@ test "each level gives its shares, drawn to scale, and lights up just its own we
       == ["Step 2 of 2, 1 of 4 shares", "Step 2 of 2, 2 of 3 shares"]
     expect tab.texts(css(".notes li"))
       == ["Its start is 3/4 + 1/12 = 5/6", "Its length is 1 ÷ 4 ÷ 3 × 2 = 1/6"]
-    expect tab.texts(css(".colored .placing")).join("") == sign
+    expect marked(tab, "placing") == sign
     bar = tab.bounding_box(css("li:first-child .bar"))
     cells = tab.bounding_boxes(css(".cell"))
     expect cells.map(cell => (12.0 * cell.width / bar.width).round()) == [9.0, 3.0, 4.0, 8.0]
@@ -145,7 +145,7 @@ test "a weighted choice gives its shares, and then the part that it's on" {
   tab.click("c held at 0 for 1 in cycle 5")
   expect tab.texts(css(".ladder strong")) == ["Choice 1 of 2, 2 of 3 shares", "Part 2 of 2"]
   expect tab.texts(css(".times dd")) == ["0", "1", "1", "2"]
-  expect tab.texts(css(".colored .placing")).join("") == "<@2>"
+  expect marked(tab, "placing") == "<@2>"
 }
 
 test "a copy says which it is, and has a cell of its own" {
@@ -154,7 +154,7 @@ test "a copy says which it is, and has a cell of its own" {
   expect tab.texts(css(".ladder strong")) == ["Step 4 of 5, copy 2 of 2, 2 of 7 shares"]
   expect tab.texts(css(".cell")) == ["hh", "hh", "bd", "bd", "sn"]
   expect tab.texts(css(".cell:nth-child(4).lit")) == ["bd"]
-  expect tab.texts(css(".colored .placing")).join("") == "@2!2"
+  expect marked(tab, "placing") == "@2!2"
 }
 
 test "a choice among billions is drawn and explained without a wait" {
@@ -177,11 +177,11 @@ test "a star's list says which number was picked and which repeat this is, and l
     == ["Number 2 of 2 picks 4 on this star’s turn 2", "Repeat 3 of 4 1/2 to 3/4"]
   expect tab.texts(css(".cell")) == ["2", "4", "1", "2", "3", "4"]
   expect tab.texts(css(".cell.lit")) == ["4", "3"]
-  expect tab.texts(css(".colored .placing")).join("") == "*<4>"
+  expect marked(tab, "placing") == "*<4>"
 
   tab.click("hh at 1/2 for 1/2 in cycle 1")
   expect tab.texts(css(".ladder strong")) == ["Number 1 of 2", "Repeat 2 of 2"]
-  expect tab.texts(css(".colored .placing")).join("") == "*<2>"
+  expect marked(tab, "placing") == "*<2>"
 }
 
 test "a copied number says which copy it is, and the sums go by that number" {
@@ -191,7 +191,7 @@ test "a copied number says which copy it is, and the sums go by that number" {
     == ["Step 2 of 2", "Number 3 of 5, copy 2 of 3", "Repeat 2 of 4"]
   expect tab.texts(css(".options .cell")) == ["1", "4", "4", "4", "8"]
   expect tab.texts(css(".options .cell:nth-child(3).lit")) == ["4"]
-  expect tab.texts(css(".colored .placing")).join("") == "*<4!3>"
+  expect marked(tab, "placing") == "*<4!3>"
   expect tab.texts(css(".notes li"))
     == ["Its start is 1/2 + 1/8 = 5/8", "Its length is 1 ÷ 2 ÷ 4 = 1/8"]
   expect tab.count(css(".nesting")) == 2
@@ -209,4 +209,49 @@ test "a list of one number is explained as a list, and a long one isn't written 
   tab.click("Go")
   expect tab.texts(css(".ladder strong")) == ["Number 2001 of 2001", "Repeat 1 of 3"]
   expect tab.count(css(".options .cell")) == 1
+}
+
+test "each of two lists on one step has its own turn, and its own number lit up" {
+  tab = open_with("a*<1 2>*<2 3>")
+  expect tab.texts(css(".summary h2")) == ["Repeats every 4 cycles"]
+  expect tab.texts(in_cycle("2", ".hit small")) == ["0", "1/3", "1/2", "2/3"]
+  tab.click("a at 1/2 for 1/6 in cycle 2")
+  expect tab.texts(css(".ladder .says")) == [
+    "Number 2 of 2 picks 3 on this star’s turn 2",
+    "Repeat 2 of 3 1/3 to 2/3",
+    "Number 2 of 2 picks 2 on this star’s turn 4",
+    "Repeat 2 of 2 1/2 to 2/3",
+  ]
+  expect marked(tab, "placing") == "*<2>*<3>"
+}
+
+test "each copy of a weighted choice has a cell that's as wide as its shares" {
+  tab = open_with("<a@2!2 b>")
+  tab.click("a held at 0 for 1 in cycle 4")
+  expect tab.texts(css(".ladder strong"))
+    == ["Choice 2 of 3, copy 2 of 2, 2 of 5 shares", "Part 2 of 2"]
+  expect tab.texts(css("li:first-child .cell")) == ["a@2", "a@2", "b"]
+  expect tab.texts(css("li:first-child .cell:nth-child(2).lit")) == ["a@2"]
+  expect tab.count(css("li:first-child .lit")) == 1
+  bar = tab.bounding_box(css("li:first-child .bar"))
+  cells = tab.bounding_boxes(css("li:first-child .cell"))
+  expect cells.map(cell => (100.0 * cell.width / bar.width).round()) == [40.0, 40.0, 20.0]
+}
+
+test "a bar numbers up to 12 repeats or parts, and has only its lit cell if there are over 24" {
+  cases: List<(Text, List<Text>)> = [
+    ("a*12", List.filled_by(12, i => "{i + 1}")),
+    ("a*13", List.filled(13, Text("●"))),
+    ("a/24", List.filled(24, Text("●"))),
+    ("a/25", [""]),
+    ("hh*<2!23 3>", List.filled(23, Text("2")) + ["3"]),
+    ("hh*<2!24 3>", [""]),
+  ]
+
+  tab = open_with("a")
+  for (text, cells) in cases {
+    tab.type("Pattern", text)
+    expect tab.texts(css("li:first-child .cell")) == cells
+    expect tab.count(css("li:first-child .cell.lit")) == 1
+  }
 }

@@ -1,5 +1,5 @@
-import test_tabs { BrowserTab, css }
-import ./reading { go_to, in_cycle, open_with, thirty_five_cycles }
+import test_tabs { css }
+import ./reading { go_to, in_cycle, marked_rows, open_with, thirty_five_cycles }
 
 with test_tabs
 
@@ -53,8 +53,6 @@ test "the one different hit in 2 to the power 70 cycles can be reached" {
   expect tab.texts(in_cycle("1,180,591,620,717,411,303,424", ".hit b")) == ["b"]
   expect tab.count(css(".hit b", text: "b")) == 1
 }
-
-fn marked_rows(tab: BrowserTab) -> List<Text> { tab.texts(css("[aria-current=true] .number")) }
 
 test "going to a cycle marks its row, brings it into view and explains its first hit" {
   for (width, height) in [(1280, 720), (390, 800)] {

@@ -146,6 +146,16 @@ test "a bracket that's still open when one round it closes is pointed at" {
   expect complaint("[bd sn") == "«[»bd sn This [ is never closed. It needs a ]."
 }
 
+test "inside brackets, the first thing that's wrong is pointed at" {
+  expect complaint("[bd(3,8] sn").starts_with("[bd«(3,8»] sn A spread needs whole numbers")
+  expect complaint("[a*] b").starts_with("[a«*»] b A star needs a whole number")
+  expect complaint("<a!]") == "<a!«]» This ] doesn’t close anything that’s open."
+  expect complaint("[a*<2 4") == "[a*«<»2 4 This < is never closed. It needs a >."
+  expect complaint("[a, ") == "[a, «» A step is missing here. For silence, write ~."
+  expect complaint("<[bd <sn cp>> hh] rim>")
+    == "<«[»bd <sn cp>> hh] rim> This [ needs a ] before the >."
+}
+
 test "a mistake in a number is pointed at" {
   for suffix in ["*", "*0", "*2.5", "*-1", "*2b"] {
     expect complaint("a{suffix}")

@@ -2,7 +2,7 @@ import random
 import test_tabs { BrowserTab, css, wait }
 import ./node { Source }
 import ./span { whole_cycle }
-import ./reading { go_to, in_cycle, open_with, thirty_five_cycles }
+import ./reading { go_to, in_cycle, marked_rows, open_with, thirty_five_cycles }
 
 with test_tabs
 
@@ -103,6 +103,41 @@ test "the music keeps its place when the line is changed, and the page follows" 
   tab.type("Pattern", "<a b c d e>")
   wait(100ms)
   expect cycles_playing(tab) == ["4"] and words_sounding(tab) == ["d"]
+}
+
+test "Go moves the music while the line has a mistake, and only an empty field loses its place" {
+  tab = open_with(thirty_five_cycles)
+  tab.click("Play")
+  tab.paste("Pattern", " [")
+  go_to(tab, "20")
+  wait(300ms)
+  expect marked_rows(tab) == ["20"] and cycles_playing(tab) == ["20"]
+  expect tab.count(css(".mistake strong")) == 1
+  for key in ["end", "backspace", "backspace"] { tab.press_in("Pattern", key) }
+  wait(300ms)
+  expect marked_rows(tab) == [] and cycles_playing(tab) == ["20"]
+  expect tab.value("Pattern") == thirty_five_cycles and tab.is_visible("Cycles 17 to 32")
+  tab.type("Pattern", "")
+  wait(100ms)
+  expect tab.is_disabled("Play")
+  tab.paste("Pattern", thirty_five_cycles)
+  wait(300ms)
+  expect tab.is_visible("Play") and cycles_playing(tab) == [] and tab.is_visible("Cycles 1 to 16")
+}
+
+test "an example and Back keep the music's place, as an edit does" {
+  tab = open_with(thirty_five_cycles)
+  go_to(tab, "24")
+  tab.click("Play")
+  wait(300ms)
+  tab.click("Nesting dolls")
+  wait(300ms)
+  expect tab.texts(css(".summary h2")) == ["Repeats every 8 cycles"]
+  expect cycles_playing(tab) == ["8"]
+  tab.back()
+  wait(300ms)
+  expect tab.value("Pattern") == thirty_five_cycles
+  expect cycles_playing(tab) == ["8"] and tab.is_visible("Cycles 1 to 16")
 }
 
 test "a change in the last moment of a repeat doesn't lose the music's place" {

@@ -18,3 +18,8 @@ pub fn go_to(tab: BrowserTab, cycle: Str) {
 pub fn in_cycle(number: Str, selector: Str) -> Text {
   css("[aria-label='Cycle {number}'] {selector}")
 }
+
+// The words and signs in the field that have this kind of mark, run together.
+pub fn marked(tab: BrowserTab, kind: Str) -> Text { tab.texts(css(".colored .{kind}")).join("") }
+
+pub fn marked_rows(tab: BrowserTab) -> List<Text> { tab.texts(css("[aria-current=true] .number")) }

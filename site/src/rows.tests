@@ -33,6 +33,20 @@ test "each cycle has its own markers" {
   expect tab.texts(in_cycle("2", ".met small")) == ["1/2", "1/2"]
 }
 
+test "a comma in a number starts a layer" {
+  cases: List<(Text, List<Text>)> = [
+    ("hh*2,000", ["hh at 0 for 1/2", "hh at 1/2 for 1/2", "000 at 0 for 1"]),
+    ("bd@1,5 sn", ["bd at 0 for 1", "5 at 0 for 1/2", "sn at 1/2 for 1/2"]),
+  ]
+
+  tab = open_with("a")
+  for (text, hits) in cases {
+    tab.type("Pattern", text)
+    expect tab.count(in_cycle("1", ".piece")) == hits.size
+    for hit in hits { expect tab.is_visible("{hit} in cycle 1") }
+  }
+}
+
 test "the markers follow the number that a star takes" {
   tab = open_with("hh*<2 3>, bd*2")
   expect tab.count(in_cycle("1", ".marker")) == 2
@@ -167,6 +181,10 @@ test "the ruler's marks line up with the hits below them" {
   expect tab.texts(css(".marks span")) == ["0", "1/3", "2/3", "1"]
   mark = tab.bounding_box(css(".marks span", text: "2/3"))
   expect (mark.x - tab.bounding_box("c at 2/3 for 1/3 in cycle 1").x).abs() < 1.0
+}
+
+test "a lone weighted step sets the ruler" {
+  expect open_with("c@3, bd*4").texts(css(".marks span")) == ["0", "1/3", "2/3", "1"]
 }
 
 test "the ruler's labels never run together, however narrow the rows are" {
