@@ -1,5 +1,6 @@
 // The parts of a pattern, as a tree.
 import ./count { Count }
+import ./meaning { division }
 import ./star { Star }
 import ./steps { Amount, Cell, Shares, Steps }
 
@@ -39,25 +40,22 @@ pub fn Node.children(self) -> List<Node> {
   }
 }
 
-// How many steps the node divides its span into, not counting copies. A star counts at its largest
-// number.
-pub fn Node.step_count(self) -> Size {
+// How many equal shares the node divides its time into on this turn. Layers, alternations and
+// slowed steps pass all of theirs on, so it's 1 for them.
+pub fn Node.division(self, turn: Count) -> Shares {
+  claim result == division(self, turn.value())
+
+  if @shape is :repeat(_, star) { star.pick(turn).times } else { @finest_division() }
+}
+
+// The largest that its division is on any turn.
+pub fn Node.finest_division(self) -> Shares {
   match @shape {
-    :sequence(steps) => steps.nodes.size
+    :sequence(steps) => steps.share_count()
     :repeat(_, star) => star.largest
     :spread(_, slots) => slots.size
     else => 1
   }
-}
-
-// How many equal shares those steps have between them.
-pub fn Node.share_count(self) -> Shares {
-  if @shape is :sequence(steps) { steps.share_count() } else { @step_count() }
-}
-
-// The same on one turn, when a star may have taken a smaller number.
-pub fn Node.share_count_on(self, turn: Count) -> Shares {
-  if @shape is :repeat(_, star) { star.pick(turn).times } else { @share_count() }
 }
 
 // Only a step or a choice can have more than one copy, or more than one share.

@@ -80,7 +80,7 @@ fn measure(node: Node) -> Extent fails Mistake | TooDeep {
     fail Mistake { problem: :too_busy(most_pieces_in_a_cycle), source: node.source }
   }
 
-  parts = node.share_count() * (inner.map(extent => extent.parts).max() else 1)
+  parts = node.finest_division() * (inner.map(extent => extent.parts).max() else 1)
   if parts > most_parts {
     fail Mistake {
       problem: if is_evenly_divided(node) { :too_fine } else { :too_many_shares },

@@ -147,7 +147,9 @@ view Marker(instant: Fraction, hits: [Piece]) {
 
 // A line under the row for each of the last few divisions, narrowing to the selected piece.
 view Nesting(levels: [Level]) {
-  spans = levels.filter(level => level.division() > level.cell.weight).map(level => level.span)
+  spans = levels
+    .filter(level => level.node.division(level.turn) > level.cell.weight)
+    .map(level => level.span)
 
   for depth, span in spans[max(spans.size - 4, 0)..] key depth {
     <span

@@ -132,6 +132,6 @@ pub fn Score.ruler(self) -> List<Fraction> {
 // A slowed division is passed over, since it divides several cycles and not one.
 fn outermost_division(node: Node) -> Int? {
   if node.slowing() > 1 { return none }
-  if node.share_count() > 1 { return node.share_count() }
+  if node.finest_division() > 1 { return node.finest_division() }
   node.children().filter_map(outermost_division).first()
 }

@@ -113,7 +113,7 @@ fn descend(node: Node, turn: Count, outer: Span, piece: Piece) -> List<Level> {
   span = match node.shape {
     :layers(_) | :alternation(_) => outer
     :slow(_, parts) => outer.stretched(position, parts)
-    else => outer.step(cell.first_share, cell.weight, node.share_count_on(turn))
+    else => outer.step(cell.first_share, cell.weight, node.division(turn))
       else panic("the piece is in this step")
   }
 
@@ -160,7 +160,7 @@ fn cell_of(piece: Piece, node: Node, turn: Count, outer: Span) -> Cell? {
         denominator: piece.span.parts,
       })
 
-      share = outer.share_at(piece.span, node.share_count_on(turn))
+      share = outer.share_at(piece.span, node.division(turn))
       proof starts_in_its_step(
         node,
         turn.value(),
@@ -175,17 +175,14 @@ fn cell_of(piece: Piece, node: Node, turn: Count, outer: Span) -> Cell? {
   }
 }
 
-// How many equal shares the level divides its time into.
-pub fn Level.division(self) -> Int {
-  claim result == division(@node, @turn.value())
-
-  @node.share_count_on(@turn)
-}
-
 // How many steps, layers, choices or parts are written, or how many repeats were picked.
 fn Level.written_count(self) -> Int {
-  if @node.shape is :repeat(_, _) { return @division() }
-  max(@node.step_count() * @node.slowing(), @node.children().size)
+  match @node.shape {
+    :layers(layers) => layers.size
+    :sequence(steps) | :alternation(steps) => steps.nodes.size
+    :slow(_, parts) => parts
+    else => @node.division(@turn)
+  }
 }
 
 // How many the first `written` of them stand for, with their copies.
@@ -273,7 +270,8 @@ pub fn length_as_divisions(levels: [Level]) -> Text? {
   for level in levels {
     node = level.node
     factor = if node.shape is :sequence(_) { level.cell.weight } else { node.slowing() }
-    if level.division() > 1 { terms.push("÷ {level.division()}") }
+    divisor = node.division(level.turn)
+    if divisor > 1 { terms.push("÷ {divisor}") }
     if factor > 1 { terms.push("× {factor}") }
   }
 

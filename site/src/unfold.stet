@@ -106,12 +106,23 @@ fn play_repeats(node: Node, turn: Count, span: Span, edit divider: Divider) -> L
   pieces
 }
 
+// A sequence's steps, not counting copies, or a spread's slots.
+fn written_steps(node: Node) -> Size {
+  proved require node.shape is :sequence(_) | :spread(_, _)
+
+  match node.shape {
+    :sequence(steps) => steps.nodes.size
+    :spread(_, slots) => slots.size
+    else => panic("nothing else is played in order")
+  }
+}
+
 fn play_in_order(node: Node, turn: Count, span: Span, edit divider: Divider) -> List<Piece> {
   proved require fits(node, span.frame()), node.shape is :sequence(_) | :spread(_, _)
-  claim events_of(result) == first_steps(node, turn.value(), span.frame(), node.step_count())
+  claim events_of(result) == first_steps(node, turn.value(), span.frame(), written_steps(node))
 
   var pieces = List<Piece>()
-  for position in 0..node.step_count() {
+  for position in 0..written_steps(node) {
     // The steps so far have played what they mean.
     invariant events_of(pieces) == first_steps(node, turn.value(), span.frame(), position)
 
@@ -128,8 +139,8 @@ fn play_copies(
   position: Int,
   edit divider: Divider,
 ) -> List<Piece> {
-  require 0 <= position < node.step_count()
   proved require fits(node, span.frame()), node.shape is :sequence(_) | :spread(_, _)
+  require 0 <= position < written_steps(node)
   claim events_of(result)
     == first_copies(node, turn.value(), span.frame(), position, node.copies(position))
 
@@ -140,7 +151,7 @@ fn play_copies(
 
     cell = node.cell(position, copy_number)
     proof fits_in_a_step(node, turn.value(), span.frame(), cell.first_share, cell.weight)
-    own = span.step(cell.first_share, cell.weight, node.share_count()) else continue
+    own = span.step(cell.first_share, cell.weight, node.division(turn)) else continue
     pieces.append(play_step(node, turn, position, own, edit divider))
   }
 
@@ -154,8 +165,8 @@ fn play_step(
   span: Span,
   edit divider: Divider,
 ) -> List<Piece> {
-  require 0 <= position < node.step_count()
   proved require node.shape is :sequence(_) | :spread(_, _)
+  require 0 <= position < written_steps(node)
   proved require every child in node.children() { fits(child, span.frame()) }
   claim events_of(result) == one_step(node, turn.value(), position, span.frame())
 
