@@ -4,7 +4,7 @@ import ./explanation { Explanation }
 import ./ladder { Ladder }
 import ./score { Score }
 import ./session
-import ./trail { length_as_divisions, start_as_sum }
+import ./sums { length_as_divisions, start_as_sum }
 
 pub view Inspector(score: Score) {
   <aside

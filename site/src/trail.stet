@@ -1,7 +1,6 @@
 // The nested divisions that placed a piece, from the whole cycle inward.
 import ./count { Count }
 import ./extent { fits, fits_in_a_step }
-import ./fraction { Fraction }
 import ./laws {
   Instant, counts_its_own_turns, fills_its_span, is_its_turn, is_within, is_within_step, progress,
   step_fills, times_copy_was_chosen,
@@ -242,39 +241,4 @@ pub fn Level.effect(self) -> Text {
     :slow(_, _) => "stretched over {@span.start()} to {@span.end()}"
     else => "{@span.start()} to {@span.end()}{if @span.is_cut() { ", once cut" } else { "" }}"
   }
-}
-
-// How much later each level's step starts than the one above it.
-fn delays(levels: [Level]) -> List<Fraction> {
-  var outer = whole_cycle, found = List<Fraction>()
-  for level in levels {
-    span = level.span
-    found.push(Fraction(span.from - outer.from * (span.parts / outer.parts), span.parts))
-    outer = span
-  }
-
-  found
-}
-
-// The start as a sum of each level's delay, such as "1/2 + 1/8 = 5/8", if it has several terms.
-pub fn start_as_sum(levels: [Level]) -> Text? {
-  terms = delays(levels).filter(delay => delay.numerator > 0)
-  if terms.size < 2 { return none }
-  "{terms.map(delay => "{delay}").join(" + ")} = {(try levels.last()).span.start()}"
-}
-
-// The full length as a row of divisions, weights and slowings, such as "1 × 2 ÷ 3 = 2/3", if there
-// are several.
-pub fn length_as_divisions(levels: [Level]) -> Text? {
-  var terms = List<Text>()
-  for level in levels {
-    node = level.node
-    factor = if node.shape is :sequence(_) { level.cell.weight } else { node.slowing() }
-    divisor = node.division(level.turn)
-    if divisor > 1 { terms.push("÷ {divisor}") }
-    if factor > 1 { terms.push("× {factor}") }
-  }
-
-  if terms.size < 2 { return none }
-  "1 {terms.join(" ")} = {(try levels.last()).span.full_length()}"
 }

@@ -3,7 +3,7 @@ import ./sketch { Mark, Sketch, ticks_in_a_cycle }
 import ./ticks { ticks }
 import ./unfold { unfold }
 
-fn trail_of(text: Str, cycle: Int, index: Int) -> List<Level> {
+pub fn trail_of(text: Str, cycle: Int, index: Int) -> List<Level> {
   root = Pattern(text).root
   trail(root, Count(cycle), unfold(root, Count(cycle))[index])
 }
@@ -19,8 +19,6 @@ test "every kind of level is told, from the outside in" {
     "Repeat 3 of 3: 5/6 to 1",
     "Choice 2 of 2: on this bracket’s turn 6",
   ]
-  expect start_as_sum(levels) == "1/2 + 1/3 = 5/6"
-  expect length_as_divisions(levels) == "1 ÷ 2 ÷ 3 = 1/6"
 }
 
 test "a spread's level counts both its slots and its hits" {
@@ -35,12 +33,9 @@ test "a slowed step's level gives its part, and the levels inside give what's le
     "Part 2 of 2: stretched over 1/2 to 1",
     "Step 2 of 3: 1/2 to 2/3, once cut",
   ]
-  expect length_as_divisions(levels) == "1 ÷ 2 × 2 ÷ 3 = 1/3"
-  expect start_as_sum(trail_of("x [bd sn hh]/2", 1, 2)) == "1/2 + 1/6 = 2/3"
 }
 
 expect trail_of("a", 0, 0) == []
-expect start_as_sum(trail_of("[a b] c", 0, 1)) is none
 
 test "each piece's trail ends at that piece's own text and span" (seed: u64, cycle: u8) {
   root = Pattern(Sketch(seed).text).root
@@ -51,8 +46,6 @@ test "each piece's trail ends at that piece's own text and span" (seed: u64, cyc
     expect last.node.source == piece.source
       or last.node.children()[min(last.cell.position, last.node.children().size - 1)].source
         == piece.source
-
-    expect delays(levels).sum(ticks) == ticks(piece.span.start())
   }
 }
 
@@ -107,56 +100,4 @@ test "a turn that's too far off for an Int is told in full" {
     "Repeat 3 of 3: 2/3 to 1",
     "Choice 2 of 2: on this bracket’s turn 27,670,116,110,564,327,424",
   ]
-}
-
-// Reads a fraction such as "3/8" or "1".
-fn in_ticks(fraction: Str) -> Int {
-  (top, bottom) = fraction.cut('/')
-  ticks_in_a_cycle / number(bottom else "1") * number(top)
-}
-
-fn number(digits: Str) -> Int { digits.to_int() else panic("not a number") }
-
-fn sides(equation: Str) -> (Text, Text) {
-  (left, right) = equation.cut_text(" = ")
-  (left, right else panic("not an equation"))
-}
-
-test "the sums that are shown come out right, at the piece's start and length" (
-  seed: u64,
-  cycle: u8,
-) {
-  var model = Sketch(seed)
-  root = Pattern(model.text).root
-  for _ in 0..cycle % 4 { _ = model.play_next_cycle() }
-  expected = model.mark_next_cycle()
-  for index, piece in unfold(root, Count(cycle % 4)) {
-    (levels, note) = (trail(root, Count(cycle % 4), piece), expected[index].note)
-    if start_as_sum(levels) is some(sum) {
-      (terms, total) = sides(sum)
-      expect in_ticks(total) == note.start
-      expect terms.split_text(" + ").map(in_ticks).sum() == note.start
-    }
-
-    if length_as_divisions(levels) is some(divisions) {
-      (terms, length) = sides(divisions)
-      words = terms.split(' ').list()
-      var left = in_ticks(words[0])
-      for i in 1..words.size by 2 {
-        left = if words[i] == "÷" {
-          left / number(words[i + 1])
-        } else {
-          left * number(words[i + 1])
-        }
-      }
-
-      expect in_ticks(length) == note.full_length and left == note.full_length
-    }
-  }
-}
-
-test "a sum has a term for every level that delays or divides" {
-  levels = trail_of("a b [c*5]", 0, 6)
-  expect start_as_sum(levels) == "2/3 + 4/15 = 14/15"
-  expect length_as_divisions(levels) == "1 ÷ 3 ÷ 5 = 1/15"
 }
