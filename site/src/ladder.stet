@@ -1,14 +1,15 @@
 // A piece's trail as a ladder of bars. Each bar is a close-up of the lit cell in the one above,
 // except that a slowed step is drawn whole, straight under its parts.
+import ./bar { Bar }
 import ./count { Count }
 import ./node { Source }
+import ./rung { Kind, level_rung }
 import ./session
 import ./star { Star }
 import ./trail { Level }
 
 // With more cells than this, only the lit one is drawn.
 const most_cells = 24
-const most_numbered_cells = 12
 
 pub view Ladder(text: Str, levels: [Level]) {
   <ol class="ladder">
@@ -16,17 +17,18 @@ pub view Ladder(text: Str, levels: [Level]) {
       if level.node.shape is :repeat(_, star) and star.list is some(list) {
         <Picking text={text} star={star} list={list} turn={level.turn}/>
       }
+      rung = level_rung(level, text)
       <Rung
         text={text}
-        source={level.node.source}
-        title={level.title()}
-        effect={level.effect()}
-        left={percent(level, level.cell.first_share)}
-        width={percent(level, level.cell.weight)}
+        source={rung.source}
+        title={rung.title}
+        effect={rung.effect}
+        left={rung.bar.percent(rung.bar.lit.first_share)}
+        width={rung.bar.percent(rung.bar.lit.weight)}
       >
-        <Bar text={text} level={level}/>
+        <Cells bar={rung.bar} kind={rung.kind}/>
         if i < levels.size - 1 {
-          <div class="funnel" class.straight={level.node.shape is :slow(_, _)}></div>
+          <div class="funnel" class.straight={rung.kind == :slowing}></div>
         }
       </Rung>
     }
@@ -86,37 +88,16 @@ view Picking(text: Str, star: Star, list: Source, turn: Count) {
   </Rung>
 }
 
-view Bar(text: Str, level: Level) {
-  <div
-    class="bar"
-    class.options={level.node.shape is :layers(_) | :alternation(_)}
-    aria-hidden="true"
-  >
-    if level.option_count() > most_cells {
-      <span class="cell lit lone"></span>
-    } else {
-      for cell in level.options() key cell.first_share {
-        <span
-          class="cell"
-          class.lit={cell == level.cell}
-          style.--share="{percent(level, cell.weight)}%"
-        >
-          {cell_text(text, level, cell.position)}
+view Cells(bar: Bar, kind: Kind) {
+  <div class="bar" class.options={kind == :selection} aria-hidden="true">
+    if bar.cells() is some(cells) {
+      for cell in cells key cell.first_share {
+        <span class="cell" class.lit={cell == bar.lit} style.--share="{bar.percent(cell.weight)}%">
+          {bar.options[cell.position].label}
         </span>
       }
+    } else {
+      <span class="cell lit lone"></span>
     }
   </div>
-}
-
-fn percent(level: Level, shares: Int) -> F64 { 100.0 * F64(shares) / F64(level.share_count()) }
-
-fn cell_text(text: Str, level: Level, position: Int) -> Text {
-  match level.node.shape {
-    :layers(layers) => layers[position].source.text_in(text)
-    :sequence(steps) | :alternation(steps) => steps.nodes[position].source.text_in(text)
-    :repeat(_, _) | :slow(_, _) if level.option_count() <= most_numbered_cells => "{position + 1}"
-    :repeat(_, _) | :slow(_, _) => "●"
-    :spread(_, slots) if slots[position] => "●"
-    else => "·"
-  }
 }

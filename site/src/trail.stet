@@ -11,7 +11,6 @@ import ./meaning {
 }
 import ./node { Node, is_well_placed }
 import ./span { Span, whole_cycle }
-import ./spread { hit_count }
 import ./steps { Cell }
 import ./unfold { Piece, choose }
 
@@ -171,74 +170,5 @@ fn cell_of(piece: Piece, node: Node, turn: Count, outer: Span) -> Cell? {
       prove 0 <= share < division(node, turn.value())
       node.cell_at(share)
     }
-  }
-}
-
-// How many steps, layers, choices or parts are written, or how many repeats were picked.
-fn Level.written_count(self) -> Int {
-  match @node.shape {
-    :layers(layers) => layers.size
-    :sequence(steps) | :alternation(steps) => steps.nodes.size
-    :slow(_, parts) => parts
-    else => @node.division(@turn)
-  }
-}
-
-// How many the first `written` of them stand for, with their copies.
-fn Level.count_of_first(self, written: Int) -> Int {
-  var count = 0
-  for position in 0..written { count += @node.copies(position) }
-  count
-}
-
-pub fn Level.option_count(self) -> Int { @count_of_first(@written_count()) }
-
-// This writes out every copy, so look at `option_count` first.
-pub fn Level.options(self) -> List<Cell> {
-  var cells = List<Cell>()
-  for position in 0..@written_count() {
-    for copy_number in 0..@node.copies(position) { cells.push(@node.cell(position, copy_number)) }
-  }
-
-  cells
-}
-
-// How many shares they had between them.
-pub fn Level.share_count(self) -> Int {
-  match @node.shape {
-    :sequence(steps) | :alternation(steps) => steps.share_count()
-    else => @option_count()
-  }
-}
-
-pub fn Level.title(self) -> Text {
-  (position, copies) = (@cell.position, @node.copies(@cell.position))
-  number = @count_of_first(position) + @cell.copy_number + 1
-  place = "{number} of {@option_count()}"
-  copy_place = if copies > 1 { ", copy {@cell.copy_number + 1} of {copies}" } else { "" }
-  shares = if @share_count() > @option_count() {
-    ", {@cell.weight} of {@share_count()} shares"
-  } else {
-    ""
-  }
-
-  match @node.shape {
-    :layers(_) => "Layer {place}"
-    :alternation(_) => "Choice {place}{copy_place}{shares}"
-    :repeat(_, _) => "Repeat {place}"
-    :slow(_, _) => "Part {place}"
-    :spread(_, slots) if slots[position] =>
-      "Slot {place}, hit {hit_count(slots[..position]) + 1} of {hit_count(slots)}"
-    :spread(_, _) => "Slot {place}, left empty"
-    else => "Step {place}{copy_place}{shares}"
-  }
-}
-
-pub fn Level.effect(self) -> Text {
-  match @node.shape {
-    :layers(_) => "all play at once"
-    :alternation(_) => "on this bracket’s turn {@turn.ordinal()}"
-    :slow(_, _) => "stretched over {@span.start()} to {@span.end()}"
-    else => "{@span.start()} to {@span.end()}{if @span.is_cut() { ", once cut" } else { "" }}"
   }
 }
