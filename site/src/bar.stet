@@ -4,7 +4,7 @@ import ./steps { Cell }
 // With more cells than this, only the lit one is drawn.
 const most_cells = 24
 
-// A step, layer, choice, repeat, part or slot, as it's written.
+// A step, layer, choice, repeat, part, slot or number, as it's written.
 pub data Option { label: Text, weight: Int = 1, copies: Int = 1 }
 
 // Each copy of each option has a cell, which is as many shares wide as its weight.

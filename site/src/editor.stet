@@ -5,7 +5,7 @@ import ./node { Source }
 import ./pattern { longest_text }
 import ./player
 import ./session
-import ./token { Token, signs_of, tokens }
+import ./token { Token, tokens }
 
 pub view Editor() {
   <div class="editor" class.wrong={session.mistake is not none}>
@@ -40,7 +40,7 @@ pub view Editor() {
 view ColoredText() {
   // These are places in the last good text, so they're left out while this one has a mistake.
   live explanation = if session.mistake is none { session.explanation } else { none }
-  live signs = signs_of(@explanation?.levels else [])
+  live signs = (@explanation?.rungs else []).flat_map(rung => rung.signs)
   live pointed_at = if session.mistake is none { session.pointed_at } else { none }
   live sounding: List<Source> = if session.mistake is none {
     player.sounding.map(hit => hit.source)

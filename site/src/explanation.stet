@@ -3,12 +3,20 @@ import ./count { Count }
 import ./meaning { events, whole_frame }
 import ./meeting { hits_at }
 import ./place { Place }
+import ./rung { Rung, rungs_of }
 import ./score { Score }
 import ./trail { Level, leads_to, trail }
 import ./unfold { Piece }
 
-// `companions` names the other hits that start at the same instant.
-pub data Explanation { cycle: Count, piece: Piece, levels: List<Level>, companions: List<Text> }
+// `rungs` tells the levels in words and bars, and `companions` names the other hits that start at
+// the same instant.
+pub data Explanation {
+  cycle: Count,
+  piece: Piece,
+  levels: List<Level>,
+  rungs: List<Rung>,
+  companions: List<Text>,
+}
 
 pub fn Explanation.new(score: Score, place: Place) -> Explanation {
   spec root = score.pattern.root
@@ -29,10 +37,12 @@ pub fn Explanation.new(score: Score, place: Place) -> Explanation {
   row = score.row(place.cycle)
   piece = row.pieces[place.index]
   met = if row.is_met(piece) { row.meetings.get(piece.span.start()) else [] } else { [] }
+  levels = trail(score.pattern.root, place.cycle, piece)
   Explanation {
     cycle: place.cycle,
     piece,
-    levels: trail(score.pattern.root, place.cycle, piece),
+    rungs: levels.flat_map(level => rungs_of(level, score.pattern.text)),
+    levels,
     companions: met.filter(hit => hit != piece).filter_map(hit => hit.name),
   }
 }

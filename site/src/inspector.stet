@@ -21,7 +21,7 @@ pub view Inspector(score: Score) {
 }
 
 view Explained(score: Score, explanation: Explanation) {
-  Explanation { cycle, piece, levels, companions } = explanation
+  Explanation { cycle, piece, levels, rungs, companions } = explanation
 
   <div
     class="explained"
@@ -49,7 +49,7 @@ view Explained(score: Score, explanation: Explanation) {
         <div><dt>"Full length"</dt><dd>"{piece.span.full_length()}"</dd></div>
       }
     </dl>
-    <Ladder text={score.pattern.text} levels={levels}/>
+    <Ladder text={score.pattern.text} rungs={rungs}/>
     <ul class="notes">
       if piece.is_held() {
         <li>"It goes on from an earlier part, and isn’t struck again."</li>

@@ -1,7 +1,10 @@
 // A piece's trail, put into words and bars.
 import ./bar { Bar, Option }
+import ./count { Count }
 import ./node { Source }
 import ./spread { hit_count }
+import ./star { Pick, Star }
+import ./steps { Cell }
 import ./trail { Level }
 
 // With more repeats or parts than this, a cell has no room for its number.
@@ -10,13 +13,55 @@ const most_numbered_cells = 12
 // Whether a rung's cells divide its time, each have all of it, or are the parts of a slowed step.
 pub type Kind = division | selection | slowing
 
-// One line of an explanation, about the text in `source`.
-pub data Rung { source: Source, kind: Kind, title: Text, effect: Text, bar: Bar }
+// One line of an explanation, about the text in `source`. Its `signs` are the stretches of that
+// text to light up.
+pub data Rung {
+  source: Source,
+  signs: List<Source>,
+  kind: Kind,
+  title: Text,
+  effect: Text,
+  bar: Bar,
+}
 
-pub fn level_rung(level: Level, text: Str) -> Rung {
+// A level has one rung, and a star's list has another above that.
+pub fn rungs_of(level: Level, text: Str) -> List<Rung> {
+  own = level_rung(level, text)
+  if level.node.shape is :repeat(repeated, star) and star.list is some(list) {
+    just_the_star = Source { from: repeated.source.to, to: list.from }
+    return [list_rung(star, list, level.turn), Rung { ..own, signs: [just_the_star] }]
+  }
+
+  [own]
+}
+
+// The number that a star took. Its signs are the list's brackets and just that number.
+fn list_rung(star: Star, list: Source, turn: Count) -> Rung {
+  Pick { position, copy_number, place, times } = star.pick(turn)
+  bar = Bar {
+    options: star.entries.map(entry => Option { label: "{entry.times}", copies: entry.copies }),
+    lit: Cell { position, copy_number, first_share: place, weight: 1 },
+  }
+
+  Rung {
+    source: list,
+    signs: [
+      Source { from: list.from, to: list.from + 1 },
+      star.entries[position].source,
+      Source { from: list.to - 1, to: list.to },
+    ],
+    kind: :selection,
+    title: "Number {bar.lit_in_words()}",
+    effect: "picks {times} on this star’s turn {turn.ordinal()}",
+    bar,
+  }
+}
+
+fn level_rung(level: Level, text: Str) -> Rung {
   bar = Bar { options: options(level, text), lit: level.cell }
   Rung {
     source: level.node.source,
+    signs: signs(level),
     kind: match level.node.shape {
       :layers(_) | :alternation(_) => :selection
       :slow(_, _) => :slowing
@@ -26,6 +71,23 @@ pub fn level_rung(level: Level, text: Str) -> Rung {
     effect: effect(level),
     bar,
   }
+}
+
+// The text that belongs to the level itself, and not to what's inside it: its brackets, commas,
+// star, slash and numbers, and the weight and copies of the step that it leads to.
+fn signs(level: Level) -> List<Source> {
+  var found = List<Source>(), from = level.node.source.from
+  for position, child in level.node.children() {
+    found.push(Source { from, to: child.source.from })
+    from = match level.node.shape {
+      :sequence(steps) | :alternation(steps) if position != level.cell.position =>
+        steps.portions[position].source.to
+      else => child.source.to
+    }
+  }
+
+  found.push(Source { from, to: level.node.source.to })
+  found
 }
 
 fn options(level: Level, text: Str) -> List<Option> {

@@ -6,7 +6,7 @@ import ./trail { trail, trail_of }
 import ./unfold { unfold }
 
 fn told(text: Str, levels: [Level]) -> List<Text> {
-  levels.map(level => level_rung(level, text)).map(rung => "{rung.title}: {rung.effect}")
+  levels.flat_map(level => rungs_of(level, text)).map(rung => "{rung.title}: {rung.effect}")
 }
 
 fn told_of(text: Str, cycle: Int, index: Int) -> List<Text> {
@@ -36,14 +36,14 @@ test "a slowed step's level gives its part, and the levels inside give what's le
   ]
 }
 
+// The model has one mark for a level, with the title of any rung above its own as the `pick`.
 fn as_mark(level: Level, text: Str) -> Mark {
+  var rungs = rungs_of(level, text)
+  own = rungs.pop() else panic("every level has a rung")
   Mark {
-    text: level.node.source.text_in(text),
-    title: level_rung(level, text).title,
-    pick: match level.node.shape {
-      :repeat(_, star) if star.list is not none => some(star.title(star.pick(level.turn)))
-      else => none
-    },
+    text: own.source.text_in(text),
+    title: own.title,
+    pick: rungs.pop()?.title,
     turn: (level.turn.to_int() else panic("a sketch is small")) + 1,
     start: ticks(level.span.start()),
     length: ticks(level.span.length()),

@@ -120,9 +120,3 @@ pub proof fn count_repeats(star: Star, laps: Int, place: Int) {
     count_repeats(star, laps - 1, star.turns_in_a_lap() - 1)
   }
 }
-
-pub fn Star.title(self, pick: Pick) -> Text {
-  copies = @entries[pick.position].copies
-  copy_place = if copies > 1 { ", copy {pick.copy_number + 1} of {copies}" } else { "" }
-  "Number {pick.place + 1} of {@turns_in_a_lap()}{copy_place}"
-}

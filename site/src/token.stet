@@ -2,7 +2,6 @@
 import scan { Scanner }
 import ./node { Source }
 import ./parse { can_start_name, is_at_numbered_sign, read_sign_number, read_word, skip_spaces }
-import ./trail { Level }
 
 pub data Token { text: Text, source: Source }
 
@@ -35,32 +34,4 @@ fn end_token(edit found: List<Token>, input: Scanner) {
   if source.from < source.to {
     found.push(Token { text: source.text_in(input.text), source })
   }
-}
-
-// The stretches of text that belong to these levels themselves, and not to what's inside them:
-// their brackets, commas, stars, slashes and numbers, and the weight and copies of the step that
-// they lead to. Of a star's list, that's only the number that was picked.
-pub fn signs_of(levels: [Level]) -> List<Source> {
-  var signs = List<Source>()
-  for level in levels {
-    var from = level.node.source.from
-    for position, child in level.node.children() {
-      signs.push(Source { from, to: child.source.from })
-      from = match level.node.shape {
-        :sequence(steps) | :alternation(steps) if position != level.cell.position =>
-          steps.portions[position].source.to
-        else => child.source.to
-      }
-    }
-
-    if level.node.shape is :repeat(_, star) and star.list is some(list) {
-      signs.push(Source { from, to: list.from + 1 })
-      signs.push(star.entries[star.pick(level.turn).position].source)
-      from = list.to - 1
-    }
-
-    signs.push(Source { from, to: level.node.source.to })
-  }
-
-  signs
 }
