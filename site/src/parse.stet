@@ -6,7 +6,6 @@
 //     suffix = "*" (number | list) | "/" number | "(" number "," number ("," number)? ")"
 //     list   = "<" (number ("!" number)? "!"*)+ ">"
 import scan { Scanner }
-import unicode
 import ./mistake { Mistake, NumberedSign, Problem }
 import ./node {
   Node, Nodes, Shape, Slots, Source, Times, are_in_order, is_well_placed, largest_number,
@@ -15,10 +14,12 @@ import ./node {
 import ./spread { spread }
 import ./star { Entry, Star }
 import ./steps { Amount, Portion, Steps }
+import ./words {
+  can_start_name, find_broken_word, has_moved_on, is_at_numbered_sign, is_only_spaces, next_char,
+  read_name, read_word, read_word_after_sign, since, skip_spaces, touching_next,
+}
 
 type Number = Int where 0 <= it <= largest_number
-
-const underscore = ascii_set("_")
 
 table Bracket | opener: Str | closer: Str {
   square      | "["         | "]"
@@ -47,29 +48,6 @@ pub fn parse(text: Str) -> Node fails Mistake {
 
   if not input.is_at_end() { fail unexpected(input) }
   root
-}
-
-// A word with something invisible inside it looks like one step, and could be meant as two.
-fn find_broken_word(text: Str) -> Source? {
-  var input = scan.new(text)
-  while not input.is_at_end() {
-    // An underscore is only part of a word that has already begun.
-    if input.eat("_") { continue }
-    from = input.offset()
-    if read_word(edit input).is_empty() {
-      _ = input.next()
-      continue
-    }
-
-    _ = input.eat_chars_while(is_invisible)
-    if not read_word(edit input).is_empty() { return since(from, input) }
-  }
-
-  none
-}
-
-spec fn has_moved_on(before: Scanner, after: Scanner) -> Bool {
-  after.text == before.text and before.offset() <= after.offset()
 }
 
 spec fn was_read(node: Node, before: Scanner, after: Scanner) -> Bool {
@@ -192,23 +170,6 @@ fn read_copies(edit input: Scanner, edit source: Source) -> Amount fails Mistake
   copies
 }
 
-// A ! only has a number if that touches it. One such as -1 or .5 counts, so that it's refused.
-pub fn is_at_numbered_sign(input: Scanner) -> Bool {
-  match input.peek() {
-    some('*' | '/' | '@') => true
-    some('!') => touching_next(input) is some('0'..='9' | '-' | '.')
-    else => false
-  }
-}
-
-// What's seen straight after the next character.
-fn touching_next(input: Scanner) -> Char? {
-  var ahead = copy input
-  _ = ahead.next()
-  _ = ahead.eat_chars_while(is_invisible)
-  ahead.peek()
-}
-
 spec fn has_grown(before: Source, after: Source, input: Scanner) -> Bool {
   after.from == before.from and before.to <= after.to <= input.offset()
 }
@@ -249,21 +210,6 @@ fn read_shape(edit input: Scanner) -> Shape fails Mistake | TooDeep {
     some(first) if can_start_name(first) => :sound(read_name(edit input))
     else => if input.eat("~") { :rest } else { fail unexpected(input) }
   }
-}
-
-// The bracket in bd:<0 3> is meant as the rest of the name, and not as the next step.
-fn read_name(edit input: Scanner) -> Text fails Mistake {
-  claim has_moved_on(old input, input)
-
-  from = input.offset()
-  name = read_word(edit input)
-  var ahead = copy input
-  _ = ahead.eat_chars_while(is_invisible)
-  if (name.ends_with(":") or name.ends_with("'")) and ahead.next() is some('[' | '<') {
-    fail Mistake { problem: :bracket_in_name, source: since(from, ahead) }
-  }
-
-  name
 }
 
 fn read_bracket(edit input: Scanner, bracket: Bracket) -> Shape fails Mistake | TooDeep {
@@ -379,7 +325,7 @@ fn read_times(edit input: Scanner, sign: NumberedSign) -> Times fails Mistake {
   _ = input.eat(sign.text)
   skip_spaces(edit input)
   number_from = input.offset()
-  times = number_in(read_sign_number(edit input), since(number_from, input)) else 0
+  times = number_in(read_word_after_sign(edit input), since(number_from, input)) else 0
   if times == 0 {
     fail Mistake { problem: :bad_number(sign), source: since(from, input) }
   }
@@ -435,35 +381,6 @@ fn number_in(word: Str, source: Source) -> Number? fails Mistake {
   fail Mistake { problem: :too_large(largest_number), source }
 }
 
-// Reads the word that stands where a sign's number should. Any underscores at its end are left,
-// since it isn't a name.
-pub fn read_sign_number(edit input: Scanner) -> Text {
-  var ahead = copy input
-  word = read_word(edit ahead)
-  number = word.trim_end_chars(underscore)
-  _ = input.eat(number)
-  number
-}
-
-// Besides letters and digits, a word can have the signs in names such as bd:3, f#4 and c'maj.
-pub fn read_word(edit input: Scanner) -> Text {
-  input.eat_chars_while(c => can_start_name(c) or c is ':' | '#' | '.' | '-' | '_' | '\'')
-}
-
-// Unicode counts some invisible characters as letters or marks.
-pub fn can_start_name(c: Char) -> Bool { unicode.is_word_char(c) and not is_invisible(c) }
-
-fn is_invisible(c: Char) -> Bool {
-  not c.is_space() and (unicode.is_default_ignorable(c) or unicode.category(c) == :control)
-}
-
-// Chat programs slip unusual spaces and invisible marks into what's pasted from them.
-fn counts_as_space(c: Char) -> Bool { c.is_space() or is_invisible(c) }
-
-fn is_only_spaces(text: Str) -> Bool { text.chars.all(counts_as_space) }
-
-pub fn skip_spaces(edit input: Scanner) { _ = input.eat_chars_while(counts_as_space) }
-
 fn unexpected(input: Scanner) -> Mistake {
   source = next_char(input)
   sign = if input.peek() is some(c) { "{c}" } else { "" }
@@ -474,12 +391,4 @@ fn unexpected(input: Scanner) -> Mistake {
   }
 
   Mistake { problem, source }
-}
-
-fn since(from: Size, input: Scanner) -> Source { Source { from, to: input.offset() } }
-
-fn next_char(input: Scanner) -> Source {
-  var ahead = copy input
-  _ = ahead.next()
-  since(input.offset(), ahead)
 }

@@ -1,7 +1,7 @@
 // Splits a pattern's text into words and signs, so that each can have a color of its own.
 import scan { Scanner }
 import ./node { Source }
-import ./parse { can_start_name, is_at_numbered_sign, read_sign_number, read_word, skip_spaces }
+import ./words { can_start_name, is_at_numbered_sign, read_word, read_word_after_sign, skip_spaces }
 
 pub data Token { text: Text, source: Source }
 
@@ -20,7 +20,7 @@ pub fn tokens(text: Str) -> List<Token> {
 
       // An underscore never begins a word, even here.
       while input.eat("_") { end_token(edit found, input) }
-      _ = read_sign_number(edit input)
+      _ = read_word_after_sign(edit input)
       end_token(edit found, input)
     }
   }
