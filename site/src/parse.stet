@@ -6,7 +6,8 @@
 //     suffix = "*" (number | list) | "/" number | "(" number "," number ("," number)? ")"
 //     list   = "<" (number ("!" number)? "!"*)+ ">"
 import scan { Scanner }
-import ./mistake { Mistake, NumberedSign, Problem }
+import ./blame { unexpected }
+import ./mistake { Mistake, NumberedSign }
 import ./node {
   Node, Nodes, Shape, Slots, Source, Times, are_in_order, is_well_placed, largest_number,
   lies_within,
@@ -15,20 +16,12 @@ import ./spread { spread }
 import ./star { Entry, Star }
 import ./steps { Amount, Portion, Steps }
 import ./words {
-  can_start_name, find_broken_word, has_moved_on, is_at_numbered_sign, is_only_spaces, next_char,
-  read_name, read_word, read_word_after_sign, since, skip_spaces, touching_next,
+  Bracket, can_start_name, find_broken_word, follows_a_step, has_moved_on, is_at_numbered_sign,
+  is_only_spaces, next_char, read_name, read_word, read_word_after_sign, since, skip_spaces,
+  touching_next,
 }
 
 type Number = Int where 0 <= it <= largest_number
-
-table Bracket | opener: Str | closer: Str {
-  square      | "["         | "]"
-  angle       | "<"         | ">"
-}
-
-fn Bracket.around(self, take steps: Steps) -> Shape {
-  if self == :angle { :alternation(steps) } else { :sequence(steps) }
-}
 
 pub fn parse(text: Str) -> Node fails Mistake {
   claim if succeeds { is_well_placed(result) and result.source.to <= text.size }
@@ -64,6 +57,12 @@ fn read_layers(edit input: Scanner, bracket: Bracket) -> Node fails Mistake | To
   while input.eat(",") {
     invariant are_in_order(layers, old input.offset(), input.offset(), 1)
 
+    // If the text ends here, the comma is blamed ahead of any bracket that's still open.
+    skip_spaces(edit input)
+    if input.is_at_end() {
+      fail Mistake { problem: :missing_step, source: next_char(input) }
+    }
+
     layers.push(read_steps(edit input, bracket))
   }
 
@@ -77,9 +76,7 @@ fn read_steps(edit input: Scanner, bracket: Bracket) -> Node fails Mistake | Too
   claim if succeeds { was_read(result, old input, input) }
 
   skip_spaces(edit input)
-  if is_after_steps(input) {
-    fail wrong_closer(input) else Mistake { problem: :missing_step, source: next_char(input) }
-  }
+  if is_after_steps(input) { fail unexpected(input) }
 
   (first, first_portion) = read_portioned(edit input, bracket)
 
@@ -96,7 +93,11 @@ fn read_steps(edit input: Scanner, bracket: Bracket) -> Node fails Mistake | Too
     to = portion.source.to
   }
 
-  Node { shape: bracket.around(steps), source: Source { from, to } }
+  Node { shape: grouped(steps, bracket), source: Source { from, to } }
+}
+
+fn grouped(take steps: Steps, bracket: Bracket) -> Shape {
+  if bracket == :angle { :alternation(steps) } else { :sequence(steps) }
 }
 
 fn plain(step: Node) -> Portion { Portion { weight: 1, copies: 1, source: step.source } }
@@ -120,7 +121,7 @@ fn read_portioned(edit input: Scanner, bracket: Bracket) -> (Node, Portion)
   if bracket == :angle and weight > 1 { step = Node { shape: :slow(step, weight), source } }
 
   copies = read_copies(edit input, edit source)
-  if input.peek() is some(sign) and sign is '*' | '/' | '(' | '@' | '_' | '!' {
+  if input.peek() is some(sign) and follows_a_step(sign) {
     fail Mistake { problem: :out_of_order("{sign}"), source: next_char(input) }
   }
 
@@ -216,47 +217,13 @@ fn read_bracket(edit input: Scanner, bracket: Bracket) -> Shape fails Mistake | 
   claim has_moved_on(old input, input)
   claim if succeeds { lies_within(result, old input.offset(), input.offset()) }
 
-  unclosed = unclosed_at(input, bracket)
   _ = input.eat(bracket.opener)
-  if is_only_spaces(input.rest) { fail unclosed }
   inside = read_layers(edit input, bracket)
-  if not input.eat(bracket.closer) { fail wrong_closer(input) else unclosed }
+  if not input.eat(bracket.closer) { fail unexpected(input) }
 
   // A bracket round a lone step stays in the tree, so that the step keeps its own source.
   if is_bare_group(inside) { return inside.shape }
-  bracket.around(Steps(inside, plain(inside)))
-}
-
-fn unclosed_at(input: Scanner, bracket: Bracket) -> Mistake {
-  Mistake { problem: :unclosed(bracket.opener, bracket.closer), source: next_char(input) }
-}
-
-// The mistake, if what comes next is a ] or > that doesn't match the innermost open bracket.
-fn wrong_closer(input: Scanner) -> Mistake? {
-  closing = try Bracket.all.first_where(bracket => input.rest.starts_with(bracket.closer))
-  open = open_brackets(input.text_since(0))
-  if not open.any(opening => opening.bracket == closing) { return unexpected(input) }
-  Opening { bracket, source } = try open.last()
-  if bracket == closing { return none }
-  Mistake { problem: :still_open(bracket.opener, bracket.closer, closing.closer), source }
-}
-
-data Opening { bracket: Bracket, source: Source }
-
-// The brackets that are open at the end of some text that has been read, outermost first.
-fn open_brackets(text: Str) -> List<Opening> {
-  var open = List<Opening>()
-  for at, byte in text.bytes {
-    source = Source { from: at, to: at + 1 }
-    match byte {
-      '[' => open.push(Opening { bracket: :square, source })
-      '<' => open.push(Opening { bracket: :angle, source })
-      ']' | '>' => _ = open.pop()
-      else => {}
-    }
-  }
-
-  open
+  grouped(Steps(inside, plain(inside)), bracket)
 }
 
 // Whether this is a row of steps or layers that has no brackets of its own.
@@ -288,12 +255,11 @@ fn read_list(edit input: Scanner) -> Star fails Mistake {
   claim has_moved_on(old input, input)
 
   from = input.offset()
-  unclosed = unclosed_at(input, :angle)
   _ = input.eat("<")
   skip_spaces(edit input)
-  var star = Star(read_entry(edit input, unclosed))
+  var star = Star(read_entry(edit input))
   while not input.eat(">") {
-    entry = read_entry(edit input, unclosed)
+    entry = read_entry(edit input)
     if not star.push(entry) { fail Mistake { problem: :too_long, source: entry.source } }
   }
 
@@ -302,10 +268,10 @@ fn read_list(edit input: Scanner) -> Star fails Mistake {
 }
 
 // Reads one of a list's numbers with its copies, and the spaces after them.
-fn read_entry(edit input: Scanner, unclosed: Mistake) -> Entry fails Mistake {
+fn read_entry(edit input: Scanner) -> Entry fails Mistake {
   claim has_moved_on(old input, input)
 
-  if input.peek() is none | some(']') { fail wrong_closer(input) else unclosed }
+  if input.peek() is none | some(']') { fail unexpected(input) }
   from = input.offset()
   word = read_word(edit input)
   if word.is_empty() { _ = input.next() }
@@ -379,16 +345,4 @@ fn number_in(word: Str, source: Source) -> Number? fails Mistake {
   if word.is_empty() or not word.bytes.all(byte => byte.is_digit()) { return none }
   if word.to_int() is some(whole) and Number.of(whole) is some(number) { return number }
   fail Mistake { problem: :too_large(largest_number), source }
-}
-
-fn unexpected(input: Scanner) -> Mistake {
-  source = next_char(input)
-  sign = if input.peek() is some(c) { "{c}" } else { "" }
-  problem: Problem = match sign {
-    "]" | ">" | ")" => :unopened(sign)
-    "*" | "/" | "(" | "@" | "_" | "!" => :nothing_to_change(sign)
-    else => :unknown(sign)
-  }
-
-  Mistake { problem, source }
 }

@@ -1,11 +1,16 @@
-// What a word is, what counts as a space, and what touches what. The reader and the coloring of the
-// text both go by these.
+// What a line is made of: its words, signs, brackets and spaces, and which of them touch. The
+// reader and the coloring of the text both go by these.
 import scan { Scanner }
 import unicode
 import ./mistake { Mistake }
 import ./node { Source }
 
 const underscore = ascii_set("_")
+
+pub table Bracket | opener: Str | closer: Str {
+  square          | "["         | "]"
+  angle           | "<"         | ">"
+}
 
 // Unicode counts some invisible characters as letters or marks.
 pub fn can_start_name(c: Char) -> Bool { unicode.is_word_char(c) and not is_invisible(c) }
@@ -41,6 +46,9 @@ pub fn read_word_after_sign(edit input: Scanner) -> Text {
   _ = input.eat(number)
   number
 }
+
+// Whether this is one of the signs that change the step before them.
+pub fn follows_a_step(sign: Char) -> Bool { sign is '*' | '/' | '(' | '@' | '_' | '!' }
 
 // A ! only has a number if that touches it. One such as -1 or .5 counts, so that it's refused.
 pub fn is_at_numbered_sign(input: Scanner) -> Bool {
