@@ -5,23 +5,18 @@
 //     step   = (name | "~" | "[" layers "]" | "<" layers ">") suffix*
 //     suffix = "*" (number | list) | "/" number | "(" number "," number ("," number)? ")"
 //     list   = "<" (number ("!" number)? "!"*)+ ">"
+//
+// This file has the steps, layers and brackets. What follows a step is read in signs.stet.
 import scan { Scanner }
 import ./blame { unexpected }
-import ./mistake { Mistake, NumberedSign }
-import ./node {
-  Node, Nodes, Shape, Slots, Source, Times, are_in_order, is_well_placed, largest_number,
-  lies_within,
-}
-import ./spread { spread }
-import ./star { Entry, Star }
-import ./steps { Amount, Portion, Steps }
+import ./mistake { Mistake }
+import ./node { Node, Nodes, Shape, Source, are_in_order, is_well_placed, lies_within }
+import ./signs { read_copies, read_sign_and_number, read_slots, read_star, read_weight }
+import ./steps { Portion, Steps }
 import ./words {
-  Bracket, can_start_name, find_broken_word, follows_a_step, has_moved_on, is_at_numbered_sign,
-  is_only_spaces, next_char, read_name, read_word, read_word_after_sign, since, skip_spaces,
-  touching_next,
+  Bracket, can_start_name, find_broken_word, follows_a_step, has_moved_on, is_only_spaces,
+  next_char, read_name, since, skip_spaces,
 }
-
-type Number = Int where 0 <= it <= largest_number
 
 pub fn parse(text: Str) -> Node fails Mistake {
   claim if succeeds { is_well_placed(result) and result.source.to <= text.size }
@@ -128,58 +123,6 @@ fn read_portioned(edit input: Scanner, bracket: Bracket) -> (Node, Portion)
   (step, Portion { weight, copies, source })
 }
 
-// Reads any @ and underscores, and extends the step's source over them.
-fn read_weight(edit input: Scanner, edit source: Source) -> Amount fails Mistake {
-  require source.to <= input.offset()
-  claim has_moved_on(old input, input) and has_grown(old source, source, input)
-
-  var weight: Amount = 1
-  if input.peek() == some('@') {
-    weight = read_times(edit input, :at)
-    end_sign(edit input, edit source)
-  }
-
-  while input.eat("_") {
-    weight = Amount.of(weight + 1) else fail Mistake { problem: :too_long, source }
-    end_sign(edit input, edit source)
-  }
-
-  weight
-}
-
-// Reads any exclamation marks, and extends the step's source over them.
-fn read_copies(edit input: Scanner, edit source: Source) -> Amount fails Mistake {
-  require source.to <= input.offset()
-  claim has_moved_on(old input, input) and has_grown(old source, source, input)
-
-  var copies: Amount = 1
-  if input.peek() == some('!') and is_at_numbered_sign(input) {
-    copies = read_times(edit input, :exclamation_mark)
-    end_sign(edit input, edit source)
-  }
-
-  while input.peek() == some('!') and not is_at_numbered_sign(input) {
-    if touching_next(input) is some('[' | '<') {
-      fail Mistake { problem: :bracket_for_copies, source: next_char(input) }
-    }
-
-    _ = input.eat("!")
-    copies = Amount.of(copies + 1) else fail Mistake { problem: :too_long, source }
-    end_sign(edit input, edit source)
-  }
-
-  copies
-}
-
-spec fn has_grown(before: Source, after: Source, input: Scanner) -> Bool {
-  after.from == before.from and before.to <= after.to <= input.offset()
-}
-
-fn end_sign(edit input: Scanner, edit source: Source) {
-  source = since(source.from, input)
-  skip_spaces(edit input)
-}
-
 // Reads a step, and the spaces after it.
 fn read_step(edit input: Scanner) -> Node fails Mistake | TooDeep {
   max_depth 100
@@ -192,7 +135,7 @@ fn read_step(edit input: Scanner) -> Node fails Mistake | TooDeep {
     skip_spaces(edit input)
     shape: Shape = match input.peek() {
       some('*') => :repeat(step, read_star(edit input))
-      some('/') => :slow(step, read_times(edit input, :slash))
+      some('/') => :slow(step, read_sign_and_number(edit input, :slash))
       some('(') => :spread(step, read_slots(edit input))
       else => return step
     }
@@ -233,116 +176,4 @@ fn is_bare_group(node: Node) -> Bool {
     :sequence(steps) | :alternation(steps) => steps.nodes[0].source.from == node.source.from
     else => false
   }
-}
-
-fn read_star(edit input: Scanner) -> Star fails Mistake {
-  claim has_moved_on(old input, input)
-
-  var ahead = input
-  _ = ahead.eat("*")
-  skip_spaces(edit ahead)
-  if ahead.peek() == some('<') {
-    input = ahead
-    return read_list(edit input)
-  }
-
-  from = input.offset()
-  times = read_times(edit input, :star)
-  Star(Entry { times, copies: 1, source: since(from, input) })
-}
-
-fn read_list(edit input: Scanner) -> Star fails Mistake {
-  claim has_moved_on(old input, input)
-
-  from = input.offset()
-  _ = input.eat("<")
-  skip_spaces(edit input)
-  var star = Star(read_entry(edit input))
-  while not input.eat(">") {
-    entry = read_entry(edit input)
-    if not star.push(entry) { fail Mistake { problem: :too_long, source: entry.source } }
-  }
-
-  star.list = since(from, input)
-  star
-}
-
-// Reads one of a list's numbers with its copies, and the spaces after them.
-fn read_entry(edit input: Scanner) -> Entry fails Mistake {
-  claim has_moved_on(old input, input)
-
-  if input.peek() is none | some(']') { fail unexpected(input) }
-  from = input.offset()
-  word = read_word(edit input)
-  if word.is_empty() { _ = input.next() }
-  var source = since(from, input)
-  not_allowed = Mistake { problem: :bad_list(largest_number), source }
-  number = number_in(word, source) catch _ { fail not_allowed }
-  times = Times.of(number else 0) else fail not_allowed
-  skip_spaces(edit input)
-  copies = read_copies(edit input, edit source)
-  Entry { times, copies, source }
-}
-
-fn read_times(edit input: Scanner, sign: NumberedSign) -> Times fails Mistake {
-  claim has_moved_on(old input, input)
-
-  from = input.offset()
-  _ = input.eat(sign.text)
-  skip_spaces(edit input)
-  number_from = input.offset()
-  times = number_in(read_word_after_sign(edit input), since(number_from, input)) else 0
-  if times == 0 {
-    fail Mistake { problem: :bad_number(sign), source: since(from, input) }
-  }
-
-  times
-}
-
-fn read_slots(edit input: Scanner) -> Slots fails Mistake {
-  claim has_moved_on(old input, input)
-
-  from = input.offset()
-  _ = input.eat("(")
-  numbers = read_numbers(edit input) else []
-  source = since(from, input)
-  (hits, slots, rotation) = match numbers {
-    [hits, slots] if slots > 0 => (hits, slots, 0)
-    [hits, slots, rotation] if slots > 0 => (hits, slots, rotation)
-    else => fail Mistake { problem: :bad_spread, source }
-  }
-
-  if hits > slots {
-    fail Mistake { problem: :more_hits_than_slots(hits, slots), source }
-  }
-
-  spread(hits, slots, rotation)
-}
-
-// Reads numbers with commas between them, and the parenthesis that ends them.
-fn read_numbers(edit input: Scanner) -> List<Number>? fails Mistake {
-  claim has_moved_on(old input, input)
-
-  var numbers = List<Number>()
-  loop {
-    numbers.push(try read_number(edit input))
-    skip_spaces(edit input)
-    if input.eat(")") { return numbers }
-    if not input.eat(",") { return none }
-  }
-}
-
-// This reads a whole word, so that 2.5 isn't taken for a 2 with something after it.
-fn read_number(edit input: Scanner) -> Number? fails Mistake {
-  claim has_moved_on(old input, input)
-
-  skip_spaces(edit input)
-  from = input.offset()
-  number_in(read_word(edit input), since(from, input))
-}
-
-fn number_in(word: Str, source: Source) -> Number? fails Mistake {
-  if word.is_empty() or not word.bytes.all(byte => byte.is_digit()) { return none }
-  if word.to_int() is some(whole) and Number.of(whole) is some(number) { return number }
-  fail Mistake { problem: :too_large(largest_number), source }
 }

@@ -1,4 +1,5 @@
 import ./sketch { Sketch }
+import ./star { Entry }
 
 // Spells a tree out with a word for each kind of node.
 fn outline(node: Node) -> Text {
