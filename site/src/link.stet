@@ -3,7 +3,6 @@
 import browser
 import router
 import widgets/toasts
-import ./player
 import ./session
 
 const prefix = "pattern="
@@ -12,13 +11,13 @@ fn pattern_in_address() -> Text? { Text(try router.fragment().strip_prefix(prefi
 
 // A run of typing is one step for Back.
 pub fn type_pattern(text: Str) {
-  player.set_text(text)
+  session.set_text(text)
   router.step("#pattern={text}", name: "typing")
 }
 
 pub fn open_pattern(text: Str) {
   if text == session.text { return }
-  player.set_text(text)
+  session.set_text(text)
   router.step("#pattern={text}")
 }
 
@@ -26,7 +25,7 @@ task follow_address {
   restart on router.url
 
   wanted = pattern_in_address() else session.first_pattern
-  if wanted != session.text { player.set_text(wanted) }
+  if wanted != session.text { session.set_text(wanted) }
 }
 
 pub action copy_link() {

@@ -1,7 +1,6 @@
 // Moving through a repeat that's too long to draw at once.
 import icons { Icon }
 import ./count { Count }
-import ./player
 import ./score { Score }
 import ./session
 
@@ -11,7 +10,7 @@ pub view Pager(score: Score) {
 
   fn turn_to(cycle: Count) {
     @answer = ""
-    player.turn_to(cycle)
+    session.turn_to(cycle)
   }
 
   fn go() {
@@ -20,7 +19,7 @@ pub view Pager(score: Score) {
       return
     }
 
-    player.go_to_cycle(cycle)
+    session.go_to_cycle(cycle)
     Window.scroll_into_view("marked-cycle")
     same = score.wrapped(cycle)
     @answer = if same == cycle {

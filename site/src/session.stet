@@ -1,10 +1,13 @@
-// The pattern that's being looked at.
+// The pattern that's being looked at, and the music's place in it. The two are kept together
+// because the page of rows that's showing always has the cycle that's being heard.
 import ./count { Count }
 import ./explanation { Explanation }
 import ./mistake { Mistake }
 import ./node { Source }
 import ./pattern { Pattern }
 import ./place { Direction, Place, featured, neighbor, opening }
+import ./playback { Playback }
+import ./playhead { Passed }
 import ./score { Row, Score }
 
 pub const first_pattern = "bd [~ bd] <sn [sn <cp rim*3>]> ~, hh(5,8)"
@@ -21,14 +24,11 @@ pub var first_cycle = Count(0)
 // The cycle that someone last went to by its number.
 pub var marked_cycle: Count? = none
 
+// This is none while the music is stopped.
+pub var playback: Playback? = none
+
 pub live rows: List<Row> = @score?.page(@first_cycle) else []
 pub live echo: Row? = @score?.echo()
-
-// Where Play starts.
-pub live starting_cycle: Count = match @marked_cycle {
-  some(marked) if @rows.any(row => row.cycle == marked) => marked
-  else => @first_cycle
-}
 
 live all_rows: List<Row> = if @echo is some(echo) { @rows + [echo] } else { [] }
 
@@ -68,23 +68,49 @@ pub fn set_text(new_text: Str) {
     return
   }
 
-  @score = Score(pattern)
-  @mistake = none
-  @first_cycle = Count(0)
-  (@marked_cycle, @picked) = (none, none)
+  current = Score(pattern)
+  if edit @playback is some(playback) { playback.carry_into(current) }
+  @first_cycle = current.page_start(@playback?.heard.cycle else Count(0))
+  @score = current
+  (@mistake, @marked_cycle, @picked) = (none, none, none)
 }
 
 // Turns to the page that has this cycle on it, or the one that it repeats.
-pub fn show_cycle(cycle: Count) {
-  current = @score else return
+fn show_cycle(current: Score, cycle: Count) {
   @first_cycle = current.page_start(current.wrapped(cycle))
 }
 
-// Shows the cycle as `show_cycle` does, and also marks its row and picks its first hit.
+// Any music goes on from the same point in the new page's first cycle.
+pub fn turn_to(cycle: Count) {
+  show_cycle(@score else return, cycle)
+  if edit @playback is some(playback) { playback.shift_to(@first_cycle) }
+}
+
+// Shows the cycle, marks its row and picks its first hit. Any music moves to its start.
 pub fn go_to_cycle(cycle: Count) {
   current = @score else return
   row = current.row(current.wrapped(cycle))
-  show_cycle(cycle)
+  show_cycle(current, cycle)
   @marked_cycle = row.cycle
   pick(opening(row))
+  if @playback is not none { @playback = Playback(row.cycle) }
+}
+
+// Starts at the marked cycle if that's showing, and otherwise at the top of the page.
+pub fn start_music() {
+  @playback = Playback(match @marked_cycle {
+    some(marked) if @rows.any(row => row.cycle == marked) => marked
+    else => @first_cycle
+  })
+}
+
+pub fn stop_music() { @playback = none }
+
+// Moves the music on as `Playback.advance` does, and turns the page with it.
+pub fn advance_music(distance: F64, lag: F64) -> List<Passed> {
+  current = @score else return []
+  edit music = @playback else return []
+  passed = music.advance(current, distance, lag)
+  show_cycle(current, music.heard.cycle)
+  passed
 }
