@@ -1,5 +1,5 @@
 import test_tabs { css }
-import ./reading { marked, open_with }
+import ./page_helpers { marked, open_with }
 
 with test_tabs
 

@@ -1,5 +1,5 @@
 import test_tabs { css, open_tab }
-import ./reading { in_cycle }
+import ./page_helpers { in_cycle }
 
 with test_tabs
 

@@ -1,5 +1,5 @@
 import test_tabs { css }
-import ./reading { in_cycle, marked, open_with }
+import ./page_helpers { go_to, in_cycle, marked, open_with }
 
 with test_tabs
 
@@ -160,8 +160,7 @@ test "a copy says which it is, and has a cell of its own" {
 test "a choice among billions is drawn and explained without a wait" {
   tab = open_with("<<<a!2000 b>!2000 c>!2000 d>")
   expect tab.texts(css(".summary h2")) == ["Repeats every 8,012,006,001 cycles"]
-  tab.type("Go to cycle", "8,008,002,001")
-  tab.click("Go")
+  go_to(tab, "8,008,002,001")
   expect tab.texts(css(".inspector h2")) == ["b in cycle 8,008,002,001"]
   expect tab.texts(css(".ladder strong")) == [
     "Choice 1 of 2001, copy 1 of 2000",
@@ -205,8 +204,7 @@ test "a list of one number is explained as a list, and a long one isn't written 
   tab = open_with("hh*<3>")
   expect tab.texts(css(".ladder strong")) == ["Number 1 of 1", "Repeat 1 of 3"]
   tab.type("Pattern", "hh*<2!2000 3>")
-  tab.type("Go to cycle", "2001")
-  tab.click("Go")
+  go_to(tab, "2001")
   expect tab.texts(css(".ladder strong")) == ["Number 2001 of 2001", "Repeat 1 of 3"]
   expect tab.count(css(".options .cell")) == 1
 }

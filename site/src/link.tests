@@ -1,5 +1,5 @@
 import test_tabs { css, open_tab }
-import ./reading { in_cycle, open_with }
+import ./page_helpers { in_cycle, open_with }
 
 with test_tabs
 

@@ -1,5 +1,5 @@
 import test_tabs { css }
-import ./reading { go_to, in_cycle, marked_rows, open_with, thirty_five_cycles }
+import ./page_helpers { go_to, in_cycle, marked_rows, open_with, thirty_five_cycles }
 
 with test_tabs
 

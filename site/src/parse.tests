@@ -1,3 +1,4 @@
+import ./jumble { jumble }
 import ./sketch { Sketch }
 import ./star { Entry }
 
@@ -290,7 +291,7 @@ test "any jumble of signs is either read or refused" (picks: List<u8>) {
     "a", "ü", "~", " ", "[", "]", "<", ">", ",", "*", "/", "@", "_", "!", "(", ")", "2", "0",
     "(2,3)", "*<", "*<2 3>",
   ]
-  text = picks.map(pick => Text(signs[Int(pick) % signs.size])).join("")
+  text = jumble(signs, picks)
   expect not complaint(text).is_empty()
 }
 
@@ -348,7 +349,7 @@ test "a space between a name and a bracket only matters if the name looks unfini
   picks: List<u8>,
 ) {
   signs = ["a", "ü", "3", ":", "'", "#", ".", "-", "_"]
-  name = "n" + picks.map(pick => Text(signs[Int(pick) % signs.size])).join("")
+  name = "n" + jumble(signs, picks)
   is_unfinished = name.ends_with(":") or name.ends_with("'")
   for bracket in Bracket.all {
     step = "{bracket.opener}{Sketch(seed).text}{bracket.closer}"
@@ -390,7 +391,7 @@ test "a closing bracket of the wrong kind gets the same rule, wherever it's put"
 
 test "a bracket is only said to be never closed if closing it would help" (picks: List<u8>) {
   signs = ["a ", "a ", "[", "]", "<", ">", ",", "a*<2 "]
-  text = picks.map(pick => Text(signs[Int(pick) % signs.size])).join("")
+  text = jumble(signs, picks)
   _ = parse(text) catch mistake {
     if mistake.problem is :unclosed(_, closer) {
       expect complaint(text + closer) != complaint(text).replace(" This ", "{closer} This ")

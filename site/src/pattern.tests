@@ -71,7 +71,7 @@ test "whatever is slowed must itself be within the limits" {
   expect Pattern("{halved(30)}/2") fails Mistake { problem: :too_fine, .. }
 }
 
-test "a damaged line that once reached `unfold` in a test is refused" {
+test "spreads of spreads multiply their steps, so a short line of them can be too busy" {
   line = "b(2,2)(2,33)(2,23)(2,23)(2,23)(2,2)(2,3)(2,3)(2,33)(2,3)"
   expect Pattern(line) fails Mistake { problem: :too_busy(2_000), .. }
 }

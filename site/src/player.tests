@@ -2,7 +2,7 @@ import random
 import test_tabs { BrowserTab, css, wait }
 import ./node { Source }
 import ./span { whole_cycle }
-import ./reading { go_to, in_cycle, marked_rows, open_with, thirty_five_cycles }
+import ./page_helpers { go_to, in_cycle, marked_rows, open_with, thirty_five_cycles }
 
 with test_tabs
 
@@ -50,7 +50,7 @@ test "the music goes on through edits and mistakes, and stops when the field is 
 }
 
 test "the pages turn with the music, and turning one moves the music" {
-  tab = open_with("<a b c d e> <t u v w x y z>")
+  tab = open_with(thirty_five_cycles)
   tab.type("Tempo", "60")
   tab.click("Play")
   wait(500ms)
@@ -190,6 +190,8 @@ fn is_near(place: F64, other: F64, lap: Int) -> Bool {
   (laps - laps.round()).abs() * F64(lap) < 0.05
 }
 
+type Deed = play_afresh | go_to_a_cycle | turn_the_page | change_the_line | maybe_stop
+
 test "whatever someone does, in any order, the music is where they'd look for it" {
   set_time_limit(2m)
 
@@ -199,7 +201,7 @@ test "whatever someone does, in any order, the music is where they'd look for it
     ("<a!52 b>", 53), ("<a!19 b> ~*100", 20),
   ]
 
-  var dice = random.new(1), lap = 35, mark: Int? = none, is_on = false, checks = Set<Int>()
+  var dice = random.new(1), lap = 35, mark: Int? = none, is_on = false, checked = Set<Deed>()
   tab = open_with(thirty_five_cycles)
   tab.type("Tempo", "60")
   for _ in 0..70 {
@@ -208,35 +210,35 @@ test "whatever someone does, in any order, the music is where they'd look for it
 
     // This is where the playhead should go on from. After a jump, it waits for the sound.
     var from = before
-    deed = dice.below(5)
+    deed = Deed.all[dice.below(Deed.all.size)]
     match deed {
-      0 => {
+      :play_afresh => {
         if is_on { tab.click("Stop") }
         tab.click("Play")
         from =
           F64(if mark is some(cycle) and showing.has(cycle) { cycle } else { showing[0] }) - latency
         is_on = true
       }
-      1 if tab.is_visible("Go") => {
+      :go_to_a_cycle if tab.is_visible("Go") => {
         cycle = dice.below(80)
         go_to(tab, "{cycle + 1}")
         (mark, from) = (cycle % lap, F64(cycle % lap) - latency)
       }
-      2 if tab.is_visible("Go") => {
+      :turn_the_page if tab.is_visible("Go") => {
         tab.click(if showing.has(lap - 1) { "Earlier cycles" } else { "Later cycles" })
         top = cycles_showing(tab)[0]
         expect not showing.has(top)
         booked_phase = before + latency - (before + latency).floor()
         from = F64(top) + booked_phase - latency
       }
-      3 => {
+      :change_the_line => {
         (line, length) = lines[dice.below(lines.size)]
         tab.press_in("Pattern", "control+a")
         tab.paste("Pattern", line)
         (lap, mark) = (length, none)
         expect is_on or cycles_showing(tab)[0] == 0
       }
-      4 if is_on and dice.below(2) == 0 => {
+      :maybe_stop if is_on and dice.below(2) == 0 => {
         tab.click("Stop")
         is_on = false
       }
@@ -246,11 +248,11 @@ test "whatever someone does, in any order, the music is where they'd look for it
     wait(300ms)
     if is_on {
       expect is_near(place_playing(tab), from + 0.3, lap)
-      checks.add(deed)
+      checked.add(deed)
     } else {
       expect cycles_playing(tab) == []
     }
   }
 
-  expect checks.size == 5
+  expect checked.size == Deed.all.size
 }

@@ -1,5 +1,5 @@
 import test_tabs { BrowserTab, css, role, wait }
-import ./reading { in_cycle, open_with }
+import ./page_helpers { go_to, in_cycle, open_with, thirty_five_cycles }
 import ./sketch { Note, Sketch, struck, ticks_in_a_cycle }
 
 with test_tabs
@@ -162,7 +162,7 @@ test "the arrow keys move along a lane, across lanes and across rows" {
 }
 
 test "Tab still reaches the rows when the picked hit's page has been turned" {
-  tab = open_with("<a b c d e> <t u v w x y z>")
+  tab = open_with(thirty_five_cycles)
   tab.click("b at 0 for 1/2 in cycle 2")
   tab.click("Later cycles")
   expect tab.texts(css(".inspector h2")) == ["b in cycle 2"]
@@ -195,8 +195,7 @@ test "the ruler's labels never run together, however narrow the rows are" {
   for slots in [16, 7, 6, 5] {
     tab = open_with("bd(5,{slots}), {far_off}")
     for cycle in ["1", "1,000,000"] {
-      tab.type("Go to cycle", cycle)
-      tab.click("Go")
+      go_to(tab, cycle)
       for width in [280, 320, 390, 900] {
         tab.resize(width, 800)
         labels = tab.bounding_boxes(css(".marks span"))

@@ -1,6 +1,6 @@
 import test_tabs { css }
 import ./count { Count }
-import ./reading { open_with }
+import ./page_helpers { open_with }
 
 with test_tabs
 

@@ -1,3 +1,4 @@
+import ./jumble { jumble }
 import ./node { Node }
 import ./pattern { Pattern }
 
@@ -25,7 +26,7 @@ test "whatever the reader points at is made of whole tokens, so it can be lit up
 ) {
   signs =
     "a ü 2 ~ [ ] < > , * *< *<2 ( ) (2,3) : # . - _ ' / @ ! 🥁 \u{fe0f}".split(' ').list() + [" "]
-  text = picks.map(pick => signs[Int(pick) % signs.size]).join("")
+  text = jumble(signs, picks)
   for place in places(text) {
     lit = tokens(text).filter(token => place.encloses(token.source))
     expect lit.map(token => token.text).join("") == place.text_in(text)

@@ -1,4 +1,4 @@
-// Ways for page tests to read back what's drawn.
+// What the page tests share: ways to drive the page, and to read back what's drawn.
 import test_tabs { BrowserTab, css, open_tab }
 
 pub const thirty_five_cycles = "<a b c d e> <t u v w x y z>"
