@@ -8,6 +8,21 @@ from support.chromium import run_tests
 GROUNDS = {"light": (255, 255, 255), "dark": (0, 0, 0)}
 LINE = "bd [~ bd] <sn [sn cp]> ~, hh(5,8), c/2"
 
+# These are shares of a box that are inked. A solid shape has nearly all, but for its soft edges.
+SOLID = 0.8
+# A box with a background has over half, which an outline and letters never come to.
+FILLED = 0.5
+# A strip along an edge has about half, if there's only a thin line there. Half of that allows for
+# round corners, and for a line that falls between pixels.
+OUTLINED = 0.25
+# A dashed outline is very little of a whole piece, but more than none.
+TRACE = 0.01
+# Two kinds of piece can be told apart if they differ by this much.
+CLEAR_DIFFERENCE = 0.1
+
+# This many pixels into a piece, its label has ended, and there's only its fill.
+PAST_THE_LABEL = 150
+
 
 def brightness(color):
     red, green, blue = ((part / 255) ** 2.2 for part in color)
@@ -43,13 +58,14 @@ def test_markers_and_the_ends_of_hits_are_drawn(page):
             for eighth in range(8):
                 x, y = track["left"] + track["width"] * eighth / 8 + 1, track["top"] - 7
                 diamond = {"left": x - 3, "right": x + 3, "top": y - 1, "bottom": y + 1}
-                if inked_share(scheme, picture, diamond) > 0.8:
+                if inked_share(scheme, picture, diamond) > SOLID:
                     found.append(eighth)
             assert found == marked, f"{scheme}: cycle {cycle} has markers at eighths {found}"
 
         for hit in page.boxes(".hit .face"):
             for edge in [hit["left"], hit["right"] - 2]:
-                assert inked_share(scheme, picture, strip(hit, edge, edge + 2)) > 0.25, (scheme, hit)
+                end = strip(hit, edge, edge + 2)
+                assert inked_share(scheme, picture, end) > OUTLINED, (scheme, hit)
 
 
 def test_hits_held_pieces_and_rests_differ(page):
@@ -59,9 +75,11 @@ def test_hits_held_pieces_and_rests_differ(page):
         shares = []
         for kind in ["rest", "held", "hit"]:
             face = page.boxes(in_cycle(2, f".{kind} .face"))[0]
-            shares.append(inked_share(scheme, picture, strip(face, face["left"] + 150, face["right"])))
+            fill = strip(face, face["left"] + PAST_THE_LABEL, face["right"])
+            shares.append(inked_share(scheme, picture, fill))
         rest, held, hit = shares
-        assert 0.01 < rest < held - 0.1 and held < hit - 0.1, (scheme, shares)
+        assert TRACE < rest < held - CLEAR_DIFFERENCE, (scheme, shares)
+        assert held < hit - CLEAR_DIFFERENCE, (scheme, shares)
 
 
 def marked_text(page, scheme):
@@ -70,7 +88,7 @@ def marked_text(page, scheme):
     texts = page.run("() => [...document.querySelectorAll('.colored span')].map(s => s.textContent)")
     return [
         (i, texts[i]) for i, box in enumerate(page.boxes(".colored span"))
-        if box["width"] and inked_share(scheme, picture, box) > 0.5
+        if box["width"] and inked_share(scheme, picture, box) > FILLED
     ]
 
 
@@ -91,10 +109,10 @@ def test_an_explanation_has_cells_of_which_one_is_lit(page):
         picture = page.picture(".ladder")
         for cell in page.boxes(".cell:not(.lit), .bar:has(.lone)"):
             edge = strip(cell, cell["right"] - 2, cell["right"])
-            assert inked_share(scheme, picture, edge) > 0.25, (scheme, cell)
-            assert inked_share(scheme, picture, cell) < 0.5, (scheme, cell)
+            assert inked_share(scheme, picture, edge) > OUTLINED, (scheme, cell)
+            assert inked_share(scheme, picture, cell) < FILLED, (scheme, cell)
         for cell in page.boxes(".cell.lit"):
-            assert inked_share(scheme, picture, cell) > 0.5, (scheme, cell)
+            assert inked_share(scheme, picture, cell) > FILLED, (scheme, cell)
 
 
 def test_the_playhead_shows_over_a_hit_and_a_rest(page):

@@ -8,6 +8,20 @@ from support.chromium import run_tests
 
 FIRST_ROW, SECOND_ROW = "[aria-label='Cycle 1']", "[aria-label='Cycle 2']"
 
+# In pixels. rows.css leaves the name off a narrower piece, even if it would fit.
+NARROWEST_NAMED_PIECE = 20
+
+# The most of a piece's width that rows.css may keep from its name, in pixels: the name's margin, a
+# border on each side, and the gap before the next piece.
+MARGIN, BORDER, GAP = 7, 2, 2
+ROOM_ROUND_A_NAME = MARGIN + 2 * BORDER + GAP
+
+# In ems. An ellipsis is no taller than a dot, and most of a letter wide, which a lone dot isn't.
+TALLEST_DOT, NARROWEST_ELLIPSIS = 0.25, 0.45
+
+# Ink is whatever is nearer to black than to white.
+MID_GRAY = 128
+
 # This keeps the rows in the window, and the only ink that it leaves in them is the names'.
 NAMES_IN_BLACK = """
     .desk, .summary { display: none !important }
@@ -52,7 +66,7 @@ def read_name(picture, piece):
         (x, y)
         for x, column in enumerate(picture.columns(piece["box"]))
         for y, (red, _, _) in enumerate(column)
-        if red < 128
+        if red < MID_GRAY
     ]
 
     if not ink:
@@ -61,8 +75,8 @@ def read_name(picture, piece):
     # An ellipsis is about a letter's width of ink that's all too low to be a letter.
     em = piece["name"]["size"] * picture.scale
     end, floor = max(ink)
-    last_tall = max((x for x, y in ink if abs(y - floor) > 0.25 * em), default=-1)
-    if end - min((x for x, _ in ink if x > last_tall), default=end) > 0.45 * em:
+    last_tall = max((x for x, y in ink if abs(y - floor) > TALLEST_DOT * em), default=-1)
+    if end - min((x for x, _ in ink if x > last_tall), default=end) > NARROWEST_ELLIPSIS * em:
         return "ends in …"
     return "whole" if piece["name"]["shows"] == "all" else "cut off"
 
@@ -113,7 +127,8 @@ def test_no_label_is_cut_off_at_any_width(page):
                     faults.add(f"{name['text']} is cut off")
                 if time["shows"] == "some":
                     faults.add(f"{time['text']} is cut off")
-                if reading != "whole" and room >= max(20, name["width"] + 13):
+                needed = max(NARROWEST_NAMED_PIECE, name["width"] + ROOM_ROUND_A_NAME)
+                if reading != "whole" and room >= needed:
                     faults.add(f"{name['text']} isn't whole, though there's room")
 
     assert not faults, sorted(faults)

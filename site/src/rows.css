@@ -114,14 +114,25 @@
 
 .face small { color: inherit; font-size: 0.72rem; opacity: 0.8 }
 
+/* The widths below are the piece's. A container query can't use a variable, so each is written out.
+   They're worked out for the usual size of text, at which a name's letter is about 8px wide. */
+
+/* 76px is about what a name of four letters and a time such as 3/4 need, with their margins. */
 @container (width < 76px) { .face small { display: none } }
+
+/* 20px holds one small letter and an ellipsis, and less than that would say nothing. test/labels.py
+   has this number too, as NARROWEST_NAMED_PIECE. */
 @container (width < 20px) { .face b { display: none } }
 
+/* 44px holds four letters. With less room, the name is set smaller to keep more of it. */
 @container (20px <= width < 44px) {
   .face b { margin-left: 2px; font-size: 0.7rem; letter-spacing: -0.03em }
 }
 
-/* A browser keeps the first thing on a line even if that cuts off the ellipsis. So this is first. */
+/* A browser never drops the first thing on a line to make room for an ellipsis. It cuts off the
+   ellipsis instead. This empty box is that first thing, so even the first letter can be dropped.
+   It slows a busy page, so it stops at 4rem, where even a wide letter leaves room for the ellipsis.
+   That's in rem because the letters grow with the size of the text. */
 @container (20px <= width < 4rem) { .face b::before { content: ""; display: inline-block } }
 
 /* A marker's line passes behind the pieces, and comes to the front on the hits that it joins. */
