@@ -3,7 +3,7 @@ import ./count { Count }
 import ./divider { Divider }
 import ./extent { fits, fits_in_a_step }
 import ./meaning {
-  Event, chosen, chosen_turn, events, first_copies, first_steps, one_step, whole_frame,
+  Event, chosen, chosen_turn, events, first_copies, first_steps, one_step, steps_in, whole_frame,
 }
 import ./node { Node, Source }
 import ./span { Span, whole_cycle }
@@ -106,23 +106,19 @@ fn play_repeats(node: Node, turn: Count, span: Span, edit divider: Divider) -> L
   pieces
 }
 
-// A sequence's steps, not counting copies, or a spread's slots.
-fn written_steps(node: Node) -> Size {
-  proved require node.shape is :sequence(_) | :spread(_, _)
+fn play_in_order(node: Node, turn: Count, span: Span, edit divider: Divider) -> List<Piece> {
+  proved require fits(node, span.frame()), node.shape is :sequence(_) | :spread(_, _)
+  claim events_of(result)
+    == first_steps(node, turn.value(), span.frame(), steps_in(node, turn.value()))
 
-  match node.shape {
+  written = match node.shape {
     :sequence(steps) => steps.nodes.size
     :spread(_, slots) => slots.size
     else => panic("nothing else is played in order")
   }
-}
-
-fn play_in_order(node: Node, turn: Count, span: Span, edit divider: Divider) -> List<Piece> {
-  proved require fits(node, span.frame()), node.shape is :sequence(_) | :spread(_, _)
-  claim events_of(result) == first_steps(node, turn.value(), span.frame(), written_steps(node))
 
   var pieces = List<Piece>()
-  for position in 0..written_steps(node) {
+  for position in 0..written {
     // The steps so far have played what they mean.
     invariant events_of(pieces) == first_steps(node, turn.value(), span.frame(), position)
 
@@ -140,7 +136,7 @@ fn play_copies(
   edit divider: Divider,
 ) -> List<Piece> {
   proved require fits(node, span.frame()), node.shape is :sequence(_) | :spread(_, _)
-  require 0 <= position < written_steps(node)
+  proved require 0 <= position < steps_in(node, turn.value())
   claim events_of(result)
     == first_copies(node, turn.value(), span.frame(), position, node.copies(position))
 
@@ -166,7 +162,7 @@ fn play_step(
   edit divider: Divider,
 ) -> List<Piece> {
   proved require node.shape is :sequence(_) | :spread(_, _)
-  require 0 <= position < written_steps(node)
+  proved require 0 <= position < steps_in(node, turn.value())
   proved require every child in node.children() { fits(child, span.frame()) }
   claim events_of(result) == one_step(node, turn.value(), position, span.frame())
 
