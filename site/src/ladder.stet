@@ -8,8 +8,8 @@ pub view Ladder(text: Str, rungs: [Rung]) {
   <ol class="ladder">
     for i, rung in rungs key i {
       <li
-        style.--left="{rung.bar.percent(rung.bar.lit.first_share)}%"
-        style.--width="{rung.bar.percent(rung.bar.lit.weight)}%"
+        style.--left="{rung.bar.left}%"
+        style.--width="{rung.bar.width}%"
         tabindex="0"
         on.pointerenter={session.point_at(rung.source)}
         on.pointerleave={session.point_at(none)}
@@ -30,11 +30,9 @@ pub view Ladder(text: Str, rungs: [Rung]) {
 }
 
 view Cells(bar: Bar) {
-  if bar.cells() is some(cells) {
-    for cell in cells key cell.first_share {
-      <span class="cell" class.lit={cell == bar.lit} style.--share="{bar.percent(cell.weight)}%">
-        {bar.options[cell.position].label}
-      </span>
+  if bar.cells is some(cells) {
+    for i, cell in cells key i {
+      <span class="cell" class.lit={cell.is_lit} style.--share="{cell.width}%">{cell.label}</span>
     }
   } else {
     <span class="cell lit lone"></span>

@@ -38,11 +38,8 @@ pub fn rungs_of(level: Level, text: Str) -> List<Rung> {
 // The number that a star took. Its signs are the list's brackets and just that number.
 fn list_rung(star: Star, list: Source, turn: Count) -> Rung {
   Pick { position, copy_number, place, times } = star.pick(turn)
-  bar = Bar {
-    options: star.entries.map(entry => Option { label: "{entry.times}", copies: entry.copies }),
-    lit: Cell { position, copy_number, first_share: place, weight: 1 },
-  }
-
+  numbers = star.entries.map(entry => Option { label: "{entry.times}", copies: entry.copies })
+  bar = Bar(numbers, Cell { position, copy_number, first_share: place, weight: 1 })
   Rung {
     source: list,
     signs: [
@@ -51,14 +48,14 @@ fn list_rung(star: Star, list: Source, turn: Count) -> Rung {
       Source { from: list.to - 1, to: list.to },
     ],
     kind: :selection,
-    title: "Number {bar.lit_in_words()}",
+    title: "Number {bar.caption}",
     effect: "picks {times} on this star’s turn {turn.ordinal()}",
     bar,
   }
 }
 
 fn level_rung(level: Level, text: Str) -> Rung {
-  bar = Bar { options: options(level, text), lit: level.cell }
+  bar = Bar(options(level, text), level.cell)
   Rung {
     source: level.node.source,
     signs: signs(level),
@@ -67,7 +64,7 @@ fn level_rung(level: Level, text: Str) -> Rung {
       :slow(_, _) => :slowing
       else => :division
     },
-    title: title(level, bar.lit_in_words()),
+    title: title(level, bar.caption),
     effect: effect(level),
     bar,
   }
