@@ -38,3 +38,22 @@ test "nothing that someone clicks or types at random breaks the page" {
   tab = open_with("bd <sn [~ cp]>, hh(3,8)")
   tab.run_random_steps(60)
 }
+
+test "the example in README.md is as it's shown there" {
+  tab = open_with("bd [hh <sn cp>], rim*4")
+  expect tab.texts(css(".summary h2")) == ["Repeats every 2 cycles"]
+  for (cycle, choice) in [("1", "sn"), ("2", "cp")] {
+    expect tab.texts(in_cycle(cycle, ".hit b")) == ["bd", "hh", choice, "rim", "rim", "rim", "rim"]
+    expect tab.texts(in_cycle(cycle, ".hit small")) == ["0", "1/2", "3/4", "0", "1/4", "1/2", "3/4"]
+    expect tab.count(in_cycle(cycle, ".marker")) == 3
+    for (name, time) in [("bd", "0"), ("hh", "1/2"), (choice, "3/4")] {
+      expect tab.is_visible(in_cycle(cycle, "[aria-label='{name} + rim coincide at {time}']"))
+    }
+  }
+
+  expect tab.texts(css(".repeat-line")) == ["Cycle 3 sounds the same as cycle 1"]
+  tab.click("cp at 3/4 for 1/4 in cycle 2")
+  expect tab.texts(css(".ladder strong"))
+    == ["Layer 1 of 2", "Step 2 of 2", "Step 2 of 2", "Choice 2 of 2"]
+  expect tab.texts(css(".notes li")).first() == "Its start is 1/2 + 1/4 = 3/4"
+}
